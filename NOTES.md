@@ -1,0 +1,47 @@
+# Notes
+
+## Open questions
+The brief is silent on these. Each has the answer that the app gives today.
+
+- **Are shares fixed percentages, or weights?** Weights. A vessel gets its share divided by the sum
+  of all the shares, so they needn't add up to 100, and correcting one moves everyone else's figure.
+- **Is the cap in kilograms or a percentage?** A percentage of the allowed catch, rounded down to a
+  whole kilogram. Owners who are related to each other aren't counted together.
+- **Who may read a published list?** Anyone who is signed in, and anyone may create an account.
+- **How long may owners object?** Until a deadline that the officer sets on publishing. The final
+  list waits for it.
+- **Can an objection be upheld in part?** No. The office grants the share that was asked for, or
+  keeps the recorded one.
+- **What do other owners learn of an objection?** Nothing until the final list, which shows the
+  shares that were corrected. They never learn of one that was rejected or withdrawn.
+
+## Rules that must always hold
+
+### Who may see and do what
+- A visitor sees nothing but the sign-in form.
+- Anyone who is signed in may read the published lists. Only the office sees a draft.
+- A representative is someone whom the office has named to act for an owner. Only they may lodge,
+  change or withdraw that owner's objections, and only about that owner's vessels.
+- The office is the officers and the admins. Only the office enters vessels and owners, names
+  representatives, decides objections and publishes lists. Only an admin gives out roles.
+- An objection's text, and the office's reply to it, are seen only by its owner and the office.
+- Nobody decides an objection that they lodged, or one from an owner whom they represent.
+
+### The figures
+- The vessels' quotas and the unassignable remainder add up to the allowed catch, in whole kilograms.
+- No owner gets more than the cap, however many vessels they have.
+- What the cap takes from one owner goes to the others, in proportion to their shares. Nothing is
+  left unassigned while an owner who has a share is under the cap.
+- A vessel with no share gets nothing.
+- The order in which objections are upheld never changes the result.
+
+### The procedure
+- Published figures never change, and nor do the catch, the cap and the vessels behind them.
+- Owners get all the time that they were promised. A deadline is never brought forward, and the
+  final list isn't published before it.
+- No objection is lodged or changed after the deadline, or once it has been decided.
+- No objection is left undecided by a final list, and none is touched afterward.
+- The final list differs from the provisional one only by the objections that were upheld.
+- An officer publishes or decides only what was on their screen. If it has changed, they're told.
+
+## Other rules that a user would notice
