@@ -1,0 +1,49 @@
+// Vessels, their owners and their shares. A form shows the message after each `where`.
+
+// The Icelandic register gives shares to seven decimal places.
+pub type Points = Decimal(7)
+
+// A share is a weight, so it only counts against the other shares on its list.
+pub type Share = Points where 0 <= it <= 1_000_000, "Enter a share from 0 to 1,000,000."
+
+// A vessel's number in the ship register.
+pub type VesselNumber = Int where 1 <= it <= 99_999, "Enter a number from 1 to 99999."
+
+pub type Name = Text
+  where not it.is_blank() and it.char_count() <= 100, "Enter a name of up to 100 characters."
+
+pub data Owner { id: Text, name: Text }
+pub data Vessel { key number: VesselNumber, name: Text, owner: Owner, share: Share }
+
+// The share that an objection asks for, in place of a vessel's recorded one.
+pub data Correction { number: VesselNumber, share: Share }
+
+// Returns the fleet with these corrections made. A correction replaces a share and doesn't build on
+// it, which is why their order can't matter.
+pub fn corrected(vessels: [Vessel], corrections: [Correction]) -> List<Vessel> {
+  claim result.size == vessels.size
+  claim every i, vessel in vessels {
+    result[i] == Vessel { ..vessel, share: corrected_share(vessel, corrections) }
+  }
+
+  vessels.map(vessel => Vessel { ..vessel, share: corrected_share(vessel, corrections) })
+}
+
+fn corrected_share(vessel: Vessel, corrections: [Correction]) -> Share {
+  claim if any it in corrections { it.number == vessel.number } {
+    any it in corrections { it.number == vessel.number and it.share == result }
+  } else {
+    result == vessel.share
+  }
+
+  corrections.first_where(it => it.number == vessel.number)?.share else vessel.share
+}
+
+// A list has room for only one objection about each vessel, so its corrections never compete.
+pub proof fn same_in_any_order(vessels: [Vessel], these: [Correction], those: [Correction]) {
+  require is_permutation(these, those)
+  require every a in these { every b in these { a.number != b.number or a.share == b.share } }
+  claim identical(corrected(vessels, these), corrected(vessels, those))
+
+  prove every vessel in vessels { corrected_share(vessel, these) == corrected_share(vessel, those) }
+}
