@@ -42,8 +42,13 @@ fn corrected_share(vessel: Vessel, corrections: [Correction]) -> Share {
 // A list has room for only one objection about each vessel, so its corrections never compete.
 pub proof fn same_in_any_order(vessels: [Vessel], these: [Correction], those: [Correction]) {
   require is_permutation(these, those)
-  require every a in these { every b in these { a.number != b.number or a.share == b.share } }
+  require every a in these {
+    every b in these { a.number != b.number or a.share == b.share }
+  }
+
   claim identical(corrected(vessels, these), corrected(vessels, those))
 
-  prove every vessel in vessels { corrected_share(vessel, these) == corrected_share(vessel, those) }
+  prove every vessel in vessels {
+    corrected_share(vessel, these) == corrected_share(vessel, those)
+  }
 }

@@ -22,3 +22,14 @@
 .sign-in-again > .row { order: -1 }
 .sign-in-again::backdrop { background: var(--background) }
 fieldset[name=code] { display: contents }
+
+/* The lists */
+.list-cards { display: grid; grid-template-columns: repeat(auto-fill, minmax(min(20rem, 100%), 1fr)); gap: 1rem; padding: 0; list-style: none }
+.list-cards .card { height: 100%; align-content: start; color: inherit; text-decoration: none }
+.list-cards .card:hover { border-color: var(--primary) }
+.facts { display: grid; gap: 0.35rem; margin: 0 }
+.facts > div { display: flex; justify-content: space-between; gap: 1rem }
+.facts dt { color: var(--muted-foreground); font-weight: inherit }
+.facts dd { margin: 0; text-align: end; font-variant-numeric: tabular-nums }
+.back { display: inline-flex; align-items: center; gap: 0.25rem; justify-self: start; text-decoration: none }
+.pair { display: grid; grid-template-columns: repeat(auto-fit, minmax(min(11rem, 100%), 1fr)); gap: 1rem }

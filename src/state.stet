@@ -1,5 +1,6 @@
 // What the server saves, and the rules that it follows. Rows are held in memory, and each change is
 // synced to a log on disk before the reply is sent.
+import unicode
 import server/members
 import server/saved_state
 import server/store
@@ -12,10 +13,26 @@ pub type UserName = Text
 
 pub data QuotaList { terms: Terms }
 
+// Two lists for one species and year would give the same catch away twice.
+pub data ListIndexes { title: store.Index<Text> }
+
+pub ListIndexes is store.Indexes<Text, QuotaList> {
+  fn add_keys(edit self, _id: Text, list: QuotaList) {
+    @title.add_unique(name_key(list.terms.title()))
+  }
+}
+
+// Names that differ only in their capitals or their spacing have the same key.
+pub fn name_key(name: Str) -> Text { unicode.name_key(tidy(name)) }
+
+pub fn tidy(name: Str) -> Text {
+  unicode.trim(name.replace("\u{a0}", " ")).words().list().join(" ")
+}
+
 pub type State {
   // By user id. Show these to others, and not email addresses.
   pub names: store.Table<Text, UserName> = store.Table(),
-  pub lists: store.Table<Text, QuotaList> = store.Table(),  // by id
+  pub lists: store.Table<Text, QuotaList, store.InMemory, ListIndexes> = store.Table(),  // by id
 }
 
 pub State is store.Tables

@@ -1,16 +1,51 @@
 // The first screen, which has every list that this person may read.
-import ../../src/lists
+import icons { Icon }
+import ../../src/account
+import ../../src/lists { Summary }
 import ./layout { Shell }
+import ./terms_forms { NewListDialog }
+import ./wording { kg, percent }
 
 view HomeScreen() at "/" in Shell {
   live summaries = await Server.lists.all()
+  live is_office = await Server.account.is_staff()
+  var is_adding = false
 
   <title>"Quota lists"</title>
-  <header><h1>"Quota lists"</h1></header>
+  <header>
+    <hgroup>
+      <h1>"Quota lists"</h1>
+      <p>"Each divides one species' allowed catch for a fishing year."</p>
+    </hgroup>
+    if @is_office {
+      <button class="primary" on.click={@is_adding = true}>
+        <Icon name={icons.plus}/>"New list"
+      </button>
+    }
+  </header>
+  if @is_adding { <NewListDialog on.close={@is_adding = false}/> }
   if @summaries.is_empty() {
-    <p class="empty">"No list has been published yet."</p>
+    <p class="empty">
+      if @is_office {
+        "There are no lists yet. Start one with a species and its allowed catch."
+      } else {
+        "No list has been published yet."
+      }
+    </p>
   }
-  <ul class="list">
-    for summary in @summaries { <li>{summary.terms.title()}</li> }
+  <ul class="list-cards">
+    for summary in @summaries { <li><ListCard summary={summary}/></li> }
   </ul>
+}
+
+view ListCard(summary: Summary) {
+  <a class="card stack" href="/lists/{summary.id}" aria-label={summary.terms.title()}>
+    <div class="row">
+      <h2>{summary.terms.title()}</h2>
+    </div>
+    <dl class="facts">
+      <div><dt>"Allowed catch"</dt><dd>{kg(summary.terms.allowed_catch)}</dd></div>
+      <div><dt>"Cap on one owner"</dt><dd>{percent(summary.terms.cap)}</dd></div>
+    </dl>
+  </a>
 }

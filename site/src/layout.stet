@@ -67,3 +67,11 @@ pub view Field(label: Str, hint: Str = "", ...input) {
     if not hint.is_empty() { <small class="muted">{hint}</small> }
   </div>
 }
+
+// The end of a form that's in a dialog.
+pub view DialogButtons(accept: Str, on.cancel) {
+  <footer>
+    <button class="primary">{accept}</button>
+    <button type="button" on.click={on.cancel()}>"Cancel"</button>
+  </footer>
+}
