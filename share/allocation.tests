@@ -1,6 +1,6 @@
-import ./fleet { Share, VesselNumber }
+import ./fleet { Name, Share, VesselNumber }
 
-pub fn vessel(number: VesselNumber, owner: Str, share: Share) -> Vessel {
+pub fn vessel(number: VesselNumber, owner: Name, share: Share) -> Vessel {
   Vessel { number, name: "Vessel {number}", owner: Owner { id: owner, name: owner }, share }
 }
 

@@ -12,8 +12,15 @@ pub type VesselNumber = Int where 1 <= it <= 99_999, "Enter a number from 1 to 9
 pub type Name = Text
   where not it.is_blank() and it.char_count() <= 100, "Enter a name of up to 100 characters."
 
-pub data Owner { id: Text, name: Text }
-pub data Vessel { key number: VesselNumber, name: Text, owner: Owner, share: Share }
+pub data Owner { id: Text, name: Name }
+pub data Vessel { key number: VesselNumber, name: Name, owner: Owner, share: Share }
+
+// A vessel as an officer types it. An owner whose name is new is added to the register.
+pub data Entry { number: VesselNumber, name: Name, owner: Name, share: Share }
+
+pub fn Vessel.entry(self) -> Entry {
+  Entry { number: @number, name: @name, owner: @owner.name, share: @share }
+}
 
 // The share that an objection asks for, in place of a vessel's recorded one.
 pub data Correction { number: VesselNumber, share: Share }

@@ -51,6 +51,8 @@ fn set_up_users(name: Str) -> Customer {
     staff: [copy admin, copy clerk],  // They may see every user's data.
     staff_only: [
       "/_calls/people/*",
+      "/_calls/owners/*",
+      "/_calls/vessels/*",
       "/_calls/lists/create",
       "/_calls/lists/change_terms",
       "/_calls/lists/discard",

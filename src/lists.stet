@@ -1,8 +1,11 @@
 // The quota lists. Each divides one species' allowed catch for one fishing year.
 import calls { Edit, Seen }
 import server/backend { Staff, Tx, User }
+import ../share/allocation { Allocation }
+import ../share/spelling
 import ../share/terms { Terms }
 import ./access
+import ./figures
 import ./state { QuotaList, State }
 
 pub data Summary { key id: Text, terms: Terms }
@@ -12,11 +15,19 @@ export query all(user: User, db: State) -> List<Summary> {
 }
 
 // All that's on a list's own screen.
-pub data Sheet { id: Text, terms: Terms }
+pub data Sheet { id: Text, terms: Terms, figures: Allocation, version: Version }
+
+// A list as an officer saw it. A mutation that takes one refuses if the list has changed since.
+pub data Version { id: Text, digest: Text }
+
+pub fn version(id: Str, terms: Terms, shown: Allocation) -> Version {
+  Version { id, digest: figures.digest(terms, shown) }
+}
 
 export query one(user: User, db: State, id: Text) -> Sheet {
   list = access.list(db, user, id)
-  Sheet { id, terms: list.terms }
+  shown = figures.drafted(db, id, list.terms)
+  Sheet { id, terms: list.terms, figures: shown, version: version(id, list.terms, shown) }
 }
 
 export mutation create(_: Staff, edit db: State, edit tx: Tx, terms: Terms) -> Text {
@@ -39,15 +50,16 @@ export mutation change_terms(
   terms
 }
 
-export mutation discard(officer: Staff, edit db: State, seen: Seen<Sheet>) {
+export mutation discard(officer: Staff, edit db: State, seen: Seen<Version>) {
   id = seen.value.id
   list = access.draft(db, officer, id)
-  seen.check_unchanged(Sheet { id, terms: list.terms })
+  seen.check_unchanged(version(id, list.terms, figures.drafted(db, id, list.terms)))
+  for key in db.vessels.all().under(id).keys() { db.vessels.remove(key) }
   db.lists.remove(id)
 }
 
 fn check_title_is_free(db: State, id: Str, terms: Terms) {
-  (other_id, other) = db.lists.find(it => it.title, state.name_key(terms.title())) else return
+  (other_id, other) = db.lists.find(it => it.title, spelling.name_key(terms.title())) else return
   if other_id != id {
     fail calls.invalid("There's already a list for {other.terms.title()}.", field: "species")
   }

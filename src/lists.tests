@@ -1,9 +1,8 @@
 import test_tabs { css, open_tab }
 import server/scenarios { anonymous, kill, start }
 import ./account { join_by_form, joined, signed_in }
+import ./helpers { cod }
 import ./main { play }
-
-pub const cod = Terms { species: "Cod", year: 2027, allowed_catch: 100_000, cap: 35 }
 
 test "a newcomer is told that nothing is published, and can sign out" with scenarios, test_tabs {
   play(() => {
@@ -32,7 +31,7 @@ test "an officer starts a draft, corrects its terms and discards it" with scenar
     tab.click("Edit terms")
     tab.type("Cap on one owner (%)", "12.5")
     tab.click("Save")
-    expect tab.texts(css(".totals .figure")) == ["78,999 kg", "9,874 kg"]
+    expect tab.texts(css(".totals .figure")) == ["78,999 kg", "0 kg", "78,999 kg", "9,874 kg"]
 
     tab.click("Discard")
     tab.click("Discard draft")

@@ -4,9 +4,11 @@ import server/http
 import ./account
 import ./account_mail
 import ./lists
+import ./owners
 import ./people
 import ./reset
 import ./state { database }
+import ./vessels
 
 // To keep one user from filling the server, add `calls_per_tenant` (`stet doc OVERLOAD`).
 pub fn config() -> http.Config {
@@ -19,6 +21,8 @@ pub fn config() -> http.Config {
 pub fn add(edit router: backend.Router) {
   account.add_routes(edit router)
   lists.add_routes(edit router)
+  owners.add_routes(edit router)
+  vessels.add_routes(edit router)
   people.add_routes(edit router)
   reset.add_routes(edit router)
   backend.add_sign_out(edit router, database)

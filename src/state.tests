@@ -19,9 +19,33 @@ test "only the office can set someone else's name" {
     == "only the office can set someone else's name"
 }
 
-test "only the office keeps the lists" {
-  list = QuotaList { terms: cod }
-  expect broken_rule(State {}, "office", db => db.lists.put("cod", list)) == ""
-  expect broken_rule(State {}, "ann", db => db.lists.put("cod", list))
-    == "only the office keeps the lists"
+const bara = Vessel { name: "Bára", owner_id: "alda", share: 5 }
+
+// A draft with one vessel, whose owner is Alda.
+fn drafted() -> State {
+  var db = State {}
+  db.lists.put("cod", QuotaList { terms: cod })
+  db.owners.put("alda", Owner { name: "Alda" })
+  db.vessels.put(("cod", 1), bara)
+  db
+}
+
+test "only the office keeps the records" {
+  user = each("office", "ann")
+  rule = if user == "office" { "" } else { "only the office keeps the records" }
+  other_terms = Terms { ..cod, cap: 1 }
+  expect broken_rule(drafted(), user, db => db.lists.put("cod", QuotaList { terms: other_terms }))
+    == rule
+  expect broken_rule(drafted(), user, db => db.owners.put("brim", Owner { name: "Brim" })) == rule
+  expect broken_rule(drafted(), user, db => db.vessels.remove(("cod", 1))) == rule
+}
+
+test "a vessel is on a list, and has an owner" {
+  expect broken_rule(drafted(), "office", db => db.vessels.put(("ling", 1), bara))
+    == "a vessel is on a list"
+  expect broken_rule(drafted(), "office", db => db.lists.remove("cod")) == "a vessel is on a list"
+  stray = Vessel { ..bara, owner_id: "nobody" }
+  expect broken_rule(drafted(), "office", db => db.vessels.put(("cod", 2), stray))
+    == "a vessel has an owner"
+  expect broken_rule(drafted(), "office", db => db.owners.remove("alda")) == "a vessel has an owner"
 }

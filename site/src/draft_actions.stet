@@ -6,7 +6,7 @@ import ../../src/lists { Sheet }
 import ./terms_forms { TermsDialog }
 
 pub view DraftActions(sheet: Sheet) {
-  live decision = calls.deciding_on(sheet)
+  live decision = calls.deciding_on(sheet.version)
   var is_editing = false
 
   action discard() {

@@ -1,0 +1,33 @@
+// Gets a list's figures from what's saved.
+import codec
+import sha256
+import ../share/allocation { Allocation }
+import ../share/fleet { Owner, Vessel }
+import ../share/terms { Terms }
+import ./state { State }
+
+// A draft's figures follow its vessels, and aren't saved.
+pub fn drafted(db: State, list_id: Str, terms: Terms) -> Allocation {
+  in_order = db.vessels.all().under(list_id).map(row => vessel(db, row.key().1, row.value()))
+  allocation.allocate(terms, in_order)
+}
+
+pub fn vessel(db: State, number: Int, saved: state.Vessel) -> Vessel {
+  owner = db.owners.get(saved.owner_id) else panic("an invariant gives each vessel an owner")
+  Vessel {
+    number,
+    name: saved.name,
+    owner: Owner { id: saved.owner_id, name: owner.name },
+    share: saved.share,
+  }
+}
+
+// A short text that's different whenever the terms or the vessels are.
+pub fn digest(terms: Terms, figures: Allocation) -> Text {
+  var text = "{terms.title()}\t{terms.allowed_catch}\t{terms.cap}\n"
+  for it in figures.vessels() {
+    text.add("{it.number}\t{it.name}\t{it.owner.id}\t{it.owner.name}\t{it.share}\n")
+  }
+
+  codec.hex(sha256.sha256(text))
+}

@@ -1,0 +1,47 @@
+// What the scenes share: a small list whose figures can be worked out by hand.
+import test_tabs { BrowserTab, css }
+import server/scenarios { TestClient }
+import ../share/fleet { Entry }
+import ../share/terms { Terms }
+import ./account { signed_in }
+import ./lists { Sheet }
+import ./vessels
+
+pub const cod = Terms { species: "Cod", year: 2027, allowed_catch: 100_000, cap: 35 }
+
+// Alda has half of the shares, so the cap holds it at 35,000 kg. The other three divide 65,000 kg,
+// which is 1,300 kg for each point of share.
+pub const cod_fleet: List<Entry> = [
+  Entry { number: 1001, name: "Ásdís", owner: "Alda hf.", share: 30 },
+  Entry { number: 1002, name: "Björg", owner: "Bára ehf.", share: 25 },
+  Entry { number: 1003, name: "Arnar", owner: "Alda hf.", share: 20 },
+  Entry { number: 1004, name: "Dögg", owner: "Drangur ehf.", share: 12.5 },
+  Entry { number: 1005, name: "Elding", owner: "Eyri ehf.", share: 10 },
+  Entry { number: 1006, name: "Dagur", owner: "Drangur ehf.", share: 2.5 },
+]
+
+// An officer, and the list that they're working on.
+pub data Desk { office: TestClient, id: Text }
+
+pub fn drafted() -> Desk {
+  office = signed_in("admin")
+  id = office.send(Server.lists.create(cod))
+  for entry in cod_fleet { office.send(Server.vessels.add(id, entry)) }
+  Desk { office, id }
+}
+
+pub fn Desk.sheet(self) -> Sheet { @office.send(Server.lists.one(@id)) }
+
+// Each vessel's kilograms, in the order of their numbers.
+pub fn Desk.kilograms(self) -> List<Int> {
+  @sheet().figures.quotas().sorted_by(quota => quota.vessel.number).map(quota => quota.kg)
+}
+
+// The rows of the table that has this label, with a bar between the cells that have any text.
+pub fn rows(tab: BrowserTab, label: Str) -> List<Text> {
+  body: Text = "table[aria-label=\"{label}\"] tbody"
+  (row_count, cells) = (tab.count(css("{body} tr")), tab.texts(css("{body} td")))
+  if row_count == 0 { return [] }
+  cells.chunks(cells.size / row_count)
+    .map(row => row.filter(cell => not cell.is_blank()).join(" | "))
+}
