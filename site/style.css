@@ -33,3 +33,17 @@ fieldset[name=code] { display: contents }
 .facts dd { margin: 0; text-align: end; font-variant-numeric: tabular-nums }
 .back { display: inline-flex; align-items: center; gap: 0.25rem; justify-self: start; text-decoration: none }
 .pair { display: grid; grid-template-columns: repeat(auto-fit, minmax(min(11rem, 100%), 1fr)); gap: 1rem }
+.after-name { margin-inline-start: 0.75rem }
+
+/* Gains, losses and their bars */
+:root { --gain: light-dark(#0b7a55, #52d3a2); --loss: light-dark(#b4451b, #ff9d73) }
+.change { color: var(--muted-foreground); font-variant-numeric: tabular-nums; white-space: nowrap }
+.change.gain { color: var(--gain) }
+.change.loss { color: var(--loss) }
+.cap-bar { position: relative; display: flex; width: 100%; min-width: 12rem; height: 0.875rem; print-color-adjust: exact }
+.kept { background: var(--primary) }
+.received { background: light-dark(#4cc29a, #2f9c76) }
+.excess { background: repeating-linear-gradient(135deg, var(--loss) 0 2px, transparent 2px 5px) }
+.cap-line { position: absolute; inset-block: -0.6rem; border-left: 2px dotted var(--foreground) }
+.legend { display: flex; gap: 1rem; margin: 0; padding: 0; list-style: none; font-size: 0.85rem; color: var(--muted-foreground) }
+.legend span { display: inline-block; width: 0.75rem; height: 0.75rem; margin-inline-end: 0.35rem; vertical-align: -0.05rem }

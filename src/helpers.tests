@@ -45,3 +45,8 @@ pub fn rows(tab: BrowserTab, label: Str) -> List<Text> {
   cells.chunks(cells.size / row_count)
     .map(row => row.filter(cell => not cell.is_blank()).join(" | "))
 }
+
+// The style of one part of the bar that's in a table's row. The first row is 1.
+pub fn bar_style(tab: BrowserTab, row: Int, part: Str) -> Text? {
+  tab.attribute(css("tbody tr:nth-of-type({row}) .{part}"), "style")
+}

@@ -1,7 +1,7 @@
 import test_tabs { css, open_tab }
 import server/scenarios { anonymous, kill, start }
 import ./account { join_by_form, joined, signed_in }
-import ./helpers { cod }
+import ./helpers { cod, bar_style, drafted, rows }
 import ./main { play }
 
 test "a newcomer is told that nothing is published, and can sign out" with scenarios, test_tabs {
@@ -71,5 +71,26 @@ test "a list is made once, even if it's sent again after the server is killed" w
     start([])
     expect same_call.send(Server.lists.create(cod)) == id
     expect office.send(Server.lists.all()).size == 1
+  })
+}
+
+test "each owner's row shows what the cap took from them or passed to them"
+    with scenarios, test_tabs {
+  play(() => {
+    desk = drafted()
+    tab = desk.office.open_tab("/lists/{desk.id}")
+    expect rows(tab, "Owners") == [
+      "Alda hf. At the cap | 2 | 50 | 50,000 | −15,000 | 35,000",
+      "Bára ehf. | 1 | 25 | 25,000 | +7,500 | 32,500",
+      "Drangur ehf. | 2 | 15 | 15,000 | +4,500 | 19,500",
+      "Eyri ehf. | 1 | 10 | 10,000 | +3,000 | 13,000",
+    ]
+
+    // The longest bar is Alda's 50,000 kg.
+    expect bar_style(tab, 1, "kept") == "width: 70%;"
+      and bar_style(tab, 1, "excess") == "width: 30%;"
+    expect bar_style(tab, 2, "kept") == "width: 50%;"
+      and bar_style(tab, 2, "received") == "width: 15%;"
+    expect bar_style(tab, 2, "cap-line") == "left: 70%;"
   })
 }

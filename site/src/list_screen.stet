@@ -1,11 +1,18 @@
 // One list: where it stands, its totals, and its figures.
+import widgets/tabs
 import ../../src/lists { Sheet }
 import ./draft_actions { DraftActions }
 import ./layout { Shell }
+import ./owner_table { OwnerTable }
 import ./vessel_table { VesselTable }
 import ./wording { kg, percent }
 
-view ListScreen(id: Text) at "/lists/{id}" in Shell {
+table Tab | label: Str {
+  owners  | "Owners"
+  vessels | "Vessels"
+}
+
+view ListScreen(id: Text, edit tab: Tab = :owners) at "/lists/{id}" in Shell {
   live sheet = await Server.lists.one(id)
 
   <title>{@sheet.terms.title()}</title>
@@ -14,7 +21,21 @@ view ListScreen(id: Text) at "/lists/{id}" in Shell {
     <DraftActions sheet={@sheet}/>
   </header>
   <Totals sheet={@sheet}/>
-  <VesselTable sheet={@sheet}/>
+  <tabs.Tabs
+    id="figures"
+    aria-label="Figures"
+    items={Tab.all}
+    selected={@tab}
+    on.select={@tab = value}
+  >
+    view label(item) { {item.label} }
+  </tabs.Tabs>
+  <tabs.Panel id="figures">
+    match @tab {
+      :owners => <OwnerTable sheet={@sheet}/>
+      :vessels => <VesselTable sheet={@sheet}/>
+    }
+  </tabs.Panel>
 }
 
 view Totals(sheet: Sheet) {

@@ -19,7 +19,7 @@ pub view NewListDialog(on.close) {
       key={1}
       on.submit={
         id = await Server.lists.create(form)
-        router.push("/lists/{id}")
+        router.push("/lists/{id}?tab=vessels")
       }
     >
       <TermsFields draft={edit @draft}/>
