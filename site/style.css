@@ -47,3 +47,9 @@ fieldset[name=code] { display: contents }
 .cap-line { position: absolute; inset-block: -0.6rem; border-left: 2px dotted var(--foreground) }
 .legend { display: flex; gap: 1rem; margin: 0; padding: 0; list-style: none; font-size: 0.85rem; color: var(--muted-foreground) }
 .legend span { display: inline-block; width: 0.75rem; height: 0.75rem; margin-inline-end: 0.35rem; vertical-align: -0.05rem }
+
+/* Importing */
+dialog.roomy { width: 44rem }
+.pasted { min-height: 9rem; max-height: 35vh; font-family: ui-monospace, monospace; font-size: 0.85rem; tab-size: 8 }
+.problems { display: block; padding-inline-start: 2rem }
+.outline { --gap: 0.25rem; display: grid; max-height: 8rem; overflow: auto }

@@ -26,7 +26,7 @@ pub data Desk { office: TestClient, id: Text }
 pub fn drafted() -> Desk {
   office = signed_in("admin")
   id = office.send(Server.lists.create(cod))
-  for entry in cod_fleet { office.send(Server.vessels.add(id, entry)) }
+  office.send(Server.vessels.add_all(id, cod_fleet))
   Desk { office, id }
 }
 

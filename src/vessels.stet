@@ -12,8 +12,19 @@ pub const max_vessels = 5_000
 
 export mutation add(officer: Staff, edit db: State, edit tx: Tx, list_id: Text, entry: Entry) {
   _ = access.draft(db, officer, list_id)
-  check_number_is_free(db, list_id, entry.number)
-  put(edit db, edit tx, list_id, entry)
+  insert(edit db, edit tx, list_id, entry)
+}
+
+// Adds all of them or none. It never replaces a vessel, which another officer may have corrected.
+export mutation add_all(
+  officer: Staff,
+  edit db: State,
+  edit tx: Tx,
+  list_id: Text,
+  entries: List<Entry>,
+) {
+  _ = access.draft(db, officer, list_id)
+  for entry in entries { insert(edit db, edit tx, list_id, entry) }
 }
 
 export mutation change(
@@ -27,8 +38,7 @@ export mutation change(
   _ = access.draft(db, officer, list_id)
   entry = typed.over(find(db, list_id, number).entry())
   db.vessels.remove((list_id, number))
-  check_number_is_free(db, list_id, entry.number)
-  put(edit db, edit tx, list_id, entry)
+  insert(edit db, edit tx, list_id, entry)
   find(db, list_id, entry.number).entry()
 }
 
@@ -39,11 +49,17 @@ export mutation remove(officer: Staff, edit db: State, list_id: Text, seen: Seen
   db.vessels.remove((list_id, number))
 }
 
-// Adds the vessel, or replaces the one that has its number.
-pub fn put(edit db: State, edit tx: Tx, list_id: Str, entry: Entry) {
+fn insert(edit db: State, edit tx: Tx, list_id: Str, entry: Entry) {
+  if db.vessels.get((list_id, entry.number)) is some(other) {
+    fail calls.invalid(
+      "{other.name} already has number {entry.number} on this list.",
+      field: "number",
+    )
+  }
+
   owner_id = owners.find_or_add(edit db, edit tx, entry.owner)
   vessel = state.Vessel { name: owners.tidy_name(entry.name), owner_id, share: entry.share }
-  db.vessels.put((list_id, entry.number), vessel)
+  db.vessels.insert((list_id, entry.number), vessel)
   if db.vessels.count_under(list_id) > max_vessels {
     fail calls.invalid("A list can have up to {max_vessels.with_commas()} vessels.")
   }
@@ -53,9 +69,4 @@ fn find(db: State, list_id: Str, number: VesselNumber) -> Vessel {
   saved = db.vessels.get((list_id, number))
     else fail calls.not_found("Vessel {number} is no longer on this list.")
   figures.vessel(db, number, saved)
-}
-
-fn check_number_is_free(db: State, list_id: Str, number: VesselNumber) {
-  other = db.vessels.get((list_id, number)) else return
-  fail calls.invalid("{other.name} already has number {number} on this list.", field: "number")
 }

@@ -103,3 +103,40 @@ test "two officers who enter the same new owner at once make one owner" with sce
     expect desk.sheet().figures.holdings.map(holding => holding.quotas.size) == [2, 1, 2, 1, 2]
   })
 }
+
+test "an officer pastes rows, and adds them once they can all be read" with scenarios, test_tabs {
+  play(() => {
+    desk = drafted()
+    tab = desk.office.open_tab("/lists/{desk.id}?tab=vessels")
+    tab.click("Import")
+    tab.type("Rows from a spreadsheet", "1;Fönix;alda HF.;1,5\n2;Gná;Nes ehf.;many")
+    expect tab.has_text(css(".problems"), "Row 2: “many” isn't a share")
+      and tab.is_disabled("Add 1 vessel")
+
+    tab.type("Rows from a spreadsheet", "1;Fönix;alda HF.;1,5\n1002;Gná;Nes ehf.;15")
+    expect tab.texts(css(".outline p")) == [
+      "The shares add up to 16.5.",
+      "New to the register, each with a cap of their own: Nes ehf.",
+    ]
+    tab.click("Add 2 vessels")
+    expect tab.has_text(css("dialog"), "Björg already has number 1002 on this list.")
+    expect desk.kilograms().size == 6
+
+    tab.type("Rows from a spreadsheet", "1;Fönix;alda HF.;20\n2;Gná;Nes ehf.;15")
+    tab.click("Add 2 vessels")
+    expect desk.kilograms() == [10_000, 15_000, 15_000, 25_000, 10_000, 12_500, 10_000, 2_500]
+  })
+}
+
+test "next year's list starts from this year's vessels" with scenarios, test_tabs {
+  play(() => {
+    desk = drafted()
+    next = desk.office.send(Server.lists.create(Terms { ..cod, year: 2028 }))
+    tab = desk.office.open_tab("/lists/{next}?tab=vessels")
+    tab.click("Import")
+    tab.type("Start from another list", "Cod 2027/28")
+    expect tab.is_visible("Every owner is already in the register.")
+    tab.click("Add 6 vessels")
+    expect desk.office.send(Server.lists.one(next)).figures == desk.sheet().figures
+  })
+}

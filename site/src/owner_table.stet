@@ -66,7 +66,9 @@ pub view OwnerTable(sheet: Sheet) {
       match field {
         "name" => {
           {row.name}
-          if row.is_capped { " " <span class="badge warning after-name">"At the cap"</span> }
+          if row.is_capped {
+            " " <span class="badge warning after-name">"At the cap"</span>
+          }
         }
         "share" => "{wording.share(row.share, places: @places)}"
         "by_shares" => "{locale.number(row.by_shares)}"

@@ -6,6 +6,7 @@ import extra/data_table { DataTable, column }
 import ../../share/allocation { Quota }
 import ../../share/fleet { Points }
 import ../../src/lists { Sheet }
+import ./import_dialog { ImportDialog }
 import ./vessel_forms { NewVesselDialog, VesselDialog }
 import ./wording
 
@@ -25,6 +26,7 @@ fn row_of(quota: Quota) -> VesselRow {
 
 pub view VesselTable(sheet: Sheet) {
   var is_adding = false
+  var is_importing = false
   var editing_number: Int? = none
   live rows = sheet.figures.quotas().map(row_of)
   live places = wording.places_for(@rows.map(row => row.share))
@@ -40,6 +42,7 @@ pub view VesselTable(sheet: Sheet) {
 
   <DataTable table={@table} label="Vessels" empty="No vessels have been entered yet.">
     view buttons() {
+      <button on.click={@is_importing = true}><Icon name={icons.clipboard_paste}/>"Import"</button>
       <button on.click={@is_adding = true}><Icon name={icons.plus}/>"Add vessels"</button>
     }
     view cell(row, field) {
@@ -60,6 +63,9 @@ pub view VesselTable(sheet: Sheet) {
       }
     }
   </DataTable>
+  if @is_importing {
+    <ImportDialog list_id={sheet.id} on.close={@is_importing = false}/>
+  }
   if @is_adding {
     <NewVesselDialog list_id={sheet.id} on.close={@is_adding = false}/>
   }

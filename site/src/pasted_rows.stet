@@ -1,0 +1,81 @@
+// Reads vessels from rows that were pasted from a spreadsheet or a CSV file, and writes such rows.
+import csv
+import unicode
+import ../../share/fleet { Entry, Name, Points, Share, VesselNumber }
+
+// Each problem is a sentence about one row.
+pub data Pasted { entries: List<Entry> = [], problems: List<Text> = [] }
+
+// The columns are the number, the name, the owner and the share. A first row of headings is
+// skipped, and if it names more columns than those, they're ignored.
+pub fn read(text: Str) -> Pasted {
+  separator = separator_in(text)
+  rows = csv.rows(csv.repair(text, separator), separator) catch error {
+    return Pasted { problems: ["These rows can't be read: {error}"] }
+  }
+
+  var pasted = Pasted {}, numbers = Set<Int>(), width = 4
+  for i, row in rows {
+    cells = row.map(cell => Text(unicode.trim(csv.unescape_formula(cell))))
+    is_heading = i == 0 and not cells.any(cell => cell.bytes.any(byte => byte.is_digit()))
+    if is_heading { width = max(width, cells.size) }
+    if is_heading or cells.all(cell => cell.is_empty()) { continue }
+    entry = read_row(cells, width) catch problem {
+      pasted.problems.push("Row {i + 1}: {problem.reason}")
+      continue
+    }
+
+    if numbers.add(entry.number) {
+      pasted.entries.push(entry)
+    } else {
+      pasted.problems.push("Row {i + 1}: number {entry.number} is on an earlier row too.")
+    }
+  }
+
+  pasted
+}
+
+// An Icelandic spreadsheet writes decimals with a comma, so that's the last guess.
+fn separator_in(text: Str) -> csv.Separator {
+  first_line = text.trim().cut('\n').0
+  if first_line.has('\t') { '\t' } else if first_line.has(';') { ';' } else { ',' }
+}
+
+data BadRow { reason: Text }
+
+fn read_row(cells: [Text], width: Int) -> Entry {
+  // Otherwise "12,5" between commas would be taken for a share of 12.
+  if cells.size > width and cells[width..].any(cell => not cell.is_empty()) {
+    fail BadRow { reason: "it has more than {width} cells. Is there a comma in one of them?" }
+  }
+
+  [number, name, owner, share, ..] = cells
+    else fail BadRow { reason: "it needs a number, a name, an owner and a share." }
+  Entry {
+    number: read_number(number)
+      else fail BadRow { reason: "“{number}” isn't a number from 1 to 99999." },
+    name: Name.of(name)
+      else fail BadRow { reason: "the vessel needs a name of up to 100 characters." },
+    owner: Name.of(owner)
+      else fail BadRow { reason: "the owner needs a name of up to 100 characters." },
+    share: read_share(share) else fail BadRow {
+      reason: "“{share}” isn't a share from 0 to 1,000,000, with up to 7 decimals.",
+    },
+  }
+}
+
+fn read_number(cell: Str) -> VesselNumber? { VesselNumber.of(try cell.to_int()) }
+
+fn read_share(cell: Str) -> Share? {
+  digits = (cell.strip_suffix("%") else cell).trim().replace(",", ".")
+  Share.of(try Points.read(digits))
+}
+
+pub fn write(entries: [Entry]) -> Text {
+  var writer = csv.Writer.for_programs('\t', line_ending: :lf)
+  for it in entries {
+    writer.write_row(["{it.number}", it.name, it.owner, "{it.share}"])
+  }
+
+  writer.take_text()
+}
