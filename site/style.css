@@ -53,3 +53,10 @@ dialog.roomy { width: 44rem }
 .pasted { min-height: 9rem; max-height: 35vh; font-family: ui-monospace, monospace; font-size: 0.85rem; tab-size: 8 }
 .problems { display: block; padding-inline-start: 2rem }
 .outline { --gap: 0.25rem; display: grid; max-height: 8rem; overflow: auto }
+
+/* A list's progress */
+.progress { display: grid; grid-template-columns: repeat(3, 1fr); gap: 0.375rem; padding: 0; list-style: none }
+.progress li { display: grid; align-content: start; gap: 0.1rem; margin: 0; padding-top: 0.6rem; border-top: 4px solid var(--border); color: var(--muted-foreground) }
+.progress li span { font-size: 0.875rem; color: var(--muted-foreground) }
+.progress li.done { border-color: var(--primary); color: var(--foreground) }
+.progress li[aria-current] { border-color: light-dark(#dd9a12, #e9b340); color: var(--foreground) }

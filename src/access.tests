@@ -14,6 +14,8 @@ test "each route keeps users apart" with scenarios {
     :shared("/_calls/account/join"),
     :shared("/_calls/reset/*"),
     :shared("/_calls/lists/all"),
+    :shared("/_calls/lists/one"),
+    :shared("/_calls/lists/takes_objections"),
   ])
 }
 
@@ -52,6 +54,7 @@ fn set_up_users(name: Str) -> Customer {
     staff_only: [
       "/_calls/people/*",
       "/_calls/owners/*",
+      "/_calls/publishing/*",
       "/_calls/vessels/*",
       "/_calls/lists/create",
       "/_calls/lists/change_terms",

@@ -1,10 +1,13 @@
 // What the scenes share: a small list whose figures can be worked out by hand.
+import calls { Seen }
 import test_tabs { BrowserTab, css }
-import server/scenarios { TestClient }
+import time
+import server/scenarios { TestClient, move_clock }
 import ../share/fleet { Entry }
 import ../share/terms { Terms }
 import ./account { signed_in }
 import ./lists { Sheet }
+import ./publishing
 import ./vessels
 
 pub const cod = Terms { species: "Cod", year: 2027, allowed_catch: 100_000, cap: 35 }
@@ -29,6 +32,20 @@ pub fn drafted() -> Desk {
   office.send(Server.vessels.add_all(id, cod_fleet))
   Desk { office, id }
 }
+
+// A scene starts on 1 March 2027, just after 09:00, and this is noon on that day of the month.
+pub fn march(day: Int) -> Moment {
+  time.parse("2027-03-{day.zero_pad(2)}T12:00:00Z") else panic("March has no such day")
+}
+
+// Owners may object to this list until noon on 2 March.
+pub fn published() -> Desk {
+  desk = drafted()
+  desk.office.send(Server.publishing.provisional(Seen.of(desk.sheet().version), march(2)))
+  desk
+}
+
+pub fn pass_deadline() { move_clock(27h) }
 
 pub fn Desk.sheet(self) -> Sheet { @office.send(Server.lists.one(@id)) }
 

@@ -1,21 +1,30 @@
 // The quota lists. Each divides one species' allowed catch for one fishing year.
 import calls { Edit, Seen }
-import server/backend { Staff, Tx, User }
+import server/backend { Now, Staff, Tx, User }
 import ../share/allocation { Allocation }
 import ../share/spelling
+import ../share/stage { Stage }
 import ../share/terms { Terms }
 import ./access
 import ./figures
 import ./state { QuotaList, State }
 
-pub data Summary { key id: Text, terms: Terms }
+pub data Summary { key id: Text, terms: Terms, stage: Stage }
 
 export query all(user: User, db: State) -> List<Summary> {
-  access.lists(db, user).map(((id, list)) => Summary { id, terms: list.terms })
+  access.lists(db, user).map(((id, list)) => Summary { id, terms: list.terms, stage: list.stage })
 }
 
 // All that's on a list's own screen.
-pub data Sheet { id: Text, terms: Terms, figures: Allocation, version: Version }
+pub data Sheet {
+  id: Text,
+  terms: Terms,
+  stage: Stage,
+  figures: Allocation,
+  provisional_at: Moment?,
+  version: Version,
+  may_manage: Bool,
+}
 
 // A list as an officer saw it. A mutation that takes one refuses if the list has changed since.
 pub data Version { id: Text, digest: Text }
@@ -26,8 +35,23 @@ pub fn version(id: Str, terms: Terms, shown: Allocation) -> Version {
 
 export query one(user: User, db: State, id: Text) -> Sheet {
   list = access.list(db, user, id)
-  shown = figures.drafted(db, id, list.terms)
-  Sheet { id, terms: list.terms, figures: shown, version: version(id, list.terms, shown) }
+  provisional = db.provisionals.get(id)
+  shown = provisional?.figures else figures.drafted(db, id, list.terms)
+  Sheet {
+    id,
+    terms: list.terms,
+    stage: list.stage,
+    figures: shown,
+    provisional_at: provisional?.at,
+    version: version(id, list.terms, shown),
+    may_manage: access.is_office(user),
+  }
+}
+
+// This goes by the server's clock. It's apart from the sheet, since a page that follows a query
+// which takes `now` has it run every few seconds.
+export query takes_objections(user: User, db: State, now: Now, id: Text) -> Bool {
+  access.list(db, user, id).stage.takes_objections(now)
 }
 
 export mutation create(_: Staff, edit db: State, edit tx: Tx, terms: Terms) -> Text {

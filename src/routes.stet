@@ -6,6 +6,7 @@ import ./account_mail
 import ./lists
 import ./owners
 import ./people
+import ./publishing
 import ./reset
 import ./state { database }
 import ./vessels
@@ -23,6 +24,7 @@ pub fn add(edit router: backend.Router) {
   lists.add_routes(edit router)
   owners.add_routes(edit router)
   vessels.add_routes(edit router)
+  publishing.add_routes(edit router)
   people.add_routes(edit router)
   reset.add_routes(edit router)
   backend.add_sign_out(edit router, database)

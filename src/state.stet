@@ -3,16 +3,19 @@
 import server/members
 import server/saved_state
 import server/store
+import ../share/allocation { Allocation }
 import ../share/fleet { Name, Share }
 import ../share/spelling { name_key }
+import ../share/stage { Stage }
 import ../share/terms { Terms }
+import ./procedure
 import ./roles { Role }
 
 // A form shows the message that follows each `where`.
 pub type UserName = Text
   where not it.is_blank() and it.char_count() <= 100, "Enter a name of up to 100 characters."
 
-pub data QuotaList { terms: Terms }
+pub data QuotaList { terms: Terms, stage: Stage = :draft }
 
 // Two lists for one species and year would give the same catch away twice.
 pub data ListIndexes { title: store.Index<Text> }
@@ -43,12 +46,17 @@ pub VesselIndexes is store.Indexes<VesselKey, Vessel> {
   fn add_keys(edit self, _key: VesselKey, vessel: Vessel) { @owner.add(vessel.owner_id) }
 }
 
+// Published figures are saved whole, so that no later change to a name or to the code alters them.
+// `by` is the officer's user id.
+pub data Publication { terms: Terms, figures: Allocation, at: Moment, by: Text }
+
 pub type State {
   // By user id. Show these to others, and not email addresses.
   pub names: store.Table<Text, UserName> = store.Table(),
   pub lists: store.Table<Text, QuotaList, store.InMemory, ListIndexes> = store.Table(),  // by id
   pub owners: store.Table<Text, Owner, store.InMemory, OwnerIndexes> = store.Table(),    // by id
   pub vessels: store.Table<VesselKey, Vessel, store.InMemory, VesselIndexes> = store.Table(),
+  pub provisionals: store.Table<Text, Publication> = store.Table(),  // by list id
 }
 
 pub State is store.Tables
@@ -73,7 +81,7 @@ pub State is saved_state.Stored {
   // nothing is saved. state.tests breaks each rule on purpose.
   fn rules(before: State, after: State, edit tx: saved_state.Tx) {
     // A new table won't compile until it's listed here.
-    State { names, lists, owners, vessels } = after
+    State { names, lists, owners, vessels, provisionals } = after
     is_office = tx.role >= Role.officer.rank()
 
     only_own_name = names.all_changes(before.names, (member_id, _, _) => member_id == tx.user_id)
@@ -82,12 +90,29 @@ pub State is saved_state.Stored {
     same_records = lists.all_changes(before.lists, (_, _, _) => false)
       and owners.all_changes(before.owners, (_, _, _) => false)
       and vessels.all_changes(before.vessels, (_, _, _) => false)
+      and provisionals.all_changes(before.provisionals, (_, _, _) => false)
     tx.guard_rule("only the office keeps the records", is_office or same_records)
+
+    in_order = lists.all_changes(before.lists, (_, old_list, new_list) => {
+      procedure.may_follow(old_list?.stage, new_list?.stage)
+    })
+
+    tx.guard_rule(
+      "a list only moves forward, and owners get the time that they were promised",
+      in_order,
+    )
+
+    stays_published = provisionals.all_old_rows(before.provisionals, _ => false)
+      and lists.all_changes(before.lists, (id, old_list, new_list) => {
+        not before.is_published(id) or old_list?.terms == new_list?.terms
+      })
+      and vessels.all_changes(before.vessels, (key, _, _) => not before.is_published(key.0))
+    tx.guard_rule("what has been published never changes", stays_published)
   }
 
   // These hold of all the rows, so a new release tests them on the rows that it starts with.
   fn invariants(before: State, after: State, edit checks: saved_state.Checks) {
-    State { lists, owners, vessels, .. } = after
+    State { lists, owners, vessels, provisionals, .. } = after
 
     has_list = vessels.all_changes(
       before.vessels,
@@ -109,5 +134,12 @@ pub State is saved_state.Stored {
         (id, _, _) => owners.has(id) or vessels.count_by(it => it.owner, id) == 0,
       )
     checks.guard_rule("a vessel has an owner", has_owner)
+
+    is_sound = provisionals.all_changes(before.provisionals, (_, _, it) => procedure.is_sound(it))
+    checks.guard_rule("published figures add up, with no owner over the cap", is_sound)
   }
+}
+
+fn State.is_published(self, list_id: Str) -> Bool {
+  @lists.get(list_id) is some(list) and list.stage is not :draft
 }

@@ -49,3 +49,51 @@ test "a vessel is on a list, and has an owner" {
     == "a vessel has an owner"
   expect broken_rule(drafted(), "office", db => db.owners.remove("alda")) == "a vessel has an owner"
 }
+
+const deadline = Moment.epoch() + 24h
+const out_of_order = "a list only moves forward, and owners get the time that they were promised"
+
+// The cap holds Alda at 600 kg, and nobody can take the rest.
+fn publication(kg: Int = 600, unassigned: Int = 400) -> Publication {
+  owner = fleet.Owner { id: "alda", name: "Alda" }
+  vessel = fleet.Vessel { number: 1, name: "Bára", owner, share: 5 }
+  holding = allocation.Holding { owner, is_capped: true, quotas: [allocation.Quota { vessel, kg }] }
+  Publication {
+    terms: cod,
+    figures: Allocation { holdings: [holding], unassigned },
+    at: Moment.epoch(),
+    by: "office",
+  }
+}
+
+fn set_stage(edit db: State, stage: Stage) { db.lists.put("cod", QuotaList { terms: cod, stage }) }
+
+fn published() -> State {
+  var db = drafted()
+  db.provisionals.put("cod", publication())
+  set_stage(edit db, :provisional(deadline))
+  db
+}
+
+test "a list doesn't go back to a draft, and its deadline is only put off" {
+  expect broken_rule(published(), "office", db => set_stage(edit db, :provisional(deadline + 1s)))
+    == ""
+  earlier = each(Stage.draft, Stage.provisional(deadline - 1s))
+  expect broken_rule(published(), "office", db => set_stage(edit db, earlier)) == out_of_order
+}
+
+test "what has been published never changes" {
+  rule = "what has been published never changes"
+  other_terms = QuotaList { terms: Terms { ..cod, cap: 70 }, stage: :provisional(deadline) }
+  expect broken_rule(published(), "office", db => db.lists.put("cod", other_terms)) == rule
+  expect broken_rule(published(), "office", db => db.vessels.put(("cod", 2), bara)) == rule
+  expect broken_rule(published(), "office", db => db.provisionals.put("cod", publication(500, 500)))
+    == rule
+}
+
+test "published figures add up, with no owner over the cap" {
+  expect broken_rule(drafted(), "office", db => db.provisionals.put("cod", publication())) == ""
+  unsound = each(publication(600, 399), publication(601, 399))
+  expect broken_rule(drafted(), "office", db => db.provisionals.put("cod", unsound))
+    == "published figures add up, with no owner over the cap"
+}

@@ -3,6 +3,7 @@ import icons { Icon }
 import ../../src/account
 import ../../src/lists { Summary }
 import ./layout { Shell }
+import ./progress { StageBadge }
 import ./terms_forms { NewListDialog }
 import ./wording { kg, percent }
 
@@ -42,10 +43,14 @@ view ListCard(summary: Summary) {
   <a class="card stack" href="/lists/{summary.id}" aria-label={summary.terms.title()}>
     <div class="row">
       <h2>{summary.terms.title()}</h2>
+      <span class="end"><StageBadge stage={summary.stage}/></span>
     </div>
     <dl class="facts">
       <div><dt>"Allowed catch"</dt><dd>{kg(summary.terms.allowed_catch)}</dd></div>
       <div><dt>"Cap on one owner"</dt><dd>{percent(summary.terms.cap)}</dd></div>
+      if summary.stage is :provisional(deadline) {
+        <div><dt>"Deadline to object"</dt><dd>{wording.moment(deadline)}</dd></div>
+      }
     </dl>
   </a>
 }

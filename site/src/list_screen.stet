@@ -1,9 +1,10 @@
 // One list: where it stands, its totals, and its figures.
 import widgets/tabs
 import ../../src/lists { Sheet }
-import ./draft_actions { DraftActions }
 import ./layout { Shell }
+import ./list_actions { ListActions }
 import ./owner_table { OwnerTable }
+import ./progress { Progress, StageBadge }
 import ./vessel_table { VesselTable }
 import ./wording { kg, percent }
 
@@ -14,12 +15,14 @@ table Tab | label: Str {
 
 view ListScreen(id: Text, edit tab: Tab = :owners) at "/lists/{id}" in Shell {
   live sheet = await Server.lists.one(id)
+  live is_open = await Server.lists.takes_objections(id)
 
   <title>{@sheet.terms.title()}</title>
   <header>
-    <h1>{@sheet.terms.title()}</h1>
-    <DraftActions sheet={@sheet}/>
+    <div class="row"><h1>{@sheet.terms.title()}</h1><StageBadge stage={@sheet.stage}/></div>
+    if @sheet.may_manage { <ListActions sheet={@sheet}/> }
   </header>
+  <Progress sheet={@sheet} is_open={@is_open}/>
   <Totals sheet={@sheet}/>
   <tabs.Tabs
     id="figures"

@@ -28,6 +28,7 @@ pub view VesselTable(sheet: Sheet) {
   var is_adding = false
   var is_importing = false
   var editing_number: Int? = none
+  live may_edit = sheet.may_manage and sheet.stage is :draft
   live rows = sheet.figures.quotas().map(row_of)
   live places = wording.places_for(@rows.map(row => row.share))
   live columns = [
@@ -37,13 +38,17 @@ pub view VesselTable(sheet: Sheet) {
     column("share", "Share", searchable: false),
     column("kg", "Quota (kg)", searchable: false),
     data_table.actions_column("Edit"),
-  ]
+  ].filter(it => @may_edit or not it.is_actions)
   live table = data_table.table(@rows, row => "{row.number}", @columns, default_sort: "number")
 
   <DataTable table={@table} label="Vessels" empty="No vessels have been entered yet.">
     view buttons() {
-      <button on.click={@is_importing = true}><Icon name={icons.clipboard_paste}/>"Import"</button>
-      <button on.click={@is_adding = true}><Icon name={icons.plus}/>"Add vessels"</button>
+      if @may_edit {
+        <button on.click={@is_importing = true}>
+          <Icon name={icons.clipboard_paste}/>"Import"
+        </button>
+        <button on.click={@is_adding = true}><Icon name={icons.plus}/>"Add vessels"</button>
+      }
     }
     view cell(row, field) {
       match field {

@@ -26,3 +26,5 @@ pub fn places_for(shares: [Points]) -> messages.Decimals {
 }
 
 expect places_for([12, 0.25, 3.5]) == 2 and places_for([]) == 0 and places_for([0.0000001]) == 7
+
+pub fn moment(at: Moment) -> Text { locale.date_time(at) }

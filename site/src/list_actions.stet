@@ -1,0 +1,63 @@
+// What an officer can do to a whole list.
+import calls
+import router
+import widgets/dialog
+import ../../src/lists { Sheet }
+import ./deadline_dialogs { ExtendDialog, PublishDialog }
+import ./terms_forms { TermsDialog }
+
+pub view ListActions(sheet: Sheet) {
+  match sheet.stage {
+    :draft => <DraftActions sheet={sheet}/>
+    :provisional(deadline) => <ProvisionalActions sheet={sheet} deadline={deadline}/>
+  }
+}
+
+view DraftActions(sheet: Sheet) {
+  live decision = calls.deciding_on(sheet.version)
+  var is_editing = false
+  var is_publishing = false
+
+  action discard() {
+    skip if running
+
+    is_sure = await dialog.confirm(
+      "Discard {sheet.terms.title()}?",
+      detail: "Its terms and its vessels will be deleted.",
+      accept: "Discard draft",
+      is_destructive: true,
+    )
+    if not is_sure { return }
+    await Server.lists.discard(@decision.seen)
+    router.push("/")
+  }
+
+  <div class="row">
+    <button class="ghost" on.click={discard()}>"Discard"</button>
+    <button on.click={@is_editing = true}>"Edit terms"</button>
+    <button
+      class="primary"
+      disabled={sheet.figures.holdings.is_empty()}
+      on.click={@is_publishing = true}
+    >
+      "Publish provisional list"
+    </button>
+  </div>
+  if @is_publishing {
+    <PublishDialog sheet={sheet} seen={@decision.seen} on.close={@is_publishing = false}/>
+  }
+  if @is_editing {
+    <TermsDialog sheet={sheet} on.close={@is_editing = false}/>
+  }
+}
+
+view ProvisionalActions(sheet: Sheet, deadline: Moment) {
+  var is_extending = false
+
+  <div class="row">
+    <button on.click={@is_extending = true}>"Extend deadline"</button>
+  </div>
+  if @is_extending {
+    <ExtendDialog list_id={sheet.id} deadline={deadline} on.close={@is_extending = false}/>
+  }
+}
