@@ -55,6 +55,7 @@ fn set_up_users(name: Str) -> Customer {
       "/_calls/people/*",
       "/_calls/owners/*",
       "/_calls/publishing/*",
+      "/_calls/representatives/*",
       "/_calls/vessels/*",
       "/_calls/lists/create",
       "/_calls/lists/change_terms",

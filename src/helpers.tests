@@ -5,9 +5,11 @@ import time
 import server/scenarios { TestClient, move_clock }
 import ../share/fleet { Entry }
 import ../share/terms { Terms }
-import ./account { signed_in }
+import ./account { joined, signed_in }
 import ./lists { Sheet }
+import ./owners
 import ./publishing
+import ./representatives
 import ./vessels
 
 pub const cod = Terms { species: "Cod", year: 2027, allowed_catch: 100_000, cap: 35 }
@@ -48,6 +50,18 @@ pub fn published() -> Desk {
 pub fn pass_deadline() { move_clock(27h) }
 
 pub fn Desk.sheet(self) -> Sheet { @office.send(Server.lists.one(@id)) }
+
+pub fn Desk.owner_id(self, owner: Str) -> Text {
+  register = @office.send(Server.owners.all())
+  copy (register.first_where(it => it.name == owner) else panic("no such owner")).id
+}
+
+// Someone who joins, and whom the office then names to act for this owner.
+pub fn Desk.representative(self, name: Str, owner: Str) -> TestClient {
+  member = joined(name)
+  @office.send(Server.representatives.add(@owner_id(owner), name, "{name}@example.com"))
+  member
+}
 
 // Each vessel's kilograms, in the order of their numbers.
 pub fn Desk.kilograms(self) -> List<Int> {

@@ -12,7 +12,9 @@ test "an officer publishes a draft, and members can then read it" with scenarios
   play(() => {
     desk = drafted()
     (office, ann) = (desk.office.open_tab("/lists/{desk.id}"), joined("ann").open_tab("/"))
+    _ = desk.representative("bo", "Bára ehf.")
     office.click("Publish provisional list")
+    expect office.has_text(css("dialog"), "Nobody can object for 3 owners on this list")
     expect office.has_text(css("dialog"), "This gives 100,000 kg to 6 vessels.")
     office.click("Publish")
     expect office.texts(css(".progress span")) == [

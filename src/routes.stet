@@ -7,6 +7,7 @@ import ./lists
 import ./owners
 import ./people
 import ./publishing
+import ./representatives
 import ./reset
 import ./state { database }
 import ./vessels
@@ -25,6 +26,7 @@ pub fn add(edit router: backend.Router) {
   owners.add_routes(edit router)
   vessels.add_routes(edit router)
   publishing.add_routes(edit router)
+  representatives.add_routes(edit router)
   people.add_routes(edit router)
   reset.add_routes(edit router)
   backend.add_sign_out(edit router, database)

@@ -35,6 +35,18 @@ pub OwnerIndexes is store.Indexes<Text, Owner> {
   fn add_keys(edit self, _id: Text, owner: Owner) { @name.add_unique(name_key(owner.name)) }
 }
 
+// A user's id, and the id of an owner whom they act for.
+pub type RepresentativeKey = (Text, Text)
+
+// `named_by` is the officer's user id.
+pub data Representative { named_by: Text, since: Moment }
+
+pub data RepresentativeIndexes { owner: store.Index<Text> }
+
+pub RepresentativeIndexes is store.Indexes<RepresentativeKey, Representative> {
+  fn add_keys(edit self, key: RepresentativeKey, _row: Representative) { @owner.add(key.1) }
+}
+
 // A list's id, and a vessel's number.
 pub type VesselKey = (Text, Int)
 
@@ -55,6 +67,8 @@ pub type State {
   pub names: store.Table<Text, UserName> = store.Table(),
   pub lists: store.Table<Text, QuotaList, store.InMemory, ListIndexes> = store.Table(),  // by id
   pub owners: store.Table<Text, Owner, store.InMemory, OwnerIndexes> = store.Table(),    // by id
+  pub representatives: store.Table<RepresentativeKey, Representative, store.InMemory, RepresentativeIndexes> =
+    store.Table(),
   pub vessels: store.Table<VesselKey, Vessel, store.InMemory, VesselIndexes> = store.Table(),
   pub provisionals: store.Table<Text, Publication> = store.Table(),  // by list id
 }
@@ -81,7 +95,7 @@ pub State is saved_state.Stored {
   // nothing is saved. state.tests breaks each rule on purpose.
   fn rules(before: State, after: State, edit tx: saved_state.Tx) {
     // A new table won't compile until it's listed here.
-    State { names, lists, owners, vessels, provisionals } = after
+    State { names, lists, owners, representatives, vessels, provisionals } = after
     is_office = tx.role >= Role.officer.rank()
 
     only_own_name = names.all_changes(before.names, (member_id, _, _) => member_id == tx.user_id)
@@ -89,6 +103,7 @@ pub State is saved_state.Stored {
 
     same_records = lists.all_changes(before.lists, (_, _, _) => false)
       and owners.all_changes(before.owners, (_, _, _) => false)
+      and representatives.all_changes(before.representatives, (_, _, _) => false)
       and vessels.all_changes(before.vessels, (_, _, _) => false)
       and provisionals.all_changes(before.provisionals, (_, _, _) => false)
     tx.guard_rule("only the office keeps the records", is_office or same_records)

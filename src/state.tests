@@ -19,6 +19,7 @@ test "only the office can set someone else's name" {
     == "only the office can set someone else's name"
 }
 
+const named = Representative { named_by: "office", since: Moment.epoch() }
 const bara = Vessel { name: "Bára", owner_id: "alda", share: 5 }
 
 // A draft with one vessel, whose owner is Alda.
@@ -38,6 +39,7 @@ test "only the office keeps the records" {
     == rule
   expect broken_rule(drafted(), user, db => db.owners.put("brim", Owner { name: "Brim" })) == rule
   expect broken_rule(drafted(), user, db => db.vessels.remove(("cod", 1))) == rule
+  expect broken_rule(drafted(), user, db => db.representatives.put(("ann", "alda"), named)) == rule
 }
 
 test "a vessel is on a list, and has an owner" {

@@ -38,6 +38,10 @@ pub view Shell(children: view()) in Layout {
             <Icon name={icons.scroll_text}/>
             "Lists"
           </a>
+          <a href="/owners" aria-current={if @section == "owners" { "page" }}>
+            <Icon name={icons.ship}/>
+            "Owners"
+          </a>
           <a href="/people" aria-current={if @section == "people" { "page" }}>
             <Icon name={icons.users}/>
             "People"

@@ -1,0 +1,2 @@
+.owner-sheet { --gap: 1.5rem }
+.owner-sheet section { --gap: 0.75rem }

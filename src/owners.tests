@@ -1,0 +1,84 @@
+import test_tabs { css }
+import server/scenarios { anonymous, checkpoint }
+import ../share/fleet { Entry }
+import ../share/terms { Terms }
+import ./account { joined, mailed_code, signed_in }
+import ./helpers { cod, cod_fleet, drafted, published, rows }
+import ./main { play }
+import ./people { invited }
+import ./representatives
+import ./vessels
+import ./reset
+import ./lists
+
+test "the office names a member, invites a stranger, and takes one off again"
+    with scenarios, test_tabs {
+  play(() => {
+    (desk, _, since) = (drafted(), joined("ann"), checkpoint())
+    tab = desk.office.open_tab("/owners")
+    tab.click("Manage Bára ehf.")
+    for (name, email) in [("Not Ann's name", "ANN@example.com"), ("Bo", "bo@example.com")] {
+      tab.type("Their name", name)
+      tab.type("Their email", email)
+      tab.click("Add representative")
+    }
+
+    expect tab.texts(css("dialog li small")) == ["ann@example.com", "bo@example.com, invited"]
+    anonymous().send(Server.reset.set_password(mailed_code("bo", since), "a-password"))
+    expect signed_in("bo").send(Server.account.my_name()) == "Bo"
+
+    tab.click("Remove ann")
+    tab.click("Remove")
+    tab.click("Close")
+    expect rows(tab, "Register of owners") == [
+      "Alda hf. | Nobody yet | Manage",
+      "Bára ehf. | Bo | Manage",
+      "Drangur ehf. | Nobody yet | Manage",
+      "Eyri ehf. | Nobody yet | Manage",
+    ]
+  })
+}
+
+test "nobody names themselves, and an officer can't be named" with scenarios {
+  play(() => {
+    (desk, ann, _) = (drafted(), joined("ann"), invited("olga", :officer))
+    alda = desk.owner_id("Alda hf.")
+    expect ann.send(Server.representatives.add(alda, "Ann", "ann@example.com")) fails e
+      and e.kind is :forbidden
+    expect desk.office.send(Server.representatives.add(alda, "Olga", "olga@example.com")) fails e
+      and e.message == "Someone in the office can't act for an owner."
+  })
+}
+
+test "a new name shows on drafts, but not on what was published" with scenarios, test_tabs {
+  play(() => {
+    desk = published()
+    next = desk.office.send(Server.lists.create(Terms { ..cod, year: 2028 }))
+    desk.office.send(Server.vessels.add(next, cod_fleet[0]))
+    tab = desk.office.open_tab("/owners")
+    tab.click("Manage Alda hf.")
+    tab.type("Owner's name", "bára  ehf.")
+    tab.click("Rename")
+    expect tab.is_visible("Another owner already has that name.")
+    tab.type("Owner's name", "Aldan hf.")
+    tab.click("Rename")
+    expect desk.office.send(Server.lists.one(next)).figures.holdings[0].owner.name == "Aldan hf."
+    expect desk.sheet().figures.holdings[0].owner.name == "Alda hf."
+  })
+}
+
+test "an owner is only removed once they have no vessel" with scenarios, test_tabs {
+  play(() => {
+    desk = drafted()
+    _ = desk.representative("ann", "Eyri ehf.")
+    expect desk.office.send(Server.owners.remove(desk.owner_id("Eyri ehf."))) fails e
+      and e.message == "Eyri ehf. has a vessel on a list, so they can't be removed."
+
+    sold = Edit.of(cod_fleet[4], Entry { ..cod_fleet[4], owner: "Alda hf." })
+    _ = desk.office.send(Server.vessels.change(desk.id, 1005, sold))
+    tab = desk.office.open_tab("/owners")
+    tab.click("Manage Eyri ehf.")
+    tab.click("Remove from the register")
+    expect rows(tab, "Register of owners").size == 3
+  })
+}

@@ -1,0 +1,42 @@
+// The office names the people who may act for each owner. Nobody can claim to by themselves.
+import calls
+import server/backend { After, Staff, Tx }
+import server/members
+import server/password_reset
+import ./account { UserName }
+import ./account_mail
+import ./owners
+import ./roles { Role }
+import ./state { database, Representative, State }
+
+// Someone who has no account yet is invited by mail. Otherwise they keep the name that they have.
+export mutation add(_: Staff, owner_id: Text, name: UserName, email: Text) -> After<Naming, ()> {
+  account_mail.check_can_send()
+  After(Naming { owner_id, name, email })
+}
+
+data Naming { owner_id: Text, name: UserName, email: Text }
+
+Naming is backend.Change {
+  fn save(self, officer: Staff, edit db: State, edit tx: Tx) {
+    _ = owners.get(db, @owner_id)
+    member = tx.members.by_name(@email.trim()) else {
+      invitee = password_reset.invite(edit tx, @email.trim(), members.as_staff(officer), database)
+      db.names.put(invitee.id, @name)
+      invitee
+    }
+
+    if member.role >= Role.officer.rank() {
+      fail calls.invalid("Someone in the office can't act for an owner.", field: "email")
+    }
+
+    db.representatives.put((member.id, @owner_id), Representative {
+      named_by: officer.id,
+      since: tx.now,
+    })
+  }
+}
+
+export mutation remove(_: Staff, edit db: State, owner_id: Text, user_id: Text) {
+  db.representatives.remove((user_id, owner_id))
+}
