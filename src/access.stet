@@ -2,10 +2,22 @@
 // test the user themselves. An export that takes `Staff` is only for the office.
 import calls
 import server/backend { Staff, User }
+import server/private_rows { Private }
 import ./roles { Role }
-import ./state { QuotaList, State }
+import ./state { Objection, QuotaList, State, Statement, VesselKey }
 
 pub fn is_office(user: User) -> Bool { user.role >= Role.officer.rank() }
+
+fn represents(db: State, user: User, owner_id: Str) -> Bool {
+  db.representatives.has((user.id, owner_id))
+}
+
+// The ids of the owners whom `user` acts for.
+pub fn own_owner_ids(db: State, user: User) -> List<Text> {
+  db.representatives.all().under(user.id).keys().map(key => key.1)
+}
+
+// ## Lists
 
 fn may_read(user: User, list: QuotaList) -> Bool { list.stage is not :draft or is_office(user) }
 
@@ -44,3 +56,36 @@ fn deadline_of(list: QuotaList) -> Moment {
 }
 
 const no_such_list = "There's no such list. It may have been discarded."
+
+// ## Objections
+
+// The objections to a list that `user` may know of. The office has all of them.
+pub fn objections(db: State, user: User, list_id: Str) -> List<(VesselKey, Objection)> {
+  _ = list(db, user, list_id)
+  db.objections.all().under(list_id).to_list().filter(((key, _)) => {
+    is_office(user)
+      or (db.vessels.get(key) is some(vessel) and represents(db, user, vessel.owner_id))
+  })
+}
+
+// Returns none unless `user` is in the office, or acts for the owner whose text this is.
+pub fn statement(db: State, user: User, stored: Private<Statement>) -> read Statement? {
+  from stored
+
+  claim (result is not none)
+    == (user.role >= Role.officer.rank() or db.representatives.has((user.id, stored.owner)))
+
+  if not (is_office(user) or represents(db, user, stored.owner)) { return none }
+  stored.read(private_rows.read_as(stored.owner))
+}
+
+// A vessel that `user` may object about, on a list that's still provisional. Nothing here looks at
+// the objections, so a refusal doesn't tell a stranger whether there is one.
+pub fn own_vessel(db: State, user: User, list_id: Str, number: Int) -> state.Vessel {
+  _ = deadline_of(list(db, user, list_id))
+  if db.vessels.get((list_id, number)) is some(vessel) and represents(db, user, vessel.owner_id) {
+    return vessel
+  }
+
+  fail calls.forbidden("Only someone who acts for a vessel's owner can object about its share.")
+}

@@ -1,13 +1,18 @@
 import server/access_test { Customer }
-import server/scenarios { anonymous }
+import server/scenarios { TestClient, anonymous }
 import server/two_worlds
+import ../share/fleet { Entry, Name }
+import ../share/terms { Species, Terms }
 import ./account { joined, signed_in }
+import ./helpers { Desk, cod, cod_fleet, plea, published }
 import ./main { play }
+import ./objections { Plea }
 import ./people { invited }
+import ./lists
+import ./vessels
 
 // This fails if a user can see or change what's another's, or use what's only for staff. It finds
-// each export by itself, so keep it when you replace the example. If the app is meant to share
-// something, list that here.
+// each export by itself. What's listed here is meant to be shared, as the published lists are.
 test "each route keeps users apart" with scenarios {
   set_time_limit(5m)
   access_test.run(play, set_up_users, [
@@ -20,8 +25,7 @@ test "each route keeps users apart" with scenarios {
 }
 
 // The test above lets a `:shared` route send anything. This one plays a scene twice, changing only
-// a secret, and fails if any route then sends an outsider something different. Copy it for each
-// thing that your app hides, such as a private title or a bid.
+// a secret, and fails if any route then sends an outsider something different.
 test "only staff can tell what a member's email address is" with scenarios {
   set_time_limit(5m)
   two_worlds.run(play, worlds => {
@@ -35,6 +39,22 @@ test "only staff can tell what a member's email address is" with scenarios {
   })
 }
 
+test "other owners can't tell that an objection has been lodged" with scenarios {
+  set_time_limit(5m)
+  two_worlds.run(play, worlds => {
+    desk = published()
+    (bo, ann) = (desk.representative("bo", "Bára ehf."), desk.representative("ann", "Alda hf."))
+    desk.lodge(ann, 1001, 31)
+    _ = worlds.secretly(
+      owner: bo,
+      outsiders: [ann, joined("sam"), anonymous()],
+      () => bo.post_call(Server.objections.lodge(desk.id, 1002, plea(30))),
+    )
+    _ = ann.post_call(Server.objections.lodge(desk.id, 1002, plea(1)))
+    _ = ann.post_call(Server.objections.amend(desk.id, 1002, calls.Edit.of(plea(30), plea(1))))
+  })
+}
+
 // List what a lower role may use after `except`, so that a route that's added later is refused too.
 const only_for_admins = """
   /_calls/people/* except /_calls/people/list /_calls/people/invite /_calls/people/withdraw
@@ -44,12 +64,12 @@ const only_for_admins = """
 // This is called for each of two users, on one server. If the test can't make an export work, it
 // prints a line to add here, and a release waits for that.
 fn set_up_users(name: Str) -> Customer {
-  (user, signed_out, admin) = (joined(name), joined("old-{name}"), signed_in("admin"))
+  (signed_out, admin) = (joined("old-{name}"), signed_in("admin"))
   expect signed_out.post("/_calls/sign_out", "").status() == 204
   ((clerk, _), (leaver, leaver_id)) =
     (invited("clerk-{name}", :officer), invited("left-{name}", :officer))
   Customer {
-    people: [user],
+    people: [set_up_owner(admin, name)],
     staff: [copy admin, copy clerk],  // They may see every user's data.
     staff_only: [
       "/_calls/people/*",
@@ -64,4 +84,18 @@ fn set_up_users(name: Str) -> Customer {
     refused: [(signed_out, "/_calls/account/my_name"), (clerk, only_for_admins)],
     leavers: [(leaver, admin.new_call(Server.people.set_disabled(leaver_id, true)))],
   }
+}
+
+// Returns the representative of an owner who has objected to a list.
+fn set_up_owner(office: TestClient, name: Str) -> TestClient {
+  species = Species.of("Cod {name}") else panic("that's short enough")
+  owner = Name.of("Owner {name}") else panic("that's short enough")
+  desk = Desk { office, id: office.send(Server.lists.create(Terms { ..cod, species })) }
+  office.send(Server.vessels.add_all(desk.id, cod_fleet.map(entry => Entry { ..entry, owner })))
+  desk.publish()
+
+  user = desk.representative(name, owner)
+  grounds = objections.Statement.of("The grounds of {name}") else panic("that's short enough")
+  user.send(Server.objections.lodge(desk.id, 1001, Plea { share: 31, grounds }))
+  user
 }

@@ -3,10 +3,11 @@ import calls { Seen }
 import test_tabs { BrowserTab, css }
 import time
 import server/scenarios { TestClient, move_clock }
-import ../share/fleet { Entry }
+import ../share/fleet { Entry, Share, VesselNumber }
 import ../share/terms { Terms }
 import ./account { joined, signed_in }
 import ./lists { Sheet }
+import ./objections { Objection, Plea }
 import ./owners
 import ./publishing
 import ./representatives
@@ -43,8 +44,12 @@ pub fn march(day: Int) -> Moment {
 // Owners may object to this list until noon on 2 March.
 pub fn published() -> Desk {
   desk = drafted()
-  desk.office.send(Server.publishing.provisional(Seen.of(desk.sheet().version), march(2)))
+  desk.publish()
   desk
+}
+
+pub fn Desk.publish(self) {
+  @office.send(Server.publishing.provisional(Seen.of(@sheet().version), march(2)))
 }
 
 pub fn pass_deadline() { move_clock(27h) }
@@ -61,6 +66,18 @@ pub fn Desk.representative(self, name: Str, owner: Str) -> TestClient {
   member = joined(name)
   @office.send(Server.representatives.add(@owner_id(owner), name, "{name}@example.com"))
   member
+}
+
+pub fn plea(share: Share) -> Plea { Plea { share, grounds: "A transfer was never recorded." } }
+
+pub fn Desk.lodge(self, member: TestClient, number: VesselNumber, share: Share) {
+  member.send(Server.objections.lodge(@id, number, plea(share)))
+}
+
+// The objection about this vessel, as the office sees it now.
+pub fn Desk.objection(self, number: Int) -> Objection {
+  all = @office.send(Server.objections.all(@id))
+  copy (all.first_where(it => it.vessel.number == number) else panic("no such objection"))
 }
 
 // Each vessel's kilograms, in the order of their numbers.

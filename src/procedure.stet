@@ -1,6 +1,7 @@
 // The longer tests that `State.rules` and `State.invariants` make.
+import server/saved_state { Tx }
 import ../share/stage { Stage }
-import ./state { Publication }
+import ./state { Publication, State, VesselKey }
 
 // A list that doesn't exist has no stage.
 pub fn may_follow(earlier: Stage?, later: Stage?) -> Bool {
@@ -9,6 +10,14 @@ pub fn may_follow(earlier: Stage?, later: Stage?) -> Bool {
     (some(:provisional(promised)), some(:provisional(deadline))) => deadline >= promised
     else => earlier == later
   }
+}
+
+// Whether this change may lodge, reword or withdraw the objection about a vessel.
+pub fn may_plead(before: State, tx: Tx, key: VesselKey, is_withdrawal: Bool) -> Bool {
+  before.vessels.get(key) is some(vessel)
+    and before.representatives.has((tx.user_id, vessel.owner_id))
+    and before.lists.get(key.0)?.stage is some(:provisional(deadline))
+    and (is_withdrawal or tx.now < deadline)
 }
 
 // This adds the figures up for itself, and takes nothing from the code that worked them out.

@@ -4,6 +4,7 @@ import server/http
 import ./account
 import ./account_mail
 import ./lists
+import ./objections
 import ./owners
 import ./people
 import ./publishing
@@ -23,6 +24,7 @@ pub fn config() -> http.Config {
 pub fn add(edit router: backend.Router) {
   account.add_routes(edit router)
   lists.add_routes(edit router)
+  objections.add_routes(edit router)
   owners.add_routes(edit router)
   vessels.add_routes(edit router)
   publishing.add_routes(edit router)

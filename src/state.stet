@@ -1,6 +1,7 @@
 // What the server saves, and the rules that it follows. Rows are held in memory, and each change is
 // synced to a log on disk before the reply is sent.
 import server/members
+import server/private_rows { Private }
 import server/saved_state
 import server/store
 import ../share/allocation { Allocation }
@@ -62,6 +63,13 @@ pub VesselIndexes is store.Indexes<VesselKey, Vessel> {
 // `by` is the officer's user id.
 pub data Publication { terms: Terms, figures: Allocation, at: Moment, by: Text }
 
+// `authors` has the user id of whoever lodged it, and then of any others who have changed it.
+pub data Objection { share: Share, authors: List<Text>, lodged_at: Moment }
+
+pub type Statement = Text
+  where not it.is_blank() and it.char_count() <= 4_000,
+    "Give the reasons, in up to 4,000 characters."
+
 pub type State {
   // By user id. Show these to others, and not email addresses.
   pub names: store.Table<Text, UserName> = store.Table(),
@@ -71,6 +79,12 @@ pub type State {
     store.Table(),
   pub vessels: store.Table<VesselKey, Vessel, store.InMemory, VesselIndexes> = store.Table(),
   pub provisionals: store.Table<Text, Publication> = store.Table(),  // by list id
+
+  // A vessel has at most one objection, so two can never ask for different shares for it.
+  pub objections: store.Table<VesselKey, Objection> = store.Table(),
+
+  // An objection's text. It belongs to the vessel's owner, and only access.statement can read it.
+  pub grounds: store.Table<VesselKey, Private<Statement>> = store.Table(),
 }
 
 pub State is store.Tables
@@ -95,7 +109,8 @@ pub State is saved_state.Stored {
   // nothing is saved. state.tests breaks each rule on purpose.
   fn rules(before: State, after: State, edit tx: saved_state.Tx) {
     // A new table won't compile until it's listed here.
-    State { names, lists, owners, representatives, vessels, provisionals } = after
+    State { names, lists, owners, representatives, vessels, provisionals, objections, grounds } =
+      after
     is_office = tx.role >= Role.officer.rank()
 
     only_own_name = names.all_changes(before.names, (member_id, _, _) => member_id == tx.user_id)
@@ -123,11 +138,20 @@ pub State is saved_state.Stored {
       })
       and vessels.all_changes(before.vessels, (key, _, _) => not before.is_published(key.0))
     tx.guard_rule("what has been published never changes", stays_published)
+
+    by_its_owner = objections.all_changes(before.objections, (key, _, objection) => {
+      procedure.may_plead(before, tx, key, is_withdrawal: objection is none)
+    })
+      and grounds.all_changes(before.grounds, (key, _, text) => {
+        procedure.may_plead(before, tx, key, is_withdrawal: text is none)
+      })
+
+    tx.guard_rule("only a vessel's owner objects about it, and only in time", by_its_owner)
   }
 
   // These hold of all the rows, so a new release tests them on the rows that it starts with.
   fn invariants(before: State, after: State, edit checks: saved_state.Checks) {
-    State { lists, owners, vessels, provisionals, .. } = after
+    State { lists, owners, vessels, provisionals, grounds, .. } = after
 
     has_list = vessels.all_changes(
       before.vessels,
@@ -149,6 +173,12 @@ pub State is saved_state.Stored {
         (id, _, _) => owners.has(id) or vessels.count_by(it => it.owner, id) == 0,
       )
     checks.guard_rule("a vessel has an owner", has_owner)
+
+    is_owners = grounds.all_changes(before.grounds, (key, _, text) => {
+      text is none or text?.owner == vessels.get(key)?.owner_id
+    })
+
+    checks.guard_rule("an objection's text is kept for the vessel's owner", is_owners)
 
     is_sound = provisionals.all_changes(before.provisionals, (_, _, it) => procedure.is_sound(it))
     checks.guard_rule("published figures add up, with no owner over the cap", is_sound)

@@ -5,9 +5,14 @@ const cod = Terms { species: "Cod", year: 2027, allowed_catch: 1_000, cap: 60 }
 
 // Returns the name of a rule that `user_id` would break by this edit, or "" if there's none. The
 // user "office" is an officer.
-fn broken_rule(before: State, user_id: Str, make_edit: fn(edit State)) -> Text {
+fn broken_rule(
+  before: State,
+  user_id: Str,
+  now: Moment = Moment.epoch(),
+  make_edit: fn(edit State),
+) -> Text {
   role = if user_id == "office" { Role.officer } else { Role.member }
-  var after = copy before, tx = saved_state.fake_tx(user_id, Moment.epoch(), role.rank())
+  var after = copy before, tx = saved_state.fake_tx(user_id, now, role.rank())
   make_edit(edit after)
   saved_state.run_rules(before, after, edit tx)
   if tx.broken_rule is some(rule) { "{rule.text()}" } else { "" }
@@ -22,12 +27,13 @@ test "only the office can set someone else's name" {
 const named = Representative { named_by: "office", since: Moment.epoch() }
 const bara = Vessel { name: "Bára", owner_id: "alda", share: 5 }
 
-// A draft with one vessel, whose owner is Alda.
+// A draft with one vessel, whose owner is Alda. Ann acts for Alda.
 fn drafted() -> State {
   var db = State {}
   db.lists.put("cod", QuotaList { terms: cod })
   db.owners.put("alda", Owner { name: "Alda" })
   db.vessels.put(("cod", 1), bara)
+  db.representatives.put(("ann", "alda"), named)
   db
 }
 
@@ -39,7 +45,7 @@ test "only the office keeps the records" {
     == rule
   expect broken_rule(drafted(), user, db => db.owners.put("brim", Owner { name: "Brim" })) == rule
   expect broken_rule(drafted(), user, db => db.vessels.remove(("cod", 1))) == rule
-  expect broken_rule(drafted(), user, db => db.representatives.put(("ann", "alda"), named)) == rule
+  expect broken_rule(drafted(), user, db => db.representatives.put(("bo", "alda"), named)) == rule
 }
 
 test "a vessel is on a list, and has an owner" {
@@ -98,4 +104,44 @@ test "published figures add up, with no owner over the cap" {
   unsound = each(publication(600, 399), publication(601, 399))
   expect broken_rule(drafted(), "office", db => db.provisionals.put("cod", unsound))
     == "published figures add up, with no owner over the cap"
+}
+
+const about_bara: VesselKey = ("cod", 1)
+const objection = Objection { share: 6, authors: ["ann"], lodged_at: Moment.epoch() }
+
+fn put_grounds(edit db: State, owner_id: Str, text: Statement) {
+  db.grounds.put(about_bara, Private(owner_id, text))
+}
+
+fn objected() -> State {
+  var db = published()
+  db.objections.put(about_bara, objection)
+  put_grounds(edit db, "alda", "It's wrong.")
+  db
+}
+
+test "only a vessel's owner objects about it, and only in time" {
+  rule = "only a vessel's owner objects about it, and only in time"
+  expect broken_rule(
+    published(),
+    "ann",
+    deadline - 1ms,
+    db => db.objections.put(about_bara, objection),
+  ) == ""
+  expect broken_rule(published(), "ann", deadline, db => db.objections.put(about_bara, objection))
+    == rule
+  expect broken_rule(drafted(), "ann", db => db.objections.put(about_bara, objection)) == rule
+  expect broken_rule(objected(), "ann", deadline, db => put_grounds(edit db, "alda", "Reworded."))
+    == rule
+  expect broken_rule(objected(), "ann", deadline, db => db.objections.remove(about_bara)) == ""
+
+  other = each("bo", "office")
+  expect broken_rule(published(), other, db => db.objections.put(about_bara, objection)) == rule
+  expect broken_rule(objected(), other, db => db.objections.remove(about_bara)) == rule
+  expect broken_rule(objected(), other, db => put_grounds(edit db, "alda", "Reworded.")) == rule
+}
+
+test "an objection's text is kept for the vessel's owner" {
+  expect broken_rule(published(), "ann", db => put_grounds(edit db, "brim", "It's wrong."))
+    == "an objection's text is kept for the vessel's owner"
 }
