@@ -60,3 +60,17 @@ dialog.roomy { width: 44rem }
 .progress li span { font-size: 0.875rem; color: var(--muted-foreground) }
 .progress li.done { border-color: var(--primary); color: var(--foreground) }
 .progress li[aria-current] { border-color: light-dark(#dd9a12, #e9b340); color: var(--foreground) }
+
+/* An owner's quota, and objections */
+.facts .own { margin-top: 0.35rem; padding-top: 0.6rem; border-top: 1px solid var(--border); font-weight: 600 }
+.facts .own dt { color: inherit }
+.own-quota { --gap: 1.25rem }
+.headline { display: grid; gap: 0.15rem; padding: 1.25rem 1.5rem; border-radius: var(--radius); color: #fff; background: linear-gradient(120deg, #17649e, #0a2740); print-color-adjust: exact }
+.headline strong { font: 700 2.25rem/1.15 var(--font-heading) }
+.headline p { margin: 0; color: #d6e7f5 }
+.estimate { --gap: 0.5rem; padding: 0.875rem 1rem; border-radius: var(--radius); background: var(--muted) }
+.statement { min-height: 7rem }
+.objection { --gap: 0.75rem }
+.objection blockquote { max-width: 48rem; margin: 0; color: inherit; white-space: pre-wrap; overflow-wrap: anywhere }
+.byline { display: flex; flex-wrap: wrap; gap: 0.25rem 1.25rem; font-size: 0.85rem }
+.byline span { display: inline-flex; align-items: center; gap: 0.3rem }

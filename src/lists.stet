@@ -9,10 +9,29 @@ import ./access
 import ./figures
 import ./state { QuotaList, State }
 
-pub data Summary { key id: Text, terms: Terms, stage: Stage }
+// The total that a list gives an owner whom this person acts for.
+pub data OwnTotal { owner: Text, kg: Int }
+
+pub data Summary { key id: Text, terms: Terms, stage: Stage, own_totals: List<OwnTotal> }
 
 export query all(user: User, db: State) -> List<Summary> {
-  access.lists(db, user).map(((id, list)) => Summary { id, terms: list.terms, stage: list.stage })
+  owner_ids = access.own_owner_ids(db, user)
+  access.lists(db, user).map(((id, list)) => Summary {
+    id,
+    terms: list.terms,
+    stage: list.stage,
+    own_totals: db.provisionals.read(id, it => totals_of(it.figures, owner_ids)) else [],
+  })
+}
+
+fn totals_of(published: Allocation, owner_ids: [Text]) -> List<OwnTotal> {
+  own = published.holdings.filter(holding => owner_ids.has(holding.owner.id))
+  own.map(holding => OwnTotal { owner: holding.owner.name, kg: holding.kg() })
+}
+
+// The names of the owners whom this person acts for.
+export query own_owners(user: User, db: State) -> List<Text> {
+  access.own_owner_ids(db, user).filter_map(id => db.owners.get(id)).map(owner => Text(owner.name))
 }
 
 // All that's on a list's own screen.
@@ -24,6 +43,7 @@ pub data Sheet {
   provisional_at: Moment?,
   version: Version,
   may_manage: Bool,
+  own_owner_ids: List<Text>,
 }
 
 // A list as an officer saw it. A mutation that takes one refuses if the list has changed since.
@@ -45,6 +65,7 @@ export query one(user: User, db: State, id: Text) -> Sheet {
     provisional_at: provisional?.at,
     version: version(id, list.terms, shown),
     may_manage: access.is_office(user),
+    own_owner_ids: access.own_owner_ids(db, user),
   }
 }
 

@@ -1,7 +1,8 @@
 import tasks
+import test_tabs { css }
 import server/scenarios { anonymous, kill, start }
 import ./account { joined }
-import ./helpers { drafted, pass_deadline, plea, published }
+import ./helpers { drafted, pass_deadline, plea, published, rows }
 import ./main { play }
 import ./representatives
 import ./owners
@@ -91,5 +92,54 @@ test "when two colleagues object about one vessel at once, one is told of the ot
     refused = replies.find_where(reply => reply.contains("already an objection about Björg"))
       else panic("both were saved")
     expect desk.objection(1002).plea == pleas[1 - refused]
+  })
+}
+
+// ## Through the page
+
+test "an owner sees their own quota first, and a stranger has none" with scenarios, test_tabs {
+  play(() => {
+    desk = published()
+    tab = desk.representative("dan", "Drangur ehf.").open_tab("/")
+    expect tab.is_visible("You act for Drangur ehf.") and tab.texts(css(".own dd")) == ["19,500 kg"]
+    tab.click("Cod 2027/28")
+    expect tab.texts(css(".headline > *"))
+      == ["Drangur ehf.", "19,500 kg", "That's 15,500 kg under the cap."]
+    expect rows(tab, "Your vessels")
+      == ["Dögg | 1004 | 12.5 | 16,250 | Object", "Dagur | 1006 | 2.5 | 3,250 | Object"]
+
+    pass_deadline()
+    tab.reload()
+    expect tab.is_visible("Dögg") and not tab.is_visible("Object about Dögg")
+    expect not joined("sam").open_tab("/lists/{desk.id}?tab=own").is_visible("Your quota")
+  })
+}
+
+test "an owner tries a share, lodges it once though the reply is lost, amends it and withdraws it"
+    with scenarios, test_tabs {
+  play(() => {
+    desk = published()
+    tab = desk.representative("dan", "Drangur ehf.").open_tab("/lists/{desk.id}")
+    tab.click("Object about Dagur")
+
+    // The three under the cap would have 65 points, so each point would get 1,000 kg.
+    tab.type("The share that it should have", "17.5")
+    expect tab.texts(css(".estimate dd"))
+      == ["3,250 → 17,500 kg (+14,250)", "19,500 → 30,000 kg (+10,500)"]
+    tab.type("Your grounds", "We bought 15 points in May.")
+    tab.set_network(:lost_reply(1))
+    tab.click("Lodge objection")
+    expect test_tabs.becomes_true(20s, () => tab.count(css("dialog")) == 0)
+    expect tab.texts(css(".objection h3")) == ["Dagur: a share of 17.5, in place of 2.5"]
+
+    tab.click("Amend the objection about Dagur")
+    tab.type("The share that it should have", "90")
+    expect tab.is_visible("The cap would hold your total at 35,000 kg.")
+    tab.click("Save")
+    expect desk.objection(1006).plea == Plea { share: 90, grounds: "We bought 15 points in May." }
+
+    tab.click("Withdraw the objection about Dagur")
+    tab.click(css("dialog button", text: "Withdraw"))
+    expect tab.is_visible("Object about Dagur") and not tab.is_visible("Your objections")
   })
 }

@@ -1,5 +1,6 @@
 // The first screen, which has every list that this person may read.
 import icons { Icon }
+import locale
 import ../../src/account
 import ../../src/lists { Summary }
 import ./layout { Shell }
@@ -10,13 +11,22 @@ import ./wording { kg, percent }
 view HomeScreen() at "/" in Shell {
   live summaries = await Server.lists.all()
   live is_office = await Server.account.is_staff()
+  live own_owners = await Server.lists.own_owners()
   var is_adding = false
 
   <title>"Quota lists"</title>
   <header>
     <hgroup>
       <h1>"Quota lists"</h1>
-      <p>"Each divides one species' allowed catch for a fishing year."</p>
+      <p>
+        if not @own_owners.is_empty() {
+          "You act for {locale.list(@own_owners)}"
+        } else if @is_office {
+          "Each divides one species' allowed catch for a fishing year."
+        } else {
+          "To see your own quota and to object, ask the office to name you as an owner's representative."
+        }
+      </p>
     </hgroup>
     if @is_office {
       <button class="primary" on.click={@is_adding = true}>
@@ -50,6 +60,9 @@ view ListCard(summary: Summary) {
       <div><dt>"Cap on one owner"</dt><dd>{percent(summary.terms.cap)}</dd></div>
       if summary.stage is :provisional(deadline) {
         <div><dt>"Deadline to object"</dt><dd>{wording.moment(deadline)}</dd></div>
+      }
+      for i, total in summary.own_totals key i {
+        <div class="own"><dt>{total.owner}</dt><dd>{kg(total.kg)}</dd></div>
       }
     </dl>
   </a>

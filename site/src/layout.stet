@@ -32,12 +32,12 @@ pub view Shell(children: view()) in Layout {
   <div class="shell">
     <header>
       <a class="brand" href="/"><Icon name={icons.fish}/>"Quota Office"</a>
-      if @is_office {
-        <nav>
-          <a href="/" aria-current={if @section == "lists" { "page" }}>
-            <Icon name={icons.scroll_text}/>
-            "Lists"
-          </a>
+      <nav>
+        <a href="/" aria-current={if @section == "lists" { "page" }}>
+          <Icon name={icons.scroll_text}/>
+          "Lists"
+        </a>
+        if @is_office {
           <a href="/owners" aria-current={if @section == "owners" { "page" }}>
             <Icon name={icons.ship}/>
             "Owners"
@@ -46,8 +46,8 @@ pub view Shell(children: view()) in Layout {
             <Icon name={icons.users}/>
             "People"
           </a>
-        </nav>
-      }
+        }
+      </nav>
       <div class="row end">
         <a class="account-link" href="/account" aria-label="Your account">
           <Avatar name={@name}/>

@@ -1,21 +1,28 @@
 // One list: where it stands, its totals, and its figures.
 import widgets/tabs
 import ../../src/lists { Sheet }
+import ../../src/objections
 import ./layout { Shell }
 import ./list_actions { ListActions }
+import ./own_quota { OwnQuota }
 import ./owner_table { OwnerTable }
 import ./progress { Progress, StageBadge }
 import ./vessel_table { VesselTable }
 import ./wording { kg, percent }
 
 table Tab | label: Str {
+  own     | "Your quota"
   owners  | "Owners"
   vessels | "Vessels"
 }
 
-view ListScreen(id: Text, edit tab: Tab = :owners) at "/lists/{id}" in Shell {
+view ListScreen(id: Text, edit tab: Tab? = none) at "/lists/{id}" in Shell {
   live sheet = await Server.lists.one(id)
   live is_open = await Server.lists.takes_objections(id)
+  live objections = await Server.objections.all(id)
+  live own_holdings = @sheet.figures.holdings.filter(it => @sheet.own_owner_ids.has(it.owner.id))
+  live offered = Tab.all.filter(it => it != :own or not @own_holdings.is_empty())
+  live shown = @offered.first_where(it => it == @tab) else @offered[0]
 
   <title>{@sheet.terms.title()}</title>
   <header>
@@ -27,14 +34,19 @@ view ListScreen(id: Text, edit tab: Tab = :owners) at "/lists/{id}" in Shell {
   <tabs.Tabs
     id="figures"
     aria-label="Figures"
-    items={Tab.all}
-    selected={@tab}
+    items={@offered}
+    selected={@shown}
     on.select={@tab = value}
   >
     view label(item) { {item.label} }
   </tabs.Tabs>
-  <tabs.Panel id="figures">
-    match @tab {
+  <tabs.Panel id="figures" class="stack">
+    match @shown {
+      :own => {
+        for holding in @own_holdings key holding.owner.id {
+          <OwnQuota sheet={@sheet} holding={holding} objections={@objections} is_open={@is_open}/>
+        }
+      }
       :owners => <OwnerTable sheet={@sheet}/>
       :vessels => <VesselTable sheet={@sheet}/>
     }

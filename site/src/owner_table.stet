@@ -66,6 +66,9 @@ pub view OwnerTable(sheet: Sheet) {
       match field {
         "name" => {
           {row.name}
+          if sheet.own_owner_ids.has(row.id) {
+            " " <span class="badge primary after-name">"You"</span>
+          }
           if row.is_capped {
             " " <span class="badge warning after-name">"At the cap"</span>
           }

@@ -1,0 +1,51 @@
+// How the figures differ between two allocations of the same vessels.
+import ../../share/allocation { Allocation }
+import ../../share/fleet { Owner, Share, Vessel }
+
+pub data Move { before: Int, after: Int }
+
+pub fn Move.change(self) -> Int { @after - @before }
+
+// `vessel` has the share that it had before.
+pub data VesselMove { vessel: Vessel, new_share: Share, kg: Move }
+
+pub data OwnerMove {
+  owner: Owner,
+  kg: Move,
+  was_capped: Bool,
+  is_capped: Bool,
+  vessels: List<VesselMove>,
+}
+
+pub data Comparison { owners: List<OwnerMove>, unassigned: Move }
+
+// A correction only changes a share, so both have their owners and their vessels in the same order.
+pub fn compare(before: Allocation, after: Allocation) -> Comparison {
+  owners = List.filled_by(before.holdings.size, i => {
+    (earlier, later) = (before.holdings[i], after.holdings[i])
+    if earlier.owner.id != later.owner.id { panic("the owners are in another order") }
+    vessels = List.filled_by(earlier.quotas.size, j => VesselMove {
+      vessel: earlier.quotas[j].vessel,
+      new_share: later.quotas[j].vessel.share,
+      kg: Move { before: earlier.quotas[j].kg, after: later.quotas[j].kg },
+    })
+
+    OwnerMove {
+      owner: earlier.owner,
+      kg: Move { before: earlier.kg(), after: later.kg() },
+      was_capped: earlier.is_capped,
+      is_capped: later.is_capped,
+      vessels,
+    }
+  })
+
+  Comparison { owners, unassigned: Move { before: before.unassigned, after: after.unassigned } }
+}
+
+pub fn Comparison.owner(self, id: Str) -> OwnerMove {
+  @owners.first_where(it => it.owner.id == id) else panic("that owner isn't on the list")
+}
+
+pub fn OwnerMove.vessel(self, number: Int) -> VesselMove {
+  @vessels.first_where(it => it.vessel.number == number) else panic("that's another's vessel")
+}

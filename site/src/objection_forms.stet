@@ -1,0 +1,88 @@
+// The dialogs in which an owner lodges an objection and amends it.
+import editing { Draft }
+import widgets/dialog
+import ../../share/fleet { Correction, Share, Vessel }
+import ../../src/lists { Sheet }
+import ../../src/objections { Objection, Plea }
+import ./change { MoveFact }
+import ./comparison
+import ./layout { DialogButtons, Field }
+import ./wording
+
+// These are alert dialogs, so that a stray click outside doesn't close a long text.
+pub view LodgeDialog(sheet: Sheet, vessel: Vessel, on.close) {
+  var draft = Draft<Plea>.blank()
+
+  <dialog.AlertDialog class="roomy" aria-label="Lodge an objection" on.close={on.close()}>
+    <h2>"Object to the share of {vessel.name}"</h2>
+    <form
+      edits={edit @draft}
+      key={vessel.number}
+      on.submit={
+        await Server.objections.lodge(sheet.id, vessel.number, form)
+        await on.close()
+      }
+    >
+      <PleaFields sheet={sheet} vessel={vessel} draft={edit @draft}/>
+      <DialogButtons accept="Lodge objection" on.cancel={on.close()}/>
+    </form>
+  </dialog.AlertDialog>
+}
+
+pub view AmendDialog(sheet: Sheet, objection: Objection, on.close) {
+  var draft = Draft.of(objection.plea)
+
+  <dialog.AlertDialog class="roomy" aria-label="Amend the objection" on.close={on.close()}>
+    <h2>"Amend the objection about {objection.vessel.name}"</h2>
+    <form
+      edits={edit @draft}
+      key={objection.vessel.number}
+      on.submit={
+        await Server.objections.amend(sheet.id, objection.vessel.number, form)
+        await on.close()
+      }
+    >
+      <PleaFields sheet={sheet} vessel={objection.vessel} draft={edit @draft}/>
+      <DialogButtons accept="Save" on.cancel={on.close()}/>
+    </form>
+  </dialog.AlertDialog>
+}
+
+view PleaFields(sheet: Sheet, vessel: Vessel, edit draft: Draft<Plea>) {
+  <Field
+    label="The share that it should have"
+    hint="The recorded share is {wording.share(vessel.share)}."
+    inputmode="decimal"
+    value={edit @draft.share}
+    required
+    autofocus
+  />
+  if @draft.share.value() is some(share) {
+    <Estimate sheet={sheet} vessel={vessel} share={share}/>
+  }
+  <div>
+    <label>
+      "Your grounds" <textarea class="statement" value={edit @draft.grounds} required></textarea>
+    </label>
+    <small class="muted">
+      "Only the office and those who act for {vessel.owner.name} can read this. If it's upheld, the corrected share is published."
+    </small>
+  </div>
+}
+
+// This goes by the provisional list alone, so it gives away nothing of anyone else's objection.
+view Estimate(sheet: Sheet, vessel: Vessel, share: Share) {
+  live upheld = sheet.figures.upholding(sheet.terms, [Correction { number: vessel.number, share }])
+  live own = comparison.compare(sheet.figures, @upheld).owner(vessel.owner.id)
+
+  <div class="estimate stack" role="status">
+    <strong>"If this were the only objection upheld"</strong>
+    <dl class="facts">
+      <MoveFact label={vessel.name} kg={@own.vessel(vessel.number).kg}/>
+      <MoveFact label="Your total" kg={@own.kg}/>
+    </dl>
+    if @own.is_capped {
+      <p class="muted">"The cap would hold your total at {wording.kg(@own.kg.after)}."</p>
+    }
+  </div>
+}
