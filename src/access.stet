@@ -89,3 +89,25 @@ pub fn own_vessel(db: State, user: User, list_id: Str, number: Int) -> state.Ves
 
   fail calls.forbidden("Only someone who acts for a vessel's owner can object about its share.")
 }
+
+// A representative can be made an officer later, and then has to leave their owner's objections to
+// a colleague.
+pub fn may_decide(db: State, user: User, vessel: state.Vessel, objection: Objection) -> Bool {
+  is_office(user)
+    and not objection.authors.has(user.id)
+    and not represents(db, user, vessel.owner_id)
+}
+
+// An objection that this officer may decide, on a list that's still provisional, and its vessel.
+pub fn objection_to_decide(db: State, officer: Staff, key: VesselKey) -> (Objection, state.Vessel) {
+  _ = provisional(db, officer, key.0)
+  objection = db.objections.get(key) else fail calls.not_found(withdrawn_objection)
+  vessel = db.vessels.get(key) else panic("a published list keeps its vessels")
+  if not may_decide(db, User.of_staff(officer), vessel, objection) {
+    fail calls.forbidden("You have acted for this owner, so another officer has to decide.")
+  }
+
+  (objection, vessel)
+}
+
+pub const withdrawn_objection = "That objection has been withdrawn."

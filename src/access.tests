@@ -10,6 +10,7 @@ import ./objections { Plea }
 import ./people { invited }
 import ./lists
 import ./vessels
+import ./deciding
 
 // This fails if a user can see or change what's another's, or use what's only for staff. It finds
 // each export by itself. What's listed here is meant to be shared, as the published lists are.
@@ -55,6 +56,22 @@ test "other owners can't tell that an objection has been lodged" with scenarios 
   })
 }
 
+test "other owners can't tell how an objection was decided, or why" with scenarios {
+  set_time_limit(5m)
+  two_worlds.run(play, worlds => {
+    desk = published()
+    (bo, ann) = (desk.representative("bo", "Bára ehf."), desk.representative("ann", "Alda hf."))
+    desk.lodge(bo, 1002, 30)
+    seen = calls.Seen.of(desk.objection(1002))
+    _ = worlds.secretly_either(
+      owner: desk.office,
+      outsiders: [ann, anonymous()],
+      () => desk.office.post_call(Server.deciding.decide(seen, :upheld, "The papers are good.")),
+      () => desk.office.post_call(Server.deciding.decide(seen, :rejected, "They're forged.")),
+    )
+  })
+}
+
 // List what a lower role may use after `except`, so that a route that's added later is refused too.
 const only_for_admins = """
   /_calls/people/* except /_calls/people/list /_calls/people/invite /_calls/people/withdraw
@@ -73,6 +90,7 @@ fn set_up_users(name: Str) -> Customer {
     staff: [copy admin, copy clerk],  // They may see every user's data.
     staff_only: [
       "/_calls/people/*",
+      "/_calls/deciding/*",
       "/_calls/owners/*",
       "/_calls/publishing/*",
       "/_calls/representatives/*",

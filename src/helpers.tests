@@ -7,11 +7,12 @@ import ../share/fleet { Entry, Share, VesselNumber }
 import ../share/terms { Terms }
 import ./account { joined, signed_in }
 import ./lists { Sheet }
-import ./objections { Objection, Plea }
+import ./objections { Objection, Plea, Verdict }
 import ./owners
 import ./publishing
 import ./representatives
 import ./vessels
+import ./deciding
 
 pub const cod = Terms { species: "Cod", year: 2027, allowed_catch: 100_000, cap: 35 }
 
@@ -78,6 +79,12 @@ pub fn Desk.lodge(self, member: TestClient, number: VesselNumber, share: Share) 
 pub fn Desk.objection(self, number: Int) -> Objection {
   all = @office.send(Server.objections.all(@id))
   copy (all.first_where(it => it.vessel.number == number) else panic("no such objection"))
+}
+
+pub fn Desk.decide(self, number: Int, verdict: Verdict) {
+  @office.send(
+    Server.deciding.decide(Seen.of(@objection(number)), verdict, "We checked the register.")
+  )
 }
 
 // Each vessel's kilograms, in the order of their numbers.

@@ -9,12 +9,25 @@ import ./figures
 import ./state { State, VesselKey }
 
 pub type Statement = state.Statement
+pub type Verdict = state.Verdict
 
 // What an owner asks for, and why.
 pub data Plea { share: Share, grounds: Statement }
 
+// `by` is the officer's name.
+pub data Ruling { verdict: Verdict, reply: Text, by: Text, at: Moment }
+
 // An objection as someone saw it. A mutation that takes one refuses if any of it has changed since.
-pub data Objection { list_id: Text, vessel: Vessel, plea: Plea, lodged_by: Text, lodged_at: Moment }
+pub data Objection {
+  list_id: Text,
+  vessel: Vessel,
+  plea: Plea,
+  lodged_by: Text,
+  lodged_at: Moment,
+  ruling: Ruling?,
+  reopened_at: Moment?,
+  may_decide: Bool,
+}
 
 // An officer gets all of a list's objections, and anyone else gets those of their own owners.
 export query all(user: User, db: State, list_id: Text) -> List<Objection> {
@@ -23,15 +36,34 @@ export query all(user: User, db: State, list_id: Text) -> List<Objection> {
 
 pub fn shown(db: State, user: User, key: VesselKey, saved: state.Objection) -> Objection {
   vessel = db.vessels.get(key) else panic("a published list keeps its vessels")
-  stored = db.grounds.get(key) else panic("an objection is saved with its grounds")
-  grounds = access.statement(db, user, stored) else fail calls.not_found()
+  grounds = read_text(db, user, db.grounds.get(key))
+  ruling = if saved.decision is some(decision) {
+    reply = read_text(db, user, db.replies.get(key))
+    some(Ruling {
+      verdict: decision.verdict,
+      reply,
+      by: account.name_of(db, decision.by),
+      at: decision.at,
+    })
+  } else {
+    none
+  }
+
   Objection {
     list_id: key.0,
     vessel: figures.vessel(db, key.1, vessel),
     plea: Plea { share: saved.share, grounds },
     lodged_by: account.name_of(db, saved.authors.first() else ""),
     lodged_at: saved.lodged_at,
+    ruling,
+    reopened_at: saved.reopened_at,
+    may_decide: access.may_decide(db, user, vessel, saved),
   }
+}
+
+fn read_text(db: State, user: User, row: Private<Statement>?) -> Statement {
+  stored = row else panic("an objection and a decision are each saved with their text")
+  access.statement(db, user, stored) else fail calls.not_found()
 }
 
 export mutation lodge(
@@ -70,7 +102,7 @@ export mutation amend(
   vessel = access.own_vessel(db, user, list_id, number)
   check_in_time(db, user, tx, list_id)
   key: VesselKey = (list_id, number)
-  var saved = find(db, key)
+  var saved = undecided(db, key)
   plea = typed.over(shown(db, user, key, saved).plea)
   check_differs(plea, vessel)
   saved.share = plea.share
@@ -84,13 +116,18 @@ export mutation amend(
 export mutation withdraw(user: User, edit db: State, seen: Seen<Objection>) {
   key: VesselKey = (seen.value.list_id, seen.value.vessel.number)
   _ = access.own_vessel(db, user, key.0, key.1)
-  seen.check_unchanged(shown(db, user, key, find(db, key)))
+  seen.check_unchanged(shown(db, user, key, undecided(db, key)))
   db.objections.remove(key)
   db.grounds.remove(key)
 }
 
-pub fn find(db: State, key: VesselKey) -> state.Objection {
-  db.objections.get(key) else fail calls.not_found("That objection has been withdrawn.")
+fn undecided(db: State, key: VesselKey) -> state.Objection {
+  saved = db.objections.get(key) else fail calls.not_found(access.withdrawn_objection)
+  if saved.decision is not none {
+    fail calls.invalid("The office has decided this objection, so it can't be changed.")
+  }
+
+  saved
 }
 
 fn check_in_time(db: State, user: User, tx: Tx, list_id: Str) {

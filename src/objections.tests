@@ -74,7 +74,7 @@ test "after the deadline, an objection can only be withdrawn" with scenarios {
     expect desk.lodge(ann, 1003, 21) fails e and e.message == too_late
     expect ann.send(Server.objections.amend(desk.id, 1001, Edit.of(plea(31), plea(32)))) fails e
       and e.message == too_late
-    ann.send(Server.objections.withdraw(Seen.of(desk.objection(1001))))
+    ann.send(Server.objections.withdraw(Seen.of(ann.send(Server.objections.all(desk.id))[0])))
     expect desk.office.send(Server.objections.all(desk.id)).is_empty()
   })
 }

@@ -1,7 +1,8 @@
 // The longer tests that `State.rules` and `State.invariants` make.
 import server/saved_state { Tx }
 import ../share/stage { Stage }
-import ./state { Publication, State, VesselKey }
+import ./roles { Role }
+import ./state { Objection, Publication, State, VesselKey }
 
 // A list that doesn't exist has no stage.
 pub fn may_follow(earlier: Stage?, later: Stage?) -> Bool {
@@ -12,12 +13,30 @@ pub fn may_follow(earlier: Stage?, later: Stage?) -> Bool {
   }
 }
 
+// Whether the two differ only in what the office has done with them.
+pub fn asks_the_same(earlier: Objection?, later: Objection?) -> Bool {
+  earlier?.share == later?.share
+    and earlier?.authors == later?.authors
+    and earlier?.lodged_at == later?.lodged_at
+}
+
 // Whether this change may lodge, reword or withdraw the objection about a vessel.
 pub fn may_plead(before: State, tx: Tx, key: VesselKey, is_withdrawal: Bool) -> Bool {
   before.vessels.get(key) is some(vessel)
     and before.representatives.has((tx.user_id, vessel.owner_id))
     and before.lists.get(key.0)?.stage is some(:provisional(deadline))
     and (is_withdrawal or tx.now < deadline)
+    and before.objections.get(key)?.decision is none
+}
+
+// Whether this change may decide the objection about a vessel, or take its decision back.
+pub fn may_decide(before: State, tx: Tx, key: VesselKey) -> Bool {
+  tx.role >= Role.officer.rank()
+    and before.lists.get(key.0)?.stage is some(:provisional(_))
+    and before.objections.get(key) is some(objection)
+    and not objection.authors.has(tx.user_id)
+    and before.vessels.get(key) is some(vessel)
+    and not before.representatives.has((tx.user_id, vessel.owner_id))
 }
 
 // This adds the figures up for itself, and takes nothing from the code that worked them out.

@@ -64,7 +64,18 @@ pub VesselIndexes is store.Indexes<VesselKey, Vessel> {
 pub data Publication { terms: Terms, figures: Allocation, at: Moment, by: Text }
 
 // `authors` has the user id of whoever lodged it, and then of any others who have changed it.
-pub data Objection { share: Share, authors: List<Text>, lodged_at: Moment }
+pub data Objection {
+  share: Share,
+  authors: List<Text>,
+  lodged_at: Moment,
+  decision: Decision? = none,
+  reopened_at: Moment? = none,  // when the office last took a decision back
+}
+
+pub type Verdict = upheld | rejected
+
+// `by` is the officer's user id.
+pub data Decision { verdict: Verdict, by: Text, at: Moment }
 
 pub type Statement = Text
   where not it.is_blank() and it.char_count() <= 4_000,
@@ -83,8 +94,10 @@ pub type State {
   // A vessel has at most one objection, so two can never ask for different shares for it.
   pub objections: store.Table<VesselKey, Objection> = store.Table(),
 
-  // An objection's text. It belongs to the vessel's owner, and only access.statement can read it.
+  // An objection's text, and the office's reply. Each belongs to the vessel's owner, and only
+  // access.statement can read it.
   pub grounds: store.Table<VesselKey, Private<Statement>> = store.Table(),
+  pub replies: store.Table<VesselKey, Private<Statement>> = store.Table(),
 }
 
 pub State is store.Tables
@@ -109,8 +122,18 @@ pub State is saved_state.Stored {
   // nothing is saved. state.tests breaks each rule on purpose.
   fn rules(before: State, after: State, edit tx: saved_state.Tx) {
     // A new table won't compile until it's listed here.
-    State { names, lists, owners, representatives, vessels, provisionals, objections, grounds } =
-      after
+    State {
+      names,
+      lists,
+      owners,
+      representatives,
+      vessels,
+      provisionals,
+      objections,
+      grounds,
+      replies,
+    } = after
+
     is_office = tx.role >= Role.officer.rank()
 
     only_own_name = names.all_changes(before.names, (member_id, _, _) => member_id == tx.user_id)
@@ -139,19 +162,26 @@ pub State is saved_state.Stored {
       and vessels.all_changes(before.vessels, (key, _, _) => not before.is_published(key.0))
     tx.guard_rule("what has been published never changes", stays_published)
 
-    by_its_owner = objections.all_changes(before.objections, (key, _, objection) => {
-      procedure.may_plead(before, tx, key, is_withdrawal: objection is none)
+    by_its_owner = objections.all_changes(before.objections, (key, earlier, later) => {
+      procedure.asks_the_same(earlier, later)
+        or procedure.may_plead(before, tx, key, is_withdrawal: later is none)
     })
       and grounds.all_changes(before.grounds, (key, _, text) => {
         procedure.may_plead(before, tx, key, is_withdrawal: text is none)
       })
 
     tx.guard_rule("only a vessel's owner objects about it, and only in time", by_its_owner)
+
+    impartially = objections.all_changes(before.objections, (key, earlier, later) => {
+      earlier?.decision == later?.decision or procedure.may_decide(before, tx, key)
+    }) and replies.all_changes(before.replies, (key, _, _) => procedure.may_decide(before, tx, key))
+
+    tx.guard_rule("only an officer with no part in an objection decides it", impartially)
   }
 
   // These hold of all the rows, so a new release tests them on the rows that it starts with.
   fn invariants(before: State, after: State, edit checks: saved_state.Checks) {
-    State { lists, owners, vessels, provisionals, grounds, .. } = after
+    State { lists, owners, vessels, provisionals, grounds, replies, .. } = after
 
     has_list = vessels.all_changes(
       before.vessels,
@@ -177,6 +207,9 @@ pub State is saved_state.Stored {
     is_owners = grounds.all_changes(before.grounds, (key, _, text) => {
       text is none or text?.owner == vessels.get(key)?.owner_id
     })
+      and replies.all_changes(before.replies, (key, _, text) => {
+        text is none or text?.owner == vessels.get(key)?.owner_id
+      })
 
     checks.guard_rule("an objection's text is kept for the vessel's owner", is_owners)
 

@@ -145,3 +145,30 @@ test "an objection's text is kept for the vessel's owner" {
   expect broken_rule(published(), "ann", db => put_grounds(edit db, "brim", "It's wrong."))
     == "an objection's text is kept for the vessel's owner"
 }
+
+fn uphold(edit db: State) {
+  decision = Decision { verdict: :upheld, by: "office", at: Moment.epoch() }
+  _ = db.objections.update(about_bara, it => { it.decision = decision })
+}
+
+test "only an officer with no part in an objection decides it" {
+  rule = "only an officer with no part in an objection decides it"
+  expect broken_rule(objected(), "office", uphold) == ""
+  expect broken_rule(objected(), each("ann", "bo"), uphold) == rule
+  reply: Statement = "Yes."
+  expect broken_rule(objected(), "ann", db => db.replies.put(about_bara, Private("alda", reply)))
+    == rule
+
+  var with_author = objected(), with_representative = objected()
+  with_author.objections.put(about_bara, Objection { ..objection, authors: ["ann", "office"] })
+  with_representative.representatives.put(("office", "alda"), named)
+  expect broken_rule(with_author, "office", uphold) == rule
+  expect broken_rule(with_representative, "office", uphold) == rule
+}
+
+test "an objection that has been decided can't be reworded or withdrawn" {
+  var decided = objected()
+  uphold(edit decided)
+  expect broken_rule(decided, "ann", db => put_grounds(edit db, "alda", "Reworded.")) != ""
+  expect broken_rule(decided, "ann", db => db.objections.remove(about_bara)) != ""
+}

@@ -1,0 +1,40 @@
+// The office's decisions. None of them changes a figure until the final list is published.
+import calls { Seen }
+import server/backend { Staff, Tx, User }
+import server/private_rows { Private }
+import ./access
+import ./objections { Objection, Statement, Verdict }
+import ./state { Decision, State, VesselKey }
+
+export mutation decide(
+  officer: Staff,
+  edit db: State,
+  edit tx: Tx,
+  seen: Seen<Objection>,
+  verdict: Verdict,
+  reply: Statement,
+) {
+  key: VesselKey = (seen.value.list_id, seen.value.vessel.number)
+  (saved, vessel) = access.objection_to_decide(db, officer, key)
+  if saved.decision is not none {
+    fail calls.invalid("This objection has already been decided.")
+  }
+
+  seen.check_unchanged(objections.shown(db, User.of_staff(officer), key, saved))
+  decision = Decision { verdict, by: officer.id, at: tx.now }
+  db.objections.put(key, state.Objection { ..saved, decision })
+  db.replies.put(key, Private(vessel.owner_id, reply))
+}
+
+// Takes a decision back, as when it was a slip. The owner is shown that this was done.
+export mutation reopen(officer: Staff, edit db: State, edit tx: Tx, seen: Seen<Objection>) {
+  key: VesselKey = (seen.value.list_id, seen.value.vessel.number)
+  (saved, _) = access.objection_to_decide(db, officer, key)
+  if saved.decision is none {
+    fail calls.invalid("This objection is already waiting for a decision.")
+  }
+
+  seen.check_unchanged(objections.shown(db, User.of_staff(officer), key, saved))
+  db.objections.put(key, state.Objection { ..saved, decision: none, reopened_at: tx.now })
+  db.replies.remove(key)
+}
