@@ -74,3 +74,14 @@ dialog.roomy { width: 44rem }
 .objection blockquote { max-width: 48rem; margin: 0; color: inherit; white-space: pre-wrap; overflow-wrap: anywhere }
 .byline { display: flex; flex-wrap: wrap; gap: 0.25rem 1.25rem; font-size: 0.85rem }
 .byline span { display: inline-flex; align-items: center; gap: 0.3rem }
+.ruling { --gap: 0.5rem; padding-top: 0.75rem; border-top: 1px solid var(--border) }
+
+/* Previews */
+.review { --column-width: 24rem; align-items: start }
+.preview { margin-top: 1.5rem }
+.impact-summary { font-size: 1.05rem; font-weight: 500 }
+.marked { font-weight: 700 }
+.change-bar { display: grid; grid-template-columns: 1fr 1fr; width: 100%; min-width: 12rem; padding-block: 0.3rem; background: linear-gradient(var(--input), var(--input)) center / 1px 100% no-repeat; print-color-adjust: exact }
+.change-bar span { height: 0.875rem }
+.change-bar .loss { justify-self: end; background: var(--loss) }
+.change-bar .gain { grid-column: 2; background: var(--gain) }

@@ -1,7 +1,8 @@
 import calls { Edit, Seen }
 import tasks
+import test_tabs { css, in_row, wait }
 import server/scenarios
-import ./helpers { plea, published }
+import ./helpers { bar_style, plea, published, rows }
 import ./main { play }
 import ./people { invited }
 import ./objections { Verdict }
@@ -78,5 +79,91 @@ test "a representative who becomes an officer can't decide what they lodged" wit
     expect not seen.may_decide
     expect bo.send(Server.deciding.decide(Seen.of(seen), :upheld, "Mine.")) fails e
       and e.message == "You have acted for this owner, so another officer has to decide."
+  })
+}
+
+// ## Through the page
+
+test "an officer sees what an objection does to everyone, and upholds it"
+    with scenarios, test_tabs {
+  play(() => {
+    desk = published()
+    dan = desk.representative("dan", "Drangur ehf.")
+    desk.lodge(dan, 1006, 17.5)
+    tab = desk.office.open_tab("/")
+    expect tab.texts(css("dd.warning")) == ["1"]
+    tab.visit("/lists/{desk.id}?tab=objections")
+    expect rows(tab, "Objections") == ["Dagur | Drangur ehf. | 2.5 | 17.5 | Waiting | Review"]
+    tab.click("Review Dagur")
+
+    // The three under the cap would have 65 points, so each point would get 1,000 kg.
+    expect tab.texts(css(".estimate dd"))
+      == ["3,250 → 17,500 kg (+14,250)", "19,500 → 30,000 kg (+10,500)"]
+    expect tab.is_visible("1 owner gains 10,500 kg. 2 owners lose 10,500 kg.")
+    expect rows(tab, "Changes") == [
+      "Drangur ehf. | 19,500 | 30,000 | +10,500",
+      "Alda hf. stays at the cap | 35,000 | 35,000 | 0",
+      "Eyri ehf. | 13,000 | 10,000 | −3,000",
+      "Bára ehf. | 32,500 | 25,000 | −7,500",
+    ]
+    expect bar_style(tab, 1, "change-bar .gain") == "width: 100%;"
+    expect bar_style(tab, 4, "change-bar .loss") == "width: 71.4%;"
+    tab.click("By vessel")
+    expect rows(tab, "Changes")[4] == "Dögg Drangur ehf. | 16,250 | 12,500 | −3,750"
+
+    tab.type("Your reasons, for the owner", "The sale is in the register.")
+    tab.click("Uphold")
+    owners_tab = dan.open_tab("/lists/{desk.id}")
+    expect owners_tab.is_visible("Upheld") and owners_tab.is_visible("The sale is in the register.")
+    expect not owners_tab.is_visible("Withdraw the objection about Dagur")
+
+    tab.click("Reopen")
+    tab.click("Take it back")
+    tab.type("Your reasons, for the owner", "It was another Dagur.")
+    tab.click("Reject")
+    expect desk.objection(1006).ruling?.verdict == :rejected
+  })
+}
+
+test "a preview counts what's upheld and what's ticked, and nothing that's rejected"
+    with scenarios, test_tabs {
+  play(() => {
+    desk = published()
+    desk.lodge(desk.representative("ann", "Alda hf."), 1001, 0)
+    desk.lodge(desk.representative("eva", "Eyri ehf."), 1005, 20)
+    desk.lodge(desk.representative("dan", "Drangur ehf."), 1006, 99)
+    desk.decide(1005, :upheld)
+    desk.decide(1006, :rejected)
+    tab = desk.office.open_tab("/lists/{desk.id}?tab=objections")
+    expect rows(tab, "Changes")[0] == "Eyri ehf. | 13,000 | 21,667 | +8,667"
+
+    // There would be 80 points and nobody at the cap, so each point would get 1,250 kg.
+    tab.click(in_row("Ásdís", css("input[type=checkbox]")))
+    expect rows(tab, "Changes") == [
+      "Eyri ehf. | 13,000 | 25,000 | +12,000",
+      "Drangur ehf. | 19,500 | 18,750 | −750",
+      "Bára ehf. | 32,500 | 31,250 | −1,250",
+      "Alda hf. leaves the cap | 35,000 | 25,000 | −10,000",
+    ]
+
+    tab.click("Review Ásdís")
+    expect rows(tab, "Changes").has("Eyri ehf. | 21,667 | 25,000 | +3,333")
+  })
+}
+
+test "Uphold is stopped once if the owner amends while the officer reads"
+    with scenarios, test_tabs {
+  play(() => {
+    desk = published()
+    bo = desk.representative("bo", "Bára ehf.")
+    desk.lodge(bo, 1002, 26)
+    tab = desk.office.open_tab("/lists/{desk.id}/objections/1002")
+    tab.type("Your reasons, for the owner", "One point is fair.")
+    _ = bo.send(Server.objections.amend(desk.id, 1002, Edit.of(plea(26), plea(2_600))))
+    wait(2s)
+    tab.click("Uphold")
+    expect tab.has_text(css("body"), "has changed since") and desk.objection(1002).ruling is none
+    expect bo.open_tab("/lists/{desk.id}/objections/1002")
+      .is_visible("Only the office reviews objections.")
   })
 }

@@ -12,7 +12,14 @@ import ./state { QuotaList, State }
 // The total that a list gives an owner whom this person acts for.
 pub data OwnTotal { owner: Text, kg: Int }
 
-pub data Summary { key id: Text, terms: Terms, stage: Stage, own_totals: List<OwnTotal> }
+// It counts only the objections that this person may know of.
+pub data Summary {
+  key id: Text,
+  terms: Terms,
+  stage: Stage,
+  own_totals: List<OwnTotal>,
+  waiting_objections: Int,
+}
 
 export query all(user: User, db: State) -> List<Summary> {
   owner_ids = access.own_owner_ids(db, user)
@@ -21,6 +28,7 @@ export query all(user: User, db: State) -> List<Summary> {
     terms: list.terms,
     stage: list.stage,
     own_totals: db.provisionals.read(id, it => totals_of(it.figures, owner_ids)) else [],
+    waiting_objections: access.objections(db, user, id).count(((_, it)) => it.decision is none),
   })
 }
 

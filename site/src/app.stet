@@ -8,6 +8,7 @@ import ./list_screen
 import ./owners_screen
 import ./people_screen
 import ./reset_screens
+import ./review_screen
 import ./sign_in { Welcome }
 
 const config = site.Config {}

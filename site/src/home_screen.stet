@@ -61,6 +61,11 @@ view ListCard(summary: Summary) {
       if summary.stage is :provisional(deadline) {
         <div><dt>"Deadline to object"</dt><dd>{wording.moment(deadline)}</dd></div>
       }
+      if summary.waiting_objections > 0 {
+        <div>
+          <dt>"Objections waiting"</dt><dd class="warning">"{summary.waiting_objections}"</dd>
+        </div>
+      }
       for i, total in summary.own_totals key i {
         <div class="own"><dt>{total.owner}</dt><dd>{kg(total.kg)}</dd></div>
       }

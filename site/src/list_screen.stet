@@ -2,6 +2,7 @@
 import widgets/tabs
 import ../../src/lists { Sheet }
 import ../../src/objections
+import ./docket { Docket }
 import ./layout { Shell }
 import ./list_actions { ListActions }
 import ./own_quota { OwnQuota }
@@ -10,10 +11,19 @@ import ./progress { Progress, StageBadge }
 import ./vessel_table { VesselTable }
 import ./wording { kg, percent }
 
-table Tab | label: Str {
-  own     | "Your quota"
-  owners  | "Owners"
-  vessels | "Vessels"
+table Tab    | label: Str {
+  own        | "Your quota"
+  owners     | "Owners"
+  vessels    | "Vessels"
+  objections | "Objections"
+}
+
+fn has_tab(sheet: Sheet, tab: Tab) -> Bool {
+  match tab {
+    :own => sheet.figures.holdings.any(it => sheet.own_owner_ids.has(it.owner.id))
+    :owners | :vessels => true
+    :objections => sheet.may_manage and sheet.stage is not :draft
+  }
 }
 
 view ListScreen(id: Text, edit tab: Tab? = none) at "/lists/{id}" in Shell {
@@ -21,7 +31,8 @@ view ListScreen(id: Text, edit tab: Tab? = none) at "/lists/{id}" in Shell {
   live is_open = await Server.lists.takes_objections(id)
   live objections = await Server.objections.all(id)
   live own_holdings = @sheet.figures.holdings.filter(it => @sheet.own_owner_ids.has(it.owner.id))
-  live offered = Tab.all.filter(it => it != :own or not @own_holdings.is_empty())
+  live offered = Tab.all.filter(it => has_tab(@sheet, it))
+  live waiting = @objections.count(it => it.ruling is none)
   live shown = @offered.first_where(it => it == @tab) else @offered[0]
 
   <title>{@sheet.terms.title()}</title>
@@ -38,7 +49,12 @@ view ListScreen(id: Text, edit tab: Tab? = none) at "/lists/{id}" in Shell {
     selected={@shown}
     on.select={@tab = value}
   >
-    view label(item) { {item.label} }
+    view label(item) {
+      {item.label}
+      if item is :objections and @waiting > 0 {
+        " " <span class="badge warning">"{@waiting} waiting"</span>
+      }
+    }
   </tabs.Tabs>
   <tabs.Panel id="figures" class="stack">
     match @shown {
@@ -47,6 +63,7 @@ view ListScreen(id: Text, edit tab: Tab? = none) at "/lists/{id}" in Shell {
           <OwnQuota sheet={@sheet} holding={holding} objections={@objections} is_open={@is_open}/>
         }
       }
+      :objections => <Docket sheet={@sheet} objections={@objections}/>
       :owners => <OwnerTable sheet={@sheet}/>
       :vessels => <VesselTable sheet={@sheet}/>
     }

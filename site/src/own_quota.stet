@@ -115,16 +115,24 @@ view OwnObjection(sheet: Sheet, objection: Objection, is_open: Bool) {
   }
 
   <ObjectionCard objection={objection}>
-    <div class="row">
-      if is_open {
-        <button aria-label="Amend the objection about {@name}" on.click={@is_amending = true}>
-          "Amend"
+    if objection.ruling is none {
+      <div class="row">
+        if is_open {
+          <button aria-label="Amend the objection about {@name}" on.click={@is_amending = true}>
+            "Amend"
+          </button>
+        }
+        <button
+          class="ghost"
+          aria-label="Withdraw the objection about {@name}"
+          on.click={withdraw()}
+        >
+          "Withdraw"
         </button>
-      }
-      <button class="ghost" aria-label="Withdraw the objection about {@name}" on.click={withdraw()}>
-        "Withdraw"
-      </button>
-    </div>
+      </div>
+    } else if objection.ruling?.verdict == :upheld {
+      <p class="muted">"Your figures will change when the final list is published."</p>
+    }
   </ObjectionCard>
   if @is_amending {
     <AmendDialog sheet={sheet} objection={objection} on.close={@is_amending = false}/>
