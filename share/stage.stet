@@ -1,7 +1,7 @@
 // Where a list is in its procedure.
 
 // Owners may object to a provisional list up to, but not at, its deadline.
-pub type Stage = draft | provisional(deadline: Moment)
+pub type Stage = draft | provisional(deadline: Moment) | final
 
 pub fn Stage.takes_objections(self, now: Moment) -> Bool {
   self is :provisional(deadline) and now < deadline

@@ -3,13 +3,13 @@ import calls { Seen }
 import test_tabs { BrowserTab, css }
 import time
 import server/scenarios { TestClient, move_clock }
-import ../share/fleet { Entry, Share, VesselNumber }
+import ../share/fleet { Correction, Entry, Share, VesselNumber }
 import ../share/terms { Terms }
 import ./account { joined, signed_in }
 import ./lists { Sheet }
 import ./objections { Objection, Plea, Verdict }
 import ./owners
-import ./publishing
+import ./publishing { Closing }
 import ./representatives
 import ./vessels
 import ./deciding
@@ -86,6 +86,15 @@ pub fn Desk.decide(self, number: Int, verdict: Verdict) {
     Server.deciding.decide(Seen.of(@objection(number)), verdict, "We checked the register.")
   )
 }
+
+// What an officer's page would send to publish the final list now.
+pub fn Desk.closing(self) -> Seen<Closing> {
+  upheld = @office.send(Server.objections.all(@id)).filter(it => it.ruling?.verdict == :upheld)
+  corrections = upheld.map(it => Correction { number: it.vessel.number, share: it.plea.share })
+  Seen.of(Closing { list_id: @id, upheld: corrections })
+}
+
+pub fn Desk.publish_final(self) { @office.send(Server.publishing.final(@closing())) }
 
 // Each vessel's kilograms, in the order of their numbers.
 pub fn Desk.kilograms(self) -> List<Int> {

@@ -27,7 +27,9 @@ export query all(user: User, db: State) -> List<Summary> {
     id,
     terms: list.terms,
     stage: list.stage,
-    own_totals: db.provisionals.read(id, it => totals_of(it.figures, owner_ids)) else [],
+    own_totals: db.finals.read(id, it => totals_of(it.figures, owner_ids))
+      else db.provisionals.read(id, it => totals_of(it.figures, owner_ids))
+      else [],
     waiting_objections: access.objections(db, user, id).count(((_, it)) => it.decision is none),
   })
 }
@@ -48,7 +50,9 @@ pub data Sheet {
   terms: Terms,
   stage: Stage,
   figures: Allocation,
+  before_objections: Allocation?,  // the provisional figures, once there are final ones
   provisional_at: Moment?,
+  final_at: Moment?,
   version: Version,
   may_manage: Bool,
   own_owner_ids: List<Text>,
@@ -63,14 +67,16 @@ pub fn version(id: Str, terms: Terms, shown: Allocation) -> Version {
 
 export query one(user: User, db: State, id: Text) -> Sheet {
   list = access.list(db, user, id)
-  provisional = db.provisionals.get(id)
-  shown = provisional?.figures else figures.drafted(db, id, list.terms)
+  (provisional, final) = (db.provisionals.get(id), db.finals.get(id))
+  shown = final?.figures else provisional?.figures else figures.drafted(db, id, list.terms)
   Sheet {
     id,
     terms: list.terms,
     stage: list.stage,
     figures: shown,
+    before_objections: if final is none { none } else { provisional?.figures },
     provisional_at: provisional?.at,
+    final_at: final?.at,
     version: version(id, list.terms, shown),
     may_manage: access.is_office(user),
     own_owner_ids: access.own_owner_ids(db, user),

@@ -5,10 +5,11 @@ import ./roles { Role }
 import ./state { Objection, Publication, State, VesselKey }
 
 // A list that doesn't exist has no stage.
-pub fn may_follow(earlier: Stage?, later: Stage?) -> Bool {
+pub fn may_follow(earlier: Stage?, later: Stage?, now: Moment) -> Bool {
   match (earlier, later) {
     (none, some(:draft)) | (some(:draft), none | some(:provisional(_))) => true
     (some(:provisional(promised)), some(:provisional(deadline))) => deadline >= promised
+    (some(:provisional(deadline)), some(:final)) => now >= deadline
     else => earlier == later
   }
 }
@@ -37,6 +38,19 @@ pub fn may_decide(before: State, tx: Tx, key: VesselKey) -> Bool {
     and not objection.authors.has(tx.user_id)
     and before.vessels.get(key) is some(vessel)
     and not before.representatives.has((tx.user_id, vessel.owner_id))
+}
+
+// This reads each vessel's share from the tables, apart from the code that gathers the corrections.
+pub fn follows_decisions(db: State, list_id: Str) -> Bool {
+  vessels = db.finals.get(list_id)?.figures.vessels() else return false
+  db.objections.all().under(list_id).values().all(objection => objection.decision is not none)
+    and vessels.size == db.vessels.count_under(list_id)
+    and vessels.all(vessel => {
+      key: VesselKey = (list_id, vessel.number)
+      objection = db.objections.get(key)
+      is_upheld = objection?.decision?.verdict == :upheld
+      vessel.share == if is_upheld { objection?.share } else { db.vessels.get(key)?.share }
+    })
 }
 
 // This adds the figures up for itself, and takes nothing from the code that worked them out.

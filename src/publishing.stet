@@ -1,6 +1,7 @@
 // The steps by which the office takes a list through its procedure.
 import calls { Seen }
 import server/backend { Staff, Tx }
+import ../share/fleet { Correction }
 import ../share/stage { max_days_to_object }
 import ./access
 import ./figures
@@ -51,6 +52,44 @@ export mutation extend_deadline(
 
   check_deadline(deadline, tx.now)
   db.lists.put(id, QuotaList { ..list, stage: :provisional(deadline) })
+}
+
+// The upheld objections that an officer previewed, in the order of their vessels' numbers.
+pub data Closing { list_id: Text, upheld: List<Correction> }
+
+export mutation final(officer: Staff, edit db: State, edit tx: Tx, seen: Seen<Closing>) {
+  id = seen.value.list_id
+  (list, deadline) = access.provisional(db, officer, id)
+  if tx.now < deadline {
+    fail calls.invalid("Owners may still object, so the final list has to wait for the deadline.")
+  }
+
+  upheld = upheld_corrections(db, id)
+  seen.check_unchanged(Closing { list_id: id, upheld })
+  earlier = db.provisionals.get(id) else panic("a provisional list is saved with its figures")
+  settled = earlier.figures.upholding(list.terms, upheld)
+  db.finals.insert(id, Publication {
+    terms: list.terms,
+    figures: settled,
+    at: tx.now,
+    by: officer.id,
+  })
+
+  db.lists.put(id, QuotaList { ..list, stage: :final })
+}
+
+// Fails if any objection is still waiting.
+fn upheld_corrections(db: State, list_id: Str) -> List<Correction> {
+  var upheld = List<Correction>()
+  for (key, objection) in db.objections.all().under(list_id).to_list() {
+    decision = objection.decision
+      else fail calls.invalid("The objection about vessel {key.1} is still waiting for a decision.")
+    if decision.verdict is :upheld {
+      upheld.push(Correction { number: key.1, share: objection.share })
+    }
+  }
+
+  upheld
 }
 
 fn check_deadline(deadline: Moment, now: Moment) {

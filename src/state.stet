@@ -90,6 +90,7 @@ pub type State {
     store.Table(),
   pub vessels: store.Table<VesselKey, Vessel, store.InMemory, VesselIndexes> = store.Table(),
   pub provisionals: store.Table<Text, Publication> = store.Table(),  // by list id
+  pub finals: store.Table<Text, Publication> = store.Table(),        // by list id
 
   // A vessel has at most one objection, so two can never ask for different shares for it.
   pub objections: store.Table<VesselKey, Objection> = store.Table(),
@@ -129,6 +130,7 @@ pub State is saved_state.Stored {
       representatives,
       vessels,
       provisionals,
+      finals,
       objections,
       grounds,
       replies,
@@ -144,10 +146,11 @@ pub State is saved_state.Stored {
       and representatives.all_changes(before.representatives, (_, _, _) => false)
       and vessels.all_changes(before.vessels, (_, _, _) => false)
       and provisionals.all_changes(before.provisionals, (_, _, _) => false)
+      and finals.all_changes(before.finals, (_, _, _) => false)
     tx.guard_rule("only the office keeps the records", is_office or same_records)
 
     in_order = lists.all_changes(before.lists, (_, old_list, new_list) => {
-      procedure.may_follow(old_list?.stage, new_list?.stage)
+      procedure.may_follow(old_list?.stage, new_list?.stage, tx.now)
     })
 
     tx.guard_rule(
@@ -156,6 +159,7 @@ pub State is saved_state.Stored {
     )
 
     stays_published = provisionals.all_old_rows(before.provisionals, _ => false)
+      and finals.all_old_rows(before.finals, _ => false)
       and lists.all_changes(before.lists, (id, old_list, new_list) => {
         not before.is_published(id) or old_list?.terms == new_list?.terms
       })
@@ -177,11 +181,20 @@ pub State is saved_state.Stored {
     }) and replies.all_changes(before.replies, (key, _, _) => procedure.may_decide(before, tx, key))
 
     tx.guard_rule("only an officer with no part in an objection decides it", impartially)
+
+    follows_decisions = lists.all_changes(before.lists, (id, _, list) => {
+      list?.stage != :final or procedure.follows_decisions(after, id)
+    })
+
+    tx.guard_rule(
+      "a final list has every objection decided, and just the upheld shares changed",
+      follows_decisions,
+    )
   }
 
   // These hold of all the rows, so a new release tests them on the rows that it starts with.
   fn invariants(before: State, after: State, edit checks: saved_state.Checks) {
-    State { lists, owners, vessels, provisionals, grounds, replies, .. } = after
+    State { lists, owners, vessels, provisionals, finals, grounds, replies, .. } = after
 
     has_list = vessels.all_changes(
       before.vessels,
@@ -214,6 +227,7 @@ pub State is saved_state.Stored {
     checks.guard_rule("an objection's text is kept for the vessel's owner", is_owners)
 
     is_sound = provisionals.all_changes(before.provisionals, (_, _, it) => procedure.is_sound(it))
+      and finals.all_changes(before.finals, (_, _, it) => procedure.is_sound(it))
     checks.guard_rule("published figures add up, with no owner over the cap", is_sound)
   }
 }

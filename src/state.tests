@@ -62,9 +62,9 @@ const deadline = Moment.epoch() + 24h
 const out_of_order = "a list only moves forward, and owners get the time that they were promised"
 
 // The cap holds Alda at 600 kg, and nobody can take the rest.
-fn publication(kg: Int = 600, unassigned: Int = 400) -> Publication {
+fn publication(kg: Int = 600, unassigned: Int = 400, share: Share = 5) -> Publication {
   owner = fleet.Owner { id: "alda", name: "Alda" }
-  vessel = fleet.Vessel { number: 1, name: "Bára", owner, share: 5 }
+  vessel = fleet.Vessel { number: 1, name: "Bára", owner, share }
   holding = allocation.Holding { owner, is_capped: true, quotas: [allocation.Quota { vessel, kg }] }
   Publication {
     terms: cod,
@@ -171,4 +171,35 @@ test "an objection that has been decided can't be reworded or withdrawn" {
   uphold(edit decided)
   expect broken_rule(decided, "ann", db => put_grounds(edit db, "alda", "Reworded.")) != ""
   expect broken_rule(decided, "ann", db => db.objections.remove(about_bara)) != ""
+}
+
+fn finish(edit db: State, share: Share) {
+  db.finals.put("cod", publication(share: share))
+  set_stage(edit db, :final)
+}
+
+test "a final list waits for the deadline and for every decision, and follows them" {
+  expect broken_rule(published(), "office", deadline, db => finish(edit db, 5)) == ""
+  expect broken_rule(published(), "office", deadline - 1ms, db => finish(edit db, 5))
+    == out_of_order
+
+  rule = "a final list has every objection decided, and just the upheld shares changed"
+  var decided = objected()
+  uphold(edit decided)
+  expect broken_rule(decided, "office", deadline, db => finish(edit db, 6)) == ""
+  expect broken_rule(decided, "office", deadline, db => finish(edit db, 5)) == rule
+  expect broken_rule(published(), "office", deadline, db => finish(edit db, 6)) == rule
+  expect broken_rule(objected(), "office", deadline, db => finish(edit db, 5)) == rule
+}
+
+test "nothing about a final list changes" {
+  var final = objected()
+  uphold(edit final)
+  finish(edit final, 6)
+  expect broken_rule(final, "office", db => set_stage(edit db, :provisional(deadline)))
+    == out_of_order
+  expect broken_rule(final, "office", db => db.finals.remove("cod"))
+    == "what has been published never changes"
+  expect broken_rule(final, "office", db => db.objections.put(about_bara, objection))
+    == "only an officer with no part in an objection decides it"
 }

@@ -25,6 +25,7 @@ pub fn correction(objection: Objection) -> Correction {
 }
 
 pub view Docket(sheet: Sheet, objections: List<Objection>) {
+  live may_preview = sheet.stage is :provisional(_)
   live rows = objections.map(it => DocketRow {
     number: it.vessel.number,
     vessel: it.vessel.name,
@@ -48,7 +49,7 @@ pub view Docket(sheet: Sheet, objections: List<Objection>) {
     row => "{row.number}",
     @columns,
     default_sort: "status",
-    selectable: true,
+    selectable: @may_preview,
   )
   live tried =
     objections.filter(it => status_of(it) != :upheld and @table.selected.has("{it.vessel.number}"))
@@ -73,7 +74,7 @@ pub view Docket(sheet: Sheet, objections: List<Objection>) {
     }
   </data_table.Table>
   if @table.page_count > 1 { <data_table.Footer table={@table}/> }
-  if not objections.is_empty() {
+  if @may_preview and not objections.is_empty() {
     <Preview
       sheet={sheet}
       upheld={objections.filter(it => status_of(it) == :upheld)}

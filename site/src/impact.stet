@@ -55,7 +55,7 @@ view ChangeBar(kg: Int, widest: Int) {
   </div>
 }
 
-fn summary(moves: Comparison) -> Text {
+pub fn summary(moves: Comparison) -> Text {
   changes = moves.owners.map(owner => owner.kg.change())
   (gains, losses) = (changes.filter(it => it > 0), changes.filter(it => it < 0))
   var sentences = List<Text>()

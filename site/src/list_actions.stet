@@ -3,13 +3,21 @@ import calls
 import router
 import widgets/dialog
 import ../../src/lists { Sheet }
+import ../../src/objections { Objection }
 import ./deadline_dialogs { ExtendDialog, PublishDialog }
+import ./final_dialog { FinalButton }
 import ./terms_forms { TermsDialog }
 
-pub view ListActions(sheet: Sheet) {
+pub view ListActions(sheet: Sheet, objections: List<Objection>, is_open: Bool) {
   match sheet.stage {
     :draft => <DraftActions sheet={sheet}/>
-    :provisional(deadline) => <ProvisionalActions sheet={sheet} deadline={deadline}/>
+    :provisional(deadline) => {
+      <div class="row">
+        <ExtendButton list_id={sheet.id} deadline={deadline}/>
+        <FinalButton sheet={sheet} objections={objections} is_open={is_open}/>
+      </div>
+    }
+    :final => {}
   }
 }
 
@@ -51,13 +59,11 @@ view DraftActions(sheet: Sheet) {
   }
 }
 
-view ProvisionalActions(sheet: Sheet, deadline: Moment) {
+view ExtendButton(list_id: Text, deadline: Moment) {
   var is_extending = false
 
-  <div class="row">
-    <button on.click={@is_extending = true}>"Extend deadline"</button>
-  </div>
+  <button on.click={@is_extending = true}>"Extend deadline"</button>
   if @is_extending {
-    <ExtendDialog list_id={sheet.id} deadline={deadline} on.close={@is_extending = false}/>
+    <ExtendDialog list_id={list_id} deadline={deadline} on.close={@is_extending = false}/>
   }
 }

@@ -130,7 +130,7 @@ view OwnObjection(sheet: Sheet, objection: Objection, is_open: Bool) {
           "Withdraw"
         </button>
       </div>
-    } else if objection.ruling?.verdict == :upheld {
+    } else if objection.ruling?.verdict == :upheld and sheet.stage is :provisional(_) {
       <p class="muted">"Your figures will change when the final list is published."</p>
     }
   </ObjectionCard>

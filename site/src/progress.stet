@@ -8,6 +8,7 @@ pub view StageBadge(stage: Stage) {
   match stage {
     :draft => <span class="badge">"Draft"</span>
     :provisional(_) => <span class="badge warning">"Provisional"</span>
+    :final => <span class="badge success">"Final"</span>
   }
 }
 
@@ -28,13 +29,16 @@ pub view Progress(sheet: Sheet, is_open: Bool) {
       :provisional(deadline) => <Step title="Objections" state={:done}>
         "Closed {wording.moment(deadline)}"
       </Step>
+      :final => <Step title="Objections" state={:done}>"All decided"</Step>
     }
-    <Step
-      title="Final list"
-      state={if sheet.stage is :provisional(_) and not is_open { :current } else { :ahead }}
-    >
-      "Once every objection is decided"
-    </Step>
+    if sheet.final_at is some(at) {
+      <Step title="Final list" state={:done}>"Published {locale.moment_date(at)}"</Step>
+    } else {
+      is_next = sheet.stage is :provisional(_) and not is_open
+      <Step title="Final list" state={if is_next { :current } else { :ahead }}>
+        "Once every objection is decided"
+      </Step>
+    }
   </ol>
 }
 

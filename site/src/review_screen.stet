@@ -47,7 +47,8 @@ view ReviewScreen(id: Text, number: Int) at "/lists/{id}/objections/{number}" in
 view Review(sheet: Sheet, objection: Objection, upheld: List<Objection>) {
   live decision = calls.deciding_on(objection)
   live vessel = objection.vessel
-  live without = sheet.figures.upholding(sheet.terms, upheld.map(correction))
+  live provisional = sheet.before_objections else sheet.figures
+  live without = @provisional.upholding(sheet.terms, upheld.map(correction))
   live moves =
     comparison.compare(@without, @without.upholding(sheet.terms, [correction(objection)]))
   live own = @moves.owner(@vessel.owner.id)
@@ -55,7 +56,7 @@ view Review(sheet: Sheet, objection: Objection, upheld: List<Objection>) {
   <h1>"Objection from {@vessel.owner.name}"</h1>
   <div class="columns review">
     <ObjectionCard objection={objection}>
-      if objection.ruling is not none and objection.may_decide {
+      if objection.ruling is not none and objection.may_decide and sheet.stage is :provisional(_) {
         <ReopenButton seen={@decision.seen}/>
       }
     </ObjectionCard>

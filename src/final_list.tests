@@ -1,0 +1,117 @@
+import calls { Seen }
+import tasks
+import test_tabs { css }
+import server/scenarios { power_loss, start }
+import ./deciding
+import ./helpers { Desk, march, pass_deadline, published }
+import ./main { play }
+import ./publishing
+import ./objections
+
+// Three objections that would leave 80 points and nobody at the cap, and a fourth to reject.
+fn contested() -> Desk {
+  desk = published()
+  (ann, dan) = (desk.representative("ann", "Alda hf."), desk.representative("dan", "Drangur ehf."))
+  desk.lodge(ann, 1001, 4)
+  desk.lodge(dan, 1004, 8.5)
+  desk.lodge(desk.representative("eva", "Eyri ehf."), 1005, 20)
+  desk.lodge(dan, 1006, 99)
+  desk.decide(1006, :rejected)
+  desk
+}
+
+fn finished(order: [Int]) -> Desk {
+  desk = contested()
+  for number in order { desk.decide(number, :upheld) }
+  pass_deadline()
+  desk.publish_final()
+  desk
+}
+
+test "the final list is the same whatever order the objections were upheld in" with scenarios {
+  order = each(
+    [1001, 1004, 1005],
+    [1001, 1005, 1004],
+    [1004, 1001, 1005],
+    [1004, 1005, 1001],
+    [1005, 1001, 1004],
+    [1005, 1004, 1001],
+  )
+  play(() => {
+    desk = finished(order)
+    power_loss()
+    start([])
+    expect desk.kilograms() == [5_000, 31_250, 25_000, 10_625, 25_000, 3_125]
+  })
+}
+
+test "the final list waits for the deadline, and for every decision" with scenarios, test_tabs {
+  play(() => {
+    desk = contested()
+    expect desk.publish_final() fails e and e.message.starts_with("Owners may still object")
+    pass_deadline()
+    desk.decide(1001, :upheld)
+    expect desk.publish_final() fails e
+      and e.message == "The objection about vessel 1004 is still waiting for a decision."
+
+    tab = desk.office.open_tab("/lists/{desk.id}")
+    tab.click("Publish final list")
+    expect tab.is_visible("2 objections are still waiting for a decision.")
+      and tab.is_disabled("Publish")
+    for number in [1004, 1005] { desk.decide(number, :upheld) }
+    tab.reload()
+    tab.click("Publish final list")
+    expect tab.is_visible(
+      "3 of 4 objections upheld. 1 owner gains 12,000 kg. 3 owners lose 12,000 kg."
+    )
+    tab.click("Publish")
+    expect tab.texts(css(".progress span"))
+      == ["Published Mar 1, 2027", "All decided", "Published Mar 2, 2027"]
+    expect not tab.is_visible("Extend deadline")
+  })
+}
+
+test "a final list isn't published if a colleague has reversed a decision since" with scenarios {
+  play(() => {
+    desk = contested()
+    for number in [1001, 1004, 1005] { desk.decide(number, :rejected) }
+    pass_deadline()
+    previewed = desk.closing()
+    desk.office.send(Server.deciding.reopen(Seen.of(desk.objection(1006))))
+    desk.decide(1006, :upheld)
+    expect desk.office.send(Server.publishing.final(previewed)) fails e
+      and e.message.contains("changed since you saw it")
+  })
+}
+
+test "of a reopening and a publication at the same time, exactly one goes through" with scenarios {
+  play(() => {
+    desk = contested()
+    for number in [1001, 1004, 1005] { desk.decide(number, :upheld) }
+    pass_deadline()
+    (closing, seen) = (desk.closing(), Seen.of(desk.objection(1001)))
+    (publishing_reply, reopening_reply) = tasks.all(
+      () => desk.office.post_call(Server.publishing.final(closing)),
+      () => desk.office.post_call(Server.deciding.reopen(seen)),
+    )
+    is_final = desk.sheet().stage is :final
+    expect (publishing_reply.status() < 300, reopening_reply.status() < 300)
+      == (is_final, not is_final)
+    expect (desk.objection(1001).ruling is not none) == is_final
+  })
+}
+
+test "once a list is final, nothing on it can be reopened" with scenarios {
+  play(() => {
+    desk = finished([1001, 1004, 1005])
+    bo = desk.representative("bo", "Bára ehf.")
+    replies = [
+      desk.office.post_call(Server.deciding.reopen(Seen.of(desk.objection(1001)))),
+      desk.office.post_call(Server.publishing.extend_deadline(desk.id, march(9))),
+      desk.office.post_call(Server.publishing.final(desk.closing())),
+      bo.post_call(Server.objections.lodge(desk.id, 1002, helpers.plea(30))),
+    ]
+    for reply in replies { expect reply.contains("The final list has been published") }
+    expect bo.send(Server.objections.all(desk.id)).is_empty()
+  })
+}
