@@ -85,3 +85,4 @@ dialog.roomy { width: 44rem }
 .change-bar span { height: 0.875rem }
 .change-bar .loss { justify-self: end; background: var(--loss) }
 .change-bar .gain { grid-column: 2; background: var(--gain) }
+.reckoning { width: min(100%, 32rem); margin-inline-start: auto }

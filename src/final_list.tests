@@ -2,8 +2,9 @@ import calls { Seen }
 import tasks
 import test_tabs { css }
 import server/scenarios { power_loss, start }
+import ./account { joined, signed_in }
 import ./deciding
-import ./helpers { Desk, march, pass_deadline, published }
+import ./helpers { Desk, march, pass_deadline, published, rows }
 import ./main { play }
 import ./publishing
 import ./objections
@@ -113,5 +114,72 @@ test "once a list is final, nothing on it can be reopened" with scenarios {
     ]
     for reply in replies { expect reply.contains("The final list has been published") }
     expect bo.send(Server.objections.all(desk.id)).is_empty()
+  })
+}
+
+test "an owner who never objected sees how their figures moved, and why" with scenarios, test_tabs {
+  play(() => {
+    desk = finished([1005, 1001, 1004])
+    tab = desk.representative("bo", "Bára ehf.").open_tab("/")
+    expect tab.texts(css(".own dd")) == ["31,250 kg"]
+    tab.click("Cod 2027/28")
+    expect tab.texts(css(".headline > *")) == [
+      "Bára ehf.",
+      "31,250 kg",
+      "Down 1,250 kg from the provisional 32,500 kg. You are 3,750 kg under the cap.",
+    ]
+    expect rows(tab, "Your vessels") == ["Björg | 25 | 32,500 | 31,250 | −1,250"]
+
+    // Alone, these would give Bára 25/74 of the catch, the cap, and 25/60 of 65,000 kg.
+    expect rows(tab, "Corrected shares") == [
+      "Ásdís | Alda hf. | 30.0 | 4.0 | +1,284",
+      "Dögg | Drangur ehf. | 12.5 | 8.5 | +2,500",
+      "Elding | Eyri ehf. | 10.0 | 20.0 | −5,417",
+    ]
+    expect tab.texts(css(".reckoning dd")) == ["+383 kg", "−1,250 kg"]
+    expect not tab.screen().contains("A transfer was never recorded.")
+  })
+}
+
+test "an owner who objected sees both of their decisions beside their figures"
+    with scenarios, test_tabs {
+  play(() => {
+    desk = finished([1001, 1004, 1005])
+    tab = signed_in("dan").open_tab("/lists/{desk.id}")
+    expect rows(tab, "Your vessels")
+      == ["Dögg | 12.5 → 8.5 | 16,250 | 10,625 | −5,625", "Dagur | 2.5 | 3,250 | 3,125 | −125"]
+    expect tab.texts(css(".objection .badge")) == ["Upheld", "Rejected"]
+  })
+}
+
+test "any member sees the corrected shares and their effect, but no rejected one"
+    with scenarios, test_tabs {
+  play(() => {
+    desk = finished([1001, 1004, 1005])
+    tab = joined("sam").open_tab("/lists/{desk.id}")
+    expect rows(tab, "Corrected shares").map(row => Text(row.cut(' ').0))
+      == ["Ásdís", "Dögg", "Elding"]
+    expect rows(tab, "Changes") == [
+      "Eyri ehf. | 13,000 | 25,000 | +12,000",
+      "Bára ehf. | 32,500 | 31,250 | −1,250",
+      "Alda hf. leaves the cap | 35,000 | 30,000 | −5,000",
+      "Drangur ehf. | 19,500 | 13,750 | −5,750",
+    ]
+  })
+}
+
+test "with nothing upheld, the final list says that nothing moved" with scenarios, test_tabs {
+  play(() => {
+    desk = published()
+    pass_deadline()
+    desk.publish_final()
+    tab = desk.representative("ann", "Alda hf.").open_tab("/lists/{desk.id}")
+    expect tab.is_visible(
+      "The same as on the provisional list. Your shares would give you more, but the cap holds your total here."
+    )
+    tab.click("What changed")
+    expect tab.is_visible(
+      "No share was corrected, so the final list is the same as the provisional one."
+    )
   })
 }

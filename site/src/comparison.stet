@@ -46,6 +46,11 @@ pub fn Comparison.owner(self, id: Str) -> OwnerMove {
   @owners.first_where(it => it.owner.id == id) else panic("that owner isn't on the list")
 }
 
+// The vessels whose share is different.
+pub fn Comparison.corrected_vessels(self) -> List<VesselMove> {
+  @owners.flat_map(owner => owner.vessels.filter(it => it.new_share != it.vessel.share))
+}
+
 pub fn OwnerMove.vessel(self, number: Int) -> VesselMove {
   @vessels.first_where(it => it.vessel.number == number) else panic("that's another's vessel")
 }

@@ -5,6 +5,7 @@ import ../../src/objections
 import ./docket { Docket }
 import ./layout { Shell }
 import ./list_actions { ListActions }
+import ./movement { AllChanges }
 import ./own_quota { OwnQuota }
 import ./owner_table { OwnerTable }
 import ./progress { Progress, StageBadge }
@@ -13,6 +14,7 @@ import ./wording { kg, percent }
 
 table Tab    | label: Str {
   own        | "Your quota"
+  changes    | "What changed"
   owners     | "Owners"
   vessels    | "Vessels"
   objections | "Objections"
@@ -21,6 +23,7 @@ table Tab    | label: Str {
 fn has_tab(sheet: Sheet, tab: Tab) -> Bool {
   match tab {
     :own => sheet.figures.holdings.any(it => sheet.own_owner_ids.has(it.owner.id))
+    :changes => sheet.stage is :final
     :owners | :vessels => true
     :objections => sheet.may_manage and sheet.stage is not :draft
   }
@@ -63,6 +66,11 @@ view ListScreen(id: Text, edit tab: Tab? = none) at "/lists/{id}" in Shell {
       :own => {
         for holding in @own_holdings key holding.owner.id {
           <OwnQuota sheet={@sheet} holding={holding} objections={@objections} is_open={@is_open}/>
+        }
+      }
+      :changes => {
+        if @sheet.before_objections is some(provisional) {
+          <AllChanges sheet={@sheet} provisional={provisional}/>
         }
       }
       :objections => <Docket sheet={@sheet} objections={@objections}/>

@@ -1,32 +1,41 @@
 // What a list gives one owner, for those who act for them.
 import calls
-import fields
-import locale
-import extra/data_table { column }
 import widgets/dialog
 import ../../share/allocation { Holding }
-import ../../share/fleet { Points }
 import ../../src/lists { Sheet }
 import ../../src/objections { Objection }
+import ./comparison { Move }
+import ./movement { WhyItMoved }
 import ./objection_card { ObjectionCard }
-import ./objection_forms { AmendDialog, LodgeDialog }
+import ./objection_forms { AmendDialog }
+import ./own_vessels { MovedVessels, OwnVessels }
 import ./wording { kg }
 
 pub view OwnQuota(sheet: Sheet, holding: Holding, objections: List<Objection>, is_open: Bool) {
   live own = objections.filter(it => it.vessel.owner.id == holding.owner.id)
+  live move =
+    sheet.before_objections.map(it => comparison.compare(it, sheet.figures).owner(holding.owner.id))
 
   <section class="stack own-quota" aria-label={holding.owner.name}>
     <header class="headline">
       <p>{holding.owner.name}</p>
       <strong>{kg(holding.kg())}</strong>
-      <p>{standing(sheet, holding)}</p>
+      <p>
+        if @move is some(moved) { "{movement_of(moved.kg)} " }
+        {standing(sheet, holding)}
+      </p>
     </header>
-    <OwnVessels
-      sheet={sheet}
-      holding={holding}
-      objected={@own.map(it => it.vessel.number)}
-      is_open={is_open}
-    />
+    if sheet.before_objections is some(provisional) and @move is some(moved) {
+      <MovedVessels move={moved}/>
+      <WhyItMoved sheet={sheet} provisional={provisional} owner_id={holding.owner.id}/>
+    } else {
+      <OwnVessels
+        sheet={sheet}
+        holding={holding}
+        objected={@own.map(it => it.vessel.number)}
+        is_open={is_open}
+      />
+    }
     if not @own.is_empty() { <h2>"Your objections"</h2> }
     for objection in @own key objection.vessel.number {
       <OwnObjection sheet={sheet} objection={objection} is_open={is_open}/>
@@ -34,62 +43,20 @@ pub view OwnQuota(sheet: Sheet, holding: Holding, objections: List<Objection>, i
   </section>
 }
 
+fn movement_of(total: Move) -> Text {
+  if total.change() == 0 { return "The same as on the provisional list." }
+  direction = if total.change() > 0 { "Up" } else { "Down" }
+  "{direction} {kg(total.change().abs())} from the provisional {kg(total.before)}."
+}
+
 fn standing(sheet: Sheet, holding: Holding) -> Text {
   room = sheet.terms.cap_kg() - holding.kg()
   if holding.is_capped {
     "Your shares would give you more, but the cap holds your total here."
   } else if room == 0 {
-    "That's exactly the cap."
+    "You are exactly at the cap."
   } else {
-    "That's {kg(room)} under the cap."
-  }
-}
-
-data OwnRow { number: Int, name: Text, share: Points, kg: Int }
-OwnRow is fields.Fields
-
-view OwnVessels(sheet: Sheet, holding: Holding, objected: List<Int>, is_open: Bool) {
-  var objecting_to: Int? = none
-  live rows = holding.quotas.map(it => OwnRow {
-    number: it.vessel.number,
-    name: it.vessel.name,
-    share: it.vessel.share,
-    kg: it.kg,
-  })
-
-  live places = wording.places_for(@rows.map(row => row.share))
-  live columns = [
-    column("name", "Vessel"),
-    column("number", "Number"),
-    column("share", "Share"),
-    column("kg", "Quota (kg)"),
-    data_table.actions_column("Objection", width: 128),
-  ]
-  live table = data_table.table(@rows, row => "{row.number}", @columns, is_paged: false)
-
-  <data_table.Table table={@table} label="Your vessels">
-    view cell(row, field) {
-      match field {
-        "name" => "{row.name}"
-        "number" => "{row.number}"
-        "share" => "{wording.share(row.share, places: @places)}"
-        "kg" => <strong>{locale.number(row.kg)}</strong>
-        _ if objected.has(row.number) => <span class="muted">"Objected"</span>
-        _ if is_open => {
-          <button
-            class="small"
-            aria-label="Object about {row.name}"
-            on.click={@objecting_to = row.number}
-          >
-            "Object"
-          </button>
-        }
-        else => {}
-      }
-    }
-  </data_table.Table>
-  if holding.quotas.first_where(it => it.vessel.number == @objecting_to) is some(quota) {
-    <LodgeDialog sheet={sheet} vessel={quota.vessel} on.close={@objecting_to = none}/>
+    "You are {kg(room)} under the cap."
   }
 }
 
