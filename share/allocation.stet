@@ -14,9 +14,6 @@ pub data Allocation { holdings: List<Holding>, unassigned: Int }
 
 pub fn Holding.kg(self) -> Int { @quotas.sum(quota => quota.kg) }
 
-// The sum of the owner's shares, in units of their last decimal place.
-pub fn Holding.weight(self) -> Int { @quotas.sum(quota => quota.vessel.share.units) }
-
 pub fn Allocation.quotas(self) -> List<Quota> { @holdings.flat_map(holding => holding.quotas) }
 pub fn Allocation.vessels(self) -> List<Vessel> { @quotas().map(quota => quota.vessel) }
 

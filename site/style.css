@@ -28,8 +28,8 @@ fieldset[name=code] { display: contents }
 .list-cards .card { height: 100%; align-content: start; color: inherit; text-decoration: none }
 .list-cards .card:hover { border-color: var(--primary) }
 .facts { display: grid; gap: 0.35rem; margin: 0 }
-.facts > div { display: flex; justify-content: space-between; gap: 1rem }
-.facts dt { color: var(--muted-foreground); font-weight: inherit }
+.facts > div { display: flex; align-items: baseline; justify-content: space-between; gap: 1rem }
+.facts dt { color: var(--muted-foreground); font: inherit }
 .facts dd { margin: 0; text-align: end; font-variant-numeric: tabular-nums }
 .back { display: inline-flex; align-items: center; gap: 0.25rem; justify-self: start; text-decoration: none }
 .pair { display: grid; grid-template-columns: repeat(auto-fit, minmax(min(11rem, 100%), 1fr)); gap: 1rem }
@@ -54,7 +54,11 @@ dialog.roomy { width: 44rem }
 .problems { display: block; padding-inline-start: 2rem }
 .outline { --gap: 0.25rem; display: grid; max-height: 8rem; overflow: auto }
 
-/* A list's progress */
+/* The top of a list's screen */
+.list-title { --gap: 0.75rem; margin-inline-end: auto }
+.totals { margin-block: 1.25rem; padding: 1rem 1.5rem; border: 1px solid var(--border); border-radius: var(--radius); background: var(--card) }
+.totals > div { padding: 0; border: 0 }
+.totals .figure { font-size: clamp(1.05rem, 2.2vw, 1.5rem); white-space: nowrap }
 .progress { display: grid; grid-template-columns: repeat(3, 1fr); gap: 0.375rem; padding: 0; list-style: none }
 .progress li { display: grid; align-content: start; gap: 0.1rem; margin: 0; padding-top: 0.6rem; border-top: 4px solid var(--border); color: var(--muted-foreground) }
 .progress li span { font-size: 0.875rem; color: var(--muted-foreground) }
@@ -65,20 +69,24 @@ dialog.roomy { width: 44rem }
 .facts .own { margin-top: 0.35rem; padding-top: 0.6rem; border-top: 1px solid var(--border); font-weight: 600 }
 .facts .own dt { color: inherit }
 .own-quota { --gap: 1.25rem }
-.headline { display: grid; gap: 0.15rem; padding: 1.25rem 1.5rem; border-radius: var(--radius); color: #fff; background: linear-gradient(120deg, #17649e, #0a2740); print-color-adjust: exact }
-.headline strong { font: 700 2.25rem/1.15 var(--font-heading) }
-.headline p { margin: 0; color: #d6e7f5 }
+.own-quota > h2 { margin-top: 1rem }
+.headline { display: flex; flex-wrap: wrap; align-items: center; justify-content: space-between; gap: 1rem 3rem; padding: 1.25rem 1.5rem; border-radius: var(--radius); color: #fff; background: linear-gradient(120deg, #17649e, #0a2740); print-color-adjust: exact }
+.headline hgroup { display: grid; flex: 2 1 18rem; gap: 0.15rem }
+.headline h2 { font: 700 2.25rem/1.15 var(--font-heading); color: inherit }
+.headline p, .headline dt { margin: 0; color: #d6e7f5 }
+.headline .facts { flex: 1 1 16rem }
 .estimate { --gap: 0.5rem; padding: 0.875rem 1rem; border-radius: var(--radius); background: var(--muted) }
 .statement { min-height: 7rem }
 .objection { --gap: 0.75rem }
-.objection blockquote { max-width: 48rem; margin: 0; color: inherit; white-space: pre-wrap; overflow-wrap: anywhere }
+.objection > *, .ruling > *, .estimate > *, dialog form > p { margin-block: 0 }
+.objection blockquote { max-width: 48rem; padding: 0.1rem 0 0.1rem 0.875rem; margin: 0; border-inline-start: 3px solid var(--border); color: inherit; white-space: pre-wrap; overflow-wrap: anywhere }
 .byline { display: flex; flex-wrap: wrap; gap: 0.25rem 1.25rem; font-size: 0.85rem }
 .byline span { display: inline-flex; align-items: center; gap: 0.3rem }
 .ruling { --gap: 0.5rem; padding-top: 0.75rem; border-top: 1px solid var(--border) }
 
 /* Previews */
 .review { --column-width: 24rem; align-items: start }
-.preview { margin-top: 1.5rem }
+.preview { margin-top: 1.5rem; padding-top: 0; border-top: 0 }
 .impact-summary { font-size: 1.05rem; font-weight: 500 }
 .marked { font-weight: 700 }
 .change-bar { display: grid; grid-template-columns: 1fr 1fr; width: 100%; min-width: 12rem; padding-block: 0.3rem; background: linear-gradient(var(--input), var(--input)) center / 1px 100% no-repeat; print-color-adjust: exact }

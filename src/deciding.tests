@@ -102,14 +102,14 @@ test "an officer sees what an objection does to everyone, and upholds it"
     expect tab.is_visible("1 owner gains 10,500 kg. 2 owners lose 10,500 kg.")
     expect rows(tab, "Changes") == [
       "Drangur ehf. | 19,500 | 30,000 | +10,500",
-      "Alda hf. stays at the cap | 35,000 | 35,000 | 0",
-      "Eyri ehf. | 13,000 | 10,000 | −3,000",
       "Bára ehf. | 32,500 | 25,000 | −7,500",
+      "Eyri ehf. | 13,000 | 10,000 | −3,000",
+      "Alda hf. stays at the cap | 35,000 | 35,000 | 0",
     ]
     expect bar_style(tab, 1, "change-bar .gain") == "width: 100%;"
-    expect bar_style(tab, 4, "change-bar .loss") == "width: 71.4%;"
+    expect bar_style(tab, 2, "change-bar .loss") == "width: 71.4%;"
     tab.click("By vessel")
-    expect rows(tab, "Changes")[4] == "Dögg Drangur ehf. | 16,250 | 12,500 | −3,750"
+    expect rows(tab, "Changes")[2] == "Dögg Drangur ehf. | 16,250 | 12,500 | −3,750"
 
     tab.type("Your reasons, for the owner", "The sale is in the register.")
     tab.click("Uphold")
@@ -141,9 +141,9 @@ test "a preview counts what's upheld and what's ticked, and nothing that's rejec
     tab.click(in_row("Ásdís", css("input[type=checkbox]")))
     expect rows(tab, "Changes") == [
       "Eyri ehf. | 13,000 | 25,000 | +12,000",
-      "Drangur ehf. | 19,500 | 18,750 | −750",
-      "Bára ehf. | 32,500 | 31,250 | −1,250",
       "Alda hf. leaves the cap | 35,000 | 25,000 | −10,000",
+      "Bára ehf. | 32,500 | 31,250 | −1,250",
+      "Drangur ehf. | 19,500 | 18,750 | −750",
     ]
 
     tab.click("Review Ásdís")

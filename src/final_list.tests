@@ -123,7 +123,7 @@ test "an owner who never objected sees how their figures moved, and why" with sc
     tab = desk.representative("bo", "Bára ehf.").open_tab("/")
     expect tab.texts(css(".own dd")) == ["31,250 kg"]
     tab.click("Cod 2027/28")
-    expect tab.texts(css(".headline > *")) == [
+    expect tab.texts(css(".headline hgroup > *")) == [
       "Bára ehf.",
       "31,250 kg",
       "Down 1,250 kg from the provisional 32,500 kg. You are 3,750 kg under the cap.",
@@ -161,9 +161,9 @@ test "any member sees the corrected shares and their effect, but no rejected one
       == ["Ásdís", "Dögg", "Elding"]
     expect rows(tab, "Changes") == [
       "Eyri ehf. | 13,000 | 25,000 | +12,000",
-      "Bára ehf. | 32,500 | 31,250 | −1,250",
-      "Alda hf. leaves the cap | 35,000 | 30,000 | −5,000",
       "Drangur ehf. | 19,500 | 13,750 | −5,750",
+      "Alda hf. leaves the cap | 35,000 | 30,000 | −5,000",
+      "Bára ehf. | 32,500 | 31,250 | −1,250",
     ]
   })
 }
@@ -177,6 +177,8 @@ test "with nothing upheld, the final list says that nothing moved" with scenario
     expect tab.is_visible(
       "The same as on the provisional list. Your shares would give you more, but the cap holds your total here."
     )
+    expect tab.texts(css(".headline dl div > *"))[1..]
+      == ["50,000 kg", "Over the cap, passed on", "−15,000 kg"]
     tab.click("What changed")
     expect tab.is_visible(
       "No share was corrected, so the final list is the same as the provisional one."

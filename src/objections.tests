@@ -103,8 +103,9 @@ test "an owner sees their own quota first, and a stranger has none" with scenari
     tab = desk.representative("dan", "Drangur ehf.").open_tab("/")
     expect tab.is_visible("You act for Drangur ehf.") and tab.texts(css(".own dd")) == ["19,500 kg"]
     tab.click("Cod 2027/28")
-    expect tab.texts(css(".headline > *"))
+    expect tab.texts(css(".headline hgroup > *"))
       == ["Drangur ehf.", "19,500 kg", "You are 15,500 kg under the cap."]
+    expect tab.texts(css(".headline dd")) == ["15,000 kg", "+4,500 kg"]
     expect rows(tab, "Your vessels")
       == ["Dögg | 1004 | 12.5 | 16,250 | Object", "Dagur | 1006 | 2.5 | 3,250 | Object"]
 

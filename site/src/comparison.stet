@@ -1,6 +1,7 @@
 // How the figures differ between two allocations of the same vessels.
 import ../../share/allocation { Allocation }
 import ../../share/fleet { Owner, Share, Vessel }
+import ../../share/terms { Terms }
 
 pub data Move { before: Int, after: Int }
 
@@ -40,6 +41,11 @@ pub fn compare(before: Allocation, after: Allocation) -> Comparison {
   })
 
   Comparison { owners, unassigned: Move { before: before.unassigned, after: after.unassigned } }
+}
+
+// Goes from the figures that there would be with no cap to the real ones.
+pub fn cap_effect(terms: Terms, figures: Allocation) -> Comparison {
+  compare(allocation.allocate(Terms { ..terms, cap: 100 }, figures.vessels()), figures)
 }
 
 pub fn Comparison.owner(self, id: Str) -> OwnerMove {

@@ -9,7 +9,10 @@ import ./wording { kg }
 // `labels` names the figures before and after. The owners in `marked` stand out.
 pub view Impact(comparison: Comparison, labels: (Text, Text), marked: List<Text> = []) {
   var is_by_vessel = false
-  live rows = if @is_by_vessel { vessel_rows(comparison) } else { owner_rows(comparison) }
+  live unsorted = if @is_by_vessel { vessel_rows(comparison) } else { owner_rows(comparison) }
+
+  // On a long list, the first page should have those who are affected most, either way.
+  live rows = @unsorted.sorted_by(row => -row.change.abs())
   live widest = @rows.map(row => row.change.abs()).max() else 0
   live columns = [
     column("name", if @is_by_vessel { "Vessel" } else { "Owner" }, also_shows: ["note"]),
@@ -18,7 +21,7 @@ pub view Impact(comparison: Comparison, labels: (Text, Text), marked: List<Text>
     column("change", "Change (kg)", searchable: false),
     column("bar", "Loses or gains", cell_class: "wide-only", has_data: false),
   ]
-  live table = data_table.table(@rows, row => row.id, @columns, default_sort: "-change")
+  live table = data_table.table(@rows, row => row.id, @columns)
 
   <p class="impact-summary">{summary(comparison)}</p>
   <DataTable table={@table} label="Changes">
@@ -34,7 +37,7 @@ pub view Impact(comparison: Comparison, labels: (Text, Text), marked: List<Text>
       match field {
         "name" => {
           <span class.marked={marked.has(row.owner_id)}>{row.name}</span>
-          if not row.note.is_empty() { " " <small class="muted after-name">{row.note}</small> }
+          if not row.note.is_empty() { " " <span class="muted after-name">{row.note}</span> }
         }
         "before" => "{locale.number(row.before)}"
         "after" => "{locale.number(row.after)}"

@@ -40,7 +40,9 @@ view ListScreen(id: Text, edit tab: Tab? = none) at "/lists/{id}" in Shell {
 
   <title>{@sheet.terms.title()}</title>
   <header>
-    <div class="row"><h1>{@sheet.terms.title()}</h1><StageBadge stage={@sheet.stage}/></div>
+    <div class="row list-title">
+      <h1>{@sheet.terms.title()}</h1><StageBadge stage={@sheet.stage}/>
+    </div>
     if @sheet.may_manage {
       <ListActions sheet={@sheet} objections={@objections} is_open={@is_open}/>
     }

@@ -4,6 +4,7 @@ import widgets/dialog
 import ../../share/allocation { Holding }
 import ../../src/lists { Sheet }
 import ../../src/objections { Objection }
+import ./change
 import ./comparison { Move }
 import ./movement { WhyItMoved }
 import ./objection_card { ObjectionCard }
@@ -17,14 +18,7 @@ pub view OwnQuota(sheet: Sheet, holding: Holding, objections: List<Objection>, i
     sheet.before_objections.map(it => comparison.compare(it, sheet.figures).owner(holding.owner.id))
 
   <section class="stack own-quota" aria-label={holding.owner.name}>
-    <header class="headline">
-      <p>{holding.owner.name}</p>
-      <strong>{kg(holding.kg())}</strong>
-      <p>
-        if @move is some(moved) { "{movement_of(moved.kg)} " }
-        {standing(sheet, holding)}
-      </p>
-    </header>
+    <Headline sheet={sheet} holding={holding} move={@move?.kg}/>
     if sheet.before_objections is some(provisional) and @move is some(moved) {
       <MovedVessels move={moved}/>
       <WhyItMoved sheet={sheet} provisional={provisional} owner_id={holding.owner.id}/>
@@ -41,6 +35,32 @@ pub view OwnQuota(sheet: Sheet, holding: Holding, objections: List<Objection>, i
       <OwnObjection sheet={sheet} objection={objection} is_open={is_open}/>
     }
   </section>
+}
+
+view Headline(sheet: Sheet, holding: Holding, move: Move?) {
+  live by_shares =
+    comparison.cap_effect(sheet.terms, sheet.figures).owner(holding.owner.id).kg.before
+  live from_cap = holding.kg() - @by_shares
+
+  <header class="headline">
+    <hgroup>
+      <p>{holding.owner.name}</p>
+      <h2>{kg(holding.kg())}</h2>
+      <p>
+        if move is some(total) { "{movement_of(total)} " }
+        {standing(sheet, holding)}
+      </p>
+    </hgroup>
+    <dl class="facts">
+      <div><dt>"By your shares alone"</dt><dd>{kg(@by_shares)}</dd></div>
+      <div>
+        <dt>
+          if @from_cap < 0 { "Over the cap, passed on" } else { "From owners over the cap" }
+        </dt>
+        <dd>"{change.signed(@from_cap)} kg"</dd>
+      </div>
+    </dl>
+  </header>
 }
 
 fn movement_of(total: Move) -> Text {

@@ -2,11 +2,10 @@
 import fields
 import locale
 import extra/data_table { DataTable, column }
-import ../../share/allocation
 import ../../share/fleet { Points }
-import ../../share/terms { Terms }
 import ../../src/lists { Sheet }
 import ./change { Change }
+import ./comparison
 import ./wording
 
 // `by_shares` is what the owner would have if there were no cap.
@@ -24,20 +23,15 @@ data OwnerRow {
 OwnerRow is fields.Fields
 
 fn rows_of(sheet: Sheet) -> List<OwnerRow> {
-  uncapped = allocation.allocate(Terms { ..sheet.terms, cap: 100 }, sheet.figures.vessels())
-  plain_kg = Map.of(uncapped.holdings, holding => (holding.owner.id, holding.kg()))
-  sheet.figures.holdings.map(holding => {
-    by_shares = plain_kg.get(holding.owner.id) else panic("both have the same owners")
-    OwnerRow {
-      id: holding.owner.id,
-      name: holding.owner.name,
-      vessel_count: holding.quotas.size,
-      share: Points.units(holding.weight()),
-      by_shares,
-      from_cap: holding.kg() - by_shares,
-      kg: holding.kg(),
-      is_capped: holding.is_capped,
-    }
+  comparison.cap_effect(sheet.terms, sheet.figures).owners.map(move => OwnerRow {
+    id: move.owner.id,
+    name: move.owner.name,
+    vessel_count: move.vessels.size,
+    share: move.vessels.sum(it => it.vessel.share),
+    by_shares: move.kg.before,
+    from_cap: move.kg.change(),
+    kg: move.kg.after,
+    is_capped: move.is_capped,
   })
 }
 
