@@ -52,6 +52,7 @@ fn deadline_of(list: QuotaList) -> Moment {
   match list.stage {
     :draft => fail calls.invalid("This list hasn't been published yet.")
     :provisional(deadline) => deadline
+    :withdrawn(_) => fail calls.invalid("The office has withdrawn this list.")
     :final => fail calls.invalid("The final list has been published, so nothing on it can change.")
   }
 }

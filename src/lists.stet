@@ -17,21 +17,29 @@ pub data Summary {
   key id: Text,
   terms: Terms,
   stage: Stage,
-  own_totals: List<OwnTotal>,
-  waiting_objections: Int,
+  own_totals: List<OwnTotal> = [],
+  waiting_objections: Int = 0,
 }
 
 export query all(user: User, db: State) -> List<Summary> {
+  access.lists(db, user).map(((id, list)) => summarize(db, user, id, list))
+}
+
+fn summarize(db: State, user: User, id: Str, list: QuotaList) -> Summary {
   owner_ids = access.own_owner_ids(db, user)
-  access.lists(db, user).map(((id, list)) => Summary {
-    id,
-    terms: list.terms,
-    stage: list.stage,
-    own_totals: db.finals.read(id, it => totals_of(it.figures, owner_ids))
-      else db.provisionals.read(id, it => totals_of(it.figures, owner_ids))
-      else [],
-    waiting_objections: access.objections(db, user, id).count(((_, it)) => it.decision is none),
-  })
+  var summary = Summary { id, terms: list.terms, stage: list.stage }
+  match list.stage {
+    :provisional(_) => {
+      summary.own_totals = db.provisionals.read(id, it => totals_of(it.figures, owner_ids)) else []
+      summary.waiting_objections =
+        access.objections(db, user, id).count(((_, it)) => it.decision is none)
+    }
+    :final =>
+      summary.own_totals = db.finals.read(id, it => totals_of(it.figures, owner_ids)) else []
+    :draft | :withdrawn(_) => {}
+  }
+
+  summary
 }
 
 fn totals_of(published: Allocation, owner_ids: [Text]) -> List<OwnTotal> {

@@ -26,6 +26,7 @@ pub data Objection {
   lodged_at: Moment,
   ruling: Ruling?,
   reopened_at: Moment?,
+  is_live: Bool,  // false once its list is final or withdrawn
   may_decide: Bool,
 }
 
@@ -57,6 +58,7 @@ pub fn shown(db: State, user: User, key: VesselKey, saved: state.Objection) -> O
     lodged_at: saved.lodged_at,
     ruling,
     reopened_at: saved.reopened_at,
+    is_live: db.lists.get(key.0)?.stage is some(:provisional(_)),
     may_decide: access.may_decide(db, user, vessel, saved),
   }
 }

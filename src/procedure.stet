@@ -10,6 +10,7 @@ pub fn may_follow(earlier: Stage?, later: Stage?, now: Moment) -> Bool {
     (none, some(:draft)) | (some(:draft), none | some(:provisional(_))) => true
     (some(:provisional(promised)), some(:provisional(deadline))) => deadline >= promised
     (some(:provisional(deadline)), some(:final)) => now >= deadline
+    (some(:provisional(_)), some(:withdrawn(_))) => true
     else => earlier == later
   }
 }

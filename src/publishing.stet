@@ -6,6 +6,7 @@ import ../share/stage { max_days_to_object }
 import ./access
 import ./figures
 import ./lists { Version }
+import ./objections { Statement }
 import ./state { Publication, QuotaList, State }
 
 export mutation provisional(
@@ -52,6 +53,12 @@ export mutation extend_deadline(
 
   check_deadline(deadline, tx.now)
   db.lists.put(id, QuotaList { ..list, stage: :provisional(deadline) })
+}
+
+// The list stays readable, and its species and year become free for a new one.
+export mutation withdraw(officer: Staff, edit db: State, id: Text, reason: Statement) {
+  (list, _) = access.provisional(db, officer, id)
+  db.lists.put(id, QuotaList { ..list, stage: :withdrawn(reason) })
 }
 
 // The upheld objections that an officer previewed, in the order of their vessels' numbers.

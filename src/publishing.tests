@@ -117,3 +117,30 @@ test "a deadline can be put off, even once it has passed, but not brought forwar
     expect tab.is_visible("Open until Mar 5, 2027, 4:00 PM")
   })
 }
+
+test "a withdrawn list gives no quota, its objections lapse, and a new one can replace it"
+    with scenarios, test_tabs {
+  play(() => {
+    desk = published()
+    bo = desk.representative("bo", "Bára ehf.")
+    desk.lodge(bo, 1002, 30)
+    expect bo.send(Server.publishing.withdraw(desk.id, "I don't like it.")) fails e
+      and e.kind is :forbidden
+    office = desk.office.open_tab("/lists/{desk.id}")
+    office.click("Withdraw list")
+    office.type("The reason, which everyone can read", "A vessel was left out.")
+    office.click("Withdraw for good")
+
+    tab = bo.open_tab("/")
+    expect tab.texts(css(".facts dd")) == ["100,000 kg", "35%"]
+    tab.click("Cod 2027/28")
+    expect tab.has_text(css(".alert"), "A vessel was left out.") and tab.is_visible("Lapsed")
+    expect not tab.is_visible("Withdraw the objection about Björg")
+
+    pass_deadline()
+    withdrawn = "The office has withdrawn this list."
+    expect desk.decide(1002, :upheld) fails e and e.message == withdrawn
+    expect desk.publish_final() fails e and e.message == withdrawn
+    _ = desk.office.send(Server.lists.create(cod))
+  })
+}

@@ -23,6 +23,7 @@ pub data ListIndexes { title: store.Index<Text> }
 
 pub ListIndexes is store.Indexes<Text, QuotaList> {
   fn add_keys(edit self, _id: Text, list: QuotaList) {
+    if list.stage is :withdrawn(_) { return }
     @title.add_unique(name_key(list.terms.title()))
   }
 }

@@ -198,6 +198,7 @@ test "nothing about a final list changes" {
   finish(edit final, 6)
   expect broken_rule(final, "office", db => set_stage(edit db, :provisional(deadline)))
     == out_of_order
+  expect broken_rule(final, "office", db => set_stage(edit db, :withdrawn("Oops."))) == out_of_order
   expect broken_rule(final, "office", db => db.finals.remove("cod"))
     == "what has been published never changes"
   expect broken_rule(final, "office", db => db.objections.put(about_bara, objection))

@@ -82,7 +82,11 @@ view OtherLists(list_id: Text, on.choose: Text) {
       "Start from another list"
       <select value="" on.change={if not value.is_empty() { copy_from(value) }}>
         <option value="">"Choose a list…"</option>
-        for other in @others { <option value={other.id}>{other.terms.title()}</option> }
+        for other in @others {
+          <option value={other.id}>
+            "{other.terms.title()}{if other.stage is :withdrawn(_) { " (withdrawn)" } else { "" }}"
+          </option>
+        }
       </select>
     </label>
   }

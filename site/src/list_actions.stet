@@ -4,6 +4,7 @@ import router
 import widgets/dialog
 import ../../src/lists { Sheet }
 import ../../src/objections { Objection }
+import ../../src/publishing
 import ./deadline_dialogs { ExtendDialog, PublishDialog }
 import ./final_dialog { FinalButton }
 import ./terms_forms { TermsDialog }
@@ -13,11 +14,12 @@ pub view ListActions(sheet: Sheet, objections: List<Objection>, is_open: Bool) {
     :draft => <DraftActions sheet={sheet}/>
     :provisional(deadline) => {
       <div class="row">
+        <WithdrawButton list_id={sheet.id}/>
         <ExtendButton list_id={sheet.id} deadline={deadline}/>
         <FinalButton sheet={sheet} objections={objections} is_open={is_open}/>
       </div>
     }
-    :final => {}
+    :final | :withdrawn(_) => {}
   }
 }
 
@@ -65,5 +67,28 @@ view ExtendButton(list_id: Text, deadline: Moment) {
   <button on.click={@is_extending = true}>"Extend deadline"</button>
   if @is_extending {
     <ExtendDialog list_id={list_id} deadline={deadline} on.close={@is_extending = false}/>
+  }
+}
+
+view WithdrawButton(list_id: Text) {
+  var is_asking = false
+
+  <button class="ghost" on.click={@is_asking = true}>"Withdraw list"</button>
+  if @is_asking {
+    <dialog.Dialog aria-label="Withdraw this list" on.close={@is_asking = false}>
+      <h2>"Withdraw this list?"</h2>
+      <form on.submit={await Server.publishing.withdraw(list_id, form)}>
+        <p>
+          "This is for a mistake that no objection could mend, such as a missing vessel. Every objection lapses, and you can start a new list from this one's vessels."
+        </p>
+        <label>
+          "The reason, which everyone can read" <textarea name="reason" required></textarea>
+        </label>
+        <footer>
+          <button class="danger">"Withdraw for good"</button>
+          <button type="button" on.click={@is_asking = false}>"Cancel"</button>
+        </footer>
+      </form>
+    </dialog.Dialog>
   }
 }

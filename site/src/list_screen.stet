@@ -6,6 +6,7 @@ import ./docket { Docket }
 import ./layout { Shell }
 import ./list_actions { ListActions }
 import ./movement { AllChanges }
+import ./objection_card { status_of }
 import ./own_quota { OwnQuota }
 import ./owner_table { OwnerTable }
 import ./progress { Progress, StageBadge }
@@ -35,7 +36,7 @@ view ListScreen(id: Text, edit tab: Tab? = none) at "/lists/{id}" in Shell {
   live objections = await Server.objections.all(id)
   live own_holdings = @sheet.figures.holdings.filter(it => @sheet.own_owner_ids.has(it.owner.id))
   live offered = Tab.all.filter(it => has_tab(@sheet, it))
-  live waiting = @objections.count(it => it.ruling is none)
+  live waiting = @objections.count(it => status_of(it) == :waiting)
   live shown = @offered.first_where(it => it == @tab) else @offered[0]
 
   <title>{@sheet.terms.title()}</title>
@@ -47,7 +48,13 @@ view ListScreen(id: Text, edit tab: Tab? = none) at "/lists/{id}" in Shell {
       <ListActions sheet={@sheet} objections={@objections} is_open={@is_open}/>
     }
   </header>
-  <Progress sheet={@sheet} is_open={@is_open}/>
+  if @sheet.stage is :withdrawn(reason) {
+    <p class="alert danger">
+      "The office withdrew this list, and its figures don't apply. {reason}"
+    </p>
+  } else {
+    <Progress sheet={@sheet} is_open={@is_open}/>
+  }
   <Totals sheet={@sheet}/>
   <tabs.Tabs
     id="figures"

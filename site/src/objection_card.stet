@@ -3,11 +3,11 @@ import icons { Icon }
 import ../../src/objections { Objection }
 import ./wording
 
-pub type Status = waiting | upheld | rejected
+pub type Status = waiting | upheld | rejected | lapsed
 
 pub fn status_of(objection: Objection) -> Status {
   match objection.ruling?.verdict {
-    none => :waiting
+    none => if objection.is_live { :waiting } else { :lapsed }
     some(:upheld) => :upheld
     some(:rejected) => :rejected
   }
@@ -18,6 +18,7 @@ pub view StatusBadge(status: Status) {
     :waiting => <span class="badge warning">"Waiting"</span>
     :upheld => <span class="badge success">"Upheld"</span>
     :rejected => <span class="badge">"Rejected"</span>
+    :lapsed => <span class="badge">"Lapsed"</span>
   }
 }
 

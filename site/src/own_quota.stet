@@ -7,7 +7,7 @@ import ../../src/objections { Objection }
 import ./change
 import ./comparison { Move }
 import ./movement { WhyItMoved }
-import ./objection_card { ObjectionCard }
+import ./objection_card { ObjectionCard, status_of }
 import ./objection_forms { AmendDialog }
 import ./own_vessels { MovedVessels, OwnVessels }
 import ./wording { kg }
@@ -70,6 +70,7 @@ fn movement_of(total: Move) -> Text {
 }
 
 fn standing(sheet: Sheet, holding: Holding) -> Text {
+  if sheet.stage is :withdrawn(_) { return "This list was withdrawn, so it gives you no quota." }
   room = sheet.terms.cap_kg() - holding.kg()
   if holding.is_capped {
     "Your shares would give you more, but the cap holds your total here."
@@ -102,7 +103,7 @@ view OwnObjection(sheet: Sheet, objection: Objection, is_open: Bool) {
   }
 
   <ObjectionCard objection={objection}>
-    if objection.ruling is none {
+    if status_of(objection) == :waiting {
       <div class="row">
         if is_open {
           <button aria-label="Amend the objection about {@name}" on.click={@is_amending = true}>
@@ -117,7 +118,7 @@ view OwnObjection(sheet: Sheet, objection: Objection, is_open: Bool) {
           "Withdraw"
         </button>
       </div>
-    } else if objection.ruling?.verdict == :upheld and sheet.stage is :provisional(_) {
+    } else if status_of(objection) == :upheld and objection.is_live {
       <p class="muted">"Your figures will change when the final list is published."</p>
     }
   </ObjectionCard>

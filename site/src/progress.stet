@@ -9,6 +9,7 @@ pub view StageBadge(stage: Stage) {
     :draft => <span class="badge">"Draft"</span>
     :provisional(_) => <span class="badge warning">"Provisional"</span>
     :final => <span class="badge success">"Final"</span>
+    :withdrawn(_) => <span class="badge danger">"Withdrawn"</span>
   }
 }
 
@@ -29,6 +30,7 @@ pub view Progress(sheet: Sheet, is_open: Bool) {
       :provisional(deadline) => <Step title="Objections" state={:done}>
         "Closed {wording.moment(deadline)}"
       </Step>
+      :withdrawn(_) => {}
       :final => <Step title="Objections" state={:done}>"All decided"</Step>
     }
     if sheet.final_at is some(at) {

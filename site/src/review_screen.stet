@@ -22,7 +22,7 @@ view ReviewScreen(id: Text, number: Int) at "/lists/{id}/objections/{number}" in
     <a class="back" href="/lists/{id}?tab=objections">
       <Icon name={icons.arrow_left}/>{@sheet.terms.title()}
     </a>
-    if @sheet.may_manage and @others.first_where(it => it.ruling is none) is some(next) {
+    if @sheet.may_manage and @others.first_where(it => status_of(it) == :waiting) is some(next) {
       <a class="back end" href="/lists/{id}/objections/{next.vessel.number}">
         "Next waiting: {next.vessel.name}"
         <Icon name={icons.arrow_right}/>
@@ -56,7 +56,7 @@ view Review(sheet: Sheet, objection: Objection, upheld: List<Objection>) {
   <h1>"Objection from {@vessel.owner.name}"</h1>
   <div class="columns review">
     <ObjectionCard objection={objection}>
-      if objection.ruling is not none and objection.may_decide and sheet.stage is :provisional(_) {
+      if objection.ruling is not none and objection.may_decide and objection.is_live {
         <ReopenButton seen={@decision.seen}/>
       }
     </ObjectionCard>
@@ -68,7 +68,7 @@ view Review(sheet: Sheet, objection: Objection, upheld: List<Objection>) {
           <MoveFact label="All their vessels" kg={@own.kg}/>
         </dl>
       </div>
-      if objection.ruling is none {
+      if status_of(objection) == :waiting {
         if objection.may_decide {
           <DecisionForm seen={@decision.seen}/>
         } else {
