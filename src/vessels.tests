@@ -1,3 +1,4 @@
+import csv
 import tasks
 import test_tabs { BrowserTab, css }
 import server/scenarios
@@ -138,5 +139,29 @@ test "next year's list starts from this year's vessels" with scenarios, test_tab
     expect tab.is_visible("Every owner is already in the register.")
     tab.click("Add 6 vessels")
     expect desk.office.send(Server.lists.one(next)).figures == desk.sheet().figures
+  })
+}
+
+test "a download has every vessel and the remainder, and no cell that runs as a formula"
+    with scenarios, test_tabs {
+  play(() => {
+    office = drafted().office
+    id = office.send(Server.lists.create(Terms { ..cod, species: "Ling" }))
+    office.send(Server.vessels.add_all(id, [
+      cod_fleet[2],
+      Entry { ..cod_fleet[1], name: "=1+1" },
+      cod_fleet[0],
+    ]))
+    tab = office.open_tab("/lists/{id}?tab=vessels")
+    tab.click("Download")
+    file = copy tab.downloads()[0]
+    expect file.name == "Ling 2027-28 draft.csv"
+    expect csv.rows(file.text(), ',').map(row => row.join("|")) == [
+      "Number|Vessel|Owner|Share|Quota (kg)",
+      "1001|Ásdís|Alda hf.|30.0000000|21000",
+      "1002|'=1+1|Bára ehf.|25.0000000|35000",
+      "1003|Arnar|Alda hf.|20.0000000|14000",
+      "|Unassignable|||30000",
+    ]
   })
 }

@@ -6,6 +6,7 @@ import extra/data_table { DataTable, column }
 import ../../share/allocation { Quota }
 import ../../share/fleet { Points }
 import ../../src/lists { Sheet }
+import ./download
 import ./import_dialog { ImportDialog }
 import ./vessel_forms { NewVesselDialog, VesselDialog }
 import ./wording
@@ -43,6 +44,9 @@ pub view VesselTable(sheet: Sheet) {
 
   <DataTable table={@table} label="Vessels" empty="No vessels have been entered yet.">
     view buttons() {
+      if not @rows.is_empty() {
+        <button on.click={download.save(sheet)}><Icon name={icons.download}/>"Download"</button>
+      }
       if @may_edit {
         <button on.click={@is_importing = true}>
           <Icon name={icons.clipboard_paste}/>"Import"
