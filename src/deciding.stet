@@ -3,6 +3,7 @@ import calls { Seen }
 import server/backend { Staff, Tx, User }
 import server/private_rows { Private }
 import ./access
+import ./notices
 import ./objections { Objection, Statement, Verdict }
 import ./state { Decision, State, VesselKey }
 
@@ -24,12 +25,14 @@ export mutation decide(
   decision = Decision { verdict, by: officer.id, at: tx.now }
   db.objections.put(key, state.Objection { ..saved, decision })
   db.replies.put(key, Private(vessel.owner_id, reply))
+  news = "The office has decided your objection about {vessel.name}."
+  notices.to_owners(db, edit tx, key.0, [vessel.owner_id], "your objection has been decided", news)
 }
 
 // Takes a decision back, as when it was a slip. The owner is shown that this was done.
 export mutation reopen(officer: Staff, edit db: State, edit tx: Tx, seen: Seen<Objection>) {
   key: VesselKey = (seen.value.list_id, seen.value.vessel.number)
-  (saved, _) = access.objection_to_decide(db, officer, key)
+  (saved, vessel) = access.objection_to_decide(db, officer, key)
   if saved.decision is none {
     fail calls.invalid("This objection is already waiting for a decision.")
   }
@@ -37,4 +40,6 @@ export mutation reopen(officer: Staff, edit db: State, edit tx: Tx, seen: Seen<O
   seen.check_unchanged(objections.shown(db, User.of_staff(officer), key, saved))
   db.objections.put(key, state.Objection { ..saved, decision: none, reopened_at: tx.now })
   db.replies.remove(key)
+  news = "The office has taken back its decision about {vessel.name}, and will decide again."
+  notices.to_owners(db, edit tx, key.0, [vessel.owner_id], "your objection has been reopened", news)
 }

@@ -6,6 +6,7 @@ import ../share/stage { max_days_to_object }
 import ./access
 import ./figures
 import ./lists { Version }
+import ./notices
 import ./objections { Statement }
 import ./state { Publication, QuotaList, State }
 
@@ -33,6 +34,7 @@ export mutation provisional(
   })
 
   db.lists.put(id, QuotaList { ..list, stage: :provisional(deadline) })
+  notices.to_everyone(db, edit tx, id, "the provisional list is out", time_to_object(deadline))
 }
 
 // This also reopens a list whose deadline has passed.
@@ -44,21 +46,23 @@ export mutation extend_deadline(
   deadline: Moment,
 ) {
   (list, promised) = access.provisional(db, officer, id)
-  if deadline < promised {
+  if deadline <= promised {
     fail calls.invalid(
-      "Owners were promised more time than that. Choose a later deadline.",
+      "Owners have already been promised that long. Choose a later deadline.",
       field: "deadline",
     )
   }
 
   check_deadline(deadline, tx.now)
   db.lists.put(id, QuotaList { ..list, stage: :provisional(deadline) })
+  notices.to_everyone(db, edit tx, id, "there is more time to object", time_to_object(deadline))
 }
 
 // The list stays readable, and its species and year become free for a new one.
-export mutation withdraw(officer: Staff, edit db: State, id: Text, reason: Statement) {
+export mutation withdraw(officer: Staff, edit db: State, edit tx: Tx, id: Text, reason: Statement) {
   (list, _) = access.provisional(db, officer, id)
   db.lists.put(id, QuotaList { ..list, stage: :withdrawn(reason) })
+  notices.to_everyone(db, edit tx, id, "the list has been withdrawn", reason)
 }
 
 // The upheld objections that an officer previewed, in the order of their vessels' numbers.
@@ -83,6 +87,7 @@ export mutation final(officer: Staff, edit db: State, edit tx: Tx, seen: Seen<Cl
   })
 
   db.lists.put(id, QuotaList { ..list, stage: :final })
+  notices.to_everyone(db, edit tx, id, "the final list is out", "See how your figures moved.")
 }
 
 // Fails if any objection is still waiting.
@@ -110,4 +115,8 @@ fn check_deadline(deadline: Moment, now: Moment) {
       field: "deadline",
     )
   }
+}
+
+fn time_to_object(deadline: Moment) -> Text {
+  "Check your vessels' shares. You may object until {notices.in_icelandic_time(deadline)}."
 }

@@ -108,7 +108,7 @@ test "a deadline can be put off, even once it has passed, but not brought forwar
     tab.click("Extend deadline")
     tab.type("Owners may object until", "2027-03-02T11:59")
     tab.click("Extend")
-    expect tab.is_visible("Owners were promised more time than that. Choose a later deadline.")
+    expect tab.is_visible("Owners have already been promised that long. Choose a later deadline.")
 
     pass_deadline()
     expect becomes_true(5s, () => tab.is_visible("Closed Mar 2, 2027, 12:00 PM"))
