@@ -1,0 +1,152 @@
+#!/usr/bin/env python3
+"""Takes the largest list through the built server, from a draft to the final figures, and compares
+every vessel's quota with an answer that's worked out here in exact fractions."""
+import datetime
+import http.cookiejar
+import json
+import os
+import random
+import re
+import subprocess
+import time
+import urllib.error
+import urllib.request
+from decimal import Decimal
+from fractions import Fraction
+
+URL = os.environ["URL"]
+VESSELS, OBJECTIONS, CATCH, CAP_PERCENT = 5_000, 100, 10_000_000_000, Decimal("0.25")
+
+
+class Person:
+    def __init__(self):
+        cookies = urllib.request.HTTPCookieProcessor(http.cookiejar.CookieJar())
+        self.opener = urllib.request.build_opener(urllib.request.ProxyHandler({}), cookies)
+
+    def call(self, name, /, **arguments):
+        # A share has up to 14 digits, which a float keeps.
+        body = json.dumps(arguments, default=float).encode()
+        headers = {"content-type": "application/json", "origin": URL}
+        request = urllib.request.Request(f"{URL}/_calls/{name}", body, headers)
+        try:
+            with self.opener.open(request, timeout=60) as reply:
+                return json.loads(reply.read(), parse_float=Decimal)
+        except urllib.error.HTTPError as refusal:
+            raise RuntimeError(f"{name}: {refusal.code} {refusal.read().decode()}") from None
+
+
+def wait_for(what, attempt):
+    for _ in range(600):
+        try:
+            if result := attempt():
+                return result
+        except urllib.error.URLError:
+            pass
+        time.sleep(0.1)
+    raise TimeoutError(what)
+
+
+def make_fleet():
+    rng = random.Random(1)
+    return [
+        {
+            "number": number,
+            "name": f"Skip {number}",
+            "owner": "Objector" if number <= OBJECTIONS else f"Útgerð {int(900 * rng.random() ** 2)}",
+            "share": Decimal(rng.randrange(10**11 if number <= OBJECTIONS else 10**13)) / 10**7,
+        }
+        for number in range(1, VESSELS + 1)
+    ]
+
+
+def whole_kilograms(total, exact):
+    """Rounds down, and gives what's left to the largest fractions. A tie goes to the first."""
+    rounded = {key: int(amount) for key, amount in exact.items()}
+    for key in sorted(exact, key=lambda key: rounded[key] - exact[key])[: total - sum(rounded.values())]:
+        rounded[key] += 1
+    return rounded
+
+
+def expected_quotas(fleet):
+    shares = {}
+    for vessel in fleet:
+        shares.setdefault(vessel["owner"], {})[vessel["number"]] = Fraction(vessel["share"])
+    weights = {owner: sum(own.values()) for owner, own in shares.items()}
+
+    # Cut everyone who is over the cap, hand the excess to those under it, and go round again.
+    cap, excess, exact = int(CATCH * CAP_PERCENT / 100), CATCH, dict.fromkeys(weights, 0)
+    while excess:
+        under = [owner for owner in weights if exact[owner] < cap]
+        rate = excess / sum(weights[owner] for owner in under)
+        for owner in under:
+            exact[owner] += rate * weights[owner]
+        excess = sum(max(amount - cap, 0) for amount in exact.values())
+        exact = {owner: min(amount, cap) for owner, amount in exact.items()}
+
+    quotas = {}
+    for owner, kg in whole_kilograms(CATCH, exact).items():
+        quotas |= whole_kilograms(kg, {n: kg * share / weights[owner] for n, share in shares[owner].items()})
+    return quotas
+
+
+def check_figures(sheet, fleet):
+    holdings = sheet["figures"]["holdings"]
+    quotas = {quota["vessel"]["number"]: quota["kg"] for holding in holdings for quota in holding["quotas"]}
+    assert quotas == expected_quotas(fleet)
+    assert sum(holding["is_capped"] for holding in holdings) > 50
+
+
+def invite_objector(office):
+    owner = next(it for it in office.call("owners/all") if it["name"] == "Objector")
+    office.call("representatives/add", owner_id=owner["id"], name="Ann", email="ann@example.com")
+    code = wait_for("the invitation", lambda: re.search(r"/reset#([\w-]+)", open("server.log").read()))
+    ann = Person()
+    ann.call("reset/set_password", code=code[1], password="another-password")
+    ann.call("account/sign_in", email="ann@example.com", password="another-password")
+    return ann
+
+
+def run(office):
+    fleet = make_fleet()
+    terms = {"species": "Capelin", "year": 2027, "allowed_catch": CATCH, "cap": CAP_PERCENT}
+    list_id = office.call("lists/create", terms=terms)
+    office.call("vessels/add_all", list_id=list_id, entries=fleet)
+    try:
+        office.call("vessels/add", list_id=list_id, entry={**fleet[0], "number": VESSELS + 1})
+        raise AssertionError("the list took one vessel too many")
+    except RuntimeError as refusal:
+        assert "A list can have up to 5,000 vessels." in str(refusal)
+
+    ann = invite_objector(office)
+    version = office.call("lists/one", id=list_id)["version"]
+    deadline = datetime.datetime.now(datetime.timezone.utc) + datetime.timedelta(seconds=25)
+    office.call("publishing/provisional", seen=version, deadline=deadline.isoformat(timespec="seconds"))
+    corrected = [{**vessel, "share": vessel["share"] * 2 + 1} for vessel in fleet[:OBJECTIONS]]
+    for vessel in corrected:
+        plea = {"share": vessel["share"], "grounds": "Þ" * 4_000}
+        ann.call("objections/lodge", list_id=list_id, number=vessel["number"], plea=plea)
+    check_figures(ann.call("lists/one", id=list_id), fleet)
+
+    for objection in reversed(office.call("objections/all", list_id=list_id)):
+        office.call("deciding/decide", seen=objection, verdict="upheld", reply="Agreed.")
+    wait_for("the deadline", lambda: not office.call("lists/takes_objections", id=list_id))
+    upheld = [{"number": vessel["number"], "share": vessel["share"]} for vessel in corrected]
+    office.call("publishing/final", seen={"list_id": list_id, "upheld": upheld})
+    check_figures(ann.call("lists/one", id=list_id), corrected + fleet[OBJECTIONS:])
+
+
+def main():
+    settings = {"ADMIN_EMAIL": "admin@example.com", "ADMIN_PASSWORD": "a-long-password", "SMTP": "log"}
+    with open("server.log", "w") as log:
+        server = subprocess.Popen([os.environ["PROGRAM"]], env=os.environ | settings, stdout=log, stderr=log)
+    try:
+        wait_for("the server", lambda: Person().opener.open(f"{URL}/healthz"))
+        office = Person()
+        office.call("account/sign_in", email="admin@example.com", password="a-long-password")
+        run(office)
+    finally:
+        server.terminate()
+        server.wait()
+
+
+main()
