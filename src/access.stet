@@ -1,7 +1,7 @@
 // Who may see and do what. Queries and mutations get their rows from these functions, and don't
 // test the user themselves. An export that takes `Staff` is only for the office.
 import calls
-import server/backend { Staff, User }
+import server/backend { Staff, Tx, User }
 import server/private_rows { Private }
 import ./roles { Role }
 import ./state { Objection, QuotaList, State, Statement, VesselKey }
@@ -94,18 +94,25 @@ pub fn own_vessel(db: State, user: User, list_id: Str, number: Int) -> state.Ves
 
 // A representative can be made an officer later, and then has to leave their owner's objections to
 // a colleague.
+fn has_part_in(db: State, user_id: Str, vessel: state.Vessel, objection: Objection) -> Bool {
+  objection.authors.has(user_id) or db.representatives.has((user_id, vessel.owner_id))
+}
+
 pub fn may_decide(db: State, user: User, vessel: state.Vessel, objection: Objection) -> Bool {
-  is_office(user)
-    and not objection.authors.has(user.id)
-    and not represents(db, user, vessel.owner_id)
+  is_office(user) and not has_part_in(db, user.id, vessel, objection)
 }
 
 // An objection that this officer may decide, on a list that's still provisional, and its vessel.
-pub fn objection_to_decide(db: State, officer: Staff, key: VesselKey) -> (Objection, state.Vessel) {
+pub fn objection_to_decide(
+  db: State,
+  officer: Staff,
+  tx: Tx,
+  key: VesselKey,
+) -> (Objection, state.Vessel) {
   _ = provisional(db, officer, key.0)
   objection = db.objections.get(key) else fail calls.not_found(withdrawn_objection)
   vessel = db.vessels.get(key) else panic("a published list keeps its vessels")
-  if not may_decide(db, User.of_staff(officer), vessel, objection) {
+  if has_part_in(db, tx.user_id, vessel, objection) {
     fail calls.forbidden("You have acted for this owner, so another officer has to decide.")
   }
 

@@ -16,7 +16,7 @@ export mutation decide(
   reply: Statement,
 ) {
   key: VesselKey = (seen.value.list_id, seen.value.vessel.number)
-  (saved, vessel) = access.objection_to_decide(db, officer, key)
+  (saved, vessel) = access.objection_to_decide(db, officer, tx, key)
   if saved.decision is not none {
     fail calls.invalid("This objection has already been decided.")
   }
@@ -32,7 +32,7 @@ export mutation decide(
 // Takes a decision back, as when it was a slip. The owner is shown that this was done.
 export mutation reopen(officer: Staff, edit db: State, edit tx: Tx, seen: Seen<Objection>) {
   key: VesselKey = (seen.value.list_id, seen.value.vessel.number)
-  (saved, vessel) = access.objection_to_decide(db, officer, key)
+  (saved, vessel) = access.objection_to_decide(db, officer, tx, key)
   if saved.decision is none {
     fail calls.invalid("This objection is already waiting for a decision.")
   }

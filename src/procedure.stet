@@ -1,11 +1,42 @@
-// The longer tests that `State.rules` and `State.invariants` make.
+// How saved rows may change. `State.rules` makes these tests after every change.
 import server/saved_state { Tx }
 import ../share/stage { Stage }
 import ./roles { Role }
-import ./state { Objection, Publication, State, VesselKey }
+import ./state { Objection, State, VesselKey }
+
+// ## The office's records
+
+pub fn has_same_records(before: State, after: State) -> Bool {
+  after.lists.all_changes(before.lists, (_, _, _) => false)
+    and after.owners.all_changes(before.owners, (_, _, _) => false)
+    and after.representatives.all_changes(before.representatives, (_, _, _) => false)
+    and after.vessels.all_changes(before.vessels, (_, _, _) => false)
+    and after.provisionals.all_changes(before.provisionals, (_, _, _) => false)
+    and after.finals.all_changes(before.finals, (_, _, _) => false)
+}
+
+pub fn keeps_published(before: State, after: State) -> Bool {
+  after.provisionals.all_old_rows(before.provisionals, _ => false)
+    and after.finals.all_old_rows(before.finals, _ => false)
+    and after.vessels.all_changes(before.vessels, (key, _, _) => not is_published(before, key.0))
+    and after.lists.all_changes(before.lists, (id, earlier, later) => {
+      not is_published(before, id) or earlier?.terms == later?.terms
+    })
+}
+
+fn is_published(db: State, list_id: Str) -> Bool {
+  db.lists.get(list_id) is some(list) and list.stage is not :draft
+}
+
+pub fn moves_in_order(before: State, after: State, now: Moment) -> Bool {
+  after.lists.all_changes(
+    before.lists,
+    (_, earlier, later) => may_follow(earlier?.stage, later?.stage, now),
+  )
+}
 
 // A list that doesn't exist has no stage.
-pub fn may_follow(earlier: Stage?, later: Stage?, now: Moment) -> Bool {
+fn may_follow(earlier: Stage?, later: Stage?, now: Moment) -> Bool {
   match (earlier, later) {
     (none, some(:draft)) | (some(:draft), none | some(:provisional(_))) => true
     (some(:provisional(promised)), some(:provisional(deadline))) => deadline >= promised
@@ -15,15 +46,27 @@ pub fn may_follow(earlier: Stage?, later: Stage?, now: Moment) -> Bool {
   }
 }
 
+// ## Objections
+
+pub fn has_rightful_pleas(before: State, after: State, tx: Tx) -> Bool {
+  by_owner = after.objections.all_changes(before.objections, (key, earlier, later) => {
+    asks_the_same(earlier, later) or may_plead(before, tx, key, is_withdrawal: later is none)
+  })
+
+  by_owner and after.grounds.all_changes(before.grounds, (key, _, text) => {
+    may_plead(before, tx, key, is_withdrawal: text is none)
+  })
+}
+
 // Whether the two differ only in what the office has done with them.
-pub fn asks_the_same(earlier: Objection?, later: Objection?) -> Bool {
+fn asks_the_same(earlier: Objection?, later: Objection?) -> Bool {
   earlier?.share == later?.share
     and earlier?.authors == later?.authors
     and earlier?.lodged_at == later?.lodged_at
 }
 
 // Whether this change may lodge, reword or withdraw the objection about a vessel.
-pub fn may_plead(before: State, tx: Tx, key: VesselKey, is_withdrawal: Bool) -> Bool {
+fn may_plead(before: State, tx: Tx, key: VesselKey, is_withdrawal: Bool) -> Bool {
   before.vessels.get(key) is some(vessel)
     and before.representatives.has((tx.user_id, vessel.owner_id))
     and before.lists.get(key.0)?.stage is some(:provisional(deadline))
@@ -31,8 +74,17 @@ pub fn may_plead(before: State, tx: Tx, key: VesselKey, is_withdrawal: Bool) -> 
     and before.objections.get(key)?.decision is none
 }
 
+// ## Decisions
+
+pub fn has_impartial_decisions(before: State, after: State, tx: Tx) -> Bool {
+  after.replies.all_changes(before.replies, (key, _, _) => may_decide(before, tx, key))
+    and after.objections.all_changes(before.objections, (key, earlier, later) => {
+      earlier?.decision == later?.decision or may_decide(before, tx, key)
+    })
+}
+
 // Whether this change may decide the objection about a vessel, or take its decision back.
-pub fn may_decide(before: State, tx: Tx, key: VesselKey) -> Bool {
+fn may_decide(before: State, tx: Tx, key: VesselKey) -> Bool {
   tx.role >= Role.officer.rank()
     and before.lists.get(key.0)?.stage is some(:provisional(_))
     and before.objections.get(key) is some(objection)
@@ -41,8 +93,15 @@ pub fn may_decide(before: State, tx: Tx, key: VesselKey) -> Bool {
     and not before.representatives.has((tx.user_id, vessel.owner_id))
 }
 
+pub fn finals_follow_decisions(before: State, after: State) -> Bool {
+  after.lists.all_changes(
+    before.lists,
+    (id, _, list) => list?.stage != :final or follows_decisions(after, id),
+  )
+}
+
 // This reads each vessel's share from the tables, apart from the code that gathers the corrections.
-pub fn follows_decisions(db: State, list_id: Str) -> Bool {
+fn follows_decisions(db: State, list_id: Str) -> Bool {
   vessels = db.finals.get(list_id)?.figures.vessels() else return false
   db.objections.all().under(list_id).values().all(objection => objection.decision is not none)
     and vessels.size == db.vessels.count_under(list_id)
@@ -52,13 +111,4 @@ pub fn follows_decisions(db: State, list_id: Str) -> Bool {
       is_upheld = objection?.decision?.verdict == :upheld
       vessel.share == if is_upheld { objection?.share } else { db.vessels.get(key)?.share }
     })
-}
-
-// This adds the figures up for itself, and takes nothing from the code that worked them out.
-pub fn is_sound(publication: Publication?) -> Bool {
-  Publication { terms, figures, .. } = publication else return true
-  totals = figures.holdings.map(holding => holding.quotas.sum(quota => quota.kg))
-  figures.unassigned >= 0
-    and totals.sum() + figures.unassigned == terms.allowed_catch
-    and totals.all(total => total * 10_000 <= terms.allowed_catch * terms.cap.units)
 }

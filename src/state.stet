@@ -9,6 +9,7 @@ import ../share/fleet { Name, Share }
 import ../share/spelling { name_key }
 import ../share/stage { Stage }
 import ../share/terms { Terms }
+import ./consistency
 import ./procedure
 import ./roles { Role }
 
@@ -123,18 +124,18 @@ pub State is saved_state.Stored {
   // This runs after every change, whichever mutation, job or sign-up made it. If a rule is broken,
   // nothing is saved. state.tests breaks each rule on purpose.
   fn rules(before: State, after: State, edit tx: saved_state.Tx) {
-    // A new table won't compile until it's listed here.
+    // A new table won't compile until it's listed here, so give it a rule.
     State {
       names,
-      lists,
-      owners,
-      representatives,
-      vessels,
-      provisionals,
-      finals,
-      objections,
-      grounds,
-      replies,
+      lists: _,
+      owners: _,
+      representatives: _,
+      vessels: _,
+      provisionals: _,
+      finals: _,
+      objections: _,
+      grounds: _,
+      replies: _,
     } = after
 
     is_office = tx.role >= Role.officer.rank()
@@ -142,97 +143,57 @@ pub State is saved_state.Stored {
     only_own_name = names.all_changes(before.names, (member_id, _, _) => member_id == tx.user_id)
     tx.guard_rule("only the office can set someone else's name", only_own_name or is_office)
 
-    same_records = lists.all_changes(before.lists, (_, _, _) => false)
-      and owners.all_changes(before.owners, (_, _, _) => false)
-      and representatives.all_changes(before.representatives, (_, _, _) => false)
-      and vessels.all_changes(before.vessels, (_, _, _) => false)
-      and provisionals.all_changes(before.provisionals, (_, _, _) => false)
-      and finals.all_changes(before.finals, (_, _, _) => false)
-    tx.guard_rule("only the office keeps the records", is_office or same_records)
-
-    in_order = lists.all_changes(before.lists, (_, old_list, new_list) => {
-      procedure.may_follow(old_list?.stage, new_list?.stage, tx.now)
-    })
-
-    tx.guard_rule(
-      "a list only moves forward, and owners get the time that they were promised",
-      in_order,
+    kept_records = tx.keeps_rule(
+      "only the office keeps the records",
+      is_office or procedure.has_same_records(before, after),
     )
+    proved require kept_records
 
-    stays_published = provisionals.all_old_rows(before.provisionals, _ => false)
-      and finals.all_old_rows(before.finals, _ => false)
-      and lists.all_changes(before.lists, (id, old_list, new_list) => {
-        not before.is_published(id) or old_list?.terms == new_list?.terms
-      })
-      and vessels.all_changes(before.vessels, (key, _, _) => not before.is_published(key.0))
-    tx.guard_rule("what has been published never changes", stays_published)
+    kept_order = tx.keeps_rule(
+      "a list only moves forward, and owners get the time that they were promised",
+      procedure.moves_in_order(before, after, tx.now),
+    )
+    proved require kept_order
 
-    by_its_owner = objections.all_changes(before.objections, (key, earlier, later) => {
-      procedure.asks_the_same(earlier, later)
-        or procedure.may_plead(before, tx, key, is_withdrawal: later is none)
-    })
-      and grounds.all_changes(before.grounds, (key, _, text) => {
-        procedure.may_plead(before, tx, key, is_withdrawal: text is none)
-      })
+    kept_published = tx.keeps_rule(
+      "what has been published never changes",
+      procedure.keeps_published(before, after),
+    )
+    proved require kept_published
 
-    tx.guard_rule("only a vessel's owner objects about it, and only in time", by_its_owner)
+    kept_pleas = tx.keeps_rule(
+      "only a vessel's owner objects about it, and only in time",
+      procedure.has_rightful_pleas(before, after, tx),
+    )
+    proved require kept_pleas
 
-    impartially = objections.all_changes(before.objections, (key, earlier, later) => {
-      earlier?.decision == later?.decision or procedure.may_decide(before, tx, key)
-    }) and replies.all_changes(before.replies, (key, _, _) => procedure.may_decide(before, tx, key))
-
-    tx.guard_rule("only an officer with no part in an objection decides it", impartially)
-
-    follows_decisions = lists.all_changes(before.lists, (id, _, list) => {
-      list?.stage != :final or procedure.follows_decisions(after, id)
-    })
+    kept_decisions = tx.keeps_rule(
+      "only an officer with no part in an objection decides it",
+      procedure.has_impartial_decisions(before, after, tx),
+    )
+    proved require kept_decisions
 
     tx.guard_rule(
       "a final list has every objection decided, and just the upheld shares changed",
-      follows_decisions,
+      procedure.finals_follow_decisions(before, after),
     )
   }
 
   // These hold of all the rows, so a new release tests them on the rows that it starts with.
   fn invariants(before: State, after: State, edit checks: saved_state.Checks) {
-    State { lists, owners, vessels, provisionals, finals, grounds, replies, .. } = after
-
-    has_list = vessels.all_changes(
-      before.vessels,
-      (key, _, vessel) => vessel is none or lists.has(key.0),
+    kept_figures = checks.keeps_rule(
+      "published figures add up, with no owner over the cap",
+      consistency.has_sound_figures(before, after),
     )
-      and lists.all_changes(
-        before.lists,
-        (id, _, _) => lists.has(id) or vessels.count_under(id) == 0,
-      )
-    checks.guard_rule("a vessel is on a list", has_list)
+    proved require kept_figures
 
-    has_owner = vessels.all_new_values(
-      before.vessels,
-      vessel => vessel.owner_id,
-      id => owners.has(id),
+    kept_texts = checks.keeps_rule(
+      "an objection's text is kept for the vessel's owner",
+      consistency.texts_are_their_owners(before, after),
     )
-      and owners.all_changes(
-        before.owners,
-        (id, _, _) => owners.has(id) or vessels.count_by(it => it.owner, id) == 0,
-      )
-    checks.guard_rule("a vessel has an owner", has_owner)
+    proved require kept_texts
 
-    is_owners = grounds.all_changes(before.grounds, (key, _, text) => {
-      text is none or text?.owner == vessels.get(key)?.owner_id
-    })
-      and replies.all_changes(before.replies, (key, _, text) => {
-        text is none or text?.owner == vessels.get(key)?.owner_id
-      })
-
-    checks.guard_rule("an objection's text is kept for the vessel's owner", is_owners)
-
-    is_sound = provisionals.all_changes(before.provisionals, (_, _, it) => procedure.is_sound(it))
-      and finals.all_changes(before.finals, (_, _, it) => procedure.is_sound(it))
-    checks.guard_rule("published figures add up, with no owner over the cap", is_sound)
+    checks.guard_rule("a vessel is on a list", consistency.vessels_have_lists(before, after))
+    checks.guard_rule("a vessel has an owner", consistency.vessels_have_owners(before, after))
   }
-}
-
-fn State.is_published(self, list_id: Str) -> Bool {
-  @lists.get(list_id) is some(list) and list.stage is not :draft
 }

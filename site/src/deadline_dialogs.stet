@@ -56,6 +56,7 @@ pub view ExtendDialog(list_id: Text, deadline: Moment, on.close) {
 
   <dialog.Dialog aria-label="Extend the deadline" on.close={on.close()}>
     <h2>"Extend the deadline"</h2>
+    // allow(unchecked-edit): the server only takes a later deadline, so this can't undo another's.
     <form
       on.submit={
         await Server.publishing.extend_deadline(list_id, form)
