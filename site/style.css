@@ -50,6 +50,8 @@ fieldset[name=code] { display: contents }
 
 /* Importing */
 dialog.roomy { width: 44rem }
+.sources { align-items: end }
+.sources > :has(select) { flex: 1 }
 .pasted { min-height: 9rem; max-height: 35vh; font-family: ui-monospace, monospace; font-size: 0.85rem; tab-size: 8 }
 .problems { display: block; padding-inline-start: 2rem }
 .outline { --gap: 0.25rem; display: grid; max-height: 8rem; overflow: auto }

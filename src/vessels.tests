@@ -165,3 +165,21 @@ test "a download has every vessel and the remainder, and no cell that runs as a 
     ]
   })
 }
+
+test "a CSV file from Excel is imported, and one that isn't UTF-8 is explained"
+    with scenarios, test_tabs {
+  play(() => {
+    desk = drafted()
+    tab = desk.office.open_tab("/lists/{desk.id}?tab=vessels")
+    tab.click("Import")
+    tab.add_file("old.csv", "text/csv", concat(["7;B", [0xe1], "ra;Nes ehf.;1"]))
+    tab.type(css("input[type=file]"), "old.csv")
+    expect tab.has_text(css("body"), "Save it as CSV UTF-8")
+
+    tab.add_file("new.csv", "text/csv", "\u{feff}7;Bára;Nes ehf.;1,5\r\n")
+    tab.type(css("input[type=file]"), "new.csv")
+    tab.click("Add 1 vessel")
+    expect desk.sheet().figures.vessels()[0].entry()
+      == Entry { number: 7, name: "Bára", owner: "Nes ehf.", share: 1.5 }
+  })
+}

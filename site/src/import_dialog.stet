@@ -1,5 +1,7 @@
 // Adds a whole fleet to a draft, from a spreadsheet or from another list.
+import calls
 import locale
+import uploads
 import widgets/dialog
 import widgets/toasts
 import ../../share/fleet { Entry }
@@ -17,6 +19,13 @@ pub view ImportDialog(list_id: Text, on.close) {
   live pasted = pasted_rows.read(@text)
   live count = @pasted.entries.size.with_noun("vessel", "vessels")
 
+  action read_file(file: File) {
+    restart if running
+
+    @text = await Files.read_text(file)
+      else fail calls.invalid("That file can't be read. Save it as CSV UTF-8, or paste its rows.")
+  }
+
   <dialog.Dialog class="roomy" aria-label="Import vessels" on.close={on.close()}>
     <h2>"Import vessels"</h2>
     <form
@@ -26,7 +35,15 @@ pub view ImportDialog(list_id: Text, on.close) {
         await on.close()
       }
     >
-      <OtherLists list_id={list_id} on.choose={@text = value}/>
+      <div class="row sources">
+        <OtherLists list_id={list_id} on.choose={@text = value}/>
+        <uploads.FileButton
+          accept=".csv,.tsv,.txt"
+          on.files={for file in value { read_file(file) }}
+        >
+          "Open a CSV file"
+        </uploads.FileButton>
+      </div>
       <div>
         <label>
           "Rows from a spreadsheet"
