@@ -20,9 +20,9 @@ view ErrorPage(error: CallError) at else in Layout {
   if error.kind is :signed_out and not Server.session_ended {
     <Welcome/>
   } else {
-    <div class="empty">
+    <main class="flow narrow">
       <h1>{error.message}</h1>
       <a href="/">"Go to the quota lists"</a>
-    </div>
+    </main>
   }
 }
