@@ -183,3 +183,18 @@ test "a CSV file from Excel is imported, and one that isn't UTF-8 is explained"
       == Entry { number: 7, name: "Bára", owner: "Nes ehf.", share: 1.5 }
   })
 }
+
+test "an owner who has been renamed isn't entered twice by copying an older list"
+    with scenarios, test_tabs {
+  play(() => {
+    desk = helpers.published()
+    _ = desk.office.send(
+      Server.owners.rename(desk.owner_id("Alda hf."), Edit.of("Alda hf.", "Aldan hf."))
+    )
+    next = desk.office.send(Server.lists.create(Terms { ..cod, year: 2028 }))
+    tab = desk.office.open_tab("/lists/{next}?tab=vessels")
+    tab.click("Import")
+    tab.type("Start from another list", "Cod 2027/28")
+    expect tab.is_visible("Every owner is already in the register.")
+  })
+}

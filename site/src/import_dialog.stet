@@ -91,7 +91,13 @@ view OtherLists(list_id: Text, on.choose: Text) {
     restart if running
 
     sheet = await Server.lists.one(id)
-    await on.choose(pasted_rows.write(sheet.figures.vessels().map(vessel => vessel.entry())))
+    register = await Server.owners.all()
+
+    // A published list has its owners' names as they were then, and the import goes by name.
+    names = Map.of(register, owner => (owner.id, owner.name))
+    entries = sheet.figures.vessels()
+      .map(it => Entry { ..it.entry(), owner: names.get(it.owner.id) else it.owner.name })
+    await on.choose(pasted_rows.write(entries))
   }
 
   if not @others.is_empty() {

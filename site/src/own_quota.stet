@@ -55,7 +55,11 @@ view Headline(sheet: Sheet, holding: Holding, move: Move?) {
       <div><dt>"By your shares alone"</dt><dd>{kg(@by_shares)}</dd></div>
       <div>
         <dt>
-          if holding.is_capped and @from_cap < 0 { "Over the cap, passed on" } else { "From owners over the cap" }
+          if holding.is_capped and @from_cap < 0 {
+            "Over the cap, passed on"
+          } else {
+            "From owners over the cap"
+          }
         </dt>
         <dd>"{change.signed(@from_cap)} kg"</dd>
       </div>
