@@ -2,11 +2,16 @@ import calls { Edit, Seen }
 import tasks
 import test_tabs { css, in_row, wait }
 import server/scenarios
+import ../share/fleet { Entry }
+import ../share/terms { Terms }
+import ./account { signed_in }
 import ./helpers { bar_style, plea, published, rows }
 import ./main { play }
 import ./people { invited }
 import ./objections { Verdict }
 import ./representatives
+import ./lists
+import ./vessels
 
 test "an owner is shown the decision, and then can't change the objection" with scenarios {
   play(() => {
@@ -165,5 +170,59 @@ test "Uphold is stopped once if the owner amends while the officer reads"
     expect tab.has_text(css("body"), "has changed since") and desk.objection(1002).ruling is none
     expect bo.open_tab("/lists/{desk.id}/objections/1002")
       .is_visible("Only the office reviews objections.")
+  })
+}
+
+test "an officer goes round the objections that are waiting" with scenarios, test_tabs {
+  play(() => {
+    desk = published()
+    (ann, dan) =
+      (desk.representative("ann", "Alda hf."), desk.representative("dan", "Drangur ehf."))
+    for (member, number) in [(ann, 1001), (ann, 1003), (dan, 1004), (dan, 1006)] {
+      desk.lodge(member, number, 1)
+    }
+
+    desk.decide(1004, :rejected)
+    tab = desk.office.open_tab("/lists/{desk.id}?tab=objections")
+    expect tab.is_visible("3 waiting")
+    tab.click("Review Ásdís")
+    for name in ["Arnar", "Dagur", "Ásdís"] { tab.click("Next waiting: {name}") }
+  })
+}
+
+test "a preview says when an objection would leave catch unassignable" with scenarios, test_tabs {
+  play(() => {
+    desk = published()
+    dan = desk.representative("dan", "Drangur ehf.")
+    for number in [1004, 1006] {
+      desk.lodge(dan, number, 0)
+      desk.decide(number, :upheld)
+    }
+
+    desk.lodge(desk.representative("eva", "Eyri ehf."), 1005, 0)
+    tab = desk.office.open_tab("/lists/{desk.id}/objections/1005")
+    expect tab.is_visible(
+      "1 owner loses 30,000 kg. The unassignable remainder goes from 0 kg to 30,000 kg."
+    )
+  })
+}
+
+test "the page's preview is exact at the largest catch and shares" with scenarios, test_tabs {
+  play(() => {
+    office = signed_in("admin")
+    terms = Terms { ..helpers.cod, allowed_catch: 10_000_000_000, cap: 100 }
+    desk = helpers.Desk { office, id: office.send(Server.lists.create(terms)) }
+    entries =
+      helpers.cod_fleet[..3].map(entry => Entry { ..entry, owner: entry.name, share: 1_000_000 })
+    office.send(Server.vessels.add_all(desk.id, entries))
+    desk.publish()
+
+    // The three were tied for the spare kilogram, and the smallest step settles that.
+    desk.lodge(desk.representative("ann", "Ásdís"), 1001, 999_999.9999999)
+    expect rows(office.open_tab("/lists/{desk.id}/objections/1001"), "Changes") == [
+      "Ásdís | 3,333,333,334 | 3,333,333,333 | −1",
+      "Björg | 3,333,333,333 | 3,333,333,334 | +1",
+      "Arnar | 3,333,333,333 | 3,333,333,333 | 0",
+    ]
   })
 }

@@ -144,3 +144,33 @@ test "an owner tries a share, lodges it once though the reply is lost, amends it
     expect tab.is_visible("Object about Dagur") and not tab.is_visible("Your objections")
   })
 }
+
+test "someone who acts for two owners sees each one's figures and objections apart"
+    with scenarios, test_tabs {
+  play(() => {
+    desk = published()
+    bo = desk.representative("bo", "Bára ehf.")
+    desk.office.send(Server.representatives.add(desk.owner_id("Eyri ehf."), "Bo", "bo@example.com"))
+    desk.lodge(bo, 1005, 11)
+    tab = bo.open_tab("/lists/{desk.id}")
+    expect tab.texts(css(".headline h2")) == ["32,500 kg", "13,000 kg"]
+    expect tab.texts(css(".objection h3")) == ["Elding: a share of 11, in place of 10"]
+    expect tab.count(css("[aria-label='Eyri ehf.'] .objection")) == 1
+  })
+}
+
+test "an owner who is still typing at the deadline is told, and keeps their text"
+    with scenarios, test_tabs {
+  play(() => {
+    desk = published()
+    tab = desk.representative("bo", "Bára ehf.").open_tab("/lists/{desk.id}")
+    tab.click("Object about Björg")
+    tab.type("The share that it should have", "30")
+    tab.type("Your grounds", "A long story.")
+    pass_deadline()
+    test_tabs.wait(5s)
+    tab.click("Lodge objection")
+    expect tab.is_visible("The deadline for objections has passed.")
+      and tab.value("Your grounds") == "A long story."
+  })
+}

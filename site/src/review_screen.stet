@@ -16,15 +16,17 @@ view ReviewScreen(id: Text, number: Int) at "/lists/{id}/objections/{number}" in
   live sheet = await Server.lists.one(id)
   live objections = await Server.objections.all(id)
   live others = @objections.filter(it => it.vessel.number != number)
+  live waiting = @others.filter(it => status_of(it) == :waiting).map(it => it.vessel)
+  live following = @waiting.first_where(it => it.number > number) else @waiting.first()
 
   <title>"An objection to {@sheet.terms.title()}"</title>
   <nav class="row">
     <a class="back" href="/lists/{id}?tab=objections">
       <Icon name={icons.arrow_left}/>{@sheet.terms.title()}
     </a>
-    if @sheet.may_manage and @others.first_where(it => status_of(it) == :waiting) is some(next) {
-      <a class="back end" href="/lists/{id}/objections/{next.vessel.number}">
-        "Next waiting: {next.vessel.name}"
+    if @sheet.may_manage and @following is some(next) {
+      <a class="back end" href="/lists/{id}/objections/{next.number}">
+        "Next waiting: {next.name}"
         <Icon name={icons.arrow_right}/>
       </a>
     }
