@@ -45,3 +45,24 @@ The brief is silent on these. Each has the answer that the app gives today.
 - An officer publishes or decides only what was on their screen. If it has changed, they're told.
 
 ## Other rules that a user would notice
+- Each owner's total is rounded first, and then split among their vessels. A spare kilogram goes to
+  the largest fraction, and a tie to the lowest vessel number.
+- A species has one list for each fishing year, not counting any that was withdrawn.
+- A list has up to 5,000 vessels and 10,000,000,000 kg. A share has up to seven decimals, and is at
+  most 1,000,000. A list that gives no vessel anything can't be published.
+- Owners are told apart by name, ignoring capitals and spacing. A published list keeps the names
+  that it was published with.
+- An import adds all of its rows or none, and never replaces a vessel. It reads a comma in a share
+  as a decimal mark.
+- A deadline is at most 90 days off. Extending one that has passed opens the list to objections
+  again. The page shows times in the device's zone, and mail gives Icelandic time.
+- A vessel has one objection at a time, which any of its owner's representatives may amend. They may
+  withdraw it until it's decided, even after the deadline, and that deletes it.
+- An objection may be decided before the deadline, and its owner sees the decision at once. Every
+  decision needs reasons. Until the final list, an officer may reopen it, which deletes them.
+- The office may withdraw a provisional list at any time, with a reason that every member can read.
+  Its waiting objections lapse. A final list can't be withdrawn.
+- Someone may act for several owners. Nobody in the office can be named to act for one. If an
+  invitation has expired, send it again from People.
+- Representatives are mailed when a list is published, extended or withdrawn, and when their
+  objection is decided or reopened. No mail has a quota, a verdict or an objection's text.
