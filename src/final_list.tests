@@ -185,3 +185,15 @@ test "with nothing upheld, the final list says that nothing moved" with scenario
     )
   })
 }
+
+test "the office can still see what each objection did, but not reopen it"
+    with scenarios, test_tabs {
+  play(() => {
+    desk = finished([1001, 1004, 1005])
+    tab = desk.office.open_tab("/lists/{desk.id}/objections/1005")
+
+    // Without it, Bára would be at the cap, and Eyri would have 10/45 of 65,000 kg.
+    expect rows(tab, "Changes")[0] == "Eyri ehf. | 14,444 | 25,000 | +10,556"
+    expect not tab.is_visible("Reopen")
+  })
+}
