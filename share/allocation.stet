@@ -22,6 +22,7 @@ pub fn Allocation.vessels(self) -> List<Vessel> { @quotas().map(quota => quota.v
 pub fn allocate(terms: Terms, vessels: [Vessel]) -> Allocation {
   claim adds_up(result, terms)
   claim keeps_cap(result, terms)
+  claim has_no_negative_quota(result)
   claim lists_each_vessel_under_its_owner(result, vessels)
   claim passes_excess_in_proportion(result, terms.allowed_catch, terms.cap_kg())
   claim every holding in result.holdings { is_split_by_shares(holding) }
@@ -109,6 +110,13 @@ pub spec fn keeps_cap(figures: Allocation, terms: Terms) -> Bool {
   }
 }
 
+// A negative quota would let another vessel have more, while the totals still looked right.
+spec fn has_no_negative_quota(figures: Allocation) -> Bool {
+  every holding in figures.holdings {
+    every quota in holding.quotas { quota.kg >= 0 }
+  }
+}
+
 // An owner with two holdings could have the cap twice over.
 spec fn lists_each_vessel_under_its_owner(figures: Allocation, vessels: [Vessel]) -> Bool {
   holdings = figures.holdings
@@ -162,6 +170,7 @@ spec fn has_totals_of(holding: Holding, portion: Portion) -> Bool {
 spec fn is_made_of(holding: Holding, vessels: [Vessel], portion: Portion) -> Bool {
   has_totals_of(holding, portion)
     and is_split_by_shares(holding)
+    and (every quota in holding.quotas { quota.kg >= 0 })
     and holding.owner == vessels[0].owner
     and holding.quotas.map(quota => quota.vessel) == vessels
 }

@@ -1,4 +1,5 @@
 // How saved rows have to agree with one another. `State.invariants` makes these tests.
+import ../share/allocation { Allocation }
 import ./state { Publication, State }
 
 pub fn has_sound_figures(before: State, after: State) -> Bool {
@@ -13,6 +14,43 @@ fn is_sound(publication: Publication?) -> Bool {
   figures.unassigned >= 0
     and totals.sum() + figures.unassigned == terms.allowed_catch
     and totals.all(total => total * 10_000 <= terms.allowed_catch * terms.cap.units)
+    and figures.holdings.all(holding => holding.quotas.all(quota => quota.kg >= 0))
+    and has_one_holding_per_owner(figures)
+}
+
+// Without this, a holding's total wouldn't be its owner's, who could have the cap twice over.
+fn has_one_holding_per_owner(figures: Allocation) -> Bool {
+  owner_ids = figures.holdings.map(holding => holding.owner.id)
+  Set.of(owner_ids).size == owner_ids.size and figures.holdings.all(holding => {
+    holding.quotas.all(quota => quota.vessel.owner.id == holding.owner.id)
+  })
+}
+
+// A proof starts from any rows at all, so this only asks that a change doesn't make them disagree.
+// They agree in the empty State that a start compares with, so a start tests every list.
+pub fn publications_match_lists(before: State, after: State) -> Bool {
+  after.lists.all_changes(before.lists, (id, _, _) => still_matches(before, after, id))
+    and after.provisionals.all_changes(
+      before.provisionals,
+      (id, _, _) => still_matches(before, after, id),
+    )
+    and after.finals.all_changes(before.finals, (id, _, _) => still_matches(before, after, id))
+}
+
+fn still_matches(before: State, after: State, list_id: Str) -> Bool {
+  matches_list(after, list_id) or not matches_list(before, list_id)
+}
+
+// A list's screen shows whichever figures are saved, so any that came early would be published.
+fn matches_list(db: State, list_id: Str) -> Bool {
+  provisional = db.provisionals.read(list_id, it => copy it.terms)
+  final = db.finals.read(list_id, it => copy it.terms)
+  list = db.lists.get(list_id) else return provisional is none and final is none
+  match list.stage {
+    :draft => provisional is none and final is none
+    :provisional(_) | :withdrawn(_) => provisional == list.terms and final is none
+    :final => provisional == list.terms and final == list.terms
+  }
 }
 
 pub fn texts_are_their_owners(before: State, after: State) -> Bool {

@@ -187,6 +187,12 @@ pub State is saved_state.Stored {
     )
     proved require kept_figures
 
+    kept_terms = checks.keeps_rule(
+      "a list has just the figures that its stage calls for, under its own terms",
+      consistency.publications_match_lists(before, after),
+    )
+    proved require kept_terms
+
     kept_texts = checks.keeps_rule(
       "an objection's text is kept for the vessel's owner",
       consistency.texts_are_their_owners(before, after),

@@ -76,10 +76,14 @@ fn publication(kg: Int = 600, unassigned: Int = 400, share: Share = 5) -> Public
 
 fn set_stage(edit db: State, stage: Stage) { db.lists.put("cod", QuotaList { terms: cod, stage }) }
 
+fn publish(edit db: State, figures: Publication) {
+  db.provisionals.put("cod", figures)
+  set_stage(edit db, :provisional(deadline))
+}
+
 fn published() -> State {
   var db = drafted()
-  db.provisionals.put("cod", publication())
-  set_stage(edit db, :provisional(deadline))
+  publish(edit db, publication())
   db
 }
 
@@ -99,11 +103,59 @@ test "what has been published never changes" {
     == rule
 }
 
+// Each of these holdings is an owner's id, and the owner's id and kilograms of each vessel in it.
+fn divided(holdings: [(Str, [(Str, Int)])]) -> Publication {
+  var figures = Allocation { holdings: [], unassigned: cod.allowed_catch }
+  for (id, vessels) in holdings {
+    var holding = allocation.Holding {
+      owner: fleet.Owner { id, name: "A" },
+      is_capped: false,
+      quotas: [],
+    }
+
+    for (owner_id, kg) in vessels {
+      owner = fleet.Owner { id: owner_id, name: "A" }
+      holding.quotas.push(allocation.Quota {
+        vessel: fleet.Vessel { number: 1, name: "Bára", owner, share: 5 },
+        kg,
+      })
+
+      figures.unassigned -= kg
+    }
+
+    figures.holdings.push(holding)
+  }
+
+  Publication { ..publication(), figures }
+}
+
 test "published figures add up, with no owner over the cap" {
-  expect broken_rule(drafted(), "office", db => db.provisionals.put("cod", publication())) == ""
-  unsound = each(publication(600, 399), publication(601, 399))
-  expect broken_rule(drafted(), "office", db => db.provisionals.put("cod", unsound))
-    == "published figures add up, with no owner over the cap"
+  expect broken_rule(drafted(), "office", db => publish(edit db, publication())) == ""
+  unsound = each(
+    publication(600, 399),
+    publication(601, 399),
+    divided([("alda", [("alda", 600)]), ("brim", [("brim", 600)])]),
+    divided([("alda", [("alda", 500)]), ("alda", [("alda", 500)])]),
+    divided([("alda", [("alda", 500)]), ("brim", [("alda", 500)])]),
+    divided([("alda", [("alda", 700), ("alda", -100)])]),
+  )
+  rule = "published figures add up, with no owner over the cap"
+  expect broken_rule(drafted(), "office", db => db.provisionals.put("cod", unsound)) == rule
+  expect broken_rule(published(), "office", db => db.finals.put("cod", unsound)) == rule
+}
+
+test "a list has just the figures that its stage calls for, under its own terms" {
+  rule = "a list has just the figures that its stage calls for, under its own terms"
+  other_terms = Publication { ..publication(), terms: Terms { ..cod, cap: 100 } }
+  expect broken_rule(drafted(), "office", db => publish(edit db, other_terms)) == rule
+  expect broken_rule(drafted(), "office", db => set_stage(edit db, :provisional(deadline))) == rule
+  expect broken_rule(drafted(), "office", db => db.provisionals.put("cod", publication())) == rule
+  expect broken_rule(drafted(), "office", db => db.provisionals.put("ling", publication())) == rule
+  expect broken_rule(published(), "office", db => db.finals.put("cod", publication())) == rule
+  expect broken_rule(published(), "office", deadline, db => {
+    db.finals.put("cod", other_terms)
+    set_stage(edit db, :final)
+  }) == rule
 }
 
 const about_bara: VesselKey = ("cod", 1)
