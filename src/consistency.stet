@@ -1,5 +1,6 @@
 // How saved rows have to agree with one another. `State.invariants` makes these tests.
 import ../share/allocation { Allocation }
+import ../share/terms { Terms }
 import ./state { Publication, State }
 
 pub fn has_sound_figures(before: State, after: State) -> Bool {
@@ -7,9 +8,13 @@ pub fn has_sound_figures(before: State, after: State) -> Bool {
     and after.finals.all_changes(before.finals, (_, _, it) => is_sound(it))
 }
 
-// This adds the figures up for itself, and takes nothing from the code that worked them out.
 fn is_sound(publication: Publication?) -> Bool {
   Publication { terms, figures, .. } = publication else return true
+  are_sound(terms, figures)
+}
+
+// This adds the figures up for itself, and takes nothing from the code that worked them out.
+pub fn are_sound(terms: Terms, figures: Allocation) -> Bool {
   totals = figures.holdings.map(holding => holding.quotas.sum(quota => quota.kg))
   figures.unassigned >= 0
     and totals.sum() + figures.unassigned == terms.allowed_catch

@@ -2,14 +2,26 @@
 import codec
 import sha256
 import ../share/allocation { Allocation }
-import ../share/fleet { Owner, Vessel }
+import ../share/fleet { Correction, Owner, Vessel }
 import ../share/terms { Terms }
+import ./audit
+import ./consistency
 import ./state { State }
 
 // A draft's figures follow its vessels, and aren't saved.
 pub fn drafted(db: State, list_id: Str, terms: Terms) -> Allocation {
-  in_order = db.vessels.all().under(list_id).map(row => vessel(db, row.key().1, row.value()))
-  allocation.allocate(terms, in_order)
+  claim audit.follows_records(db, list_id, terms, result)
+  claim consistency.are_sound(terms, result)
+
+  in_order = db.vessels.all().under(list_id).to_list()
+  allocation.allocate(terms, in_order.map(((key, saved)) => vessel(db, key.1, saved)))
+}
+
+// A final list's figures, which keep the provisional list's names.
+pub fn settled(terms: Terms, provisional: Allocation, upheld: [Correction]) -> Allocation {
+  claim consistency.are_sound(terms, result)
+
+  provisional.upholding(terms, upheld)
 }
 
 pub fn vessel(db: State, number: Int, saved: state.Vessel) -> Vessel {

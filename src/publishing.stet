@@ -78,7 +78,7 @@ export mutation final(officer: Staff, edit db: State, edit tx: Tx, seen: Seen<Cl
   upheld = upheld_corrections(db, id)
   seen.check_unchanged(Closing { list_id: id, upheld })
   earlier = db.provisionals.get(id) else panic("a provisional list is saved with its figures")
-  settled = earlier.figures.upholding(list.terms, upheld)
+  settled = figures.settled(list.terms, earlier.figures, upheld)
   db.finals.insert(id, Publication {
     terms: list.terms,
     figures: settled,

@@ -9,6 +9,7 @@ import ../share/fleet { Name, Share }
 import ../share/spelling { name_key }
 import ../share/stage { Stage }
 import ../share/terms { Terms }
+import ./audit
 import ./consistency
 import ./procedure
 import ./roles { Role }
@@ -172,6 +173,12 @@ pub State is saved_state.Stored {
       procedure.has_impartial_decisions(before, after, tx),
     )
     proved require kept_decisions
+
+    kept_provisionals = tx.keeps_rule(
+      "provisional figures divide the catch among the recorded vessels",
+      audit.provisionals_follow_records(before, after),
+    )
+    proved require kept_provisionals
 
     tx.guard_rule(
       "a final list has every objection decided, and just the upheld shares changed",

@@ -139,18 +139,76 @@ test "published figures add up, with no owner over the cap" {
     divided([("alda", [("alda", 500)]), ("brim", [("alda", 500)])]),
     divided([("alda", [("alda", 700), ("alda", -100)])]),
   )
-  rule = "published figures add up, with no owner over the cap"
-  expect broken_rule(drafted(), "office", db => db.provisionals.put("cod", unsound)) == rule
-  expect broken_rule(published(), "office", db => db.finals.put("cod", unsound)) == rule
+  expect broken_rule(published(), "office", db => db.finals.put("cod", unsound))
+    == "published figures add up, with no owner over the cap"
+
+  // A change meets the rule on the records first, but a start has only this one.
+  var saved = drafted()
+  expect broken_rule(saved, "office", db => publish(edit db, unsound)) == not_as_recorded
+  start = copy saved
+  publish(edit saved, unsound)
+  expect not consistency.has_sound_figures(start, saved)
+}
+
+const not_as_recorded = "provisional figures divide the catch among the recorded vessels"
+
+const alda = fleet.Owner { id: "alda", name: "Alda" }
+const brim = fleet.Owner { id: "brim", name: "Brim" }
+const first = fleet.Vessel { number: 1, name: "Bára", owner: alda, share: 5 }
+const second = fleet.Vessel { number: 2, name: "Dögg", owner: brim, share: 5 }
+
+// Brim has a vessel too, so each owner gets 500 kg. Another list has a vessel of its own.
+fn drafted_for_two() -> State {
+  var db = drafted()
+  db.owners.put("brim", Owner { name: "Brim" })
+  db.vessels.put(("cod", 2), Vessel { name: "Dögg", owner_id: "brim", share: 5 })
+  db.lists.put("cod2", QuotaList { terms: Terms { ..cod, year: 2028 } })
+  db.vessels.put(("cod2", 3), bara)
+  db
+}
+
+// Figures that are sound, and right for these vessels.
+fn among(vessels: [fleet.Vessel]) -> Publication {
+  Publication { ..publication(), figures: allocation.allocate(cod, vessels) }
+}
+
+test "provisional figures divide the catch among the recorded vessels" {
+  expect broken_rule(drafted_for_two(), "office", db => publish(edit db, among([first, second])))
+    == ""
+
+  var tilted = among([first, second])
+  tilted.figures.holdings[0].quotas[0].kg += 1
+  tilted.figures.holdings[1].quotas[0].kg -= 1
+  wrong = each(
+    tilted,
+    among([first]),
+    among([first, first, second]),
+    among([first, second, fleet.Vessel { ..first, number: 3 }]),
+    among([first, fleet.Vessel { ..second, number: 4 }]),
+    among([first, fleet.Vessel { ..second, name: "Dagur" }]),
+    among([first, fleet.Vessel { ..second, owner: alda }]),
+    among([first, fleet.Vessel { ..second, owner: fleet.Owner { ..brim, name: "Alda" } }]),
+    among([first, fleet.Vessel { ..second, share: 5.0000001 }]),
+  )
+  expect broken_rule(drafted_for_two(), "office", db => publish(edit db, wrong)) == not_as_recorded
+}
+
+test "the vessels that count are those that are saved with the figures" {
+  expect broken_rule(drafted_for_two(), "office", db => {
+    publish(edit db, among([first, second]))
+    db.vessels.remove(("cod", 2))
+  }) == not_as_recorded
 }
 
 test "a list has just the figures that its stage calls for, under its own terms" {
   rule = "a list has just the figures that its stage calls for, under its own terms"
-  other_terms = Publication { ..publication(), terms: Terms { ..cod, cap: 100 } }
+
+  // The figures are right for these terms too.
+  other_terms = Publication { ..publication(), terms: Terms { ..cod, year: 2028 } }
   expect broken_rule(drafted(), "office", db => publish(edit db, other_terms)) == rule
   expect broken_rule(drafted(), "office", db => set_stage(edit db, :provisional(deadline))) == rule
   expect broken_rule(drafted(), "office", db => db.provisionals.put("cod", publication())) == rule
-  expect broken_rule(drafted(), "office", db => db.provisionals.put("ling", publication())) == rule
+  expect broken_rule(drafted(), "office", db => db.finals.put("ling", publication())) == rule
   expect broken_rule(published(), "office", db => db.finals.put("cod", publication())) == rule
   expect broken_rule(published(), "office", deadline, db => {
     db.finals.put("cod", other_terms)
