@@ -3,7 +3,7 @@
 //
 // These aren't invariants, since a later change to the calculation must leave old lists standing.
 import ../share/allocation { Allocation, allocate }
-import ../share/fleet { Owner, Vessel, VesselNumber }
+import ../share/fleet { Owner, Share, Vessel, VesselNumber }
 import ../share/terms { Terms }
 import ./state { State, VesselKey }
 
@@ -22,4 +22,31 @@ pub fn follows_records(db: State, list_id: Str, terms: Terms, figures: Allocatio
 fn recorded_vessel(db: State, key: VesselKey, saved: state.Vessel) -> Vessel? {
   owner = Owner { id: saved.owner_id, name: (try db.owners.get(saved.owner_id)).name }
   Vessel { number: try VesselNumber.of(key.1), name: saved.name, owner, share: saved.share }
+}
+
+pub fn finals_follow_decisions(before: State, after: State) -> Bool {
+  after.lists.all_changes(before.lists, (id, _, list) => {
+    list?.stage != :final
+      or (after.finals.get(id) is some(it) and follows_decisions(after, id, it.terms, it.figures))
+  })
+}
+
+// This looks each vessel's objection up, apart from the code that gathers the corrections.
+pub fn follows_decisions(db: State, list_id: Str, terms: Terms, figures: Allocation) -> Bool {
+  provisional = db.provisionals.get(list_id) else return false
+  settled = provisional.figures.vessels().map(vessel => as_decided(db, list_id, vessel))
+  is_all_decided(db, list_id) and figures == allocate(terms, settled)
+}
+
+pub fn is_all_decided(db: State, list_id: Str) -> Bool {
+  db.objections.all().under(list_id).to_list().all(((_, it)) => it.decision is not none)
+}
+
+pub fn as_decided(db: State, list_id: Str, vessel: Vessel) -> Vessel {
+  Vessel { ..vessel, share: upheld_share(db, (list_id, vessel.number)) else vessel.share }
+}
+
+pub fn upheld_share(db: State, key: VesselKey) -> Share? {
+  objection = try db.objections.get(key)
+  if objection.decision?.verdict == :upheld { objection.share } else { none }
 }

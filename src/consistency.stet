@@ -1,5 +1,6 @@
 // How saved rows have to agree with one another. `State.invariants` makes these tests.
-import ../share/allocation { Allocation }
+import ../share/allocation { Allocation, allocate }
+import ../share/fleet { Vessel }
 import ../share/terms { Terms }
 import ./state { Publication, State }
 
@@ -31,6 +32,10 @@ fn has_one_holding_per_owner(figures: Allocation) -> Bool {
   })
 }
 
+pub proof fn allocations_are_sound(terms: Terms, vessels: [Vessel]) {
+  claim if allocate(terms, vessels) returns figures { are_sound(terms, figures) }
+}
+
 // A proof starts from any rows at all, so this only asks that a change doesn't make them disagree.
 // They agree in the empty State that a start compares with, so a start tests every list.
 pub fn publications_match_lists(before: State, after: State) -> Bool {
@@ -56,6 +61,16 @@ fn matches_list(db: State, list_id: Str) -> Bool {
     :provisional(_) | :withdrawn(_) => provisional == list.terms and final is none
     :final => provisional == list.terms and final == list.terms
   }
+}
+
+// `State.rules` asks more of a new list. This also covers those that an earlier release published,
+// from which their final figures will be worked out.
+pub fn provisionals_have_recorded_vessels(before: State, after: State) -> Bool {
+  after.provisionals.all_changes(before.provisionals, (id, _, publication) => {
+    listed = publication?.figures.vessels() else return true
+    listed.map(it => Int(it.number)).sorted() == after.vessels.all().under(id).keys().map(key => key.1)
+      and listed.all(it => after.vessels.get((id, it.number)) == state.Vessel { name: it.name, owner_id: it.owner.id, share: it.share })
+  })
 }
 
 pub fn texts_are_their_owners(before: State, after: State) -> Bool {

@@ -1,8 +1,9 @@
 // Gets a list's figures from what's saved.
+import calls
 import codec
 import sha256
 import ../share/allocation { Allocation }
-import ../share/fleet { Correction, Owner, Vessel }
+import ../share/fleet { Correction, Owner, Vessel, VesselNumber }
 import ../share/terms { Terms }
 import ./audit
 import ./consistency
@@ -14,14 +15,69 @@ pub fn drafted(db: State, list_id: Str, terms: Terms) -> Allocation {
   claim consistency.are_sound(terms, result)
 
   in_order = db.vessels.all().under(list_id).to_list()
-  allocation.allocate(terms, in_order.map(((key, saved)) => vessel(db, key.1, saved)))
+  vessels = in_order.map(((key, saved)) => vessel(db, key.1, saved))
+  proof consistency.allocations_are_sound(terms, vessels)
+  allocation.allocate(terms, vessels)
 }
 
-// A final list's figures, which keep the provisional list's names.
-pub fn settled(terms: Terms, provisional: Allocation, upheld: [Correction]) -> Allocation {
-  claim consistency.are_sound(terms, result)
+// What a list's decisions come to. The figures keep the provisional list's names.
+pub data Settlement { upheld: List<Correction>, figures: Allocation }
 
-  provisional.upholding(terms, upheld)
+// Fails if any objection is still waiting.
+pub fn settled(db: State, list_id: Str, terms: Terms) -> Settlement {
+  claim if succeeds { audit.follows_decisions(db, list_id, terms, result.figures) }
+  claim if succeeds { consistency.are_sound(terms, result.figures) }
+
+  upheld = upheld_corrections(db, list_id)
+  earlier = db.provisionals.get(list_id) else panic("a provisional list is saved with its figures")
+  figures = earlier.figures.upholding(terms, upheld)
+  spec vessels = earlier.figures.vessels()
+  prove every i, it in vessels {
+    identical(fleet.corrected(vessels, upheld)[i], audit.as_decided(db, list_id, it))
+  }
+
+  prove identical(
+    fleet.corrected(vessels, upheld),
+    vessels.map(it => audit.as_decided(db, list_id, it)),
+  )
+  proof consistency.allocations_are_sound(terms, fleet.corrected(vessels, upheld))
+  Settlement { upheld, figures }
+}
+
+fn upheld_corrections(db: State, list_id: Str) -> List<Correction> {
+  claim succeeds == audit.is_all_decided(db, list_id)
+  claim if succeeds {
+    every it in result { audit.upheld_share(db, (list_id, it.number)) == it.share }
+  }
+
+  claim if succeeds {
+    every number: VesselNumber {
+      audit.upheld_share(db, (list_id, number)) is none or any it in result { it.number == number }
+    }
+  }
+
+  objections = db.objections.all().under(list_id).to_list()
+  if objections.first_where(((_, it)) => it.decision is none) is some((key, _)) {
+    fail calls.invalid("The objection about vessel {key.1} is still waiting for a decision.")
+  }
+
+  upheld = objections.filter(((_, it)) => it.decision?.verdict == :upheld)
+  corrections = upheld.map(((key, it)) => Correction { number: key.1, share: it.share })
+  prove every (key, it) in objections { key.0 == list_id and db.objections.row(key) == it }
+  prove every (key, it) in upheld { key.0 == list_id and audit.upheld_share(db, key) == it.share }
+  prove every number: VesselNumber {
+    if db.objections.row((list_id, number)) is not none {
+      any (key, _) in objections { key.1 == number }
+    }
+  }
+
+  prove every number: VesselNumber {
+    if audit.upheld_share(db, (list_id, number)) is not none {
+      any (key, _) in upheld { key.1 == number }
+    }
+  }
+
+  corrections
 }
 
 pub fn vessel(db: State, number: Int, saved: state.Vessel) -> Vessel {

@@ -92,23 +92,3 @@ fn may_decide(before: State, tx: Tx, key: VesselKey) -> Bool {
     and before.vessels.get(key) is some(vessel)
     and not before.representatives.has((tx.user_id, vessel.owner_id))
 }
-
-pub fn finals_follow_decisions(before: State, after: State) -> Bool {
-  after.lists.all_changes(
-    before.lists,
-    (id, _, list) => list?.stage != :final or follows_decisions(after, id),
-  )
-}
-
-// This reads each vessel's share from the tables, apart from the code that gathers the corrections.
-fn follows_decisions(db: State, list_id: Str) -> Bool {
-  vessels = db.finals.get(list_id)?.figures.vessels() else return false
-  db.objections.all().under(list_id).values().all(objection => objection.decision is not none)
-    and vessels.size == db.vessels.count_under(list_id)
-    and vessels.all(vessel => {
-      key: VesselKey = (list_id, vessel.number)
-      objection = db.objections.get(key)
-      is_upheld = objection?.decision?.verdict == :upheld
-      vessel.share == if is_upheld { objection?.share } else { db.vessels.get(key)?.share }
-    })
-}

@@ -75,33 +75,17 @@ export mutation final(officer: Staff, edit db: State, edit tx: Tx, seen: Seen<Cl
     fail calls.invalid("Owners may still object, so the final list has to wait for the deadline.")
   }
 
-  upheld = upheld_corrections(db, id)
-  seen.check_unchanged(Closing { list_id: id, upheld })
-  earlier = db.provisionals.get(id) else panic("a provisional list is saved with its figures")
-  settled = figures.settled(list.terms, earlier.figures, upheld)
+  settled = figures.settled(db, id, list.terms)
+  seen.check_unchanged(Closing { list_id: id, upheld: settled.upheld })
   db.finals.insert(id, Publication {
     terms: list.terms,
-    figures: settled,
+    figures: settled.figures,
     at: tx.now,
     by: officer.id,
   })
 
   db.lists.put(id, QuotaList { ..list, stage: :final })
   notices.to_everyone(db, edit tx, id, "the final list is out", "See how your figures moved.")
-}
-
-// Fails if any objection is still waiting.
-fn upheld_corrections(db: State, list_id: Str) -> List<Correction> {
-  var upheld = List<Correction>()
-  for (key, objection) in db.objections.all().under(list_id).to_list() {
-    decision = objection.decision
-      else fail calls.invalid("The objection about vessel {key.1} is still waiting for a decision.")
-    if decision.verdict is :upheld {
-      upheld.push(Correction { number: key.1, share: objection.share })
-    }
-  }
-
-  upheld
 }
 
 fn check_deadline(deadline: Moment, now: Moment) {

@@ -180,10 +180,11 @@ pub State is saved_state.Stored {
     )
     proved require kept_provisionals
 
-    tx.guard_rule(
-      "a final list has every objection decided, and just the upheld shares changed",
-      procedure.finals_follow_decisions(before, after),
+    kept_finals = tx.keeps_rule(
+      "a final list has every objection decided, and divides the catch anew by the upheld ones",
+      audit.finals_follow_decisions(before, after),
     )
+    proved require kept_finals
   }
 
   // These hold of all the rows, so a new release tests them on the rows that it starts with.
@@ -206,6 +207,10 @@ pub State is saved_state.Stored {
     )
     proved require kept_texts
 
+    checks.guard_rule(
+      "a provisional list has each recorded vessel once, with its owner and its share",
+      consistency.provisionals_have_recorded_vessels(before, after),
+    )
     checks.guard_rule("a vessel is on a list", consistency.vessels_have_lists(before, after))
     checks.guard_rule("a vessel has an owner", consistency.vessels_have_owners(before, after))
   }

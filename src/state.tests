@@ -193,6 +193,21 @@ test "provisional figures divide the catch among the recorded vessels" {
   expect broken_rule(drafted_for_two(), "office", db => publish(edit db, wrong)) == not_as_recorded
 }
 
+test "a start finds a provisional list whose vessels aren't the recorded ones" {
+  vessels: List<fleet.Vessel> = each(
+    [first, second],
+    [first],
+    [first, first],
+    [first, fleet.Vessel { ..second, owner: alda }],
+    [first, fleet.Vessel { ..second, share: 6 }],
+  )
+  var saved = drafted_for_two()
+  start = copy saved
+  publish(edit saved, among(vessels))
+  expect consistency.provisionals_have_recorded_vessels(start, saved)
+    == (vessels == [first, second])
+}
+
 test "the vessels that count are those that are saved with the figures" {
   expect broken_rule(drafted_for_two(), "office", db => {
     publish(edit db, among([first, second]))
@@ -210,10 +225,7 @@ test "a list has just the figures that its stage calls for, under its own terms"
   expect broken_rule(drafted(), "office", db => db.provisionals.put("cod", publication())) == rule
   expect broken_rule(drafted(), "office", db => db.finals.put("ling", publication())) == rule
   expect broken_rule(published(), "office", db => db.finals.put("cod", publication())) == rule
-  expect broken_rule(published(), "office", deadline, db => {
-    db.finals.put("cod", other_terms)
-    set_stage(edit db, :final)
-  }) == rule
+  expect rule_broken_by_final(published(), other_terms) == rule
 }
 
 const about_bara: VesselKey = ("cod", 1)
@@ -283,6 +295,9 @@ test "an objection that has been decided can't be reworded or withdrawn" {
   expect broken_rule(decided, "ann", db => db.objections.remove(about_bara)) != ""
 }
 
+const not_as_decided =
+  "a final list has every objection decided, and divides the catch anew by the upheld ones"
+
 fn finish(edit db: State, share: Share) {
   db.finals.put("cod", publication(share: share))
   set_stage(edit db, :final)
@@ -293,13 +308,61 @@ test "a final list waits for the deadline and for every decision, and follows th
   expect broken_rule(published(), "office", deadline - 1ms, db => finish(edit db, 5))
     == out_of_order
 
-  rule = "a final list has every objection decided, and just the upheld shares changed"
+  rule = not_as_decided
   var decided = objected()
   uphold(edit decided)
   expect broken_rule(decided, "office", deadline, db => finish(edit db, 6)) == ""
   expect broken_rule(decided, "office", deadline, db => finish(edit db, 5)) == rule
   expect broken_rule(published(), "office", deadline, db => finish(edit db, 6)) == rule
   expect broken_rule(objected(), "office", deadline, db => finish(edit db, 5)) == rule
+}
+
+// Alda asks for a share of 6, which would give it 545 kg, and Brim asks for 9.
+fn decided_for_two(verdicts: [Verdict]) -> State {
+  var db = drafted_for_two()
+  publish(edit db, among([first, second]))
+  for i, verdict in verdicts {
+    decision = Decision { verdict, by: "office", at: Moment.epoch() }
+    db.objections.put(("cod", i + 1), Objection {
+      ..objection,
+      share: if i == 0 { 6 } else { 9 },
+      decision,
+    })
+  }
+
+  db
+}
+
+fn rule_broken_by_final(before: State, figures: Publication) -> Text {
+  broken_rule(before, "office", deadline, db => {
+    db.finals.put("cod", figures)
+    set_stage(edit db, :final)
+  })
+}
+
+test "a final list's kilograms and owners follow the decisions too" {
+  (db, corrected) = (decided_for_two([:upheld, :rejected]), fleet.Vessel { ..first, share: 6 })
+  expect among([corrected, second]).figures.quotas().map(quota => quota.kg) == [545, 455]
+  expect rule_broken_by_final(db, among([corrected, second])) == ""
+
+  var with_old_kilograms = among([first, second])
+  with_old_kilograms.figures.holdings[0].quotas[0].vessel = corrected
+  wrong = each(
+    with_old_kilograms,
+    among([corrected, fleet.Vessel { ..second, owner: alda }]),
+    among([fleet.Vessel { ..corrected, owner: brim }, fleet.Vessel { ..second, owner: alda }]),
+    among([corrected, fleet.Vessel { ..second, share: 9 }]),
+    among([corrected, corrected]),
+    among([corrected]),
+  )
+  expect rule_broken_by_final(db, wrong) == not_as_decided
+}
+
+test "a final list isn't held to another list's objections, or to an owner's new name" {
+  var db = decided_for_two([])
+  db.objections.put(("cod2", 1), objection)
+  db.owners.put("alda", Owner { name: "Alda hf." })
+  expect rule_broken_by_final(db, among([first, second])) == ""
 }
 
 test "nothing about a final list changes" {
