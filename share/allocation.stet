@@ -1,5 +1,7 @@
 // Works out a list's figures. The server publishes what this gives, and the page runs it too, for
 // its previews.
+part upholding
+
 import ./division { Portion, is_rounding_of }
 import ./fleet { Correction, Owner, Vessel }
 import ./terms { Terms }
@@ -24,6 +26,7 @@ pub fn allocate(terms: Terms, vessels: [Vessel]) -> Allocation {
   claim keeps_cap(result, terms)
   claim has_no_negative_quota(result)
   claim lists_each_vessel_under_its_owner(result, vessels)
+  claim result.holdings.map(holding => holding.owner.id) == owners_in(vessels)
   claim passes_excess_in_proportion(result, terms.allowed_catch, terms.cap_kg())
   claim every holding in result.holdings { is_split_by_shares(holding) }
   claim result.unassigned == 0 or every holding in result.holdings {
@@ -32,14 +35,8 @@ pub fn allocate(terms: Terms, vessels: [Vessel]) -> Allocation {
 
   fleets = by_owner(vessels)
   portions = division.divide(terms.allowed_catch, terms.cap_kg(), fleets.map(own => weight_of(own)))
-  var holdings = List<Holding>()
-  for i, portion in portions {
-    invariant holdings.size == i
-    invariant every j, holding in holdings { is_made_of(holding, fleets[j], portions[j]) }
-
-    holdings.push(split_among(fleets[i], portion))
-  }
-
+  holdings = List.filled_by(portions.size, i => split_among(fleets[i], portions[i]))
+  prove every i, holding in holdings { is_made_of(holding, fleets[i], portions[i]) }
   proof same_totals(holdings, portions)
   Allocation { holdings, unassigned: terms.allowed_catch - portions.sum(portion => portion.kg) }
 }
@@ -49,23 +46,8 @@ pub fn Allocation.upholding(self, terms: Terms, corrections: [Correction]) -> Al
   allocate(terms, fleet.corrected(@vessels(), corrections))
 }
 
-pub proof fn order_of_upholding_never_matters(
-  provisional: Allocation,
-  terms: Terms,
-  these: [Correction],
-  those: [Correction],
-) {
-  require is_permutation(these, those)
-  require every a in these {
-    every b in these { a.number != b.number or a.share == b.share }
-  }
-
-  claim provisional.upholding(terms, these) == provisional.upholding(terms, those)
-
-  fleet.same_in_any_order(provisional.vessels(), these, those)
-}
-
 fn by_owner(vessels: [Vessel]) -> List<List<Vessel>> {
+  claim result == owners_in(vessels).map(id => owned_by(vessels, id))
   claim every own in result {
     own.size > 0 and own == vessels.filter(vessel => vessel.owner.id == own[0].owner.id)
   }
@@ -78,7 +60,17 @@ fn by_owner(vessels: [Vessel]) -> List<List<Vessel>> {
     any own in result { own[0].owner.id == vessel.owner.id }
   }
 
-  vessels.group_by(vessel => vessel.owner.id).values()
+  // `group_by` gives the same, but doesn't claim the order, which settles ties.
+  var fleets = Map<Text, List<Vessel>>()
+  for at, vessel in vessels {
+    invariant fleets.keys() == owners_in(vessels[..at])
+    invariant every id, own in fleets { own.size > 0 and own == owned_by(vessels[..at], id) }
+    invariant every it in vessels[..at] { fleets.has(it.owner.id) }
+
+    fleets.get_or_insert(vessel.owner.id, []).push(vessel)
+  }
+
+  fleets.values()
 }
 
 fn weight_of(vessels: [Vessel]) -> Int { vessels.sum(vessel => vessel.share.units) }
@@ -97,6 +89,23 @@ fn split_among(vessels: [Vessel], portion: Portion) -> Holding {
 
 spec fn kg_in(holding: Holding) -> Int { holding.quotas.sum(quota => quota.kg) }
 spec fn shares_in(holding: Holding) -> Int { holding.quotas.sum(quota => quota.vessel.share.units) }
+
+spec fn owned_by(vessels: [Vessel], id: Str) -> [Vessel] {
+  vessels.filter(vessel => vessel.owner.id == id)
+}
+
+// The owners' ids, in the order of their first vessels.
+spec fn owners_in(vessels: [Vessel]) -> [Text] {
+  claim result.all_distinct(id => id)
+  claim every vessel in vessels { result.has(vessel.owner.id) }
+  claim every id in result {
+    any vessel in vessels { vessel.owner.id == id }
+  }
+
+  last = vessels.last() else return []
+  earlier = owners_in(vessels[..vessels.size - 1])
+  if earlier.has(last.owner.id) { earlier } else { earlier + [last.owner.id] }
+}
 
 pub spec fn adds_up(figures: Allocation, terms: Terms) -> Bool {
   figures.unassigned >= 0

@@ -36,7 +36,7 @@ pub fn corrected(vessels: [Vessel], corrections: [Correction]) -> List<Vessel> {
   vessels.map(vessel => Vessel { ..vessel, share: corrected_share(vessel, corrections) })
 }
 
-fn corrected_share(vessel: Vessel, corrections: [Correction]) -> Share {
+pub fn corrected_share(vessel: Vessel, corrections: [Correction]) -> Share {
   claim if any it in corrections { it.number == vessel.number } {
     any it in corrections { it.number == vessel.number and it.share == result }
   } else {
@@ -57,5 +57,20 @@ pub proof fn same_in_any_order(vessels: [Vessel], these: [Correction], those: [C
 
   prove every vessel in vessels {
     corrected_share(vessel, these) == corrected_share(vessel, those)
+  }
+}
+
+pub proof fn same_in_turn(
+  vessels: [Vessel],
+  earlier: [Correction],
+  later: [Correction],
+  both: [Correction],
+) {
+  require both == later + earlier
+  claim identical(corrected(corrected(vessels, earlier), later), corrected(vessels, both))
+
+  prove every vessel in vessels {
+    corrected_share(Vessel { ..vessel, share: corrected_share(vessel, earlier) }, later)
+      == corrected_share(vessel, both)
   }
 }

@@ -68,8 +68,12 @@ fn matches_list(db: State, list_id: Str) -> Bool {
 pub fn provisionals_have_recorded_vessels(before: State, after: State) -> Bool {
   after.provisionals.all_changes(before.provisionals, (id, _, publication) => {
     listed = publication?.figures.vessels() else return true
-    listed.map(it => Int(it.number)).sorted() == after.vessels.all().under(id).keys().map(key => key.1)
-      and listed.all(it => after.vessels.get((id, it.number)) == state.Vessel { name: it.name, owner_id: it.owner.id, share: it.share })
+    listed.map(it => Int(it.number)).sorted()
+        == after.vessels.all().under(id).keys().map(key => key.1)
+      and listed.all(
+        it => after.vessels.get((id, it.number))
+          == state.Vessel { name: it.name, owner_id: it.owner.id, share: it.share }
+      )
   })
 }
 
