@@ -3,6 +3,7 @@ import calls { Seen }
 import server/backend { Staff, Tx, User }
 import server/private_rows { Private }
 import ./access
+import ./audit
 import ./notices
 import ./objections { Objection, Statement, Verdict }
 import ./state { Decision, State, VesselKey }
@@ -15,6 +16,22 @@ export mutation decide(
   verdict: Verdict,
   reply: Statement,
 ) {
+  // This is all that a decision does to the final list, so what came before it can't matter.
+  claim if succeeds {
+    every key: VesselKey {
+      audit.upheld_share(db, key)
+        == if key != (seen.value.list_id, seen.value.vessel.number) {
+          audit.upheld_share(old db, key)
+        } else if verdict is :upheld {
+          some(seen.value.plea.share)
+        } else {
+          none
+        }
+    }
+  }
+
+  claim identical(db.provisionals, old db.provisionals)
+
   key: VesselKey = (seen.value.list_id, seen.value.vessel.number)
   (saved, vessel) = access.objection_to_decide(db, officer, tx, key)
   if saved.decision is not none {

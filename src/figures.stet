@@ -27,6 +27,10 @@ pub data Settlement { upheld: List<Correction>, figures: Allocation }
 pub fn settled(db: State, list_id: Str, terms: Terms) -> Settlement {
   claim if succeeds { audit.follows_decisions(db, list_id, terms, result.figures) }
   claim if succeeds { consistency.are_sound(terms, result.figures) }
+  claim if succeeds {
+    db.provisionals.row(list_id) is some(it)
+      and result.figures == it.figures.upholding(terms, result.upheld)
+  }
 
   upheld = upheld_corrections(db, list_id)
   earlier = db.provisionals.get(list_id) else panic("a provisional list is saved with its figures")

@@ -69,6 +69,13 @@ export mutation withdraw(officer: Staff, edit db: State, edit tx: Tx, id: Text, 
 pub data Closing { list_id: Text, upheld: List<Correction> }
 
 export mutation final(officer: Staff, edit db: State, edit tx: Tx, seen: Seen<Closing>) {
+  // What's published is what the officer's page worked out from the corrections that it showed.
+  claim if succeeds {
+    db.finals.row(seen.value.list_id) is some(published)
+      and db.provisionals.row(seen.value.list_id) is some(earlier)
+      and published.figures == earlier.figures.upholding(published.terms, seen.value.upheld)
+  }
+
   id = seen.value.list_id
   (list, deadline) = access.provisional(db, officer, id)
   if tx.now < deadline {
