@@ -63,11 +63,36 @@ const no_such_list = "There's no such list. It may have been discarded."
 
 // The objections to a list that `user` may know of. The office has all of them.
 pub fn objections(db: State, user: User, list_id: Str) -> List<(VesselKey, Objection)> {
-  _ = list(db, user, list_id)
-  db.objections.all().under(list_id).to_list().filter(((key, _)) => {
+  claim every (key, it) in result {
+    key.0 == list_id and may_know(db, user, key) and identical(db.objections.row(key), some(it))
+  }
+
+  claim every number: Int {
+    if db.objections.row((list_id, number)) is not none and may_know(db, user, (list_id, number)) {
+      any (key, _) in result { key.1 == number }
+    }
+  }
+
+  claim every j in 0..result.size {
+    every i in 0..j { result[i].0.1 < result[j].0.1 }
+  }
+
+  all = db.objections.all().under(list_id).to_list()
+  prove every (key, _) in all { key.0 == list_id }
+  prove every j in 0..all.size {
+    every i in 0..j { all[i].0.1 < all[j].0.1 }
+  }
+
+  all.filter(((key, _)) => {
     is_office(user)
       or (db.vessels.get(key) is some(vessel) and represents(db, user, vessel.owner_id))
   })
+}
+
+pub spec fn may_know(db: State, user: User, key: VesselKey) -> Bool {
+  user.role >= Role.officer.rank()
+    or (db.vessels.row(key) is some(vessel)
+      and db.representatives.row((user.id, vessel.owner_id)) is not none)
 }
 
 // Returns none unless `user` is in the office, or acts for the owner whose text this is.

@@ -32,6 +32,7 @@ pub data Objection {
 
 // An officer gets all of a list's objections, and anyone else gets those of their own owners.
 export query all(user: User, db: State, list_id: Text) -> List<Objection> {
+  _ = access.list(db, user, list_id)
   access.objections(db, user, list_id).map(((key, saved)) => shown(db, user, key, saved))
 }
 
@@ -65,7 +66,8 @@ pub fn shown(db: State, user: User, key: VesselKey, saved: state.Objection) -> O
 
 fn read_text(db: State, user: User, row: Private<Statement>?) -> Statement {
   stored = row else panic("an objection and a decision are each saved with their text")
-  access.statement(db, user, stored) else fail calls.not_found()
+  access.statement(db, user, stored)
+    else panic("whoever may know of an objection may read its text")
 }
 
 export mutation lodge(
