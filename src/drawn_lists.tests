@@ -1,0 +1,180 @@
+// Takes drawn fleets through the page and the server, and compares what's shown with the model.
+import calls { Seen }
+import test_tabs { BrowserTab, css, in_row }
+import server/scenarios { TestClient }
+import ../share/fleet { Entry }
+import ../share/on_paper { DrawnOwner, DrawnShare, Paper, entry }
+import ../share/terms { AllowedCatch, Terms }
+import ./account { joined, signed_in }
+import ./helpers { Desk, pass_deadline, rows }
+import ./main { play }
+import ./lists
+import ./objections
+import ./representatives
+import ./vessels
+
+type Fate = upheld | rejected | withdrawn | never_lodged
+
+// Objections are decided in the order of their turns.
+data Boat { owner: DrawnOwner, share: DrawnShare, asks: DrawnShare, fate: Fate, turn: u8 }
+type Boats = List<Boat> where 3 <= it.size <= 6
+
+// With four owners, the lowest always leaves a remainder, and the highest never holds anyone.
+table Limit | percent: terms.Cap {
+  third     | 33.33
+  half      | 50
+  fifth     | 20
+  whole     | 100
+}
+
+data Case { allowed_catch: AllowedCatch, limit: Limit, boats: Boats }
+
+fn Case.terms(self) -> Terms {
+  Terms { ..helpers.cod, allowed_catch: @allowed_catch, cap: @limit.percent }
+}
+
+// The positions of the boats whose objections have one of these fates, in the order of their turns.
+fn Case.with_fate(self, fates: [Fate]) -> List<Int> {
+  List
+    .filled_by(@boats.size, i => i)
+    .filter(i => fates.has(@boats[i].fate) and @boats[i].asks.points() != @boats[i].share.points())
+    .sorted_by(i => @boats[i].turn)
+}
+
+fn Case.entries(self, corrected: [Int]) -> List<Entry> {
+  List.filled_by(@boats.size, i => {
+    boat = @boats[i]
+    entry(i, boat.owner, if corrected.has(i) { boat.asks.points() } else { boat.share.points() })
+  })
+}
+
+fn Case.paper(self, corrected: [Int]) -> Paper { on_paper.on_paper(@terms(), @entries(corrected)) }
+
+// Publishes the list and lodges the objections, by one person who acts for every owner. Returns
+// none if the list gives nobody anything, once it has seen that refused.
+fn Case.contest(self) -> (Desk, TestClient)? {
+  office = signed_in("admin")
+  desk = Desk { office, id: office.send(Server.lists.create(@terms())) }
+  office.send(Server.vessels.add_all(desk.id, @entries([])))
+  if @paper([]).unassigned == @allowed_catch {
+    expect desk.publish() fails e and e.message.contains("nothing to publish")
+    return none
+  }
+
+  desk.publish()
+  agent = joined("ann")
+  for total in @paper([]).totals {
+    office.send(Server.representatives.add(desk.owner_id(total.owner), "Ann", "ann@example.com"))
+  }
+
+  for i in @with_fate([:upheld, :rejected, :withdrawn]) {
+    desk.lodge(agent, i + 1, @boats[i].asks.points())
+  }
+
+  for it in agent.send(Server.objections.all(desk.id)) {
+    if @boats[it.vessel.number - 1].fate is :withdrawn {
+      agent.send(Server.objections.withdraw(Seen.of(it)))
+    }
+  }
+
+  (desk, agent)
+}
+
+fn Case.decide(self, desk: Desk, i: Int) {
+  desk.decide(i + 1, if @boats[i].fate is :upheld { :upheld } else { :rejected })
+}
+
+fn signed(kg: Int) -> Text {
+  sign = if kg > 0 { "+" } else if kg < 0 { "−" } else { "" }
+  "{sign}{kg.abs().with_commas()}"
+}
+
+fn move_cells(before: Int, after: Int) -> Text {
+  "{before.with_commas()} | {after.with_commas()} | {signed(after - before)}"
+}
+
+table cap_note(was_capped: Bool, is_capped: Bool) -> Str {
+  false | false => ""
+  false | true  => " reaches the cap"
+  true  | true  => " stays at the cap"
+  true  | false => " leaves the cap"
+}
+
+// Expects that the table of changes on this screen goes from one set of figures to the other.
+fn Case.check_changes(self, tab: BrowserTab, before: Paper, after: Paper) {
+  by_owner = List.filled_by(before.totals.size, i => {
+    (was, now) = (before.totals[i], after.totals[i])
+    "{was.owner}{cap_note(was.is_capped, now.is_capped)} | {move_cells(was.kg, now.kg)}"
+  })
+
+  tab.click("By owner")
+  expect rows(tab, "Changes").sorted() == by_owner.sorted()
+
+  by_vessel = List.filled_by(
+    @boats.size,
+    i => "Vessel {i + 1} {@boats[i].owner.name} | {move_cells(before.kilograms[i], after.kilograms[i])}",
+  )
+  tab.click("By vessel")
+  expect rows(tab, "Changes").sorted() == by_vessel
+}
+
+fn Case.check_previews(self) {
+  (desk, _) = @contest() else return
+  upheld = @with_fate([:upheld])
+  (provisional, final) = (@paper([]), @paper(upheld))
+  docket: Text = "/lists/{desk.id}?tab=objections"
+
+  // The officer tries them before deciding anything.
+  tab = desk.office.open_tab(docket)
+  for i in upheld {
+    tab.click(in_row("Vessel {i + 1}", css("input[type=checkbox]")))
+  }
+
+  if not upheld.is_empty() { @check_changes(tab, provisional, final) }
+
+  // Each review counts those that have been upheld so far, and none that were rejected.
+  var so_far = List<Int>()
+  for i in @with_fate([:upheld, :rejected]) {
+    tab.visit("/lists/{desk.id}/objections/{i + 1}")
+    @check_changes(tab, @paper(so_far), @paper(so_far + [i]))
+    tab.type("Your reasons, for the owner", "We checked.")
+    tab.click(if upheld.has(i) { "Uphold" } else { "Reject" })
+    if upheld.has(i) { so_far.push(i) }
+  }
+
+  pass_deadline()
+  tab.visit(docket)
+  if not upheld.is_empty() { @check_changes(tab, provisional, final) }
+  previewed = tab.texts(css(".impact-summary")).first() else "No owner's total changes."
+  tab.click("Publish final list")
+  expect tab.has_text(css("dialog"), previewed)
+  tab.click("Publish")
+
+  expect desk.kilograms() == final.kilograms and desk.sheet().figures.unassigned == final.unassigned
+  tab.click("What changed")
+  if not upheld.is_empty() { @check_changes(tab, provisional, final) }
+}
+
+// Two objections take Alda off the cap and Bára onto it. A rejected one would have moved everyone.
+const busy = Case {
+  allowed_catch: 100_003,
+  limit: :third,
+  boats: [
+    Boat { owner: :alda, share: :small(6), asks: :small(0), fate: :upheld, turn: 3 },
+    Boat { owner: :bara, share: :small(2), asks: :small(6), fate: :upheld, turn: 1 },
+    Boat { owner: :drangur, share: :small(2), asks: :small(5), fate: :rejected, turn: 2 },
+    Boat { owner: :alda, share: :small(1), asks: :small(4), fate: :withdrawn, turn: 0 },
+    Boat { owner: :eyri, share: :small(2), asks: :any(2.5), fate: :upheld, turn: 0 },
+    Boat { owner: :bara, share: :small(1), asks: :small(1), fate: :never_lodged, turn: 0 },
+  ],
+}
+
+test "the officer's previews are what the final list then gives" (case: Case)
+    with scenarios, test_tabs {
+  set_time_limit(5m)
+  play(() => case.check_previews())
+}
+
+test "the previews are right where owners reach and leave the cap" with scenarios, test_tabs {
+  play(() => busy.check_previews())
+}
