@@ -80,10 +80,6 @@ fn Case.contest(self) -> (Desk, TestClient)? {
   (desk, agent)
 }
 
-fn Case.decide(self, desk: Desk, i: Int) {
-  desk.decide(i + 1, if @boats[i].fate is :upheld { :upheld } else { :rejected })
-}
-
 fn signed(kg: Int) -> Text {
   sign = if kg > 0 { "+" } else if kg < 0 { "−" } else { "" }
   "{sign}{kg.abs().with_commas()}"
@@ -177,4 +173,89 @@ test "the officer's previews are what the final list then gives" (case: Case)
 
 test "the previews are right where owners reach and leave the cap" with scenarios, test_tabs {
   play(() => busy.check_previews())
+}
+
+// ## An owner's account of their figures
+
+// The first and the last cell of each row, which are a vessel and a change of kilograms.
+fn ends(table_rows: [Text]) -> List<(Text, Text)> {
+  table_rows.map(row => {
+    cells = row.split_text(" | ").list()
+    (Text(cells[0]), Text(cells[cells.size - 1]))
+  })
+}
+
+fn Case.check_account(self, tab: BrowserTab, owner: Str) {
+  upheld = @with_fate([:upheld]).sorted()
+  (provisional, final) = (@paper([]), @paper(upheld))
+  (before, after) = (provisional.total(owner), final.total(owner))
+  section: Text = "[aria-label=\"{owner}\"]"
+
+  headline = tab.texts(css("{section} .headline hgroup > *"))
+  expect headline[1] == "{after.with_commas()} kg"
+  movement: Text = if after == before {
+    "The same as on the provisional list."
+  } else {
+    direction = if after > before { "Up" } else { "Down" }
+    "{direction} {(after - before).abs().with_commas()} kg from the provisional {before.with_commas()} kg."
+  }
+
+  expect headline[2].starts_with(movement)
+
+  by_shares = on_paper.on_paper(Terms { ..@terms(), cap: 100 }, @entries(upheld)).total(owner)
+  expect tab.texts(css("{section} .headline dd"))
+    == ["{by_shares.with_commas()} kg", "{signed(after - by_shares)} kg"]
+
+  own = List.filled_by(@boats.size, i => i).filter(i => @boats[i].owner.name == owner)
+  vessel_rows = rows(tab, "Your vessels", within: section)
+  expect vessel_rows.size == own.size
+  for at, i in own {
+    expect vessel_rows[at].starts_with("Vessel {i + 1} | ")
+    expect vessel_rows[at].ends_with(
+      " | {move_cells(provisional.kilograms[i], final.kilograms[i])}"
+    )
+  }
+
+  // Each upheld objection has a row, with what it would have done alone. No other has one.
+  effects = upheld.map(i => (i, @paper([i]).total(owner) - before))
+  expect ends(rows(tab, "Corrected shares", within: section)).sorted()
+    == effects.map(((i, kg)) => ("Vessel {i + 1}", signed(kg)))
+
+  // The rows and the rest add up to the move, and a lone correction explains all of it.
+  rest = after - before - effects.sum(((_, kg)) => kg)
+  in_all: Text = "{signed(after - before)} kg"
+  reckoning = tab.texts(css("{section} .reckoning dd"))
+  if upheld.is_empty() {
+    expect reckoning.is_empty() and after == before
+  } else if upheld.size == 1 or rest == 0 {
+    expect reckoning == [in_all]
+  } else {
+    expect reckoning == ["{signed(rest)} kg", in_all]
+  }
+}
+
+fn Case.check_accounts(self) {
+  (desk, agent) = @contest() else return
+  for i in @with_fate([:upheld, :rejected]) {
+    desk.decide(i + 1, if @boats[i].fate is :upheld { :upheld } else { :rejected })
+  }
+
+  pass_deadline()
+  desk.publish_final()
+
+  totals = @paper(@with_fate([:upheld])).totals
+  tab = agent.open_tab("/")
+  expect tab.texts(css(".own dd")) == totals.map(it => "{it.kg.with_commas()} kg")
+  tab.click("Cod 2027/28")
+  for total in totals { @check_account(tab, total.owner) }
+}
+
+test "each owner's account of why their total moved is right" (case: Case)
+    with scenarios, test_tabs {
+  set_time_limit(5m)
+  play(() => case.check_accounts())
+}
+
+test "the accounts are right where owners reach and leave the cap" with scenarios, test_tabs {
+  play(() => busy.check_accounts())
 }

@@ -102,8 +102,8 @@ pub fn Desk.kilograms(self) -> List<Int> {
 }
 
 // The rows of the table that has this label, with a bar between the cells that have any text.
-pub fn rows(tab: BrowserTab, label: Str) -> List<Text> {
-  body: Text = "table[aria-label=\"{label}\"] tbody"
+pub fn rows(tab: BrowserTab, label: Str, within: Str = "body") -> List<Text> {
+  body: Text = "{within} table[aria-label=\"{label}\"] tbody"
   (row_count, cells) = (tab.count(css("{body} tr")), tab.texts(css("{body} td")))
   if row_count == 0 { return [] }
   cells.chunks(cells.size / row_count)
