@@ -168,6 +168,12 @@ pub State is saved_state.Stored {
     )
     proved require kept_pleas
 
+    kept_authors = tx.keeps_rule(
+      "whoever writes an objection is recorded as an author of it",
+      procedure.records_authors(before, after, tx),
+    )
+    proved require kept_authors
+
     kept_decisions = tx.keeps_rule(
       "only an officer with no part in an objection decides it",
       procedure.has_impartial_decisions(before, after, tx),

@@ -264,8 +264,22 @@ test "only a vessel's owner objects about it, and only in time" {
 }
 
 test "an objection's text is kept for the vessel's owner" {
-  expect broken_rule(published(), "ann", db => put_grounds(edit db, "brim", "It's wrong."))
+  expect broken_rule(objected(), "ann", db => put_grounds(edit db, "brim", "It's wrong."))
     == "an objection's text is kept for the vessel's owner"
+}
+
+test "whoever writes an objection is recorded as an author of it" {
+  var db = objected()
+  db.representatives.put(("bea", "alda"), named)
+  rule = "whoever writes an objection is recorded as an author of it"
+  amended = Objection { ..objection, share: 7, authors: ["ann", "bea"] }
+  expect broken_rule(db, "bea", it => it.objections.put(about_bara, amended)) == ""
+  expect broken_rule(db, "bea", it => put_grounds(edit it, "alda", "Reworded.")) == rule
+  authors: List<Text> = each(["ann"], ["bea"])
+  expect broken_rule(db, "bea", it => it.objections.put(about_bara, Objection {
+    ..amended,
+    authors,
+  })) == rule
 }
 
 fn uphold(edit db: State) {
@@ -286,6 +300,20 @@ test "only an officer with no part in an objection decides it" {
   with_representative.representatives.put(("office", "alda"), named)
   expect broken_rule(with_author, "office", uphold) == rule
   expect broken_rule(with_representative, "office", uphold) == rule
+}
+
+fn mark_reopened(edit db: State) {
+  _ = db.objections.update(about_bara, it => { it.reopened_at = Moment.epoch() })
+}
+
+test "only such an officer marks an objection as reopened, and its owner can still withdraw it" {
+  expect broken_rule(objected(), "office", mark_reopened) == ""
+  expect broken_rule(objected(), each("ann", "bo"), mark_reopened)
+    == "only an officer with no part in an objection decides it"
+
+  var reopened = objected()
+  mark_reopened(edit reopened)
+  expect broken_rule(reopened, "ann", db => db.objections.remove(about_bara)) == ""
 }
 
 test "an objection that has been decided can't be reworded or withdrawn" {
@@ -374,6 +402,8 @@ test "nothing about a final list changes" {
   expect broken_rule(final, "office", db => set_stage(edit db, :withdrawn("Oops."))) == out_of_order
   expect broken_rule(final, "office", db => db.finals.remove("cod"))
     == "what has been published never changes"
+  expect broken_rule(final, "office", mark_reopened)
+    == "only an officer with no part in an objection decides it"
   expect broken_rule(final, "office", db => db.objections.put(about_bara, objection))
     == "only an officer with no part in an objection decides it"
 }
