@@ -7,6 +7,7 @@ import ../share/stage { Stage }
 import ../share/terms { Terms }
 import ./access
 import ./figures
+import ./roles { Role }
 import ./state { QuotaList, State }
 
 // The total that a list gives an owner whom this person acts for.
@@ -22,6 +23,8 @@ pub data Summary {
 }
 
 export query all(user: User, db: State) -> List<Summary> {
+  claim if succeeds { every it in result { it.stage is not :draft or user.role >= Role.officer.rank() } }
+
   access.lists(db, user).map(((id, list)) => summarize(db, user, id, list))
 }
 
@@ -74,6 +77,17 @@ pub fn version(id: Str, terms: Terms, shown: Allocation) -> Version {
 }
 
 export query one(user: User, db: State, id: Text) -> Sheet {
+  claim if succeeds { db.lists.row(id) is some(saved) and (saved.stage is not :draft or user.role >= Role.officer.rank()) }
+
+  // What has been published is sent just as it was saved.
+  claim if succeeds and db.provisionals.row(id) is some(earlier) {
+    if db.finals.row(id) is some(later) {
+      result.figures == later.figures and result.before_objections == earlier.figures
+    } else {
+      result.figures == earlier.figures and result.before_objections is none
+    }
+  }
+
   list = access.list(db, user, id)
   (provisional, final) = (db.provisionals.get(id), db.finals.get(id))
   shown = final?.figures else provisional?.figures else figures.drafted(db, id, list.terms)
