@@ -120,14 +120,14 @@ pub spec fn keeps_cap(figures: Allocation, terms: Terms) -> Bool {
 }
 
 // A negative quota would let another vessel have more, while the totals still looked right.
-spec fn has_no_negative_quota(figures: Allocation) -> Bool {
+pub spec fn has_no_negative_quota(figures: Allocation) -> Bool {
   every holding in figures.holdings {
     every quota in holding.quotas { quota.kg >= 0 }
   }
 }
 
 // An owner with two holdings could have the cap twice over.
-spec fn lists_each_vessel_under_its_owner(figures: Allocation, vessels: [Vessel]) -> Bool {
+pub spec fn lists_each_vessel_under_its_owner(figures: Allocation, vessels: [Vessel]) -> Bool {
   holdings = figures.holdings
   (every vessel in vessels {
     any holding in holdings { holding.owner.id == vessel.owner.id }

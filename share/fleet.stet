@@ -54,10 +54,6 @@ pub proof fn same_in_any_order(vessels: [Vessel], these: [Correction], those: [C
   }
 
   claim identical(corrected(vessels, these), corrected(vessels, those))
-
-  prove every vessel in vessels {
-    corrected_share(vessel, these) == corrected_share(vessel, those)
-  }
 }
 
 pub proof fn same_in_turn(
@@ -68,9 +64,4 @@ pub proof fn same_in_turn(
 ) {
   require both == later + earlier
   claim identical(corrected(corrected(vessels, earlier), later), corrected(vessels, both))
-
-  prove every vessel in vessels {
-    corrected_share(Vessel { ..vessel, share: corrected_share(vessel, earlier) }, later)
-      == corrected_share(vessel, both)
-  }
 }

@@ -16,18 +16,12 @@ pub proof fn upholding_is_as_if_recorded(
   provisional = allocate(terms, vessels)
   flattens_to_fleets(provisional.holdings, vessels, owners_in(vessels))
   regrouping_keeps_fleets(vessels, provisional.vessels(), corrections)
-  same_fleets_get_same_figures(
-    terms,
-    fleet.corrected(provisional.vessels(), corrections),
-    fleet.corrected(vessels, corrections),
-  )
 }
 
 pub proof fn upholding_nothing_moves_nothing(terms: Terms, vessels: [Vessel]) {
   claim identical(allocate(terms, vessels).upholding(terms, []), allocate(terms, vessels))
 
   upholding_is_as_if_recorded(terms, vessels, [])
-  prove identical(fleet.corrected(vessels, []), vessels)
 }
 
 // The office's review of one objection starts from figures that have the others upheld. That ends
@@ -73,17 +67,10 @@ spec fn grouped(vessels: [Vessel], ids: [Text]) -> [Vessel] {
   ids.flat_map(id => owned_by(vessels, id))
 }
 
-proof fn same_fleets_get_same_figures(terms: Terms, a: [Vessel], b: [Vessel]) {
-  require identical(by_owner(a), by_owner(b))
-  claim identical(allocate(terms, a), allocate(terms, b))
-}
-
 proof fn adding_a_fleet(vessels: [Vessel], own: [Vessel], id: Text) {
   require own.size > 0, not owners_in(vessels).has(id)
   require every vessel in own { vessel.owner.id == id }
   claim owners_in(vessels + own) == owners_in(vessels) + [id]
-
-  prove (vessels + own)[..vessels.size + own.size - 1] == vessels + own[..own.size - 1]
 
   if own.size > 1 { adding_a_fleet(vessels, own[..own.size - 1], id) }
 }
@@ -99,7 +86,6 @@ proof fn grouping_keeps_owners(vessels: [Vessel], ids: [Text]) {
   if ids.last() is some(last) {
     earlier = ids[..ids.size - 1]
     grouping_keeps_owners(vessels, earlier)
-    prove grouped(vessels, ids) == grouped(vessels, earlier) + owned_by(vessels, last)
     adding_a_fleet(grouped(vessels, earlier), owned_by(vessels, last), last)
   }
 }
@@ -115,8 +101,6 @@ proof fn grouping_keeps_fleet(vessels: [Vessel], ids: [Text], id: Text) {
   if ids.last() is some(last) {
     earlier = ids[..ids.size - 1]
     grouping_keeps_fleet(vessels, earlier, id)
-    prove grouped(vessels, ids) == grouped(vessels, earlier) + owned_by(vessels, last)
-    filter_join(grouped(vessels, earlier), owned_by(vessels, last), vessel => vessel.owner.id == id)
     if id == last {
       filter_all(owned_by(vessels, last), vessel => vessel.owner.id == id)
     } else {
@@ -134,8 +118,6 @@ proof fn correcting_keeps_owners(vessels: [Vessel], corrections: [Correction]) {
 
   if vessels.size > 0 {
     correcting_keeps_owners(vessels[..vessels.size - 1], corrections)
-    prove with_corrections(vessels, corrections)[..vessels.size - 1]
-      == with_corrections(vessels[..vessels.size - 1], corrections)
   }
 }
 
@@ -156,10 +138,6 @@ proof fn flattens_to_fleets(holdings: [Holding], vessels: [Vessel], ids: [Text])
   if holdings.last() is some(last) {
     n = holdings.size - 1
     flattens_to_fleets(holdings[..n], vessels, ids[..n])
-    map_join(holdings[..n].flat_map(holding => holding.quotas), last.quotas, quota => quota.vessel)
-    prove holdings.flat_map(holding => holding.quotas)
-      == holdings[..n].flat_map(holding => holding.quotas) + last.quotas
-    prove grouped(vessels, ids) == grouped(vessels, ids[..n]) + owned_by(vessels, ids[n])
   }
 }
 
@@ -172,9 +150,6 @@ proof fn regrouping_keeps_fleets(
   claim by_owner(fleet.corrected(regrouped, corrections))
     == by_owner(fleet.corrected(vessels, corrections))
 
-  prove fleet.corrected(regrouped, corrections) == with_corrections(regrouped, corrections)
-  prove fleet.corrected(vessels, corrections) == with_corrections(vessels, corrections)
-
   grouping_keeps_owners(vessels, owners_in(vessels))
   correcting_keeps_owners(vessels, corrections)
   correcting_keeps_owners(regrouped, corrections)
@@ -184,6 +159,5 @@ proof fn regrouping_keeps_fleets(
   } by {
     grouping_keeps_fleet(vessels, owners_in(vessels), id)
     correcting_keeps_fleet(vessels, corrections, id)
-    correcting_keeps_fleet(regrouped, corrections, id)
   }
 }

@@ -14,9 +14,14 @@ pub fn provisionals_follow_records(before: State, after: State) -> Bool {
 }
 
 pub fn follows_records(db: State, list_id: Str, terms: Terms, figures: Allocation) -> Bool {
+  recorded_vessels(db, list_id) is some(recorded) and figures == allocate(terms, recorded)
+}
+
+// Returns none if any of them has no owner, or a number that no vessel can have.
+pub fn recorded_vessels(db: State, list_id: Str) -> List<Vessel>? {
   rows = db.vessels.all().under(list_id).to_list()
   recorded = rows.filter_map(((key, saved)) => recorded_vessel(db, key, saved))
-  recorded.size == rows.size and figures == allocate(terms, recorded)
+  if recorded.size == rows.size { recorded } else { none }
 }
 
 fn recorded_vessel(db: State, key: VesselKey, saved: state.Vessel) -> Vessel? {

@@ -1,5 +1,5 @@
 // How saved rows have to agree with one another. `State.invariants` makes these tests.
-import ../share/allocation { Allocation, allocate }
+import ../share/allocation { Allocation }
 import ../share/fleet { Vessel }
 import ../share/terms { Terms }
 import ./state { Publication, State }
@@ -32,8 +32,19 @@ fn has_one_holding_per_owner(figures: Allocation) -> Bool {
   })
 }
 
-pub proof fn allocations_are_sound(terms: Terms, vessels: [Vessel]) {
-  claim if allocate(terms, vessels) returns figures { are_sound(terms, figures) }
+// These are `allocate`'s own claims.
+pub proof fn allocation_is_sound(terms: Terms, vessels: [Vessel], figures: Allocation) {
+  require allocation.adds_up(figures, terms), allocation.keeps_cap(figures, terms)
+  require allocation.has_no_negative_quota(figures)
+  require allocation.lists_each_vessel_under_its_owner(figures, vessels)
+  claim are_sound(terms, figures)
+
+  prove figures.holdings.map(holding => holding.owner.id).all_distinct(id => id)
+  prove every holding in figures.holdings {
+    every i in 0..holding.quotas.size {
+      holding.quotas.map(it => it.vessel)[i].owner.id == holding.owner.id
+    }
+  }
 }
 
 // A proof starts from any rows at all, so this only asks that a change doesn't make them disagree.

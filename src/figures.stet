@@ -14,10 +14,16 @@ pub fn drafted(db: State, list_id: Str, terms: Terms) -> Allocation {
   claim audit.follows_records(db, list_id, terms, result)
   claim consistency.are_sound(terms, result)
 
-  in_order = db.vessels.all().under(list_id).to_list()
-  vessels = in_order.map(((key, saved)) => vessel(db, key.1, saved))
-  proof consistency.allocations_are_sound(terms, vessels)
-  allocation.allocate(terms, vessels)
+  vessels = vessels_in_order(db, list_id)
+  figures = allocation.allocate(terms, vessels)
+  proof consistency.allocation_is_sound(terms, vessels, figures)
+  figures
+}
+
+fn vessels_in_order(db: State, list_id: Str) -> List<Vessel> {
+  claim identical(audit.recorded_vessels(db, list_id), some(result))
+
+  db.vessels.all().under(list_id).to_list().map(((key, saved)) => vessel(db, key.1, saved))
 }
 
 // What a list's decisions come to. The figures keep the provisional list's names.
@@ -44,7 +50,7 @@ pub fn settled(db: State, list_id: Str, terms: Terms) -> Settlement {
     fleet.corrected(vessels, upheld),
     vessels.map(it => audit.as_decided(db, list_id, it)),
   )
-  proof consistency.allocations_are_sound(terms, fleet.corrected(vessels, upheld))
+  proof consistency.allocation_is_sound(terms, fleet.corrected(vessels, upheld), figures)
   Settlement { upheld, figures }
 }
 

@@ -23,7 +23,9 @@ pub data Summary {
 }
 
 export query all(user: User, db: State) -> List<Summary> {
-  claim if succeeds { every it in result { it.stage is not :draft or user.role >= Role.officer.rank() } }
+  claim if succeeds {
+    every it in result { it.stage is not :draft or user.role >= Role.officer.rank() }
+  }
 
   access.lists(db, user).map(((id, list)) => summarize(db, user, id, list))
 }
@@ -77,7 +79,10 @@ pub fn version(id: Str, terms: Terms, shown: Allocation) -> Version {
 }
 
 export query one(user: User, db: State, id: Text) -> Sheet {
-  claim if succeeds { db.lists.row(id) is some(saved) and (saved.stage is not :draft or user.role >= Role.officer.rank()) }
+  claim if succeeds {
+    db.lists.row(id) is some(saved)
+      and (saved.stage is not :draft or user.role >= Role.officer.rank())
+  }
 
   // What has been published is sent just as it was saved.
   claim if succeeds and db.provisionals.row(id) is some(earlier) {

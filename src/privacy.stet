@@ -143,13 +143,6 @@ proof fn knows_of_the_same(one: State, other: State, user: User, list_id: Str, k
 
   these = access.objections(one, user, list_id)
   those = access.objections(other, user, list_id)
-  prove every row in these {
-    any it in those { identical(it, row) }
-  }
-
-  prove every row in those {
-    any it in these { identical(it, row) }
-  }
 
   same_members_sorted(these, those, (a, b) => a.0.1 < b.0.1)
 }

@@ -61,11 +61,15 @@ pub fn has_rightful_pleas(before: State, after: State, tx: Tx) -> Bool {
 // `may_decide` goes by an objection's authors, so whoever writes any of it has to stay among them.
 pub fn records_authors(before: State, after: State, tx: Tx) -> Bool {
   are_kept = after.objections.all_changes(before.objections, (_, earlier, later) => {
-    later is not some(objection) or asks_the_same(earlier, later) or (objection.authors.has(tx.user_id) and (earlier is not some(first) or first.authors.all(id => objection.authors.has(id))))
+    later is not some(objection)
+      or asks_the_same(earlier, later)
+      or (objection.authors.has(tx.user_id)
+        and (earlier is not some(first) or first.authors.all(id => objection.authors.has(id))))
   })
 
   are_kept and after.grounds.all_changes(before.grounds, (key, _, text) => {
-    text is none or (after.objections.get(key) is some(objection) and objection.authors.has(tx.user_id))
+    text is none
+      or (after.objections.get(key) is some(objection) and objection.authors.has(tx.user_id))
   })
 }
 
@@ -96,7 +100,8 @@ pub fn has_impartial_decisions(before: State, after: State, tx: Tx) -> Bool {
 
 // An owner may withdraw an objection that was reopened, and the record of that goes with it.
 fn stands_the_same(earlier: Objection?, later: Objection?) -> Bool {
-  earlier?.decision == later?.decision and (later is none or earlier?.reopened_at == later?.reopened_at)
+  earlier?.decision == later?.decision
+    and (later is none or earlier?.reopened_at == later?.reopened_at)
 }
 
 // Whether this change may decide the objection about a vessel, or take its decision back.
