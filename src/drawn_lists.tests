@@ -259,3 +259,23 @@ test "each owner's account of why their total moved is right" (case: Case)
 test "the accounts are right where owners reach and leave the cap" with scenarios, test_tabs {
   play(() => busy.check_accounts())
 }
+
+// With no cap, Alda's 0.49 kg would be rounded up. The cap makes that 0.5, which loses a tie.
+test "an owner who loses a spare kilogram isn't told that it came from those over the cap"
+    with scenarios, test_tabs {
+  boats = [(DrawnOwner.eyri, 21), (:drangur, 29), (:alda, 7)].map(((owner, points)) => Boat {
+    owner,
+    share: :any(fleet.Points(points)),
+    asks: :small(0),
+    fate: :never_lodged,
+    turn: 0,
+  })
+
+  play(() => {
+    (desk, agent) =
+      Case { allowed_catch: 4, limit: :half, boats }.contest() else panic("it has shares")
+    tab = agent.open_tab("/lists/{desk.id}")
+    expect tab.texts(css("[aria-label=alda] .headline dl div > *"))
+      == ["By your shares alone", "1 kg", "From rounding", "−1 kg"]
+  })
+}

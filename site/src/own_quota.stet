@@ -57,6 +57,8 @@ view Headline(sheet: Sheet, holding: Holding, move: Move?) {
         <dt>
           if holding.is_capped and @from_cap < 0 {
             "Over the cap, passed on"
+          } else if @from_cap < 0 {
+            "From rounding"
           } else {
             "From owners over the cap"
           }
