@@ -25,14 +25,17 @@ The brief is silent on these. Each has the answer that the app gives today.
 - The office is the officers and the admins. Only the office enters vessels and owners, names
   representatives, decides objections and publishes lists. Only an admin gives out roles.
 - An objection's text, and the office's reply to it, are seen only by its owner and the office.
-- Nobody decides an objection that they lodged, or one from an owner whom they represent.
+- Other owners learn nothing of an objection, except the corrected share on a final list. That goes
+  for a withdrawn list too.
+- Nobody decides an objection that they lodged or amended, or one from an owner whom they represent.
 
 ### The figures
 - The vessels' quotas and the unassignable remainder add up to the allowed catch, in whole kilograms.
 - No owner gets more than the cap, however many vessels they have.
 - What the cap takes from one owner goes to the others, in proportion to their shares. Nothing is
   left unassigned while an owner who has a share is under the cap.
-- A vessel with no share gets nothing.
+- A vessel with no share gets nothing, and no quota is negative.
+- Provisional figures are for just the recorded vessels, owners and shares, under the list's terms.
 - The order in which objections are upheld never changes the result.
 
 ### The procedure
@@ -41,12 +44,14 @@ The brief is silent on these. Each has the answer that the app gives today.
   final list isn't published before it.
 - No objection is lodged or changed after the deadline, or once it has been decided.
 - No objection is left undecided by a final list, and none is touched afterward.
-- The final list differs from the provisional one only by the objections that were upheld.
+- The final list differs from the provisional one only by the objections that were upheld. It has
+  the figures that the list would have had with those shares recorded from the start.
 - An officer publishes or decides only what was on their screen. If it has changed, they're told.
 
 ## Other rules that a user would notice
 - Each owner's total is rounded first, and then split among their vessels. A spare kilogram goes to
-  the largest fraction, and a tie to the lowest vessel number.
+  the largest fraction, and a tie to the lowest vessel number. So the cap can cost an owner who is
+  under it a spare kilogram, which their page puts down to rounding.
 - A species has one list for each fishing year, not counting any that was withdrawn.
 - A list has up to 5,000 vessels and 10,000,000,000 kg. A share has up to seven decimals, and is at
   most 1,000,000. A list that gives no vessel anything can't be published.

@@ -20,22 +20,44 @@ Admins make officers under People, and can demote or disable each other.
 
 ## What's proved
 Of the calculation (share/), whenever it gives an answer:
-- The vessels' quotas and the remainder add up to the allowed catch, and each vessel is counted once, under its owner.
+- The vessels' quotas and the remainder add up to the allowed catch. No quota is negative, and each vessel is counted once, under its owner.
 - No owner's total is over the cap. Those who are under it divide the rest by their shares, each to within a kilogram, and so do an owner's vessels.
 - Nothing is left unassigned while an owner who has a share is under the cap. A vessel with no share gets nothing.
-- The same corrections give the same figures in any order, as long as no two differ about one vessel. The store has room for only one objection about each.
+- Upholding objections gives just the figures that the list would have had with those shares recorded from the start. So with none upheld, nothing moves.
+- The same corrections give the same figures in any order, one after another or all together, as long as no two differ about one vessel. The store has room for only one objection about each.
 
 Of every change that the server can make (`State.rules` and `State.invariants` in src/state.stet):
-- Published figures add up, have no owner over the cap, and are never changed.
+- Published figures add up, have no negative quota, and are never changed. Each owner has one total in them, which isn't over the cap.
+- They're published with the list's own catch and cap. A draft has no saved figures, and only a final list has final ones.
+- Provisional figures are the calculation's answer for the recorded vessels, owners and shares.
+- A final list has every objection decided. Its figures are the calculation's answer for the provisional list's vessels and owners, with the upheld shares in place of the recorded ones.
 - Only the office changes lists, vessels, owners and representatives.
 - A deadline is never brought forward, and no list becomes final before it.
 - Only an owner's representative lodges, rewords or withdraws an objection, and only while it's undecided and the list is provisional. After the deadline they can only withdraw it.
-- Only an officer decides an objection, and not one who wrote it or who acts for its owner.
+- Only an officer decides or reopens an objection, and not one who wrote any of it or who acts for its owner.
 - An objection's text and the office's reply are saved as the vessel's owner's. Only one function can open them, and it does so just for the office and that owner's representatives.
 
+Of the office's decisions (src/deciding_order.stet, and the claims on `deciding.decide` and `publishing.final`):
+- Upholding grants the share that the officer was shown, and no decision changes what's upheld for another vessel.
+- A list's final figures depend only on its provisional ones and on which shares stand upheld. It can't matter who decided, in what order, or what was rejected, reopened or withdrawn.
+- The final figures are those of the corrections that the officer's page sent as previewed.
+
+Of what the server sends (src/privacy.stet, and the claims in src/lists.stet):
+- To a member who isn't in the office and doesn't act for its owner, an objection, its text and its reply make no difference to any query, or to the answer when they try to lodge, amend or withdraw one. That holds at every stage of a list. They learn only the upheld shares, from the final figures.
+- Only the office is sent a draft. A list's screen is sent its published figures just as they were saved.
+
+### Where the proofs stop
+- They don't say that a request is accepted, or that a call ends without a panic. They take Stet's word for its store and for who is signed in.
+- The privacy proofs name each export, so a new one has to be added to them. They say nothing of mail or of timing, or of a later mutation that copies a text into a table that members can read.
+- A list that an earlier release published wasn't saved under these rules. A start checks that its figures add up, keep the cap, and have the list's terms and recorded vessels, but doesn't work them out again.
+- Nothing is proved of the page, apart from the calculation that it runs.
+
 ## What's only checked or tested
-- **Checked each time that a final list is saved:** every objection is decided, and exactly the upheld ones have changed a share.
-- **Tested:** which kilogram is rounded up, that a draft is hidden, that other owners can't tell that an objection exists, that a rightful request is accepted, and all of the page, the import and the mail. Tests also cover screens that are out of date, people who act at once, lost replies and restarts.
+- **Checked at each change, and when a new release starts:** each vessel has a list and an owner. A provisional list's vessels are also compared with the records, without the calculation.
+- **Checked at each change:** only the office sets someone else's name.
+- **Tested on drawn fleets, against a plain model** (share/on_paper.tests and src/drawn_lists.tests): which kilogram is rounded up, that each of the officer's previews is what the final list then gives, and each owner's account of why their total moved.
+- **Tested by playing a scene with and without a secret** (src/access.tests and src/privacy.tests): that other owners can't tell of an objection or its text on a provisional, a final or a withdrawn list. That covers new exports too. Their mail has a test of its own.
+- **Tested by examples:** that a rightful request is accepted, that a draft isn't published if it changed under the officer, who may give out roles, and the rest of the page, the import and the mail. Tests also cover screens that are out of date, people who act at once, lost replies and restarts.
 - test/largest_list.py takes 5,000 vessels through the built server, and compares every quota with an answer in exact fractions.
 
 To run all of that:
@@ -44,7 +66,7 @@ To run all of that:
 
 ## The code
 - share/ has the calculation, which starts in allocation.stet. The server publishes what it gives, and the page runs it for previews.
-- src/ is the server. Start with state.stet, which has the data and its rules, and access.stet, which says who may see and do what.
+- src/ is the server. Start with state.stet, which has the data and its rules, and access.stet, which says who may see and do what. The rules are spelled out in procedure.stet, audit.stet and consistency.stet.
 - site/src/ is the page. Start with list_screen.stet.
 
 The page uses Stet's look, data tables, dialogs, tabs, toasts, combobox and file button. It leaves out the table's editable grid, since a vessel's fields are saved together, and the upload queue, since a CSV file is read in the browser and never sent. The diff view is for text, so changes are drawn as bars in a table.
