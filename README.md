@@ -43,8 +43,8 @@ Of the office's decisions (src/deciding_order.stet, and the claims on `deciding.
 - The final figures are those of the corrections that the officer's page sent as previewed.
 
 Of what the server sends (src/privacy.stet, and the claims in src/lists.stet):
-- To a member who isn't in the office and doesn't act for its owner, an objection, its text and its reply make no difference to any query, or to the answer when they try to lodge, amend or withdraw one. That holds at every stage of a list. They learn only the upheld shares, from the final figures.
-- Only the office is sent a draft. A list's screen is sent its published figures just as they were saved.
+- To a member who isn't in the office and doesn't act for its owner, an objection, its text and its reply make no difference to any query that members may call, or to the answer when they try to lodge, amend or withdraw one. That holds at every stage of a list. They learn only the upheld shares, from the final figures.
+- Only the office can open a draft, or find one among the lists. A list's screen is sent its published figures just as they were saved.
 
 ### Where the proofs stop
 - They don't say that a request is accepted, or that a call ends without a panic. They take Stet's word for its store and for who is signed in.
@@ -57,7 +57,7 @@ Of what the server sends (src/privacy.stet, and the claims in src/lists.stet):
 - **Checked at each change:** only the office sets someone else's name.
 - **Tested on drawn fleets, against a plain model** (share/on_paper.tests and src/drawn_lists.tests): which kilogram is rounded up, that each of the officer's previews is what the final list then gives, and each owner's account of why their total moved.
 - **Tested by playing a scene with and without a secret** (src/access.tests and src/privacy.tests): that other owners can't tell of an objection or its text on a provisional, a final or a withdrawn list. That covers new exports too. Their mail has a test of its own.
-- **Tested by examples:** that a rightful request is accepted, that a draft isn't published if it changed under the officer, who may give out roles, and the rest of the page, the import and the mail. Tests also cover screens that are out of date, people who act at once, lost replies and restarts.
+- **Tested by examples:** that a rightful request is accepted, that members can't call the office's exports, that a draft isn't published if it changed under the officer, who may give out roles, and the rest of the page, the import and the mail. Tests also cover screens that are out of date, people who act at once, lost replies and restarts.
 - test/largest_list.py takes 5,000 vessels through the built server, and compares every quota with an answer in exact fractions.
 
 To run all of that:

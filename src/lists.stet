@@ -24,10 +24,15 @@ pub data Summary {
 
 export query all(user: User, db: State) -> List<Summary> {
   claim if succeeds {
-    every it in result { it.stage is not :draft or user.role >= Role.officer.rank() }
+    every it in result { is_open_to(db, user, it.id) }
   }
 
   access.lists(db, user).map(((id, list)) => summarize(db, user, id, list))
+}
+
+spec fn is_open_to(db: State, user: User, id: Str) -> Bool {
+  db.lists.row(id) is some(saved)
+    and (saved.stage is not :draft or user.role >= Role.officer.rank())
 }
 
 fn summarize(db: State, user: User, id: Str, list: QuotaList) -> Summary {
@@ -79,10 +84,7 @@ pub fn version(id: Str, terms: Terms, shown: Allocation) -> Version {
 }
 
 export query one(user: User, db: State, id: Text) -> Sheet {
-  claim if succeeds {
-    db.lists.row(id) is some(saved)
-      and (saved.stage is not :draft or user.role >= Role.officer.rank())
-  }
+  claim if succeeds { is_open_to(db, user, id) }
 
   // What has been published is sent just as it was saved.
   claim if succeeds and db.provisionals.row(id) is some(earlier) {
