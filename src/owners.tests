@@ -1,6 +1,6 @@
 import test_tabs { css }
 import server/scenarios { anonymous, checkpoint }
-import ../share/fleet { Entry }
+import ../share/fleet { Entry, Name }
 import ../share/terms { Terms }
 import ./account { joined, mailed_code, signed_in }
 import ./helpers { cod, cod_fleet, drafted, published, rows }
@@ -80,5 +80,15 @@ test "an owner is only removed once they have no vessel" with scenarios, test_ta
     tab.click("Manage Eyri ehf.")
     tab.click("Remove from the register")
     expect rows(tab, "Register of owners").size == 3
+  })
+}
+
+test "an owner whose name is pasted with a soft hyphen or a thin space still has one cap"
+    with scenarios {
+  owner: Name = each("Al\u{ad}da hf.", "Alda\u{202f}hf.", "Alda hf.\u{200b}")
+  play(() => {
+    desk = drafted()
+    desk.office.send(Server.vessels.add(desk.id, Entry { ..cod_fleet[0], number: 1007, owner }))
+    expect desk.sheet().figures.holdings.map(it => it.kg()) == [35_000, 32_500, 19_500, 13_000]
   })
 }
