@@ -92,3 +92,19 @@ test "an owner whose name is pasted with a soft hyphen or a thin space still has
     expect desk.sheet().figures.holdings.map(it => it.kg()) == [35_000, 32_500, 19_500, 13_000]
   })
 }
+
+test "no way of entering a name makes a twin of an owner or of a list" with scenarios {
+  play(() => {
+    desk = drafted()
+    (office, twin) = (desk.office, Entry { ..cod_fleet[0], owner: "\u{200e}AL\u{ad}DA\u{2009}hf." })
+    office.send(Server.vessels.add_all(desk.id, [Entry { ..twin, number: 1007 }]))
+    _ = office.send(Server.vessels.change(desk.id, 1001, Edit.of(cod_fleet[0], twin)))
+    expect office.send(Server.owners.names())
+      == ["Alda hf.", "Bára ehf.", "Drangur ehf.", "Eyri ehf."]
+
+    renaming = Server.owners.rename(desk.owner_id("Eyri ehf."), Edit.of("Eyri ehf.", twin.owner))
+    expect office.send(renaming) fails e and e.message == "Another owner already has that name."
+    expect office.send(Server.lists.create(Terms { ..cod, species: "Cod\u{200b}" })) fails e
+      and e.message == "There's already a list for Cod 2027/28."
+  })
+}
