@@ -55,8 +55,8 @@ The brief is silent on these. Each has the answer that the app gives today.
 - A species has one list for each fishing year, not counting any that was withdrawn.
 - A list has up to 5,000 vessels and 10,000,000,000 kg. A share has up to seven decimals, and is at
   most 1,000,000. A list that gives no vessel anything can't be published.
-- Owners are told apart by name, ignoring capitals and spacing. A published list keeps the names
-  that it was published with.
+- Owners are told apart by name, ignoring capitals, characters that can't be seen, and the kind or
+  number of spaces between words. A published list keeps the names that it was published with.
 - An import adds all of its rows or none, and never replaces a vessel. It reads a comma in a share
   as a decimal mark.
 - A deadline is at most 90 days off. Extending one that has passed opens the list to objections

@@ -1,11 +1,21 @@
 // Compares and tidies the names that people type.
 import unicode
 
-// Names that differ only in their capitals or their spacing have the same key.
+// Names that differ only in their capitals, or in what `tidy` removes, have the same key.
 pub fn name_key(name: Str) -> Text { unicode.name_key(tidy(name)) }
 
+// Leaves one plain space between words, and nothing that can't be seen. A name that's pasted from a
+// PDF or a web page may have a soft hyphen or a thin space in it.
 pub fn tidy(name: Str) -> Text {
-  unicode.trim(name.replace("\u{a0}", " ")).words().list().join(" ")
+  var seen = ""
+  for char in name.chars {
+    is_control = char is '\u{0}'..='\u{1f}' | '\u{7f}'..='\u{9f}'
+    if char.is_space() or not (is_control or unicode.is_default_ignorable(char)) {
+      seen.push_char(char)
+    }
+  }
+
+  unicode.words(seen).join(" ")
 }
 
 expect name_key(" ÞÓR  hf.") == name_key("Þór\u{a0}hf.") and name_key("Þór") != name_key("Þor")
