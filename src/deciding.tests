@@ -87,6 +87,22 @@ test "a representative who becomes an officer can't decide what they lodged" wit
   })
 }
 
+test "an officer can't take themselves off an owner, and then uphold its objection" with scenarios {
+  play(() => {
+    (desk, (bo, bo_id)) = (published(), invited("bo"))
+    bara = desk.owner_id("Bára ehf.")
+    desk.office.send(Server.representatives.add(bara, "Bo", "bo@example.com"))
+    desk.lodge(desk.representative("bea", "Bára ehf."), 1002, 30)
+    desk.office.send(Server.people.set_role(bo_id, :officer))
+    stepping_down = bo.post_call(Server.representatives.remove(bara, bo_id))
+
+    seen = copy bo.send(Server.objections.all(desk.id))[0]
+    expect bo.send(Server.deciding.decide(Seen.of(seen), :upheld, "Ours.")) fails e
+      and e.message == "You have acted for this owner, so another officer has to decide."
+    expect stepping_down.contains("Another officer has to take you off this owner.")
+  })
+}
+
 // ## Through the page
 
 test "an officer sees what an objection does to everyone, and upholds it"
