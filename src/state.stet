@@ -180,6 +180,12 @@ pub State is saved_state.Stored {
     )
     proved require kept_decisions
 
+    kept_ties = tx.keeps_rule(
+      "nobody takes themselves off an owner",
+      procedure.keeps_own_ties(before, after, tx),
+    )
+    proved require kept_ties
+
     kept_provisionals = tx.keeps_rule(
       "provisional figures divide the catch among the recorded vessels",
       audit.provisionals_follow_records(before, after),

@@ -302,6 +302,19 @@ test "only an officer with no part in an objection decides it" {
   expect broken_rule(with_representative, "office", uphold) == rule
 }
 
+test "nobody takes themselves off an owner" {
+  var db = objected()
+  db.owners.put("brim", Owner { name: "Brim" })
+  for owner_id in ["alda", "brim"] { db.representatives.put(("office", owner_id), named) }
+  expect broken_rule(db, "office", it => it.representatives.remove(("office", "alda")))
+    == "nobody takes themselves off an owner"
+  expect broken_rule(db, "office", it => it.representatives.remove(("ann", "alda"))) == ""
+  expect broken_rule(db, "office", it => {
+    it.representatives.remove(("office", "brim"))
+    it.owners.remove("brim")
+  }) == ""
+}
+
 fn mark_reopened(edit db: State) {
   _ = db.objections.update(about_bara, it => { it.reopened_at = Moment.epoch() })
 }
