@@ -28,6 +28,7 @@ The brief is silent on these. Each has the answer that the app gives today.
 - Other owners learn nothing of an objection, except the corrected share on a final list. That goes
   for a withdrawn list too.
 - Nobody decides an objection that they lodged or amended, or one from an owner whom they represent.
+  Nobody takes themselves off an owner.
 
 ### The figures
 - The vessels' quotas and the unassignable remainder add up to the allowed catch, in whole kilograms.

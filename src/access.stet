@@ -127,6 +127,11 @@ pub fn may_decide(db: State, user: User, vessel: state.Vessel, objection: Object
   is_office(user) and not has_part_in(db, user.id, vessel, objection)
 }
 
+// Otherwise an officer could step down from an owner, and then decide its objections.
+pub fn check_may_take_off(tx: Tx, user_id: Str) {
+  if user_id == tx.user_id { fail calls.forbidden("Another officer has to take you off this owner.") }
+}
+
 // An objection that this officer may decide, on a list that's still provisional, and its vessel.
 pub fn objection_to_decide(
   db: State,

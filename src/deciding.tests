@@ -78,7 +78,7 @@ test "a representative who becomes an officer can't decide what they lodged" wit
     desk.office.send(Server.representatives.add(bara, "Bo", "bo@example.com"))
     desk.lodge(bo, 1002, 30)
     desk.office.send(Server.people.set_role(bo_id, :officer))
-    bo.send(Server.representatives.remove(bara, bo_id))
+    desk.office.send(Server.representatives.remove(bara, bo_id))
 
     seen = copy bo.send(Server.objections.all(desk.id))[0]
     expect not seen.may_decide

@@ -61,11 +61,10 @@ export mutation remove(_: Staff, edit db: State, id: Text) {
     fail calls.invalid("{owner.name} has a vessel on a list, so they can't be removed.")
   }
 
+  db.owners.remove(id)
   for key in db.representatives.all_with_key(it => it.owner, id).keys() {
     db.representatives.remove(key)
   }
-
-  db.owners.remove(id)
 }
 
 pub fn get(db: State, id: Str) -> Owner {

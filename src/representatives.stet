@@ -3,6 +3,7 @@ import calls
 import server/backend { After, Staff, Tx }
 import server/members
 import server/password_reset
+import ./access
 import ./account { UserName }
 import ./account_mail
 import ./owners
@@ -37,6 +38,7 @@ Naming is backend.Change {
   }
 }
 
-export mutation remove(_: Staff, edit db: State, owner_id: Text, user_id: Text) {
+export mutation remove(_: Staff, edit db: State, edit tx: Tx, owner_id: Text, user_id: Text) {
+  access.check_may_take_off(tx, user_id)
   db.representatives.remove((user_id, owner_id))
 }
