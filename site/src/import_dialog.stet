@@ -2,13 +2,13 @@
 import calls
 import locale
 import uploads
-import widgets/dialog
 import widgets/toasts
 import ../../share/fleet { Entry }
 import ../../share/spelling { name_key }
 import ../../src/lists
 import ../../src/owners
 import ../../src/vessels
+import ./layout { LongTextDialog }
 import ./pasted_rows
 import ./wording
 
@@ -26,7 +26,7 @@ pub view ImportDialog(list_id: Text, on.close) {
       else fail calls.invalid("That file can't be read. Save it as CSV UTF-8, or paste its rows.")
   }
 
-  <dialog.Dialog class="roomy" aria-label="Import vessels" on.close={on.close()}>
+  <LongTextDialog label="Import vessels" on.close={on.close()}>
     <h2>"Import vessels"</h2>
     <form
       on.submit={
@@ -79,7 +79,7 @@ pub view ImportDialog(list_id: Text, on.close) {
         <button type="button" on.click={on.close()}>"Cancel"</button>
       </footer>
     </form>
-  </dialog.Dialog>
+  </LongTextDialog>
 }
 
 // Offers the vessels of another list, as rows that can be edited before they're added.

@@ -7,6 +7,7 @@ import ../../src/objections { Objection }
 import ../../src/publishing
 import ./deadline_dialogs { ExtendDialog, PublishDialog }
 import ./final_dialog { FinalButton }
+import ./layout { LongTextDialog }
 import ./terms_forms { TermsDialog }
 
 pub view ListActions(sheet: Sheet, objections: List<Objection>, is_open: Bool) {
@@ -75,7 +76,7 @@ view WithdrawButton(list_id: Text) {
 
   <button class="ghost" on.click={@is_asking = true}>"Withdraw list"</button>
   if @is_asking {
-    <dialog.Dialog aria-label="Withdraw this list" on.close={@is_asking = false}>
+    <LongTextDialog label="Withdraw this list" on.close={@is_asking = false}>
       <h2>"Withdraw this list?"</h2>
       <form on.submit={await Server.publishing.withdraw(list_id, form)}>
         <p>
@@ -89,6 +90,6 @@ view WithdrawButton(list_id: Text) {
           <button type="button" on.click={@is_asking = false}>"Cancel"</button>
         </footer>
       </form>
-    </dialog.Dialog>
+    </LongTextDialog>
   }
 }

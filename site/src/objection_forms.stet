@@ -1,19 +1,17 @@
 // The dialogs in which an owner lodges an objection and amends it.
 import editing { Draft }
-import widgets/dialog
 import ../../share/fleet { Correction, Share, Vessel }
 import ../../src/lists { Sheet }
 import ../../src/objections { Objection, Plea }
 import ./change { MoveFact }
 import ./comparison
-import ./layout { DialogButtons, Field }
+import ./layout { DialogButtons, Field, LongTextDialog }
 import ./wording
 
-// These are alert dialogs, so that a stray click outside doesn't close a long text.
 pub view LodgeDialog(sheet: Sheet, vessel: Vessel, on.close) {
   var draft = Draft<Plea>.blank()
 
-  <dialog.AlertDialog class="roomy" aria-label="Lodge an objection" on.close={on.close()}>
+  <LongTextDialog label="Lodge an objection" on.close={on.close()}>
     <h2>"Object to the share of {vessel.name}"</h2>
     <form
       edits={edit @draft}
@@ -26,13 +24,13 @@ pub view LodgeDialog(sheet: Sheet, vessel: Vessel, on.close) {
       <PleaFields sheet={sheet} vessel={vessel} draft={edit @draft}/>
       <DialogButtons accept="Lodge objection" on.cancel={on.close()}/>
     </form>
-  </dialog.AlertDialog>
+  </LongTextDialog>
 }
 
 pub view AmendDialog(sheet: Sheet, objection: Objection, on.close) {
   var draft = Draft.of(objection.plea)
 
-  <dialog.AlertDialog class="roomy" aria-label="Amend the objection" on.close={on.close()}>
+  <LongTextDialog label="Amend the objection" on.close={on.close()}>
     <h2>"Amend the objection about {objection.vessel.name}"</h2>
     <form
       edits={edit @draft}
@@ -45,7 +43,7 @@ pub view AmendDialog(sheet: Sheet, objection: Objection, on.close) {
       <PleaFields sheet={sheet} vessel={objection.vessel} draft={edit @draft}/>
       <DialogButtons accept="Save" on.cancel={on.close()}/>
     </form>
-  </dialog.AlertDialog>
+  </LongTextDialog>
 }
 
 view PleaFields(sheet: Sheet, vessel: Vessel, edit draft: Draft<Plea>) {
