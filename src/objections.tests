@@ -1,11 +1,13 @@
 import tasks
-import test_tabs { css }
+import test_tabs { BrowserTab, css }
 import server/scenarios { anonymous, kill, start }
+import ../share/terms { Cap, Terms }
 import ./account { joined }
-import ./helpers { drafted, pass_deadline, plea, published, rows }
+import ./helpers { cod, drafted, pass_deadline, plea, published, rows }
 import ./main { play }
 import ./representatives
 import ./owners
+import ./lists
 
 test "an objection is seen by its owner's representatives and the office, and outlasts a restart"
     with scenarios {
@@ -113,6 +115,40 @@ test "an owner sees their own quota first, and a stranger has none" with scenari
     tab.reload()
     expect tab.is_visible("Dögg") and not tab.is_visible("Object about Dögg")
     expect not joined("sam").open_tab("/lists/{desk.id}?tab=own").is_visible("Your quota")
+  })
+}
+
+// Bára's shares alone give it 25,000 kg.
+fn capped_at(cap: Cap) -> BrowserTab {
+  desk = drafted()
+  _ = desk.office.send(Server.lists.change_terms(desk.id, Edit.of(cod, Terms { ..cod, cap })))
+  desk.publish()
+  bo = desk.representative("bo", "Bára ehf.")
+  desk.lodge(bo, 1002, 26)
+  desk.decide(1002, :upheld)
+  bo.open_tab("/lists/{desk.id}")
+}
+
+test "an owner whom the others' excess lifts to the cap isn't told that their shares did"
+    with scenarios, test_tabs {
+  play(() => {
+    tab = capped_at(30)
+    expect tab.texts(css(".headline dd")) == ["25,000 kg", "+5,000 kg"]
+    expect tab.texts(css(".headline hgroup > *"))[2] == "The cap holds your total here."
+  })
+}
+
+test "an excess that nobody can take isn't said to be passed on" with scenarios, test_tabs {
+  play(() => {
+    expect capped_at(20).texts(css(".headline dl div > *"))[2..] == ["Over the cap", "−5,000 kg"]
+  })
+}
+
+test "an upheld objection doesn't promise a change that the cap rules out"
+    with scenarios, test_tabs {
+  play(() => {
+    expect capped_at(20).texts(css(".objection > p.muted")).last()
+      == "The corrected share will count on the final list."
   })
 }
 
