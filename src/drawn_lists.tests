@@ -206,6 +206,14 @@ fn Case.check_account(self, tab: BrowserTab, owner: Str) {
   expect tab.texts(css("{section} .headline dd"))
     == ["{by_shares.with_commas()} kg", "{signed(after - by_shares)} kg"]
 
+  // The words have to be as true as the figures.
+  is_capped = final.totals.any(it => it.owner == owner and it.is_capped)
+  expect headline[2].contains("cap holds your total") == is_capped
+  expect headline[2].contains("Your shares would give you more")
+    == (is_capped and by_shares > after)
+  expect tab.texts(css("{section} .headline dt"))[1].contains("passed on")
+    == (is_capped and by_shares > after and final.unassigned == 0)
+
   own = List.filled_by(@boats.size, i => i).filter(i => @boats[i].owner.name == owner)
   vessel_rows = rows(tab, "Your vessels", within: section)
   expect vessel_rows.size == own.size
@@ -257,7 +265,8 @@ test "each owner's account of why their total moved is right" (case: Case)
 }
 
 test "the accounts are right where owners reach and leave the cap" with scenarios, test_tabs {
-  play(() => busy.check_accounts())
+  limit = each(Limit.all)
+  play(() => Case { ..busy, limit }.check_accounts())
 }
 
 // With no cap, Alda's 0.49 kg would be rounded up. The cap makes that 0.5, which loses a tie.
