@@ -48,7 +48,7 @@ view Headline(sheet: Sheet, holding: Holding, move: Move?) {
       <h2>{kg(holding.kg())}</h2>
       <p>
         if move is some(total) { "{movement_of(total)} " }
-        {standing(sheet, holding)}
+        {standing(sheet, holding, @by_shares)}
       </p>
     </hgroup>
     <dl class="facts">
@@ -56,7 +56,7 @@ view Headline(sheet: Sheet, holding: Holding, move: Move?) {
       <div>
         <dt>
           if holding.is_capped and @from_cap < 0 {
-            "Over the cap, passed on"
+            if sheet.figures.unassigned == 0 { "Over the cap, passed on" } else { "Over the cap" }
           } else if @from_cap < 0 {
             "From rounding"
           } else {
@@ -75,11 +75,13 @@ fn movement_of(total: Move) -> Text {
   "{direction} {kg(total.change().abs())} from the provisional {kg(total.before)}."
 }
 
-fn standing(sheet: Sheet, holding: Holding) -> Text {
+fn standing(sheet: Sheet, holding: Holding, by_shares: Int) -> Text {
   if sheet.stage is :withdrawn(_) { return "This list was withdrawn, so it gives you no quota." }
   room = sheet.terms.cap_kg() - holding.kg()
-  if holding.is_capped {
+  if holding.is_capped and by_shares > holding.kg() {
     "Your shares would give you more, but the cap holds your total here."
+  } else if holding.is_capped {
+    "The cap holds your total here."
   } else if room == 0 {
     "You are exactly at the cap."
   } else {
@@ -125,7 +127,7 @@ view OwnObjection(sheet: Sheet, objection: Objection, is_open: Bool) {
         </button>
       </div>
     } else if status_of(objection) == :upheld and objection.is_live {
-      <p class="muted">"Your figures will change when the final list is published."</p>
+      <p class="muted">"The corrected share will count on the final list."</p>
     }
   </ObjectionCard>
   if @is_amending {
