@@ -67,6 +67,18 @@ test "a new name shows on drafts, but not on what was published" with scenarios,
   })
 }
 
+test "an objection names its owner as its list does" with scenarios, test_tabs {
+  play(() => {
+    desk = published()
+    desk.lodge(desk.representative("bo", "Bára ehf."), 1002, 30)
+    renaming = Server.owners.rename(desk.owner_id("Bára ehf."), Edit.of("Bára ehf.", "Nes ehf."))
+    _ = desk.office.send(renaming)
+    tab = desk.office.open_tab("/lists/{desk.id}/objections/1002")
+    expect tab.texts(css("h1")) == ["Objection from Bára ehf."]
+    expect rows(tab, "Changes")[0].starts_with("Bára ehf.")
+  })
+}
+
 test "an owner is only removed once they have no vessel" with scenarios, test_tabs {
   play(() => {
     desk = drafted()
