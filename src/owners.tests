@@ -1,15 +1,16 @@
 import test_tabs { css }
-import server/scenarios { anonymous, checkpoint }
+import server/scenarios { TestClient, anonymous, checkpoint }
 import ../share/fleet { Entry, Name }
 import ../share/terms { Terms }
 import ./account { joined, mailed_code, signed_in }
-import ./helpers { cod, cod_fleet, drafted, published, rows }
+import ./helpers { Desk, cod, cod_fleet, drafted, pass_deadline, published, rows }
 import ./main { play }
 import ./people { invited }
 import ./representatives
 import ./vessels
 import ./reset
 import ./lists
+import ./objections
 
 test "the office names a member, invites a stranger, and takes one off again"
     with scenarios, test_tabs {
@@ -77,6 +78,33 @@ test "an objection names its owner as its list does" with scenarios, test_tabs {
     expect tab.texts(css("h1")) == ["Objection from Bára ehf."]
     expect rows(tab, "Changes")[0].starts_with("Bára ehf.")
   })
+}
+
+test "new names change nothing that's sent about a published list" with scenarios {
+  is_final = each(false, true)
+  play(() => {
+    desk = published()
+    bo = desk.representative("bo", "Bára ehf.")
+    desk.lodge(bo, 1002, 30)
+    desk.decide(1002, :upheld)
+    pass_deadline()
+    if is_final { desk.publish_final() }
+    before = [bo, desk.office].map(reader => all_about(desk, reader))
+    for owner in desk.office.send(Server.owners.all()) {
+      name = Name.of("New {owner.name}") else panic("that's short enough")
+      _ = desk.office.send(Server.owners.rename(owner.id, Edit.of(owner.name, name)))
+    }
+
+    expect [bo, desk.office].map(reader => all_about(desk, reader)) == before
+  })
+}
+
+fn all_about(desk: Desk, reader: TestClient) -> List<Text> {
+  [
+    reader.post_call(Server.lists.all()).body,
+    reader.post_call(Server.lists.one(desk.id)).body,
+    reader.post_call(Server.objections.all(desk.id)).body,
+  ]
 }
 
 test "an owner is only removed once they have no vessel" with scenarios, test_tabs {
