@@ -7,7 +7,7 @@ import ../share/fleet { Correction, Owner, Vessel, VesselNumber }
 import ../share/terms { Terms }
 import ./audit
 import ./consistency
-import ./state { State }
+import ./state { State, VesselKey }
 
 // A draft's figures follow its vessels, and aren't saved.
 pub fn drafted(db: State, list_id: Str, terms: Terms) -> Allocation {
@@ -98,6 +98,18 @@ pub fn vessel(db: State, number: Int, saved: state.Vessel) -> Vessel {
     owner: Owner { id: saved.owner_id, name: owner.name },
     share: saved.share,
   }
+}
+
+// A vessel on a published list, whose owner has the name that they had then.
+pub fn published_vessel(db: State, key: VesselKey, saved: state.Vessel) -> Vessel {
+  owner = db.provisionals.read(key.0, it => owner_on(it.figures, saved.owner_id))
+    else panic("a published list is saved with its figures")
+  Vessel { number: key.1, name: saved.name, owner, share: saved.share }
+}
+
+fn owner_on(figures: Allocation, owner_id: Str) -> Owner {
+  figures.holdings.first_where(it => it.owner.id == owner_id)?.owner
+    else panic("an invariant puts each recorded vessel on its published list")
 }
 
 // A short text that's different whenever the terms or the vessels are.

@@ -53,7 +53,7 @@ pub fn shown(db: State, user: User, key: VesselKey, saved: state.Objection) -> O
 
   Objection {
     list_id: key.0,
-    vessel: figures.vessel(db, key.1, vessel),
+    vessel: figures.published_vessel(db, key, vessel),
     plea: Plea { share: saved.share, grounds },
     lodged_by: account.name_of(db, saved.authors.first() else ""),
     lodged_at: saved.lodged_at,
