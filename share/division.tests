@@ -30,6 +30,12 @@ test "the largest catch and weights don't overflow" {
     == [max_catch / 2, max_catch / 2, 0]
 }
 
+// An owner's page divides the catch again for each correction. This has far more owners than a list
+// can, so that work which grows with their square runs out of time.
+test "holding everyone at the cap is quick" {
+  expect kilograms(max_catch, 1, List.filled(500_000, 1)).all(kg => kg == 1)
+}
+
 // The office's way on paper: cut everyone who is over the cap, hand out the excess, and go round
 // again.
 fn by_hand(total: Int, cap: Int, weights: [Int]) -> List<F64> {
