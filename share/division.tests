@@ -36,6 +36,20 @@ test "holding everyone at the cap is quick" {
   expect kilograms(max_catch, 1, List.filled(500_000, 1)).all(kg => kg == 1)
 }
 
+type Order = rising | falling | scattered
+
+test "dividing is quick in any order, however many reach the cap" {
+  (order, cap) = (each(Order.all), each(19_000, 20_001, 30_000))
+  count = 500_000
+  weights = List.filled_by(count, i => match order {
+    :rising => i + 1
+    :falling => count - i
+    :scattered => i * 7_919 % count + 1
+  })
+
+  expect kilograms(max_catch, cap, weights).sum() == min(max_catch, count * cap)
+}
+
 // The office's way on paper: cut everyone who is over the cap, hand out the excess, and go round
 // again.
 fn by_hand(total: Int, cap: Int, weights: [Int]) -> List<F64> {
