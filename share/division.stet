@@ -48,7 +48,7 @@ fn open_weight(portion: Portion) -> Int {
 }
 
 // Finds who is held at the cap, and gives the others nothing yet. Holding one leaves more for the
-// rest, which may put another over the cap, so this goes on until none is.
+// rest, which may put another over the cap, so this goes round until none is.
 fn hold_at_cap(total: Kg, cap: Kg, weights: [Int]) -> List<Portion> {
   require every weight in weights { weight >= 0 }
   claim result.size == weights.size and every i, weight in weights { result[i].weight == weight }
@@ -65,31 +65,51 @@ fn hold_at_cap(total: Kg, cap: Kg, weights: [Int]) -> List<Portion> {
   var portions = weights.map(weight => Portion { weight })
   var left: Int = total, whole = portions.sum(open_weight)
   loop {
-    invariant portions.size == weights.size
-    invariant every i, weight in weights { portions[i].weight == weight }
     invariant 0 <= left == total - portions.sum(capped_kg) and whole == portions.sum(open_weight)
-    invariant every portion in portions {
+    invariant holds_only_those_over(portions, weights, cap, left, whole)
+
+    var is_settled = true
+    for at in 0..weights.size {
+      invariant 0 <= left == total - portions.sum(capped_kg) and whole == portions.sum(open_weight)
+      invariant holds_only_those_over(portions, weights, cap, left, whole)
+      invariant not is_settled
+        or every i in 0..at { open_weight(portions[i]) * left <= cap * whole }
+
+      weight = open_weight(portions[at])
+      if i128(weight) * left <= i128(cap) * whole { continue }
+      prove 0 < weight <= whole
+      prove every portion in portions {
+        if portion.weight > 0 and portion.weight * left > cap * whole {
+          portion.weight * (left - cap) > cap * (whole - weight)
+        }
+      } by {
+        stays_over_cap(portion.weight, weight, left, whole, cap)
+      }
+
+      portions[at] = Portion { weight, kg: cap, is_capped: true }
+      left -= cap
+      whole -= weight
+      is_settled = false
+    }
+
+    if is_settled { return portions }
+  }
+}
+
+spec fn holds_only_those_over(
+  portions: [Portion],
+  weights: [Int],
+  cap: Int,
+  left: Int,
+  whole: Int,
+) -> Bool {
+  portions.size == weights.size
+    and (every i, weight in weights { portions[i].weight == weight })
+    and every portion in portions {
       if portion.is_capped {
         portion.kg == cap and portion.weight > 0 and portion.weight * left > cap * whole
       }
     }
-
-    over = portions.find_where(portion => i128(open_weight(portion)) * left > i128(cap) * whole)
-      else return portions
-    weight = portions[over].weight
-    prove 0 < weight <= whole
-    prove every portion in portions {
-      if portion.weight > 0 and portion.weight * left > cap * whole {
-        portion.weight * (left - cap) > cap * (whole - weight)
-      }
-    } by {
-      stays_over_cap(portion.weight, weight, left, whole, cap)
-    }
-
-    portions[over] = Portion { weight, kg: cap, is_capped: true }
-    left -= cap
-    whole -= weight
-  }
 }
 
 // Whoever is over the cap is still over it once another has been held there.
