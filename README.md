@@ -35,6 +35,7 @@ Of every change that the server can make (`State.rules` and `State.invariants` i
 - A deadline is never brought forward, and no list becomes final before it.
 - Only an owner's representative lodges, rewords or withdraws an objection, and only while it's undecided and the list is provisional. After the deadline they can only withdraw it.
 - Only an officer decides or reopens an objection, and not one who wrote any of it or who acts for its owner. Nobody can take themselves off an owner to get round that.
+- A decision records who made it, and when. Withdrawing an objection deletes its text from the tables, and reopening one deletes the reply.
 - An objection's text and the office's reply are saved as the vessel's owner's. Only one function can open them, and it does so just for the office and that owner's representatives.
 
 Of the office's decisions (src/deciding_order.stet, and the claims on `deciding.decide` and `publishing.final`):

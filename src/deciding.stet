@@ -39,7 +39,7 @@ export mutation decide(
   }
 
   seen.check_unchanged(objections.shown(db, User.of_staff(officer), key, saved))
-  decision = Decision { verdict, by: officer.id, at: tx.now }
+  decision = Decision { verdict, by: tx.user_id, at: tx.now }
   db.objections.put(key, state.Objection { ..saved, decision })
   db.replies.put(key, Private(vessel.owner_id, reply))
   news = "The office has decided your objection about {vessel.name}."

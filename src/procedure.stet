@@ -89,6 +89,14 @@ fn may_plead(before: State, tx: Tx, key: VesselKey, is_withdrawal: Bool) -> Bool
     and before.objections.get(key)?.decision is none
 }
 
+// No screen would show a text that was left behind, so nobody would know that it was still kept.
+pub fn deletes_ended_texts(before: State, after: State) -> Bool {
+  after.objections.all_changes(before.objections, (key, earlier, later) => {
+    (later is not none or not after.grounds.has(key))
+      and (earlier?.decision is none or later?.decision is not none or not after.replies.has(key))
+  })
+}
+
 // ## Decisions
 
 pub fn has_impartial_decisions(before: State, after: State, tx: Tx) -> Bool {
@@ -96,6 +104,14 @@ pub fn has_impartial_decisions(before: State, after: State, tx: Tx) -> Bool {
     and after.objections.all_changes(before.objections, (key, earlier, later) => {
       stands_the_same(earlier, later) or may_decide(before, tx, key)
     })
+}
+
+pub fn signs_decisions(before: State, after: State, tx: Tx) -> Bool {
+  after.objections.all_changes(before.objections, (_, earlier, later) => {
+    later?.decision is not some(decision)
+      or earlier?.decision == decision
+      or (decision.by == tx.user_id and decision.at == tx.now)
+  })
 }
 
 // `may_decide` also goes by whom an officer acts for, which would mean nothing if they could end that

@@ -180,6 +180,18 @@ pub State is saved_state.Stored {
     )
     proved require kept_decisions
 
+    kept_signatures = tx.keeps_rule(
+      "a decision records who made it, and when",
+      procedure.signs_decisions(before, after, tx),
+    )
+    proved require kept_signatures
+
+    kept_deletions = tx.keeps_rule(
+      "a text is deleted with its objection or its decision",
+      procedure.deletes_ended_texts(before, after),
+    )
+    proved require kept_deletions
+
     kept_ties = tx.keeps_rule(
       "nobody takes themselves off an owner",
       procedure.keeps_own_ties(before, after, tx),

@@ -242,6 +242,11 @@ fn objected() -> State {
   db
 }
 
+fn withdraw(edit db: State) {
+  db.objections.remove(about_bara)
+  db.grounds.remove(about_bara)
+}
+
 test "only a vessel's owner objects about it, and only in time" {
   rule = "only a vessel's owner objects about it, and only in time"
   expect broken_rule(
@@ -255,7 +260,7 @@ test "only a vessel's owner objects about it, and only in time" {
   expect broken_rule(drafted(), "ann", db => db.objections.put(about_bara, objection)) == rule
   expect broken_rule(objected(), "ann", deadline, db => put_grounds(edit db, "alda", "Reworded."))
     == rule
-  expect broken_rule(objected(), "ann", deadline, db => db.objections.remove(about_bara)) == ""
+  expect broken_rule(objected(), "ann", deadline, withdraw) == ""
 
   other = each("bo", "office")
   expect broken_rule(published(), other, db => db.objections.put(about_bara, objection)) == rule
@@ -302,6 +307,31 @@ test "only an officer with no part in an objection decides it" {
   expect broken_rule(with_representative, "office", uphold) == rule
 }
 
+test "a decision records who made it, and when" {
+  decision = each(
+    Decision { verdict: :upheld, by: "colleague", at: Moment.epoch() },
+    Decision { verdict: :upheld, by: "office", at: deadline },
+  )
+  signed = Objection { ..objection, decision }
+  expect broken_rule(objected(), "office", db => db.objections.put(about_bara, signed))
+    == "a decision records who made it, and when"
+}
+
+test "a text is deleted with its objection or its decision" {
+  rule = "a text is deleted with its objection or its decision"
+  expect broken_rule(objected(), "ann", db => db.objections.remove(about_bara)) == rule
+
+  var decided = objected()
+  uphold(edit decided)
+  reply: Statement = "Yes."
+  decided.replies.put(about_bara, Private("alda", reply))
+  expect broken_rule(decided, "office", db => db.objections.put(about_bara, objection)) == rule
+  expect broken_rule(decided, "office", db => {
+    db.objections.put(about_bara, objection)
+    db.replies.remove(about_bara)
+  }) == ""
+}
+
 test "nobody takes themselves off an owner" {
   var db = objected()
   db.owners.put("brim", Owner { name: "Brim" })
@@ -326,14 +356,14 @@ test "only such an officer marks an objection as reopened, and its owner can sti
 
   var reopened = objected()
   mark_reopened(edit reopened)
-  expect broken_rule(reopened, "ann", db => db.objections.remove(about_bara)) == ""
+  expect broken_rule(reopened, "ann", withdraw) == ""
 }
 
 test "an objection that has been decided can't be reworded or withdrawn" {
   var decided = objected()
   uphold(edit decided)
   expect broken_rule(decided, "ann", db => put_grounds(edit db, "alda", "Reworded.")) != ""
-  expect broken_rule(decided, "ann", db => db.objections.remove(about_bara)) != ""
+  expect broken_rule(decided, "ann", withdraw) != ""
 }
 
 const not_as_decided =
