@@ -14,6 +14,20 @@ The brief is silent on these. Each has the answer that the app gives today.
   keeps the recorded one.
 - **What do other owners learn of an objection?** Nothing until the final list, which shows the
   shares that were corrected. They never learn of one that was rejected or withdrawn.
+- **Should owners be known by their kennitala?** They're known by name. "Alda hf" and "Alda hf." are
+  two owners with a cap each, and only the page's warning of a new owner stops that.
+- **May an officer act for an owner?** Yes, if they were named before they were made an officer.
+  They then read and decide other owners' objections, and can extend or withdraw the list. Once a
+  colleague takes them off, they may decide that owner's too, apart from any that they wrote.
+- **Does a second officer have to check anything?** No. One who names a second address of their own
+  as a representative can lodge an objection and uphold it.
+- **Is there a shortest time to object?** No, so a deadline may be a minute off. And an objection
+  that's rejected early can't be lodged again with better grounds, unless an officer reopens it.
+- **What does a comma mean in an imported share?** A decimal mark, so "1,250" is 1.25, though a form
+  refuses that as unclear. In comma-separated rows whose headings have a fifth column, as a download
+  does, a row that ends "12,5" has a share of 12.
+- **Should delayed mail reach someone who has since been taken off an owner?** It does. It names the
+  vessel and says that its objection was decided, which they could see at the time.
 
 ## Rules that must always hold
 
@@ -55,15 +69,16 @@ The brief is silent on these. Each has the answer that the app gives today.
   under it a spare kilogram, which their page puts down to rounding.
 - A species has one list for each fishing year, not counting any that was withdrawn.
 - A list has up to 5,000 vessels and 10,000,000,000 kg. A share has up to seven decimals, and is at
-  most 1,000,000. A list that gives no vessel anything can't be published.
+  most 1,000,000. A draft that gives no vessel anything can't be published.
 - Owners are told apart by name, ignoring capitals, characters that can't be seen, and the kind or
   number of spaces between words. A published list keeps the names that it was published with.
-- An import adds all of its rows or none, and never replaces a vessel. It reads a comma in a share
-  as a decimal mark.
+- An import adds all of its rows or none, and never replaces a vessel. It takes about 2 MB at a
+  time. A download's "Unassignable" row has to be deleted before the rest can be imported.
 - A deadline is at most 90 days off. Extending one that has passed opens the list to objections
   again. The page shows times in the device's zone, and mail gives Icelandic time.
 - A vessel has one objection at a time, which any of its owner's representatives may amend. They may
-  withdraw it until it's decided, even after the deadline, and that deletes it.
+  withdraw it until it's decided, even after the deadline, and that deletes it. A deleted text can
+  stay in the server's files for a day or two, and in backups.
 - An objection may be decided before the deadline, and its owner sees the decision at once. Every
   decision needs reasons. Until the final list, an officer may reopen it, which deletes them.
 - The office may withdraw a provisional list at any time, with a reason that every member can read.

@@ -49,6 +49,8 @@ Of what the server sends (src/privacy.stet, and the claims in src/lists.stet):
 
 ### Where the proofs stop
 - They don't say that a request is accepted, or that a call ends without a panic. They take Stet's word for its store and for who is signed in.
+- An owner is an entry in the register. Which spellings of a name are the same entry is only tested (share/spelling.tests). A person is an account, so nothing stops someone from having two.
+- They're about one release's calculation. A release that changed it would move the figures of a list that was still provisional, with no objection upheld.
 - The privacy proofs name each export, so a new one has to be added to them. They say nothing of mail or of timing, or of a later mutation that copies a text into a table that members can read.
 - A list that an earlier release published wasn't saved under these rules. A start checks that its figures add up, keep the cap, and have the list's terms and recorded vessels, but doesn't work them out again.
 - Nothing is proved of the page, apart from the calculation that it runs.
@@ -58,7 +60,7 @@ Of what the server sends (src/privacy.stet, and the claims in src/lists.stet):
 - **Checked at each change:** only the office sets someone else's name.
 - **Tested on drawn fleets, against a plain model** (share/on_paper.tests and src/drawn_lists.tests): which kilogram is rounded up, that each of the officer's previews is what the final list then gives, and each owner's account of why their total moved.
 - **Tested by playing a scene with and without a secret** (src/access.tests and src/privacy.tests): that other owners can't tell of an objection or its text on a provisional, a final or a withdrawn list. That covers new exports too. Their mail has a test of its own.
-- **Tested by examples:** that a rightful request is accepted, that members can't call the office's exports, that a draft isn't published if it changed under the officer, who may give out roles, and the rest of the page, the import and the mail. Tests also cover screens that are out of date, people who act at once, lost replies and restarts.
+- **Tested by examples:** that a rightful request is accepted, that a deadline is set in the future, that members can't call the office's exports, that a draft isn't published if it changed under the officer, who may give out roles, and the rest of the page, the import and the mail. Tests also cover screens that are out of date, people who act at once, lost replies and restarts.
 - test/largest_list.py takes 5,000 vessels through the built server, and compares every quota with an answer in exact fractions.
 
 To run all of that:
