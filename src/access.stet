@@ -129,7 +129,9 @@ pub fn may_decide(db: State, user: User, vessel: state.Vessel, objection: Object
 
 // Otherwise an officer could step down from an owner, and then decide its objections.
 pub fn check_may_take_off(tx: Tx, user_id: Str) {
-  if user_id == tx.user_id { fail calls.forbidden("Another officer has to take you off this owner.") }
+  if user_id == tx.user_id {
+    fail calls.forbidden("Another officer has to take you off this owner.")
+  }
 }
 
 // An objection that this officer may decide, on a list that's still provisional, and its vessel.

@@ -114,8 +114,8 @@ pub fn signs_decisions(before: State, after: State, tx: Tx) -> Bool {
   })
 }
 
-// `may_decide` also goes by whom an officer acts for, which would mean nothing if they could end that
-// by themselves. An owner who leaves the register has no vessel, and so no objection.
+// `may_decide` also goes by whom an officer acts for, which would mean nothing if they could end
+// that by themselves. An owner who leaves the register has no vessel, and so no objection.
 pub fn keeps_own_ties(before: State, after: State, tx: Tx) -> Bool {
   after.representatives.all_changes(before.representatives, (key, _, later) => {
     later is not none or key.0 != tx.user_id or not after.owners.has(key.1)

@@ -72,20 +72,31 @@ pub view Field(label: Str, hint: Str = "", ...input) {
   </div>
 }
 
-// A dialog that takes a long text. A click outside does nothing, and Escape asks first once anything
-// has been typed.
+// A dialog that takes a long text. A click outside does nothing, and Escape asks first once
+// anything has been typed.
 pub view LongTextDialog(label: Str, on.close, children: view()) {
   var has_typing = false
 
   action leave() {
     skip if running
 
-    if not @has_typing or await dialog.confirm("Discard what you've typed?", accept: "Discard", decline: "Keep typing", is_destructive: true) {
+    if not @has_typing
+        or await dialog.confirm(
+          "Discard what you've typed?",
+          accept: "Discard",
+          decline: "Keep typing",
+          is_destructive: true,
+        ) {
       await on.close()
     }
   }
 
-  <dialog.AlertDialog class="roomy" aria-label={label} on.input={@has_typing = true} on.close={leave()}>
+  <dialog.AlertDialog
+    class="roomy"
+    aria-label={label}
+    on.input={@has_typing = true}
+    on.close={leave()}
+  >
     children()
   </dialog.AlertDialog>
 }
