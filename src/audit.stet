@@ -24,6 +24,11 @@ pub fn recorded_vessels(db: State, list_id: Str) -> List<Vessel>? {
   if recorded.size == rows.size { recorded } else { none }
 }
 
+pub proof fn publishing_keeps_records(before: State, after: State, list_id: Str) {
+  require identical(before.vessels, after.vessels), identical(before.owners, after.owners)
+  claim identical(recorded_vessels(before, list_id), recorded_vessels(after, list_id))
+}
+
 fn recorded_vessel(db: State, key: VesselKey, saved: state.Vessel) -> Vessel? {
   owner = Owner { id: saved.owner_id, name: (try db.owners.get(saved.owner_id)).name }
   Vessel { number: try VesselNumber.of(key.1), name: saved.name, owner, share: saved.share }

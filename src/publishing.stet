@@ -4,6 +4,7 @@ import server/backend { Staff, Tx }
 import ../share/fleet { Correction }
 import ../share/stage { max_days_to_object }
 import ./access
+import ./audit
 import ./figures
 import ./lists { Version }
 import ./notices
@@ -34,6 +35,7 @@ export mutation provisional(
   })
 
   db.lists.put(id, QuotaList { ..list, stage: :provisional(deadline) })
+  proof audit.publishing_keeps_records(old db, db, id)
   notices.to_everyone(db, edit tx, id, "the provisional list is out", time_to_object(deadline))
 }
 
