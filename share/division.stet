@@ -118,11 +118,14 @@ proof fn stays_over_cap(weight: Int, other: Int, left: Int, whole: Int, cap: Int
   require weight * left > cap * whole, other * left > cap * whole
   claim weight * (left - cap) > cap * (whole - other)
 
+  // The other was over the cap, so something is left once they've had it.
   prove left > cap
 
   if weight <= other {
+    // The left side loses no more than the right does.
     prove weight * cap <= other * cap
   } else {
+    // A larger weight does at least as well as the other would have.
     prove weight * (left - cap) >= other * (left - cap)
   }
 }
