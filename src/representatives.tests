@@ -1,0 +1,89 @@
+// Nobody is in the office and acts for an owner at the same time.
+import calls { Seen }
+import test_tabs { css }
+import server/scenarios { anonymous, checkpoint, wait }
+import ./account { mailed_code, signed_in }
+import ./helpers { Desk, drafted, published }
+import ./main { play }
+import ./people { id_of }
+import ./deciding
+import ./objections
+import ./reset
+import ./lists
+
+fn refusal(name: Str, owners: Str) -> Text {
+  "{name} can't be in the office while they act for an owner. First take them off {owners}."
+}
+
+test "a representative gets no role in the office until they're off every owner"
+    with scenarios, test_tabs {
+  play(() => {
+    desk = published()
+    bo = desk.representative("bo", "Bára ehf.")
+    (office, bo_id) = (desk.office, id_of(desk.office, "bo"))
+    office.send(Server.representatives.add(desk.owner_id("Drangur ehf."), "Bo", "bo@example.com"))
+    desk.lodge(desk.representative("eva", "Eyri ehf."), 1005, 20)
+    for role in [Role.officer, :admin] {
+      expect office.send(Server.people.set_role(bo_id, role)) fails e
+        and e.message == refusal("bo", "“Bára ehf.” and “Drangur ehf.”")
+    }
+
+    office.send(Server.representatives.remove(desk.owner_id("Bára ehf."), bo_id))
+    tab = office.open_tab("/people")
+    tab.click("Make bo@example.com officer")
+    expect tab.has_text(css("body"), refusal("bo", "“Drangur ehf.”"))
+    expect bo.send(Server.objections.all(desk.id)).is_empty()
+  })
+}
+
+test "a former representative can be an officer, and decides only what others wrote"
+    with scenarios {
+  play(() => {
+    desk = published()
+    (bo, bo_id) = (desk.representative("bo", "Bára ehf."), id_of(desk.office, "bo"))
+    desk.lodge(bo, 1002, 30)
+    desk.lodge(desk.representative("eva", "Eyri ehf."), 1005, 20)
+    desk.office.send(Server.representatives.remove(desk.owner_id("Bára ehf."), bo_id))
+    desk.office.send(Server.people.set_role(bo_id, :officer))
+
+    bos_desk = Desk { ..desk, office: bo }
+    bos_desk.decide(1005, :rejected)
+    expect bos_desk.decide(1002, :upheld) fails e
+      and e.message == "You have acted for this owner, so another officer has to decide."
+  })
+}
+
+// Names Di, who has no account yet, to act for Drangur. Returns the code in her invitation.
+fn name_di(desk: Desk) -> Text {
+  (drangur, since) = (desk.owner_id("Drangur ehf."), checkpoint())
+  desk.office.send(Server.representatives.add(drangur, "Di", "di@example.com"))
+  mailed_code("di", since)
+}
+
+test "inviting a representative again as an officer changes nothing, and sends no mail"
+    with scenarios {
+  role = each(Role.officer, Role.admin)
+  play(() => {
+    desk = drafted()
+    (first_code, since) = (name_di(desk), checkpoint())
+    before = desk.office.send(Server.people.list())
+    expect desk.office.send(Server.people.invite("Diana", "DI@example.com", role)) fails e
+      and e.message == refusal("Di", "“Drangur ehf.”")
+    wait(15m)
+    expect since.outgoing_calls("MAIL").is_empty()
+    expect desk.office.send(Server.people.list()) == before
+
+    anonymous().send(Server.reset.set_password(first_code, "a-password"))
+    expect not signed_in("di").send(Server.account.is_staff())
+  })
+}
+
+test "a representative can be invited again as a member" with scenarios {
+  play(() => {
+    desk = drafted()
+    (_, since) = (name_di(desk), checkpoint())
+    desk.office.send(Server.people.invite("Di", "di@example.com", :member))
+    anonymous().send(Server.reset.set_password(mailed_code("di", since), "a-password"))
+    expect signed_in("di").send(Server.lists.own_owners()) == ["Drangur ehf."]
+  })
+}
