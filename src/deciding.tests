@@ -5,9 +5,10 @@ import server/scenarios
 import ../share/fleet { Entry }
 import ../share/terms { Terms }
 import ./account { signed_in }
+import ./earlier_release { play_on_earlier_data }
 import ./helpers { bar_style, plea, published, rows }
 import ./main { play }
-import ./people { invited }
+import ./people { id_of, invited }
 import ./objections { Verdict }
 import ./representatives
 import ./lists
@@ -72,12 +73,9 @@ test "a decision can be taken back, and a late copy of it doesn't undo that" wit
 }
 
 test "a representative who becomes an officer can't decide what they lodged" with scenarios {
-  play(() => {
-    (desk, (bo, bo_id)) = (published(), invited("bo"))
-    bara = desk.owner_id("Bára ehf.")
-    desk.office.send(Server.representatives.add(bara, "Bo", "bo@example.com"))
+  play_on_earlier_data((desk, bo) => {
+    (bara, bo_id) = (desk.owner_id("Bára ehf."), id_of(desk.office, "bo"))
     desk.lodge(bo, 1002, 30)
-    desk.office.send(Server.people.set_role(bo_id, :officer))
     desk.office.send(Server.representatives.remove(bara, bo_id))
 
     seen = copy bo.send(Server.objections.all(desk.id))[0]
@@ -88,12 +86,9 @@ test "a representative who becomes an officer can't decide what they lodged" wit
 }
 
 test "an officer can't take themselves off an owner, and then uphold its objection" with scenarios {
-  play(() => {
-    (desk, (bo, bo_id)) = (published(), invited("bo"))
-    bara = desk.owner_id("Bára ehf.")
-    desk.office.send(Server.representatives.add(bara, "Bo", "bo@example.com"))
+  play_on_earlier_data((desk, bo) => {
+    (bara, bo_id) = (desk.owner_id("Bára ehf."), id_of(desk.office, "bo"))
     desk.lodge(desk.representative("bea", "Bára ehf."), 1002, 30)
-    desk.office.send(Server.people.set_role(bo_id, :officer))
     stepping_down = bo.post_call(Server.representatives.remove(bara, bo_id))
 
     seen = copy bo.send(Server.objections.all(desk.id))[0]
