@@ -46,6 +46,22 @@ fn may_follow(earlier: Stage?, later: Stage?, now: Moment) -> Bool {
   }
 }
 
+// ## Roles
+// The office reads and decides every objection, so nobody in it may act for an owner. These judge
+// only what a change gives out, since an earlier release may have saved someone with both roles.
+
+pub fn names_no_officer(before: State, after: State, tx: Tx) -> Bool {
+  after.representatives.all_changes(before.representatives, (key, _, later) => {
+    later is none or tx.members.get(key.0) is not some(member) or member.role < Role.officer.rank()
+  })
+}
+
+pub fn promotes_no_representative(after: State, tx: Tx) -> Bool {
+  tx.members.new_roles().all(given => {
+    given.role < Role.officer.rank() or after.representatives.count_under(given.id) == 0
+  })
+}
+
 // ## Objections
 
 pub fn has_rightful_pleas(before: State, after: State, tx: Tx) -> Bool {

@@ -1,12 +1,12 @@
 // Nobody is in the office and acts for an owner at the same time.
 import calls { Seen }
+import tasks
 import test_tabs { css }
 import server/scenarios { anonymous, checkpoint, wait }
 import ./account { mailed_code, signed_in }
 import ./helpers { Desk, drafted, published }
 import ./main { play }
-import ./people { id_of }
-import ./deciding
+import ./people { id_of, invited }
 import ./objections
 import ./reset
 import ./lists
@@ -85,5 +85,87 @@ test "a representative can be invited again as a member" with scenarios {
     desk.office.send(Server.people.invite("Di", "di@example.com", :member))
     anonymous().send(Server.reset.set_password(mailed_code("di", since), "a-password"))
     expect signed_in("di").send(Server.lists.own_owners()) == ["Drangur ehf."]
+  })
+}
+
+test "ADMIN_EMAIL doesn't make a representative an admin" with scenarios {
+  name = each("bo", "di")
+  play(() => {
+    desk = drafted()
+    _ = (desk.representative("bo", "Bára ehf."), name_di(desk))
+    before = desk.office.send(Server.people.list())
+    scenarios.start(["ADMIN_EMAIL={name}@example.com"])
+    expect desk.office.send(Server.people.list()) == before
+  })
+}
+
+test "someone who is named and promoted at once gets just one of the roles" with scenarios {
+  first = each(0, 1)
+  play(() => {
+    (desk, (bo, bo_id)) = (drafted(), invited("bo"))
+    requests = [
+      desk.office.new_call(Server.people.set_role(bo_id, :officer)),
+      desk.office.new_call(
+        Server.representatives.add(desk.owner_id("Bára ehf."), "Bo", "bo@example.com")
+      ),
+    ]
+    replies = tasks.map_index(2, i => requests[(first + i) % 2].send())
+    expect replies.count(reply => reply.status() == 200) == 1
+    expect bo.send(Server.account.is_staff()) == bo.send(Server.lists.own_owners()).is_empty()
+  })
+}
+
+// ## In any order
+
+table Firm | title: Str {
+  bara     | "Bára ehf."
+  eyri     | "Eyri ehf."
+}
+
+// All that an admin can do about one person, and their accepting an invitation.
+type Step =
+  | name(Firm)
+  | invite(Role)
+  | set_role(Role)
+  | take_off(Firm)
+  | set_disabled(Bool)
+  | withdraw
+  | accept
+
+type Steps = List<Step> where 4 <= it.size <= 12
+
+fn take_step(desk: Desk, step: Step) {
+  (office, email) = (desk.office, "bo@example.com")
+  id = find_bo(desk)?.id else "nobody"
+  match step {
+    :name(firm) => office.send(Server.representatives.add(desk.owner_id(firm.title), "Bo", email))
+    :invite(role) => office.send(Server.people.invite("Bo", email, role))
+    :set_role(role) => office.send(Server.people.set_role(id, role))
+    :take_off(firm) => office.send(Server.representatives.remove(desk.owner_id(firm.title), id))
+    :set_disabled(is_disabled) => office.send(Server.people.set_disabled(id, is_disabled))
+    :withdraw => office.send(Server.people.withdraw(id))
+    :accept => {
+      since = checkpoint()
+      office.send(Server.people.invite("Bo", email, find_bo(desk)?.role else :member))
+      anonymous().send(Server.reset.set_password(mailed_code("bo", since), "a-password"))
+    }
+  }
+}
+
+fn find_bo(desk: Desk) -> people.Person? {
+  copy desk.office.send(Server.people.list()).first_where(it => it.email == "bo@example.com")
+}
+
+test "no order of steps leaves someone with both roles" (steps: Steps) with scenarios {
+  set_time_limit(2m)
+  play(() => {
+    desk = drafted()
+    for step in steps {
+      take_step(desk, step) catch e { expect e.kind is :invalid | :not_found }
+      wait(1s)  // for any mail to go
+      is_in_office = find_bo(desk)?.role is some(:officer | :admin)
+      is_acting = desk.office.send(Server.owners.all()).any(it => not it.representatives.is_empty())
+      expect not (is_in_office and is_acting)
+    }
   })
 }

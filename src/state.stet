@@ -150,6 +150,18 @@ pub State is saved_state.Stored {
     )
     proved require kept_records
 
+    kept_roles = tx.keeps_rule(
+      "nobody in the office is named to act for an owner",
+      procedure.names_no_officer(before, after, tx),
+    )
+    proved require kept_roles
+
+    // This is only guarded, since a proof doesn't know that a change starts with no new roles.
+    tx.guard_rule(
+      "nobody who acts for an owner is given a role in the office",
+      procedure.promotes_no_representative(after, tx),
+    )
+
     kept_order = tx.keeps_rule(
       "a list only moves forward, and owners get the time that they were promised",
       procedure.moves_in_order(before, after, tx.now),

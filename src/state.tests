@@ -48,6 +48,27 @@ test "only the office keeps the records" {
   expect broken_rule(drafted(), user, db => db.representatives.put(("bo", "alda"), named)) == rule
 }
 
+// Returns the rule that's broken by a change which gives Bo this role, and leaves him acting for
+// Alda.
+fn rule_broken_by_role(role: Role, was_named_earlier: Bool) -> Text {
+  var tx = saved_state.fake_tx("office", Moment.epoch(), Role.admin.rank()), after = drafted()
+  bo = members.add_account(edit tx, "bo", members.no_password(), database)
+  members.set_role(edit tx, bo.id, role.rank(), members.allowed_by_app(), database)
+  after.representatives.put((bo.id, "alda"), named)
+  before = if was_named_earlier { copy after } else { drafted() }
+  saved_state.run_rules(before, after, edit tx)
+  if tx.broken_rule is some(rule) { "{rule.text()}" } else { "" }
+}
+
+test "nobody gets both roles, whichever comes first" {
+  expect rule_broken_by_role(:member, was_named_earlier: each(false, true)) == ""
+  role = each(Role.officer, Role.admin)
+  expect rule_broken_by_role(role, was_named_earlier: false)
+    == "nobody in the office is named to act for an owner"
+  expect rule_broken_by_role(role, was_named_earlier: true)
+    == "nobody who acts for an owner is given a role in the office"
+}
+
 test "a vessel is on a list, and has an owner" {
   expect broken_rule(drafted(), "office", db => db.vessels.put(("ling", 1), bara))
     == "a vessel is on a list"
