@@ -16,9 +16,6 @@ The brief is silent on these. Each has the answer that the app gives today.
   shares that were corrected. They never learn of one that was rejected or withdrawn.
 - **Should owners be known by their kennitala?** They're known by name. "Alda hf" and "Alda hf." are
   two owners with a cap each, and only the page's warning of a new owner stops that.
-- **May an officer act for an owner?** Yes, if they were named before they were made an officer.
-  They then read and decide other owners' objections, and can extend or withdraw the list. Once a
-  colleague takes them off, they may decide that owner's too, apart from any that they wrote.
 - **Does a second officer have to check anything?** No. One who names a second address of their own
   as a representative can lodge an objection and uphold it.
 - **Is there a shortest time to object?** No, so a deadline may be a minute off. And an objection
@@ -38,6 +35,8 @@ The brief is silent on these. Each has the answer that the app gives today.
   change or withdraw that owner's objections, and only about that owner's vessels.
 - The office is the officers and the admins. Only the office enters vessels and owners, names
   representatives, decides objections and publishes lists. Only an admin gives out roles.
+- Nobody comes to be in the office and to act for an owner at the same time, whatever is done in
+  whatever order.
 - An objection's text, and the office's reply to it, are seen only by its owner and the office.
 - Other owners learn nothing of an objection, except the corrected share on a final list. That goes
   for a withdrawn list too.
@@ -83,7 +82,9 @@ The brief is silent on these. Each has the answer that the app gives today.
   decision needs reasons. Until the final list, an officer may reopen it, which deletes them.
 - The office may withdraw a provisional list at any time, with a reason that every member can read.
   Its waiting objections lapse. A final list can't be withdrawn.
-- Someone may act for several owners. Nobody in the office can be named to act for one. If an
-  invitation has expired, send it again from People.
+- Someone may act for several owners. If an invitation has expired, send it again from People.
+- Making a representative an officer or an admin is refused, and so is inviting them again as one.
+  The refusal names their owners, changes nothing and sends no mail. Once they're off every owner
+  they can have the role, and may decide any objection that they didn't lodge or amend.
 - Representatives are mailed when a list is published, extended or withdrawn, and when their
   objection is decided or reopened. No mail has a quota, a verdict or an objection's text.

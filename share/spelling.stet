@@ -19,3 +19,12 @@ pub fn tidy(name: Str) -> Text {
 }
 
 expect name_key(" ÞÓR  hf.") == name_key("Þór\u{a0}hf.") and name_key("Þór") != name_key("Þor")
+
+// Lists names in a sentence. The quotes show which commas and full stops are part of a name.
+pub fn quote_all(names: [Text]) -> Text {
+  var quoted = names.map(name => Text("“{name}”"))
+  last = quoted.pop() else return ""
+  if quoted.is_empty() { last } else { "{quoted.join(", ")} and {last}" }
+}
+
+expect quote_all(["A"]) == "“A”" and quote_all(["A", "B", "C"]) == "“A”, “B” and “C”"

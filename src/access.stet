@@ -3,6 +3,8 @@
 import calls
 import server/backend { Staff, Tx, User }
 import server/private_rows { Private }
+import ../share/spelling
+import ./account
 import ./roles { Role }
 import ./state { Objection, QuotaList, State, Statement, VesselKey }
 
@@ -15,6 +17,31 @@ fn represents(db: State, user: User, owner_id: Str) -> Bool {
 // The ids of the owners whom `user` acts for.
 pub fn own_owner_ids(db: State, user: User) -> List<Text> {
   db.representatives.all().under(user.id).keys().map(key => key.1)
+}
+
+// ## Roles
+
+pub fn check_may_represent(tx: Tx, user_id: Str) {
+  if tx.members.get(user_id) is some(member) and member.role >= Role.officer.rank() {
+    fail calls.invalid("Someone in the office can't act for an owner.", field: "email")
+  }
+}
+
+pub fn check_may_have_role(db: State, user_id: Str, role: Role) {
+  owners = owners_in_conflict(db, user_id, role)
+  if owners.is_empty() { return }
+  (name, quoted) = (account.name_of(db, user_id), spelling.quote_all(owners))
+  fail calls.invalid(
+    "{name} can't be in the office while they act for an owner. First take them off {quoted}."
+  )
+}
+
+// The names of the owners whom this person acts for, and couldn't if they had this role.
+pub fn owners_in_conflict(db: State, user_id: Str, role: Role) -> List<Text> {
+  if role.rank() < Role.officer.rank() { return [] }
+  db.representatives.all().under(user_id).keys().map(key => {
+    Text(db.owners.get(key.1)?.name else panic("an owner's representatives are removed with it"))
+  })
 }
 
 // ## Lists
@@ -117,8 +144,7 @@ pub fn own_vessel(db: State, user: User, list_id: Str, number: Int) -> state.Ves
   fail calls.forbidden("Only someone who acts for a vessel's owner can object about its share.")
 }
 
-// A representative can be made an officer later, and then has to leave their owner's objections to
-// a colleague.
+// An officer may have been a representative, and one whom an earlier release promoted may still be.
 fn has_part_in(db: State, user_id: Str, vessel: state.Vessel, objection: Objection) -> Bool {
   objection.authors.has(user_id) or db.representatives.has((user_id, vessel.owner_id))
 }

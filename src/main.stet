@@ -10,6 +10,7 @@ import server/compression
 import server/config
 import server/earlier_pages
 import server/http
+import server/members
 import server/private_rows
 import server/saved_state
 import ./access
@@ -21,6 +22,9 @@ import ./state { database }
 
 // Only access.statement can look inside the saved text of an objection.
 claim never uses private_rows.read_as except [access.statement]
+
+// Only people.give_role can change a role, and it keeps representatives out of the office.
+claim never uses members.set_role except [people.give_role]
 
 fn main() {
   system.private_file_modes()  // so that this machine's other users can't read what it saves

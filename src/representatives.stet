@@ -27,10 +27,7 @@ Naming is backend.Change {
       invitee
     }
 
-    if member.role >= Role.officer.rank() {
-      fail calls.invalid("Someone in the office can't act for an owner.", field: "email")
-    }
-
+    access.check_may_represent(tx, member.id)
     db.representatives.put((member.id, @owner_id), Representative {
       named_by: officer.id,
       since: tx.now,
