@@ -86,5 +86,7 @@ The brief is silent on these. Each has the answer that the app gives today.
 - Making a representative an officer or an admin is refused, and so is inviting them again as one.
   The refusal names their owners, changes nothing and sends no mail. Once they're off every owner
   they can have the role, and may decide any objection that they didn't lodge or amend.
+- Someone who was saved with both roles keeps them, and People marks them until one is ended. They
+  can be made a member, but not given the other role in the office.
 - Representatives are mailed when a list is published, extended or withdrawn, and when their
   objection is decided or reopened. No mail has a quota, a verdict or an objection's text.

@@ -35,6 +35,7 @@ pub data Person {
   is_invited: Bool,
   is_disabled: Bool,
   may_change: Bool,
+  owners_in_conflict: List<Text>,  // for someone whom an earlier release gave both roles
 }
 
 export query list(staff: Staff) -> List<Person> {
@@ -47,6 +48,7 @@ export query list(staff: Staff) -> List<Person> {
     is_disabled: member.disabled,
     may_change: member.role < staff.role
       or (member.role == staff.role and staff.role >= Role.admin.rank() and member.id != staff.id),
+    owners_in_conflict: access.owners_in_conflict(database.state(), member.id, roles.with_rank(member.role)),
   })
 }
 

@@ -4,6 +4,7 @@ import tasks
 import test_tabs { css }
 import server/scenarios { anonymous, checkpoint, wait }
 import ./account { mailed_code, signed_in }
+import ./earlier_release { play_on_earlier_data }
 import ./helpers { Desk, drafted, published }
 import ./main { play }
 import ./people { id_of, invited }
@@ -112,6 +113,32 @@ test "someone who is named and promoted at once gets just one of the roles" with
     replies = tasks.map_index(2, i => requests[(first + i) % 2].send())
     expect replies.count(reply => reply.status() == 200) == 1
     expect bo.send(Server.account.is_staff()) == bo.send(Server.lists.own_owners()).is_empty()
+  })
+}
+
+test "People marks someone who was saved with both roles, until an admin ends either"
+    with scenarios, test_tabs {
+  stays_in_office = each(false, true)
+  play_on_earlier_data((desk, bo) => {
+    _ = desk.representative("eva", "Eyri ehf.")
+    tab = desk.office.open_tab("/people")
+    expect tab.texts(css(".both-roles")) == [
+      "Has both roles An admin can make them a member, or take them off “Bára ehf.” under Owners.",
+    ]
+    expect tab.has_text(css("li:has(.both-roles)"), "bo@example.com")
+    tab.click("Make bo@example.com admin")
+    expect tab.has_text(css("body"), refusal("Bo", "“Bára ehf.”"))
+
+    if stays_in_office {
+      tab.click(css(".both-roles a"))
+      for button in ["Manage Bára ehf.", "Remove Bo", "Remove"] { tab.click(button) }
+      tab.visit("/people")
+    } else {
+      tab.click("Make bo@example.com member")
+    }
+
+    expect tab.count(css(".both-roles")) == 0
+    expect bo.send(Server.account.is_staff()) == stays_in_office
   })
 }
 

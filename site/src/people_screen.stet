@@ -1,4 +1,5 @@
 // The staff's list of accounts. For anyone else the query is refused, and they get the error page.
+import ../../share/spelling { quote_all }
 import ../../src/account
 import ../../src/people { Person }
 import ../../src/roles { Role }
@@ -51,6 +52,14 @@ view PersonRow(person: Person, is_admin: Bool) {
         {person.role.name}
         if person.is_invited { ", invited" }
       </small>
+      if not person.owners_in_conflict.is_empty() {
+        <small class="both-roles">
+          <span class="badge warning">"Has both roles"</span>
+          " An admin can make them a member, or take them off {quote_all(person.owners_in_conflict)} under "
+          <a href="/owners">"Owners"</a>
+          "."
+        </small>
+      }
     </div>
     if person.may_change {
       for role in Role.all.filter(it => is_admin and it != person.role) key role {
