@@ -1,11 +1,13 @@
 import calls { Edit }
 import test_tabs { css, wait }
 import server/scenarios { becomes_true }
-import ../share/fleet { Entry }
+import ../share/fleet { Entry, Name }
 import ../share/terms { Terms }
 import ./account { joined }
-import ./helpers { cod, cod_fleet, drafted, march, pass_deadline, published, rows }
+import ./earlier_release { play_on_earlier_data }
+import ./helpers { Desk, cod, cod_fleet, drafted, march, pass_deadline, published, rows }
 import ./main { play }
+import ./owners
 import ./vessels
 
 test "an officer publishes a draft, and members can then read it" with scenarios, test_tabs {
@@ -142,5 +144,71 @@ test "a withdrawn list gives no quota, its objections lapse, and a new one can r
     expect desk.decide(1002, :upheld) fails e and e.message == withdrawn
     expect desk.publish_final() fails e and e.message == withdrawn
     _ = desk.office.send(Server.lists.create(cod))
+  })
+}
+
+// ## Owners who look alike
+
+const with_one_cap = [21_000, 32_500, 14_000, 16_250, 13_000, 3_250]
+const with_two_caps = [30_000, 25_000, 20_000, 12_500, 10_000, 2_500]
+
+fn put_under(desk: Desk, number: Int, owner: Name) {
+  vessels = desk.sheet().figures.vessels()
+  entry = vessels.first_where(it => it.number == number)?.entry() else panic("no such vessel")
+  _ = desk.office.send(Server.vessels.change(desk.id, entry.number, Edit.of(entry, Entry {
+    ..entry,
+    owner,
+  })))
+}
+
+fn rename(desk: Desk, owner: Name, name: Name) {
+  _ = desk.office.send(Server.owners.rename(desk.owner_id(owner), Edit.of(owner, name)))
+}
+
+test "a draft isn't published until owners who look alike are one owner" with scenarios {
+  twin: Name = each("Alda hf", "Alda, hf.", "alda h.f.", "Aldahf.")
+  play(() => {
+    desk = drafted()
+    put_under(desk, 1003, twin)
+    expect desk.kilograms() == with_two_caps
+    expect desk.publish() fails e
+      and e.message
+        == "“Alda hf.” and “{twin}” look alike. Put their vessels under one owner, or rename one so that the names differ."
+
+    put_under(desk, 1003, "Alda hf.")
+    desk.publish()
+    expect desk.kilograms() == with_one_cap and desk.office.send(Server.owners.names()).has(twin)
+  })
+}
+
+test "owners who differ by a letter, an accent or a digit are published with a cap each"
+    with scenarios {
+  owner: Name = each("Alda ehf.", "Álda hf.", "Alda hf")
+  play(() => {
+    desk = drafted()
+    put_under(desk, 1003, owner)
+    if owner == "Alda hf" { rename(desk, owner, "Alda 2 hf") }
+    desk.publish()
+    expect desk.kilograms() == with_two_caps
+  })
+}
+
+test "a published list becomes final though a new name makes two of its owners look alike"
+    with scenarios {
+  play(() => {
+    desk = published()
+    rename(desk, "Eyri ehf.", "Alda hf")
+    pass_deadline()
+    desk.publish_final()
+    expect desk.kilograms() == with_one_cap
+  })
+}
+
+test "a list that an earlier release published with owners who look alike becomes final"
+    with scenarios {
+  play_on_earlier_data((desk, _) => {
+    pass_deadline()
+    desk.publish_final()
+    expect desk.kilograms() == with_two_caps
   })
 }
