@@ -4,6 +4,13 @@ import unicode
 // Names that differ only in their capitals, or in what `tidy` removes, have the same key.
 pub fn name_key(name: Str) -> Text { unicode.name_key(tidy(name)) }
 
+// Names look alike if they have the same key once their punctuation and spaces are left out.
+pub fn look_key(name: Str) -> Text {
+  name_key(unicode.split_where(name, char => char.is_space() or is_punctuation(char)).join(""))
+}
+
+fn is_punctuation(char: Char) -> Bool { unicode.category(char).label.starts_with("P") }
+
 // Leaves one plain space between words, and nothing that can't be seen. A name that's pasted from a
 // PDF or a web page may have a soft hyphen or a thin space in it.
 pub fn tidy(name: Str) -> Text {

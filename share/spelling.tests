@@ -38,3 +38,34 @@ test "a character that can be seen does make another name" (c: Char) {
 
 // An owner is looked up by what was typed, and saved under the tidy name.
 test "tidying a name keeps its key" (name: Text) { expect name_key(tidy(name)) == name_key(name) }
+
+// ## Looking alike
+
+fn is_left_out(char: Char) -> Bool {
+  is_unseen(char)
+    or char.is_space()
+    or unicode.category(char) is :connector_punctuation | :dash_punctuation | :open_punctuation
+      | :close_punctuation | :initial_punctuation | :final_punctuation | :other_punctuation
+      | :space_separator
+}
+
+test "no punctuation or space stops two names from looking alike, wherever it is" {
+  set_time_limit(2m)
+  for c in chars_where(is_left_out) {
+    for name in ["{c}ÞÓR hf.", "Þór{c}h{c}{c}f", "Þo{c}\u{301}rhf", "Þór hf{c}"] {
+      expect look_key(name) == "þórhf"
+    }
+  }
+}
+
+test "any other character does" (c: Char) {
+  if not is_left_out(c) { expect look_key("Þór{c} hf.") != look_key("Þór hf.") }
+}
+
+test look_key {
+  "Jón & Co. (2) – „Ægir“" => "jónco2ægir"
+  "A\u{301}lda h/f"        => "áldahf"
+  "Q\u{301} hf."           => "q\u{301}hf"
+  "A+B hf."                => "a+bhf"
+  "..."                    => ""
+}

@@ -1,9 +1,11 @@
 // What a list's published figures have to be, going by the tables alone. `State.rules` makes these
-// tests. They share only `allocate` with the code that publishes, and that has its own claims.
+// tests. With the code that publishes they share only `allocate`, which has its own claims, and
+// `look_key`, which has its own tests.
 //
 // These aren't invariants, since a later change to the calculation must leave old lists standing.
 import ../share/allocation { Allocation, allocate }
 import ../share/fleet { Owner, Share, Vessel, VesselNumber }
+import ../share/spelling { look_key }
 import ../share/terms { Terms }
 import ./state { State, VesselKey }
 
@@ -32,6 +34,19 @@ pub proof fn publishing_keeps_records(before: State, after: State, list_id: Str)
 fn recorded_vessel(db: State, key: VesselKey, saved: state.Vessel) -> Vessel? {
   owner = Owner { id: saved.owner_id, name: (try db.owners.get(saved.owner_id)).name }
   Vessel { number: try VesselNumber.of(key.1), name: saved.name, owner, share: saved.share }
+}
+
+// Two owners who look alike may be one, who would then have the cap twice. A final list isn't held
+// to this, since it has the owners of its provisional list.
+pub fn provisionals_tell_owners_apart(before: State, after: State) -> Bool {
+  after.provisionals.all_changes(before.provisionals, (_, _, publication) => {
+    publication is not some(it) or tells_owners_apart(it.figures)
+  })
+}
+
+fn tells_owners_apart(figures: Allocation) -> Bool {
+  looks = figures.holdings.map(holding => look_key(holding.owner.name))
+  Set.of(looks).size == looks.size
 }
 
 pub fn finals_follow_decisions(before: State, after: State) -> Bool {

@@ -216,6 +216,12 @@ pub State is saved_state.Stored {
     )
     proved require kept_provisionals
 
+    kept_owners = tx.keeps_rule(
+      "no provisional list is published with two owners who look alike",
+      audit.provisionals_tell_owners_apart(before, after),
+    )
+    proved require kept_owners
+
     kept_finals = tx.keeps_rule(
       "a final list has every objection decided, and divides the catch anew by the upheld ones",
       audit.finals_follow_decisions(before, after),

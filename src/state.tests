@@ -214,6 +214,14 @@ test "provisional figures divide the catch among the recorded vessels" {
   expect broken_rule(drafted_for_two(), "office", db => publish(edit db, wrong)) == not_as_recorded
 }
 
+test "no provisional list is published with two owners who look alike" {
+  var db = drafted_for_two()
+  db.owners.put("brim", Owner { name: "Al-da" })
+  twin = fleet.Vessel { ..second, owner: fleet.Owner { ..brim, name: "Al-da" } }
+  expect broken_rule(db, "office", it => publish(edit it, among([first, twin])))
+    == "no provisional list is published with two owners who look alike"
+}
+
 test "a start finds a provisional list whose vessels aren't the recorded ones" {
   vessels: List<fleet.Vessel> = each(
     [first, second],
