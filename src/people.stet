@@ -48,7 +48,11 @@ export query list(staff: Staff) -> List<Person> {
     is_disabled: member.disabled,
     may_change: member.role < staff.role
       or (member.role == staff.role and staff.role >= Role.admin.rank() and member.id != staff.id),
-    owners_in_conflict: access.owners_in_conflict(database.state(), member.id, roles.with_rank(member.role)),
+    owners_in_conflict: access.owners_in_conflict(
+      database.state(),
+      member.id,
+      roles.with_rank(member.role),
+    ),
   })
 }
 
