@@ -14,8 +14,6 @@ The brief is silent on these. Each has the answer that the app gives today.
   keeps the recorded one.
 - **What do other owners learn of an objection?** Nothing until the final list, which shows the
   shares that were corrected. They never learn of one that was rejected or withdrawn.
-- **Should owners be known by their kennitala?** They're known by name. "Alda hf" and "Alda hf." are
-  two owners with a cap each, and only the page's warning of a new owner stops that.
 - **Does a second officer have to check anything?** No. One who names a second address of their own
   as a representative can lodge an objection and uphold it.
 - **Is there a shortest time to object?** No, so a deadline may be a minute off. And an objection
@@ -50,6 +48,7 @@ The brief is silent on these. Each has the answer that the app gives today.
   left unassigned while an owner who has a share is under the cap.
 - A vessel with no share gets nothing, and no quota is negative.
 - Provisional figures are for just the recorded vessels, owners and shares, under the list's terms.
+- No provisional list is published with two owners who look alike.
 - The order in which objections are upheld never changes the result.
 
 ### The procedure
@@ -69,8 +68,12 @@ The brief is silent on these. Each has the answer that the app gives today.
 - A species has one list for each fishing year, not counting any that was withdrawn.
 - A list has up to 5,000 vessels and 10,000,000,000 kg. A share has up to seven decimals, and is at
   most 1,000,000. A draft that gives no vessel anything can't be published.
-- Owners are told apart by name, ignoring capitals, characters that can't be seen, and the kind or
-  number of spaces between words. A published list keeps the names that it was published with.
+- Owners are known by name, and not by kennitala. Names are compared ignoring capitals, characters
+  that can't be seen, and the kind or number of spaces between words. A published list keeps the
+  names that it was published with.
+- Two owners look alike if their names are the same once all punctuation and spaces are left out too.
+  Letters, digits and accents count. They stay two owners, but a draft on which both have a vessel
+  can't be published. A list that's already published goes on to its final figures regardless.
 - An import adds all of its rows or none, and never replaces a vessel. It takes about 2 MB at a
   time. A download's "Unassignable" row has to be deleted before the rest can be imported.
 - A deadline is at most 90 days off. Extending one that has passed opens the list to objections

@@ -11,6 +11,9 @@ pub fn look_key(name: Str) -> Text {
 
 fn is_punctuation(char: Char) -> Bool { unicode.category(char).label.starts_with("P") }
 
+pub const look_alike_advice =
+  "Put their vessels under one owner, or rename one so that the names differ."
+
 // Leaves one plain space between words, and nothing that can't be seen. A name that's pasted from a
 // PDF or a web page may have a soft hyphen or a thin space in it.
 pub fn tidy(name: Str) -> Text {

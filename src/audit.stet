@@ -44,7 +44,7 @@ pub fn provisionals_tell_owners_apart(before: State, after: State) -> Bool {
   })
 }
 
-fn tells_owners_apart(figures: Allocation) -> Bool {
+pub fn tells_owners_apart(figures: Allocation) -> Bool {
   looks = figures.holdings.map(holding => look_key(holding.owner.name))
   Set.of(looks).size == looks.size
 }

@@ -4,6 +4,7 @@ import codec
 import sha256
 import ../share/allocation { Allocation }
 import ../share/fleet { Correction, Owner, Vessel, VesselNumber }
+import ../share/spelling { look_key }
 import ../share/terms { Terms }
 import ./audit
 import ./consistency
@@ -24,6 +25,25 @@ fn vessels_in_order(db: State, list_id: Str) -> List<Vessel> {
   claim identical(audit.recorded_vessels(db, list_id), some(result))
 
   db.vessels.all().under(list_id).to_list().map(((key, saved)) => vessel(db, key.1, saved))
+}
+
+// The names in each set of owners who look alike.
+pub fn look_alikes(figures: Allocation) -> List<List<Text>> {
+  claim result.is_empty() == audit.tells_owners_apart(figures)
+
+  var by_look = Map<Text, List<Text>>()
+  spec looks = figures.holdings.map(holding => look_key(holding.owner.name))
+  for at, holding in figures.holdings {
+    invariant every look: Text {
+      (by_look.get(look)?.size else 0) == looks[..at].count(it => it == look)
+    }
+
+    invariant looks[..at].all_distinct(it => it) == every _, names in by_look { names.size <= 1 }
+
+    by_look.get_or_insert(look_key(holding.owner.name), []).push(holding.owner.name)
+  }
+
+  by_look.values().filter(names => names.size > 1)
 }
 
 // What a list's decisions come to. The figures keep the provisional list's names.

@@ -2,6 +2,7 @@
 import calls { Seen }
 import server/backend { Staff, Tx }
 import ../share/fleet { Correction }
+import ../share/spelling
 import ../share/stage { max_days_to_object }
 import ./access
 import ./audit
@@ -24,6 +25,10 @@ export mutation provisional(
   seen.check_unchanged(lists.version(id, list.terms, drafted))
   if drafted.unassigned == list.terms.allowed_catch {
     fail calls.invalid("This list gives no vessel any quota, so there's nothing to publish.")
+  }
+
+  if figures.look_alikes(drafted).first() is some(names) {
+    fail calls.invalid("{spelling.quote_all(names)} look alike. {spelling.look_alike_advice}")
   }
 
   check_deadline(deadline, tx.now)
