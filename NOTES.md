@@ -73,7 +73,8 @@ The brief is silent on these. Each has the answer that the app gives today.
   names that it was published with.
 - Two owners look alike if their names are the same once all punctuation and spaces are left out too.
   Letters, digits and accents count. They stay two owners, but a draft on which both have a vessel
-  can't be published. A list that's already published goes on to its final figures regardless.
+  can't be published, and its page names each such set. A list that's already published goes on to
+  its final figures regardless.
 - An import adds all of its rows or none, and never replaces a vessel. It takes about 2 MB at a
   time. A download's "Unassignable" row has to be deleted before the rest can be imported.
 - A deadline is at most 90 days off. Extending one that has passed opens the list to objections

@@ -58,6 +58,9 @@ dialog.roomy { width: 44rem }
 
 /* The top of a list's screen */
 .list-title { --gap: 0.75rem; margin-inline-end: auto }
+.look-alikes { --gap: 0.5rem; display: grid; margin-top: 1.25rem }
+.look-alikes > * { margin-block: 0 }
+.look-alikes ul { max-height: 12rem; overflow: auto; overflow-wrap: anywhere }
 .totals { margin-block: 1.25rem; padding: 1rem 1.5rem; border: 1px solid var(--border); border-radius: var(--radius); background: var(--card) }
 .totals > div { padding: 0; border: 0 }
 .totals .figure { font-size: clamp(1.05rem, 2.2vw, 1.5rem); white-space: nowrap }

@@ -72,6 +72,7 @@ pub data Sheet {
   provisional_at: Moment?,
   final_at: Moment?,
   version: Version,
+  look_alikes: List<List<Text>>,  // each set of owners that keeps a draft from being published
   may_manage: Bool,
   own_owner_ids: List<Text>,
 }
@@ -107,6 +108,7 @@ export query one(user: User, db: State, id: Text) -> Sheet {
     provisional_at: provisional?.at,
     final_at: final?.at,
     version: version(id, list.terms, shown),
+    look_alikes: if list.stage is :draft { figures.look_alikes(shown) } else { [] },
     may_manage: access.is_office(user),
     own_owner_ids: access.own_owner_ids(db, user),
   }

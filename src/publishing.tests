@@ -1,4 +1,5 @@
 import calls { Edit }
+import tasks
 import test_tabs { css, wait }
 import server/scenarios { becomes_true }
 import ../share/fleet { Entry, Name }
@@ -181,6 +182,61 @@ test "a draft isn't published until owners who look alike are one owner" with sc
   })
 }
 
+test "a draft's page names each set of owners who look alike, until it's mended"
+    with scenarios, test_tabs {
+  play(() => {
+    desk = drafted()
+    put_under(desk, 1003, "Alda hf")
+    put_under(desk, 1005, "Drangur-ehf")
+    put_under(desk, 1006, "Drangur, ehf.")
+    tab = desk.office.open_tab("/lists/{desk.id}")
+    alda = "“Alda hf.” and “Alda hf”"
+    expect tab.texts(css(".look-alikes li"))
+      == [alda, "“Drangur ehf.”, “Drangur-ehf” and “Drangur, ehf.”"]
+    expect tab.has_text(css(".look-alikes"), "Put their vessels under one owner, or rename one")
+
+    for number in [1005, 1006] { put_under(desk, number, "Drangur ehf.") }
+    expect becomes_true(2s, () => tab.texts(css(".look-alikes li")) == [alda])
+    expect tab.is_disabled("Publish provisional list")
+    rename(desk, "Alda hf", "Alda 2 hf")
+    expect becomes_true(2s, () => tab.count(css(".look-alikes")) == 0)
+    tab.click("Publish provisional list")
+    tab.click("Publish")
+    expect tab.has_text(css("body"), "has changed since")  // since it was mended from elsewhere
+    tab.click("Publish")
+    expect desk.sheet().stage is :provisional(_)
+  })
+}
+
+test "a vessel with no share counts toward looking alike, but one on another draft doesn't"
+    with scenarios {
+  play(() => {
+    desk = drafted()
+    next = Desk { ..desk, id: desk.office.send(Server.lists.create(Terms { ..cod, year: 2028 })) }
+    idle = Entry { ..cod_fleet[2], owner: "Alda hf", share: 0 }
+    desk.office.send(Server.vessels.add_all(next.id, [cod_fleet[0], idle]))
+    expect next.publish() fails e and e.message.contains("look alike")
+    desk.publish()
+  })
+}
+
+test "a new name that arrives as a list is published doesn't get onto it" with scenarios {
+  first = each(0, 1)
+  play(() => {
+    desk = drafted()
+    requests = [
+      desk.office.new_call(
+        Server.owners.rename(desk.owner_id("Eyri ehf."), Edit.of("Eyri ehf.", "Alda hf"))
+      ),
+      desk.office.new_call(Server.publishing.provisional(Seen.of(desk.sheet().version), march(2))),
+    ]
+    replies = tasks.map_index(2, i => requests[(first + i) % 2].send())
+    expect replies.all(reply => reply.status() < 500)
+    sheet = desk.sheet()
+    expect (sheet.stage is :draft) == sheet.figures.holdings.any(it => it.owner.name == "Alda hf")
+  })
+}
+
 test "owners who differ by a letter, an accent or a digit are published with a cap each"
     with scenarios {
   owner: Name = each("Alda ehf.", "Álda hf.", "Alda hf")
@@ -188,6 +244,7 @@ test "owners who differ by a letter, an accent or a digit are published with a c
     desk = drafted()
     put_under(desk, 1003, owner)
     if owner == "Alda hf" { rename(desk, owner, "Alda 2 hf") }
+    expect desk.sheet().look_alikes.is_empty()
     desk.publish()
     expect desk.kilograms() == with_two_caps
   })
@@ -207,6 +264,7 @@ test "a published list becomes final though a new name makes two of its owners l
 test "a list that an earlier release published with owners who look alike becomes final"
     with scenarios {
   play_on_earlier_data((desk, _) => {
+    expect desk.sheet().look_alikes.is_empty()
     pass_deadline()
     desk.publish_final()
     expect desk.kilograms() == with_two_caps

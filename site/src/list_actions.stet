@@ -48,7 +48,7 @@ view DraftActions(sheet: Sheet) {
     <button on.click={@is_editing = true}>"Edit terms"</button>
     <button
       class="primary"
-      disabled={sheet.figures.holdings.is_empty()}
+      disabled={sheet.figures.holdings.is_empty() or not sheet.look_alikes.is_empty()}
       on.click={@is_publishing = true}
     >
       "Publish provisional list"

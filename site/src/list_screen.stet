@@ -1,5 +1,6 @@
 // One list: where it stands, its totals, and its figures.
 import widgets/tabs
+import ../../share/spelling
 import ../../src/lists { Sheet }
 import ../../src/objections
 import ./docket { Docket }
@@ -55,6 +56,7 @@ view ListScreen(id: Text, edit tab: Tab? = none) at "/lists/{id}" in Shell {
   } else {
     <Progress sheet={@sheet} is_open={@is_open}/>
   }
+  if not @sheet.look_alikes.is_empty() { <LookAlikes sets={@sheet.look_alikes}/> }
   <Totals sheet={@sheet}/>
   <tabs.Tabs
     id="figures"
@@ -87,6 +89,16 @@ view ListScreen(id: Text, edit tab: Tab? = none) at "/lists/{id}" in Shell {
       :vessels => <VesselTable sheet={@sheet}/>
     }
   </tabs.Panel>
+}
+
+view LookAlikes(sets: List<List<Text>>) {
+  <div class="alert warning stack look-alikes" role="status">
+    <strong>"This draft can't be published while owners who look alike each have a cap."</strong>
+    <ul>
+      for names in sets key names[0] { <li>{spelling.quote_all(names)}</li> }
+    </ul>
+    <p>"{spelling.look_alike_advice} " <a href="/owners">"Open the register of owners"</a></p>
+  </div>
 }
 
 view Totals(sheet: Sheet) {
