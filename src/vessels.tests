@@ -3,7 +3,7 @@ import tasks
 import test_tabs { BrowserTab, css }
 import server/scenarios
 import ../share/terms { Terms }
-import ./helpers { cod, cod_fleet, drafted, rows }
+import ./helpers { Desk, cod, cod_fleet, drafted, rows }
 import ./main { play }
 import ./people { invited }
 import ./lists
@@ -163,6 +163,31 @@ test "a download has every vessel and the remainder, and no cell that runs as a 
       "1003|Arnar|Alda hf.|20.0000000|14000",
       "|Unassignable|||30000",
     ]
+  })
+}
+
+// Imports a list's download, unchanged, into a new draft for the next year.
+fn through_download(desk: Desk) -> Desk {
+  tab = desk.office.open_tab("/lists/{desk.id}?tab=vessels")
+  tab.click("Download")
+  tab.add_file("list.csv", "text/csv", tab.downloads()[0].body)
+  id = desk.office.send(Server.lists.create(Terms { ..desk.sheet().terms, year: 2028 }))
+  tab.visit("/lists/{id}?tab=vessels")
+  tab.click("Import")
+  tab.type(css("input[type=file]"), "list.csv")
+  expect tab.texts(css(".problems li")) == []
+  tab.click("Add {desk.kilograms().size.with_noun("vessel", "vessels")}")
+  Desk { ..desk, id }
+}
+
+test "a download that has a remainder can be imported" with scenarios, test_tabs {
+  play(() => {
+    desk = drafted()
+    _ = desk.office.send(Server.lists.change_terms(desk.id, Edit.of(cod, Terms { ..cod, cap: 20 })))
+    for list in [desk, through_download(desk)] {
+      expect list.kilograms() == [12_000, 20_000, 8_000, 16_667, 20_000, 3_333]
+      expect list.sheet().figures.unassigned == 20_000
+    }
   })
 }
 
