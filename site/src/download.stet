@@ -1,6 +1,7 @@
 // A list as a CSV file. Its first four columns are those that the import reads.
 import browser
 import csv
+import ../../share/allocation { Allocation }
 import ../../share/stage { Stage }
 import ../../src/lists { Sheet }
 
@@ -8,14 +9,14 @@ pub fn save(sheet: Sheet) {
   name = "{sheet.terms.title().replace("/", "-")} {stage_word(sheet.stage)}.csv"
 
   // Without the byte-order mark, Excel garbles Icelandic letters.
-  Files.download(File(["\u{feff}{rows_of(sheet)}"], name))
+  Files.download(File(["\u{feff}{rows_of(sheet.figures)}"], name))
 }
 
 // The remainder has a row of its own, so that the last column adds up to the allowed catch.
-fn rows_of(sheet: Sheet) -> Text {
+fn rows_of(figures: Allocation) -> Text {
   var writer = csv.Writer.for_people(',', [:general, :words, :words])
   writer.write_row(["Number", "Vessel", "Owner", "Share", "Quota (kg)"])
-  for quota in sheet.figures.quotas().sorted_by(it => it.vessel.number) {
+  for quota in figures.quotas().sorted_by(it => it.vessel.number) {
     vessel = quota.vessel
     writer.write_row([
       "{vessel.number}",
@@ -26,8 +27,8 @@ fn rows_of(sheet: Sheet) -> Text {
     ])
   }
 
-  if sheet.figures.unassigned > 0 {
-    writer.write_row(["", "Unassignable", "", "", "{sheet.figures.unassigned}"])
+  if figures.unassigned > 0 {
+    writer.write_row(["", "Unassignable", "", "", "{figures.unassigned}"])
   }
 
   writer.take_text()

@@ -1,0 +1,30 @@
+import ../../share/fleet { Name, Owner, Share, Vessel }
+import ../../share/spelling
+import ../../share/terms { Terms }
+import ./pasted_rows { Pasted }
+
+// Names are drawn from the pieces that mean something to a spreadsheet or to the import.
+const pieces: List<Text> = [
+  "Unassignable", "Þór", "7", " ", ",", ";", "\"", "'", "=", "-", "+", "@", "%",
+]
+
+data Boat { name: List<u8>, owner: List<u8>, share: Share }
+
+fn name_of(drawn: [u8]) -> Name {
+  Name.of(spelling.tidy(drawn.map(i => pieces[i % pieces.size]).join(""))) else "Unassignable"
+}
+
+test "the import reads back just the vessels of any download" (terms: Terms, boats: List<Boat>) {
+  vessels = List.filled_by(boats.size, i => {
+    owner = name_of(boats[i].owner)
+    Vessel {
+      number: i + 1,
+      name: name_of(boats[i].name),
+      owner: Owner { id: owner, name: owner },
+      share: boats[i].share,
+    }
+  })
+
+  figures = allocation.allocate(terms, vessels)
+  expect pasted_rows.read(rows_of(figures)) == Pasted { entries: vessels.map(it => it.entry()) }
+}
