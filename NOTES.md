@@ -76,7 +76,8 @@ The brief is silent on these. Each has the answer that the app gives today.
   can't be published, and its page names each such set. A list that's already published goes on to
   its final figures regardless.
 - An import adds all of its rows or none, and never replaces a vessel. It takes about 2 MB at a
-  time. A download's "Unassignable" row has to be deleted before the rest can be imported.
+  time. It skips a row that has "Unassignable" as its vessel and no number, owner or share, as a
+  download's remainder does. Any other row with no number is refused.
 - A deadline is at most 90 days off. Extending one that has passed opens the list to objections
   again. The page shows times in the device's zone, and mail gives Icelandic time.
 - A vessel has one objection at a time, which any of its owner's representatives may amend. They may

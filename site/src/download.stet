@@ -4,6 +4,7 @@ import csv
 import ../../share/allocation { Allocation }
 import ../../share/stage { Stage }
 import ../../src/lists { Sheet }
+import ./pasted_rows { remainder_label }
 
 pub fn save(sheet: Sheet) {
   name = "{sheet.terms.title().replace("/", "-")} {stage_word(sheet.stage)}.csv"
@@ -28,7 +29,7 @@ fn rows_of(figures: Allocation) -> Text {
   }
 
   if figures.unassigned > 0 {
-    writer.write_row(["", "Unassignable", "", "", "{figures.unassigned}"])
+    writer.write_row(["", remainder_label, "", "", "{figures.unassigned}"])
   }
 
   writer.take_text()

@@ -19,7 +19,7 @@ pub fn read(text: Str) -> Pasted {
     cells = row.map(cell => Text(unicode.trim(csv.unescape_formula(cell))))
     is_heading = i == 0 and not cells.any(cell => cell.bytes.any(byte => byte.is_digit()))
     if is_heading { width = max(width, cells.size) }
-    if is_heading or cells.all(cell => cell.is_empty()) { continue }
+    if is_heading or is_remainder(cells) or cells.all(cell => cell.is_empty()) { continue }
     entry = read_row(cells, width) catch problem {
       pasted.problems.push("Row {i + 1}: {problem.reason}")
       continue
@@ -33,6 +33,15 @@ pub fn read(text: Str) -> Pasted {
   }
 
   pasted
+}
+
+// What a download has in place of a vessel's name, on the row for the remainder.
+pub const remainder_label = "Unassignable"
+
+fn is_remainder(cells: [Text]) -> Bool {
+  [number, name, ..] = cells else return false
+  owner_and_share = cells[2..min(cells.size, 4)]
+  number.is_empty() and name == remainder_label and owner_and_share.all(cell => cell.is_empty())
 }
 
 // An Icelandic spreadsheet writes decimals with a comma, so that's the last guess.

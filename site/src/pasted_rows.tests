@@ -27,6 +27,35 @@ test "a first row with a mistake in its number isn't taken for headings" {
   expect read("7x,Bára,Alda hf.,12.5").problems.size == 1
 }
 
+test "a download's remainder is skipped, with or without its headings and its last columns" {
+  row = each(",Unassignable,,,20000", ", Unassignable ,,", ",Unassignable")
+  expect read("7,Bára,Alda hf.,12.5\n{row}") == Pasted { entries: [bara] }
+}
+
+test "any other row with no number is refused" {
+  row = each(
+    ",Unassignable,Eyri ehf.,5",
+    ",Unassignable,Eyri ehf.,",
+    ",Unassignable,,5",
+    ",Elding,,",
+  )
+  expect read("7,Bára,Alda hf.,12.5\n{row}").problems
+    == ["Row 2: “” isn't a number from 1 to 99999."]
+}
+
+test "a vessel can be called Unassignable" {
+  expect read("7,Unassignable,Eyri ehf.,5").entries
+    == [Entry { number: 7, name: "Unassignable", owner: "Eyri ehf.", share: 5 }]
+  expect read("7,Unassignable,,").problems.size == 1
+}
+
+// README.md warns of both.
+test "a comma in a share is a decimal mark, unless it separates the cells" {
+  expect read("7;Bára;Alda hf.;1,250").entries == [Entry { ..bara, share: 1.25 }]
+  expect read("Number,Vessel,Owner,Share,Quota (kg)\n7,Bára,Alda hf.,12,5").entries
+    == [Entry { ..bara, share: 12 }]
+}
+
 test "rows that were written are read back" (number: VesselNumber, share: Share) {
   entry = Entry { number, name: "Bára; \"ÍS\"", owner: "Jón, synir", share }
   expect read(write([entry])) == Pasted { entries: [entry] }
