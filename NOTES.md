@@ -1,28 +1,8 @@
 # Notes
 
 ## Open questions
-The brief is silent on these. Each has the answer that the app gives today.
-
-- **Are shares fixed percentages, or weights?** Weights. A vessel gets its share divided by the sum
-  of all the shares, so they needn't add up to 100, and correcting one moves everyone else's figure.
-- **Is the cap in kilograms or a percentage?** A percentage of the allowed catch, rounded down to a
-  whole kilogram. Owners who are related to each other aren't counted together.
-- **Who may read a published list?** Anyone who is signed in, and anyone may create an account.
-- **How long may owners object?** Until a deadline that the officer sets on publishing. The final
-  list waits for it.
-- **Can an objection be upheld in part?** No. The office grants the share that was asked for, or
-  keeps the recorded one.
-- **What do other owners learn of an objection?** Nothing until the final list, which shows the
-  shares that were corrected. They never learn of one that was rejected or withdrawn.
-- **Does a second officer have to check anything?** No. One who names a second address of their own
-  as a representative can lodge an objection and uphold it.
-- **Is there a shortest time to object?** No, so a deadline may be a minute off. And an objection
-  that's rejected early can't be lodged again with better grounds, unless an officer reopens it.
-- **What does a comma mean in an imported share?** A decimal mark, so "1,250" is 1.25, though a form
-  refuses that as unclear. In comma-separated rows whose headings have a fifth column, as a download
-  does, a row that ends "12,5" has a share of 12.
-- **Should delayed mail reach someone who has since been taken off an owner?** It does. It names the
-  vessel and says that its objection was decided, which they could see at the time.
+- **Are symbols punctuation, when owners look alike?** Today they aren't. The app goes by Unicode, so
+  it leaves out . , - / & quotes and brackets, but + $ ° and a lone ´ count, as letters do.
 
 ## Rules that must always hold
 
@@ -37,7 +17,7 @@ The brief is silent on these. Each has the answer that the app gives today.
   whatever order.
 - An objection's text, and the office's reply to it, are seen only by its owner and the office.
 - Other owners learn nothing of an objection, except the corrected share on a final list. That goes
-  for a withdrawn list too.
+  for a withdrawn list too. They never learn of one that was rejected or withdrawn.
 - Nobody decides an objection that they lodged or amended, or one from an owner whom they represent.
   Nobody takes themselves off an owner.
 
@@ -62,6 +42,11 @@ The brief is silent on these. Each has the answer that the app gives today.
 - An officer publishes or decides only what was on their screen. If it has changed, they're told.
 
 ## Other rules that a user would notice
+- Anyone may create an account.
+- Shares are weights. A vessel gets its share divided by the sum of all the shares, so they needn't
+  add up to 100, and correcting one moves everyone else's figure.
+- The cap is a percentage of the allowed catch, rounded down to a whole kilogram. Owners who are
+  related to each other aren't counted together.
 - Each owner's total is rounded first, and then split among their vessels. A spare kilogram goes to
   the largest fraction, and a tie to the lowest vessel number. So the cap can cost an owner who is
   under it a spare kilogram, which their page puts down to rounding.
@@ -71,13 +56,15 @@ The brief is silent on these. Each has the answer that the app gives today.
 - Owners are known by name, and not by kennitala. Names are compared ignoring capitals, characters
   that can't be seen, and the kind or number of spaces between words. A published list keeps the
   names that it was published with.
-- Two owners look alike if their names are the same once all punctuation and spaces are left out too.
-  Letters, digits and accents count. They stay two owners, but a draft on which both have a vessel
-  can't be published, and its page names each such set. A list that's already published goes on to
-  its final figures regardless.
+- Two owners look alike if their names are the same once all punctuation and spaces are left out
+  too. Letters, digits and accents count. They stay two owners, but a draft on which both have a
+  vessel can't be published, and its page names each such set. A list that's already published goes
+  on to its final figures regardless.
 - An import adds all of its rows or none, and never replaces a vessel. It takes about 2 MB at a
   time. It skips a row that has "Unassignable" as its vessel and no number, owner or share, as a
   download's remainder does. Any other row with no number is refused.
+- A comma in an imported share is a decimal mark, unless it separates the cells.
+- The officer sets the deadline on publishing. There's no shortest time, so it may be a minute off.
 - A deadline is at most 90 days off. Extending one that has passed opens the list to objections
   again. The page shows times in the device's zone, and mail gives Icelandic time.
 - A vessel has one objection at a time, which any of its owner's representatives may amend. They may
@@ -85,7 +72,11 @@ The brief is silent on these. Each has the answer that the app gives today.
   stay in the server's files for a day or two, and in backups.
 - An objection may be decided before the deadline, and its owner sees the decision at once. Every
   decision needs reasons. Until the final list, an officer may reopen it, which deletes them.
-- The office may withdraw a provisional list at any time, with a reason that every member can read.
+- An objection isn't upheld in part: the office grants the share that was asked for, or keeps the
+  recorded one. One that's rejected can't be lodged again, unless an officer reopens it.
+- One officer's decision is enough. So one who names a second address of their own as a
+  representative can lodge an objection and uphold it.
+ a provisional list at any time, with a reason that every member can read.
   Its waiting objections lapse. A final list can't be withdrawn.
 - Someone may act for several owners. If an invitation has expired, send it again from People.
 - Making a representative an officer or an admin is refused, and so is inviting them again as one.
@@ -95,3 +86,4 @@ The brief is silent on these. Each has the answer that the app gives today.
   can be made a member, but not given the other role in the office.
 - Representatives are mailed when a list is published, extended or withdrawn, and when their
   objection is decided or reopened. No mail has a quota, a verdict or an objection's text.
+- Mail that was delayed still reaches someone who has since been taken off the owner.

@@ -7,7 +7,7 @@ A web app, written in Stet, with which a fishing quota office divides one specie
 3. The officer sees what an objection, or any set of them, would do to everyone, and upholds or rejects each.
 4. The officer publishes the final list. Each owner sees how their figures moved, and which correction did how much of that.
 
-NOTES.md has the rules, and the questions that SPEC.md leaves open.
+NOTES.md has the rules, and any question that's still open.
 
 ## Trying it
 It needs Node 22.15 or later.
@@ -16,7 +16,11 @@ It needs Node 22.15 or later.
 
 Open http://127.0.0.1:8081 and sign in. Start a list with a cap of 12%, and import sample_fleet.csv, whose owners are made up. Under Owners, name a representative, whose invitation is printed in place of being mailed. When you publish, choose a deadline that's a few minutes off, since the final list waits for it.
 
-Admins make officers under People, and can demote or disable each other.
+Admins make officers under People, and can demote or disable each other. Someone who acts for an owner has to be taken off them first.
+
+## What an officer has to check
+- **Owners' names.** A draft can't be published while two of its owners differ only in punctuation or spaces, as "Alda hf." and "Alda hf" do. Any other misspelling, such as "Alda ehf." or "Álda hf.", still makes a second owner with a cap of their own.
+- **Commas in imported shares.** A comma is read as a decimal mark, so "1,250" is 1.25 and not 1250. Where commas also separate the cells, an unquoted 12,5 is two cells. That row is refused, unless the headings have a fifth column, as a download's do. Then its share is read as 12.
 
 ## What's proved
 Of the calculation (share/), whenever it gives an answer:
@@ -30,13 +34,18 @@ Of every change that the server can make (`State.rules` and `State.invariants` i
 - Published figures add up, have no negative quota, and are never changed. Each owner has one total in them, which isn't over the cap.
 - They're published with the list's own catch and cap. A draft has no saved figures, and only a final list has final ones.
 - Provisional figures are the calculation's answer for the recorded vessels, owners and shares.
+- No provisional list is published with two owners who look alike.
 - A final list has every objection decided. Its figures are the calculation's answer for the provisional list's vessels and owners, with the upheld shares in place of the recorded ones.
 - Only the office changes lists, vessels, owners and representatives.
+- Nobody in the office is named to act for an owner.
 - A deadline is never brought forward, and no list becomes final before it.
 - Only an owner's representative lodges, rewords or withdraws an objection, and only while it's undecided and the list is provisional. After the deadline they can only withdraw it.
 - Only an officer decides or reopens an objection, and not one who wrote any of it or who acts for its owner. Nobody can take themselves off an owner to get round that.
 - A decision records who made it, and when. Withdrawing an objection deletes its text from the tables, and reopening one deletes the reply.
 - An objection's text and the office's reply are saved as the vessel's owner's. Only one function can open them, and it does so just for the office and that owner's representatives.
+
+Of giving out roles (the claims on `people.give_role` and in src/main.stet):
+- Only one function changes anyone's role, and it never makes an officer or an admin of someone who acts for an owner.
 
 Of the office's decisions (src/deciding_order.stet, and the claims on `deciding.decide` and `publishing.final`):
 - Upholding grants the share that the officer was shown, and no decision changes what's upheld for another vessel.
@@ -49,16 +58,19 @@ Of what the server sends (src/privacy.stet, and the claims in src/lists.stet):
 
 ### Where the proofs stop
 - They don't say that a request is accepted, or that a call ends without a panic. They take Stet's word for its store and for who is signed in.
-- An owner is an entry in the register. Which spellings of a name are the same entry is only tested (share/spelling.tests). A person is an account, so nothing stops someone from having two.
+- An owner is an entry in the register. Which spellings of a name are the same entry, and which look alike, is only tested (share/spelling.tests). A person is an account, so nothing stops someone from having two.
 - They're about one release's calculation. A release that changed it would move the figures of a list that was still provisional, with no objection upheld.
 - The privacy proofs name each export, so a new one has to be added to them. They say nothing of mail or of timing, or of a later mutation that copies a text into a table that members can read.
-- A list that an earlier release published wasn't saved under these rules. A start checks that its figures add up, keep the cap, and have the list's terms and recorded vessels, but doesn't work them out again.
+- A list that an earlier release published wasn't saved under these rules. A start checks that its figures add up, keep the cap, and have the list's terms and recorded vessels, but doesn't work them out again. It may have owners who look alike.
+- Someone whom an earlier release put both in the office and on an owner keeps both roles, and can still read and decide other owners' objections.
 - Nothing is proved of the page, apart from the calculation that it runs.
 
 ## What's only checked or tested
 - **Checked at each change, and when a new release starts:** each vessel has a list and an owner. A provisional list's vessels are also compared with the records, without the calculation.
-- **Checked at each change:** only the office sets someone else's name.
+- **Checked at each change:** only the office sets someone else's name, and nobody who is given a role in the office is left acting for an owner. Drawn orders of naming, inviting and promoting test that too.
 - **Tested on drawn fleets, against a plain model** (share/on_paper.tests and src/drawn_lists.tests): which kilogram is rounded up, that each of the officer's previews is what the final list then gives, and each owner's account of why their total moved.
+- **Tested on drawn lists:** the import reads back just the vessels of a download.
+- **Tested on data that an earlier release saved** (src/earlier_release.tests): it opens, People marks someone who has both roles, and a list with owners who look alike becomes final.
 - **Tested by playing a scene with and without a secret** (src/access.tests and src/privacy.tests): that other owners can't tell of an objection or its text on a provisional, a final or a withdrawn list. That covers new exports too. Their mail has a test of its own.
 - **Tested by examples:** that a rightful request is accepted, that a deadline is set in the future, that members can't call the office's exports, that a draft isn't published if it changed under the officer, who may give out roles, and the rest of the page, the import and the mail. Tests also cover screens that are out of date, people who act at once, lost replies and restarts.
 - test/largest_list.py takes 5,000 vessels through the built server, and compares every quota with an answer in exact fractions.
@@ -83,5 +95,7 @@ For a hosting service, run `stet release --verify --target x86_64-linux-gnu` and
 - DATA is the folder that it saves in, which has to be on a disk that lasts. After the first start, set DATA_THERE=1, so that it won't start empty if that disk is missing. Back it up with `out/backup --from FOLDER --to NEW_FOLDER`, and never with cp.
 - ADMIN_EMAIL and ADMIN_PASSWORD add an admin. Use an address that's yours, since its mail can reset the password. If no admin can sign in, a new address adds another.
 - SMTP is the mail relay's HOST:PORT, and SMTP_LOGIN is user:password@HOST if it needs a login. MAIL_FROM is the sender's address, and SITE_URL is where a mail's links lead.
+
+After an upgrade, look under People for anyone who is marked "Has both roles", and end one of them.
 
 A release won't start on data in which two owners, or two lists for one year, have names that it counts as the same. Its log gives their ids. In the release that saved them, give the twin owner's draft vessels to the real one and rename the twin, or discard or withdraw the twin list.
