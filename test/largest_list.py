@@ -135,6 +135,25 @@ def run(office):
     check_figures(ann.call("lists/one", id=list_id), corrected + fleet[OBJECTIONS:])
 
 
+def check_look_alikes(office):
+    """Every vessel has an owner of its own, with the longest name, and they all look alike."""
+    marks = str.maketrans("01", ".-")
+    names = ["Þ" * 87 + f"{i:013b}".translate(marks) for i in range(VESSELS)]
+    fleet = [{"number": i + 1, "name": "Skip", "owner": name, "share": 1} for i, name in enumerate(names)]
+    terms = {"species": "Ling", "year": 2027, "allowed_catch": CATCH, "cap": CAP_PERCENT}
+    list_id = office.call("lists/create", terms=terms)
+    for half in (fleet[: VESSELS // 2], fleet[VESSELS // 2 :]):  # An import takes about 2 MB.
+        office.call("vessels/add_all", list_id=list_id, entries=half)
+    sheet = office.call("lists/one", id=list_id)
+    assert sheet["look_alikes"] == [names]
+    deadline = datetime.datetime.now(datetime.timezone.utc) + datetime.timedelta(days=1)
+    try:
+        office.call("publishing/provisional", seen=sheet["version"], deadline=deadline.isoformat(timespec="seconds"))
+        raise AssertionError("the list was published")
+    except RuntimeError as refusal:
+        assert names[-1] in str(refusal) and "look alike" in str(refusal)
+
+
 def main():
     settings = {"ADMIN_EMAIL": "admin@example.com", "ADMIN_PASSWORD": "a-long-password", "SMTP": "log"}
     with open("server.log", "w") as log:
@@ -144,6 +163,7 @@ def main():
         office = Person()
         office.call("account/sign_in", email="admin@example.com", password="a-long-password")
         run(office)
+        check_look_alikes(office)
     finally:
         server.terminate()
         server.wait()
