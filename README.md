@@ -45,7 +45,7 @@ Of every change that the server can make (`State.rules` and `State.invariants` i
 - An objection's text and the office's reply are saved as the vessel's owner's. Only one function can open them, and it does so just for the office and that owner's representatives.
 
 Of giving out roles (the claims on `people.give_role` and in src/main.stet):
-- Only one function changes anyone's role, and it never makes an officer or an admin of someone who acts for an owner.
+- The app sets roles through one function, which never makes an officer or an admin of someone who acts for an owner. That ADMIN_EMAIL only adds a new account, and doesn't promote a representative, is only tested.
 
 Of the office's decisions (src/deciding_order.stet, and the claims on `deciding.decide` and `publishing.final`):
 - Upholding grants the share that the officer was shown, and no decision changes what's upheld for another vessel.
@@ -73,7 +73,7 @@ Of what the server sends (src/privacy.stet, and the claims in src/lists.stet):
 - **Tested on data that an earlier release saved** (src/earlier_release.tests): it opens, People marks someone who has both roles, and a list with owners who look alike becomes final.
 - **Tested by playing a scene with and without a secret** (src/access.tests and src/privacy.tests): that other owners can't tell of an objection or its text on a provisional, a final or a withdrawn list. That covers new exports too. Their mail has a test of its own.
 - **Tested by examples:** that a rightful request is accepted, that a deadline is set in the future, that members can't call the office's exports, that a draft isn't published if it changed under the officer, who may give out roles, and the rest of the page, the import and the mail. Tests also cover screens that are out of date, people who act at once, lost replies and restarts.
-- test/largest_list.py takes 5,000 vessels through the built server, and compares every quota with an answer in exact fractions.
+- test/largest_list.py takes 5,000 vessels through the built server, and compares every quota with an answer in exact fractions. It also sees a draft refused whose 5,000 owners look alike.
 
 To run all of that:
 
