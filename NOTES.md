@@ -1,8 +1,10 @@
 # Notes
 
 ## Open questions
-- **Are symbols punctuation, when owners look alike?** Today they aren't. The app goes by Unicode, so
-  it leaves out . , - / & quotes and brackets, but + $ ° and a lone ´ count, as letters do.
+- **May someone who acts for both owners answer a transfer that they lodged?** Today they may, and
+  that ends the wait. The officer sees who lodged it and who answered.
+- **Should an owner's transfers be limited?** Today each vessel may have one from every other. Each
+  needs a decision before the final list, and each lodging or withdrawal mails the seller.
 
 ## Rules that must always hold
 
@@ -11,15 +13,21 @@
 - Anyone who is signed in may read the published lists. Only the office sees a draft.
 - A representative is someone whom the office has named to act for an owner. Only they may lodge,
   change or withdraw that owner's objections, and only about that owner's vessels.
+- An objection asks for a corrected share, or for a transfer of share to the owner's vessel (the
+  buyer) from another on the list (the seller). Only the seller's representatives answer a transfer.
 - The office is the officers and the admins. Only the office enters vessels and owners, names
   representatives, decides objections and publishes lists. Only an admin gives out roles.
 - Nobody comes to be in the office and to act for an owner at the same time, whatever is done in
   whatever order.
 - An objection's text, and the office's reply to it, are seen only by its owner and the office.
-- Other owners learn nothing of an objection, except the corrected share on a final list. That goes
-  for a withdrawn list too. They never learn of one that was rejected or withdrawn.
+  Each side of a transfer has its own text and its own reply, which the other side never sees.
+- Other owners learn nothing of an objection, except that a final list has each corrected share, and
+  each upheld transfer's vessels and amount. That goes for a withdrawn list too. They never learn of
+  one that was rejected or withdrawn.
+- The one exception is a transfer's seller, who sees its vessels, its amount, when their time to
+  answer ends, and the verdict. Its buyer sees whether the seller agreed or disputed.
 - Nobody decides an objection that they lodged or amended, or one from an owner whom they represent.
-  Nobody takes themselves off an owner.
+  For a transfer, that goes for both texts and both owners. Nobody takes themselves off an owner.
 
 ### The figures
 - The vessels' quotas and the unassignable remainder add up to the allowed catch, in whole kilograms.
@@ -29,13 +37,21 @@
 - A vessel with no share gets nothing, and no quota is negative.
 - Provisional figures are for just the recorded vessels, owners and shares, under the list's terms.
 - No provisional list is published with two owners who look alike.
-- The order in which objections are upheld never changes the result.
+- A vessel's final share is its upheld corrected share, or else its recorded one, plus its upheld
+  transfers in, minus those out. Transfers never make or destroy share.
+- No final share is below 0 or above 1,000,000. If the upheld objections would leave one so, the
+  final list is refused, naming each such vessel. Owners aren't shown such a clash.
+- The order in which objections are decided never changes the result, and no decision is refused
+  because of another.
 
 ### The procedure
 - Published figures never change, and nor do the catch, the cap and the vessels behind them.
 - Owners get all the time that they were promised. A deadline is never brought forward, and the
   final list isn't published before it.
-- No objection is lodged or changed after the deadline, or once it has been decided.
+- No objection is lodged or changed after the deadline, or once it has been decided. Only a seller's
+  answer may come after the deadline, while the transfer is undecided and the list is provisional.
+- No transfer takes share from another owner who has neither answered nor had seven days to, since
+  it was lodged or last reopened.
 - No objection is left undecided by a final list, and none is touched afterward.
 - The final list differs from the provisional one only by the objections that were upheld. It has
   the figures that the list would have had with those shares recorded from the start.
@@ -57,9 +73,10 @@
   that can't be seen, and the kind or number of spaces between words. A published list keeps the
   names that it was published with.
 - Two owners look alike if their names are the same once all punctuation and spaces are left out
-  too. Letters, digits and accents count. They stay two owners, but a draft on which both have a
-  vessel can't be published, and its page names each such set. A list that's already published goes
-  on to its final figures regardless.
+  too. Letters, digits, accents and symbols count. Punctuation is what Unicode calls that, so
+  . , - / & quotes and brackets are left out, but + $ ° and a lone ´ aren't. They stay two owners,
+  but a draft on which both have a vessel can't be published, and its page names each such set. A
+  list that's already published goes on to its final figures regardless.
 - An import adds all of its rows or none, and never replaces a vessel. It takes about 2 MB at a
   time. It skips a row that has "Unassignable" as its vessel and no number, owner or share, as a
   download's remainder does. Any other row with no number is refused.
@@ -67,16 +84,28 @@
 - The officer sets the deadline on publishing. There's no shortest time, so it may be a minute off.
 - A deadline is at most 90 days off. Extending one that has passed opens the list to objections
   again. The page shows times in the device's zone, and mail gives Icelandic time.
-- A vessel has one objection at a time, which any of its owner's representatives may amend. They may
+- A vessel has one objection about its share at a time, and one transfer from each other vessel. Any
+  of its owner's representatives may amend one, though of a transfer only the text. They may
   withdraw it until it's decided, even after the deadline, and that deletes it. A deleted text can
   stay in the server's files for a day or two, and in backups.
+- A transfer's amount is above 0, has up to seven decimals, and is at most the seller's recorded
+  share. With the buyer's recorded share it's at most 1,000,000.
+- A seller agrees or disputes, with reasons either way, and may change that answer. Withdrawing the
+  transfer deletes it. Amending or reopening keeps it. Neither side is told who wrote for the other.
+- A transfer may be rejected before its seller is heard, and a dispute doesn't bind the officer, who
+  gives each owner separate reasons. Seven days are 168 hours, even if nobody acts for the seller.
+  The review says so when the seller has no representative, or only disabled ones.
+- Between one owner's vessels there's no answer and no wait, and the officer gives one set of reasons.
+- What a transfer would do to a buyer or a seller is shown by itself, against the provisional list.
+- The office's previews count what's upheld and what's ticked, or only what's ticked if the officer
+  asks. One that would leave a share out of range names each such vessel in place of figures.
 - An objection may be decided before the deadline, and its owner sees the decision at once. Every
   decision needs reasons. Until the final list, an officer may reopen it, which deletes them.
 - An objection isn't upheld in part: the office grants the share that was asked for, or keeps the
   recorded one. One that's rejected can't be lodged again, unless an officer reopens it.
 - One officer's decision is enough. So one who names a second address of their own as a
   representative can lodge an objection and uphold it.
- a provisional list at any time, with a reason that every member can read.
+- The office may withdraw a provisional list at any time, with a reason that every member can read.
   Its waiting objections lapse. A final list can't be withdrawn.
 - Someone may act for several owners. If an invitation has expired, send it again from People.
 - Making a representative an officer or an admin is refused, and so is inviting them again as one.
@@ -85,5 +114,7 @@
 - Someone who was saved with both roles keeps them, and People marks them until one is ended. They
   can be made a member, but not given the other role in the office.
 - Representatives are mailed when a list is published, extended or withdrawn, and when their
-  objection is decided or reopened. No mail has a quota, a verdict or an objection's text.
+  objection is decided or reopened. A seller's are mailed when a transfer is lodged, withdrawn,
+  decided or reopened, even if that owner is the buyer too. No mail has a quota, an amount, a verdict
+  or an objection's text.
 - Mail that was delayed still reaches someone who has since been taken off the owner.
