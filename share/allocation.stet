@@ -3,7 +3,7 @@
 part upholding
 
 import ./division { Portion, is_rounding_of }
-import ./fleet { Correction, Owner, Vessel }
+import ./fleet { Correction, Owner, Transfer, Vessel }
 import ./terms { Terms }
 
 pub data Quota { vessel: Vessel, kg: Int }
@@ -41,9 +41,15 @@ pub fn allocate(terms: Terms, vessels: [Vessel]) -> Allocation {
   Allocation { holdings, unassigned: terms.allowed_catch - portions.sum(portion => portion.kg) }
 }
 
-// The figures that the list would have with these objections upheld, and no others.
-pub fn Allocation.upholding(self, terms: Terms, corrections: [Correction]) -> Allocation {
-  allocate(terms, fleet.corrected(@vessels(), corrections))
+// The figures that the list would have with these objections upheld, and no others. Several that
+// include a transfer may have none, so ask `fleet.clashes` first.
+pub fn Allocation.upholding(
+  self,
+  terms: Terms,
+  corrections: [Correction],
+  transfers: [Transfer] = [],
+) -> Allocation {
+  allocate(terms, fleet.corrected(@vessels(), corrections, transfers: transfers))
 }
 
 fn by_owner(vessels: [Vessel]) -> List<List<Vessel>> {

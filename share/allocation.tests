@@ -42,3 +42,32 @@ test "upholding nothing changes nothing, even a tie" (drawn: List<(u8, u8)>) {
   figures = allocate(cod, vessels)
   expect figures.upholding(cod, []) == figures
 }
+
+test "a transfer is added to a corrected share, and leaves a third owner's quota alone" {
+  figures = allocate(cod, [vessel(1, "a", 30), vessel(2, "b", 40), vessel(3, "c", 35)])
+  upheld = figures.upholding(cod, [Correction { number: 1, share: 25 }], transfers: [
+    Transfer { buyer: 1, seller: 2, amount: 7.5 },
+  ])
+  expect upheld.vessels().map(it => it.share) == [32.5, 32.5, 35]
+  expect kilograms(upheld) == [325, 325, 350]
+}
+
+fn clashes_of(transfers: [Transfer]) -> List<Text> {
+  vessels = [vessel(3, "a", 999_999), vessel(1, "a", 2), vessel(2, "b", 1_000)]
+  fleet.clashes(vessels, [Correction { number: 1, share: 1 }], transfers).map(it => it.sentence())
+}
+
+test "a share may end at 0 or at 1,000,000, but not a step beyond" {
+  expect clashes_of([Transfer { buyer: 3, seller: 1, amount: 1 }]).is_empty()
+  expect clashes_of([Transfer { buyer: 3, seller: 1, amount: 1.0000001 }]) == [
+    "Vessel 1 (1) would have a share of −0.0000001.",
+    "Vessel 3 (3) would have a share of 1,000,000.0000001.",
+  ]
+}
+
+test "only the end counts, so one transfer can make up for another" {
+  (sale, purchase) =
+    (Transfer { buyer: 2, seller: 1, amount: 2 }, Transfer { buyer: 1, seller: 3, amount: 1 })
+  expect clashes_of([sale]) == ["Vessel 1 (1) would have a share of −1."]
+  expect clashes_of([sale, purchase]).is_empty() and clashes_of([purchase, sale]).is_empty()
+}

@@ -25,15 +25,58 @@ pub fn Vessel.entry(self) -> Entry {
 // The share that an objection asks for, in place of a vessel's recorded one.
 pub data Correction { number: VesselNumber, share: Share }
 
-// Returns the fleet with these corrections made. A correction replaces a share and doesn't build on
-// it, which is why their order can't matter.
-pub fn corrected(vessels: [Vessel], corrections: [Correction]) -> List<Vessel> {
+pub type Amount = Points where 0 < it <= 1_000_000, "Enter an amount above 0, and up to 1,000,000."
+
+// The share that an objection asks to have moved from one vessel to another.
+pub data Transfer { buyer: VesselNumber, seller: VesselNumber, amount: Amount }
+
+// Returns the fleet with these corrections and transfers made. A correction replaces a share and
+// doesn't build on it, and transfers are added up afterward, which is why their order can't matter.
+// It panics if they have any `clashes`.
+pub fn corrected(
+  vessels: [Vessel],
+  corrections: [Correction],
+  transfers: [Transfer] = [],
+) -> List<Vessel> {
   claim result.size == vessels.size
   claim every i, vessel in vessels {
-    result[i] == Vessel { ..vessel, share: corrected_share(vessel, corrections) }
+    result[i] == Vessel { ..vessel, share: result[i].share }
+      and result[i].share == final_share(vessel, corrections, transfers)
   }
 
-  vessels.map(vessel => Vessel { ..vessel, share: corrected_share(vessel, corrections) })
+  vessels.map(vessel => Vessel { ..vessel, share: final_share(vessel, corrections, transfers) })
+}
+
+fn final_share(vessel: Vessel, corrections: [Correction], transfers: [Transfer]) -> Points {
+  corrected_share(vessel, corrections) + net_transfer(vessel.number, transfers)
+}
+
+// What these transfers bring a vessel, less what they take from it.
+pub fn net_transfer(number: Int, transfers: [Transfer]) -> Points {
+  Points.units(transfers.sum(it => it.units_to(number)))
+}
+
+fn Transfer.units_to(self, number: Int) -> Int {
+  bought = if @buyer == number { @amount.units } else { 0 }
+  sold = if @seller == number { @amount.units } else { 0 }
+  bought - sold
+}
+
+// A vessel that a set of objections would leave with a share that no vessel can have.
+pub data Clash { vessel: Vessel, share: Points }
+
+pub fn clashes(vessels: [Vessel], corrections: [Correction], transfers: [Transfer]) -> List<Clash> {
+  if transfers.is_empty() { return [] }
+  vessels
+    .map(vessel => Clash { vessel, share: final_share(vessel, corrections, transfers) })
+    .filter(it => Share.of(it.share) is none)
+    .sorted_by(it => it.vessel.number)
+}
+
+pub fn Clash.sentence(self) -> Text {
+  sign = if @share < 0 { "−" } else { "" }
+  digits = @share.abs().text().without_trailing_zeros().with_commas()
+  "{@vessel.name} ({@vessel.number}) would have a share of {sign}{digits}."
 }
 
 pub fn corrected_share(vessel: Vessel, corrections: [Correction]) -> Share {

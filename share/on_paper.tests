@@ -1,7 +1,7 @@
 // A slow, plain model of the figures, in exact whole numbers. It's written from NOTES.md, and calls
 // nothing that the app does.
 import ./allocation
-import ./fleet { Correction, Entry, Owner, Share, Vessel }
+import ./fleet { Amount, Correction, Entry, Owner, Points, Share, Transfer, Vessel }
 import ./terms { AllowedCatch, Cap, Terms }
 
 pub data PaperTotal { owner: Text, kg: Int, is_capped: Bool }
@@ -73,6 +73,27 @@ fn rounded(total: Int, weights: [Int]) -> List<Int> {
   parts
 }
 
+// Each entry's share once these transfers have been made, one after another. It may be out of
+// range.
+pub fn shares_after(entries: [Entry], transfers: [Transfer]) -> List<Points> {
+  var shares = entries.map(it => Points.units(it.share.units))
+  for transfer in transfers {
+    for i, it in entries {
+      if it.number == transfer.seller { shares[i] -= transfer.amount }
+      if it.number == transfer.buyer { shares[i] += transfer.amount }
+    }
+  }
+
+  shares
+}
+
+// Returns none if any share would be below 0 or above 1,000,000.
+pub fn transferred(entries: [Entry], transfers: [Transfer]) -> List<Entry>? {
+  shares = shares_after(entries, transfers)
+  if shares.any(it => it < 0 or it > 1_000_000) { return none }
+  List.filled_by(entries.size, i => Entry { ..entries[i], share: shares[i] })
+}
+
 // With few owners and few shares, vessels often share an owner, and fractions often tie.
 pub type DrawnOwner = alda | bara | drangur | eyri
 pub type SmallShare = Int where 0 <= it <= 6
@@ -87,6 +108,11 @@ pub fn DrawnShare.points(self) -> Share {
 
 pub fn entry(index: Int, owner: DrawnOwner, share: Share) -> Entry {
   Entry { number: index + 1, name: "Vessel {index + 1}", owner: owner.name, share }
+}
+
+fn vessel_of(it: Entry) -> Vessel {
+  owner = Owner { id: it.owner, name: it.owner }
+  Vessel { number: it.number, name: it.name, owner, share: it.share }
 }
 
 fn paper_of(figures: allocation.Allocation) -> Paper {
@@ -125,13 +151,45 @@ test "every kilogram goes where it would on paper, with any corrections" (
     }
   }
 
-  figures = allocation.allocate(terms, recorded.map(it => Vessel {
-    number: it.number,
-    name: it.name,
-    owner: Owner { id: it.owner, name: it.owner },
-    share: it.share,
-  }))
-
+  figures = allocation.allocate(terms, recorded.map(vessel_of))
   expect paper_of(figures) == on_paper(terms, recorded)
   expect paper_of(figures.upholding(terms, corrections)) == on_paper(terms, settled)
+}
+
+type Boats = List<(DrawnOwner, DrawnShare, DrawnShare?)> where 2 <= it.size <= 8
+type Sales = List<(u8, u8, DrawnShare)> where it.size <= 6
+
+test "transfers give the figures or the clashes that they would on paper, in either order" (
+  allowed_catch: AllowedCatch,
+  boats: Boats,
+  sales: Sales,
+) {
+  terms = Terms { species: "Cod", year: 2027, allowed_catch, cap: each(30, 100) }
+  var recorded = List<Entry>(), corrected = List<Entry>(), corrections = List<Correction>()
+  for i, (owner, share, asked) in boats {
+    recorded.push(entry(i, owner, share.points()))
+    corrected.push(entry(i, owner, (asked else share).points()))
+    if asked is some(it) {
+      corrections.push(Correction { number: i + 1, share: it.points() })
+    }
+  }
+
+  transfers = sales.filter_map(((buyer, seller, amount)) => some(Transfer {
+    buyer: Int(buyer) % boats.size + 1,
+    seller: Int(seller) % boats.size + 1,
+    amount: try Amount.of(amount.points()),
+  }))
+
+  provisional = allocation.allocate(terms, recorded.map(vessel_of))
+  shares = shares_after(corrected, transfers)
+  out_of_range = List
+    .filled_by(shares.size, i => (i + 1, shares[i]))
+    .filter(((_, share)) => share < 0 or share > 1_000_000)
+  for ordered in [transfers, transfers.reversed()] {
+    clashes = fleet.clashes(provisional.vessels(), corrections, ordered)
+    expect clashes.map(it => (Int(it.vessel.number), it.share)) == out_of_range
+    settled = transferred(corrected, transfers) else continue
+    expect paper_of(provisional.upholding(terms, corrections, transfers: ordered))
+      == on_paper(terms, settled)
+  }
 }
