@@ -6,12 +6,16 @@ import server/private_rows { Private }
 import ../share/spelling
 import ./account
 import ./roles { Role }
-import ./state { Objection, QuotaList, State, Statement, VesselKey }
+import ./state { Objection, QuotaList, State, Statement, Transfer, TransferKey, VesselKey }
 
 pub fn is_office(user: User) -> Bool { user.role >= Role.officer.rank() }
 
 fn represents(db: State, user: User, owner_id: Str) -> Bool {
   db.representatives.has((user.id, owner_id))
+}
+
+fn acts_for(db: State, user: User, key: VesselKey) -> Bool {
+  db.vessels.get(key) is some(vessel) and represents(db, user, vessel.owner_id)
 }
 
 // The ids of the owners whom `user` acts for.
@@ -110,10 +114,7 @@ pub fn objections(db: State, user: User, list_id: Str) -> List<(VesselKey, Objec
     every i in 0..j { all[i].0.1 < all[j].0.1 }
   }
 
-  all.filter(((key, _)) => {
-    is_office(user)
-      or (db.vessels.get(key) is some(vessel) and represents(db, user, vessel.owner_id))
-  })
+  all.filter(((key, _)) => is_office(user) or acts_for(db, user, key))
 }
 
 pub spec fn may_know(db: State, user: User, key: VesselKey) -> Bool {
@@ -178,3 +179,19 @@ pub fn objection_to_decide(
 }
 
 pub const withdrawn_objection = "That objection has been withdrawn."
+
+// ## Transfers
+
+// The transfers on a list that `user` may know of. The office has all of them.
+pub fn transfers(db: State, user: User, list_id: Str) -> List<(TransferKey, Transfer)> {
+  db.transfers.all().under(list_id).to_list().filter(((key, _)) => {
+    is_office(user) or acts_for(db, user, (key.0, key.1)) or acts_for(db, user, (key.0, key.2))
+  })
+}
+
+// The buyer and the seller of a transfer that has been lodged.
+pub fn vessels_of(db: State, key: TransferKey) -> (state.Vessel, state.Vessel) {
+  buyer = db.vessels.get((key.0, key.1)) else panic("a published list keeps its vessels")
+  seller = db.vessels.get((key.0, key.2)) else panic("a published list keeps its vessels")
+  (buyer, seller)
+}

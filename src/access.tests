@@ -115,5 +115,6 @@ fn set_up_owner(office: TestClient, name: Str) -> TestClient {
   user = desk.representative(name, owner)
   grounds = objections.Statement.of("The grounds of {name}") else panic("that's short enough")
   user.send(Server.objections.lodge(desk.id, 1001, Plea { share: 31, grounds }))
+  desk.lodge_transfer(user, 1, 1002, 1001, grounds: grounds)
   user
 }

@@ -1,8 +1,9 @@
 // How saved rows have to agree with one another. `State.invariants` makes these tests.
+import server/private_rows { Private }
 import ../share/allocation { Allocation }
 import ../share/fleet { Vessel }
 import ../share/terms { Terms }
-import ./state { Publication, State }
+import ./state { Publication, State, Statement, VesselKey }
 
 pub fn has_sound_figures(before: State, after: State) -> Bool {
   after.provisionals.all_changes(before.provisionals, (_, _, it) => is_sound(it))
@@ -89,13 +90,18 @@ pub fn provisionals_have_recorded_vessels(before: State, after: State) -> Bool {
 }
 
 pub fn texts_are_their_owners(before: State, after: State) -> Bool {
-  has_own_grounds = after.grounds.all_changes(before.grounds, (key, _, text) => {
-    text is none or text?.owner == after.vessels.get(key)?.owner_id
-  })
+  after.grounds.all_changes(before.grounds, (key, _, text) => is_kept_for(after, text, key))
+    and after.replies.all_changes(before.replies, (key, _, text) => is_kept_for(after, text, key))
+}
 
-  has_own_grounds and after.replies.all_changes(before.replies, (key, _, text) => {
-    text is none or text?.owner == after.vessels.get(key)?.owner_id
+pub fn transfer_texts_are_their_sides(before: State, after: State) -> Bool {
+  after.transfer_grounds.all_changes(before.transfer_grounds, (key, _, text) => {
+    is_kept_for(after, text, (key.0, key.1))
   })
+}
+
+fn is_kept_for(db: State, text: Private<Statement>?, key: VesselKey) -> Bool {
+  text is none or text?.owner == db.vessels.get(key)?.owner_id
 }
 
 // A reference can be broken from either end.

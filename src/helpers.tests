@@ -3,14 +3,15 @@ import calls { Seen }
 import test_tabs { BrowserTab, css }
 import time
 import server/scenarios { TestClient, move_clock }
-import ../share/fleet { Correction, Entry, Share, VesselNumber }
+import ../share/fleet { Amount, Correction, Entry, Share, Transfer, VesselNumber }
 import ../share/terms { Terms }
 import ./account { joined, signed_in }
 import ./lists { Sheet }
-import ./objections { Objection, Plea, Verdict }
+import ./objections { Objection, Plea, Statement, Verdict }
 import ./owners
 import ./publishing { Closing }
 import ./representatives
+import ./transfers { TransferObjection }
 import ./vessels
 import ./deciding
 
@@ -85,6 +86,52 @@ pub fn Desk.decide(self, number: Int, verdict: Verdict) {
   @office.send(
     Server.deciding.decide(Seen.of(@objection(number)), verdict, "We checked the register.")
   )
+}
+
+// A published list, and a representative for each of its owners.
+pub data Harbor {
+  desk: Desk,
+  alda: TestClient,
+  bara: TestClient,
+  drangur: TestClient,
+  eyri: TestClient,
+}
+
+pub fn harbor() -> Harbor {
+  desk = published()
+  Harbor {
+    desk,
+    alda: desk.representative("ann", "Alda hf."),
+    bara: desk.representative("bo", "Bára ehf."),
+    drangur: desk.representative("dan", "Drangur ehf."),
+    eyri: desk.representative("eva", "Eyri ehf."),
+  }
+}
+
+pub fn Desk.lodge_transfer(
+  self,
+  member: TestClient,
+  amount: Amount,
+  seller: VesselNumber,
+  buyer: VesselNumber,
+  grounds: Statement = "contract 17",
+) {
+  member.send(Server.transfers.lodge(@id, Transfer { buyer, seller, amount }, grounds))
+}
+
+pub fn Desk.transfers(self, reader: TestClient) -> List<TransferObjection> {
+  reader.send(Server.transfers.all(@id))
+}
+
+// The transfer between these vessels, as this person sees it now.
+pub fn Desk.transfer(self, reader: TestClient, seller: Int, buyer: Int) -> TransferObjection {
+  all = @transfers(reader)
+  copy (all.first_where(it => it.seller.number == seller and it.buyer.number == buyer)
+    else panic("no such transfer"))
+}
+
+pub fn Desk.withdraw_transfer(self, member: TestClient, seller: Int, buyer: Int) {
+  member.send(Server.transfers.withdraw(Seen.of(@transfer(member, seller, buyer))))
 }
 
 // What an officer's page would send to publish the final list now.

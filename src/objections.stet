@@ -134,7 +134,7 @@ fn undecided(db: State, key: VesselKey) -> state.Objection {
   saved
 }
 
-fn check_in_time(db: State, user: User, tx: Tx, list_id: Str) {
+pub fn check_in_time(db: State, user: User, tx: Tx, list_id: Str) {
   if not access.list(db, user, list_id).stage.takes_objections(tx.now) {
     fail calls.invalid("The deadline for objections has passed.")
   }

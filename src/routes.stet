@@ -13,6 +13,7 @@ import ./publishing
 import ./representatives
 import ./reset
 import ./state { database }
+import ./transfers
 import ./vessels
 
 // To keep one user from filling the server, add `calls_per_tenant` (`stet doc OVERLOAD`).
@@ -28,6 +29,7 @@ pub fn add(edit router: backend.Router) {
   deciding.add_routes(edit router)
   lists.add_routes(edit router)
   objections.add_routes(edit router)
+  transfers.add_routes(edit router)
   owners.add_routes(edit router)
   vessels.add_routes(edit router)
   publishing.add_routes(edit router)

@@ -5,7 +5,7 @@ import server/private_rows { Private }
 import server/saved_state
 import server/store
 import ../share/allocation { Allocation }
-import ../share/fleet { Name, Share }
+import ../share/fleet { Amount, Name, Share, VesselNumber }
 import ../share/spelling { name_key }
 import ../share/stage { Stage }
 import ../share/terms { Terms }
@@ -13,6 +13,7 @@ import ./audit
 import ./consistency
 import ./procedure
 import ./roles { Role }
+import ./transfer_procedure
 
 // A form shows the message that follows each `where`.
 pub type UserName = Text
@@ -75,6 +76,12 @@ pub data Objection {
   reopened_at: Moment? = none,  // when the office last took a decision back
 }
 
+// A list's id, the number of the vessel that buys, and that of the one that sells.
+pub type TransferKey = (Text, VesselNumber, VesselNumber)
+
+// An objection that moves share between two vessels. Its `authors` wrote for the buyer.
+pub data Transfer { amount: Amount, authors: List<Text>, lodged_at: Moment }
+
 pub type Verdict = upheld | rejected
 
 // `by` is the officer's user id.
@@ -95,13 +102,18 @@ pub type State {
   pub provisionals: store.Table<Text, Publication> = store.Table(),  // by list id
   pub finals: store.Table<Text, Publication> = store.Table(),        // by list id
 
-  // A vessel has at most one objection, so two can never ask for different shares for it.
+  // A vessel has at most one of these, so two can never ask for different shares for it.
   pub objections: store.Table<VesselKey, Objection> = store.Table(),
 
   // An objection's text, and the office's reply. Each belongs to the vessel's owner, and only
   // access.statement can read it.
   pub grounds: store.Table<VesselKey, Private<Statement>> = store.Table(),
   pub replies: store.Table<VesselKey, Private<Statement>> = store.Table(),
+
+  pub transfers: store.Table<TransferKey, Transfer> = store.Table(),
+
+  // A transfer's texts that belong to the buyer's owner.
+  pub transfer_grounds: store.Table<TransferKey, Private<Statement>> = store.Table(),
 }
 
 pub State is store.Tables
@@ -137,6 +149,8 @@ pub State is saved_state.Stored {
       objections: _,
       grounds: _,
       replies: _,
+      transfers: _,
+      transfer_grounds: _,
     } = after
 
     is_office = tx.role >= Role.officer.rank()
@@ -210,6 +224,30 @@ pub State is saved_state.Stored {
     )
     proved require kept_ties
 
+    kept_transfers = tx.keeps_rule(
+      "only the buyer's owner asks for a transfer, and only in time",
+      transfer_procedure.has_rightful_pleas(before, after, tx),
+    )
+    proved require kept_transfers
+
+    kept_amounts = tx.keeps_rule(
+      "a transfer fits the recorded shares, and keeps its amount and its date",
+      transfer_procedure.keeps_amount_and_date(before, after, tx),
+    )
+    proved require kept_amounts
+
+    kept_transfer_authors = tx.keeps_rule(
+      "whoever writes for either side of a transfer is recorded as an author",
+      transfer_procedure.records_authors(before, after, tx),
+    )
+    proved require kept_transfer_authors
+
+    kept_transfer_deletions = tx.keeps_rule(
+      "a transfer's texts are deleted with it or its decision",
+      transfer_procedure.deletes_ended_texts(before, after),
+    )
+    proved require kept_transfer_deletions
+
     kept_provisionals = tx.keeps_rule(
       "provisional figures divide the catch among the recorded vessels",
       audit.provisionals_follow_records(before, after),
@@ -248,6 +286,12 @@ pub State is saved_state.Stored {
       consistency.texts_are_their_owners(before, after),
     )
     proved require kept_texts
+
+    kept_sides = checks.keeps_rule(
+      "each of a transfer's texts is kept for its own side",
+      consistency.transfer_texts_are_their_sides(before, after),
+    )
+    proved require kept_sides
 
     checks.guard_rule(
       "a provisional list has each recorded vessel once, with its owner and its share",

@@ -479,3 +479,95 @@ test "nothing about a final list changes" {
   expect broken_rule(final, "office", db => db.objections.put(about_bara, objection))
     == "only an officer with no part in an objection decides it"
 }
+
+// ## Transfers
+
+// Alda's vessel buys from Brim's. Ann acts for Alda, and Bo for Brim.
+const sale: TransferKey = ("cod", 1, 2)
+const transfer = Transfer { amount: 2, authors: ["ann"], lodged_at: Moment.epoch() }
+
+fn published_for_two() -> State {
+  var db = decided_for_two([])
+  db.representatives.put(("bo", "brim"), named)
+  db
+}
+
+fn text_for(owner_id: Str, text: Statement = "So it was.") -> Private<Statement> {
+  Private(owner_id, text)
+}
+
+fn lodge_transfer(edit db: State) {
+  db.transfers.put(sale, transfer)
+  db.transfer_grounds.put(sale, text_for("alda"))
+}
+
+fn with_transfer() -> State {
+  var db = published_for_two()
+  lodge_transfer(edit db)
+  db
+}
+
+fn reword_transfer(edit db: State) { db.transfer_grounds.put(sale, text_for("alda", "Reworded.")) }
+
+fn withdraw_transfer(edit db: State) {
+  db.transfers.remove(sale)
+  db.transfer_grounds.remove(sale)
+}
+
+test "only the buyer's owner asks for a transfer, and only in time" {
+  rule = "only the buyer's owner asks for a transfer, and only in time"
+  expect broken_rule(published_for_two(), "ann", lodge_transfer) == ""
+  expect broken_rule(drafted_for_two(), "ann", lodge_transfer) == rule
+  expect broken_rule(published_for_two(), "ann", deadline, lodge_transfer) == rule
+  expect broken_rule(with_transfer(), "ann", deadline - 1ms, reword_transfer) == ""
+  expect broken_rule(with_transfer(), "ann", deadline, reword_transfer) == rule
+  expect broken_rule(with_transfer(), "ann", deadline, withdraw_transfer) == ""
+
+  other = each("bo", "office")
+  expect broken_rule(published_for_two(), other, lodge_transfer) == rule
+  expect broken_rule(with_transfer(), other, reword_transfer) == rule
+  expect broken_rule(with_transfer(), other, withdraw_transfer) == rule
+}
+
+test "a transfer fits the recorded shares, and keeps its amount and its date" {
+  rule = "a transfer fits the recorded shares, and keeps its amount and its date"
+  (whole, too_much) =
+    (Transfer { ..transfer, amount: 5 }, Transfer { ..transfer, amount: 5.0000001 })
+  expect broken_rule(published_for_two(), "ann", db => db.transfers.put(sale, whole)) == ""
+  expect broken_rule(published_for_two(), "ann", db => db.transfers.put(sale, too_much)) == rule
+  expect broken_rule(
+    published_for_two(),
+    "ann",
+    db => db.transfers.put(("cod", 1, each(1, 3)), whole),
+  ) == rule
+  expect broken_rule(published_for_two(), "ann", Moment.epoch() + 1ms, lodge_transfer) == rule
+
+  var nearly_full = published_for_two()
+  nearly_full.vessels.put(("cod", 1), Vessel { ..bara, share: 999_998.0000001 })
+  expect broken_rule(nearly_full, "ann", lodge_transfer) == rule
+
+  changed = each(whole, Transfer { ..transfer, lodged_at: Moment.epoch() - 1ms })
+  expect broken_rule(with_transfer(), "ann", db => db.transfers.put(sale, changed)) == rule
+}
+
+test "whoever writes for either side of a transfer is recorded as an author" {
+  rule = "whoever writes for either side of a transfer is recorded as an author"
+  var db = with_transfer()
+  db.representatives.put(("bea", "alda"), named)
+  expect broken_rule(db, "bea", reword_transfer) == rule
+  expect broken_rule(db, "bea", it => it.transfers.put(sale, Transfer {
+    ..transfer,
+    authors: ["bea"],
+  })) == rule
+}
+
+test "a transfer's texts are deleted with it or its decision" {
+  rule = "a transfer's texts are deleted with it or its decision"
+  expect broken_rule(with_transfer(), "ann", db => db.transfers.remove(sale)) == rule
+}
+
+test "each of a transfer's texts is kept for its own side" {
+  rule = "each of a transfer's texts is kept for its own side"
+  expect broken_rule(with_transfer(), "ann", db => db.transfer_grounds.put(sale, text_for("brim")))
+    == rule
+}

@@ -1,0 +1,133 @@
+// Transfers, which are objections that move share from one vessel to another: reading them, and
+// what the buyer and the seller do with one.
+import calls { Edit, Seen }
+import server/backend { Tx, User }
+import server/private_rows { Private }
+import ../share/fleet { Amount, Transfer, Vessel, VesselNumber }
+import ./access
+import ./account
+import ./figures
+import ./notices
+import ./objections { Statement }
+import ./state { State, TransferKey }
+
+// One side's text. `by` is the name of whoever sent it.
+pub data Writing { text: Statement, by: Text, at: Moment }
+
+// A transfer as someone saw it. What's only for one side is none for the other. A mutation that
+// takes one refuses if any of it has changed since.
+pub data TransferObjection {
+  list_id: Text,
+  buyer: Vessel,
+  seller: Vessel,
+  amount: Amount,
+  grounds: Writing?,
+  is_live: Bool,  // false once its list is final or withdrawn
+}
+
+pub fn key_of(seen: TransferObjection) -> TransferKey {
+  (seen.list_id, seen.buyer.number, seen.seller.number)
+}
+
+// An officer gets all of a list's transfers. Others get those in which their owners buy or sell.
+export query all(user: User, db: State, list_id: Text) -> List<TransferObjection> {
+  _ = access.list(db, user, list_id)
+  access.transfers(db, user, list_id).map(((key, saved)) => shown(db, user, key, saved))
+}
+
+pub fn shown(db: State, user: User, key: TransferKey, saved: state.Transfer) -> TransferObjection {
+  (buyer, seller) = access.vessels_of(db, key)
+  lodged_by = saved.authors.first() else ""
+  TransferObjection {
+    list_id: key.0,
+    buyer: figures.published_vessel(db, (key.0, key.1), buyer),
+    seller: figures.published_vessel(db, (key.0, key.2), seller),
+    amount: saved.amount,
+    grounds: writing(db, user, db.transfer_grounds.get(key), lodged_by, saved.lodged_at),
+    is_live: db.lists.get(key.0)?.stage is some(:provisional(_)),
+  }
+}
+
+// Someone who may not read a text isn't told who wrote it either.
+fn writing(db: State, user: User, row: Private<Statement>?, by: Str, at: Moment) -> Writing? {
+  Writing { text: try readable(db, user, row), by: account.name_of(db, by), at }
+}
+
+fn readable(db: State, user: User, row: Private<Statement>?) -> Statement? {
+  stored = try row
+  access.statement(db, user, stored)
+}
+
+// ## The buyer
+
+export mutation lodge(
+  user: User,
+  edit db: State,
+  edit tx: Tx,
+  list_id: Text,
+  transfer: Transfer,
+  grounds: Statement,
+) {
+  buyer = access.own_vessel(db, user, list_id, transfer.buyer)
+  objections.check_in_time(db, user, tx, list_id)
+  seller = db.vessels.get((list_id, transfer.seller))
+    else fail calls.invalid("There's no vessel {transfer.seller} on this list.")
+  if transfer.seller == transfer.buyer { fail calls.invalid("Choose two different vessels.") }
+  key: TransferKey = (list_id, transfer.buyer, transfer.seller)
+  if db.transfers.has(key) {
+    fail calls.invalid("There's already a transfer {route(buyer, seller)}.")
+  }
+
+  if fleet.excess(transfer.amount, buyer.share, seller.share) is some(problem) {
+    fail calls.invalid(problem, field: "amount")
+  }
+
+  saved = state.Transfer { amount: transfer.amount, authors: [user.id], lodged_at: tx.now }
+  db.transfers.insert(key, saved)
+  db.transfer_grounds.put(key, Private(buyer.owner_id, grounds))
+  news = "An objection asks for share to be moved {route(buyer, seller)}."
+  notices.to_owners(db, edit tx, list_id, [seller.owner_id], "a transfer has been lodged", news)
+}
+
+// The seller is heard about the vessels and the amount, so only the text can change.
+export mutation amend(
+  user: User,
+  edit db: State,
+  edit tx: Tx,
+  list_id: Text,
+  buyer: VesselNumber,
+  seller: VesselNumber,
+  typed: Edit<Statement>,
+) -> Statement {
+  vessel = access.own_vessel(db, user, list_id, buyer)
+  objections.check_in_time(db, user, tx, list_id)
+  key: TransferKey = (list_id, buyer, seller)
+  var saved = undecided(db, key)
+  earlier = readable(db, user, db.transfer_grounds.get(key))
+    else panic("a transfer is saved with its buyer's text")
+  grounds = typed.over(earlier)
+  if not saved.authors.has(user.id) { saved.authors.push(user.id) }
+  db.transfers.put(key, saved)
+  db.transfer_grounds.put(key, Private(vessel.owner_id, grounds))
+  grounds
+}
+
+// As with any objection, this is allowed after the deadline too.
+export mutation withdraw(user: User, edit db: State, edit tx: Tx, seen: Seen<TransferObjection>) {
+  key = key_of(seen.value)
+  _ = access.own_vessel(db, user, key.0, key.1)
+  seen.check_unchanged(shown(db, user, key, undecided(db, key)))
+  db.transfers.remove(key)
+  db.transfer_grounds.remove(key)
+  (buyer, seller) = access.vessels_of(db, key)
+  news = "The transfer {route(buyer, seller)} has been withdrawn."
+  notices.to_owners(db, edit tx, key.0, [seller.owner_id], "a transfer has been withdrawn", news)
+}
+
+fn undecided(db: State, key: TransferKey) -> state.Transfer {
+  db.transfers.get(key) else fail calls.not_found(access.withdrawn_objection)
+}
+
+pub fn route(buyer: state.Vessel, seller: state.Vessel) -> Text {
+  "from {seller.name} to {buyer.name}"
+}
