@@ -189,6 +189,17 @@ pub fn transfers(db: State, user: User, list_id: Str) -> List<(TransferKey, Tran
   })
 }
 
+// A vessel that `user` may answer for, on a list that's still provisional. As with `own_vessel`, a
+// refusal doesn't tell whether there's a transfer.
+pub fn vessel_to_answer_for(db: State, user: User, list_id: Str, number: Int) -> state.Vessel {
+  _ = deadline_of(list(db, user, list_id))
+  if db.vessels.get((list_id, number)) is some(vessel) and represents(db, user, vessel.owner_id) {
+    return vessel
+  }
+
+  fail calls.forbidden("Only someone who acts for the seller can answer a transfer.")
+}
+
 // The buyer and the seller of a transfer that has been lodged.
 pub fn vessels_of(db: State, key: TransferKey) -> (state.Vessel, state.Vessel) {
   buyer = db.vessels.get((key.0, key.1)) else panic("a published list keeps its vessels")

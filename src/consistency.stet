@@ -1,9 +1,10 @@
 // How saved rows have to agree with one another. `State.invariants` makes these tests.
 import server/private_rows { Private }
+import server/store
 import ../share/allocation { Allocation }
 import ../share/fleet { Vessel }
 import ../share/terms { Terms }
-import ./state { Publication, State, Statement, VesselKey }
+import ./state { Publication, State, Statement, TransferKey, VesselKey }
 
 pub fn has_sound_figures(before: State, after: State) -> Bool {
   after.provisionals.all_changes(before.provisionals, (_, _, it) => is_sound(it))
@@ -95,9 +96,19 @@ pub fn texts_are_their_owners(before: State, after: State) -> Bool {
 }
 
 pub fn transfer_texts_are_their_sides(before: State, after: State) -> Bool {
-  after.transfer_grounds.all_changes(before.transfer_grounds, (key, _, text) => {
-    is_kept_for(after, text, (key.0, key.1))
-  })
+  are_kept_for(after, before.transfer_grounds, after.transfer_grounds, key => key.1)
+    and are_kept_for(after, before.answers, after.answers, key => key.2)
+}
+
+type TransferTexts = store.Table<TransferKey, Private<Statement>>
+
+fn are_kept_for(
+  db: State,
+  earlier: TransferTexts,
+  later: TransferTexts,
+  side: fn(TransferKey) -> Int,
+) -> Bool {
+  later.all_changes(earlier, (key, _, text) => is_kept_for(db, text, (key.0, side(key))))
 }
 
 fn is_kept_for(db: State, text: Private<Statement>?, key: VesselKey) -> Bool {

@@ -11,7 +11,7 @@ import ./objections { Objection, Plea, Statement, Verdict }
 import ./owners
 import ./publishing { Closing }
 import ./representatives
-import ./transfers { TransferObjection }
+import ./transfers { Stance, TransferObjection }
 import ./vessels
 import ./deciding
 
@@ -128,6 +128,17 @@ pub fn Desk.transfer(self, reader: TestClient, seller: Int, buyer: Int) -> Trans
   all = @transfers(reader)
   copy (all.first_where(it => it.seller.number == seller and it.buyer.number == buyer)
     else panic("no such transfer"))
+}
+
+pub fn Desk.answer(
+  self,
+  member: TestClient,
+  seller: Int,
+  buyer: Int,
+  stance: Stance = :agreed,
+  reasons: Statement = "We have our own copy.",
+) {
+  member.send(Server.transfers.answer(Seen.of(@transfer(member, seller, buyer)), stance, reasons))
 }
 
 pub fn Desk.withdraw_transfer(self, member: TestClient, seller: Int, buyer: Int) {

@@ -80,7 +80,13 @@ pub data Objection {
 pub type TransferKey = (Text, VesselNumber, VesselNumber)
 
 // An objection that moves share between two vessels. Its `authors` wrote for the buyer.
-pub data Transfer { amount: Amount, authors: List<Text>, lodged_at: Moment }
+pub data Transfer { amount: Amount, authors: List<Text>, lodged_at: Moment, answer: Answer? = none }
+
+pub type Stance = agreed | disputed
+
+// What a transfer's seller says. `authors` has the user id of everyone who has answered it, and
+// `by` is the latest of them.
+pub data Answer { stance: Stance, authors: List<Text>, by: Text, at: Moment }
 
 pub type Verdict = upheld | rejected
 
@@ -114,6 +120,9 @@ pub type State {
 
   // A transfer's texts that belong to the buyer's owner.
   pub transfer_grounds: store.Table<TransferKey, Private<Statement>> = store.Table(),
+
+  // And those that belong to the seller's.
+  pub answers: store.Table<TransferKey, Private<Statement>> = store.Table(),
 }
 
 pub State is store.Tables
@@ -151,6 +160,7 @@ pub State is saved_state.Stored {
       replies: _,
       transfers: _,
       transfer_grounds: _,
+      answers: _,
     } = after
 
     is_office = tx.role >= Role.officer.rank()
@@ -235,6 +245,12 @@ pub State is saved_state.Stored {
       transfer_procedure.keeps_amount_and_date(before, after, tx),
     )
     proved require kept_amounts
+
+    kept_answers = tx.keeps_rule(
+      "only the seller's owner answers a transfer, and only while it's waiting",
+      transfer_procedure.has_rightful_answers(before, after, tx),
+    )
+    proved require kept_answers
 
     kept_transfer_authors = tx.keeps_rule(
       "whoever writes for either side of a transfer is recorded as an author",

@@ -512,6 +512,24 @@ fn reword_transfer(edit db: State) { db.transfer_grounds.put(sale, text_for("ald
 fn withdraw_transfer(edit db: State) {
   db.transfers.remove(sale)
   db.transfer_grounds.remove(sale)
+  db.answers.remove(sale)
+}
+
+const agreement = Answer { stance: :agreed, authors: ["bo"], by: "bo", at: Moment.epoch() }
+
+fn set_answer(edit db: State, answer: Answer?) {
+  _ = db.transfers.update(sale, it => { it.answer = answer })
+}
+
+fn agree(edit db: State) {
+  set_answer(edit db, agreement)
+  db.answers.put(sale, text_for("brim"))
+}
+
+fn with_answer() -> State {
+  var db = with_transfer()
+  agree(edit db)
+  db
 }
 
 test "only the buyer's owner asks for a transfer, and only in time" {
@@ -550,11 +568,40 @@ test "a transfer fits the recorded shares, and keeps its amount and its date" {
   expect broken_rule(with_transfer(), "ann", db => db.transfers.put(sale, changed)) == rule
 }
 
+const not_the_seller = "only the seller's owner answers a transfer, and only while it's waiting"
+
+test "only the seller's owner answers a transfer, and only while it's waiting" {
+  rule = not_the_seller
+  expect broken_rule(with_transfer(), "bo", deadline + 1h, agree) == ""
+  expect broken_rule(with_answer(), "ann", withdraw_transfer) == ""
+
+  other = each("ann", "office")
+  expect broken_rule(with_transfer(), other, db => set_answer(edit db, agreement)) == rule
+  expect broken_rule(with_answer(), other, db => set_answer(edit db, none)) == rule
+  expect broken_rule(with_answer(), other, db => db.answers.put(sale, text_for("brim", "No.")))
+    == rule
+  expect broken_rule(with_answer(), other, db => db.answers.remove(sale)) == rule
+  expect broken_rule(published_for_two(), "ann", db => {
+    lodge_transfer(edit db)
+    set_answer(edit db, agreement)
+  }) == rule
+
+  var lapsed = with_transfer()
+  set_stage(edit lapsed, :withdrawn("Oops."))
+  expect broken_rule(lapsed, "bo", agree) == rule
+}
+
 test "whoever writes for either side of a transfer is recorded as an author" {
   rule = "whoever writes for either side of a transfer is recorded as an author"
   var db = with_transfer()
   db.representatives.put(("bea", "alda"), named)
   expect broken_rule(db, "bea", reword_transfer) == rule
+
+  var answered = with_answer()
+  answered.representatives.put(("bob", "brim"), named)
+  expect broken_rule(answered, "bob", it => it.answers.put(sale, text_for("brim", "No."))) == rule
+  replaced: Answer? = each(none, some(Answer { ..agreement, authors: ["bob"] }))
+  expect broken_rule(answered, "bob", it => set_answer(edit it, replaced)) == rule
   expect broken_rule(db, "bea", it => it.transfers.put(sale, Transfer {
     ..transfer,
     authors: ["bea"],
@@ -564,10 +611,15 @@ test "whoever writes for either side of a transfer is recorded as an author" {
 test "a transfer's texts are deleted with it or its decision" {
   rule = "a transfer's texts are deleted with it or its decision"
   expect broken_rule(with_transfer(), "ann", db => db.transfers.remove(sale)) == rule
+  expect broken_rule(with_answer(), "ann", db => {
+    db.transfers.remove(sale)
+    db.transfer_grounds.remove(sale)
+  }) == rule
 }
 
 test "each of a transfer's texts is kept for its own side" {
   rule = "each of a transfer's texts is kept for its own side"
   expect broken_rule(with_transfer(), "ann", db => db.transfer_grounds.put(sale, text_for("brim")))
     == rule
+  expect broken_rule(with_answer(), "bo", db => db.answers.put(sale, text_for("alda"))) == rule
 }

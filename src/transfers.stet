@@ -9,7 +9,11 @@ import ./account
 import ./figures
 import ./notices
 import ./objections { Statement }
-import ./state { State, TransferKey }
+import ./state { Answer, State, TransferKey }
+
+pub type Stance = state.Stance
+
+const time_to_answer = 7 * 24h
 
 // One side's text. `by` is the name of whoever sent it.
 pub data Writing { text: Statement, by: Text, at: Moment }
@@ -22,7 +26,10 @@ pub data TransferObjection {
   seller: Vessel,
   amount: Amount,
   grounds: Writing?,
-  is_live: Bool,  // false once its list is final or withdrawn
+  stance: Stance?,
+  answer: Writing?,
+  wait_ends: Moment?,  // none between one owner's vessels
+  is_live: Bool,       // false once its list is final or withdrawn
 }
 
 pub fn key_of(seen: TransferObjection) -> TransferKey {
@@ -44,8 +51,21 @@ pub fn shown(db: State, user: User, key: TransferKey, saved: state.Transfer) -> 
     seller: figures.published_vessel(db, (key.0, key.2), seller),
     amount: saved.amount,
     grounds: writing(db, user, db.transfer_grounds.get(key), lodged_by, saved.lodged_at),
+    stance: saved.answer?.stance,
+    answer: if saved.answer is some(it) {
+      writing(db, user, db.answers.get(key), it.by, it.at)
+    } else {
+      none
+    },
+    wait_ends: wait_ends(saved, buyer, seller),
     is_live: db.lists.get(key.0)?.stage is some(:provisional(_)),
   }
+}
+
+// When a transfer can be upheld without its seller's answer. An owner doesn't wait for themselves.
+pub fn wait_ends(saved: state.Transfer, buyer: state.Vessel, seller: state.Vessel) -> Moment? {
+  if buyer.owner_id == seller.owner_id { return none }
+  saved.lodged_at + time_to_answer
 }
 
 // Someone who may not read a text isn't told who wrote it either.
@@ -86,6 +106,7 @@ export mutation lodge(
   db.transfers.insert(key, saved)
   db.transfer_grounds.put(key, Private(buyer.owner_id, grounds))
   news = "An objection asks for share to be moved {route(buyer, seller)}."
+    + invitation_to_answer(saved, buyer, seller)
   notices.to_owners(db, edit tx, list_id, [seller.owner_id], "a transfer has been lodged", news)
 }
 
@@ -119,10 +140,40 @@ export mutation withdraw(user: User, edit db: State, edit tx: Tx, seen: Seen<Tra
   seen.check_unchanged(shown(db, user, key, undecided(db, key)))
   db.transfers.remove(key)
   db.transfer_grounds.remove(key)
+  db.answers.remove(key)
   (buyer, seller) = access.vessels_of(db, key)
   news = "The transfer {route(buyer, seller)} has been withdrawn."
   notices.to_owners(db, edit tx, key.0, [seller.owner_id], "a transfer has been withdrawn", news)
 }
+
+// ## The seller
+
+// This is allowed after the deadline, since a transfer may be lodged at its last minute.
+export mutation answer(
+  user: User,
+  edit db: State,
+  edit tx: Tx,
+  seen: Seen<TransferObjection>,
+  stance: Stance,
+  reasons: Statement,
+) {
+  key = key_of(seen.value)
+  seller = access.vessel_to_answer_for(db, user, key.0, key.2)
+  saved = undecided(db, key)
+  current = shown(db, user, key, saved)
+  if current.wait_ends is none {
+    fail calls.invalid("A transfer between one owner's vessels needs no answer.")
+  }
+
+  seen.check_unchanged(current)
+  var authors: List<Text> = saved.answer?.authors else []
+  if not authors.has(user.id) { authors.push(user.id) }
+  given = Answer { stance, authors, by: user.id, at: tx.now }
+  db.transfers.put(key, state.Transfer { ..saved, answer: given })
+  db.answers.put(key, Private(seller.owner_id, reasons))
+}
+
+// ## What the steps share
 
 fn undecided(db: State, key: TransferKey) -> state.Transfer {
   db.transfers.get(key) else fail calls.not_found(access.withdrawn_objection)
@@ -130,4 +181,15 @@ fn undecided(db: State, key: TransferKey) -> state.Transfer {
 
 pub fn route(buyer: state.Vessel, seller: state.Vessel) -> Text {
   "from {seller.name} to {buyer.name}"
+}
+
+// A sentence for the end of a mail, if the seller has yet to be heard.
+pub fn invitation_to_answer(
+  saved: state.Transfer,
+  buyer: state.Vessel,
+  seller: state.Vessel,
+) -> Text {
+  if saved.answer is not none { return "" }
+  time = notices.in_icelandic_time(wait_ends(saved, buyer, seller) else return "")
+  " The seller may agree or dispute it. The office needn't wait for that after {time}."
 }

@@ -1,10 +1,11 @@
 import tasks
-import server/scenarios { kill, start }
+import server/scenarios { kill, move_clock, start, stored_rows }
 import ../share/fleet { Entry }
 import ./account { signed_in }
 import ./helpers { Desk, Harbor, cod, cod_fleet, harbor, pass_deadline }
 import ./main { play }
 import ./lists
+import ./publishing
 import ./vessels
 
 test "a transfer is seen by both sides and the office, but its text not by the seller"
@@ -111,5 +112,93 @@ test "when two colleagues lodge a transfer at once, one is told of the other" wi
     refused = replies.find_where(reply => reply.contains("already a transfer"))
       else panic("both were saved")
     expect desk.transfer(eyri, 1004, 1005).amount == amounts[1 - refused]
+  })
+}
+
+// ## The seller's answer
+
+test "a seller answers, even after the deadline, and the buyer sees only which they chose"
+    with scenarios {
+  play(() => {
+    Harbor { desk, drangur, eyri, .. } = harbor()
+    desk.lodge_transfer(eyri, 2, 1004, 1005)
+    desk.answer(drangur, 1004, 1005)
+    expect desk.transfer(eyri, 1004, 1005).stance == :agreed
+
+    pass_deadline()
+    colleague = desk.representative("dora", "Drangur ehf.")
+    desk.answer(colleague, 1004, 1005, stance: :disputed, reasons: "never paid")
+    for reader in [drangur, desk.office] {
+      seen = desk.transfer(reader, 1004, 1005)
+      expect seen.answer?.text == "never paid" and seen.answer?.by == "dora"
+    }
+
+    buyers_view = desk.transfer(eyri, 1004, 1005)
+    expect buyers_view.stance == :disputed and buyers_view.answer is none
+
+    desk.office.send(Server.publishing.withdraw(desk.id, "A vessel was left out."))
+    expect desk.answer(drangur, 1004, 1005) fails e
+      and e.message == "The office has withdrawn this list."
+  })
+}
+
+test "nobody else answers for the seller, and one owner's vessels need no answer" with scenarios {
+  play(() => {
+    Harbor { desk, bara, drangur, eyri, .. } = harbor()
+    desk.lodge_transfer(eyri, 2, 1004, 1005)
+    for other in [eyri, bara, desk.office] {
+      seen = Seen.of(desk.transfer(each(drangur, eyri, desk.office), 1004, 1005))
+      expect other.send(Server.transfers.answer(seen, :agreed, "Yes.")) fails e
+        and e.message == "Only someone who acts for the seller can answer a transfer."
+    }
+
+    desk.lodge_transfer(drangur, 3, 1004, 1006)
+    expect desk.transfer(drangur, 1004, 1006).wait_ends is none
+    expect desk.answer(drangur, 1004, 1006) fails e and e.message.contains("needs no answer")
+  })
+}
+
+test "a transfer that's lodged again has no answer and a new seven days, but an amended one doesn't"
+    with scenarios {
+  play(() => {
+    Harbor { desk, drangur, eyri, .. } = harbor()
+    desk.lodge_transfer(eyri, 12.5, 1004, 1005)
+    late_copy =
+      Server.transfers.answer(Seen.of(desk.transfer(drangur, 1004, 1005)), :agreed, "Yes.")
+    desk.answer(drangur, 1004, 1005)
+    answered = desk.transfer(drangur, 1004, 1005)
+    move_clock(1h)
+    _ = eyri.send(
+      Server.transfers.amend(desk.id, 1005, 1004, Edit.of("contract 17", "contract 18"))
+    )
+    expect desk.transfer(drangur, 1004, 1005) == answered
+
+    expect stored_rows("answers").size == 1
+    desk.withdraw_transfer(eyri, 1004, 1005)
+    expect stored_rows("answers").is_empty()
+    expect drangur.send(late_copy) fails e and e.message == "That objection has been withdrawn."
+    desk.lodge_transfer(eyri, 2, 1004, 1005)
+    expect drangur.send(late_copy) fails e and e.message.contains("changed since you saw it")
+
+    again = desk.transfer(desk.office, 1004, 1005)
+    lodged_at = again.grounds?.at else panic("the office reads it")
+    expect again.stance is none and again.answer is none and again.wait_ends == lodged_at + 168h
+    expect answered.wait_ends is some(earlier) and lodged_at + 168h >= earlier + 1h
+  })
+}
+
+test "when two of the seller's people answer at once, one is told of the other" with scenarios {
+  play(() => {
+    Harbor { desk, drangur, eyri, .. } = harbor()
+    desk.lodge_transfer(eyri, 2, 1004, 1005)
+    colleagues = [drangur, desk.representative("dora", "Drangur ehf.")]
+    seen = Seen.of(desk.transfer(drangur, 1004, 1005))
+    replies = tasks.map_index(
+      2,
+      i => colleagues[i].post_call(Server.transfers.answer(seen, Stance.all[i], "So we say.")),
+    )
+    refused = replies.find_where(reply => reply.contains("changed since you saw it"))
+      else panic("both were saved")
+    expect desk.transfer(eyri, 1004, 1005).stance == Stance.all[1 - refused]
   })
 }
