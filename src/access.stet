@@ -206,3 +206,26 @@ pub fn vessels_of(db: State, key: TransferKey) -> (state.Vessel, state.Vessel) {
   seller = db.vessels.get((key.0, key.2)) else panic("a published list keeps its vessels")
   (buyer, seller)
 }
+
+fn has_part_in_transfer(db: State, user_id: Str, key: TransferKey, transfer: Transfer) -> Bool {
+  (buyer, seller) = vessels_of(db, key)
+  transfer.authors.has(user_id)
+    or (transfer.answer is some(answer) and answer.authors.has(user_id))
+    or db.representatives.has((user_id, buyer.owner_id))
+    or db.representatives.has((user_id, seller.owner_id))
+}
+
+pub fn may_decide_transfer(db: State, user: User, key: TransferKey, transfer: Transfer) -> Bool {
+  is_office(user) and not has_part_in_transfer(db, user.id, key, transfer)
+}
+
+// A transfer that this officer may decide, on a list that's still provisional.
+pub fn transfer_to_decide(db: State, officer: Staff, tx: Tx, key: TransferKey) -> Transfer {
+  _ = provisional(db, officer, key.0)
+  transfer = db.transfers.get(key) else fail calls.not_found(withdrawn_objection)
+  if has_part_in_transfer(db, tx.user_id, key, transfer) {
+    fail calls.forbidden("You have acted for the buyer or the seller, so another officer has to decide.")
+  }
+
+  transfer
+}

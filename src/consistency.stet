@@ -97,7 +97,9 @@ pub fn texts_are_their_owners(before: State, after: State) -> Bool {
 
 pub fn transfer_texts_are_their_sides(before: State, after: State) -> Bool {
   are_kept_for(after, before.transfer_grounds, after.transfer_grounds, key => key.1)
+    and are_kept_for(after, before.buyer_replies, after.buyer_replies, key => key.1)
     and are_kept_for(after, before.answers, after.answers, key => key.2)
+    and are_kept_for(after, before.seller_replies, after.seller_replies, key => key.2)
 }
 
 type TransferTexts = store.Table<TransferKey, Private<Statement>>

@@ -7,6 +7,7 @@ import ./audit
 import ./notices
 import ./objections { Objection, Statement, Verdict }
 import ./state { Decision, State, VesselKey }
+import ./transfers { TransferObjection }
 
 export mutation decide(
   officer: Staff,
@@ -59,4 +60,71 @@ export mutation reopen(officer: Staff, edit db: State, edit tx: Tx, seen: Seen<O
   db.replies.remove(key)
   news = "The office has taken back its decision about {vessel.name}, and will decide again."
   notices.to_owners(db, edit tx, key.0, [vessel.owner_id], "your objection has been reopened", news)
+}
+
+// ## Transfers
+
+// This looks at no other objection. Whether those that are upheld fit together is only asked of the
+// final list, or else the order of deciding would matter.
+export mutation decide_transfer(
+  officer: Staff,
+  edit db: State,
+  edit tx: Tx,
+  seen: Seen<TransferObjection>,
+  verdict: Verdict,
+  to_buyer: Statement,
+  to_seller: Statement?,
+) {
+  key = transfers.key_of(seen.value)
+  saved = access.transfer_to_decide(db, officer, tx, key)
+  if saved.decision is not none {
+    fail calls.invalid("This objection has already been decided.")
+  }
+
+  seen.check_unchanged(transfers.shown(db, User.of_staff(officer), key, saved))
+  (buyer, seller) = access.vessels_of(db, key)
+  if (to_seller is none) != (buyer.owner_id == seller.owner_id) {
+    fail calls.invalid("Give each owner one set of reasons.")
+  }
+
+  if verdict is :upheld
+      and saved.answer is none
+      and transfers.wait_ends(saved, buyer, seller) is some(end)
+      and tx.now < end {
+    time = notices.in_icelandic_time(end)
+    fail calls.invalid("The seller hasn't answered, so this can't be upheld until {time}.")
+  }
+
+  decision = Decision { verdict, by: tx.user_id, at: tx.now }
+  db.transfers.put(key, state.Transfer { ..saved, decision })
+  db.buyer_replies.put(key, Private(buyer.owner_id, to_buyer))
+  if to_seller is some(reply) { db.seller_replies.put(key, Private(seller.owner_id, reply)) }
+  news = "The office has decided the transfer {transfers.route(buyer, seller)}."
+  both = [buyer.owner_id, seller.owner_id]
+  notices.to_owners(db, edit tx, key.0, both, "a transfer has been decided", news)
+}
+
+// The seller's answer is kept. If there's none, their seven days start again.
+export mutation reopen_transfer(
+  officer: Staff,
+  edit db: State,
+  edit tx: Tx,
+  seen: Seen<TransferObjection>,
+) {
+  key = transfers.key_of(seen.value)
+  saved = access.transfer_to_decide(db, officer, tx, key)
+  if saved.decision is none {
+    fail calls.invalid("This objection is already waiting for a decision.")
+  }
+
+  seen.check_unchanged(transfers.shown(db, User.of_staff(officer), key, saved))
+  reopened = state.Transfer { ..saved, decision: none, reopened_at: tx.now }
+  db.transfers.put(key, reopened)
+  db.buyer_replies.remove(key)
+  db.seller_replies.remove(key)
+  (buyer, seller) = access.vessels_of(db, key)
+  news = "The office will decide the transfer {transfers.route(buyer, seller)} again."
+    + transfers.invitation_to_answer(reopened, buyer, seller)
+  both = [buyer.owner_id, seller.owner_id]
+  notices.to_owners(db, edit tx, key.0, both, "a transfer has been reopened", news)
 }

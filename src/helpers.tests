@@ -54,6 +54,9 @@ pub fn Desk.publish(self) {
   @office.send(Server.publishing.provisional(Seen.of(@sheet().version), march(2)))
 }
 
+// Moves the clock on to this hour of a day in March.
+pub fn skip_to(day: Int, hour: Int) { move_clock(march(day) + 1h * (hour - 12) - Clock.now()) }
+
 pub fn pass_deadline() { move_clock(27h) }
 
 pub fn Desk.sheet(self) -> Sheet { @office.send(Server.lists.one(@id)) }
@@ -143,6 +146,17 @@ pub fn Desk.answer(
 
 pub fn Desk.withdraw_transfer(self, member: TestClient, seller: Int, buyer: Int) {
   member.send(Server.transfers.withdraw(Seen.of(@transfer(member, seller, buyer))))
+}
+
+pub fn Desk.decide_transfer(self, seller: Int, buyer: Int, verdict: Verdict) {
+  seen = @transfer(@office, seller, buyer)
+  to_seller: Statement? =
+    if seen.buyer.owner == seen.seller.owner { none } else { "bank record accepted" }
+  @office.send(Server.deciding.decide_transfer(Seen.of(seen), verdict, "no signature", to_seller))
+}
+
+pub fn Desk.reopen_transfer(self, seller: Int, buyer: Int) {
+  @office.send(Server.deciding.reopen_transfer(Seen.of(@transfer(@office, seller, buyer))))
 }
 
 // What an officer's page would send to publish the final list now.

@@ -127,12 +127,11 @@ export mutation withdraw(user: User, edit db: State, seen: Seen<Objection>) {
 
 fn undecided(db: State, key: VesselKey) -> state.Objection {
   saved = db.objections.get(key) else fail calls.not_found(access.withdrawn_objection)
-  if saved.decision is not none {
-    fail calls.invalid("The office has decided this objection, so it can't be changed.")
-  }
-
+  if saved.decision is not none { fail calls.invalid(already_decided) }
   saved
 }
+
+pub const already_decided = "The office has decided this objection, so it can't be changed."
 
 pub fn check_in_time(db: State, user: User, tx: Tx, list_id: Str) {
   if not access.list(db, user, list_id).stage.takes_objections(tx.now) {

@@ -80,7 +80,14 @@ pub data Objection {
 pub type TransferKey = (Text, VesselNumber, VesselNumber)
 
 // An objection that moves share between two vessels. Its `authors` wrote for the buyer.
-pub data Transfer { amount: Amount, authors: List<Text>, lodged_at: Moment, answer: Answer? = none }
+pub data Transfer {
+  amount: Amount,
+  authors: List<Text>,
+  lodged_at: Moment,
+  answer: Answer? = none,
+  decision: Decision? = none,
+  reopened_at: Moment? = none,
+}
 
 pub type Stance = agreed | disputed
 
@@ -120,9 +127,11 @@ pub type State {
 
   // A transfer's texts that belong to the buyer's owner.
   pub transfer_grounds: store.Table<TransferKey, Private<Statement>> = store.Table(),
+  pub buyer_replies: store.Table<TransferKey, Private<Statement>> = store.Table(),
 
-  // And those that belong to the seller's.
+  // And those that belong to the seller's. There are none if that's the same owner.
   pub answers: store.Table<TransferKey, Private<Statement>> = store.Table(),
+  pub seller_replies: store.Table<TransferKey, Private<Statement>> = store.Table(),
 }
 
 pub State is store.Tables
@@ -160,7 +169,9 @@ pub State is saved_state.Stored {
       replies: _,
       transfers: _,
       transfer_grounds: _,
+      buyer_replies: _,
       answers: _,
+      seller_replies: _,
     } = after
 
     is_office = tx.role >= Role.officer.rank()
@@ -257,6 +268,24 @@ pub State is saved_state.Stored {
       transfer_procedure.records_authors(before, after, tx),
     )
     proved require kept_transfer_authors
+
+    kept_transfer_decisions = tx.keeps_rule(
+      "only an officer with no part on either side decides a transfer",
+      transfer_procedure.has_impartial_decisions(before, after, tx),
+    )
+    proved require kept_transfer_decisions
+
+    kept_transfer_signatures = tx.keeps_rule(
+      "a transfer records who decided it and when, and when it was reopened",
+      transfer_procedure.signs_decisions(before, after, tx),
+    )
+    proved require kept_transfer_signatures
+
+    kept_hearings = tx.keeps_rule(
+      "no transfer is upheld before its seller has answered, or had seven days to",
+      transfer_procedure.hears_sellers(before, after, tx.now),
+    )
+    proved require kept_hearings
 
     kept_transfer_deletions = tx.keeps_rule(
       "a transfer's texts are deleted with it or its decision",

@@ -608,6 +608,82 @@ test "whoever writes for either side of a transfer is recorded as an author" {
   })) == rule
 }
 
+fn decide_transfer(edit db: State, verdict: Verdict, at: Moment = Moment.epoch()) {
+  _ = db.transfers.update(sale, it => { it.decision = Decision { verdict, by: "office", at } })
+}
+
+fn reject_transfer(edit db: State) { decide_transfer(edit db, :rejected) }
+
+fn reopen_transfer(edit db: State, at: Moment?) {
+  _ = db.transfers.update(sale, it => {
+    it.decision = none
+    it.reopened_at = at
+  })
+}
+
+fn with_rejection() -> State {
+  var db = with_transfer()
+  reject_transfer(edit db)
+  db
+}
+
+test "a transfer that has been decided can't be reworded, answered or withdrawn" {
+  expect broken_rule(with_rejection(), "ann", reword_transfer) != ""
+  expect broken_rule(with_rejection(), "ann", withdraw_transfer) != ""
+  expect broken_rule(with_rejection(), "bo", agree) == not_the_seller
+}
+
+test "only an officer with no part on either side decides a transfer" {
+  rule = "only an officer with no part on either side decides a transfer"
+  expect broken_rule(with_answer(), "office", reject_transfer) == ""
+  expect broken_rule(with_answer(), "sam", reject_transfer) == rule
+  expect broken_rule(with_answer(), "ann", db => db.buyer_replies.put(sale, text_for("alda")))
+    == rule
+  expect broken_rule(with_answer(), "bo", db => db.seller_replies.put(sale, text_for("brim")))
+    == rule
+
+  var db = with_answer()
+  match each(0..5) {
+    0 => db.transfers.put(sale, Transfer { ..transfer, authors: ["ann", "office"] })
+    1 => set_answer(edit db, Answer { ..agreement, authors: ["office", "bo"] })
+    2 => db.representatives.put(("office", "alda"), named)
+    3 => db.representatives.put(("office", "brim"), named)
+    else => set_stage(edit db, :withdrawn("Oops."))
+  }
+
+  expect broken_rule(db, "office", reject_transfer) == rule
+}
+
+test "a transfer records who decided it and when, and when it was reopened" {
+  rule = "a transfer records who decided it and when, and when it was reopened"
+  expect broken_rule(with_transfer(), "office", deadline, reject_transfer) == rule
+  expect broken_rule(with_rejection(), "office", deadline, db => reopen_transfer(edit db, deadline))
+    == ""
+  at: Moment? = each(none, some(deadline - 1ms))
+  expect broken_rule(with_rejection(), "office", deadline, db => reopen_transfer(edit db, at))
+    == rule
+  expect broken_rule(with_transfer(), "office", deadline, db => reopen_transfer(edit db, deadline))
+    == rule
+}
+
+fn rule_broken_by_upholding(before: State, now: Moment) -> Text {
+  broken_rule(before, "office", now, db => decide_transfer(edit db, :upheld, at: now))
+}
+
+test "no transfer is upheld before its seller has answered, or had seven days to" {
+  rule = "no transfer is upheld before its seller has answered, or had seven days to"
+  week_later = Moment.epoch() + 7 * 24h
+  expect rule_broken_by_upholding(with_answer(), Moment.epoch()) == ""
+  expect rule_broken_by_upholding(with_transfer(), week_later - 1ms) == rule
+  expect rule_broken_by_upholding(with_transfer(), week_later) == ""
+  expect rule_broken_by_upholding(with_rejection(), week_later) == rule
+
+  var reopened = with_transfer()
+  reopen_transfer(edit reopened, week_later)
+  expect rule_broken_by_upholding(reopened, week_later + 7 * 24h - 1ms) == rule
+  expect rule_broken_by_upholding(reopened, week_later + 7 * 24h) == ""
+}
+
 test "a transfer's texts are deleted with it or its decision" {
   rule = "a transfer's texts are deleted with it or its decision"
   expect broken_rule(with_transfer(), "ann", db => db.transfers.remove(sale)) == rule
@@ -615,6 +691,15 @@ test "a transfer's texts are deleted with it or its decision" {
     db.transfers.remove(sale)
     db.transfer_grounds.remove(sale)
   }) == rule
+
+  var decided = with_rejection()
+  if each(true, false) {
+    decided.buyer_replies.put(sale, text_for("alda"))
+  } else {
+    decided.seller_replies.put(sale, text_for("brim"))
+  }
+
+  expect broken_rule(decided, "office", db => reopen_transfer(edit db, Moment.epoch())) == rule
 }
 
 test "each of a transfer's texts is kept for its own side" {
@@ -622,4 +707,8 @@ test "each of a transfer's texts is kept for its own side" {
   expect broken_rule(with_transfer(), "ann", db => db.transfer_grounds.put(sale, text_for("brim")))
     == rule
   expect broken_rule(with_answer(), "bo", db => db.answers.put(sale, text_for("alda"))) == rule
+  expect broken_rule(with_answer(), "office", db => db.buyer_replies.put(sale, text_for("brim")))
+    == rule
+  expect broken_rule(with_answer(), "office", db => db.seller_replies.put(sale, text_for("alda")))
+    == rule
 }

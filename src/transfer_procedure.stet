@@ -1,5 +1,6 @@
 // How a transfer's rows may change. `State.rules` makes these tests after every change.
 import server/saved_state { Tx }
+import ./roles { Role }
 import ./state { State, Transfer, TransferKey }
 
 fn acts_for(db: State, tx: Tx, list_id: Str, number: Int) -> Bool {
@@ -24,6 +25,7 @@ fn may_plead(before: State, tx: Tx, key: TransferKey, is_withdrawal: Bool) -> Bo
   acts_for(before, tx, key.0, key.1)
     and before.lists.get(key.0)?.stage is some(:provisional(deadline))
     and (is_withdrawal or tx.now < deadline)
+    and before.transfers.get(key)?.decision is none
 }
 
 // A seller's answer and their seven days would mean nothing if either of these could be changed.
@@ -60,12 +62,61 @@ fn may_answer(before: State, tx: Tx, key: TransferKey) -> Bool {
   acts_for(before, tx, key.0, key.2)
     and not is_within_one_owner(before, key)
     and before.lists.get(key.0)?.stage is some(:provisional(_))
-    and before.transfers.has(key)
+    and before.transfers.get(key) is some(transfer)
+    and transfer.decision is none
+}
+
+pub fn hears_sellers(before: State, after: State, now: Moment) -> Bool {
+  after.transfers.all_changes(before.transfers, (key, earlier, later) => {
+    later?.decision?.verdict != :upheld
+      or earlier?.decision == later?.decision
+      or is_within_one_owner(before, key)
+      or (earlier is some(waiting) and has_been_heard(waiting, now))
+  })
+}
+
+// A seller can't answer while a transfer stands rejected, so that time doesn't count.
+fn has_been_heard(transfer: Transfer, now: Moment) -> Bool {
+  transfer.decision is none
+    and (transfer.answer is not none or now >= (transfer.reopened_at else transfer.lodged_at) + 168h)
 }
 
 fn is_within_one_owner(db: State, key: TransferKey) -> Bool {
   db.vessels.get((key.0, key.1)) is some(buyer)
     and db.vessels.get((key.0, key.2))?.owner_id == buyer.owner_id
+}
+
+// ## Decisions
+
+pub fn has_impartial_decisions(before: State, after: State, tx: Tx) -> Bool {
+  after.buyer_replies.all_changes(before.buyer_replies, (key, _, _) => may_decide(before, tx, key))
+    and after.seller_replies.all_changes(before.seller_replies, (key, _, _) => may_decide(before, tx, key))
+    and after.transfers.all_changes(before.transfers, (key, earlier, later) => {
+      earlier?.decision == later?.decision or may_decide(before, tx, key)
+    })
+}
+
+// Whether this change may decide a transfer, or take its decision back.
+fn may_decide(before: State, tx: Tx, key: TransferKey) -> Bool {
+  tx.role >= Role.officer.rank()
+    and before.lists.get(key.0)?.stage is some(:provisional(_))
+    and before.transfers.get(key) is some(transfer)
+    and not transfer.authors.has(tx.user_id)
+    and not (transfer.answer is some(answer) and answer.authors.has(tx.user_id))
+    and not acts_for(before, tx, key.0, key.1)
+    and not acts_for(before, tx, key.0, key.2)
+}
+
+// The seller's seven days start again at `reopened_at`, so that's set by a reopening and nothing else.
+pub fn signs_decisions(before: State, after: State, tx: Tx) -> Bool {
+  after.transfers.all_changes(before.transfers, (_, earlier, later) => {
+    transfer = later else return true
+    is_reopened = earlier?.decision is not none and transfer.decision is none
+    is_signed = transfer.decision is not some(decision)
+      or earlier?.decision == decision
+      or (decision.by == tx.user_id and decision.at == tx.now)
+    is_signed and transfer.reopened_at == if is_reopened { some(tx.now) } else { earlier?.reopened_at }
+  })
 }
 
 // ## Texts
@@ -93,7 +144,10 @@ fn keeps_authors(earlier: Transfer, later: Transfer) -> Bool {
 }
 
 pub fn deletes_ended_texts(before: State, after: State) -> Bool {
-  after.transfers.all_changes(before.transfers, (key, _, later) => {
-    later is not none or not (after.transfer_grounds.has(key) or after.answers.has(key))
+  after.transfers.all_changes(before.transfers, (key, earlier, later) => {
+    has_pleas = after.transfer_grounds.has(key) or after.answers.has(key)
+    has_replies = after.buyer_replies.has(key) or after.seller_replies.has(key)
+    (later is not none or not has_pleas)
+      and (earlier?.decision is none or later?.decision is not none or not has_replies)
   })
 }

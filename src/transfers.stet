@@ -8,7 +8,7 @@ import ./access
 import ./account
 import ./figures
 import ./notices
-import ./objections { Statement }
+import ./objections { Statement, Verdict }
 import ./state { Answer, State, TransferKey }
 
 pub type Stance = state.Stance
@@ -17,6 +17,15 @@ const time_to_answer = 7 * 24h
 
 // One side's text. `by` is the name of whoever sent it.
 pub data Writing { text: Statement, by: Text, at: Moment }
+
+// `by` is the officer's name. Between one owner's vessels there are only the reasons to the buyer.
+pub data TransferRuling {
+  verdict: Verdict,
+  to_buyer: Statement?,
+  to_seller: Statement?,
+  by: Text,
+  at: Moment,
+}
 
 // A transfer as someone saw it. What's only for one side is none for the other. A mutation that
 // takes one refuses if any of it has changed since.
@@ -29,7 +38,10 @@ pub data TransferObjection {
   stance: Stance?,
   answer: Writing?,
   wait_ends: Moment?,  // none between one owner's vessels
-  is_live: Bool,       // false once its list is final or withdrawn
+  ruling: TransferRuling?,
+  reopened_at: Moment?,
+  is_live: Bool,  // false once its list is final or withdrawn
+  may_decide: Bool,
 }
 
 pub fn key_of(seen: TransferObjection) -> TransferKey {
@@ -58,14 +70,23 @@ pub fn shown(db: State, user: User, key: TransferKey, saved: state.Transfer) -> 
       none
     },
     wait_ends: wait_ends(saved, buyer, seller),
+    ruling: saved.decision.map(it => TransferRuling {
+      verdict: it.verdict,
+      to_buyer: readable(db, user, db.buyer_replies.get(key)),
+      to_seller: readable(db, user, db.seller_replies.get(key)),
+      by: account.name_of(db, it.by),
+      at: it.at,
+    }),
+    reopened_at: saved.reopened_at,
     is_live: db.lists.get(key.0)?.stage is some(:provisional(_)),
+    may_decide: access.may_decide_transfer(db, user, key, saved),
   }
 }
 
 // When a transfer can be upheld without its seller's answer. An owner doesn't wait for themselves.
 pub fn wait_ends(saved: state.Transfer, buyer: state.Vessel, seller: state.Vessel) -> Moment? {
   if buyer.owner_id == seller.owner_id { return none }
-  saved.lodged_at + time_to_answer
+  (saved.reopened_at else saved.lodged_at) + time_to_answer
 }
 
 // Someone who may not read a text isn't told who wrote it either.
@@ -176,7 +197,9 @@ export mutation answer(
 // ## What the steps share
 
 fn undecided(db: State, key: TransferKey) -> state.Transfer {
-  db.transfers.get(key) else fail calls.not_found(access.withdrawn_objection)
+  saved = db.transfers.get(key) else fail calls.not_found(access.withdrawn_objection)
+  if saved.decision is not none { fail calls.invalid(objections.already_decided) }
+  saved
 }
 
 pub fn route(buyer: state.Vessel, seller: state.Vessel) -> Text {
