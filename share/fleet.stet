@@ -80,6 +80,9 @@ pub fn clashes(vessels: [Vessel], corrections: [Correction], transfers: [Transfe
     .sorted_by(it => it.vessel.number)
 }
 
+pub const clash_advice =
+  "A final share has to be from 0 to 1,000,000, so a decision has to be changed first."
+
 pub fn Clash.sentence(self) -> Text {
   sign = if @share < 0 { "−" } else { "" }
   digits = @share.abs().text().without_trailing_zeros().with_commas()

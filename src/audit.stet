@@ -4,10 +4,10 @@
 //
 // These aren't invariants, since a later change to the calculation must leave old lists standing.
 import ../share/allocation { Allocation, allocate }
-import ../share/fleet { Owner, Share, Vessel, VesselNumber }
+import ../share/fleet { Amount, Owner, Points, Share, Transfer, Vessel, VesselNumber }
 import ../share/spelling { look_key }
 import ../share/terms { Terms }
-import ./state { State, VesselKey }
+import ./state { State, TransferKey, VesselKey }
 
 pub fn provisionals_follow_records(before: State, after: State) -> Bool {
   after.provisionals.all_changes(before.provisionals, (id, _, publication) => {
@@ -52,23 +52,65 @@ pub fn tells_owners_apart(figures: Allocation) -> Bool {
 pub fn finals_follow_decisions(before: State, after: State) -> Bool {
   after.lists.all_changes(before.lists, (id, _, list) => {
     list?.stage != :final
-      or (after.finals.get(id) is some(it) and follows_decisions(after, id, it.terms, it.figures))
+      or (after.finals.get(id) is some(it)
+        and follows_decisions(after, id, it.terms, it.figures)
+        and it.transfers == upheld_transfers(after, id))
   })
 }
 
-// This looks each vessel's objection up, apart from the code that gathers the corrections.
+// This works each vessel's share out from the rows, apart from the code that publishes.
 pub fn follows_decisions(db: State, list_id: Str, terms: Terms, figures: Allocation) -> Bool {
   provisional = db.provisionals.get(list_id) else return false
-  settled = provisional.figures.vessels().map(vessel => as_decided(db, list_id, vessel))
-  is_all_decided(db, list_id) and figures == allocate(terms, settled)
+  (vessels, transfers) = (provisional.figures.vessels(), upheld_transfers(db, list_id))
+  settled = vessels.filter_map(vessel => as_decided(db, list_id, vessel, transfers))
+  is_all_decided(db, list_id) and settled.size == vessels.size and figures == allocate(terms, settled)
 }
 
 pub fn is_all_decided(db: State, list_id: Str) -> Bool {
+  are_corrections_decided(db, list_id) and are_transfers_decided(db, list_id)
+}
+
+pub fn are_corrections_decided(db: State, list_id: Str) -> Bool {
   db.objections.all().under(list_id).to_list().all(((_, it)) => it.decision is not none)
 }
 
-pub fn as_decided(db: State, list_id: Str, vessel: Vessel) -> Vessel {
-  Vessel { ..vessel, share: upheld_share(db, (list_id, vessel.number)) else vessel.share }
+pub fn are_transfers_decided(db: State, list_id: Str) -> Bool {
+  db.transfers.all().under(list_id).to_list().all(((_, it)) => it.decision is not none)
+}
+
+// Returns none if that leaves a share that no vessel can have.
+pub fn as_decided(db: State, list_id: Str, vessel: Vessel, transfers: [Transfer]) -> Vessel? {
+  bought = transfers.sum(it => if it.buyer == vessel.number { it.amount.units } else { 0 })
+  sold = transfers.sum(it => if it.seller == vessel.number { it.amount.units } else { 0 })
+  share = Points.units(before_transfers(db, list_id, vessel).units + bought - sold)
+  Vessel { ..vessel, share: try Share.of(share) }
+}
+
+fn before_transfers(db: State, list_id: Str, vessel: Vessel) -> Share {
+  upheld_share(db, (list_id, vessel.number)) else vessel.share
+}
+
+// The final shares add up to what they would have if no transfer had been upheld.
+pub fn finals_keep_total_share(before: State, after: State) -> Bool {
+  after.lists.all_changes(before.lists, (id, _, _) => {
+    published = after.finals.get(id)?.figures.vessels() else return true
+    recorded = after.provisionals.get(id)?.figures.vessels() else return true
+    published.sum(it => it.share.units) == recorded.sum(it => before_transfers(after, id, it).units)
+  })
+}
+
+pub fn upheld_transfers(db: State, list_id: Str) -> List<Transfer> {
+  db.transfers
+    .all()
+    .under(list_id)
+    .to_list()
+    .filter(((_, it)) => it.decision?.verdict == :upheld)
+    .map(((key, it)) => Transfer { buyer: key.1, seller: key.2, amount: it.amount })
+}
+
+pub fn upheld_amount(db: State, key: TransferKey) -> Amount? {
+  transfer = try db.transfers.get(key)
+  if transfer.decision?.verdict == :upheld { transfer.amount } else { none }
 }
 
 pub fn upheld_share(db: State, key: VesselKey) -> Share? {

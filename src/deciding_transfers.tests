@@ -28,6 +28,9 @@ test "a silent seller has seven days" with scenarios {
     skip_to(8, 9)
     move_clock(59m)
     expect desk.decide_transfer(1004, 1005, :upheld) fails e and e.message == must_wait_until("08")
+    expect desk.publish_final() fails e
+      and e.message
+        == "The transfer from vessel 1004 to vessel 1005 is still waiting for a decision."
     move_clock(1m)
     desk.decide_transfer(1004, 1005, :upheld)
   })

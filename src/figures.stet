@@ -3,7 +3,7 @@ import calls
 import codec
 import sha256
 import ../share/allocation { Allocation }
-import ../share/fleet { Correction, Owner, Vessel, VesselNumber }
+import ../share/fleet { Correction, Owner, Transfer, Vessel, VesselNumber }
 import ../share/spelling { look_key }
 import ../share/terms { Terms }
 import ./audit
@@ -47,35 +47,54 @@ pub fn look_alikes(figures: Allocation) -> List<List<Text>> {
 }
 
 // What a list's decisions come to. The figures keep the provisional list's names.
-pub data Settlement { upheld: List<Correction>, figures: Allocation }
+pub data Settlement { upheld: List<Correction>, transfers: List<Transfer>, figures: Allocation }
 
-// Fails if any objection is still waiting.
+// Fails if any objection is still waiting, or if those that are upheld leave a share out of range.
 pub fn settled(db: State, list_id: Str, terms: Terms) -> Settlement {
   claim if succeeds { audit.follows_decisions(db, list_id, terms, result.figures) }
+  claim if succeeds { result.transfers == audit.upheld_transfers(db, list_id) }
   claim if succeeds { consistency.are_sound(terms, result.figures) }
   claim if succeeds {
     db.provisionals.row(list_id) is some(it)
-      and result.figures == it.figures.upholding(terms, result.upheld)
+      and result.figures == it.figures.upholding(terms, result.upheld, transfers: result.transfers)
   }
 
-  upheld = upheld_corrections(db, list_id)
+  (upheld, transfers) = (upheld_corrections(db, list_id), upheld_transfers(db, list_id))
   earlier = db.provisionals.get(list_id) else panic("a provisional list is saved with its figures")
-  figures = earlier.figures.upholding(terms, upheld)
-  spec vessels = earlier.figures.vessels()
-  prove every i, it in vessels {
-    identical(fleet.corrected(vessels, upheld)[i], audit.as_decided(db, list_id, it))
+  vessels = earlier.figures.vessels()
+  clashes = fleet.clashes(vessels, upheld, transfers)
+  if not clashes.is_empty() {
+    fail calls.invalid("{clashes.map(it => it.sentence()).join(" ")} {fleet.clash_advice}")
   }
 
-  prove identical(
-    fleet.corrected(vessels, upheld),
-    vessels.map(it => audit.as_decided(db, list_id, it)),
-  )
-  proof consistency.allocation_is_sound(terms, fleet.corrected(vessels, upheld), figures)
-  Settlement { upheld, figures }
+  figures = earlier.figures.upholding(terms, upheld, transfers: transfers)
+  spec final = fleet.corrected(vessels, upheld, transfers: transfers)
+  prove every i, it in vessels {
+    identical(some(final[i]), audit.as_decided(db, list_id, it, transfers))
+  }
+
+  prove identical(final, vessels.filter_map(it => audit.as_decided(db, list_id, it, transfers)))
+  proof consistency.allocation_is_sound(terms, final, figures)
+  Settlement { upheld, transfers, figures }
+}
+
+fn upheld_transfers(db: State, list_id: Str) -> List<Transfer> {
+  claim succeeds == audit.are_transfers_decided(db, list_id)
+  claim if succeeds { identical(result, audit.upheld_transfers(db, list_id)) }
+
+  rows = db.transfers.all().under(list_id).to_list()
+  if rows.first_where(((_, it)) => it.decision is none) is some((key, _)) {
+    fail calls.invalid(
+      "The transfer from vessel {key.2} to vessel {key.1} is still waiting for a decision."
+    )
+  }
+
+  upheld = rows.filter(((_, it)) => it.decision?.verdict == :upheld)
+  upheld.map(((key, it)) => Transfer { buyer: key.1, seller: key.2, amount: it.amount })
 }
 
 fn upheld_corrections(db: State, list_id: Str) -> List<Correction> {
-  claim succeeds == audit.is_all_decided(db, list_id)
+  claim succeeds == audit.are_corrections_decided(db, list_id)
   claim if succeeds {
     every it in result { audit.upheld_share(db, (list_id, it.number)) == it.share }
   }

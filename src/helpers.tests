@@ -163,7 +163,10 @@ pub fn Desk.reopen_transfer(self, seller: Int, buyer: Int) {
 pub fn Desk.closing(self) -> Seen<Closing> {
   upheld = @office.send(Server.objections.all(@id)).filter(it => it.ruling?.verdict == :upheld)
   corrections = upheld.map(it => Correction { number: it.vessel.number, share: it.plea.share })
-  Seen.of(Closing { list_id: @id, upheld: corrections })
+  transfers = @transfers(@office)
+    .filter(it => it.ruling?.verdict == :upheld)
+    .map(it => Transfer { buyer: it.buyer.number, seller: it.seller.number, amount: it.amount })
+  Seen.of(Closing { list_id: @id, upheld: corrections, transfers })
 }
 
 pub fn Desk.publish_final(self) { @office.send(Server.publishing.final(@closing())) }
@@ -171,6 +174,10 @@ pub fn Desk.publish_final(self) { @office.send(Server.publishing.final(@closing(
 // Each vessel's kilograms, in the order of their numbers.
 pub fn Desk.kilograms(self) -> List<Int> {
   @sheet().figures.quotas().sorted_by(quota => quota.vessel.number).map(quota => quota.kg)
+}
+
+pub fn Desk.shares(self) -> List<Share> {
+  @sheet().figures.vessels().sorted_by(vessel => vessel.number).map(vessel => vessel.share)
 }
 
 // The rows of the table that has this label, with a bar between the cells that have any text.

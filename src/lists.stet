@@ -2,6 +2,7 @@
 import calls { Edit, Seen }
 import server/backend { Now, Staff, Tx, User }
 import ../share/allocation { Allocation }
+import ../share/fleet { Transfer }
 import ../share/spelling
 import ../share/stage { Stage }
 import ../share/terms { Terms }
@@ -43,6 +44,7 @@ fn summarize(db: State, user: User, id: Str, list: QuotaList) -> Summary {
       summary.own_totals = db.provisionals.read(id, it => totals_of(it.figures, owner_ids)) else []
       summary.waiting_objections =
         access.objections(db, user, id).count(((_, it)) => it.decision is none)
+          + access.transfers(db, user, id).count(((_, it)) => it.decision is none)
     }
     :final =>
       summary.own_totals = db.finals.read(id, it => totals_of(it.figures, owner_ids)) else []
@@ -69,6 +71,7 @@ pub data Sheet {
   stage: Stage,
   figures: Allocation,
   before_objections: Allocation?,  // the provisional figures, once there are final ones
+  transfers: List<Transfer>,  // those that a final list upheld
   provisional_at: Moment?,
   final_at: Moment?,
   version: Version,
@@ -91,8 +94,9 @@ export query one(user: User, db: State, id: Text) -> Sheet {
   claim if succeeds and db.provisionals.row(id) is some(earlier) {
     if db.finals.row(id) is some(later) {
       result.figures == later.figures and result.before_objections == earlier.figures
+        and result.transfers == later.transfers
     } else {
-      result.figures == earlier.figures and result.before_objections is none
+      result.figures == earlier.figures and result.before_objections is none and result.transfers.is_empty()
     }
   }
 
@@ -105,6 +109,7 @@ export query one(user: User, db: State, id: Text) -> Sheet {
     stage: list.stage,
     figures: shown,
     before_objections: if final is none { none } else { provisional?.figures },
+    transfers: final?.transfers else [],
     provisional_at: provisional?.at,
     final_at: final?.at,
     version: version(id, list.terms, shown),

@@ -1,7 +1,7 @@
 // The steps by which the office takes a list through its procedure.
 import calls { Seen }
 import server/backend { Staff, Tx }
-import ../share/fleet { Correction }
+import ../share/fleet { Correction, Transfer }
 import ../share/spelling
 import ../share/stage { max_days_to_object }
 import ./access
@@ -72,15 +72,18 @@ export mutation withdraw(officer: Staff, edit db: State, edit tx: Tx, id: Text, 
   notices.to_everyone(db, edit tx, id, "the list has been withdrawn", reason)
 }
 
-// The upheld objections that an officer previewed, in the order of their vessels' numbers.
-pub data Closing { list_id: Text, upheld: List<Correction> }
+// The upheld objections that an officer previewed, in the order of their vessels' numbers. Transfers
+// go by their buyers', and then by their sellers'.
+pub data Closing { list_id: Text, upheld: List<Correction>, transfers: List<Transfer> = [] }
 
 export mutation final(officer: Staff, edit db: State, edit tx: Tx, seen: Seen<Closing>) {
-  // What's published is what the officer's page worked out from the corrections that it showed.
+  // What's published is what the officer's page worked out from the objections that it showed.
   claim if succeeds {
     db.finals.row(seen.value.list_id) is some(published)
       and db.provisionals.row(seen.value.list_id) is some(earlier)
-      and published.figures == earlier.figures.upholding(published.terms, seen.value.upheld)
+      and published.transfers == seen.value.transfers
+      and published.figures
+        == earlier.figures.upholding(published.terms, seen.value.upheld, transfers: seen.value.transfers)
   }
 
   id = seen.value.list_id
@@ -90,12 +93,13 @@ export mutation final(officer: Staff, edit db: State, edit tx: Tx, seen: Seen<Cl
   }
 
   settled = figures.settled(db, id, list.terms)
-  seen.check_unchanged(Closing { list_id: id, upheld: settled.upheld })
+  seen.check_unchanged(Closing { list_id: id, upheld: settled.upheld, transfers: settled.transfers })
   db.finals.insert(id, Publication {
     terms: list.terms,
     figures: settled.figures,
     at: tx.now,
     by: officer.id,
+    transfers: settled.transfers,
   })
 
   db.lists.put(id, QuotaList { ..list, stage: :final })

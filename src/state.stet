@@ -64,8 +64,14 @@ pub VesselIndexes is store.Indexes<VesselKey, Vessel> {
 }
 
 // Published figures are saved whole, so that no later change to a name or to the code alters them.
-// `by` is the officer's user id.
-pub data Publication { terms: Terms, figures: Allocation, at: Moment, by: Text }
+// `by` is the officer's user id. A final list also has the transfers that were upheld.
+pub data Publication {
+  terms: Terms,
+  figures: Allocation,
+  at: Moment,
+  by: Text,
+  transfers: List<fleet.Transfer> = [],
+}
 
 // `authors` has the user id of whoever lodged it, and then of any others who have changed it.
 pub data Objection {
@@ -310,6 +316,12 @@ pub State is saved_state.Stored {
       audit.finals_follow_decisions(before, after),
     )
     proved require kept_finals
+
+    // This is only guarded, since a proof doesn't know that a saved list has each vessel once.
+    tx.guard_rule(
+      "transfers never make or destroy share",
+      audit.finals_keep_total_share(before, after),
+    )
   }
 
   // These hold of all the rows, so a new release tests them on the rows that it starts with.

@@ -712,3 +712,51 @@ test "each of a transfer's texts is kept for its own side" {
   expect broken_rule(with_answer(), "office", db => db.seller_replies.put(sale, text_for("alda")))
     == rule
 }
+
+// The final list that the upheld transfer calls for, if it's given no others.
+fn after_transfer(
+  shares: (Share, Share) = (7, 3),
+  transfers: List<fleet.Transfer> = [fleet.Transfer { buyer: 1, seller: 2, amount: 2 }],
+) -> Publication {
+  vessels = [fleet.Vessel { ..first, share: shares.0 }, fleet.Vessel { ..second, share: shares.1 }]
+  Publication { ..among(vessels), transfers }
+}
+
+test "a final list waits for every transfer, and has just those that were upheld" {
+  var upheld = with_answer()
+  decide_transfer(edit upheld, :upheld)
+  expect rule_broken_by_final(upheld, after_transfer()) == ""
+  expect rule_broken_by_final(with_rejection(), among([first, second])) == ""
+  expect rule_broken_by_final(with_answer(), among([first, second])) == not_as_decided
+  expect rule_broken_by_final(with_rejection(), after_transfer(shares: (5, 5))) == not_as_decided
+  wrong = each(
+    after_transfer(transfers: []),
+    after_transfer(shares: (5, 5)),
+    after_transfer(shares: (3, 7)),
+    after_transfer(shares: (7, 5)),
+  )
+  expect rule_broken_by_final(upheld, wrong) == not_as_decided
+}
+
+test "a final list doesn't stop a share at 0, or leave out a vessel that would go below it" {
+  var db = with_answer()
+  decide_transfer(edit db, :upheld)
+  decision = Decision { verdict: :upheld, by: "office", at: Moment.epoch() }
+  db.objections.put(("cod", 2), Objection { ..objection, share: 1, decision })
+  without_it = Publication {
+    ..after_transfer(),
+    figures: among([fleet.Vessel { ..first, share: 7 }]).figures,
+  }
+
+  wrong = each(after_transfer(shares: (7, 0)), after_transfer(shares: (6, 0)), without_it)
+  expect rule_broken_by_final(db, wrong) == not_as_decided
+}
+
+test "transfers never make or destroy share" {
+  var db = published_for_two()
+  decision = Decision { verdict: :upheld, by: "office", at: Moment.epoch() }
+  db.transfers.put(("cod", 1, 9), Transfer { ..transfer, decision })
+  from_nowhere = fleet.Transfer { buyer: 1, seller: 9, amount: 2 }
+  expect rule_broken_by_final(db, after_transfer(shares: (7, 5), transfers: [from_nowhere]))
+    == "transfers never make or destroy share"
+}

@@ -1,0 +1,167 @@
+// What upheld transfers do to a final list.
+import server/scenarios { power_loss, start }
+import ../share/fleet { Transfer }
+import ./helpers { Desk, Harbor, harbor, pass_deadline }
+import ./main { play }
+import ./publishing
+
+const provisional_kilograms: List<Int> = [21_000, 32_500, 14_000, 16_250, 13_000, 3_250]
+
+fn Desk.finish(self) {
+  pass_deadline()
+  @publish_final()
+}
+
+test "a transfer moves share between two vessels, and nobody else pays for it" with scenarios {
+  play(() => {
+    Harbor { desk, drangur, eyri, .. } = harbor()
+    desk.lodge_transfer(eyri, 2, 1004, 1005)
+    desk.answer(drangur, 1004, 1005)
+    desk.decide_transfer(1004, 1005, :upheld)
+    expect desk.kilograms() == provisional_kilograms and desk.sheet().transfers.is_empty()
+    desk.finish()
+    power_loss()
+    start([])
+    expect desk.shares() == [30, 25, 20, 10.5, 12, 2.5]
+    expect desk.kilograms() == [21_000, 32_500, 14_000, 13_650, 15_600, 3_250]
+    expect desk.sheet().transfers == [Transfer { buyer: 1005, seller: 1004, amount: 2 }]
+  })
+}
+
+test "a seller who stays at the cap passes less to the others" with scenarios {
+  play(() => {
+    Harbor { desk, alda, eyri, .. } = harbor()
+    desk.lodge_transfer(eyri, 5, 1001, 1005)
+    desk.answer(alda, 1001, 1005)
+    desk.decide_transfer(1001, 1005, :upheld)
+    desk.finish()
+    expect desk.kilograms() == [19_444, 29_546, 15_556, 14_773, 17_727, 2_954]
+  })
+}
+
+test "a buyer who reaches the cap passes the excess to the others" with scenarios {
+  play(() => {
+    Harbor { desk, bara, eyri, .. } = harbor()
+    desk.lodge_transfer(bara, 5, 1005, 1002)
+    desk.answer(eyri, 1005, 1002)
+    desk.decide_transfer(1005, 1002, :upheld)
+    desk.finish()
+    expect desk.kilograms() == [21_000, 35_000, 14_000, 18_750, 7_500, 3_750]
+  })
+}
+
+// Drangur asks for 15 for Dögg, and moves 3 of that to its own Dagur. Eyri buys another 2.
+fn entangled() -> Harbor {
+  it = harbor()
+  it.desk.lodge(it.drangur, 1004, 15)
+  it.desk.lodge_transfer(it.drangur, 3, 1004, 1006)
+  it.desk.lodge_transfer(it.eyri, 2, 1004, 1005)
+  it.desk.answer(it.drangur, 1004, 1005)
+  it
+}
+
+// Upholds the objections of those three, by the vessel that each was lodged for.
+fn Desk.uphold_entangled(self, order: [Int]) {
+  for number in order {
+    if number == 1004 { @decide(1004, :upheld) } else { @decide_transfer(1004, number, :upheld) }
+  }
+}
+
+test "a correction and two transfers give the same final list in any order" with scenarios {
+  order = each(
+    [1004, 1005, 1006],
+    [1004, 1006, 1005],
+    [1005, 1004, 1006],
+    [1005, 1006, 1004],
+    [1006, 1004, 1005],
+    [1006, 1005, 1004],
+  )
+  play(() => {
+    desk = entangled().desk
+    desk.uphold_entangled(order)
+    desk.finish()
+    expect desk.shares() == [30, 25, 20, 10, 12, 5.5]
+    expect desk.kilograms() == [21_000, 30_952, 14_000, 12_381, 14_857, 6_810]
+  })
+}
+
+// Dagur has 2.5, and is found to have sold 3. The 0.5 that would make that up is rejected.
+fn oversold(buyers: [Int] = [1005, 1002]) -> Harbor {
+  it = harbor()
+  it.desk.lodge_transfer(it.eyri, 2, 1006, 1005)
+  it.desk.lodge_transfer(it.bara, 1, 1006, 1002)
+  it.desk.lodge_transfer(it.drangur, 0.5, 1004, 1006)
+  for buyer in buyers {
+    it.desk.answer(it.drangur, 1006, buyer)
+    it.desk.decide_transfer(1006, buyer, :upheld)
+  }
+
+  it.desk.decide_transfer(1004, 1006, :rejected)
+  pass_deadline()
+  it
+}
+
+const dagurs_clash = "Dagur (1006) would have a share of −0.5."
+
+test "a final list that would have a negative share is refused until a decision is changed"
+    with scenarios {
+  (buyers, upholds_more) = (each([1005, 1002], [1002, 1005]), each(true, false))
+  play(() => {
+    desk = oversold(buyers: buyers).desk
+    expect desk.publish_final() fails e and e.message == "{dagurs_clash} {fleet.clash_advice}"
+    if upholds_more {
+      desk.reopen_transfer(1004, 1006)
+      desk.decide_transfer(1004, 1006, :upheld)
+      desk.publish_final()
+      expect desk.kilograms() == [21_000, 33_800, 14_000, 15_600, 15_600, 0]
+    } else {
+      desk.reopen_transfer(1006, 1002)
+      desk.decide_transfer(1006, 1002, :rejected)
+      desk.publish_final()
+      expect desk.kilograms() == [21_000, 32_500, 14_000, 16_250, 15_600, 650]
+    }
+  })
+}
+
+test "corrections can clash with a transfer at both of its ends, and each vessel is named"
+    with scenarios {
+  play(() => {
+    Harbor { desk, drangur, eyri, .. } = harbor()
+    desk.lodge_transfer(eyri, 2, 1004, 1005)
+    desk.answer(drangur, 1004, 1005)
+    desk.decide_transfer(1004, 1005, :upheld)
+    desk.lodge(drangur, 1004, 1)
+    desk.lodge(eyri, 1005, 1_000_000)
+    for number in [1004, 1005] { desk.decide(number, :upheld) }
+    expect desk.finish() fails e
+      and e.message.starts_with(
+        "Dögg (1004) would have a share of −1. Elding (1005) would have a share of 1,000,002. "
+      )
+  })
+}
+
+// Eyri buys 2 from Drangur, and Drangur buys 2 from Eyri.
+fn swapped() -> Harbor {
+  it = harbor()
+  it.desk.lodge_transfer(it.eyri, 2, 1004, 1005)
+  it.desk.lodge_transfer(it.drangur, 2, 1005, 1004)
+  it.desk.answer(it.drangur, 1004, 1005)
+  it.desk.answer(it.eyri, 1005, 1004)
+  it
+}
+
+test "transfers that cancel out still have to be the ones that the officer previewed"
+    with scenarios {
+  play(() => {
+    desk = swapped().desk
+    before_either = desk.closing()
+    desk.decide_transfer(1004, 1005, :upheld)
+    desk.decide_transfer(1005, 1004, :upheld)
+    pass_deadline()
+    expect desk.office.send(Server.publishing.final(before_either)) fails e
+      and e.message.contains("changed since you saw it")
+    desk.publish_final()
+    expect desk.kilograms() == provisional_kilograms
+      and desk.shares() == [30, 25, 20, 12.5, 10, 2.5]
+  })
+}
