@@ -74,7 +74,8 @@ dialog.roomy { width: 44rem }
 .facts .own { margin-top: 0.35rem; padding-top: 0.6rem; border-top: 1px solid var(--border); font-weight: 600 }
 .facts .own dt { color: inherit }
 .own-quota { --gap: 1.25rem }
-.own-quota > h2 { margin-top: 1rem }
+.own-quota > h2, .transfers-title { margin-top: 1rem }
+.transfers-title h2, .transfers-title + p { margin-block: 0 }
 .headline { display: flex; flex-wrap: wrap; align-items: center; justify-content: space-between; gap: 1rem 3rem; padding: 1.25rem 1.5rem; border-radius: var(--radius); color: #fff; background: linear-gradient(120deg, #17649e, #0a2740); print-color-adjust: exact }
 .headline hgroup { display: grid; flex: 2 1 18rem; gap: 0.15rem }
 .headline h2 { font: 700 2.25rem/1.15 var(--font-heading); color: inherit }
@@ -88,6 +89,9 @@ dialog.roomy { width: 44rem }
 .byline { display: flex; flex-wrap: wrap; gap: 0.25rem 1.25rem; font-size: 0.85rem }
 .byline span { display: inline-flex; align-items: center; gap: 0.3rem }
 .ruling { --gap: 0.5rem; padding-top: 0.75rem; border-top: 1px solid var(--border) }
+.sides > div { justify-content: start }
+.sides dt { flex: 0 0 3rem }
+.sides dd { text-align: start }
 
 /* Previews */
 .review { --column-width: 24rem; align-items: start }

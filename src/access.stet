@@ -224,7 +224,9 @@ pub fn transfer_to_decide(db: State, officer: Staff, tx: Tx, key: TransferKey) -
   _ = provisional(db, officer, key.0)
   transfer = db.transfers.get(key) else fail calls.not_found(withdrawn_objection)
   if has_part_in_transfer(db, tx.user_id, key, transfer) {
-    fail calls.forbidden("You have acted for the buyer or the seller, so another officer has to decide.")
+    fail calls.forbidden(
+      "You have acted for the buyer or the seller, so another officer has to decide."
+    )
   }
 
   transfer

@@ -63,7 +63,9 @@ pub fn follows_decisions(db: State, list_id: Str, terms: Terms, figures: Allocat
   provisional = db.provisionals.get(list_id) else return false
   (vessels, transfers) = (provisional.figures.vessels(), upheld_transfers(db, list_id))
   settled = vessels.filter_map(vessel => as_decided(db, list_id, vessel, transfers))
-  is_all_decided(db, list_id) and settled.size == vessels.size and figures == allocate(terms, settled)
+  is_all_decided(db, list_id)
+    and settled.size == vessels.size
+    and figures == allocate(terms, settled)
 }
 
 pub fn is_all_decided(db: State, list_id: Str) -> Bool {
@@ -100,8 +102,7 @@ pub fn finals_keep_total_share(before: State, after: State) -> Bool {
 }
 
 pub fn upheld_transfers(db: State, list_id: Str) -> List<Transfer> {
-  db.transfers
-    .all()
+  db.transfers.all()
     .under(list_id)
     .to_list()
     .filter(((_, it)) => it.decision?.verdict == :upheld)

@@ -4,11 +4,14 @@ import server/scenarios
 import ./helpers { drafted, published }
 import ./main { play }
 
-table LongText | button: Str                       | field: Str {
-  lodging      | "Object about Arnar"              | "Your grounds"
-  amending     | "Amend the objection about Ásdís" | "Your grounds"
-  importing    | "Import"                          | "Rows from a spreadsheet"
-  withdrawing  | "Withdraw list"                   | "The reason, which everyone can read"
+table LongText | button: Str                               | field: Str {
+  lodging      | "Object about Arnar"                      | "Your grounds"
+  amending     | "Amend the objection about Ásdís"         | "Your grounds"
+  buying       | "Lodge a transfer"                        | "Your grounds"
+  rewording    | "Amend the transfer from Björg to Ásdís"  | "Your grounds"
+  answering    | "Answer the transfer from Arnar to Björg" | "Your reasons"
+  importing    | "Import"                                  | "Rows from a spreadsheet"
+  withdrawing  | "Withdraw list"                           | "The reason, which everyone can read"
 }
 
 fn LongText.screen(self) -> BrowserTab {
@@ -19,6 +22,8 @@ fn LongText.screen(self) -> BrowserTab {
 
   ann = desk.representative("ann", "Alda hf.")
   desk.lodge(ann, 1001, 31)
+  desk.lodge_transfer(ann, 1, 1002, 1001)
+  desk.lodge_transfer(desk.representative("bo", "Bára ehf."), 1, 1003, 1002)
   ann.open_tab("/lists/{desk.id}")
 }
 

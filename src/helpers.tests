@@ -150,8 +150,12 @@ pub fn Desk.withdraw_transfer(self, member: TestClient, seller: Int, buyer: Int)
 
 pub fn Desk.decide_transfer(self, seller: Int, buyer: Int, verdict: Verdict) {
   seen = @transfer(@office, seller, buyer)
-  to_seller: Statement? =
-    if seen.buyer.owner == seen.seller.owner { none } else { "bank record accepted" }
+  to_seller: Statement? = if seen.buyer.owner == seen.seller.owner {
+    none
+  } else {
+    "bank record accepted"
+  }
+
   @office.send(Server.deciding.decide_transfer(Seen.of(seen), verdict, "no signature", to_seller))
 }
 

@@ -42,9 +42,9 @@ fn summarize(db: State, user: User, id: Str, list: QuotaList) -> Summary {
   match list.stage {
     :provisional(_) => {
       summary.own_totals = db.provisionals.read(id, it => totals_of(it.figures, owner_ids)) else []
-      summary.waiting_objections =
-        access.objections(db, user, id).count(((_, it)) => it.decision is none)
-          + access.transfers(db, user, id).count(((_, it)) => it.decision is none)
+      summary.waiting_objections = access.objections(db, user, id)
+          .count(((_, it)) => it.decision is none)
+        + access.transfers(db, user, id).count(((_, it)) => it.decision is none)
     }
     :final =>
       summary.own_totals = db.finals.read(id, it => totals_of(it.figures, owner_ids)) else []
@@ -71,7 +71,7 @@ pub data Sheet {
   stage: Stage,
   figures: Allocation,
   before_objections: Allocation?,  // the provisional figures, once there are final ones
-  transfers: List<Transfer>,  // those that a final list upheld
+  transfers: List<Transfer>,       // those that a final list upheld
   provisional_at: Moment?,
   final_at: Moment?,
   version: Version,
@@ -93,10 +93,13 @@ export query one(user: User, db: State, id: Text) -> Sheet {
   // What has been published is sent just as it was saved.
   claim if succeeds and db.provisionals.row(id) is some(earlier) {
     if db.finals.row(id) is some(later) {
-      result.figures == later.figures and result.before_objections == earlier.figures
+      result.figures == later.figures
+        and result.before_objections == earlier.figures
         and result.transfers == later.transfers
     } else {
-      result.figures == earlier.figures and result.before_objections is none and result.transfers.is_empty()
+      result.figures == earlier.figures
+        and result.before_objections is none
+        and result.transfers.is_empty()
     }
   }
 

@@ -72,8 +72,8 @@ export mutation withdraw(officer: Staff, edit db: State, edit tx: Tx, id: Text, 
   notices.to_everyone(db, edit tx, id, "the list has been withdrawn", reason)
 }
 
-// The upheld objections that an officer previewed, in the order of their vessels' numbers. Transfers
-// go by their buyers', and then by their sellers'.
+// The upheld objections that an officer previewed, in the order of their vessels' numbers.
+// Transfers go by their buyers', and then by their sellers'.
 pub data Closing { list_id: Text, upheld: List<Correction>, transfers: List<Transfer> = [] }
 
 export mutation final(officer: Staff, edit db: State, edit tx: Tx, seen: Seen<Closing>) {
@@ -82,8 +82,11 @@ export mutation final(officer: Staff, edit db: State, edit tx: Tx, seen: Seen<Cl
     db.finals.row(seen.value.list_id) is some(published)
       and db.provisionals.row(seen.value.list_id) is some(earlier)
       and published.transfers == seen.value.transfers
-      and published.figures
-        == earlier.figures.upholding(published.terms, seen.value.upheld, transfers: seen.value.transfers)
+      and published.figures == earlier.figures.upholding(
+        published.terms,
+        seen.value.upheld,
+        transfers: seen.value.transfers,
+      )
   }
 
   id = seen.value.list_id
@@ -93,7 +96,12 @@ export mutation final(officer: Staff, edit db: State, edit tx: Tx, seen: Seen<Cl
   }
 
   settled = figures.settled(db, id, list.terms)
-  seen.check_unchanged(Closing { list_id: id, upheld: settled.upheld, transfers: settled.transfers })
+  seen.check_unchanged(Closing {
+    list_id: id,
+    upheld: settled.upheld,
+    transfers: settled.transfers,
+  })
+
   db.finals.insert(id, Publication {
     terms: list.terms,
     figures: settled.figures,

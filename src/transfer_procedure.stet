@@ -47,7 +47,8 @@ fn fits_records(db: State, key: TransferKey, transfer: Transfer) -> Bool {
 
 // ## The seller
 
-// An answer ends the seller's seven days, so nobody else may give one. It goes when the transfer does.
+// An answer ends the seller's seven days, so nobody else may give one. It goes when the transfer
+// does.
 pub fn has_rightful_answers(before: State, after: State, tx: Tx) -> Bool {
   by_seller = after.transfers.all_changes(before.transfers, (key, earlier, later) => {
     later is none or earlier?.answer == later?.answer or may_answer(before, tx, key)
@@ -78,7 +79,8 @@ pub fn hears_sellers(before: State, after: State, now: Moment) -> Bool {
 // A seller can't answer while a transfer stands rejected, so that time doesn't count.
 fn has_been_heard(transfer: Transfer, now: Moment) -> Bool {
   transfer.decision is none
-    and (transfer.answer is not none or now >= (transfer.reopened_at else transfer.lodged_at) + 168h)
+    and (transfer.answer is not none
+      or now >= (transfer.reopened_at else transfer.lodged_at) + 168h)
 }
 
 fn is_within_one_owner(db: State, key: TransferKey) -> Bool {
@@ -90,7 +92,10 @@ fn is_within_one_owner(db: State, key: TransferKey) -> Bool {
 
 pub fn has_impartial_decisions(before: State, after: State, tx: Tx) -> Bool {
   after.buyer_replies.all_changes(before.buyer_replies, (key, _, _) => may_decide(before, tx, key))
-    and after.seller_replies.all_changes(before.seller_replies, (key, _, _) => may_decide(before, tx, key))
+    and after.seller_replies.all_changes(
+      before.seller_replies,
+      (key, _, _) => may_decide(before, tx, key),
+    )
     and after.transfers.all_changes(before.transfers, (key, earlier, later) => {
       earlier?.decision == later?.decision or may_decide(before, tx, key)
     })
@@ -107,7 +112,8 @@ fn may_decide(before: State, tx: Tx, key: TransferKey) -> Bool {
     and not acts_for(before, tx, key.0, key.2)
 }
 
-// The seller's seven days start again at `reopened_at`, so that's set by a reopening and nothing else.
+// The seller's seven days start again at `reopened_at`, so that's set by a reopening and nothing
+// else.
 pub fn signs_decisions(before: State, after: State, tx: Tx) -> Bool {
   after.transfers.all_changes(before.transfers, (_, earlier, later) => {
     transfer = later else return true
@@ -115,7 +121,8 @@ pub fn signs_decisions(before: State, after: State, tx: Tx) -> Bool {
     is_signed = transfer.decision is not some(decision)
       or earlier?.decision == decision
       or (decision.by == tx.user_id and decision.at == tx.now)
-    is_signed and transfer.reopened_at == if is_reopened { some(tx.now) } else { earlier?.reopened_at }
+    is_signed
+      and transfer.reopened_at == if is_reopened { some(tx.now) } else { earlier?.reopened_at }
   })
 }
 

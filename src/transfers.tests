@@ -1,4 +1,5 @@
 import tasks
+import test_tabs { BrowserTab, css }
 import server/scenarios { kill, move_clock, start, stored_rows }
 import ../share/fleet { Entry }
 import ./account { signed_in }
@@ -7,6 +8,7 @@ import ./main { play }
 import ./lists
 import ./publishing
 import ./vessels
+import ./representatives
 
 test "a transfer is seen by both sides and the office, but its text not by the seller"
     with scenarios {
@@ -200,5 +202,130 @@ test "when two of the seller's people answer at once, one is told of the other" 
     refused = replies.find_where(reply => reply.contains("changed since you saw it"))
       else panic("both were saved")
     expect desk.transfer(eyri, 1004, 1005).stance == Stance.all[1 - refused]
+  })
+}
+
+// ## Through the page
+
+fn fill_in(tab: BrowserTab, buyer: Str, search: Str, seller: Str, amount: Str) {
+  tab.click("Lodge a transfer")
+  tab.type("Your vessel, which bought", buyer)
+  tab.type("The vessel that sold", search)
+  tab.click(css("[role=option]", text: seller))
+  tab.type("The amount of share", amount)
+}
+
+test "a buyer tries a transfer, lodges it once though the reply is lost, amends it and withdraws it"
+    with scenarios, test_tabs {
+  play(() => {
+    Harbor { desk, eyri, .. } = harbor()
+    tab = eyri.open_tab("/lists/{desk.id}")
+    fill_in(tab, "Elding (1005)", "drangur", "Dögg (1004), Drangur ehf.", "12.5000001")
+    expect tab.is_visible("That's more than the seller's recorded share.")
+    tab.type("The amount of share", "0")
+    tab.type("Your grounds", "contract 17")
+    tab.click("Lodge transfer")
+    expect tab.is_visible("Enter an amount above 0, and up to 1,000,000.")
+
+    tab.type("The amount of share", "2")
+    expect tab.texts(css(".estimate dt")) == ["Elding", "Your total"]
+    expect tab.texts(css(".estimate dd")) == List.filled(2, "13,000 → 15,600 kg (+2,600)")
+    tab.set_network(:lost_reply(1))
+    tab.click("Lodge transfer")
+    expect test_tabs.becomes_true(20s, () => tab.count(css("dialog")) == 0)
+    expect tab.texts(css(".transfer h3")) == ["Elding: a transfer of 2 from Dögg"]
+    expect tab.has_text(css(".hearing"), "it can't be upheld before Mar 8, 2027, 9:00")
+
+    tab.click("Amend the transfer from Dögg to Elding")
+    tab.type("Your grounds", "contract 18")
+    tab.click("Save")
+    expect tab.texts(css(".transfer blockquote")) == ["contract 18"]
+
+    pass_deadline()
+    tab.reload()
+    expect not tab.is_visible("Lodge a transfer") and not tab.is_visible("Amend")
+    tab.click("Withdraw the transfer from Dögg to Elding")
+    tab.click(css("dialog button", text: "Withdraw"))
+    expect not tab.is_visible("Your transfers") and desk.transfers(desk.office).is_empty()
+  })
+}
+
+test "a transfer between one owner's vessels shows both of them, and no wait"
+    with scenarios, test_tabs {
+  play(() => {
+    Harbor { desk, drangur, .. } = harbor()
+    tab = drangur.open_tab("/lists/{desk.id}")
+    fill_in(tab, "Dagur (1006)", "1004", "Dögg (1004), Drangur ehf.", "3")
+    expect tab.texts(css(".estimate dd"))
+      == ["16,250 → 12,350 kg (−3,900)", "3,250 → 7,150 kg (+3,900)", "19,500 → 19,500 kg (0)"]
+    tab.type("Your grounds", "It was moved in May.")
+    tab.click("Lodge transfer")
+    expect tab.is_visible("Both vessels have one owner, so there's no answer to wait for.")
+    expect not tab.is_visible("Answer the transfer from Dögg to Dagur")
+  })
+}
+
+test "a seller sees what a transfer alone would cost them, and changes their answer"
+    with scenarios, test_tabs {
+  play(() => {
+    Harbor { desk, drangur, eyri, .. } = harbor()
+    desk.lodge_transfer(eyri, 2, 1004, 1005)
+    desk.lodge(drangur, 1004, 1)
+    desk.decide(1004, :upheld)
+    pass_deadline()
+    tab = drangur.open_tab("/")
+    expect tab.texts(css("dd.warning")) == ["1"]
+    tab.click("Cod 2027/28")
+    expect tab.texts(css(".sides dd")) == ["Dögg (1004), Drangur ehf.", "Elding (1005), Eyri ehf."]
+    expect tab.texts(css(".estimate dd"))
+      == ["16,250 → 13,650 kg (−2,600)", "19,500 → 16,900 kg (−2,600)"]
+    expect tab.has_text(css(".hearing"), "it can't be upheld before Mar 8, 2027, 9:00")
+
+    tab.click("Answer the transfer from Dögg to Elding")
+    tab.type("Your reasons", "never paid")
+    tab.click("Dispute")
+    expect tab.texts(css(".hearing h4")) == ["The seller disputes it"]
+    tab.click("Answer the transfer from Dögg to Elding")
+    expect tab.value("Your reasons") == "never paid"
+    tab.type("Your reasons", "It has now been paid.")
+    tab.click("Agree")
+    expect tab.texts(css(".transfer blockquote")) == ["It has now been paid."]
+    expect eyri.open_tab("/lists/{desk.id}").texts(css(".hearing > *")) == ["The seller agrees"]
+  })
+}
+
+test "someone who acts for both owners sees each side's texts under that owner"
+    with scenarios, test_tabs {
+  play(() => {
+    Harbor { desk, eyri, .. } = harbor()
+    desk.office.send(
+      Server.representatives.add(desk.owner_id("Drangur ehf."), "Eva", "eva@example.com")
+    )
+    desk.lodge_transfer(eyri, 2, 1004, 1005)
+    desk.answer(eyri, 1004, 1005, reasons: "never paid")
+    desk.decide_transfer(1004, 1005, :upheld)
+    tab = eyri.open_tab("/lists/{desk.id}")
+    expect tab.texts(css("[aria-label='Eyri ehf.'] blockquote")) == ["contract 17", "no signature"]
+    expect tab.texts(css("[aria-label='Drangur ehf.'] blockquote"))
+      == ["never paid", "bank record accepted"]
+  })
+}
+
+test "an owner's transfers come ten to a page" with scenarios, test_tabs {
+  play(() => {
+    Harbor { desk, alda, bara, drangur, .. } = harbor()
+    for buyer in [1004, 1006] {
+      for seller in [1001, 1002, 1003, 1005] { desk.lodge_transfer(drangur, 1, seller, buyer) }
+    }
+
+    for seller in [1004, 1006] { desk.lodge_transfer(alda, 1, seller, 1001) }
+    desk.lodge_transfer(bara, 1, 1004, 1002)
+    tab = drangur.open_tab("/lists/{desk.id}")
+    expect tab.count(css(".transfer")) == 10
+    tab.click(css("nav button", text: "2"))
+    expect tab.texts(css(".transfer h3")) == ["Dagur: a transfer of 1 from Elding"]
+    tab.click("Withdraw the transfer from Elding to Dagur")
+    tab.click(css("dialog button", text: "Withdraw"))
+    expect tab.count(css(".transfer")) == 10
   })
 }

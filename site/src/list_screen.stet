@@ -3,6 +3,7 @@ import widgets/tabs
 import ../../share/spelling
 import ../../src/lists { Sheet }
 import ../../src/objections
+import ../../src/transfers
 import ./docket { Docket }
 import ./layout { Shell }
 import ./list_actions { ListActions }
@@ -35,6 +36,7 @@ view ListScreen(id: Text, edit tab: Tab? = none) at "/lists/{id}" in Shell {
   live sheet = await Server.lists.one(id)
   live is_open = await Server.lists.takes_objections(id)
   live objections = await Server.objections.all(id)
+  live transfers = await Server.transfers.all(id)
   live own_holdings = @sheet.figures.holdings.filter(it => @sheet.own_owner_ids.has(it.owner.id))
   live offered = Tab.all.filter(it => has_tab(@sheet, it))
   live waiting = @objections.count(it => status_of(it) == :waiting)
@@ -76,7 +78,13 @@ view ListScreen(id: Text, edit tab: Tab? = none) at "/lists/{id}" in Shell {
     match @shown {
       :own => {
         for holding in @own_holdings key holding.owner.id {
-          <OwnQuota sheet={@sheet} holding={holding} objections={@objections} is_open={@is_open}/>
+          <OwnQuota
+            sheet={@sheet}
+            holding={holding}
+            objections={@objections}
+            transfers={@transfers}
+            is_open={@is_open}
+          />
         }
       }
       :changes => {

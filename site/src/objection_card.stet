@@ -1,13 +1,17 @@
 // An objection in full, as its owner and the office both see it.
 import icons { Icon }
-import ../../src/objections { Objection }
+import ../../src/objections { Objection, Verdict }
 import ./wording
 
 pub type Status = waiting | upheld | rejected | lapsed
 
 pub fn status_of(objection: Objection) -> Status {
-  match objection.ruling?.verdict {
-    none => if objection.is_live { :waiting } else { :lapsed }
+  status(objection.ruling?.verdict, objection.is_live)
+}
+
+pub fn status(verdict: Verdict?, is_live: Bool) -> Status {
+  match verdict {
+    none => if is_live { :waiting } else { :lapsed }
     some(:upheld) => :upheld
     some(:rejected) => :rejected
   }

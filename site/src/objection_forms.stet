@@ -1,6 +1,7 @@
 // The dialogs in which an owner lodges an objection and amends it.
 import editing { Draft }
-import ../../share/fleet { Correction, Share, Vessel }
+import ../../share/allocation { Allocation }
+import ../../share/fleet { Correction, Vessel }
 import ../../src/lists { Sheet }
 import ../../src/objections { Objection, Plea }
 import ./change { MoveFact }
@@ -56,7 +57,12 @@ view PleaFields(sheet: Sheet, vessel: Vessel, edit draft: Draft<Plea>) {
     autofocus
   />
   if @draft.share.value() is some(share) {
-    <Estimate sheet={sheet} vessel={vessel} share={share}/>
+    <Estimate
+      before={sheet.figures}
+      after={sheet.figures.upholding(sheet.terms, [Correction { number: vessel.number, share }])}
+      owner_id={vessel.owner.id}
+      numbers={[vessel.number]}
+    />
   }
   <div>
     <label>
@@ -68,15 +74,17 @@ view PleaFields(sheet: Sheet, vessel: Vessel, edit draft: Draft<Plea>) {
   </div>
 }
 
-// This goes by the provisional list alone, so it gives away nothing of anyone else's objection.
-view Estimate(sheet: Sheet, vessel: Vessel, share: Share) {
-  live upheld = sheet.figures.upholding(sheet.terms, [Correction { number: vessel.number, share }])
-  live own = comparison.compare(sheet.figures, @upheld).owner(vessel.owner.id)
+// This is given the provisional list and what one objection makes of it, so it gives away nothing
+// of anyone else's. It has a row for each vessel in `numbers` that is this owner's.
+pub view Estimate(before: Allocation, after: Allocation, owner_id: Text, numbers: List<Int>) {
+  live own = comparison.compare(before, after).owner(owner_id)
 
   <div class="estimate stack" role="status">
     <strong>"If this were the only objection upheld"</strong>
     <dl class="facts">
-      <MoveFact label={vessel.name} kg={@own.vessel(vessel.number).kg}/>
+      for it in @own.vessels if numbers.has(it.vessel.number) key it.vessel.number {
+        <MoveFact label={it.vessel.name} kg={it.kg}/>
+      }
       <MoveFact label="Your total" kg={@own.kg}/>
     </dl>
     if @own.is_capped {

@@ -4,15 +4,23 @@ import widgets/dialog
 import ../../share/allocation { Holding }
 import ../../src/lists { Sheet }
 import ../../src/objections { Objection }
+import ../../src/transfers { TransferObjection }
 import ./change
 import ./comparison { Move }
 import ./movement { WhyItMoved }
 import ./objection_card { ObjectionCard, status_of }
 import ./objection_forms { AmendDialog }
+import ./own_transfers { OwnTransfers }
 import ./own_vessels { MovedVessels, OwnVessels }
 import ./wording { kg }
 
-pub view OwnQuota(sheet: Sheet, holding: Holding, objections: List<Objection>, is_open: Bool) {
+pub view OwnQuota(
+  sheet: Sheet,
+  holding: Holding,
+  objections: List<Objection>,
+  transfers: List<TransferObjection>,
+  is_open: Bool,
+) {
   live own = objections.filter(it => it.vessel.owner.id == holding.owner.id)
   live move =
     sheet.before_objections.map(it => comparison.compare(it, sheet.figures).owner(holding.owner.id))
@@ -34,6 +42,7 @@ pub view OwnQuota(sheet: Sheet, holding: Holding, objections: List<Objection>, i
     for objection in @own key objection.vessel.number {
       <OwnObjection sheet={sheet} objection={objection} is_open={is_open}/>
     }
+    <OwnTransfers sheet={sheet} holding={holding} transfers={transfers} is_open={is_open}/>
   </section>
 }
 

@@ -1,7 +1,7 @@
 // How figures are written on every screen.
 import locale
 import messages
-import ../../share/fleet { Points }
+import ../../share/fleet { Points, Vessel }
 import ../../share/terms { Cap }
 
 pub fn kg(amount: Int) -> Text { "{locale.number(amount)} kg" }
@@ -28,3 +28,6 @@ pub fn places_for(shares: [Points]) -> messages.Decimals {
 expect places_for([12, 0.25, 3.5]) == 2 and places_for([]) == 0 and places_for([0.0000001]) == 7
 
 pub fn moment(at: Moment) -> Text { locale.date_time(at) }
+
+// Two vessels may have the same name.
+pub fn vessel(it: Vessel) -> Text { "{it.name} ({it.number})" }
