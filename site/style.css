@@ -21,7 +21,7 @@
 .sign-in-again[open] { display: grid; gap: 1rem }
 .sign-in-again > .row { order: -1 }
 .sign-in-again::backdrop { background: var(--background) }
-fieldset[name=code] { display: contents }
+fieldset[name=code], fieldset[name=to_seller] { display: contents }
 
 /* The lists */
 .list-cards { display: grid; grid-template-columns: repeat(auto-fill, minmax(min(20rem, 100%), 1fr)); gap: 1rem; padding: 0; list-style: none }
@@ -58,9 +58,10 @@ dialog.roomy { width: 44rem }
 
 /* The top of a list's screen */
 .list-title { --gap: 0.75rem; margin-inline-end: auto }
-.look-alikes { --gap: 0.5rem; display: grid; margin-top: 1.25rem }
-.look-alikes > * { margin-block: 0 }
-.look-alikes ul { max-height: 12rem; overflow: auto; overflow-wrap: anywhere }
+.look-alikes, .clashes { --gap: 0.5rem; display: grid }
+.look-alikes { margin-top: 1.25rem }
+.look-alikes > *, .clashes > * { margin-block: 0 }
+.look-alikes ul, .clashes ul { max-height: 12rem; overflow: auto; overflow-wrap: anywhere }
 .totals { margin-block: 1.25rem; padding: 1rem 1.5rem; border: 1px solid var(--border); border-radius: var(--radius); background: var(--card) }
 .totals > div { padding: 0; border: 0 }
 .totals .figure { font-size: clamp(1.05rem, 2.2vw, 1.5rem); white-space: nowrap }
@@ -95,6 +96,8 @@ dialog.roomy { width: 44rem }
 
 /* Previews */
 .review { --column-width: 24rem; align-items: start }
+.related { --gap: 0.5rem }
+.related ul { max-height: 16rem; margin: 0; overflow: auto }
 .preview { margin-top: 1.5rem; padding-top: 0; border-top: 0 }
 .impact-summary { font-size: 1.05rem; font-weight: 500 }
 .marked { font-weight: 700 }

@@ -1,8 +1,9 @@
 import calls { Edit, Seen }
 import tasks
+import test_tabs { css, wait }
 import server/scenarios { move_clock }
 import ./earlier_release { play_on_earlier_data }
-import ./helpers { Harbor, harbor, march, skip_to }
+import ./helpers { Harbor, harbor, march, published, rows, skip_to }
 import ./main { play }
 import ./people { id_of }
 import ./deciding
@@ -161,5 +162,96 @@ test "of a changed answer and a decision at the same time, exactly one goes thro
     is_upheld = now.ruling is not none
     expect (upholding.status() < 300, answering.status() < 300) == (is_upheld, not is_upheld)
     expect (now.stance == :agreed) == is_upheld
+  })
+}
+
+// ## Through the page
+
+test "an officer is told of the wait, reads the answer that comes, and gives each owner reasons"
+    with scenarios, test_tabs {
+  play(() => {
+    Harbor { desk, drangur, eyri, .. } = lodged()
+    tab = desk.office.open_tab("/lists/{desk.id}?tab=objections")
+    expect tab.is_visible("1 waiting")
+    expect rows(tab, "Objections")
+      == ["Elding | Eyri ehf. | 10 | +2 from Dögg (1004) | Waiting | Review"]
+    tab.click("Review the transfer from Dögg to Elding")
+    expect tab.has_text(css(".hearing"), "it can't be upheld before Mar 8, 2027, 10:00")
+    expect tab.texts(css(".estimate dd")) == [
+      "13,000 → 15,600 kg (+2,600)",
+      "13,000 → 15,600 kg (+2,600)",
+      "16,250 → 13,650 kg (−2,600)",
+      "19,500 → 16,900 kg (−2,600)",
+    ]
+    expect tab.is_visible("1 owner gains 2,600 kg. 1 owner loses 2,600 kg.")
+
+    tab.type("Your reasons, for Eyri ehf.", "no signature")
+    tab.type("Your reasons, for Drangur ehf.", "bank record accepted")
+    tab.click("Uphold")
+    expect tab.is_visible(must_wait_until("08"))
+
+    desk.answer(drangur, 1004, 1005, stance: :disputed, reasons: "never paid")
+    wait(2s)
+    expect tab.texts(css(".transfer blockquote")) == ["contract 17", "never paid"]
+    tab.click("Uphold")
+    expect tab.has_text(css("body"), "has changed since")
+    expect desk.transfer(desk.office, 1004, 1005).ruling is none
+    tab.click("Uphold")
+    (buyers, sellers) = (eyri.open_tab("/lists/{desk.id}"), drangur.open_tab("/lists/{desk.id}"))
+    expect buyers.is_visible("Upheld") and sellers.is_visible("Upheld")
+    expect buyers.texts(css("blockquote")) == ["contract 17", "no signature"]
+    expect sellers.texts(css("blockquote")) == ["never paid", "bank record accepted"]
+
+    tab.click("Reopen")
+    tab.click("Take it back")
+    expect desk.transfer(eyri, 1004, 1005).ruling is none
+    expect eyri.open_tab("/lists/{desk.id}/transfers/1005/1004")
+      .is_visible("Only the office reviews objections.")
+  })
+}
+
+test "a review has every other objection that touches either vessel, and no others"
+    with scenarios, test_tabs {
+  play(() => {
+    Harbor { desk, alda, bara, drangur, eyri } = lodged()
+    desk.lodge(drangur, 1004, 15)
+    desk.lodge_transfer(drangur, 3, 1004, 1006)
+    desk.lodge_transfer(bara, 1, 1005, 1002)
+    desk.decide_transfer(1005, 1002, :rejected)
+    desk.lodge_transfer(alda, 1, 1006, 1001)
+    desk.lodge(drangur, 1006, 1)
+    tab = desk.office.open_tab("/lists/{desk.id}/transfers/1005/1004")
+    expect tab.texts(css(".related a")) == [
+      "1 from Elding (1005) to Björg (1002)",
+      "A share of 15 for Dögg (1004)",
+      "3 from Dögg (1004) to Dagur (1006)",
+    ]
+    expect tab.texts(css(".related .badge")) == ["Rejected", "Waiting", "Waiting"]
+
+    tab.click("Next waiting: Dagur")
+    tab.click("Next waiting: the transfer from Dögg to Dagur")
+    expect tab.count(css("textarea")) == 1
+    tab.type("Your reasons, for Drangur ehf.", "It's in the register.")
+    tab.click("Uphold")
+    expect desk.transfer(drangur, 1004, 1006).ruling?.verdict == :upheld
+
+    desk.withdraw_transfer(eyri, 1004, 1005)
+    tab.visit("/lists/{desk.id}/transfers/1005/1004")
+    expect tab.is_visible("There's no such transfer. Its buyer may have withdrawn it.")
+  })
+}
+
+test "a review says if nobody acts for the seller" with scenarios, test_tabs {
+  play(() => {
+    desk = published()
+    desk.lodge_transfer(desk.representative("eva", "Eyri ehf."), 2, 1004, 1005)
+    tab = desk.office.open_tab("/lists/{desk.id}/transfers/1005/1004")
+    expect tab.has_text(css(".unrepresented"), "Nobody acts for Drangur ehf., so write to them")
+    _ = desk.representative("dan", "Drangur ehf.")
+    tab.reload()
+    expect tab.count(css(".unrepresented")) == 0
+    desk.office.send(Server.people.set_disabled(id_of(desk.office, "dan"), true))
+    tab.reload()
+    expect tab.count(css(".unrepresented")) == 1
   })
 }

@@ -1,7 +1,8 @@
 // What upheld transfers do to a final list.
+import test_tabs { css, in_row }
 import server/scenarios { power_loss, start }
 import ../share/fleet { Transfer }
-import ./helpers { Desk, Harbor, harbor, pass_deadline }
+import ./helpers { Desk, Harbor, harbor, pass_deadline, rows }
 import ./main { play }
 import ./publishing
 
@@ -163,5 +164,65 @@ test "transfers that cancel out still have to be the ones that the officer previ
     desk.publish_final()
     expect desk.kilograms() == provisional_kilograms
       and desk.shares() == [30, 25, 20, 12.5, 10, 2.5]
+  })
+}
+
+// ## Through the page
+
+const checkbox = css("input[type=checkbox]")
+
+test "the office's previews name a vessel that would go below 0, in place of figures"
+    with scenarios, test_tabs {
+  buyers = each([1005, 1002], [1002, 1005])
+  play(() => {
+    desk = oversold(buyers: buyers).desk
+    tab = desk.office.open_tab("/lists/{desk.id}?tab=objections")
+    expect tab.texts(css(".clashes li")) == [dagurs_clash] and rows(tab, "Changes").is_empty()
+    tab.click("Publish final list")
+    expect tab.texts(css("dialog .clashes li")) == [dagurs_clash] and tab.is_disabled("Publish")
+    tab.click("Cancel")
+
+    // The officer tries both ways out before taking either.
+    tab.click(in_row("Dagur", checkbox))
+    expect rows(tab, "Changes")[0] == "Drangur ehf. | 19,500 | 15,600 | −3,900"
+    tab.click(in_row("Dagur", checkbox))
+    tab.click("Leave out upheld objections that aren't ticked")
+    tab.click(in_row("Elding", checkbox))
+    expect tab.is_visible("1 owner gains 2,600 kg. 1 owner loses 2,600 kg.")
+
+    tab.click("Review the transfer from Dagur to Björg")
+    expect tab.has_text(css(".clashes"), "With it,")
+      and tab.texts(css(".clashes li")) == [dagurs_clash]
+    expect rows(tab, "Changes").is_empty() and tab.count(css(".estimate")) == 0
+
+    tab.click("0.5 from Dögg (1004) to Dagur (1006)")
+    expect tab.has_text(css(".clashes"), "Without it,")
+    expect rows(tab, "Changes")[0] == "Drangur ehf. | 19,500 | 15,600 | −3,900"
+    tab.click("Reopen")
+    tab.click("Take it back")
+    tab.type("Your reasons, for Drangur ehf.", "It's in the register.")
+    tab.click("Uphold")
+
+    tab.click("Cod 2027/28")
+    tab.click("Publish final list")
+    expect tab.is_visible(
+      "3 of 3 objections upheld. 2 owners gain 3,900 kg. 1 owner loses 3,900 kg."
+    )
+    tab.click("Publish")
+    expect desk.kilograms() == [21_000, 33_800, 14_000, 15_600, 15_600, 0]
+  })
+}
+
+test "owners aren't shown a clash" with scenarios, test_tabs {
+  play(() => {
+    Harbor { desk, bara, drangur, eyri, .. } = oversold()
+    for member in [bara, drangur, eyri] {
+      tab = member.open_tab("/lists/{desk.id}")
+      expect tab.count(css(".transfer")) > 0 and not tab.screen().contains("would have a share")
+      tab.visit("/lists/{desk.id}/transfers/1002/1006")
+      expect not tab.screen().contains("would have a share")
+      expect member.send(Server.publishing.final(desk.closing())) fails e
+        and not e.message.contains("Dagur")
+    }
   })
 }

@@ -1,16 +1,18 @@
 // The office's view of all a list's objections, with a preview of any set of them.
 import fields
 import extra/data_table { column }
-import ../../share/fleet { Correction, Points }
+import ../../share/fleet { Points }
 import ../../src/lists { Sheet }
-import ../../src/objections { Objection }
+import ./any_objection { AnyObjection, Clashes }
 import ./comparison
 import ./impact { Impact }
-import ./objection_card { Status, StatusBadge, status_of }
+import ./objection_card { Status, StatusBadge }
 import ./wording
 
+// `at` is the objection's position in the list.
 data DocketRow {
-  number: Int,
+  id: Text,
+  at: Int,
   vessel: Text,
   owner: Text,
   recorded: Points,
@@ -20,21 +22,25 @@ data DocketRow {
 
 DocketRow is fields.Fields
 
-pub fn correction(objection: Objection) -> Correction {
-  Correction { number: objection.vessel.number, share: objection.plea.share }
+fn row_of(at: Int, objection: AnyObjection) -> DocketRow {
+  vessel = copy objection.vessels()[0]
+  DocketRow {
+    id: objection.id(),
+    at,
+    vessel: vessel.name,
+    owner: vessel.owner.name,
+    recorded: vessel.share,
+    asked: match objection {
+      :share(it) => it.plea.share
+      :transfer(it) => vessel.share + it.amount
+    },
+    status: objection.status(),
+  }
 }
 
-pub view Docket(sheet: Sheet, objections: List<Objection>) {
+pub view Docket(sheet: Sheet, objections: List<AnyObjection>) {
   live may_preview = sheet.stage is :provisional(_)
-  live rows = objections.map(it => DocketRow {
-    number: it.vessel.number,
-    vessel: it.vessel.name,
-    owner: it.vessel.owner.name,
-    recorded: it.vessel.share,
-    asked: it.plea.share,
-    status: status_of(it),
-  })
-
+  live rows = List.filled_by(objections.size, at => row_of(at, objections[at]))
   live places = wording.places_for(@rows.map(row => row.recorded) + @rows.map(row => row.asked))
   live columns = [
     column("vessel", "Vessel"),
@@ -46,25 +52,30 @@ pub view Docket(sheet: Sheet, objections: List<Objection>) {
   ]
   live table = data_table.table(
     @rows,
-    row => "{row.number}",
+    row => row.id,
     @columns,
     default_sort: "status",
     selectable: @may_preview,
   )
-  live tried =
-    objections.filter(it => status_of(it) != :upheld and @table.selected.has("{it.vessel.number}"))
 
   <data_table.Table table={@table} label="Objections" empty="No objection has been lodged.">
     view cell(row, field) {
+      objection = objections.get(row.at) else return
       match field {
         "recorded" => "{wording.share(row.recorded, places: @places)}"
-        "asked" => "{wording.share(row.asked, places: @places)}"
+        "asked" => {
+          if objection is :transfer(it) {
+            "+{wording.share(it.amount)} from {wording.vessel(it.seller)}"
+          } else {
+            "{wording.share(row.asked, places: @places)}"
+          }
+        }
         "status" => <StatusBadge status={row.status}/>
         "actions" => {
           <a
             class="button small"
-            href="/lists/{sheet.id}/objections/{row.number}"
-            aria-label="Review {row.vessel}"
+            href={objection.review_link()}
+            aria-label="Review {objection.name()}"
           >
             "Review"
           </a>
@@ -75,36 +86,48 @@ pub view Docket(sheet: Sheet, objections: List<Objection>) {
   </data_table.Table>
   if @table.page_count > 1 { <data_table.Footer table={@table}/> }
   if @may_preview and not objections.is_empty() {
-    <Preview
-      sheet={sheet}
-      upheld={objections.filter(it => status_of(it) == :upheld)}
-      tried={@tried}
-    />
+    <Preview sheet={sheet} objections={objections} ticked={@table.selected}/>
   }
 }
 
-view Preview(sheet: Sheet, upheld: List<Objection>, tried: List<Objection>) {
-  live counted = upheld + tried
-  live figures = sheet.figures.upholding(sheet.terms, @counted.map(correction))
+view Preview(sheet: Sheet, objections: List<AnyObjection>, ticked: Set<Text>) {
+  var is_ticked_only = false
+  live all_upheld = objections.filter(it => it.status() == :upheld)
+  live upheld = @all_upheld.filter(it => not @is_ticked_only or ticked.has(it.id()))
+  live tried = objections.filter(it => it.status() != :upheld and ticked.has(it.id()))
+  live counted = @upheld + @tried
+  live outcome = any_objection.outcome(sheet, @counted)
 
   <section class="stack preview">
     <hgroup>
       <h2>"Preview of the final list"</h2>
       <p>
-        "This counts {upheld.size.with_noun("upheld objection", "upheld objections")}"
-        if tried.is_empty() {
+        "This counts {@upheld.size.with_noun("upheld objection", "upheld objections")}"
+        if @tried.is_empty() {
           ". Tick others above to try them too."
         } else {
-          ", and {tried.size} that you've ticked. Ticking decides nothing."
+          ", and {@tried.size} that you've ticked. Ticking decides nothing."
         }
       </p>
     </hgroup>
-    if not @counted.is_empty() {
-      <Impact
-        comparison={comparison.compare(sheet.figures, @figures)}
-        labels={("Provisional", "Would be")}
-        marked={@counted.map(it => it.vessel.owner.id)}
-      />
+    if not @all_upheld.is_empty() {
+      <label>
+        <input type="checkbox" checked={edit @is_ticked_only}/>
+        "Leave out upheld objections that aren't ticked"
+      </label>
+    }
+    match @outcome {
+      _ if @counted.is_empty() => {}
+      :clashes(clashes) => <Clashes clashes={clashes}>
+        "These can't all stand on a final list."
+      </Clashes>
+      :figures(figures) => {
+        <Impact
+          comparison={comparison.compare(sheet.figures, figures)}
+          labels={("Provisional", "Would be")}
+          marked={@counted.flat_map(it => it.owner_ids())}
+        />
+      }
     }
   </section>
 }

@@ -2,20 +2,26 @@
 import calls
 import widgets/dialog
 import widgets/toasts
+import ../../share/fleet
 import ../../src/lists { Sheet }
-import ../../src/objections { Objection }
 import ../../src/publishing { Closing }
+import ./any_objection { AnyObjection, Clashes, corrections_in, transfers_in }
 import ./comparison
-import ./docket { correction }
 import ./impact
-import ./objection_card { status_of }
 
-pub view FinalButton(sheet: Sheet, objections: List<Objection>, is_open: Bool) {
+pub view FinalButton(sheet: Sheet, objections: List<AnyObjection>, is_open: Bool) {
   var is_asking = false
-  live upheld = objections.filter(it => status_of(it) == :upheld).map(correction)
-  live waiting = objections.count(it => it.ruling is none)
-  live is_ready = not is_open and @waiting == 0
-  live decision = calls.deciding_on(Closing { list_id: sheet.id, upheld: @upheld })
+  live upheld = objections.filter(it => it.status() == :upheld)
+  live waiting = objections.count(it => it.status() == :waiting)
+  live closing = Closing {
+    list_id: sheet.id,
+    upheld: corrections_in(@upheld),
+    transfers: transfers_in(@upheld),
+  }
+
+  live clashes = fleet.clashes(sheet.figures.vessels(), @closing.upheld, @closing.transfers)
+  live is_ready = not is_open and @waiting == 0 and @clashes.is_empty()
+  live decision = calls.deciding_on(@closing)
 
   <button class.primary={@is_ready} on.click={@is_asking = true}>"Publish final list"</button>
   if @is_asking {
@@ -37,12 +43,15 @@ pub view FinalButton(sheet: Sheet, objections: List<Objection>, is_open: Bool) {
             "{@waiting.with_noun("objection is", "objections are")} still waiting for a decision."
           </p>
         }
+        if not @clashes.is_empty() {
+          <Clashes clashes={@clashes}>{fleet.clash_advice}</Clashes>
+        }
         if @is_ready {
+          final =
+            sheet.figures.upholding(sheet.terms, @closing.upheld, transfers: @closing.transfers)
           <p>
             "{@upheld.size} of {objections.size.with_noun("objection", "objections")} upheld. "
-            {impact.summary(
-              comparison.compare(sheet.figures, sheet.figures.upholding(sheet.terms, @upheld))
-            )}
+            {impact.summary(comparison.compare(sheet.figures, final))}
           </p>
           <p>"After this, no figure or decision can be changed."</p>
         }

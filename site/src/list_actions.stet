@@ -3,14 +3,14 @@ import calls
 import router
 import widgets/dialog
 import ../../src/lists { Sheet }
-import ../../src/objections { Objection }
 import ../../src/publishing
+import ./any_objection { AnyObjection }
 import ./deadline_dialogs { ExtendDialog, PublishDialog }
 import ./final_dialog { FinalButton }
 import ./layout { LongTextDialog }
 import ./terms_forms { TermsDialog }
 
-pub view ListActions(sheet: Sheet, objections: List<Objection>, is_open: Bool) {
+pub view ListActions(sheet: Sheet, objections: List<AnyObjection>, is_open: Bool) {
   match sheet.stage {
     :draft => <DraftActions sheet={sheet}/>
     :provisional(deadline) => {

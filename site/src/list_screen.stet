@@ -4,11 +4,11 @@ import ../../share/spelling
 import ../../src/lists { Sheet }
 import ../../src/objections
 import ../../src/transfers
+import ./any_objection
 import ./docket { Docket }
 import ./layout { Shell }
 import ./list_actions { ListActions }
 import ./movement { AllChanges }
-import ./objection_card { status_of }
 import ./own_quota { OwnQuota }
 import ./owner_table { OwnerTable }
 import ./progress { Progress, StageBadge }
@@ -39,7 +39,8 @@ view ListScreen(id: Text, edit tab: Tab? = none) at "/lists/{id}" in Shell {
   live transfers = await Server.transfers.all(id)
   live own_holdings = @sheet.figures.holdings.filter(it => @sheet.own_owner_ids.has(it.owner.id))
   live offered = Tab.all.filter(it => has_tab(@sheet, it))
-  live waiting = @objections.count(it => status_of(it) == :waiting)
+  live docket = any_objection.of_both_kinds(@objections, @transfers)
+  live waiting = @docket.count(it => it.status() == :waiting)
   live shown = @offered.first_where(it => it == @tab) else @offered[0]
 
   <title>{@sheet.terms.title()}</title>
@@ -48,7 +49,7 @@ view ListScreen(id: Text, edit tab: Tab? = none) at "/lists/{id}" in Shell {
       <h1>{@sheet.terms.title()}</h1><StageBadge stage={@sheet.stage}/>
     </div>
     if @sheet.may_manage {
-      <ListActions sheet={@sheet} objections={@objections} is_open={@is_open}/>
+      <ListActions sheet={@sheet} objections={@docket} is_open={@is_open}/>
     }
   </header>
   if @sheet.stage is :withdrawn(reason) {
@@ -92,7 +93,7 @@ view ListScreen(id: Text, edit tab: Tab? = none) at "/lists/{id}" in Shell {
           <AllChanges sheet={@sheet} provisional={provisional}/>
         }
       }
-      :objections => <Docket sheet={@sheet} objections={@objections}/>
+      :objections => <Docket sheet={@sheet} objections={@docket}/>
       :owners => <OwnerTable sheet={@sheet}/>
       :vessels => <VesselTable sheet={@sheet}/>
     }

@@ -1,122 +1,174 @@
 // One objection, what upholding it would do to everyone, and the office's decision.
-import calls { Seen }
 import icons { Icon }
-import widgets/dialog
-import ../../src/deciding
 import ../../src/lists { Sheet }
-import ../../src/objections { Objection }
+import ../../src/objections
+import ../../src/transfers
+import ./any_objection { AnyObjection, Clashes, of_both_kinds }
 import ./change { MoveFact }
-import ./comparison
-import ./docket { correction }
+import ./comparison { Comparison }
+import ./decision_forms { ShareDecision, TransferDecision }
 import ./impact { Impact }
 import ./layout { Shell }
-import ./objection_card { ObjectionCard, status_of }
+import ./objection_card { StatusBadge }
+import ./wording
 
 view ReviewScreen(id: Text, number: Int) at "/lists/{id}/objections/{number}" in Shell {
   live sheet = await Server.lists.one(id)
   live objections = await Server.objections.all(id)
-  live others = @objections.filter(it => it.vessel.number != number)
-  live waiting = @others.filter(it => status_of(it) == :waiting).map(it => it.vessel)
-  live following = @waiting.first_where(it => it.number > number) else @waiting.first()
+  live transfers = await Server.transfers.all(id)
 
-  <title>"An objection to {@sheet.terms.title()}"</title>
+  <ReviewPage sheet={@sheet} docket={of_both_kinds(@objections, @transfers)} numbers={[number]}/>
+}
+
+view TransferScreen(
+  id: Text,
+  buyer: Int,
+  seller: Int,
+) at "/lists/{id}/transfers/{buyer}/{seller}" in Shell {
+  live sheet = await Server.lists.one(id)
+  live objections = await Server.objections.all(id)
+  live transfers = await Server.transfers.all(id)
+
+  <ReviewPage
+    sheet={@sheet}
+    docket={of_both_kinds(@objections, @transfers)}
+    numbers={[buyer, seller]}
+  />
+}
+
+view ReviewPage(sheet: Sheet, docket: List<AnyObjection>, numbers: List<Int>) {
+  live others = docket.filter(it => it.numbers() != numbers)
+  live waiting = @others.filter(it => it.status() == :waiting)
+  live following = @waiting.first_where(it => it.numbers() > numbers) else @waiting.first()
+
+  <title>"An objection to {sheet.terms.title()}"</title>
   <nav class="row">
-    <a class="back" href="/lists/{id}?tab=objections">
-      <Icon name={icons.arrow_left}/>{@sheet.terms.title()}
+    <a class="back" href="/lists/{sheet.id}?tab=objections">
+      <Icon name={icons.arrow_left}/>{sheet.terms.title()}
     </a>
-    if @sheet.may_manage and @following is some(next) {
-      <a class="back end" href="/lists/{id}/objections/{next.number}">
-        "Next waiting: {next.name}"
+    if sheet.may_manage and @following is some(next) {
+      <a class="back end" href={next.review_link()}>
+        "Next waiting: {next.name()}"
         <Icon name={icons.arrow_right}/>
       </a>
     }
   </nav>
-  if @sheet.may_manage
-      and @objections.first_where(it => it.vessel.number == number) is some(objection) {
-    <Review
-      sheet={@sheet}
-      objection={objection}
-      upheld={@others.filter(it => status_of(it) == :upheld)}
-    />
-  } else if @sheet.may_manage {
+  if not sheet.may_manage {
+    <p class="empty">"Only the office reviews objections."</p>
+  } else if docket.first_where(it => it.numbers() == numbers) is some(objection) {
+    <Review sheet={sheet} objection={objection} others={@others}/>
+  } else if numbers.size == 1 {
     <p class="empty">"There's no objection about this vessel. Its owner may have withdrawn it."</p>
   } else {
-    <p class="empty">"Only the office reviews objections."</p>
+    <p class="empty">"There's no such transfer. Its buyer may have withdrawn it."</p>
   }
 }
 
-// `upheld` has the other objections that have been upheld so far.
-view Review(sheet: Sheet, objection: Objection, upheld: List<Objection>) {
-  live decision = calls.deciding_on(objection)
-  live vessel = objection.vessel
-  live provisional = sheet.before_objections else sheet.figures
-  live without = @provisional.upholding(sheet.terms, upheld.map(correction))
-  live moves =
-    comparison.compare(@without, @without.upholding(sheet.terms, [correction(objection)]))
-  live own = @moves.owner(@vessel.owner.id)
+view Review(sheet: Sheet, objection: AnyObjection, others: List<AnyObjection>) {
+  live upheld = others.filter(it => it.status() == :upheld)
+  live without = any_objection.outcome(sheet, @upheld)
+  live with_it = any_objection.outcome(sheet, @upheld + [objection])
+  live moves = match (@without, @with_it) {
+    (:figures(before), :figures(after)) => some(comparison.compare(before, after))
+    else => none
+  }
 
-  <h1>"Objection from {@vessel.owner.name}"</h1>
-  <div class="columns review">
-    <ObjectionCard objection={objection}>
-      if objection.ruling is not none and objection.may_decide and objection.is_live {
-        <ReopenButton seen={@decision.seen}/>
-      }
-    </ObjectionCard>
-    <div class="stack">
-      <div class="estimate stack">
-        <strong>"What upholding it does for its owner"</strong>
-        <dl class="facts">
-          <MoveFact label={@vessel.name} kg={@own.vessel(@vessel.number).kg}/>
-          <MoveFact label="All their vessels" kg={@own.kg}/>
-        </dl>
-      </div>
-      if status_of(objection) == :waiting {
-        if objection.may_decide {
-          <DecisionForm seen={@decision.seen}/>
-        } else {
-          <p class="alert">"You have acted for this owner, so another officer has to decide."</p>
-        }
-      }
-    </div>
-  </div>
+  <h1>"Objection from {objection.vessels()[0].owner.name}"</h1>
+  match objection {
+    :share(it) => <ShareDecision objection={it}>
+      <Findings objection={objection} others={others} moves={@moves}/>
+    </ShareDecision>
+    :transfer(it) => <TransferDecision transfer={it}>
+      <Findings objection={objection} others={others} moves={@moves}/>
+    </TransferDecision>
+  }
   <section class="stack preview">
     <hgroup>
       <h2>"What it does to everyone"</h2>
       <p>
-        if upheld.is_empty() {
+        counted = @upheld.size.with_noun("other upheld objection", "other upheld objections")
+        if @upheld.is_empty() {
           "This is against the provisional list, since no other objection has been upheld."
+        } else if @moves is none {
+          "This counts {counted}. You can decide it either way, but the final list has to have every share in range."
         } else {
-          "Both columns count {upheld.size.with_noun("other upheld objection", "other upheld objections")}. The order of upholding makes no difference to the final list."
+          "Both columns count {counted}. The order of upholding makes no difference to the final list."
         }
       </p>
     </hgroup>
-    <Impact comparison={@moves} labels={("Without it", "With it")} marked={[@vessel.owner.id]}/>
+    if @without is :clashes(clashes) {
+      <Clashes clashes={clashes}>"Without it, the others can't all stand on a final list."</Clashes>
+    }
+    match @with_it {
+      :clashes(clashes) => <Clashes clashes={clashes}>
+        "With it, they can't all stand on a final list."
+      </Clashes>
+      :figures(figures) => {
+        <Impact
+          comparison={
+            @moves else comparison.compare(sheet.before_objections else sheet.figures, figures)
+          }
+          labels={
+            if @moves is none {
+              ("Provisional", "With them all")
+            } else {
+              ("Without it", "With it")
+            }
+          }
+          marked={objection.owner_ids()}
+        />
+      }
+    }
   </section>
 }
 
-view DecisionForm(seen: Seen<Objection>) {
-  <form on.submit={await Server.deciding.decide(seen, form)}>
-    <label>
-      "Your reasons, for the owner" <textarea class="statement" name="reply" required></textarea>
-    </label>
-    <footer>
-      <button class="primary" name="verdict" value="upheld">"Uphold"</button>
-      <button name="verdict" value="rejected">"Reject"</button>
-    </footer>
-  </form>
+view Findings(objection: AnyObjection, others: List<AnyObjection>, moves: Comparison?) {
+  live numbers = objection.numbers()
+  live related = others.filter(it => it.numbers().any(number => @numbers.has(number)))
+
+  if moves is some(moved) { <OwnEffects objection={objection} moves={moved}/> }
+  if not @related.is_empty() { <Related objections={@related}/> }
 }
 
-view ReopenButton(seen: Seen<Objection>) {
-  action reopen() {
-    skip if running
+view OwnEffects(objection: AnyObjection, moves: Comparison) {
+  live numbers = objection.numbers()
+  live owner_ids = Set.of(objection.owner_ids())
 
-    is_sure = await dialog.confirm(
-      "Take this decision back?",
-      detail: "Its reasons will be deleted, and the owner will see that the objection is waiting again.",
-      accept: "Take it back",
-    )
-    if is_sure { await Server.deciding.reopen(seen) }
+  for owner_id in @owner_ids key owner_id {
+    own = moves.owner(owner_id)
+    <div class="estimate stack">
+      <strong>
+        "What upholding it does for {if objection is :share(_) { "its owner" } else { own.owner.name }}"
+      </strong>
+      <dl class="facts">
+        for it in own.vessels if @numbers.has(it.vessel.number) key it.vessel.number {
+          <MoveFact label={it.vessel.name} kg={it.kg}/>
+        }
+        <MoveFact label="All their vessels" kg={own.kg}/>
+      </dl>
+    </div>
   }
+}
 
-  <div class="row"><button on.click={reopen()}>"Reopen"</button></div>
+view Related(objections: List<AnyObjection>) {
+  <div class="stack related">
+    <strong>"Other objections about the same vessels"</strong>
+    <ul class="list">
+      for objection in objections key objection.id() {
+        <li>
+          <a href={objection.review_link()}>
+            match objection {
+              :share(
+                it
+              ) => "A share of {wording.share(it.plea.share)} for {wording.vessel(it.vessel)}"
+              :transfer(
+                it
+              ) => "{wording.share(it.amount)} from {wording.vessel(it.seller)} to {wording.vessel(it.buyer)}"
+            }
+          </a>
+          <span class="end"><StatusBadge status={objection.status()}/></span>
+        </li>
+      }
+    </ul>
+  </div>
 }
