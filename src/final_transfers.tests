@@ -5,6 +5,7 @@ import ../share/fleet { Transfer }
 import ./helpers { Desk, Harbor, harbor, pass_deadline, rows }
 import ./main { play }
 import ./publishing
+import ./account
 
 const provisional_kilograms: List<Int> = [21_000, 32_500, 14_000, 16_250, 13_000, 3_250]
 
@@ -224,5 +225,71 @@ test "owners aren't shown a clash" with scenarios, test_tabs {
       expect member.send(Server.publishing.final(desk.closing())) fails e
         and not e.message.contains("Dagur")
     }
+  })
+}
+
+const eyris_purchase = "Dögg (1004), Drangur ehf. | Elding (1005), Eyri ehf. | 2"
+
+test "a transfer is one row on the final list, and not two corrected shares"
+    with scenarios, test_tabs {
+  play(() => {
+    Harbor { desk, bara, drangur, eyri, .. } = harbor()
+    desk.lodge_transfer(eyri, 2, 1004, 1005)
+    desk.answer(drangur, 1004, 1005)
+    desk.decide_transfer(1004, 1005, :upheld)
+    desk.finish()
+    tab = bara.open_tab("/lists/{desk.id}")
+    expect rows(tab, "Transfers") == ["{eyris_purchase} | 0"]
+    expect rows(tab, "Corrected shares").is_empty() and tab.texts(css(".reckoning dd")) == ["0 kg"]
+    tab.click("What changed")
+    expect rows(tab, "Transfers") == [eyris_purchase] and rows(tab, "Corrected shares").is_empty()
+
+    sellers = drangur.open_tab("/lists/{desk.id}")
+    expect rows(sellers, "Your vessels")[0] == "Dögg | 12.5 → 10.5 | 16,250 | 13,650 | −2,600"
+    expect sellers.texts(css(".estimate dd"))[1] == "19,500 → 16,900 kg (−2,600)"
+  })
+}
+
+test "an owner sees what a correction and each transfer did, and what they did together"
+    with scenarios, test_tabs {
+  play(() => {
+    Harbor { desk, eyri, .. } = entangled()
+    expect desk.office.open_tab("/lists/{desk.id}/transfers/1005/1004").texts(css(".related a"))
+      == ["A share of 15 for Dögg (1004)", "3 from Dögg (1004) to Dagur (1006)"]
+    desk.uphold_entangled([1005, 1006, 1004])
+    desk.finish()
+    tab = eyri.open_tab("/lists/{desk.id}")
+    expect rows(tab, "Corrected shares") == ["Dögg | Drangur ehf. | 12.5 | 15.0 | −619"]
+    expect rows(tab, "Transfers") == [
+      "{eyris_purchase} | +2,600",
+      "Dögg (1004), Drangur ehf. | Dagur (1006), Drangur ehf. | 3 | 0",
+    ]
+    expect tab.texts(css(".reckoning dd")) == ["−124 kg", "+1,857 kg"]
+  })
+}
+
+test "transfers that cancel out are still listed" with scenarios, test_tabs {
+  play(() => {
+    desk = swapped().desk
+    desk.decide_transfer(1004, 1005, :upheld)
+    desk.decide_transfer(1005, 1004, :upheld)
+    desk.finish()
+    tab = account.joined("sam").open_tab("/lists/{desk.id}")
+    expect rows(tab, "Transfers")
+      == ["Elding (1005), Eyri ehf. | Dögg (1004), Drangur ehf. | 2", eyris_purchase]
+    expect tab.is_visible("No owner's total changes.")
+  })
+}
+
+test "a correction that a transfer undoes is still listed" with scenarios, test_tabs {
+  play(() => {
+    Harbor { desk, bara, drangur, eyri, .. } = harbor()
+    desk.lodge(drangur, 1004, 14.5)
+    desk.lodge_transfer(eyri, 2, 1004, 1005)
+    desk.answer(drangur, 1004, 1005)
+    desk.uphold_entangled([1004, 1005])
+    desk.finish()
+    tab = bara.open_tab("/lists/{desk.id}?tab=changes")
+    expect rows(tab, "Corrected shares") == ["Dögg | Drangur ehf. | 12.5 | 14.5"]
   })
 }

@@ -20,7 +20,7 @@ pub data OwnerMove {
 
 pub data Comparison { owners: List<OwnerMove>, unassigned: Move }
 
-// A correction only changes a share, so both have their owners and their vessels in the same order.
+// An objection only changes shares, so both have their owners and their vessels in the same order.
 pub fn compare(before: Allocation, after: Allocation) -> Comparison {
   owners = List.filled_by(before.holdings.size, i => {
     (earlier, later) = (before.holdings[i], after.holdings[i])
@@ -50,13 +50,4 @@ pub fn cap_effect(terms: Terms, figures: Allocation) -> Comparison {
 
 pub fn Comparison.owner(self, id: Str) -> OwnerMove {
   @owners.first_where(it => it.owner.id == id) else panic("that owner isn't on the list")
-}
-
-// The vessels whose share is different.
-pub fn Comparison.corrected_vessels(self) -> List<VesselMove> {
-  @owners.flat_map(owner => owner.vessels.filter(it => it.new_share != it.vessel.share))
-}
-
-pub fn OwnerMove.vessel(self, number: Int) -> VesselMove {
-  @vessels.first_where(it => it.vessel.number == number) else panic("that's another's vessel")
 }

@@ -1,12 +1,12 @@
-// How a final list differs from the provisional one, and why. All of this comes from the two sets
-// of published figures, so it shows nothing of any objection but the share that it corrected.
+// How a final list differs from the provisional one, and why. All of this comes from what's
+// published, so it shows nothing of any objection but the share that it corrected or transferred.
 import fields
 import extra/data_table { column }
 import ../../share/allocation { Allocation }
 import ../../share/fleet { Correction, Points }
 import ../../src/lists { Sheet }
 import ./change { Change }
-import ./comparison { VesselMove }
+import ./comparison
 import ./impact { Impact }
 import ./wording
 
@@ -21,29 +21,53 @@ data CorrectionRow {
 
 CorrectionRow is fields.Fields
 
-fn row_of(move: VesselMove) -> CorrectionRow {
-  vessel = move.vessel
-  CorrectionRow {
-    number: vessel.number,
-    vessel: vessel.name,
-    owner: vessel.owner.name,
-    recorded: vessel.share,
-    corrected: move.new_share,
-  }
+// A share was corrected if its transfers don't account for how it changed.
+fn correction_rows(sheet: Sheet, provisional: Allocation) -> List<CorrectionRow> {
+  moves = comparison.compare(provisional, sheet.figures).owners.flat_map(owner => owner.vessels)
+  rows = moves.map(move => CorrectionRow {
+    number: move.vessel.number,
+    vessel: move.vessel.name,
+    owner: move.vessel.owner.name,
+    recorded: move.vessel.share,
+    corrected: move.new_share - fleet.net_transfer(move.vessel.number, sheet.transfers),
+  })
+
+  rows.filter(row => row.corrected != row.recorded)
+}
+
+data TransferRow { id: Text, seller: Text, buyer: Text, amount: Points, effect: Int = 0 }
+TransferRow is fields.Fields
+
+fn transfer_rows(sheet: Sheet) -> List<TransferRow> {
+  if sheet.transfers.is_empty() { return [] }
+  labels = Map.of(sheet.figures.vessels(), it => (it.number, wording.vessel_and_owner(it)))
+  sheet.transfers.map(it => TransferRow {
+    id: "{it.buyer}/{it.seller}",
+    seller: labels.get(it.seller) else panic("a seller is on its list"),
+    buyer: labels.get(it.buyer) else panic("a buyer is on its list"),
+    amount: it.amount,
+  })
 }
 
 // What changed for everyone.
 pub view AllChanges(sheet: Sheet, provisional: Allocation) {
   live moves = comparison.compare(provisional, sheet.figures)
-  live rows = @moves.corrected_vessels().map(row_of)
+  live corrections = correction_rows(sheet, provisional)
+  live transfers = transfer_rows(sheet)
 
-  if @rows.is_empty() {
+  if not @corrections.is_empty() {
+    <h2>"Corrected shares"</h2>
+    <CorrectionTable rows={@corrections}/>
+  }
+  if not @transfers.is_empty() {
+    <h2>"Transfers"</h2>
+    <TransferTable rows={@transfers}/>
+  }
+  if @corrections.is_empty() and @transfers.is_empty() {
     <p class="empty">
       "No share was corrected, so the final list is the same as the provisional one."
     </p>
   } else {
-    <h2>"Corrected shares"</h2>
-    <CorrectionTable rows={@rows}/>
     <section class="stack preview">
       <h2>"What that did to everyone"</h2>
       <Impact comparison={@moves} labels={("Provisional", "Final")} marked={sheet.own_owner_ids}/>
@@ -51,34 +75,47 @@ pub view AllChanges(sheet: Sheet, provisional: Allocation) {
   }
 }
 
-// Each correction is measured by itself against the provisional list. Measuring them one after
+// Each objection is measured by itself against the provisional list. Measuring them one after
 // another would make the answer depend on their order.
 pub view WhyItMoved(sheet: Sheet, provisional: Allocation, owner_id: Text) {
-  live moves = comparison.compare(provisional, sheet.figures)
-  live own = @moves.owner(owner_id).kg
-  live rows = @moves.corrected_vessels().map(move => {
-    alone = provisional.upholding(sheet.terms, [
-      Correction { number: move.vessel.number, share: move.new_share },
-    ])
-    total = alone.holdings.filter(it => it.owner.id == owner_id).sum(it => it.kg())
-    CorrectionRow { ..row_of(move), effect: total - @own.before }
+  live own = comparison.compare(provisional, sheet.figures).owner(owner_id).kg
+  live corrections = correction_rows(sheet, provisional).map(row => {
+    alone =
+      provisional.upholding(sheet.terms, [Correction { number: row.number, share: row.corrected }])
+    CorrectionRow { ..row, effect: total_of(alone, owner_id) - @own.before }
   })
 
-  live together = @own.change() - @rows.sum(row => row.effect)
+  live unmeasured = transfer_rows(sheet)
+  live transfers = List.filled_by(sheet.transfers.size, i => {
+    alone = provisional.upholding(sheet.terms, [], transfers: [sheet.transfers[i]])
+    TransferRow { ..@unmeasured[i], effect: total_of(alone, owner_id) - @own.before }
+  })
+
+  live has_rows = not (@corrections.is_empty() and @transfers.is_empty())
+  live together =
+    @own.change() - @corrections.sum(row => row.effect) - @transfers.sum(row => row.effect)
 
   <section class="stack preview">
     <hgroup>
       <h2>"Why your total {if @own.change() == 0 { "stayed the same" } else { "moved" }}"</h2>
       <p>
-        if @rows.is_empty() {
-          "No share was corrected."
+        if @has_rows {
+          if @transfers.is_empty() {
+            "These shares were corrected. "
+          } else {
+            "These objections were upheld. "
+          }
+          "Each row has what that one alone would have done to your total."
         } else {
-          "These shares were corrected. Each row has what that one alone would have done to your total."
+          "No share was corrected."
         }
       </p>
     </hgroup>
-    if not @rows.is_empty() {
-      <CorrectionTable rows={@rows} has_effects={true}/>
+    if not @corrections.is_empty() {
+      <CorrectionTable rows={@corrections} has_effects={true}/>
+    }
+    if not @transfers.is_empty() { <TransferTable rows={@transfers} has_effects={true}/> }
+    if @has_rows {
       <dl class="facts reckoning">
         if @together != 0 {
           <div>
@@ -92,6 +129,10 @@ pub view WhyItMoved(sheet: Sheet, provisional: Allocation, owner_id: Text) {
       </dl>
     }
   </section>
+}
+
+fn total_of(figures: Allocation, owner_id: Str) -> Int {
+  figures.holdings.filter(it => it.owner.id == owner_id).sum(it => it.kg())
 }
 
 view CorrectionTable(rows: List<CorrectionRow>, has_effects: Bool = false) {
@@ -110,6 +151,28 @@ view CorrectionTable(rows: List<CorrectionRow>, has_effects: Bool = false) {
       match field {
         "recorded" => "{wording.share(row.recorded, places: @places)}"
         "corrected" => "{wording.share(row.corrected, places: @places)}"
+        "effect" => <Change kg={row.effect}/>
+        else => "{@table.cell_text(row, field)}"
+      }
+    }
+  </data_table.Table>
+  if @table.page_count > 1 { <data_table.Footer table={@table}/> }
+}
+
+view TransferTable(rows: List<TransferRow>, has_effects: Bool = false) {
+  live places = wording.places_for(rows.map(row => row.amount))
+  live columns = [
+    column("seller", "From", cell_class: "wrap"),
+    column("buyer", "To", cell_class: "wrap"),
+    column("amount", "Share transferred"),
+    column("effect", "Effect on you (kg)", hidden: not has_effects),
+  ]
+  live table = data_table.table(rows, row => row.id, @columns)
+
+  <data_table.Table table={@table} label="Transfers">
+    view cell(row, field) {
+      match field {
+        "amount" => "{wording.share(row.amount, places: @places)}"
         "effect" => <Change kg={row.effect}/>
         else => "{@table.cell_text(row, field)}"
       }

@@ -77,7 +77,7 @@ pub view TransferCard(transfer: TransferObjection, owner_id: Text? = none, child
 }
 
 view Side(label: Str, vessel: Vessel) {
-  <div><dt>{label}</dt><dd>"{wording.vessel(vessel)}, {vessel.owner.name}"</dd></div>
+  <div><dt>{label}</dt><dd>{wording.vessel_and_owner(vessel)}</dd></div>
 }
 
 view Quoted(writing: Writing, verb: Str, owner: Owner) {

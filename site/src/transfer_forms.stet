@@ -86,10 +86,7 @@ pub view LodgeTransferDialog(sheet: Sheet, holding: Holding, on.close) {
 view SellerField(vessels: List<Vessel>, edit number: Draft<Text?>) {
   var search = ""
   live matches = vessels
-    .map(it => combobox.Option {
-      value: "{it.number}",
-      label: "{wording.vessel(it)}, {it.owner.name}",
-    })
+    .map(it => combobox.Option { value: "{it.number}", label: wording.vessel_and_owner(it) })
     .filter(it => text_search.contains(it.label, @search))
 
   <label>

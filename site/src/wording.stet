@@ -31,3 +31,5 @@ pub fn moment(at: Moment) -> Text { locale.date_time(at) }
 
 // Two vessels may have the same name.
 pub fn vessel(it: Vessel) -> Text { "{it.name} ({it.number})" }
+
+pub fn vessel_and_owner(it: Vessel) -> Text { "{vessel(it)}, {it.owner.name}" }
