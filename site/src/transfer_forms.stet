@@ -89,7 +89,7 @@ view SellerField(vessels: List<Vessel>, edit number: Draft<Text?>) {
     .map(it => combobox.Option { value: "{it.number}", label: wording.vessel_and_owner(it) })
     .filter(it => text_search.contains(it.label, @search))
 
-  <label>
+  <label class="seller">
     "The vessel that sold"
     <combobox.SelectField
       value={edit @number}
@@ -158,6 +158,7 @@ pub view AnswerDialog(transfer: TransferObjection, seen: Seen<TransferObjection>
   <LongTextDialog label="Answer the transfer" on.close={on.close()}>
     <h2>"Answer {transfer_name(transfer)}"</h2>
     <form
+      key="{transfer.buyer.number}/{transfer.seller.number}"
       on.submit={
         await Server.transfers.answer(seen, form)
         await on.close()
@@ -182,7 +183,7 @@ pub view AnswerDialog(transfer: TransferObjection, seen: Seen<TransferObjection>
         </small>
       </div>
       <footer>
-        <button class="primary" name="stance" value="agreed">"Agree"</button>
+        <button name="stance" value="agreed">"Agree"</button>
         <button name="stance" value="disputed">"Dispute"</button>
         <button type="button" class="ghost" on.click={on.close()}>"Cancel"</button>
       </footer>
