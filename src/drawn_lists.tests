@@ -2,7 +2,7 @@
 import calls { Seen }
 import test_tabs { BrowserTab, css, in_row }
 import server/scenarios { TestClient }
-import ../share/fleet { Entry }
+import ../share/fleet { Amount, Entry, Transfer }
 import ../share/on_paper { DrawnOwner, DrawnShare, Paper, entry }
 import ../share/terms { AllowedCatch, Terms }
 import ./account { joined, signed_in }
@@ -287,4 +287,107 @@ test "an owner who loses a spare kilogram isn't told that it came from those ove
     expect tab.texts(css("[aria-label=alda] .headline dl div > *"))
       == ["By your shares alone", "1 kg", "From rounding", "−1 kg"]
   })
+}
+
+// ## Transfers
+
+// The buyer and the seller are positions among the boats, counted round and round.
+data Sale { buyer: u8, seller: u8, amount: DrawnShare, is_upheld: Bool }
+type Sales = List<Sale> where 1 <= it.size <= 4
+
+// Those that may be lodged. An amount that's too large is cut to the seller's share.
+fn Case.lodgeable(self, sales: [Sale]) -> List<(Transfer, Bool)> {
+  var found = List<(Transfer, Bool)>()
+  for sale in sales {
+    (buyer, seller) = (Int(sale.buyer) % @boats.size, Int(sale.seller) % @boats.size)
+    amount = Amount.of(min(sale.amount.points(), @boats[seller].share.points())) else continue
+    is_repeat = found.any(((it, _)) => it.buyer == buyer + 1 and it.seller == seller + 1)
+    if buyer != seller and not is_repeat and @boats[buyer].share.points() + amount <= 1_000_000 {
+      found.push((Transfer { buyer: buyer + 1, seller: seller + 1, amount }, sale.is_upheld))
+    }
+  }
+
+  found
+}
+
+// Returns none if they clash.
+fn Case.paper_with(self, corrected: [Int], transfers: [Transfer]) -> Paper? {
+  on_paper.on_paper(@terms(), try on_paper.transferred(@entries(corrected), transfers))
+}
+
+fn Case.check_transfers(self, sales: [Sale]) {
+  (desk, agent) = @contest() else return
+  (provisional, corrected) = (@paper([]), @with_fate([:upheld]))
+  for i in @with_fate([:upheld, :rejected]) {
+    desk.decide(i + 1, if corrected.has(i) { :upheld } else { :rejected })
+  }
+
+  tab = desk.office.open_tab("/")
+  var upheld = List<Transfer>()
+  for (it, is_upheld) in @lodgeable(sales) {
+    desk.lodge_transfer(agent, it.amount, it.seller, it.buyer)
+    if @boats[it.buyer - 1].owner != @boats[it.seller - 1].owner {
+      desk.answer(agent, it.seller, it.buyer)
+    }
+
+    tab.visit("/lists/{desk.id}/transfers/{it.buyer}/{it.seller}")
+    if @paper_with(corrected, upheld + [it]) is some(with_it) {
+      @check_changes(tab, @paper_with(corrected, upheld) else provisional, with_it)
+    } else {
+      expect rows(tab, "Changes").is_empty() and tab.screen().contains("With it, they can't")
+    }
+
+    desk.decide_transfer(it.seller, it.buyer, if is_upheld { :upheld } else { :rejected })
+    if is_upheld { upheld.push(it) }
+  }
+
+  pass_deadline()
+  tab.visit("/lists/{desk.id}?tab=objections")
+  final = @paper_with(corrected, upheld) else {
+    clashes = tab.texts(css(".clashes li"))
+    for i, share in on_paper.shares_after(@entries(corrected), upheld) {
+      expect clashes.any(it => it.contains("({i + 1})")) == (share < 0 or share > 1_000_000)
+    }
+
+    expect desk.publish_final() fails e and e.message.starts_with(clashes.join(" "))
+    return
+  }
+
+  if not upheld.is_empty() { @check_changes(tab, provisional, final) }
+  tab.click("Publish final list")
+  tab.click("Publish")
+  expect desk.kilograms() == final.kilograms
+
+  // Each owner has a row for each upheld objection of either kind, with what it would do alone.
+  owners_tab = agent.open_tab("/lists/{desk.id}")
+  for total in provisional.totals {
+    section: Text = "[aria-label=\"{total.owner}\"]"
+    expect ends(rows(owners_tab, "Corrected shares", within: section)).sorted()
+      == corrected.sorted()
+        .map(i => ("Vessel {i + 1}", signed(@paper([i]).total(total.owner) - total.kg)))
+    expect ends(rows(owners_tab, "Transfers", within: section)).map(((_, effect)) => effect)
+      == upheld.sorted_by(it => (it.buyer, it.seller)).map(it => {
+        alone = @paper_with([], [it]) else panic("one alone can't clash")
+        signed(alone.total(total.owner) - total.kg)
+      })
+  }
+}
+
+test "with transfers, the reviews, the final list and the accounts are as on paper" (
+  case: Case,
+  sales: Sales,
+) with scenarios, test_tabs {
+  set_time_limit(5m)
+  play(() => case.check_transfers(sales))
+}
+
+// The first boat's share is corrected to 0, so it can only sell what it has bought.
+test "transfers are as on paper where one clashes with a correction, and another makes up for it"
+    with scenarios, test_tabs {
+  sales = [
+    Sale { buyer: 2, seller: 0, amount: :small(2), is_upheld: true },
+    Sale { buyer: 0, seller: 1, amount: :small(2), is_upheld: each(true, false) },
+    Sale { buyer: 5, seller: 1, amount: :any(0.5), is_upheld: true },
+  ]
+  play(() => busy.check_transfers(sales))
 }

@@ -15,6 +15,7 @@ from decimal import Decimal
 from fractions import Fraction
 
 URL = os.environ["URL"]
+TRANSFERS = 300
 VESSELS, OBJECTIONS, CATCH, CAP_PERCENT = 5_000, 100, 10_000_000_000, Decimal("0.25")
 
 
@@ -106,6 +107,38 @@ def invite_objector(office):
     return ann
 
 
+def lodge_transfers(office, ann, list_id, fleet):
+    """Ann's vessels buy from others all over the list, whose owners she answers for too."""
+    sellers = fleet[OBJECTIONS::50]
+    for owner in office.call("owners/all"):
+        if any(seller["owner"] == owner["name"] for seller in sellers):
+            office.call("representatives/add", owner_id=owner["id"], name="Ann", email="ann@example.com")
+    pairs = [(buyer, seller) for buyer in fleet[:OBJECTIONS] for seller in sellers][:TRANSFERS]
+    transfers = [
+        {"buyer": buyer["number"], "seller": seller["number"], "amount": round(seller["share"] / 200, 7)}
+        for buyer, seller in pairs
+    ]
+    for transfer in transfers:
+        ann.call("transfers/lodge", list_id=list_id, transfer=transfer, grounds="Þ" * 4_000)
+    return transfers
+
+
+def uphold_transfers(office, ann, list_id):
+    text = "Þ" * 4_000
+    for transfer in ann.call("transfers/all", list_id=list_id):
+        ann.call("transfers/answer", seen=transfer, stance="disputed", reasons=text)
+    for transfer in reversed(office.call("transfers/all", list_id=list_id)):
+        office.call("deciding/decide_transfer", seen=transfer, verdict="upheld", to_buyer=text, to_seller=text)
+
+
+def transferred(fleet, transfers):
+    shares = {vessel["number"]: vessel["share"] for vessel in fleet}
+    for transfer in transfers:
+        shares[transfer["buyer"]] += transfer["amount"]
+        shares[transfer["seller"]] -= transfer["amount"]
+    return [{**vessel, "share": shares[vessel["number"]]} for vessel in fleet]
+
+
 def run(office):
     fleet = make_fleet()
     terms = {"species": "Capelin", "year": 2027, "allowed_catch": CATCH, "cap": CAP_PERCENT}
@@ -125,14 +158,18 @@ def run(office):
     for vessel in corrected:
         plea = {"share": vessel["share"], "grounds": "Þ" * 4_000}
         ann.call("objections/lodge", list_id=list_id, number=vessel["number"], plea=plea)
+    transfers = lodge_transfers(office, ann, list_id, fleet)
     check_figures(ann.call("lists/one", id=list_id), fleet)
 
     for objection in reversed(office.call("objections/all", list_id=list_id)):
         office.call("deciding/decide", seen=objection, verdict="upheld", reply="Agreed.")
+    uphold_transfers(office, ann, list_id)
     wait_for("the deadline", lambda: not office.call("lists/takes_objections", id=list_id))
     upheld = [{"number": vessel["number"], "share": vessel["share"]} for vessel in corrected]
-    office.call("publishing/final", seen={"list_id": list_id, "upheld": upheld})
-    check_figures(ann.call("lists/one", id=list_id), corrected + fleet[OBJECTIONS:])
+    office.call("publishing/final", seen={"list_id": list_id, "upheld": upheld, "transfers": transfers})
+    sheet = ann.call("lists/one", id=list_id)
+    check_figures(sheet, transferred(corrected + fleet[OBJECTIONS:], transfers))
+    assert sheet["transfers"] == transfers
 
 
 def check_look_alikes(office):
