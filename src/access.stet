@@ -184,9 +184,13 @@ pub const withdrawn_objection = "That objection has been withdrawn."
 
 // The transfers on a list that `user` may know of. The office has all of them.
 pub fn transfers(db: State, user: User, list_id: Str) -> List<(TransferKey, Transfer)> {
-  db.transfers.all().under(list_id).to_list().filter(((key, _)) => {
-    is_office(user) or acts_for(db, user, (key.0, key.1)) or acts_for(db, user, (key.0, key.2))
-  })
+  all = db.transfers.all().under(list_id).to_list()
+  all.filter(((key, _)) => is_office(user) or is_party(db, user, key))
+}
+
+// Whether `user` acts for the buyer or the seller.
+pub fn is_party(db: State, user: User, key: TransferKey) -> Bool {
+  acts_for(db, user, (key.0, key.1)) or acts_for(db, user, (key.0, key.2))
 }
 
 // A vessel that `user` may answer for, on a list that's still provisional. As with `own_vessel`, a

@@ -113,6 +113,21 @@ test "each owner gets their own reasons, and one owner gets one set with no wait
   })
 }
 
+test "the office is sent a transfer's texts only when it reviews that one" with scenarios {
+  play(() => {
+    Harbor { desk, drangur, eyri, .. } = lodged()
+    desk.answer(drangur, 1004, 1005, reasons: "never paid")
+    desk.decide_transfer(1004, 1005, :upheld)
+    desk.lodge_transfer(eyri, 1, 1006, 1005, grounds: "contract 18")
+    reviewed = transfers.Ends { buyer: 1005, seller: 1006 }
+    reply = desk.office.post_call(Server.transfers.all(desk.id, reviewed))
+    expect reply.contains("contract 18") and reply.contains("upheld")
+    for text in ["contract 17", "never paid", "no signature", "bank record"] {
+      expect not reply.contains(text)
+    }
+  })
+}
+
 const has_a_part = "You have acted for the buyer or the seller, so another officer has to decide."
 
 test "whoever wrote for either side can't decide it as an officer, even if a colleague wrote later"

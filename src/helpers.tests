@@ -11,7 +11,7 @@ import ./objections { Objection, Plea, Statement, Verdict }
 import ./owners
 import ./publishing { Closing }
 import ./representatives
-import ./transfers { Stance, TransferObjection }
+import ./transfers { Ends, Stance, TransferObjection }
 import ./vessels
 import ./deciding
 
@@ -123,12 +123,12 @@ pub fn Desk.lodge_transfer(
 }
 
 pub fn Desk.transfers(self, reader: TestClient) -> List<TransferObjection> {
-  reader.send(Server.transfers.all(@id))
+  reader.send(Server.transfers.all(@id, none))
 }
 
 // The transfer between these vessels, as this person sees it now.
 pub fn Desk.transfer(self, reader: TestClient, seller: Int, buyer: Int) -> TransferObjection {
-  all = @transfers(reader)
+  all = reader.send(Server.transfers.all(@id, Ends { buyer, seller }))
   copy (all.first_where(it => it.seller.number == seller and it.buyer.number == buyer)
     else panic("no such transfer"))
 }

@@ -8,7 +8,7 @@ import ./helpers { Harbor, harbor, march, pass_deadline }
 import ./main { play }
 import ./objections { Statement, Verdict }
 import ./publishing { Closing }
-import ./transfers { TransferObjection }
+import ./transfers { Ends, TransferObjection }
 import ./deciding
 
 type Ending = provisional | final | withdrawn
@@ -48,7 +48,7 @@ fn Harbor.tell(self, story: Story) -> Reply {
     desk.decide(1004, :rejected)
   }
 
-  desk.office.post_call(Server.transfers.all(desk.id))
+  desk.office.post_call(Server.transfers.all(desk.id, Ends { buyer: 1005, seller: 1004 }))
 }
 
 // The outsiders aim each write at the transfer, with arguments that two_worlds couldn't make up.
@@ -77,6 +77,7 @@ fn Harbor.pry(self, outsiders: [TestClient]) {
 
     _ = outsider.post_call(Server.transfers.amend(id, 1005, 1004, Edit.of("contract 17", "No.")))
     _ = outsider.post_call(Server.transfers.answer(guess, :agreed, "Yes."))
+    _ = outsider.post_call(Server.transfers.all(id, Ends { buyer: 1005, seller: 1004 }))
     _ = outsider.post_call(Server.transfers.withdraw(guess))
     _ = outsider.post_call(Server.deciding.decide_transfer(guess, :upheld, "Yes.", "Yes."))
     _ = outsider.post_call(Server.deciding.reopen_transfer(guess))

@@ -48,10 +48,23 @@ pub fn key_of(seen: TransferObjection) -> TransferKey {
   (seen.list_id, seen.buyer.number, seen.seller.number)
 }
 
-// An officer gets all of a list's transfers. Others get those in which their owners buy or sell.
-export query all(user: User, db: State, list_id: Text) -> List<TransferObjection> {
+pub data Ends { buyer: Int, seller: Int }
+
+// A member gets the transfers in which their owners buy or sell. An officer gets all of them, but
+// the texts only of the one that's `reviewed`, since one owner could lodge more than a reply can
+// hold.
+export query all(user: User, db: State, list_id: Text, reviewed: Ends?) -> List<TransferObjection> {
   _ = access.list(db, user, list_id)
-  access.transfers(db, user, list_id).map(((key, saved)) => shown(db, user, key, saved))
+  access.transfers(db, user, list_id).map(((key, saved)) => {
+    whole = shown(db, user, key, saved)
+    is_reviewed = reviewed == Ends { buyer: key.1, seller: key.2 }
+    if is_reviewed or access.is_party(db, user, key) { whole } else { without_texts(whole) }
+  })
+}
+
+fn without_texts(transfer: TransferObjection) -> TransferObjection {
+  ruling = transfer.ruling.map(it => TransferRuling { ..it, to_buyer: none, to_seller: none })
+  TransferObjection { ..transfer, grounds: none, answer: none, ruling }
 }
 
 pub fn shown(db: State, user: User, key: TransferKey, saved: state.Transfer) -> TransferObjection {

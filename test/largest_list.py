@@ -127,8 +127,11 @@ def uphold_transfers(office, ann, list_id):
     text = "Þ" * 4_000
     for transfer in ann.call("transfers/all", list_id=list_id):
         ann.call("transfers/answer", seen=transfer, stance="disputed", reasons=text)
-    for transfer in reversed(office.call("transfers/all", list_id=list_id)):
-        office.call("deciding/decide_transfer", seen=transfer, verdict="upheld", to_buyer=text, to_seller=text)
+    # Ann acts for both sides, so she sees what an officer's review does.
+    for transfer in reversed(ann.call("transfers/all", list_id=list_id)):
+        seen = {**transfer, "may_decide": True}
+        office.call("deciding/decide_transfer", seen=seen, verdict="upheld", to_buyer=text, to_seller=text)
+    assert len(office.call("transfers/all", list_id=list_id)) == TRANSFERS
 
 
 def transferred(fleet, transfers):

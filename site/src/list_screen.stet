@@ -36,7 +36,7 @@ view ListScreen(id: Text, edit tab: Tab? = none) at "/lists/{id}" in Shell {
   live sheet = await Server.lists.one(id)
   live is_open = await Server.lists.takes_objections(id)
   live objections = await Server.objections.all(id)
-  live transfers = await Server.transfers.all(id)
+  live transfers = await Server.transfers.all(id, none)
   live own_holdings = @sheet.figures.holdings.filter(it => @sheet.own_owner_ids.has(it.owner.id))
   live offered = Tab.all.filter(it => has_tab(@sheet, it))
   live docket = any_objection.of_both_kinds(@objections, @transfers)

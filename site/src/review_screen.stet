@@ -2,7 +2,7 @@
 import icons { Icon }
 import ../../src/lists { Sheet }
 import ../../src/objections
-import ../../src/transfers
+import ../../src/transfers { Ends }
 import ./any_objection { AnyObjection, Clashes, of_both_kinds }
 import ./change { MoveFact }
 import ./comparison { Comparison }
@@ -15,7 +15,7 @@ import ./wording
 view ReviewScreen(id: Text, number: Int) at "/lists/{id}/objections/{number}" in Shell {
   live sheet = await Server.lists.one(id)
   live objections = await Server.objections.all(id)
-  live transfers = await Server.transfers.all(id)
+  live transfers = await Server.transfers.all(id, none)
 
   <ReviewPage sheet={@sheet} docket={of_both_kinds(@objections, @transfers)} numbers={[number]}/>
 }
@@ -27,7 +27,7 @@ view TransferScreen(
 ) at "/lists/{id}/transfers/{buyer}/{seller}" in Shell {
   live sheet = await Server.lists.one(id)
   live objections = await Server.objections.all(id)
-  live transfers = await Server.transfers.all(id)
+  live transfers = await Server.transfers.all(id, Ends { buyer, seller })
 
   <ReviewPage
     sheet={@sheet}
