@@ -1,4 +1,5 @@
 // Vessels, their owners and their shares. A form shows the message after each `where`.
+part final_shares
 
 // The Icelandic register gives shares to seven decimal places.
 pub type Points = Decimal(7)
@@ -46,21 +47,22 @@ pub fn corrected(
   corrections: [Correction],
   transfers: [Transfer] = [],
 ) -> List<Vessel> {
-  claim result.size == vessels.size
-  claim every i, vessel in vessels {
-    result[i] == Vessel { ..vessel, share: result[i].share }
-      and result[i].share == final_share(vessel, corrections, transfers)
-  }
+  claim fit_together(vessels, corrections, transfers)
+  claim identical(result, as_upheld(vessels, corrections, transfers))
 
   vessels.map(vessel => Vessel { ..vessel, share: final_share(vessel, corrections, transfers) })
 }
 
 fn final_share(vessel: Vessel, corrections: [Correction], transfers: [Transfer]) -> Points {
+  claim result.units == final_units(vessel, corrections, transfers)
+
   corrected_share(vessel, corrections) + net_transfer(vessel.number, transfers)
 }
 
 // What these transfers bring a vessel, less what they take from it.
 pub fn net_transfer(number: Int, transfers: [Transfer]) -> Points {
+  claim result.units == units_bought(number, transfers) - units_sold(number, transfers)
+
   Points.units(transfers.sum(it => it.units_to(number)))
 }
 
@@ -74,6 +76,8 @@ fn Transfer.units_to(self, number: Int) -> Int {
 pub data Clash { vessel: Vessel, share: Points }
 
 pub fn clashes(vessels: [Vessel], corrections: [Correction], transfers: [Transfer]) -> List<Clash> {
+  claim result.is_empty() == fit_together(vessels, corrections, transfers)
+
   if transfers.is_empty() { return [] }
   vessels
     .map(vessel => Clash { vessel, share: final_share(vessel, corrections, transfers) })
@@ -98,24 +102,4 @@ pub fn corrected_share(vessel: Vessel, corrections: [Correction]) -> Share {
   }
 
   corrections.first_where(it => it.number == vessel.number)?.share else vessel.share
-}
-
-// A list has room for only one objection about each vessel, so its corrections never compete.
-pub proof fn same_in_any_order(vessels: [Vessel], these: [Correction], those: [Correction]) {
-  require is_permutation(these, those)
-  require every a in these {
-    every b in these { a.number != b.number or a.share == b.share }
-  }
-
-  claim identical(corrected(vessels, these), corrected(vessels, those))
-}
-
-pub proof fn same_in_turn(
-  vessels: [Vessel],
-  earlier: [Correction],
-  later: [Correction],
-  both: [Correction],
-) {
-  require both == later + earlier
-  claim identical(corrected(corrected(vessels, earlier), later), corrected(vessels, both))
 }

@@ -7,25 +7,38 @@ pub proof fn upholding_is_as_if_recorded(
   terms: Terms,
   vessels: [Vessel],
   corrections: [Correction],
+  transfers: [Transfer],
 ) {
-  claim identical(
-    allocate(terms, vessels).upholding(terms, corrections),
-    allocate(terms, fleet.corrected(vessels, corrections)),
-  )
+  claim if allocate(terms, vessels)
+        .upholding(terms, corrections, transfers: transfers) returns upheld
+      and fleet.corrected(vessels, corrections, transfers: transfers) returns recorded {
+    identical(upheld, allocate(terms, recorded))
+  }
 
   provisional = allocate(terms, vessels)
   flattens_to_fleets(provisional.holdings, vessels, owners_in(vessels))
-  regrouping_keeps_fleets(vessels, provisional.vessels(), corrections)
+  regrouping_keeps_fleets(vessels, provisional.vessels(), corrections, transfers)
+  if fleet.corrected(provisional.vessels(), corrections, transfers: transfers) returns regrouped
+      and fleet.corrected(vessels, corrections, transfers: transfers) returns recorded {
+    same_fleets_same_figures(terms, regrouped, recorded)
+  }
 }
 
 pub proof fn upholding_nothing_moves_nothing(terms: Terms, vessels: [Vessel]) {
-  claim identical(allocate(terms, vessels).upholding(terms, []), allocate(terms, vessels))
+  claim if allocate(terms, vessels).upholding(terms, []) returns upheld {
+    identical(upheld, allocate(terms, vessels))
+  }
 
-  upholding_is_as_if_recorded(terms, vessels, [])
+  provisional = allocate(terms, vessels)
+  flattens_to_fleets(provisional.holdings, vessels, owners_in(vessels))
+  regrouping_keeps_fleets(vessels, provisional.vessels(), [], [])
+  prove identical(fleet.as_upheld(vessels, [], []), vessels)
+  if fleet.corrected(provisional.vessels(), []) returns regrouped {
+    same_fleets_same_figures(terms, regrouped, vessels)
+  }
 }
 
-// The office's review of one objection starts from figures that have the others upheld. That ends
-// where upholding them all together does.
+// Correcting some shares and then others ends where correcting them all together does.
 pub proof fn upholding_in_turn_is_upholding_together(
   terms: Terms,
   vessels: [Vessel],
@@ -34,13 +47,22 @@ pub proof fn upholding_in_turn_is_upholding_together(
   both: [Correction],
 ) {
   require both == later + earlier
-  claim identical(
-    allocate(terms, fleet.corrected(vessels, earlier)).upholding(terms, later),
-    allocate(terms, fleet.corrected(vessels, both)),
-  )
+  claim if fleet.corrected(vessels, earlier) returns first
+      and allocate(terms, first).upholding(terms, later) returns upheld
+      and fleet.corrected(vessels, both) returns together {
+    identical(upheld, allocate(terms, together))
+  }
 
   fleet.same_in_turn(vessels, earlier, later, both)
-  upholding_is_as_if_recorded(terms, fleet.corrected(vessels, earlier), later)
+  if fleet.corrected(vessels, earlier) returns first {
+    between = allocate(terms, first)
+    flattens_to_fleets(between.holdings, first, owners_in(first))
+    regrouping_keeps_fleets(first, between.vessels(), later, [])
+    if fleet.corrected(between.vessels(), later) returns regrouped
+        and fleet.corrected(vessels, both) returns together {
+      same_fleets_same_figures(terms, regrouped, together)
+    }
+  }
 }
 
 pub proof fn order_of_upholding_never_matters(
@@ -48,15 +70,20 @@ pub proof fn order_of_upholding_never_matters(
   terms: Terms,
   these: [Correction],
   those: [Correction],
+  these_transfers: [Transfer],
+  those_transfers: [Transfer],
 ) {
-  require is_permutation(these, those)
+  require is_permutation(these, those), is_permutation(these_transfers, those_transfers)
   require every a in these {
     every b in these { a.number != b.number or a.share == b.share }
   }
 
-  claim provisional.upholding(terms, these) == provisional.upholding(terms, those)
+  claim if provisional.upholding(terms, these, transfers: these_transfers) returns one
+      and provisional.upholding(terms, those, transfers: those_transfers) returns other {
+    one == other
+  }
 
-  fleet.same_in_any_order(provisional.vessels(), these, those)
+  fleet.same_in_any_order(provisional.vessels(), these, those, these_transfers, those_transfers)
 }
 
 // ## Steps of the proofs
@@ -109,21 +136,26 @@ proof fn grouping_keeps_fleet(vessels: [Vessel], ids: [Text], id: Text) {
   }
 }
 
-spec fn with_corrections(vessels: [Vessel], corrections: [Correction]) -> [Vessel] {
-  vessels.map(vessel => Vessel { ..vessel, share: fleet.corrected_share(vessel, corrections) })
-}
-
-proof fn correcting_keeps_owners(vessels: [Vessel], corrections: [Correction]) {
-  claim owners_in(with_corrections(vessels, corrections)) == owners_in(vessels)
+proof fn correcting_keeps_owners(
+  vessels: [Vessel],
+  corrections: [Correction],
+  transfers: [Transfer],
+) {
+  claim owners_in(fleet.as_upheld(vessels, corrections, transfers)) == owners_in(vessels)
 
   if vessels.size > 0 {
-    correcting_keeps_owners(vessels[..vessels.size - 1], corrections)
+    correcting_keeps_owners(vessels[..vessels.size - 1], corrections, transfers)
   }
 }
 
-proof fn correcting_keeps_fleet(vessels: [Vessel], corrections: [Correction], id: Text) {
-  claim owned_by(with_corrections(vessels, corrections), id)
-    == with_corrections(owned_by(vessels, id), corrections)
+proof fn correcting_keeps_fleet(
+  vessels: [Vessel],
+  corrections: [Correction],
+  transfers: [Transfer],
+  id: Text,
+) {
+  claim owned_by(fleet.as_upheld(vessels, corrections, transfers), id)
+    == fleet.as_upheld(owned_by(vessels, id), corrections, transfers)
 }
 
 proof fn flattens_to_fleets(holdings: [Holding], vessels: [Vessel], ids: [Text]) {
@@ -145,19 +177,32 @@ proof fn regrouping_keeps_fleets(
   vessels: [Vessel],
   regrouped: [Vessel],
   corrections: [Correction],
+  transfers: [Transfer],
 ) {
   require regrouped == grouped(vessels, owners_in(vessels))
-  claim by_owner(fleet.corrected(regrouped, corrections))
-    == by_owner(fleet.corrected(vessels, corrections))
+  claim owners_in(fleet.as_upheld(regrouped, corrections, transfers)) == owners_in(vessels)
+  claim owners_in(fleet.as_upheld(vessels, corrections, transfers)) == owners_in(vessels)
+  claim every id in owners_in(vessels) {
+    owned_by(fleet.as_upheld(regrouped, corrections, transfers), id)
+      == owned_by(fleet.as_upheld(vessels, corrections, transfers), id)
+  }
 
   grouping_keeps_owners(vessels, owners_in(vessels))
-  correcting_keeps_owners(vessels, corrections)
-  correcting_keeps_owners(regrouped, corrections)
+  correcting_keeps_owners(vessels, corrections, transfers)
+  correcting_keeps_owners(regrouped, corrections, transfers)
   prove every id in owners_in(vessels) {
-    owned_by(with_corrections(regrouped, corrections), id)
-      == owned_by(with_corrections(vessels, corrections), id)
+    owned_by(fleet.as_upheld(regrouped, corrections, transfers), id)
+      == owned_by(fleet.as_upheld(vessels, corrections, transfers), id)
   } by {
     grouping_keeps_fleet(vessels, owners_in(vessels), id)
-    correcting_keeps_fleet(vessels, corrections, id)
+    correcting_keeps_fleet(vessels, corrections, transfers, id)
   }
+}
+
+proof fn same_fleets_same_figures(terms: Terms, these: [Vessel], those: [Vessel]) {
+  require owners_in(these) == owners_in(those)
+  require every id in owners_in(these) { owned_by(these, id) == owned_by(those, id) }
+  claim identical(allocate(terms, these), allocate(terms, those))
+
+  prove identical(by_owner(these), by_owner(those))
 }

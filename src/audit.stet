@@ -61,11 +61,9 @@ pub fn finals_follow_decisions(before: State, after: State) -> Bool {
 // This works each vessel's share out from the rows, apart from the code that publishes.
 pub fn follows_decisions(db: State, list_id: Str, terms: Terms, figures: Allocation) -> Bool {
   provisional = db.provisionals.get(list_id) else return false
-  (vessels, transfers) = (provisional.figures.vessels(), upheld_transfers(db, list_id))
-  settled = vessels.filter_map(vessel => as_decided(db, list_id, vessel, transfers))
-  is_all_decided(db, list_id)
-    and settled.size == vessels.size
-    and figures == allocate(terms, settled)
+  corrected = provisional.figures.vessels().map(vessel => as_decided(db, list_id, vessel))
+  settled = transferred(corrected, upheld_transfers(db, list_id)) else return false
+  is_all_decided(db, list_id) and figures == allocate(terms, settled)
 }
 
 pub fn is_all_decided(db: State, list_id: Str) -> Bool {
@@ -80,16 +78,27 @@ pub fn are_transfers_decided(db: State, list_id: Str) -> Bool {
   db.transfers.all().under(list_id).to_list().all(((_, it)) => it.decision is not none)
 }
 
-// Returns none if that leaves a share that no vessel can have.
-pub fn as_decided(db: State, list_id: Str, vessel: Vessel, transfers: [Transfer]) -> Vessel? {
-  bought = transfers.sum(it => if it.buyer == vessel.number { it.amount.units } else { 0 })
-  sold = transfers.sum(it => if it.seller == vessel.number { it.amount.units } else { 0 })
-  share = Points.units(before_transfers(db, list_id, vessel).units + bought - sold)
-  Vessel { ..vessel, share: try Share.of(share) }
+pub fn as_decided(db: State, list_id: Str, vessel: Vessel) -> Vessel {
+  Vessel { ..vessel, share: upheld_share(db, (list_id, vessel.number)) else vessel.share }
 }
 
-fn before_transfers(db: State, list_id: Str, vessel: Vessel) -> Share {
-  upheld_share(db, (list_id, vessel.number)) else vessel.share
+// Returns none if that leaves a share that no vessel can have.
+pub fn transferred(vessels: [Vessel], transfers: [Transfer]) -> List<Vessel>? {
+  claim (result is not none) == fleet.fit_together(vessels, [], transfers)
+  claim if result is some(settled) { identical(settled, fleet.as_upheld(vessels, [], transfers)) }
+
+  var settled = List<Vessel>()
+  for at, vessel in vessels {
+    invariant fleet.fit_together(vessels[..at], [], transfers)
+    invariant identical(settled, fleet.as_upheld(vessels[..at], [], transfers))
+
+    bought = transfers.sum(it => if it.buyer == vessel.number { it.amount.units } else { 0 })
+    sold = transfers.sum(it => if it.seller == vessel.number { it.amount.units } else { 0 })
+    share = try Share.of(Points.units(vessel.share.units + bought - sold))
+    settled.push(Vessel { ..vessel, share })
+  }
+
+  settled
 }
 
 // The final shares add up to what they would have if no transfer had been upheld.
@@ -97,16 +106,71 @@ pub fn finals_keep_total_share(before: State, after: State) -> Bool {
   after.lists.all_changes(before.lists, (id, _, _) => {
     published = after.finals.get(id)?.figures.vessels() else return true
     recorded = after.provisionals.get(id)?.figures.vessels() else return true
-    published.sum(it => it.share.units) == recorded.sum(it => before_transfers(after, id, it).units)
+    published.sum(it => it.share.units) == recorded.sum(it => as_decided(after, id, it).share.units)
   })
 }
 
 pub fn upheld_transfers(db: State, list_id: Str) -> List<Transfer> {
-  db.transfers.all()
-    .under(list_id)
-    .to_list()
-    .filter(((_, it)) => it.decision?.verdict == :upheld)
-    .map(((key, it)) => Transfer { buyer: key.1, seller: key.2, amount: it.amount })
+  claim identical(result, upheld_among(db.transfers.all().under(list_id).to_list()))
+  claim result.strictly_sorted(comes_first)
+  claim every it in result {
+    upheld_amount(db, (list_id, it.buyer, it.seller)) == it.amount
+  }
+
+  claim every buyer: VesselNumber {
+    every seller: VesselNumber {
+      upheld_amount(db, (list_id, buyer, seller)) is none
+        or any it in result { it.buyer == buyer and it.seller == seller }
+    }
+  }
+
+  rows = db.transfers.all().under(list_id).to_list()
+  prove every (key, it) in rows { key.0 == list_id and db.transfers.row(key) == it }
+  prove every j in 0..rows.size {
+    every i in 0..j { is_before(rows[i].0, rows[j].0) }
+  }
+
+  prove every buyer: VesselNumber {
+    every seller: VesselNumber {
+      if db.transfers.row((list_id, buyer, seller)) is not none {
+        any (key, _) in rows { key.1 == buyer and key.2 == seller }
+      }
+    }
+  }
+
+  proof upheld_among_keeps_order(rows)
+  upheld_among(rows)
+}
+
+fn upheld_among(rows: [(TransferKey, state.Transfer)]) -> List<Transfer> {
+  upheld = rows.filter(((_, it)) => it.decision?.verdict == :upheld)
+  upheld.map(((key, it)) => Transfer { buyer: key.1, seller: key.2, amount: it.amount })
+}
+
+proof fn upheld_among_keeps_order(rows: [(TransferKey, state.Transfer)]) {
+  require every j in 0..rows.size {
+    every i in 0..j { is_before(rows[i].0, rows[j].0) }
+  }
+
+  claim upheld_among(rows).strictly_sorted(comes_first)
+  claim every (key, row) in rows {
+    row.decision?.verdict != :upheld
+      or any it in upheld_among(rows) { it.buyer == key.1 and it.seller == key.2 }
+  }
+
+  upheld = rows.filter(((_, it)) => it.decision?.verdict == :upheld)
+  prove every j in 0..upheld.size {
+    every i in 0..j { is_before(upheld[i].0, upheld[j].0) }
+  }
+}
+
+// The order of two keys on one list.
+pub spec fn is_before(a: TransferKey, b: TransferKey) -> Bool {
+  a.1 < b.1 or (a.1 == b.1 and a.2 < b.2)
+}
+
+pub spec fn comes_first(a: Transfer, b: Transfer) -> Bool {
+  a.buyer < b.buyer or (a.buyer == b.buyer and a.seller < b.seller)
 }
 
 pub fn upheld_amount(db: State, key: TransferKey) -> Amount? {

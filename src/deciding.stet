@@ -6,7 +6,7 @@ import ./access
 import ./audit
 import ./notices
 import ./objections { Objection, Statement, Verdict }
-import ./state { Decision, State, VesselKey }
+import ./state { Decision, State, TransferKey, VesselKey }
 import ./transfers { TransferObjection }
 
 export mutation decide(
@@ -32,6 +32,7 @@ export mutation decide(
   }
 
   claim identical(db.provisionals, old db.provisionals)
+    and identical(db.transfers, old db.transfers)
 
   key: VesselKey = (seen.value.list_id, seen.value.vessel.number)
   (saved, vessel) = access.objection_to_decide(db, officer, tx, key)
@@ -75,6 +76,22 @@ export mutation decide_transfer(
   to_buyer: Statement,
   to_seller: Statement?,
 ) {
+  claim if succeeds {
+    every key: TransferKey {
+      audit.upheld_amount(db, key)
+        == if key != (seen.value.list_id, seen.value.buyer.number, seen.value.seller.number) {
+          audit.upheld_amount(old db, key)
+        } else if verdict is :upheld {
+          some(seen.value.amount)
+        } else {
+          none
+        }
+    }
+  }
+
+  claim identical(db.provisionals, old db.provisionals)
+    and identical(db.objections, old db.objections)
+
   key = transfers.key_of(seen.value)
   saved = access.transfer_to_decide(db, officer, tx, key)
   if saved.decision is not none {

@@ -69,11 +69,17 @@ pub fn settled(db: State, list_id: Str, terms: Terms) -> Settlement {
 
   figures = earlier.figures.upholding(terms, upheld, transfers: transfers)
   spec final = fleet.corrected(vessels, upheld, transfers: transfers)
+  spec corrected = vessels.map(it => audit.as_decided(db, list_id, it))
   prove every i, it in vessels {
-    identical(some(final[i]), audit.as_decided(db, list_id, it, transfers))
+    identical(corrected[i], Vessel { ..it, share: fleet.corrected_share(it, upheld) })
   }
 
-  prove identical(final, vessels.filter_map(it => audit.as_decided(db, list_id, it, transfers)))
+  prove every i, it in vessels {
+    fleet.final_units(corrected[i], [], transfers) == fleet.final_units(it, upheld, transfers)
+  }
+
+  prove fleet.fit_together(corrected, [], transfers)
+  prove identical(final, fleet.as_upheld(corrected, [], transfers))
   proof consistency.allocation_is_sound(terms, final, figures)
   Settlement { upheld, transfers, figures }
 }
