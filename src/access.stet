@@ -3,8 +3,10 @@
 import calls
 import server/backend { Staff, Tx, User }
 import server/private_rows { Private }
+import ../share/fleet { VesselNumber }
 import ../share/spelling
 import ./account
+import ./audit
 import ./roles { Role }
 import ./state { Objection, QuotaList, State, Statement, Transfer, TransferKey, VesselKey }
 
@@ -184,8 +186,36 @@ pub const withdrawn_objection = "That objection has been withdrawn."
 
 // The transfers on a list that `user` may know of. The office has all of them.
 pub fn transfers(db: State, user: User, list_id: Str) -> List<(TransferKey, Transfer)> {
+  claim every (key, it) in result {
+    key.0 == list_id
+      and may_know_transfer(db, user, key)
+      and identical(db.transfers.row(key), some(it))
+  }
+
+  claim every buyer: VesselNumber {
+    every seller: VesselNumber {
+      if db.transfers.row((list_id, buyer, seller)) is not none
+          and may_know_transfer(db, user, (list_id, buyer, seller)) {
+        any (key, _) in result { key.1 == buyer and key.2 == seller }
+      }
+    }
+  }
+
+  claim every j in 0..result.size {
+    every i in 0..j { audit.is_before(result[i].0, result[j].0) }
+  }
+
   all = db.transfers.all().under(list_id).to_list()
+  prove every (key, _) in all { key.0 == list_id }
+  prove every j in 0..all.size {
+    every i in 0..j { audit.is_before(all[i].0, all[j].0) }
+  }
+
   all.filter(((key, _)) => is_office(user) or is_party(db, user, key))
+}
+
+pub spec fn may_know_transfer(db: State, user: User, key: TransferKey) -> Bool {
+  may_know(db, user, (key.0, key.1)) or may_know(db, user, (key.0, key.2))
 }
 
 // Whether `user` acts for the buyer or the seller.
