@@ -54,7 +54,7 @@
   it was lodged or last reopened.
 - No objection is left undecided by a final list, and none is touched afterward.
 - The final list differs from the provisional one only by the objections that were upheld. It has
-  the figures that the list would have had with those shares recorded from the start.
+  the figures that the list would have had with the final shares recorded from the start.
 - An officer publishes or decides only what was on their screen. If it has changed, they're told.
 
 ## Other rules that a user would notice
@@ -101,8 +101,8 @@
   asks. One that would leave a share out of range names each such vessel in place of figures.
 - An objection may be decided before the deadline, and its owner sees the decision at once. Every
   decision needs reasons. Until the final list, an officer may reopen it, which deletes them.
-- An objection isn't upheld in part: the office grants the share that was asked for, or keeps the
-  recorded one. One that's rejected can't be lodged again, unless an officer reopens it.
+- An objection isn't upheld in part: the office grants the share or the amount that was asked for, or
+  none of it. One that's rejected can't be lodged again, unless an officer reopens it.
 - One officer's decision is enough. So one who names a second address of their own as a
   representative can lodge an objection and uphold it.
 - The office may withdraw a provisional list at any time, with a reason that every member can read.

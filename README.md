@@ -3,9 +3,10 @@
 A web app, written in Stet, with which a fishing quota office divides one species' allowed catch among vessels.
 
 1. An officer enters the vessels, or imports them, and sets a cap on any one owner. The app passes the excess to the others.
-2. The officer publishes the provisional list, with a deadline. Owners see their quota, try out a corrected share, and object.
-3. The officer sees what an objection, or any set of them, would do to everyone, and upholds or rejects each.
-4. The officer publishes the final list. Each owner sees how their figures moved, and which correction did how much of that.
+2. The officer publishes the provisional list, with a deadline. Owners see their quota, and try out and lodge objections. One asks for a corrected share, or for a *transfer* of share that they bought from another vessel.
+3. A transfer's seller is mailed, and has seven days to agree or dispute it.
+4. The officer sees what an objection, or any set of them, would do to everyone, and upholds or rejects each.
+5. The officer publishes the final list. Each owner sees how their figures moved, and which correction or transfer did how much of that.
 
 NOTES.md has the rules, and any question that's still open.
 
@@ -14,53 +15,61 @@ It needs Node 22.15 or later.
 
     ADMIN_EMAIL=you@example.com ADMIN_PASSWORD=a-long-password stet run --watch
 
-Open http://127.0.0.1:8081 and sign in. Start a list with a cap of 12%, and import sample_fleet.csv, whose owners are made up. Under Owners, name a representative, whose invitation is printed in place of being mailed. When you publish, choose a deadline that's a few minutes off, since the final list waits for it.
+Open http://127.0.0.1:8081 and sign in. Start a list with a cap of 12%, and import sample_fleet.csv, whose owners are made up. Under Owners, name a representative, whose invitation is printed in place of being mailed. When you publish, choose a deadline that's a few minutes off, since the final list waits for it. To try a transfer without waiting seven days, name a representative for the seller too, and answer it.
 
 Admins make officers under People, and can demote or disable each other. Someone who acts for an owner has to be taken off them first.
 
 ## What an officer has to check
 - **Owners' names.** A draft can't be published while two of its owners differ only in punctuation or spaces, as "Alda hf." and "Alda hf" do. Any other misspelling, such as "Alda ehf." or "Álda hf.", still makes a second owner with a cap of their own.
 - **Commas in imported shares.** A comma is read as a decimal mark, so "1,250" is 1.25 and not 1250. Where commas also separate the cells, an unquoted 12,5 is two cells. That row is refused, unless the headings have a fifth column, as a download's do. Then its share is read as 12.
+- **A corrected share and a transfer for the same sale.** Transfers are added to a corrected share, so upholding both counts the sale twice. A review lists the other objections about the same vessels.
+- **A seller whom nobody acts for.** They get no mail, and their seven days run anyway. The review says so, and you have to write to them.
 
 ## What's proved
 Of the calculation (share/), whenever it gives an answer:
 - The vessels' quotas and the remainder add up to the allowed catch. No quota is negative, and each vessel is counted once, under its owner.
 - No owner's total is over the cap. Those who are under it divide the rest by their shares, each to within a kilogram, and so do an owner's vessels.
 - Nothing is left unassigned while an owner who has a share is under the cap. A vessel with no share gets nothing.
-- Upholding objections gives just the figures that the list would have had with those shares recorded from the start. So with none upheld, nothing moves.
-- The same corrections give the same figures in any order, one after another or all together, as long as no two differ about one vessel. The store has room for only one objection about each.
+- A vessel's final share is its corrected share, or else its recorded one, plus its transfers in, minus those out. The calculation finds a clash just when that would put some share below 0 or above 1,000,000, and then gives no figures.
+- Transfers between the vessels of a list leave the sum of its shares as it was.
+- Upholding objections gives just the figures that the list would have had with the final shares recorded from the start. So with none upheld, nothing moves.
+- The same corrections and transfers give the same figures in any order, as long as no two corrections differ about one vessel. The store has room for only one about each. Corrections also give the same one after another as all together.
 
 Of every change that the server can make (`State.rules` and `State.invariants` in src/state.stet):
 - Published figures add up, have no negative quota, and are never changed. Each owner has one total in them, which isn't over the cap.
 - They're published with the list's own catch and cap. A draft has no saved figures, and only a final list has final ones.
 - Provisional figures are the calculation's answer for the recorded vessels, owners and shares.
 - No provisional list is published with two owners who look alike.
-- A final list has every objection decided. Its figures are the calculation's answer for the provisional list's vessels and owners, with the upheld shares in place of the recorded ones.
+- A final list has every objection decided. Its figures are the calculation's answer for the provisional list's vessels and owners, with the upheld shares in place of the recorded ones, and then the upheld transfers made. No final share is negative, and the list names just the transfers that were upheld.
 - Only the office changes lists, vessels, owners and representatives.
 - Nobody in the office is named to act for an owner.
 - A deadline is never brought forward, and no list becomes final before it.
 - Only an owner's representative lodges, rewords or withdraws an objection, and only while it's undecided and the list is provisional. After the deadline they can only withdraw it.
 - Only an officer decides or reopens an objection, and not one who wrote any of it or who acts for its owner. Nobody can take themselves off an owner to get round that.
 - A decision records who made it, and when. Withdrawing an objection deletes its text from the tables, and reopening one deletes the reply.
-- An objection's text and the office's reply are saved as the vessel's owner's. Only one function can open them, and it does so just for the office and that owner's representatives.
+- A transfer is between two vessels on its list, fits their recorded shares, and keeps its amount and its date. The rules above hold for it, with the buyer as its owner.
+- Only the seller's representative answers a transfer, while it's undecided and the list is provisional. The answer is deleted with the transfer, and not otherwise. Nobody decides it who wrote any of the answer, or who acts for the seller.
+- No transfer between two owners is upheld unless the seller has answered, or seven days have passed since it was lodged or last reopened.
+- An objection's text and the office's reply are saved as the vessel's owner's, and a seller's as the seller's. Only one function can open them, and it does so just for the office and that owner's representatives.
 
 Of giving out roles (the claims on `people.give_role` and in src/main.stet):
 - The app sets roles through one function, which never makes an officer or an admin of someone who acts for an owner. That ADMIN_EMAIL only adds a new account, and doesn't promote a representative, is only tested.
 
-Of the office's decisions (src/deciding_order.stet, and the claims on `deciding.decide` and `publishing.final`):
-- Upholding grants the share that the officer was shown, and no decision changes what's upheld for another vessel.
-- A list's final figures depend only on its provisional ones and on which shares stand upheld. It can't matter who decided, in what order, or what was rejected, reopened or withdrawn.
-- The final figures are those of the corrections that the officer's page sent as previewed.
+Of the office's decisions (src/deciding_order.stet, and the claims in src/deciding.stet and on `publishing.final`):
+- Upholding grants the share or the amount that the officer was shown, and no decision changes what's upheld of another objection.
+- A list's final figures depend only on its provisional ones and on which shares and transfers stand upheld. It can't matter who decided, in what order, or what was rejected, reopened or withdrawn.
+- The final figures are those of the objections that the officer's page sent as previewed.
 
 Of what the server sends (src/privacy.stet, and the claims in src/lists.stet):
-- To a member who isn't in the office and doesn't act for its owner, an objection, its text and its reply make no difference to any query that members may call, or to the answer when they try to lodge, amend or withdraw one. That holds at every stage of a list. They learn only the upheld shares, from the final figures.
+- To a member who isn't in the office and doesn't act for its owner, an objection, its text and its reply make no difference to any query that members may call, or to the result when they try to lodge, amend or withdraw one. That holds at every stage of a list. They learn only the upheld shares and transfers, from the final list.
+- For a transfer, that's so of a member who acts for neither side, and of trying to answer it too. One side's text, and the office's reasons to that side, make no such difference to the other side either.
 - Only the office can open a draft, or find one among the lists. A list's screen is sent its published figures just as they were saved.
 
 ### Where the proofs stop
-- They don't say that a request is accepted, or that a call ends without a panic. They take Stet's word for its store and for who is signed in.
+- They don't say that a request is accepted, so it's only tested that no decision is refused because of another. Nor do they say that a call ends without a panic. They take Stet's word for its store and for who is signed in.
 - An owner is an entry in the register. Which spellings of a name are the same entry, and which look alike, is only tested (share/spelling.tests). A person is an account, so nothing stops someone from having two.
 - They're about one release's calculation. A release that changed it would move the figures of a list that was still provisional, with no objection upheld.
-- The privacy proofs name each export, so a new one has to be added to them. They say nothing of mail or of timing, or of a later mutation that copies a text into a table that members can read.
+- The privacy proofs name each export, so a new one has to be added to them. They say nothing of mail, of timing, of whether one side of a transfer can tell who wrote for the other, or of a later mutation that copies a text into a table that members can read.
 - A list that an earlier release published wasn't saved under these rules. A start checks that its figures add up, keep the cap, and have the list's terms and recorded vessels, but doesn't work them out again. It may have owners who look alike.
 - Someone whom an earlier release put both in the office and on an owner keeps both roles, and can still read and decide other owners' objections.
 - Nothing is proved of the page, apart from the calculation that it runs.
@@ -68,12 +77,13 @@ Of what the server sends (src/privacy.stet, and the claims in src/lists.stet):
 ## What's only checked or tested
 - **Checked at each change, and when a new release starts:** each vessel has a list and an owner. A provisional list's vessels are also compared with the records, without the calculation.
 - **Checked at each change:** only the office sets someone else's name, and nobody who is given a role in the office is left acting for an owner. Drawn orders of naming, inviting and promoting test that too.
-- **Tested on drawn fleets, against a plain model** (share/on_paper.tests and src/drawn_lists.tests): which kilogram is rounded up, that each of the officer's previews is what the final list then gives, and each owner's account of why their total moved.
+- **Checked when a list becomes final:** its shares add up to what they would have with no transfer.
+- **Tested on drawn fleets, against a plain model** (share/on_paper.tests and src/drawn_lists.tests): which kilogram is rounded up, that each of the officer's previews is what the final list then gives, which vessels a clash names, and each owner's account of why their total moved.
 - **Tested on drawn lists:** the import reads back just the vessels of a download.
-- **Tested on data that an earlier release saved** (src/earlier_release.tests): it opens, People marks someone who has both roles, and a list with owners who look alike becomes final.
-- **Tested by playing a scene with and without a secret** (src/access.tests and src/privacy.tests): that other owners can't tell of an objection or its text on a provisional, a final or a withdrawn list. That covers new exports too. Their mail has a test of its own.
+- **Tested on data that an earlier release saved** (src/earlier_release.tests): it opens, People marks someone who has both roles, and a list with owners who look alike becomes final. A list from before transfers takes one, and without one gets the figures that it would have had (src/before_transfers.tests).
+- **Tested by playing a scene with and without a secret** (src/access.tests, src/privacy.tests and src/transfer_privacy.tests): that other owners can't tell of an objection or its text on a provisional, a final or a withdrawn list, and that neither side of a transfer can tell what the other wrote or was told. That covers new exports too. Their mail has a test of its own.
 - **Tested by examples:** that a rightful request is accepted, that a deadline is set in the future, that members can't call the office's exports, that a draft isn't published if it changed under the officer, who may give out roles, and the rest of the page, the import and the mail. Tests also cover screens that are out of date, people who act at once, lost replies and restarts.
-- test/largest_list.py takes 5,000 vessels through the built server, and compares every quota with an answer in exact fractions. It also sees a draft refused whose 5,000 owners look alike.
+- test/largest_list.py takes 5,000 vessels, 100 corrections and 300 transfers through the built server, and compares every quota with an answer in exact fractions. It also sees a draft refused whose 5,000 owners look alike.
 
 To run all of that:
 
@@ -81,10 +91,10 @@ To run all of that:
 
 ## The code
 - share/ has the calculation, which starts in allocation.stet. The server publishes what it gives, and the page runs it for previews.
-- src/ is the server. Start with state.stet, which has the data and its rules, and access.stet, which says who may see and do what. The rules are spelled out in procedure.stet, audit.stet and consistency.stet.
+- src/ is the server. Start with state.stet, which has the data and its rules, and access.stet, which says who may see and do what. The rules are spelled out in procedure.stet, transfer_procedure.stet, audit.stet and consistency.stet.
 - site/src/ is the page. Start with list_screen.stet.
 
-The page uses Stet's look, data tables, dialogs, tabs, toasts, combobox and file button. It leaves out the table's editable grid, since a vessel's fields are saved together, and the upload queue, since a CSV file is read in the browser and never sent. The diff view is for text, so changes are drawn as bars in a table.
+The page uses Stet's look, data tables, pagination, dialogs, tabs, toasts, combobox and file button. It leaves out the table's editable grid, since a vessel's fields are saved together, and the upload queue, since a CSV file is read in the browser and never sent. The diff view is for text, so changes are drawn as bars in a table.
 
 ## Putting it online
 Stet's pages are experimental, and `stet doc KNOWN.pages` lists their known bugs.
@@ -95,6 +105,8 @@ For a hosting service, run `stet release --verify --target x86_64-linux-gnu` and
 - DATA is the folder that it saves in, which has to be on a disk that lasts. After the first start, set DATA_THERE=1, so that it won't start empty if that disk is missing. Back it up with `out/backup --from FOLDER --to NEW_FOLDER`, and never with cp.
 - ADMIN_EMAIL and ADMIN_PASSWORD add an admin. Use an address that's yours, since its mail can reset the password. If no admin can sign in, a new address adds another.
 - SMTP is the mail relay's HOST:PORT, and SMTP_LOGIN is user:password@HOST if it needs a login. MAIL_FROM is the sender's address, and SITE_URL is where a mail's links lead.
+
+A release from before transfers refuses data that has them, so take a backup before you upgrade from one.
 
 After an upgrade, look under People for anyone who is marked "Has both roles", and end one of them.
 

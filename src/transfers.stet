@@ -50,9 +50,8 @@ pub fn key_of(seen: TransferObjection) -> TransferKey {
 
 pub data Ends { buyer: Int, seller: Int }
 
-// A member gets the transfers in which their owners buy or sell. An officer gets all of them, but
-// the texts only of the one that's `reviewed`, since one owner could lodge more than a reply can
-// hold.
+// A member gets the transfers in which their owners buy or sell. An officer gets them all, with the
+// texts only of the one that's `reviewed`, since one owner could write more than a reply can hold.
 export query all(user: User, db: State, list_id: Text, reviewed: Ends?) -> List<TransferObjection> {
   _ = access.list(db, user, list_id)
   access.transfers(db, user, list_id).map(((key, saved)) => {

@@ -222,8 +222,10 @@ test "a buyer tries a transfer, lodges it once though the reply is lost, amends 
     tab = eyri.open_tab("/lists/{desk.id}")
     fill_in(tab, "Elding (1005)", "drangur", "Dögg (1004), Drangur ehf.", "12.5000001")
     expect tab.is_visible("That's more than the seller's recorded share.")
-    tab.type("The amount of share", "0")
     tab.type("Your grounds", "contract 17")
+    tab.click("Lodge transfer")
+    expect tab.screen().split_text("That's more than").list().size == 3  // The server says so too.
+    tab.type("The amount of share", "0")
     tab.click("Lodge transfer")
     expect tab.is_visible("Enter an amount above 0, and up to 1,000,000.")
 
