@@ -11,6 +11,7 @@ import ./people { invited }
 import ./lists
 import ./vessels
 import ./deciding
+import ./representatives
 
 // This fails if a user can see or change what's another's, or use what's only for staff. It finds
 // each export by itself. What's listed here is meant to be shared, as the published lists are.
@@ -69,6 +70,9 @@ test "other owners can't tell how an objection was decided, or why" with scenari
       () => desk.office.post_call(Server.deciding.decide(seen, :upheld, "The papers are good.")),
       () => desk.office.post_call(Server.deciding.decide(seen, :rejected, "They're forged.")),
     )
+    desk.lodge_transfer(ann, 25, 1002, 1001)
+    desk.lodge_transfer(bo, 1, 1001, 1002)
+    desk.answer(ann, 1001, 1002)
   })
 }
 
@@ -104,17 +108,28 @@ fn set_up_users(name: Str) -> Customer {
   }
 }
 
-// Returns the representative of an owner who has objected to a list.
+// Returns the representative of an owner who has objected to a list, and of the seller in a
+// transfer.
 fn set_up_owner(office: TestClient, name: Str) -> TestClient {
   species = Species.of("Cod {name}") else panic("that's short enough")
   owner = Name.of("Owner {name}") else panic("that's short enough")
   desk = Desk { office, id: office.send(Server.lists.create(Terms { ..cod, species })) }
   office.send(Server.vessels.add_all(desk.id, cod_fleet.map(entry => Entry { ..entry, owner })))
+  seller = Name.of("Seller {name}") else panic("that's short enough")
+  office.send(Server.vessels.add(desk.id, Entry {
+    number: 1007,
+    name: "Selur",
+    owner: seller,
+    share: 5,
+  }))
+
   desk.publish()
 
   user = desk.representative(name, owner)
+  office.send(Server.representatives.add(desk.owner_id(seller), name, "{name}@example.com"))
   grounds = objections.Statement.of("The grounds of {name}") else panic("that's short enough")
   user.send(Server.objections.lodge(desk.id, 1001, Plea { share: 31, grounds }))
-  desk.lodge_transfer(user, 1, 1002, 1001, grounds: grounds)
+  desk.lodge_transfer(user, 1, 1007, 1001, grounds: grounds)
+  desk.answer(user, 1007, 1001, reasons: grounds)
   user
 }
