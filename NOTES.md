@@ -1,10 +1,10 @@
 # Notes
 
 ## Open questions
-- **May someone who acts for both owners answer a transfer that they lodged?** Today they may, and
-  that ends the wait. The officer sees who lodged it and who answered.
-- **Should an owner's transfers be limited?** Today each vessel may have one from every other. Each
-  needs a decision before the final list, and each lodging or withdrawal mails the seller.
+- **How should a duplicate who is already on a published list be merged?** Today that's refused,
+  even if the list is final or withdrawn, since the vessels behind published figures never change.
+  So two owners who have each been published can't be merged either way, and an officer still moves
+  their draft vessels one by one. Allowing it would also mean deciding who may read their old texts.
 
 ## Rules that must always hold
 
@@ -16,7 +16,8 @@
 - An objection asks for a corrected share, or for a transfer of share to the owner's vessel (the
   buyer) from another on the list (the seller). Only the seller's representatives answer a transfer.
 - The office is the officers and the admins. Only the office enters vessels and owners, names
-  representatives, decides objections and publishes lists. Only an admin gives out roles.
+  representatives, merges owners, decides objections and publishes lists. Only an admin gives out
+  roles.
 - Nobody comes to be in the office and to act for an owner at the same time, whatever is done in
   whatever order.
 - An objection's text, and the office's reply to it, are seen only by its owner and the office.
@@ -55,7 +56,9 @@
 - No objection is left undecided by a final list, and none is touched afterward.
 - The final list differs from the provisional one only by the objections that were upheld. It has
   the figures that the list would have had with the final shares recorded from the start.
-- An officer publishes or decides only what was on their screen. If it has changed, they're told.
+- An officer publishes, decides or merges only what was on their screen. If it has changed, they're
+  told.
+- A merge of two owners is done whole or not at all, and loses no vessel, share or representative.
 
 ## Other rules that a user would notice
 - Anyone may create an account.
@@ -77,6 +80,14 @@
   . , - / & quotes and brackets are left out, but + $ ° and a lone ´ aren't. They stay two owners,
   but a draft on which both have a vessel can't be published, and its page names each such set. A
   list that's already published goes on to its final figures regardless.
+- Merging gives a duplicate's vessels, on every draft, and its representatives to the owner who is
+  kept. Someone who acted for both is listed once, and nobody is mailed. The duplicate leaves the
+  register, and entering its name again makes a new owner.
+- A merge is refused, with the reason, if the two are one owner, if either has left the register, or
+  if the duplicate has a vessel on a list that has been published. The kept owner may have one. The
+  duplicate's representatives can then read its objections, as if they had been named for it.
+- A merge is also refused if someone who was saved with both roles acts for the duplicate, and not
+  yet for the kept owner. One of their roles has to be ended first.
 - An import adds all of its rows or none, and never replaces a vessel. It takes about 2 MB at a
   time. It skips a row that has "Unassignable" as its vessel and no number, owner or share, as a
   download's remainder does. Any other row with no number is refused.
@@ -88,10 +99,15 @@
   of its owner's representatives may amend one, though of a transfer only the text. They may
   withdraw it until it's decided, even after the deadline, and that deletes it. A deleted text can
   stay in the server's files for a day or two, and in backups.
+- There's no other limit on an owner's transfers.
 - A transfer's amount is above 0, has up to seven decimals, and is at most the seller's recorded
   share. With the buyer's recorded share it's at most 1,000,000.
 - A seller agrees or disputes, with reasons either way, and may change that answer. Withdrawing the
   transfer deletes it. Amending or reopening keeps it. Neither side is told who wrote for the other.
+- Someone who acts for both owners may answer a transfer that they lodged, which ends the wait. The
+  officer sees who lodged it and who answered.
+- For a waiting transfer between two owners, the office's table of objections says that the seller
+  agreed or disputed, or else when the wait ends or ended, going by the server's clock.
 - A transfer may be rejected before its seller is heard, and a dispute doesn't bind the officer, who
   gives each owner separate reasons. Seven days are 168 hours, even if nobody acts for the seller.
   The review says so when the seller has no representative, or only disabled ones.
