@@ -27,9 +27,22 @@ pub fn own_owner_ids(db: State, user: User) -> List<Text> {
 
 // ## Roles
 
+fn has_role_in_office(tx: Tx, user_id: Str) -> Bool {
+  tx.members.get(user_id) is some(member) and member.role >= Role.officer.rank()
+}
+
 pub fn check_may_represent(tx: Tx, user_id: Str) {
-  if tx.members.get(user_id) is some(member) and member.role >= Role.officer.rank() {
+  if has_role_in_office(tx, user_id) {
     fail calls.invalid("Someone in the office can't act for an owner.", field: "email")
+  }
+}
+
+// Someone whom an earlier release gave both roles keeps their owners, but gains no other.
+pub fn check_may_move_to_another_owner(db: State, tx: Tx, user_id: Str) {
+  if has_role_in_office(tx, user_id) {
+    fail calls.invalid(
+      "{account.name_of(db, user_id)} is in the office, so they can't come to act for another owner. First take them off the duplicate, or make them a member."
+    )
   }
 }
 

@@ -95,6 +95,7 @@ fn set_up_users(name: Str) -> Customer {
     staff_only: [
       "/_calls/people/*",
       "/_calls/deciding/*",
+      "/_calls/merging/*",
       "/_calls/owners/*",
       "/_calls/publishing/*",
       "/_calls/representatives/*",

@@ -21,11 +21,12 @@ export query all(_: Staff) -> List<OwnerRecord> {
     id,
     name: owner.name,
     is_on_a_list: db.vessels.count_by(it => it.owner, id) > 0,
-    representatives: db.representatives
-      .all_with_key(it => it.owner, id)
-      .keys()
-      .filter_map(key => contact(db, key.0)),
+    representatives: contacts(db, id),
   })
+}
+
+pub fn contacts(db: State, id: Str) -> List<Contact> {
+  db.representatives.all_with_key(it => it.owner, id).keys().filter_map(key => contact(db, key.0))
 }
 
 fn contact(db: State, user_id: Str) -> Contact? {

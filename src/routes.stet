@@ -5,6 +5,7 @@ import ./account
 import ./account_mail
 import ./deciding
 import ./lists
+import ./merging
 import ./notices
 import ./objections
 import ./owners
@@ -31,6 +32,7 @@ pub fn add(edit router: backend.Router) {
   objections.add_routes(edit router)
   transfers.add_routes(edit router)
   owners.add_routes(edit router)
+  merging.add_routes(edit router)
   vessels.add_routes(edit router)
   publishing.add_routes(edit router)
   representatives.add_routes(edit router)

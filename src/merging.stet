@@ -1,0 +1,120 @@
+// Merges two entries in the register that are one company, which would otherwise have two caps.
+import calls { Seen }
+import codec
+import sha256
+import server/backend { Staff, Tx }
+import ../share/fleet { Name, Share }
+import ./access
+import ./owners { Contact }
+import ./state { database, Representative, State, Vessel }
+
+// `list` is the list's title.
+pub data ListedVessel { list_id: Text, list: Text, number: Int, name: Name, share: Share }
+
+// A duplicate as an officer saw it. Its vessels could be more than a request can hold.
+pub data DuplicateVersion { id: Text, digest: Text }
+
+// All that a merge would hand over.
+pub data Duplicate {
+  name: Name,
+  vessels: List<ListedVessel>,
+  representatives: List<Contact>,
+  refusal: Text?,  // why it can't be merged into any owner
+  version: DuplicateVersion,
+}
+
+export query preview(_: Staff, id: Text) -> Duplicate {
+  db = database.state()
+  Duplicate {
+    name: owners.get(db, id).name,
+    vessels: vessels_of(db, id),
+    representatives: owners.contacts(db, id),
+    refusal: refusal_if_published(db, id),
+    version: version(db, id),
+  }
+}
+
+export mutation merge(
+  _: Staff,
+  edit db: State,
+  edit tx: Tx,
+  seen: Seen<DuplicateVersion>,
+  kept_id: Text,
+) {
+  id = seen.value.id
+  if id == kept_id { fail calls.invalid("An owner can't be merged into itself.") }
+  if not db.owners.has(id) {
+    fail calls.not_found("The duplicate is no longer in the register.")
+  }
+
+  if not db.owners.has(kept_id) {
+    fail calls.not_found("The owner to keep is no longer in the register.")
+  }
+
+  if refusal_if_published(db, id) is some(refusal) { fail calls.invalid(refusal) }
+  seen.check_unchanged(version(db, id))
+  move_vessels(edit db, id, kept_id)
+  move_representatives(edit db, tx, id, kept_id)
+  db.owners.remove(id)
+}
+
+fn move_vessels(edit db: State, id: Str, kept_id: Str) {
+  for (key, vessel) in db.vessels.all_with_key(it => it.owner, id).to_list() {
+    db.vessels.put(key, Vessel { ..vessel, owner_id: kept_id })
+  }
+}
+
+fn move_representatives(edit db: State, tx: Tx, id: Str, kept_id: Str) {
+  for key in db.representatives.all_with_key(it => it.owner, id).keys() {
+    if not db.representatives.has((key.0, kept_id)) {
+      access.check_may_move_to_another_owner(db, tx, key.0)
+      db.representatives.put((key.0, kept_id), Representative {
+        named_by: tx.user_id,
+        since: tx.now,
+      })
+    }
+
+    db.representatives.remove(key)
+  }
+}
+
+// The vessels behind published figures never change, and that includes whose they are.
+fn refusal_if_published(db: State, id: Str) -> Text? {
+  keys = db.vessels.all_with_key(it => it.owner, id).keys()
+  (list_id, number) = try keys.first_where(key => is_published(db, key.0))
+  name = db.owners.get(id)?.name else panic("an invariant gives each vessel an owner")
+  "{name} can't be merged into another owner, since its vessel {number} has been published on {title_of(db, list_id)}, and a published list never changes."
+}
+
+fn is_published(db: State, list_id: Str) -> Bool {
+  db.lists.read(list_id, list => list.stage is not :draft) == true
+}
+
+fn title_of(db: State, list_id: Str) -> Text {
+  db.lists.read(list_id, list => list.terms.title())
+    else panic("an invariant puts each vessel on a list")
+}
+
+fn vessels_of(db: State, id: Str) -> List<ListedVessel> {
+  db.vessels.all_with_key(it => it.owner, id).to_list().map(((key, saved)) => ListedVessel {
+    list_id: key.0,
+    list: title_of(db, key.0),
+    number: key.1,
+    name: saved.name,
+    share: saved.share,
+  })
+}
+
+// It's different whenever the duplicate's name, its vessels or those who act for it are.
+fn version(db: State, id: Str) -> DuplicateVersion {
+  var text = "{owners.get(db, id).name}\n"
+  for it in vessels_of(db, id) {
+    text.add("{it.list_id}\t{it.list}\t{it.number}\t{it.name}\t{it.share}\n")
+  }
+
+  for (user_id, _) in db.representatives.all_with_key(it => it.owner, id).keys() {
+    text.add("{user_id}\n")
+  }
+
+  DuplicateVersion { id, digest: codec.hex(sha256.sha256(text)) }
+}

@@ -1,0 +1,326 @@
+import calls { Edit }
+import tasks
+import server/members
+import server/saved_state
+import server/scenarios { TestClient, checkpoint, kill, start, wait }
+import ../share/fleet { Entry }
+import ../share/terms { Terms }
+import ./account { signed_in }
+import ./earlier_release { play_on_earlier_data }
+import ./helpers { Desk, cod, cod_fleet, pass_deadline }
+import ./main { play }
+import ./people { id_of, invited }
+import ./roles { Role }
+import ./lists
+import ./objections
+import ./publishing
+import ./representatives
+import ./vessels
+
+// The helpers' draft, but with vessel 1003 under a second name.
+pub fn entered_twice(twin: Name = "Alda ehf.") -> Desk {
+  fleet = cod_fleet.map(it => if it.number == 1003 { Entry { ..it, owner: twin } } else { it })
+  draft_of(signed_in("admin"), cod, fleet)
+}
+
+fn draft_of(office: TestClient, terms: Terms, entries: List<Entry>) -> Desk {
+  id = office.send(Server.lists.create(terms))
+  office.send(Server.vessels.add_all(id, entries))
+  Desk { office, id }
+}
+
+pub fn haddock(office: TestClient) -> Desk {
+  draft_of(office, Terms { species: "Haddock", year: 2027, allowed_catch: 50_000, cap: 40 }, [
+    Entry { ..cod_fleet[0], share: 3 },
+    Entry { ..cod_fleet[1], share: 4 },
+    Entry { ..cod_fleet[2], owner: "Alda ehf.", share: 3 },
+  ])
+}
+
+pub const with_two_caps: List<Int> = [30_000, 25_000, 20_000, 12_500, 10_000, 2_500]
+pub const with_one_cap: List<Int> = [21_000, 32_500, 14_000, 16_250, 13_000, 3_250]
+pub const newcomer = Entry { number: 1007, name: "Askur", owner: "Alda ehf.", share: 5 }
+
+fn preview_of(desk: Desk, owner: Str) -> Duplicate {
+  desk.office.send(Server.merging.preview(desk.owner_id(owner)))
+}
+
+pub fn merge_now(desk: Desk, duplicate: Str, kept: Str) {
+  seen = Seen.of(preview_of(desk, duplicate).version)
+  desk.office.send(Server.merging.merge(seen, desk.owner_id(kept)))
+}
+
+fn entries(desk: Desk) -> List<Entry> {
+  desk.sheet().figures.vessels().sorted_by(it => it.number).map(it => it.entry())
+}
+
+fn acting_for(desk: Desk, owner: Str) -> List<Text> {
+  preview_of(desk, owner).representatives.map(it => it.name).sorted()
+}
+
+fn name_too(desk: Desk, name: Str, owner: Str) {
+  desk.office.send(Server.representatives.add(desk.owner_id(owner), name, "{name}@example.com"))
+}
+
+// The register and every list, as the office is sent them.
+fn records(desk: Desk) -> List<Text> {
+  sheets = desk.office.send(Server.lists.all())
+    .map(it => desk.office.post_call(Server.lists.one(it.id)).body)
+  sheets + [desk.office.post_call(Server.owners.all()).body]
+}
+
+test "a merged company has one cap, whichever name is kept" with scenarios {
+  (duplicate, kept): (Name, Name) = each(("Alda ehf.", "Alda hf."), ("Alda hf.", "Alda ehf."))
+  play(() => {
+    desk = entered_twice()
+    expect desk.kilograms() == with_two_caps
+    expect preview_of(desk, "Alda ehf.").vessels.map(it => "{it.number} {it.list}")
+      == ["1003 Cod 2027/28"]
+    merge_now(desk, duplicate, kept)
+    expect desk.kilograms() == with_one_cap
+    expect desk.office.send(Server.owners.names())
+      == [kept, "Bára ehf.", "Drangur ehf.", "Eyri ehf."]
+    expect entries(desk)
+      == cod_fleet.map(it => if it.owner == "Alda hf." { Entry { ..it, owner: kept } } else { it })
+  })
+}
+
+test "one merge changes every draft, and outlasts a restart" with scenarios {
+  play(() => {
+    desk = entered_twice()
+    other = haddock(desk.office)
+    expect other.kilograms() == [15_000, 20_000, 15_000]
+    merge_now(desk, "Alda ehf.", "Alda hf.")
+    kill()
+    start([])
+    expect desk.kilograms() == with_one_cap
+    expect other.kilograms() == [10_000, 20_000, 10_000]
+      and other.sheet().figures.unassigned == 10_000
+  })
+}
+
+test "both owners' representatives act for the kept one, once each, and aren't mailed"
+    with scenarios {
+  play(() => {
+    desk = entered_twice()
+    (ann, ari) = (desk.representative("ann", "Alda hf."), desk.representative("ari", "Alda ehf."))
+    una = desk.representative("una", "Alda hf.")
+    name_too(desk, "una", "Alda ehf.")
+    since = checkpoint()
+    merge_now(desk, "Alda ehf.", "Alda hf.")
+    wait(15m)
+    expect acting_for(desk, "Alda hf.") == ["ann", "ari", "una"]
+    expect since.outgoing_calls("MAIL").is_empty()
+    expect una.send(Server.lists.own_owners()) == ["Alda hf."]
+
+    desk.publish()
+    desk.lodge(ari, 1001, 31)
+    desk.lodge(ann, 1003, 21)
+  })
+}
+
+test "a representative who is only invited, or is disabled, isn't lost" with scenarios {
+  play(() => {
+    desk = entered_twice()
+    name_too(desk, "di", "Alda ehf.")
+    _ = desk.representative("ari", "Alda ehf.")
+    desk.office.send(Server.people.set_disabled(id_of(desk.office, "ari"), true))
+    before = preview_of(desk, "Alda ehf.").representatives
+    merge_now(desk, "Alda ehf.", "Alda hf.")
+    expect before.size == 2 and preview_of(desk, "Alda hf.").representatives == before
+  })
+}
+
+test "merging owners who look alike lets their draft be published" with scenarios {
+  play(() => {
+    desk = entered_twice(twin: "Alda hf")
+    expect desk.publish() fails e and e.message.contains("look alike")
+    merge_now(desk, "Alda hf", "Alda hf.")
+    desk.publish()
+    expect desk.kilograms() == with_one_cap
+  })
+}
+
+test "a duplicate's name isn't remembered" with scenarios {
+  play(() => {
+    desk = entered_twice(twin: "Alda hf")
+    _ = desk.representative("ari", "Alda hf")
+    merge_now(desk, "Alda hf", "Alda hf.")
+    desk.office.send(Server.vessels.add(desk.id, Entry { ..newcomer, owner: "Alda hf" }))
+    again = preview_of(desk, "Alda hf")
+    expect again.vessels.map(it => it.number) == [1007] and again.representatives.is_empty()
+  })
+}
+
+test "a merge into itself, by a member, or of an owner who has gone is refused" with scenarios {
+  play(() => {
+    desk = entered_twice()
+    (office, ann) = (desk.office, desk.representative("ann", "Alda hf."))
+    [alda, twin, bara] = ["Alda hf.", "Alda ehf.", "Bára ehf."].map(
+      it => preview_of(desk, it).version
+    ) else panic("there are three")
+    before = records(desk)
+    expect office.send(Server.merging.merge(Seen.of(alda), alda.id)) fails e
+      and e.message == "An owner can't be merged into itself."
+    expect ann.send(Server.merging.merge(Seen.of(twin), alda.id)) fails e and e.kind is :forbidden
+    expect ann.send(Server.merging.preview(twin.id)) fails e and e.kind is :forbidden
+    expect records(desk) == before
+
+    merge_now(Desk { ..desk, office: invited("olga", :officer).0 }, "Alda ehf.", "Alda hf.")
+    merged = records(desk)
+    expect office.send(Server.merging.merge(Seen.of(twin), bara.id)) fails e
+      and e.message == "The duplicate is no longer in the register."
+    expect office.send(Server.merging.merge(Seen.of(bara), twin.id)) fails e
+      and e.message == "The owner to keep is no longer in the register."
+    expect records(desk) == merged
+  })
+}
+
+type Meanwhile = new_vessel | new_share | sold | new_title | named | taken_off | renamed
+
+test "nothing is merged if the duplicate has changed since it was shown" with scenarios {
+  meanwhile = each(Meanwhile.all)
+  play(() => {
+    desk = entered_twice()
+    _ = desk.representative("ari", "Alda ehf.")
+    (office, shown, arnar) = (desk.office, preview_of(desk, "Alda ehf.").version, entries(desk)[2])
+    match meanwhile {
+      :new_vessel => office.send(Server.vessels.add(desk.id, newcomer))
+      :new_share => _ = office.send(Server.vessels.change(desk.id, 1003, Edit.of(arnar, Entry {
+        ..arnar,
+        share: 21,
+      })))
+      :sold => _ = office.send(Server.vessels.change(desk.id, 1003, Edit.of(arnar, Entry {
+        ..arnar,
+        owner: "Eyri ehf.",
+      })))
+      :new_title => _ =
+        office.send(Server.lists.change_terms(desk.id, Edit.of(cod, Terms { ..cod, year: 2028 })))
+      :named => name_too(desk, "di", "Alda ehf.")
+      :taken_off => office.send(Server.representatives.remove(shown.id, id_of(office, "ari")))
+      :renamed => _ = office.send(Server.owners.rename(shown.id, Edit.of("Alda ehf.", "Nes ehf.")))
+    }
+
+    before = records(desk)
+    expect office.send(Server.merging.merge(Seen.of(shown), desk.owner_id("Alda hf."))) fails e
+      and e.message.contains("changed since you saw it")
+    expect records(desk) == before
+  })
+}
+
+test "a change to another owner doesn't stop a merge, but a merge stops a stale publication"
+    with scenarios {
+  play(() => {
+    desk = entered_twice()
+    shown = Seen.of(preview_of(desk, "Alda ehf.").version)
+    desk.office.send(Server.vessels.add(desk.id, Entry { ..newcomer, owner: "Alda hf." }))
+    name_too(desk, "di", "Alda hf.")
+    stale = Seen.of(desk.sheet().version)
+    desk.office.send(Server.merging.merge(shown, desk.owner_id("Alda hf.")))
+    expect desk.office.send(Server.publishing.provisional(stale, helpers.march(2))) fails e
+      and e.message.contains("changed since you saw it")
+  })
+}
+
+// ## The rules that outrank a merge
+
+pub const already_published = "Alda ehf. can't be merged into another owner, since its vessel 1003 has been published on Cod 2027/28, and a published list never changes."
+
+type Ending = still_provisional | final | withdrawn
+
+test "a duplicate who is on a published list isn't merged, even on a draft" with scenarios {
+  ending = each(Ending.all)
+  play(() => {
+    other = haddock(signed_in("admin"))
+    desk = entered_twice()
+    shown = Seen.of(preview_of(desk, "Alda ehf.").version)
+    desk.publish()
+    pass_deadline()
+    match ending {
+      :still_provisional => {}
+      :final => desk.publish_final()
+      :withdrawn => desk.office.send(Server.publishing.withdraw(desk.id, "Alda is on it twice."))
+    }
+
+    before = records(desk)
+    expect preview_of(desk, "Alda ehf.").refusal == already_published
+    expect desk.office.send(Server.merging.merge(shown, desk.owner_id("Alda hf."))) fails e
+      and e.message == already_published
+    expect records(desk) == before and other.kilograms() == [15_000, 20_000, 15_000]
+  })
+}
+
+test "the kept owner may be on a published list, which stays as it was" with scenarios {
+  play(() => {
+    desk = helpers.published()
+    desk.lodge(desk.representative("ann", "Alda hf."), 1001, 31)
+    (other, ari) = (haddock(desk.office), desk.representative("ari", "Alda ehf."))
+    before = desk.sheet()
+    expect ari.send(Server.objections.all(desk.id)).is_empty()
+    merge_now(desk, "Alda ehf.", "Alda hf.")
+    expect desk.sheet() == before and other.kilograms() == [10_000, 20_000, 10_000]
+    expect ari.send(Server.objections.all(desk.id)).map(it => it.vessel.number) == [1001]
+  })
+}
+
+test "someone with both roles doesn't stop a merge into their owner" with scenarios {
+  play_on_earlier_data((desk, _) => {
+    other = haddock(desk.office)
+    merge_now(other, "Alda ehf.", "Bára ehf.")
+    expect acting_for(desk, "Bára ehf.") == ["Bo"] and entries(other)[2].owner == "Bára ehf."
+  })
+}
+
+// No scene can set this up, since the earlier data's Bo acts for an owner on a published list.
+test "someone with both roles isn't moved to an owner whom they don't act for yet" {
+  acts_for_both = each(false, true)
+  var db = State {}, tx = saved_state.fake_tx("office", Moment.epoch(), Role.admin.rank())
+  bo = members.add_account(edit tx, "bo", members.no_password(), database)
+  members.set_role(edit tx, bo.id, Role.officer.rank(), members.allowed_by_app(), database)
+  db.names.put(bo.id, "Bo")
+  named = Representative { named_by: "office", since: Moment.epoch() }
+  db.representatives.put((bo.id, "twin"), named)
+  if acts_for_both {
+    db.representatives.put((bo.id, "alda"), named)
+    move_representatives(edit db, tx, "twin", "alda")
+    expect db.representatives.all().keys() == [(bo.id, "alda")]
+  } else {
+    expect move_representatives(edit db, tx, "twin", "alda") fails e
+      and e.message.starts_with("Bo is in the office, so they can't come to act for another owner.")
+  }
+}
+
+// ## At the same time
+
+test "of two officers who merge a pair each way at once, one is refused" with scenarios {
+  play(() => {
+    (desk, (olga, _)) = (entered_twice(), invited("olga", :officer))
+    _ = (desk.representative("ann", "Alda hf."), desk.representative("ari", "Alda ehf."))
+    (alda, twin) = (preview_of(desk, "Alda hf.").version, preview_of(desk, "Alda ehf.").version)
+    (one, other) = tasks.all(
+      () => desk.office.post_call(Server.merging.merge(Seen.of(twin), alda.id)),
+      () => olga.post_call(Server.merging.merge(Seen.of(alda), twin.id)),
+    )
+    expect [one.status(), other.status()].sorted() == [200, 404]
+    kept = if one.status() == 200 { "Alda hf." } else { "Alda ehf." }
+    expect desk.kilograms() == with_one_cap and acting_for(desk, kept) == ["ann", "ari"]
+  })
+}
+
+test "of a merge and a publication at once, exactly one goes through" with scenarios {
+  first = each(0, 1)
+  play(() => {
+    desk = entered_twice()
+    twin = Seen.of(preview_of(desk, "Alda ehf.").version)
+    requests = [
+      desk.office.new_call(Server.merging.merge(twin, desk.owner_id("Alda hf."))),
+      desk.office.new_call(
+        Server.publishing.provisional(Seen.of(desk.sheet().version), helpers.march(2))
+      ),
+    ]
+    replies = tasks.map_index(2, i => requests[(first + i) % 2].send())
+    expect replies.count(reply => reply.status() == 200) == 1
+    expect desk.kilograms()
+      == if desk.sheet().stage is :draft { with_one_cap } else { with_two_caps }
+  })
+}
