@@ -90,13 +90,14 @@ dialog.roomy { width: 44rem }
 .byline { display: flex; flex-wrap: wrap; gap: 0.25rem 1.25rem; font-size: 0.85rem }
 .byline span { display: inline-flex; align-items: center; gap: 0.3rem }
 .ruling { --gap: 0.5rem; padding-top: 0.75rem; border-top: 1px solid var(--border) }
-.seller > *, .seller input { width: 100% }
+.seller > *, .seller input, .owner-to-keep > *, .owner-to-keep input { width: 100% }
 .sides > div { justify-content: start }
 .sides dt { flex: 0 0 3rem }
 .sides dd { text-align: start }
 
 /* Previews */
 .review { --column-width: 24rem; align-items: start }
+.hearing-note { display: block; white-space: normal }
 .related { --gap: 0.5rem }
 .related ul { max-height: 16rem; margin: 0; overflow: auto }
 .preview { margin-top: 1.5rem; padding-top: 0; border-top: 0 }

@@ -1,13 +1,13 @@
 // The office's decisions. None of them changes a figure until the final list is published.
 import calls { Seen }
-import server/backend { Staff, Tx, User }
+import server/backend { Now, Staff, Tx, User }
 import server/private_rows { Private }
 import ./access
 import ./audit
 import ./notices
 import ./objections { Objection, Statement, Verdict }
 import ./state { Decision, State, TransferKey, VesselKey }
-import ./transfers { TransferObjection }
+import ./transfers { Ends, TransferObjection }
 
 export mutation decide(
   officer: Staff,
@@ -64,6 +64,17 @@ export mutation reopen(officer: Staff, edit db: State, edit tx: Tx, seen: Seen<O
 }
 
 // ## Transfers
+
+// The undecided transfers whose seller's time is up. As with `lists.takes_objections`, this is apart
+// from the transfers themselves, since a page has it run every few seconds.
+export query ended_waits(officer: Staff, db: State, now: Now, list_id: Text) -> List<Ends> {
+  ended = access.transfers(db, User.of_staff(officer), list_id).filter(((key, saved)) => {
+    (buyer, seller) = access.vessels_of(db, key)
+    saved.decision is none and transfers.wait_ends(saved, buyer, seller) is some(end) and now >= end
+  })
+
+  ended.map(((key, _)) => Ends { buyer: key.1, seller: key.2 })
+}
 
 // This looks at no other objection. Whether those that are upheld fit together is only asked of the
 // final list, or else the order of deciding would matter.

@@ -1,12 +1,13 @@
 import calls { Edit, Seen }
 import tasks
-import test_tabs { css, wait }
+import test_tabs { BrowserTab, css, wait }
 import server/scenarios { move_clock }
 import ./earlier_release { play_on_earlier_data }
 import ./helpers { Harbor, harbor, march, published, rows, skip_to }
 import ./main { play }
 import ./people { id_of }
 import ./deciding
+import ./publishing
 import ./representatives
 import ./transfers
 import ./account
@@ -188,8 +189,9 @@ test "an officer is told of the wait, reads the answer that comes, and gives eac
     Harbor { desk, drangur, eyri, .. } = lodged()
     tab = desk.office.open_tab("/lists/{desk.id}?tab=objections")
     expect tab.is_visible("1 waiting")
-    expect rows(tab, "Objections")
-      == ["Elding | Eyri ehf. | 10 | +2 from Dögg (1004) | Waiting | Review"]
+    expect rows(tab, "Objections") == [
+      "Elding | Eyri ehf. | 10 | +2 from Dögg (1004) | Waiting No answer, wait ends Mar 8, 2027, 10:00 AM | Review",
+    ]
     tab.click("Review the transfer from Dögg to Elding")
     expect tab.has_text(css(".hearing"), "it can't be upheld before Mar 8, 2027, 10:00")
     expect tab.texts(css(".estimate dd")) == [
@@ -222,6 +224,59 @@ test "an officer is told of the wait, reads the answer that comes, and gives eac
     expect desk.transfer(eyri, 1004, 1005).ruling is none
     expect eyri.open_tab("/lists/{desk.id}/transfers/1005/1004")
       .is_visible("Only the office reviews objections.")
+  })
+}
+
+fn statuses(tab: BrowserTab) -> List<Text> { tab.texts(css("td:has(.badge)")) }
+
+test "the office's table says whether each waiting transfer's seller has been heard"
+    with scenarios, test_tabs {
+  play(() => {
+    Harbor { desk, bara, drangur, eyri, .. } = lodged()
+    for seller in [1002, 1006] { desk.lodge_transfer(eyri, 1, seller, 1005) }
+    desk.answer(bara, 1002, 1005)
+    desk.answer(drangur, 1004, 1005, stance: :disputed)
+    tab = desk.office.open_tab("/lists/{desk.id}?tab=objections")
+    expect rows(tab, "Objections") == [
+      "Elding | Eyri ehf. | 10 | +1 from Björg (1002) | Waiting Seller agreed | Review",
+      "Elding | Eyri ehf. | 10 | +2 from Dögg (1004) | Waiting Seller disputed | Review",
+      "Elding | Eyri ehf. | 10 | +1 from Dagur (1006) | Waiting No answer, wait ends Mar 8, 2027, 10:00 AM | Review",
+    ]
+
+    skip_to(8, 9)
+    move_clock(59m)
+    tab.reload()
+    expect statuses(tab)[2] == "Waiting No answer, wait ends Mar 8, 2027, 10:00 AM"
+    wait(65s)
+    expect statuses(tab) == [
+      "Waiting Seller agreed",
+      "Waiting Seller disputed",
+      "Waiting No answer, wait ended Mar 8, 2027, 10:00 AM",
+    ]
+  })
+}
+
+test "the table has each transfer's own wait, and none for one that needs no hearing"
+    with scenarios, test_tabs {
+  play(() => {
+    Harbor { desk, bara, drangur, eyri, .. } = lodged()
+    desk.lodge_transfer(bara, 1, 1004, 1002)
+    desk.lodge_transfer(eyri, 1, 1006, 1005)
+    desk.lodge_transfer(drangur, 3, 1004, 1006)
+    for seller in [1004, 1006] { desk.decide_transfer(seller, 1005, :rejected) }
+    skip_to(9, 10)
+    desk.reopen_transfer(1004, 1005)
+    tab = desk.office.open_tab("/lists/{desk.id}?tab=objections")
+    expect statuses(tab) == [
+      "Waiting No answer, wait ended Mar 8, 2027, 10:00 AM",
+      "Waiting No answer, wait ends Mar 16, 2027, 10:00 AM",
+      "Waiting",
+      "Rejected",
+    ]
+
+    desk.office.send(Server.publishing.withdraw(desk.id, "A vessel is missing."))
+    tab.reload()
+    expect statuses(tab) == ["Rejected", "Lapsed", "Lapsed", "Lapsed"]
   })
 }
 

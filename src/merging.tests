@@ -1,5 +1,6 @@
 import calls { Edit }
 import tasks
+import test_tabs { BrowserTab, becomes_true, css }
 import server/members
 import server/saved_state
 import server/scenarios { TestClient, checkpoint, kill, start, wait }
@@ -7,7 +8,7 @@ import ../share/fleet { Entry }
 import ../share/terms { Terms }
 import ./account { signed_in }
 import ./earlier_release { play_on_earlier_data }
-import ./helpers { Desk, cod, cod_fleet, pass_deadline }
+import ./helpers { Desk, cod, cod_fleet, pass_deadline, rows }
 import ./main { play }
 import ./people { id_of, invited }
 import ./roles { Role }
@@ -18,7 +19,7 @@ import ./representatives
 import ./vessels
 
 // The helpers' draft, but with vessel 1003 under a second name.
-pub fn entered_twice(twin: Name = "Alda ehf.") -> Desk {
+fn entered_twice(twin: Name = "Alda ehf.") -> Desk {
   fleet = cod_fleet.map(it => if it.number == 1003 { Entry { ..it, owner: twin } } else { it })
   draft_of(signed_in("admin"), cod, fleet)
 }
@@ -29,7 +30,7 @@ fn draft_of(office: TestClient, terms: Terms, entries: List<Entry>) -> Desk {
   Desk { office, id }
 }
 
-pub fn haddock(office: TestClient) -> Desk {
+fn haddock(office: TestClient) -> Desk {
   draft_of(office, Terms { species: "Haddock", year: 2027, allowed_catch: 50_000, cap: 40 }, [
     Entry { ..cod_fleet[0], share: 3 },
     Entry { ..cod_fleet[1], share: 4 },
@@ -37,15 +38,15 @@ pub fn haddock(office: TestClient) -> Desk {
   ])
 }
 
-pub const with_two_caps: List<Int> = [30_000, 25_000, 20_000, 12_500, 10_000, 2_500]
-pub const with_one_cap: List<Int> = [21_000, 32_500, 14_000, 16_250, 13_000, 3_250]
-pub const newcomer = Entry { number: 1007, name: "Askur", owner: "Alda ehf.", share: 5 }
+const with_two_caps: List<Int> = [30_000, 25_000, 20_000, 12_500, 10_000, 2_500]
+const with_one_cap: List<Int> = [21_000, 32_500, 14_000, 16_250, 13_000, 3_250]
+const newcomer = Entry { number: 1007, name: "Askur", owner: "Alda ehf.", share: 5 }
 
 fn preview_of(desk: Desk, owner: Str) -> Duplicate {
   desk.office.send(Server.merging.preview(desk.owner_id(owner)))
 }
 
-pub fn merge_now(desk: Desk, duplicate: Str, kept: Str) {
+fn merge_now(desk: Desk, duplicate: Str, kept: Str) {
   seen = Seen.of(preview_of(desk, duplicate).version)
   desk.office.send(Server.merging.merge(seen, desk.owner_id(kept)))
 }
@@ -224,7 +225,7 @@ test "a change to another owner doesn't stop a merge, but a merge stops a stale 
 
 // ## The rules that outrank a merge
 
-pub const already_published = "Alda ehf. can't be merged into another owner, since its vessel 1003 has been published on Cod 2027/28, and a published list never changes."
+const already_published = "Alda ehf. can't be merged into another owner, since its vessel 1003 has been published on Cod 2027/28, and a published list never changes."
 
 type Ending = still_provisional | final | withdrawn
 
@@ -322,5 +323,133 @@ test "of a merge and a publication at once, exactly one goes through" with scena
     expect replies.count(reply => reply.status() == 200) == 1
     expect desk.kilograms()
       == if desk.sheet().stage is :draft { with_one_cap } else { with_two_caps }
+  })
+}
+
+// ## Through the page
+
+fn open_merge(desk: Desk, duplicate: Str) -> BrowserTab {
+  tab = desk.office.open_tab("/owners")
+  tab.click("Manage {duplicate}")
+  tab.click("Merge into another owner")
+  tab
+}
+
+fn keep(tab: BrowserTab, owner: Str) {
+  tab.type("The owner to keep", owner)
+  tab.click(css("[role=option]", text: owner))
+}
+
+test "an officer sees the duplicate's vessels and representatives, and merges it"
+    with scenarios, test_tabs {
+  play(() => {
+    desk = entered_twice()
+    _ = haddock(desk.office)
+    _ = (desk.representative("ann", "Alda hf."), desk.representative("ari", "Alda ehf."))
+    tab = open_merge(desk, "Alda ehf.")
+    expect rows(tab, "Vessels to merge")
+      == ["Arnar | 1003 | Cod 2027/28 | 20", "Arnar | 1003 | Haddock 2027/28 | 3"]
+    expect tab.texts(css(".merge li small")) == ["ari@example.com"]
+    tab.click("Merge")
+    expect desk.kilograms() == with_two_caps  // since no owner has been picked
+
+    tab.type("The owner to keep", "alda")
+    expect tab.texts(css("[role=option]")) == ["Alda hf."]
+    keep(tab, "Alda hf.")
+    tab.click("Merge")
+    expect tab.is_visible("The owners are merged.") and tab.count(css("dialog[open]")) == 0
+    expect desk.kilograms() == with_one_cap
+    expect rows(tab, "Register of owners") == [
+      "Alda hf. | ann and ari | Manage",
+      "Bára ehf. | Nobody yet | Manage",
+      "Drangur ehf. | Nobody yet | Manage",
+      "Eyri ehf. | Nobody yet | Manage",
+    ]
+  })
+}
+
+test "an officer is told of a vessel that was added meanwhile, and merges on a second try"
+    with scenarios, test_tabs {
+  delay = each(0s, 5s)  // The page may or may not have heard of it.
+  play(() => {
+    (desk, (olga, _)) = (entered_twice(), invited("olga", :officer))
+    tab = open_merge(desk, "Alda ehf.")
+    keep(tab, "Alda hf.")
+    olga.send(Server.vessels.add(desk.id, newcomer))
+    wait(delay)
+    tab.click("Merge")
+    expect tab.has_text(css("dialog"), "changed since")
+    expect desk.office.send(Server.owners.names()).has("Alda ehf.")
+
+    expect rows(tab, "Vessels to merge")
+      == ["Arnar | 1003 | Cod 2027/28 | 20", "Askur | 1007 | Cod 2027/28 | 5"]
+    wait(1s)
+    tab.click("Merge")
+    expect desk.kilograms() == [19_091, 32_500, 12_727, 16_250, 13_000, 3_250, 3_182]
+  })
+}
+
+test "the dialog says so if another officer has merged either owner away"
+    with scenarios, test_tabs {
+  play(() => {
+    desk = entered_twice()
+    (from_gone, into_gone) = (open_merge(desk, "Alda ehf."), open_merge(desk, "Bára ehf."))
+    keep(into_gone, "Alda ehf.")
+    merge_now(desk, "Alda ehf.", "Alda hf.")
+    wait(5s)
+    expect from_gone.is_visible("That owner is no longer in the register.")
+    into_gone.click("Merge")
+    expect into_gone.is_visible("The owner to keep is no longer in the register.")
+  })
+}
+
+test "the dialog says why a duplicate on a published list can't be merged"
+    with scenarios, test_tabs {
+  play(() => {
+    desk = entered_twice()
+    desk.publish()
+    tab = open_merge(desk, "Alda ehf.")
+    expect tab.is_visible(already_published) and tab.is_disabled("Merge")
+  })
+}
+
+test "an owner with nothing to hand over is merged once, though the reply is lost"
+    with scenarios, test_tabs {
+  play(() => {
+    desk = entered_twice()
+    desk.office.send(
+      Server.vessels.remove(
+        desk.id,
+        Seen.of(
+          desk.sheet().figures.vessels().first_where(it => it.number == 1003)
+            else panic("it's there")
+        ),
+      )
+    )
+    tab = open_merge(desk, "Alda ehf.")
+    expect tab.is_visible("This owner has no vessel on any list.")
+    expect tab.is_visible("Nobody acts for this owner.")
+    keep(tab, "Alda hf.")
+    tab.set_network(:lost_reply(1))
+    tab.click("Merge")
+    expect becomes_true(30s, () => tab.is_visible("The owners are merged."))
+    expect tab.count(css("dialog[open]")) == 0 and rows(tab, "Register of owners").size == 4
+  })
+}
+
+test "turning a page of the duplicate's vessels doesn't merge it" with scenarios, test_tabs {
+  play(() => {
+    desk = entered_twice()
+    desk.office.send(Server.vessels.add_all(desk.id, List.filled_by(25, i => Entry {
+      ..newcomer,
+      number: 2001 + i,
+    })))
+
+    tab = open_merge(desk, "Alda ehf.")
+    keep(tab, "Alda hf.")
+    tab.click(css("dialog [aria-label='Next page']"))
+    expect rows(tab, "Vessels to merge") == ["Askur | 2025 | Cod 2027/28 | 5"]
+    tab.click(css("dialog th button", text: "Number"))
+    expect desk.office.send(Server.owners.names()).has("Alda ehf.")
   })
 }

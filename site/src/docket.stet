@@ -2,7 +2,9 @@
 import fields
 import extra/data_table { column }
 import ../../share/fleet { Points }
+import ../../src/deciding
 import ../../src/lists { Sheet }
+import ../../src/transfers { Ends, TransferObjection }
 import ./any_objection { AnyObjection, Clashes }
 import ./comparison
 import ./impact { Impact }
@@ -38,8 +40,23 @@ fn row_of(at: Int, objection: AnyObjection) -> DocketRow {
   }
 }
 
+// Tells whether a transfer can be upheld yet. One between an owner's own vessels always can.
+fn hearing(transfer: TransferObjection, ended_waits: List<Ends>?) -> Text? {
+  end = try transfer.wait_ends
+  match transfer.stance {
+    some(:agreed) => "Seller agreed"
+    some(:disputed) => "Seller disputed"
+    none => {
+      ends = Ends { buyer: transfer.buyer.number, seller: transfer.seller.number }
+      verb = if (try ended_waits).has(ends) { "ended" } else { "ends" }
+      "No answer, wait {verb} {wording.moment(end)}"
+    }
+  }
+}
+
 pub view Docket(sheet: Sheet, objections: List<AnyObjection>) {
   live may_preview = sheet.stage is :provisional(_)
+  live ended_waits = Server.deciding.ended_waits(sheet.id)
   live rows = List.filled_by(objections.size, at => row_of(at, objections[at]))
   live places = wording.places_for(@rows.map(row => row.recorded) + @rows.map(row => row.asked))
   live columns = [
@@ -70,7 +87,12 @@ pub view Docket(sheet: Sheet, objections: List<AnyObjection>) {
             "{wording.share(row.asked, places: @places)}"
           }
         }
-        "status" => <StatusBadge status={row.status}/>
+        "status" => {
+          <StatusBadge status={row.status}/>
+          if row.status == :waiting and objection is :transfer(it) and hearing(it, @ended_waits) is some(note) {
+            " " <small class="muted hearing-note">{note}</small>
+          }
+        }
         "actions" => {
           <a
             class="button small"

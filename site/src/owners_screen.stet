@@ -7,6 +7,7 @@ import widgets/dialog
 import ../../src/owners { Contact, OwnerRecord }
 import ../../src/representatives
 import ./layout { Field, Shell }
+import ./merge_dialog { MergeDialog }
 
 data RegisterRow { id: Text, name: Text, representatives: Text }
 RegisterRow is fields.Fields
@@ -14,6 +15,7 @@ RegisterRow is fields.Fields
 view OwnersScreen() at "/owners" in Shell {
   live register = await Server.owners.all()
   var open_id: Text? = none
+  var merging_id: Text? = none
   live rows = @register.map(owner => RegisterRow {
     id: owner.id,
     name: owner.name,
@@ -53,11 +55,14 @@ view OwnersScreen() at "/owners" in Shell {
     }
   </DataTable>
   if @register.first_where(owner => owner.id == @open_id) is some(owner) {
-    <OwnerSheet owner={owner} on.close={@open_id = none}/>
+    <OwnerSheet owner={owner} on.merge={@merging_id = @open_id.take()} on.close={@open_id = none}/>
+  }
+  if @merging_id is some(id) {
+    <MergeDialog id={id} register={@register} on.close={@merging_id = none}/>
   }
 }
 
-view OwnerSheet(owner: OwnerRecord, on.close) {
+view OwnerSheet(owner: OwnerRecord, on.merge, on.close) {
   <dialog.Sheet side={:right} aria-label={owner.name} on.close={on.close()}>
     <div class="stack owner-sheet">
       <header class="row">
@@ -75,6 +80,10 @@ view OwnerSheet(owner: OwnerRecord, on.close) {
         <NamingForm owner_id={owner.id}/>
       </section>
       <RenameForm owner={owner}/>
+      <section class="stack">
+        <p class="muted">"If this company is also entered under another name, it has two caps."</p>
+        <button on.click={on.merge()}>"Merge into another owner"</button>
+      </section>
       if not owner.is_on_a_list {
         <p class="muted">"This owner has no vessel on any list."</p>
         <button class="danger" on.click={await Server.owners.remove(owner.id)}>
