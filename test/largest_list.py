@@ -125,6 +125,7 @@ def lodge_transfers(office, ann, list_id, fleet):
 
 def uphold_transfers(office, ann, list_id):
     text = "Þ" * 4_000
+    assert office.call("deciding/ended_waits", list_id=list_id) == []
     for transfer in ann.call("transfers/all", list_id=list_id):
         ann.call("transfers/answer", seen=transfer, stance="disputed", reasons=text)
     # Ann acts for both sides, so she sees what an officer's review does.
@@ -194,6 +195,31 @@ def check_look_alikes(office):
         assert names[-1] in str(refusal) and "look alike" in str(refusal)
 
 
+def check_merge(office):
+    """A duplicate has all but one vessel of three full drafts, each with the longest name."""
+    fleet = [{**vessel, "name": "Þ" * 100, "owner": "Twin"} for vessel in make_fleet()]
+    fleet[0]["owner"] = "Kept"
+    list_ids = []
+    for year in (2027, 2028, 2029):
+        terms = {"species": "Tusk", "year": year, "allowed_catch": CATCH, "cap": CAP_PERCENT}
+        list_ids.append(office.call("lists/create", terms=terms))
+        for half in (fleet[: VESSELS // 2], fleet[VESSELS // 2 :]):
+            office.call("vessels/add_all", list_id=list_ids[-1], entries=half)
+    ids = {owner["name"]: owner["id"] for owner in office.call("owners/all")}
+    duplicate = office.call("merging/preview", id=ids["Twin"])
+    assert len(duplicate["vessels"]) == len(list_ids) * (VESSELS - 1)
+    office.call("merging/merge", seen=duplicate["version"], kept_id=ids["Kept"])
+
+    cap = int(CATCH * CAP_PERCENT / 100)
+    total = sum(Fraction(vessel["share"]) for vessel in fleet)
+    quotas = whole_kilograms(cap, {it["number"]: cap * Fraction(it["share"]) / total for it in fleet})
+    for list_id in list_ids:
+        [holding] = office.call("lists/one", id=list_id)["figures"]["holdings"]
+        assert holding["owner"]["name"] == "Kept"
+        assert {it["vessel"]["number"]: it["kg"] for it in holding["quotas"]} == quotas
+    assert "Twin" not in office.call("owners/names")
+
+
 def main():
     settings = {"ADMIN_EMAIL": "admin@example.com", "ADMIN_PASSWORD": "a-long-password", "SMTP": "log"}
     with open("server.log", "w") as log:
@@ -204,6 +230,7 @@ def main():
         office.call("account/sign_in", email="admin@example.com", password="a-long-password")
         run(office)
         check_look_alikes(office)
+        check_merge(office)
     finally:
         server.terminate()
         server.wait()
