@@ -65,8 +65,8 @@ export mutation reopen(officer: Staff, edit db: State, edit tx: Tx, seen: Seen<O
 
 // ## Transfers
 
-// The undecided transfers whose seller's time is up. As with `lists.takes_objections`, this is apart
-// from the transfers themselves, since a page has it run every few seconds.
+// The undecided transfers whose seller's time is up. As with `lists.takes_objections`, this is
+// apart from the transfers themselves, since a page has it run every few seconds.
 export query ended_waits(officer: Staff, db: State, now: Now, list_id: Text) -> List<Ends> {
   ended = access.transfers(db, User.of_staff(officer), list_id).filter(((key, saved)) => {
     (buyer, seller) = access.vessels_of(db, key)

@@ -89,7 +89,9 @@ pub view Docket(sheet: Sheet, objections: List<AnyObjection>) {
         }
         "status" => {
           <StatusBadge status={row.status}/>
-          if row.status == :waiting and objection is :transfer(it) and hearing(it, @ended_waits) is some(note) {
+          if row.status == :waiting
+              and objection is :transfer(it)
+              and hearing(it, @ended_waits) is some(note) {
             " " <small class="muted hearing-note">{note}</small>
           }
         }

@@ -113,7 +113,11 @@ view ListedVessels(vessels: List<ListedVessel>) {
   ]
   live table = data_table.table(@rows, row => row.id, @columns)
 
-  <data_table.Table table={@table} label="Vessels to merge" empty="This owner has no vessel on any list.">
+  <data_table.Table
+    table={@table}
+    label="Vessels to merge"
+    empty="This owner has no vessel on any list."
+  >
     view cell(row, field) {
       match field {
         "number" => "{row.number}"
