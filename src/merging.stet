@@ -6,7 +6,7 @@ import server/backend { Staff, Tx }
 import ../share/fleet { Name, Share }
 import ./access
 import ./owners { Contact }
-import ./state { database, Representative, State, Vessel }
+import ./state { database, Representative, State, Vessel, VesselKey }
 
 // `list` is the list's title.
 pub data ListedVessel { list_id: Text, list: Text, number: Int, name: Name, share: Share }
@@ -41,6 +41,18 @@ export mutation merge(
   seen: Seen<DuplicateVersion>,
   kept_id: Text,
 ) {
+  claim if succeeds { has_merged_vessels(old db, db, seen.value.id, kept_id) }
+  claim if succeeds {
+    has_merged_representatives(old db, db, seen.value.id, kept_id)
+  }
+
+  // Only the duplicate leaves the register, so nothing is handed to an owner who isn't in it.
+  claim if succeeds {
+    db.owners.row(seen.value.id) is none
+      and db.owners.row(kept_id) is not none
+      and db.owners.differs_only_at(old db.owners, seen.value.id)
+  }
+
   id = seen.value.id
   if id == kept_id { fail calls.invalid("An owner can't be merged into itself.") }
   if not db.owners.has(id) {
@@ -58,14 +70,68 @@ export mutation merge(
   db.owners.remove(id)
 }
 
+// Each vessel is as it was, except that the duplicate's are the kept owner's.
+spec fn has_merged_vessels(before: State, after: State, id: Str, kept_id: Str) -> Bool {
+  every key: VesselKey {
+    if before.vessels.row(key) is some(was) and was.owner_id == id {
+      after.vessels.row(key) == Vessel { ..was, owner_id: kept_id }
+    } else {
+      after.vessels.row(key) == before.vessels.row(key)
+    }
+  }
+}
+
+// Whoever acted for either acts for the kept owner, and nobody else gains or loses an owner.
+spec fn has_merged_representatives(before: State, after: State, id: Str, kept_id: Str) -> Bool {
+  every user_id: Text {
+    every owner_id: Text {
+      is_moved = owner_id == kept_id and acts_for(before, user_id, id)
+      acts_for(after, user_id, owner_id)
+        == (is_moved or (owner_id != id and acts_for(before, user_id, owner_id)))
+    }
+  }
+}
+
+spec fn acts_for(db: State, user_id: Str, owner_id: Str) -> Bool {
+  db.representatives.row((user_id, owner_id)) is not none
+}
+
 fn move_vessels(edit db: State, id: Str, kept_id: Str) {
-  for (key, vessel) in db.vessels.all_with_key(it => it.owner, id).to_list() {
+  claim has_merged_vessels(old db, db, id, kept_id)
+
+  rows = db.vessels.all_with_key(it => it.owner, id).to_list()
+  for done, (key, vessel) in rows {
+    invariant every it: VesselKey {
+      if any i in 0..done { rows[i].0 == it } {
+        (old db).vessels.row(it) is some(was)
+          and db.vessels.row(it) == Vessel { ..was, owner_id: kept_id }
+      } else {
+        db.vessels.row(it) == (old db).vessels.row(it)
+      }
+    }
+
     db.vessels.put(key, Vessel { ..vessel, owner_id: kept_id })
   }
 }
 
 fn move_representatives(edit db: State, tx: Tx, id: Str, kept_id: Str) {
-  for key in db.representatives.all_with_key(it => it.owner, id).keys() {
+  require id != kept_id
+  claim if succeeds { has_merged_representatives(old db, db, id, kept_id) }
+
+  keys = db.representatives.all_with_key(it => it.owner, id).keys()
+  for done, key in keys {
+    invariant every user_id: Text {
+      every owner_id: Text {
+        acts_for(db, user_id, owner_id)
+          == if (owner_id == id or owner_id == kept_id)
+              and any i in 0..done { keys[i].0 == user_id } {
+                owner_id == kept_id
+              } else {
+                acts_for(old db, user_id, owner_id)
+              }
+      }
+    }
+
     if not db.representatives.has((key.0, kept_id)) {
       access.check_may_move_to_another_owner(db, tx, key.0)
       db.representatives.put((key.0, kept_id), Representative {
