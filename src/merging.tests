@@ -410,6 +410,7 @@ test "the dialog says why a duplicate on a published list can't be merged"
     desk.publish()
     tab = open_merge(desk, "Alda ehf.")
     expect tab.is_visible(already_published) and tab.is_disabled("Merge")
+    expect tab.has_text(css("dialog"), "merge that one into this instead")
   })
 }
 

@@ -45,6 +45,7 @@ view MergeForm(duplicate: Duplicate, others: List<OwnerRecord>, on.close) {
   >
     if duplicate.refusal is some(refusal) {
       <p class="alert warning" role="status">{refusal}</p>
+      <p>"If the company's other name is only on drafts, merge that one into this instead."</p>
     } else {
       <KeptField others={others}/>
     }
