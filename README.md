@@ -20,7 +20,7 @@ Open http://127.0.0.1:8081 and sign in. Start a list with a cap of 12%, and impo
 Admins make officers under People, and can demote or disable each other. Someone who acts for an owner has to be taken off them first.
 
 ## What an officer has to check
-- **Owners' names.** A draft can't be published while two of its owners differ only in punctuation or spaces, as "Alda hf." and "Alda hf" do. Any other misspelling, such as "Alda ehf." or "Álda hf.", still makes a second owner with a cap of their own.
+- **Owners' names.** A draft can't be published while two of its owners differ only in punctuation or spaces, as "Alda hf." and "Alda hf" do. Any other misspelling, such as "Alda ehf." or "Álda hf.", still makes a second owner with a cap of their own. To mend that, choose Manage beside the duplicate under Owners, and merge it into the other. Do it before you publish, since an owner who has been on a published list can't be merged away.
 - **Commas in imported shares.** A comma is read as a decimal mark, so "1,250" is 1.25 and not 1250. Where commas also separate the cells, an unquoted 12,5 is two cells. That row is refused, unless the headings have a fifth column, as a download's do. Then its share is read as 12.
 - **A corrected share and a transfer for the same sale.** Transfers are added to a corrected share, so upholding both counts the sale twice. A review lists the other objections about the same vessels.
 - **A seller whom nobody acts for.** They get no mail, and their seven days run anyway. The review says so, and you have to write to them.
@@ -55,6 +55,12 @@ Of every change that the server can make (`State.rules` and `State.invariants` i
 Of giving out roles (the claims on `people.give_role` and in src/main.stet):
 - The app sets roles through one function, which never makes an officer or an admin of someone who acts for an owner. That ADMIN_EMAIL only adds a new account, and doesn't promote a representative, is only tested.
 
+Of a merge of two owners that goes through (the claims on `merging.merge`):
+- Every vessel is as it was, with its list, number, name and share, except that the duplicate's are the kept owner's.
+- Whoever acted for either owner acts for the kept one, and nobody acts for the duplicate. Nobody gains or loses any other owner.
+- The duplicate has left the register, and the kept owner and all the others are in it as they were.
+- The rules above hold for it too, so only the office merges, and no published list's vessel changes its owner. That a refused merge saves nothing rests on Stet's store, and is tested.
+
 Of the office's decisions (src/deciding_order.stet, and the claims in src/deciding.stet and on `publishing.final`):
 - Upholding grants the share or the amount that the officer was shown, and no decision changes what's upheld of another objection.
 - A list's final figures depend only on its provisional ones and on which shares and transfers stand upheld. It can't matter who decided, in what order, or what was rejected, reopened or withdrawn.
@@ -81,9 +87,10 @@ Of what the server sends (src/privacy.stet, and the claims in src/lists.stet):
 - **Tested on drawn fleets, against a plain model** (share/on_paper.tests and src/drawn_lists.tests): which kilogram is rounded up, that each of the officer's previews is what the final list then gives, which vessels a clash names, and each owner's account of why their total moved.
 - **Tested on drawn lists:** the import reads back just the vessels of a download.
 - **Tested on data that an earlier release saved** (src/earlier_release.tests): it opens, People marks someone who has both roles, and a list with owners who look alike becomes final. A list from before transfers takes one, and without one gets the figures that it would have had (src/before_transfers.tests).
+- **Tested apart from the server:** a merge refuses to move someone who has both roles to another owner. That no merge does so is proved.
 - **Tested by playing a scene with and without a secret** (src/access.tests, src/privacy.tests and src/transfer_privacy.tests): that other owners can't tell of an objection or its text on a provisional, a final or a withdrawn list, and that neither side of a transfer can tell what the other wrote or was told. That covers new exports too. Their mail has a test of its own.
-- **Tested by examples:** that a rightful request is accepted, that a deadline is set in the future, that members can't call the office's exports, that a draft isn't published if it changed under the officer, who may give out roles, and the rest of the page, the import and the mail. Tests also cover screens that are out of date, people who act at once, lost replies and restarts.
-- test/largest_list.py takes 5,000 vessels, 100 corrections and 300 transfers through the built server, and compares every quota with an answer in exact fractions. It also sees a draft refused whose 5,000 owners look alike.
+- **Tested by examples:** that a rightful request is accepted, that a deadline is set in the future, that members can't call the office's exports, that a draft isn't published or a duplicate merged if it changed under the officer, that a merge sends no mail, who may give out roles, and the rest of the page, the import and the mail. Tests also cover screens that are out of date, people who act at once, lost replies and restarts.
+- test/largest_list.py takes 5,000 vessels, 100 corrections and 300 transfers through the built server, and compares every quota with an answer in exact fractions. It also sees a draft refused whose 5,000 owners look alike, and merges an owner who is on three full drafts.
 
 To run all of that:
 
