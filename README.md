@@ -30,14 +30,14 @@ Of the calculation (share/), whenever it gives an answer:
 - The vessels' quotas and the remainder add up to the allowed catch. No quota is negative, and each vessel is counted once, under its owner.
 - No owner's total is over the cap. Those who are under it divide the rest by their shares, each to within a kilogram, and so do an owner's vessels.
 - Nothing is left unassigned while an owner who has a share is under the cap. A vessel with no share gets nothing.
-- A vessel's final share is its corrected share, or else its recorded one, plus its transfers in, minus those out. The calculation finds a clash just when that would put some share below 0 or above 1,000,000, and then gives no figures.
+- A vessel's final share is its corrected share, or else its recorded one, plus its transfers in, minus those out. If that would put any share below 0 or above 1,000,000, the calculation reports a *clash* and gives no figures. It reports one in no other case.
 - Transfers between the vessels of a list leave the sum of its shares as it was.
 - Upholding objections gives just the figures that the list would have had with the final shares recorded from the start. So with none upheld, nothing moves.
-- The same corrections and transfers give the same figures in any order, as long as no two corrections differ about one vessel. The store has room for only one about each. Corrections also give the same one after another as all together.
+- The same corrections and transfers give the same figures in any order, given that a vessel has only one correction, which is all that can be saved. Making corrections one after another gives the same figures as making them together.
 
 Of every change that the server can make (`State.rules` and `State.invariants` in src/state.stet):
 - Published figures add up, have no negative quota, and are never changed. Each owner has one total in them, which isn't over the cap.
-- They're published with the list's own catch and cap. A draft has no saved figures, and only a final list has final ones.
+- Figures are published with the list's own catch and cap. A draft has no saved figures, and only a final list has final ones.
 - Provisional figures are the calculation's answer for the recorded vessels, owners and shares.
 - No provisional list is published with two owners who look alike.
 - A final list has every objection decided. Its figures are the calculation's answer for the provisional list's vessels and owners, with the upheld shares in place of the recorded ones, and then the upheld transfers made. No final share is negative, and the list names just the transfers that were upheld.
@@ -47,9 +47,9 @@ Of every change that the server can make (`State.rules` and `State.invariants` i
 - Only an owner's representative lodges, rewords or withdraws an objection, and only while it's undecided and the list is provisional. After the deadline they can only withdraw it.
 - Only an officer decides or reopens an objection, and not one who wrote any of it or who acts for its owner. Nobody can take themselves off an owner to get round that.
 - A decision records who made it, and when. Withdrawing an objection deletes its text from the tables, and reopening one deletes the reply.
-- A transfer is between two vessels on its list, fits their recorded shares, and keeps its amount and its date. The rules above hold for it, with the buyer as its owner.
+- A transfer is between two vessels on its list, fits their recorded shares, and keeps its amount and its date. The rules above on objections hold for it, with the buyer as its owner.
 - Only the seller's representative answers a transfer, while it's undecided and the list is provisional. The answer is deleted with the transfer, and not otherwise. Nobody decides it who wrote any of the answer, or who acts for the seller.
-- No transfer between two owners is upheld unless the seller has answered, or seven days have passed since it was lodged or last reopened.
+- No transfer between two owners is upheld unless the seller has answered, or seven days have passed since it was lodged or last reopened. Someone who acts for both owners can give that answer.
 - An objection's text and the office's reply are saved as the vessel's owner's, and a seller's as the seller's. Only one function can open them, and it does so just for the office and that owner's representatives.
 
 Of giving out roles (the claims on `people.give_role` and in src/main.stet):
@@ -62,7 +62,8 @@ Of a merge of two owners that goes through (the claims on `merging.merge`):
 - The rules above hold for it too, so only the office merges, and no published list's vessel changes its owner. That a refused merge saves nothing rests on Stet's store, and is tested.
 
 Of the office's decisions (src/deciding_order.stet, and the claims in src/deciding.stet and on `publishing.final`):
-- Upholding grants the share or the amount that the officer was shown, and no decision changes what's upheld of another objection.
+- Upholding grants just the share or the amount that the officer's page sent as shown.
+- Upholding or rejecting one objection never changes what's upheld of another. That isn't proved of reopening one.
 - A list's final figures depend only on its provisional ones and on which shares and transfers stand upheld. It can't matter who decided, in what order, or what was rejected, reopened or withdrawn.
 - The final figures are those of the objections that the officer's page sent as previewed.
 
@@ -72,10 +73,13 @@ Of what the server sends (src/privacy.stet, and the claims in src/lists.stet):
 - Only the office can open a draft, or find one among the lists. A list's screen is sent its published figures just as they were saved.
 
 ### Where the proofs stop
+- The proofs start from what has been saved. That a vessel, a deadline, an objection or an answer is saved as it was typed or imported is only tested. REVIEWS.md has two imports that lose a row.
 - They don't say that a request is accepted, so it's only tested that no decision is refused because of another. Nor do they say that a call ends without a panic. They take Stet's word for its store and for who is signed in.
 - An owner is an entry in the register. Which spellings of a name are the same entry, and which look alike, is only tested (share/spelling.tests). A person is an account, so nothing stops someone from having two.
-- They're about one release's calculation. A release that changed it would move the figures of a list that was still provisional, with no objection upheld.
-- The privacy proofs name each export, so a new one has to be added to them. They say nothing of mail, of timing, of whether one side of a transfer can tell who wrote for the other, or of a later mutation that copies a text into a table that members can read.
+- The proofs are about one release's calculation. A release that changed it would move the figures of a list that was still provisional, with no objection upheld.
+- It's proved that outsiders can't read an objection's saved texts. It's only tested that lodging, answering or deciding one leaves no copy where they could.
+- The privacy proofs name each export, so a new one has to be added to them. They say nothing of mail, of timing, or of whether one side of a transfer can tell who wrote for the other.
+- Privacy goes by who acts for an owner now. Someone who comes to act for one, by being named or by a merge, can read its earlier texts.
 - A list that an earlier release published wasn't saved under these rules. A start checks that its figures add up, keep the cap, and have the list's terms and recorded vessels, but doesn't work them out again. It may have owners who look alike.
 - Someone whom an earlier release put both in the office and on an owner keeps both roles, and can still read and decide other owners' objections.
 - Nothing is proved of the page, apart from the calculation that it runs.
