@@ -62,3 +62,110 @@ test "rows that were written are read back" (number: VesselNumber, share: Share)
 }
 
 test "no text makes it panic" (text: Text) { _ = read(text) }
+
+// ## Sheets as people write them
+
+type Mark = bare | saved_by_spreadsheet | curly | low | apostrophes
+type Writing = plain | quoted | ditto(Mark) | over_two_lines
+
+// A line is mostly as it should be, so that a flaw isn't always hidden behind an earlier one.
+data Oddity { line: u8, column: u8, writing: Writing }
+
+table Between | text: Str {
+  tabs        | "\t"
+  commas      | ","
+  semicolons  | ";"
+}
+
+table Ending | text: Str {
+  unix       | "\n"
+  windows    | "\r\n"
+  old_mac    | "\r"
+}
+
+type LineCount = Int where 1 <= it <= 4
+type FurtherColumns = Int where 0 <= it <= 2
+
+data DrawnSheet {
+  between: Between,
+  ending: Ending,
+  line_count: LineCount,
+  further_columns: FurtherColumns?,  // none if it has no headings
+  oddities: List<Oddity>,
+}
+
+fn vessel_on(line: Int) -> Entry {
+  Entry { ..bara, number: 1001 + line, share: Points(30 - line) }
+}
+
+fn DrawnSheet.width(self) -> Int { 4 + (@further_columns else 0) }
+
+fn DrawnSheet.writing(self, line: Int, column: Int) -> Writing {
+  found =
+    @oddities.first_where(it => it.line % @line_count == line and it.column % @width() == column)
+  found?.writing else :plain
+}
+
+fn DrawnSheet.text(self) -> Text {
+  headings = ["Number", "Vessel", "Owner", "Share", "Quota", "Tonnes"][..@width()]
+  lines = List.filled_by(@line_count, line => {
+    it = vessel_on(line)
+    cells: List<Text> = ["{it.number}", it.name, it.owner, "{it.share}", "21000", "21"]
+    List
+      .filled_by(@width(), column => @written(cells[column], @writing(line, column)))
+      .join(@between.text)
+  })
+
+  top: List<Text> = if @further_columns is none { [] } else { [headings.join(@between.text)] }
+  (top + lines).join(@ending.text)
+}
+
+fn DrawnSheet.written(self, cell: Str, writing: Writing) -> Text {
+  match writing {
+    :plain => cell
+    :quoted => "\"{cell}\""
+    :over_two_lines => "\"{cell}{@ending.text}{cell}\""
+    :ditto(:bare) => `"`
+    :ditto(:saved_by_spreadsheet) => `""""`
+    :ditto(:curly) => "”"
+    :ditto(:low) => "„"
+    :ditto(:apostrophes) => "''"
+  }
+}
+
+// A ditto mark in a further column leaves nothing to be guessed, since those are ignored.
+fn DrawnSheet.has_to_be_refused(self, line: Int) -> Bool {
+  writings = List.filled_by(@width(), column => @writing(line, column))
+  writings.has(:over_two_lines) or writings[..4].any(it => it is :ditto(_))
+}
+
+fn DrawnSheet.check(self) {
+  (pasted, lines) = (read(@text()), List.filled_by(@line_count, line => line))
+  if pasted.problems.is_empty() { expect pasted.entries == lines.map(line => vessel_on(line)) }
+  if @oddities.all(it => it.writing is :plain | :quoted) { expect pasted.problems.is_empty() }
+  if lines.first_where(line => @has_to_be_refused(line)) is some(line) {
+    row = line + if @further_columns is none { 1 } else { 2 }
+    expect pasted.problems.any(it => it.starts_with("Row {row}:"))
+  }
+}
+
+test "a sheet gives just the vessels on its lines, or is refused where it's unclear" (
+  sheet: DrawnSheet,
+) {
+  sheet.check()
+}
+
+test "that holds wherever two ditto marks are, which could be read as one cell's quotes" {
+  places = [each(0..12), each(0..12)]
+  DrawnSheet {
+    between: each(Between.all),
+    ending: :unix,
+    line_count: 2,
+    further_columns: 2,
+    oddities: places.map(it => Oddity {
+      line: u8(it / 6),
+      column: u8(it % 6),
+      writing: :ditto(:bare),
+    }),
+  }.check()
+}
