@@ -36,6 +36,7 @@
 - What the cap takes from one owner goes to the others, in proportion to their shares. Nothing is
   left unassigned while an owner who has a share is under the cap.
 - A vessel with no share gets nothing, and no quota is negative.
+- An import adds every vessel that it's given, or none.
 - Provisional figures are for just the recorded vessels, owners and shares, under the list's terms.
 - No provisional list is published with two owners who look alike.
 - A vessel's final share is its upheld corrected share, or else its recorded one, plus its upheld
@@ -88,9 +89,13 @@
   duplicate's representatives can then read its objections, as if they had been named for it.
 - A merge is also refused if someone who was saved with both roles acts for the duplicate, and not
   yet for the kept owner. One of their roles has to be ended first.
-- An import adds all of its rows or none, and never replaces a vessel. It takes about 2 MB at a
-  time. It skips a row that has "Unassignable" as its vessel and no number, owner or share, as a
-  download's remainder does. Any other row with no number is refused.
+- An import never replaces a vessel, and takes about 2 MB at a time. It skips a row that has
+  "Unassignable" as its vessel and no number, owner or share, as a download's remainder does. Any
+  other row with no number is refused.
+- In an import, one line is one row, and an empty line isn't counted. A cell that runs over a line
+  break is refused, in any column, naming the row where it starts.
+- An import never guesses what a ditto mark stands for. It refuses a name that's only quotation
+  marks, whether straight, curly or single, and a row where two of them have joined cells into one.
 - A comma in an imported share is a decimal mark, unless it separates the cells.
 - The officer sets the deadline on publishing. There's no shortest time, so it may be a minute off.
 - A deadline is at most 90 days off. Extending one that has passed opens the list to objections

@@ -14,6 +14,8 @@ fn name_of(drawn: [u8]) -> Name {
   Name.of(spelling.tidy(drawn.map(i => pieces[i % pieces.size]).join(""))) else "Unassignable"
 }
 
+fn is_only_quotes(name: Str) -> Bool { name.bytes.all(byte => byte is '"' | '\'') }
+
 test "the import reads back just the vessels of any download" (terms: Terms, boats: List<Boat>) {
   vessels = List.filled_by(boats.size, i => {
     owner = name_of(boats[i].owner)
@@ -26,5 +28,9 @@ test "the import reads back just the vessels of any download" (terms: Terms, boa
   })
 
   figures = allocation.allocate(terms, vessels)
-  expect pasted_rows.read(rows_of(figures)) == Pasted { entries: vessels.map(it => it.entry()) }
+  Pasted { entries, problems } = pasted_rows.read(rows_of(figures))
+
+  // A name that's only a quotation mark can't be told from a ditto mark, so its row is refused.
+  named = vessels.filter(it => not is_only_quotes(it.name) and not is_only_quotes(it.owner.name))
+  expect entries == named.map(it => it.entry()) and problems.size == vessels.size - named.size
 }

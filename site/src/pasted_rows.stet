@@ -2,25 +2,26 @@
 import csv
 import unicode
 import ../../share/fleet { Entry, Name, Points, Share, VesselNumber }
+import ../../share/spelling
 
 // Each problem is a sentence about one row.
 pub data Pasted { entries: List<Entry> = [], problems: List<Text> = [] }
 
 // The columns are the number, the name, the owner and the share. A first row of headings is
-// skipped, and if it names more columns than those, they're ignored.
+// skipped, and if it names more columns than those, they're ignored. Each line is read by itself,
+// so that nothing on one can swallow the next.
 pub fn read(text: Str) -> Pasted {
   separator = separator_in(text)
-  rows = csv.rows(csv.repair(text, separator), separator) catch error {
-    return Pasted { problems: ["These rows can't be read: {error}"] }
-  }
-
+  lines = text.replace("\r", "\n").lines().filter(line => not line.is_empty())
   var pasted = Pasted {}, numbers = Set<Int>(), width = 4
-  for i, row in rows {
-    cells = row.map(cell => Text(unicode.trim(csv.unescape_formula(cell))))
-    is_heading = i == 0 and not cells.any(cell => cell.bytes.any(byte => byte.is_digit()))
-    if is_heading { width = max(width, cells.size) }
-    if is_heading or is_remainder(cells) or cells.all(cell => cell.is_empty()) { continue }
-    entry = read_row(cells, width) catch problem {
+  for i, line in lines {
+    entry = {
+      cells = read_cells(line, separator, width)
+      is_heading = i == 0 and not cells.any(cell => cell.bytes.any(byte => byte.is_digit()))
+      if is_heading { width = max(width, cells.size) }
+      if is_heading or is_remainder(cells) or cells.all(cell => cell.is_empty()) { continue }
+      read_row(cells, width)
+    } catch problem {
       pasted.problems.push("Row {i + 1}: {problem.reason}")
       continue
     }
@@ -52,6 +53,26 @@ fn separator_in(text: Str) -> csv.Separator {
 
 data BadRow { reason: Text }
 
+const ditto_advice = "If that's a ditto mark, write out what it stands for."
+
+fn read_cells(line: Str, separator: csv.Separator, width: Int) -> List<Text> {
+  rows = csv.rows(line, separator) catch error {
+    if error.kind is not :unclosed_quote { fail BadRow { reason: "{error.kind.message()}." } }
+    fail BadRow {
+      reason: "a quotation mark opens a cell that runs over the line's end. {ditto_advice}",
+    }
+  }
+
+  // Two ditto marks on a line read as the quotes of one cell, which moves the later cells left.
+  cells = rows.first() else return []
+  if cells.size < width
+      and cells.any(cell => cell.bytes.first() == separator and cell.bytes.last() == separator) {
+    fail BadRow { reason: "a quotation mark joins several cells into one. {ditto_advice}" }
+  }
+
+  cells.map(cell => Text(unicode.trim(csv.unescape_formula(cell))))
+}
+
 fn read_row(cells: [Text], width: Int) -> Entry {
   // Otherwise "12,5" between commas would be taken for a share of 12.
   if cells.size > width and cells[width..].any(cell => not cell.is_empty()) {
@@ -60,6 +81,10 @@ fn read_row(cells: [Text], width: Int) -> Entry {
 
   [number, name, owner, share, ..] = cells
     else fail BadRow { reason: "it needs a number, a name, an owner and a share." }
+  if is_ditto(name) or is_ditto(owner) {
+    fail BadRow { reason: "a name is only a quotation mark. {ditto_advice}" }
+  }
+
   Entry {
     number: read_number(number)
       else fail BadRow { reason: "“{number}” isn't a number from 1 to 99999." },
@@ -71,6 +96,14 @@ fn read_row(cells: [Text], width: Int) -> Entry {
       reason: "“{share}” isn't a share from 0 to 1,000,000, with up to 7 decimals.",
     },
   }
+}
+
+// A word processor curls a quotation mark, and two apostrophes look like one.
+const quotation_marks = "\"'“”„‘’‚«»\u{201f}\u{2033}\u{3003}\u{ff02}"
+
+fn is_ditto(name: Str) -> Bool {
+  seen = spelling.tidy(name)
+  not seen.is_empty() and seen.chars.all(char => quotation_marks.chars.has(char))
 }
 
 fn read_number(cell: Str) -> VesselNumber? { VesselNumber.of(try cell.to_int()) }

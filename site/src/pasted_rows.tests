@@ -49,6 +49,29 @@ test "a vessel can be called Unassignable" {
   expect read("7,Unassignable,,").problems.size == 1
 }
 
+test "a ditto mark is refused with advice, however it's read" {
+  pasted = read(
+    """
+    Number,Vessel,Owner,Share,Quota (kg)
+    1,Björg,",25,900
+    2,",",25,900
+    3,Björg,\u{ad}”,25,900
+    4,",",",",25,900
+    """
+  )
+  expect pasted.problems == [
+    "Row 2: a quotation mark opens a cell that runs over the line's end. {ditto_advice}",
+    "Row 3: a quotation mark joins several cells into one. {ditto_advice}",
+    "Row 4: a name is only a quotation mark. {ditto_advice}",
+  ]
+  expect pasted.entries == [Entry { number: 4, name: ",", owner: ",", share: 25 }]
+}
+
+test "an empty line isn't a row" {
+  expect read("\u{feff}7,Bára,Alda hf.,12.5\r\r\n\n8,Ægir,Alda hf.,5\"\n").problems
+    == ["Row 2: {csv.ErrorKind.bare_quote.message()}."]
+}
+
 // README.md warns of both.
 test "a comma in a share is a decimal mark, unless it separates the cells" {
   expect read("7;Bára;Alda hf.;1,250").entries == [Entry { ..bara, share: 1.25 }]
