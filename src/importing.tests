@@ -5,6 +5,7 @@ import ../share/fleet { Entry }
 import ./account { signed_in }
 import ./helpers { Desk, cod }
 import ./main { play }
+import ./vessels { through_download }
 import ./lists
 
 // An empty draft, and its import dialog with these rows in it.
@@ -40,5 +41,35 @@ test "a name may have quotation marks or a separator in it" with scenarios, test
     tab.click("Add 1 vessel")
     expect desk.sheet().figures.vessels().map(it => it.entry())
       == [Entry { number: 7, name: `Bára "ÍS"`, owner: "Jón, synir", share: 5 }]
+  })
+}
+
+test "a first row that's neither a vessel nor the headings is refused, with those given"
+    with scenarios, test_tabs {
+  first = each(
+    ",Ásdís,Alda hf.,",
+    "new,Ásdís,Alda hf.,pending",
+    "Number,Owner,Vessel,Share",
+    "Number,Vessel,Owner,Quota (kg),Share",
+  )
+  play(() => {
+    [problem] = refusal_of("{first}\n1002,Björg,Bára ehf.,25") else panic("only row 1 is wrong")
+    expect problem.starts_with("Row 1: ")
+    expect problem.ends_with("“Number, Vessel, Owner, Share” or “Nr., Skip, Útgerð, Hlutdeild”.")
+  })
+}
+
+test "vessels are added under either headings or none, and again from their download"
+    with scenarios, test_tabs {
+  (headings, separator) =
+    each(("", ","), ("NUMBER, vessel, Owner, Share\n", ","), ("Nr.;Skip;Útgerð;Hlutdeild\n", ";"))
+  vessels = "1001,Ásdís,Alda hf.,30\n1002,Björg,Bára ehf.,25\n1003,Arnar,Alda hf.,20"
+  play(() => {
+    (desk, tab) = importing("{headings}{vessels.replace(",", separator)}")
+    tab.click("Add 3 vessels")
+    for list in [desk, through_download(desk)] {
+      expect list.kilograms() == [21_000, 35_000, 14_000]
+      expect list.sheet().figures.unassigned == 30_000
+    }
   })
 }

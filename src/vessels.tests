@@ -167,7 +167,7 @@ test "a download has every vessel and the remainder, and no cell that runs as a 
 }
 
 // Imports a list's download, unchanged, into a new draft for the next year.
-fn through_download(desk: Desk) -> Desk {
+pub fn through_download(desk: Desk) -> Desk {
   tab = desk.office.open_tab("/lists/{desk.id}?tab=vessels")
   tab.click("Download")
   tab.add_file("list.csv", "text/csv", tab.downloads()[0].body)
