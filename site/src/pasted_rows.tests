@@ -50,15 +50,13 @@ test "a vessel can be called Unassignable" {
 }
 
 test "a ditto mark is refused with advice, however it's read" {
-  pasted = read(
-    """
+  pasted = read("""
     Number,Vessel,Owner,Share,Quota (kg)
     1,Björg,",25,900
     2,",",25,900
     3,Björg,\u{ad}”,25,900
     4,",",",",25,900
-    """
-  )
+    """)
   expect pasted.problems == [
     "Row 2: a quotation mark opens a cell that runs over the line's end. {ditto_advice}",
     "Row 3: a quotation mark joins several cells into one. {ditto_advice}",
@@ -191,4 +189,62 @@ test "that holds wherever two ditto marks are, which could be read as one cell's
       writing: :ditto(:bare),
     }),
   }.check()
+}
+
+// ## The first row
+
+const english: List<Text> = ["Number", "Vessel", "Owner", "Share"]
+const icelandic: List<Text> = ["Nr.", "Skip", "Útgerð", "Hlutdeild"]
+
+const words: List<Text> =
+  english + icelandic + ["", "8", "2.5", "Ásdís", "pending", "Unassignable", "Quota (kg)", "Nr"]
+
+type Capitals = as_given | upper | lower
+
+// A row starts as one that might be at the top of a sheet, and each slip replaces a cell.
+type Start = english | icelandic | vessel | empty
+data Slip { column: u8, word: u8 }
+
+fn drawn_row(start: Start, slips: [Slip]) -> List<Text> {
+  var cells: List<Text> = match start {
+    :english => english + [""]
+    :icelandic => icelandic + [""]
+    :vessel => ["8", "Ásdís", "Alda hf.", "2.5", ""]
+    :empty => ["", "", "", "", ""]
+  }
+
+  for slip in slips { cells[slip.column % 5] = words[slip.word % words.size] }
+  cells
+}
+
+test "only the accepted headings are skipped, and any other row fares the same first as second" (
+  start: Start,
+  slips: List<Slip>,
+  capitals: Capitals,
+  is_padded: Bool,
+  between: Between,
+) {
+  cells = drawn_row(start, slips)
+  row = cells
+    .map(cell => {
+      cased = match capitals {
+        :as_given => cell
+        :upper => unicode.upper(cell)
+        :lower => unicode.lower(cell)
+      }
+
+      if is_padded { " {cased}\u{a0}" } else { cased }
+    })
+    .join(between.text)
+
+  good = ["7", "Bára", "Alda hf.", "12.5"].join(between.text)
+  (as_first, as_second) = (read("{row}\n{good}"), read("{good}\n{row}"))
+  if cells[..4] == english or cells[..4] == icelandic {
+    expect as_first == Pasted { entries: [bara] } and as_second.problems.size == 1
+  } else {
+    expect as_first.entries == as_second.entries.reversed()
+    expect as_first.problems == as_second.problems.map(it => {
+      "{it.replace("Row 2:", "Row 1:")} Headings have to start with “Number, Vessel, Owner, Share” or “Nr., Skip, Útgerð, Hlutdeild”."
+    })
+  }
 }
