@@ -94,6 +94,9 @@
   other row with no number is refused.
 - In an import, one line is one row, and an empty line isn't counted. A cell that runs over a line
   break is refused, in any column, naming the row where it starts.
+- An import's first row is headings only if its first four cells are Number, Vessel, Owner, Share or
+  Nr., Skip, Útgerð, Hlutdeild, ignoring capitals and surrounding spaces. Any further columns that
+  it has are ignored. Another first row is read like the rest, and its refusal gives those headings.
 - An import never guesses what a ditto mark stands for. It refuses a name that's only quotation
   marks, whether straight, curly or single, and a row where two of them have joined cells into one.
 - A comma in an imported share is a decimal mark, unless it separates the cells.

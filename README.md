@@ -21,6 +21,7 @@ Admins make officers under People, and can demote or disable each other. Someone
 
 ## What an officer has to check
 - **Owners' names.** A draft can't be published while two of its owners differ only in punctuation or spaces, as "Alda hf." and "Alda hf" do. Any other misspelling, such as "Alda ehf." or "Álda hf.", still makes a second owner with a cap of their own. To mend that, choose Manage beside the duplicate under Owners, and merge it into the other. Do it before you publish, since an owner who has been on a published list can't be merged away.
+- **An import's headings.** The first row is headings only if its first four cells are `Number, Vessel, Owner, Share` or `Nr., Skip, Útgerð, Hlutdeild`, ignoring capitals and surrounding spaces. Any other first row is read as a vessel, so other headings are refused. With no headings, the columns are taken to be in that order.
 - **Ditto marks and line breaks in an import.** One line is one row, so a cell that runs over a line break is refused, and so is a name that's only a quotation mark. Write out what each ditto mark stands for. Any other shorthand, such as "same", is taken for a name.
 - **Commas in imported shares.** A comma is read as a decimal mark, so "1,250" is 1.25 and not 1250. Where commas also separate the cells, an unquoted 12,5 is two cells. That row is refused, unless the headings have a fifth column, as a download's do. Then its share is read as 12.
 - **A corrected share and a transfer for the same sale.** Transfers are added to a corrected share, so upholding both counts the sale twice. A review lists the other objections about the same vessels.
@@ -74,7 +75,7 @@ Of what the server sends (src/privacy.stet, and the claims in src/lists.stet):
 - Only the office can open a draft, or find one among the lists. A list's screen is sent its published figures just as they were saved.
 
 ### Where the proofs stop
-- The proofs start from what has been saved. That a vessel, a deadline, an objection or an answer is saved as it was typed or imported is only tested. REVIEWS.md has two imports that lose a row.
+- The proofs start from what has been saved. That a vessel, a deadline, an objection or an answer is saved as it was typed or imported is only tested.
 - They don't say that a request is accepted, so it's only tested that no decision is refused because of another. Nor do they say that a call ends without a panic. They take Stet's word for its store and for who is signed in.
 - An owner is an entry in the register. Which spellings of a name are the same entry, and which look alike, is only tested (share/spelling.tests). A person is an account, so nothing stops someone from having two.
 - The proofs are about one release's calculation. A release that changed it would move the figures of a list that was still provisional, with no objection upheld.
@@ -90,7 +91,7 @@ Of what the server sends (src/privacy.stet, and the claims in src/lists.stet):
 - **Checked at each change:** only the office sets someone else's name, and nobody who is given a role in the office is left acting for an owner. Drawn orders of naming, inviting and promoting test that too.
 - **Checked when a list becomes final:** its shares add up to what they would have with no transfer.
 - **Tested on drawn fleets, against a plain model** (share/on_paper.tests and src/drawn_lists.tests): which kilogram is rounded up, that each of the officer's previews is what the final list then gives, which vessels a clash names, and each owner's account of why their total moved.
-- **Tested on drawn lists:** the import reads back just the vessels of a download. From a sheet with ditto marks, quotes and line breaks in any cells, it gives just the vessels on its lines, or refuses.
+- **Tested on drawn lists:** the import reads back just the vessels of a download. From a sheet with ditto marks, quotes and line breaks in any cells, it gives just the vessels on its lines, or refuses. A first row that isn't the accepted headings fares as it would in second place.
 - **Tested on data that an earlier release saved** (src/earlier_release.tests): it opens, People marks someone who has both roles, and a list with owners who look alike becomes final. A list from before transfers takes one, and without one gets the figures that it would have had (src/before_transfers.tests).
 - **Tested apart from the server:** a merge refuses to move someone who has both roles to another owner. That no merge does so is proved.
 - **Tested by playing a scene with and without a secret** (src/access.tests, src/privacy.tests and src/transfer_privacy.tests): that other owners can't tell of an objection or its text on a provisional, a final or a withdrawn list, and that neither side of a transfer can tell what the other wrote or was told. That covers new exports too. Their mail has a test of its own.

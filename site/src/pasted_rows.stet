@@ -11,18 +11,19 @@ pub data Pasted { entries: List<Entry> = [], problems: List<Text> = [] }
 // skipped, and if it names more columns than those, they're ignored. Each line is read by itself,
 // so that nothing on one can swallow the next.
 pub fn read(text: Str) -> Pasted {
-  separator = separator_in(text)
   lines = text.replace("\r", "\n").lines().filter(line => not line.is_empty())
+  separator = separator_in(lines)
   var pasted = Pasted {}, numbers = Set<Int>(), width = 4
   for i, line in lines {
     entry = {
       cells = read_cells(line, separator, width)
-      is_heading = i == 0 and not cells.any(cell => cell.bytes.any(byte => byte.is_digit()))
-      if is_heading { width = max(width, cells.size) }
+      is_heading = i == 0 and are_headings(cells)
+      if is_heading { width = cells.size }
       if is_heading or is_remainder(cells) or cells.all(cell => cell.is_empty()) { continue }
       read_row(cells, width)
     } catch problem {
-      pasted.problems.push("Row {i + 1}: {problem.reason}")
+      advice = if i == 0 { " {headings_advice()}" } else { "" }
+      pasted.problems.push("Row {i + 1}: {problem.reason}{advice}")
       continue
     }
 
@@ -36,6 +37,21 @@ pub fn read(text: Str) -> Pasted {
   pasted
 }
 
+// Other headings can't be told from a bad row, and might have the columns in another order.
+const headings: List<List<Text>> = [
+  ["Number", "Vessel", "Owner", "Share"],
+  ["Nr.", "Skip", "Útgerð", "Hlutdeild"],
+]
+
+fn are_headings(cells: [Text]) -> Bool {
+  keys = cells[..min(cells.size, 4)].map(cell => unicode.name_key(cell))
+  headings.any(names => names.map(name => unicode.name_key(name)) == keys)
+}
+
+fn headings_advice() -> Text {
+  "Headings have to start with {headings.map(names => "“{names.join(", ")}”").join(" or ")}."
+}
+
 // What a download has in place of a vessel's name, on the row for the remainder.
 pub const remainder_label = "Unassignable"
 
@@ -45,10 +61,16 @@ fn is_remainder(cells: [Text]) -> Bool {
   number.is_empty() and name == remainder_label and owner_and_share.all(cell => cell.is_empty())
 }
 
-// An Icelandic spreadsheet writes decimals with a comma, so that's the last guess.
-fn separator_in(text: Str) -> csv.Separator {
-  first_line = text.trim().cut('\n').0
-  if first_line.has('\t') { '\t' } else if first_line.has(';') { ';' } else { ',' }
+// This goes by the first line that has several cells, and not by a title above it. An Icelandic
+// spreadsheet writes decimals with a comma, so that's the last guess.
+fn separator_in(lines: [Str]) -> csv.Separator {
+  for line in lines {
+    if line.trim().has('\t') { return '\t' }
+    if line.has(';') { return ';' }
+    if line.has(',') { return ',' }
+  }
+
+  '\t'
 }
 
 data BadRow { reason: Text }

@@ -13,7 +13,7 @@ test "each row that can't be read is named, and none is guessed at" {
   pasted =
     read("7,Bára,Alda hf.,12,5\n8,Ægir,Alda hf.\n0,a,b,1\n9,,b,1\n9,a,b,-1\n9,a,b,1\n9,a,b,2")
   expect pasted.problems == [
-    "Row 1: it has more than 4 cells. Is there a comma in one of them?",
+    "Row 1: it has more than 4 cells. Is there a comma in one of them? {headings_advice()}",
     "Row 2: it needs a number, a name, an owner and a share.",
     "Row 3: “0” isn't a number from 1 to 99999.",
     "Row 4: the vessel needs a name of up to 100 characters.",
@@ -25,6 +25,11 @@ test "each row that can't be read is named, and none is guessed at" {
 
 test "a first row with a mistake in its number isn't taken for headings" {
   expect read("7x,Bára,Alda hf.,12.5").problems.size == 1
+}
+
+test "a title is refused, and doesn't make the rows under it look wrong too" {
+  title = each("Cod", "\t\t\t\tCod")
+  expect read("{title}\n7\tBára\tAlda hf.\t12,5") is Pasted { entries: [_], problems: [_] }
 }
 
 test "a download's remainder is skipped, with or without its headings and its last columns" {
