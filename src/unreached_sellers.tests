@@ -4,6 +4,7 @@ import server/scenarios { anonymous, checkpoint, last_as_reply }
 import ./helpers { Desk, published, skip_to }
 import ./main { play }
 import ./people { id_of }
+import ./account { joined }
 import ./representatives
 import ./reset
 
@@ -76,5 +77,60 @@ test "the warning goes while one of the seller's representatives can sign in"
     expect warnings(review) == [never_accepted]
     accept(code)
     expect warnings(review).is_empty()
+  })
+}
+
+// ## Whatever has happened to the seller's representatives
+
+// Dora has an account from the start, and the others have to be invited.
+type Person = dan | di | dora
+type Event = named | accepts | disabled | enabled | taken_off | uninvited
+type History = List<(Person, Event)> where it.size <= 8
+
+fn Person.email(self) -> Text { "{@name}@example.com" }
+
+fn can_sign_in(person: Person) -> Bool {
+  anonymous().post_call(Server.account.sign_in(person.email(), "a-password")).status() == 200
+}
+
+test "a review warns unless someone who is named for the seller really can sign in" (
+  history: History,
+) with scenarios, test_tabs {
+  set_time_limit(5m)
+  play(() => {
+    desk = published()
+    (office, drangur, _) = (desk.office, desk.owner_id("Drangur ehf."), joined("dora"))
+    desk.lodge_transfer(desk.representative("eva", "Eyri ehf."), 2, 1004, 1005)
+    review = open_review(desk)
+    var named = Set<Person>(), unused_codes = Map<Person, Text>()
+    for (person, event) in history {
+      id = office.send(Server.people.list()).first_where(it => it.email == person.email())?.id
+      match (event, id) {
+        (:named, none) => unused_codes[person] = invite(desk, person.email())
+        (:named, some(_)) => office.send(Server.representatives.add(drangur, "Dan", person.email()))
+        (:accepts, _) if unused_codes.get(person) is some(code) => {
+          reply = anonymous().post_call(Server.reset.set_password(code, "a-password"))
+          if reply.status() == 200 { _ = unused_codes.swap_remove(person) }
+        }
+        (:disabled | :enabled, some(it)) =>
+          office.send(Server.people.set_disabled(it, event is :disabled))
+        (:taken_off, some(it)) => office.send(Server.representatives.remove(drangur, it))
+        (:uninvited, some(it)) if unused_codes.has(person) => {
+          office.send(Server.people.withdraw(it))
+          _ = (unused_codes.swap_remove(person), named.swap_remove(person))
+        }
+        else => continue
+      }
+
+      if event is :named { _ = named.add(person) }
+      if event is :taken_off { _ = named.swap_remove(person) }
+      is_reached = Person.all.any(it => named.has(it) and can_sign_in(it))
+      shown = warnings(review)
+      expect shown.is_empty() == is_reached
+      for it in Person.all {
+        expect shown.join("").contains(it.email())
+          == (not is_reached and named.has(it) and unused_codes.has(it))
+      }
+    }
   })
 }
