@@ -118,7 +118,9 @@
   agreed or disputed, or else when the wait ends or ended, going by the server's clock.
 - A transfer may be rejected before its seller is heard, and a dispute doesn't bind the officer, who
   gives each owner separate reasons. Seven days are 168 hours, even if nobody acts for the seller.
-  The review says so when the seller has no representative, or only disabled ones.
+- A transfer's review warns the office, and nobody else, unless one of the seller's representatives
+  is neither disabled nor still only invited. The warning names each address whose invitation is
+  unaccepted. It stays until the list is final or withdrawn, and doesn't stop a decision.
 - Between one owner's vessels there's no answer and no wait, and the officer gives one set of reasons.
 - What a transfer would do to a buyer or a seller is shown by itself, against the provisional list.
 - The office's previews count what's upheld and what's ticked, or only what's ticked if the officer

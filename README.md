@@ -25,7 +25,7 @@ Admins make officers under People, and can demote or disable each other. Someone
 - **Ditto marks and line breaks in an import.** One line is one row, so a cell that runs over a line break is refused, and so is a name that's only a quotation mark. Write out what each ditto mark stands for. Any other shorthand, such as "same", is taken for a name.
 - **Commas in imported shares.** A comma is read as a decimal mark, so "1,250" is 1.25 and not 1250. Where commas also separate the cells, an unquoted 12,5 is two cells. That row is refused, unless the headings have a fifth column, as a download's do. Then its share is read as 12.
 - **A corrected share and a transfer for the same sale.** Transfers are added to a corrected share, so upholding both counts the sale twice. A review lists the other objections about the same vessels.
-- **A seller whom nobody acts for.** They get no mail, and their seven days run anyway. The review says so, and you have to write to them.
+- **A seller who can't be reached.** Their seven days run even if they have no representative, or only ones who are disabled or haven't accepted their invitation. The review warns of that, and names each address whose invitation is unaccepted. Check it for a slip, and write to them.
 
 ## What's proved
 Of the calculation (share/), whenever it gives an answer:
@@ -92,6 +92,7 @@ Of what the server sends (src/privacy.stet, and the claims in src/lists.stet):
 - **Checked when a list becomes final:** its shares add up to what they would have with no transfer.
 - **Tested on drawn fleets, against a plain model** (share/on_paper.tests and src/drawn_lists.tests): which kilogram is rounded up, that each of the officer's previews is what the final list then gives, which vessels a clash names, and each owner's account of why their total moved.
 - **Tested on drawn lists:** the import reads back just the vessels of a download. From a sheet with ditto marks, quotes and line breaks in any cells, it gives just the vessels on its lines, or refuses. A first row that isn't the accepted headings fares as it would in second place.
+- **Tested on drawn histories** (src/unreached_sellers.tests): a transfer's review warns unless someone who is named for the seller can sign in.
 - **Tested on data that an earlier release saved** (src/earlier_release.tests): it opens, People marks someone who has both roles, and a list with owners who look alike becomes final. A list from before transfers takes one, and without one gets the figures that it would have had (src/before_transfers.tests).
 - **Tested apart from the server:** a merge refuses to move someone who has both roles to another owner. That no merge does so is proved.
 - **Tested by playing a scene with and without a secret** (src/access.tests, src/privacy.tests and src/transfer_privacy.tests): that other owners can't tell of an objection or its text on a provisional, a final or a withdrawn list, and that neither side of a transfer can tell what the other wrote or was told. That covers new exports too. Their mail has a test of its own.

@@ -87,16 +87,21 @@ pub view TransferDecision(transfer: TransferObjection, children: view()) {
   </div>
 }
 
+// Someone who is still only invited may never have had the mail, as when the address was mistyped.
 view Unrepresented(owner: Owner) {
   live register = Server.owners.all()
   live record = (@register else []).first_where(it => it.id == owner.id)
 
-  if @record is some(it) and it.representatives.all(contact => contact.is_disabled) {
+  if @record is some(it)
+      and it.representatives.all(contact => contact.is_disabled or contact.is_invited) {
     <p class="alert warning unrepresented">
       <span>
         "Nobody acts for {owner.name}, so write to them about this, or "
         <a href="/owners">"name a representative"</a>
         "."
+        for contact in it.representatives if contact.is_invited {
+          " The invitation to {contact.email} hasn't been accepted."
+        }
       </span>
     </p>
   }
