@@ -2,49 +2,14 @@
 """Takes the largest list through the built server, from a draft to the final figures, and compares
 every vessel's quota with an answer that's worked out here in exact fractions."""
 import datetime
-import http.cookiejar
-import json
-import os
 import random
-import re
-import subprocess
-import time
-import urllib.error
-import urllib.request
 from decimal import Decimal
 from fractions import Fraction
 
-URL = os.environ["URL"]
+from built_server import invited, running_server, wait_for
+
 TRANSFERS = 300
 VESSELS, OBJECTIONS, CATCH, CAP_PERCENT = 5_000, 100, 10_000_000_000, Decimal("0.25")
-
-
-class Person:
-    def __init__(self):
-        cookies = urllib.request.HTTPCookieProcessor(http.cookiejar.CookieJar())
-        self.opener = urllib.request.build_opener(urllib.request.ProxyHandler({}), cookies)
-
-    def call(self, name, /, **arguments):
-        # A share has up to 14 digits, which a float keeps.
-        body = json.dumps(arguments, default=float).encode()
-        headers = {"content-type": "application/json", "origin": URL}
-        request = urllib.request.Request(f"{URL}/_calls/{name}", body, headers)
-        try:
-            with self.opener.open(request, timeout=60) as reply:
-                return json.loads(reply.read(), parse_float=Decimal)
-        except urllib.error.HTTPError as refusal:
-            raise RuntimeError(f"{name}: {refusal.code} {refusal.read().decode()}") from None
-
-
-def wait_for(what, attempt):
-    for _ in range(600):
-        try:
-            if result := attempt():
-                return result
-        except urllib.error.URLError:
-            pass
-        time.sleep(0.1)
-    raise TimeoutError(what)
 
 
 def make_fleet():
@@ -99,12 +64,7 @@ def check_figures(sheet, fleet):
 
 def invite_objector(office):
     owner = next(it for it in office.call("owners/all") if it["name"] == "Objector")
-    office.call("representatives/add", owner_id=owner["id"], name="Ann", email="ann@example.com")
-    code = wait_for("the invitation", lambda: re.search(r"/reset#([\w-]+)", open("server.log").read()))
-    ann = Person()
-    ann.call("reset/set_password", code=code[1], password="another-password")
-    ann.call("account/sign_in", email="ann@example.com", password="another-password")
-    return ann
+    return invited(office, owner["id"], "Ann")
 
 
 def lodge_transfers(office, ann, list_id, fleet):
@@ -220,20 +180,7 @@ def check_merge(office):
     assert "Twin" not in office.call("owners/names")
 
 
-def main():
-    settings = {"ADMIN_EMAIL": "admin@example.com", "ADMIN_PASSWORD": "a-long-password", "SMTP": "log"}
-    with open("server.log", "w") as log:
-        server = subprocess.Popen([os.environ["PROGRAM"]], env=os.environ | settings, stdout=log, stderr=log)
-    try:
-        wait_for("the server", lambda: Person().opener.open(f"{URL}/healthz"))
-        office = Person()
-        office.call("account/sign_in", email="admin@example.com", password="a-long-password")
-        run(office)
-        check_look_alikes(office)
-        check_merge(office)
-    finally:
-        server.terminate()
-        server.wait()
-
-
-main()
+with running_server() as admin:
+    run(admin)
+    check_look_alikes(admin)
+    check_merge(admin)
