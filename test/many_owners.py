@@ -1,5 +1,6 @@
 #!/usr/bin/env python3
-"""Times a list of Iceland's size in a real browser, for someone who acts for many of its owners."""
+"""Times each part of a final list of Iceland's size in a real browser, for people who act for few,
+many or all of its owners."""
 import datetime
 import json
 import random
@@ -75,6 +76,11 @@ def open_list(tab, name, list_id):
     check_in_time(tab, f"{name} opens the list", ".own-quota", lambda: tab.visit(f"{URL}/lists/{list_id}"))
 
 
+def click(tab, what, target, selector):
+    script = f"document.querySelector({json.dumps(target)}).click()"
+    check_in_time(tab, f"  going to {what}", selector, lambda: tab.run(script))
+
+
 def go_to_tab(tab, label, selector):
     script = f"[...document.querySelectorAll('[role=tab]')].find(it => it.innerText == '{label}').click()"
     check_in_time(tab, f"  going to {label}", selector, lambda: tab.run(script))
@@ -89,22 +95,33 @@ def go_to_owner(tab, i):
     check_in_time(tab, f"  going to {owner_name(i)}", section(i), lambda: tab.run(script))
 
 
+def check_every_part(tab, name, list_id, owners):
+    """Returns all that's shown of the last owner."""
+    open_list(tab, name, list_id)
+    for label, table in [("What changed", "Changes"), ("Vessels", "Vessels"), ("Owners", "Owners")]:
+        go_to_tab(tab, label, f"table[aria-label={table}]")
+        go_to_tab(tab, "Your quota", ".own-quota")
+    if len(owners) > 1:
+        for i in (owners[len(owners) // 2], owners[0], owners[-1]):
+            go_to_owner(tab, i)
+    [shown] = tab.texts(section(owners[-1]))
+    click(tab, "the next corrections", ".preview [aria-label='Next page']", ".preview [aria-label='Previous page']:enabled")
+    click(tab, "all the lists", "a.brand", ".list-cards .own")
+    click(tab, "this list again", ".list-cards a", ".own-quota")
+    return shown
+
+
 def run(office, tab):
     list_id, fleet = draft(office)
     last = CORRECTIONS - 1
-    agent = name_agent(office, "agent", range(last + 1))
-    name_agent(office, "sole", [last])
-    publish_final(office, list_id, contest(office, agent, list_id, fleet))
+    people = {f"agent{count}": range(last + 1 - count, last + 1) for count in (1, 30, 300)}
+    people["everyones"] = [*range(last + 1, OWNERS), *range(last + 1)]
+    agents = [name_agent(office, name, owners) for name, owners in people.items()]
+    publish_final(office, list_id, contest(office, agents[-1], list_id, fleet))
 
-    open_list(tab, "sole", list_id)
-    [alone] = tab.texts(section(last))
+    alone, *others = [check_every_part(tab, name, list_id, owners) for name, owners in people.items()]
     assert "Why your total moved" in alone and "Upheld" in alone
-
-    open_list(tab, "agent", list_id)
-    go_to_tab(tab, "Owners", "table[aria-label=Owners]")
-    go_to_tab(tab, "Your quota", ".own-quota")
-    go_to_owner(tab, last)
-    assert tab.texts(section(last)) == [alone]
+    assert all(shown == alone for shown in others)
 
 
 with open_tab() as browser, running_server() as admin:
