@@ -133,7 +133,11 @@
   representative can lodge an objection and uphold it.
 - The office may withdraw a provisional list at any time, with a reason that every member can read.
   Its waiting objections lapse. A final list can't be withdrawn.
-- Someone may act for several owners. If an invitation has expired, send it again from People.
+- Someone may act for several owners. A final list shows them one at a time, starting with the first
+  by name, and any other list shows them all.
+- A final list of 1,500 vessels, 900 owners and 300 corrections is ready within three seconds, and no
+  click holds it for longer, however many of its owners someone acts for.
+- If an invitation has expired, send it again from People.
 - Making a representative an officer or an admin is refused, and so is inviting them again as one.
   The refusal names their owners, changes nothing and sends no mail. Once they're off every owner
   they can have the role, and may decide any objection that they didn't lodge or amend.

@@ -98,6 +98,7 @@ Of what the server sends (src/privacy.stet, and the claims in src/lists.stet):
 - **Tested by playing a scene with and without a secret** (src/access.tests, src/privacy.tests and src/transfer_privacy.tests): that other owners can't tell of an objection or its text on a provisional, a final or a withdrawn list, and that neither side of a transfer can tell what the other wrote or was told. That covers new exports too. Their mail has a test of its own.
 - **Tested by examples:** that a rightful request is accepted, that a deadline is set in the future, that members can't call the office's exports, that a draft isn't published or a duplicate merged if it changed under the officer, that a merge sends no mail, who may give out roles, and the rest of the page, the import and the mail. Tests also cover screens that are out of date, people who act at once, lost replies and restarts.
 - test/largest_list.py takes 5,000 vessels, 100 corrections and 300 transfers through the built server, and compares every quota with an answer in exact fractions. It also sees a draft refused whose 5,000 owners look alike, and merges an owner who is on three full drafts.
+- test/many_owners.py times each part of a final list in Chromium, with 1,500 vessels and 300 corrections, for people who act for 1, 30, 300 and all 900 of its owners. It's skipped if Chromium doesn't start.
 
 To run all of that:
 
@@ -108,7 +109,7 @@ To run all of that:
 - src/ is the server. Start with state.stet, which has the data and its rules, and access.stet, which says who may see and do what. The rules are spelled out in procedure.stet, transfer_procedure.stet, audit.stet and consistency.stet.
 - site/src/ is the page. Start with list_screen.stet.
 
-The page uses Stet's look, data tables, pagination, dialogs, tabs, toasts, combobox and file button. It leaves out the table's editable grid, since a vessel's fields are saved together, and the upload queue, since a CSV file is read in the browser and never sent. The diff view is for text, so changes are drawn as bars in a table.
+The page uses Stet's look, data tables, pagination, dialogs, tabs, toasts, combobox and file button. It leaves out the table's editable grid, since a vessel's fields are saved together, and the upload queue, since a CSV file is read in the browser and never sent. The diff view is for text, so changes are drawn as bars in a table. The choice among someone's own owners is a plain select, since most have two or three, and the searchable one is a form's field.
 
 ## Putting it online
 Stet's pages are experimental, and `stet doc KNOWN.pages` lists their known bugs.

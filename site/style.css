@@ -74,6 +74,7 @@ dialog.roomy { width: 44rem }
 /* An owner's quota, and objections */
 .facts .own { margin-top: 0.35rem; padding-top: 0.6rem; border-top: 1px solid var(--border); font-weight: 600 }
 .facts .own dt { color: inherit }
+.owner-choice { max-width: 28rem }
 .own-quota { --gap: 1.25rem }
 .own-quota > h2, .transfers-title { margin-top: 1rem }
 .transfers-title h2, .transfers-title + p { margin-block: 0 }

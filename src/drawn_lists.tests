@@ -185,11 +185,17 @@ fn ends(table_rows: [Text]) -> List<(Text, Text)> {
   })
 }
 
+// A final list shows one owner at a time, and has no choice for someone with just one.
+fn go_to_owner(tab: BrowserTab, owner: Str) {
+  if tab.count(css(".owner-choice")) > 0 { tab.type(css(".owner-choice select"), owner) }
+}
+
 fn Case.check_account(self, tab: BrowserTab, owner: Str) {
   upheld = @with_fate([:upheld]).sorted()
   (provisional, final) = (@paper([]), @paper(upheld))
   (before, after) = (provisional.total(owner), final.total(owner))
   section: Text = "[aria-label=\"{owner}\"]"
+  go_to_owner(tab, owner)
 
   headline = tab.texts(css("{section} .headline hgroup > *"))
   expect headline[1] == "{after.with_commas()} kg"
@@ -362,6 +368,7 @@ fn Case.check_transfers(self, sales: [Sale]) {
   owners_tab = agent.open_tab("/lists/{desk.id}")
   for total in provisional.totals {
     section: Text = "[aria-label=\"{total.owner}\"]"
+    go_to_owner(owners_tab, total.owner)
     expect ends(rows(owners_tab, "Corrected shares", within: section)).sorted()
       == corrected.sorted()
         .map(i => ("Vessel {i + 1}", signed(@paper([i]).total(total.owner) - total.kg)))

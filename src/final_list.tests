@@ -8,6 +8,7 @@ import ./helpers { Desk, march, pass_deadline, published, rows }
 import ./main { play }
 import ./publishing
 import ./objections
+import ./representatives
 
 // Three objections that would leave 80 points and nobody at the cap, and a fourth to reject.
 fn contested() -> Desk {
@@ -149,6 +150,41 @@ test "an owner who objected sees both of their decisions beside their figures"
     expect rows(tab, "Your vessels")
       == ["Dögg | 12.5 → 8.5 | 16,250 | 10,625 | −5,625", "Dagur | 2.5 | 3,250 | 3,125 | −125"]
     expect tab.texts(css(".objection .badge")) == ["Upheld", "Rejected"]
+  })
+}
+
+test "someone who acts for two owners chooses whose figures, account and objections to see"
+    with scenarios, test_tabs {
+  play(() => {
+    desk = published()
+    una = desk.representative("una", "Eyri ehf.")
+    desk.office.send(
+      Server.representatives.add(desk.owner_id("Drangur ehf."), "Una", "una@example.com")
+    )
+    desk.lodge(una, 1004, 15)
+    desk.decide(1004, :upheld)
+    desk.lodge_transfer(una, 1, 1002, 1005)
+    desk.decide_transfer(1002, 1005, :rejected)
+    pass_deadline()
+    desk.publish_final()
+
+    tab = una.open_tab("/lists/{desk.id}")
+    expect tab.texts(css(".headline h2")) == ["21,667 kg"]
+    expect rows(tab, "Corrected shares") == ["Dögg | Drangur ehf. | 12.5 | 15.0 | +2,167"]
+    expect tab.texts(css(".objection h3")) == ["Dögg: a share of 15, in place of 12.5"]
+
+    tab.type("You act for 2 owners on this list", "Eyri ehf.")
+    tab.click("Owners")
+    tab.click("Your quota")
+    tab.reload()
+    expect tab.value("You act for 2 owners on this list") == desk.owner_id("Eyri ehf.")
+    expect tab.texts(css(".headline h2")) == ["12,381 kg"]
+    expect rows(tab, "Corrected shares") == ["Dögg | Drangur ehf. | 12.5 | 15.0 | −619"]
+    expect tab.texts(css(".objection h3")) == ["Elding: a transfer of 1 from Björg"]
+
+    // A colleague's link may name an owner whom this person doesn't act for.
+    bos = desk.representative("bo", "Bára ehf.").open_tab(tab.address())
+    expect bos.texts(css(".headline h2")) == ["30,952 kg"] and bos.count(css(".owner-choice")) == 0
   })
 }
 

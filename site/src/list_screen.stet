@@ -9,7 +9,7 @@ import ./docket { Docket }
 import ./layout { Shell }
 import ./list_actions { ListActions }
 import ./movement { AllChanges }
-import ./own_quota { OwnQuota }
+import ./own_quota { OwnQuotas }
 import ./owner_table { OwnerTable }
 import ./progress { Progress, StageBadge }
 import ./vessel_table { VesselTable }
@@ -32,12 +32,11 @@ fn has_tab(sheet: Sheet, tab: Tab) -> Bool {
   }
 }
 
-view ListScreen(id: Text, edit tab: Tab? = none) at "/lists/{id}" in Shell {
+view ListScreen(id: Text, edit tab: Tab? = none, edit owner: Text? = none) at "/lists/{id}" in Shell {
   live sheet = await Server.lists.one(id)
   live is_open = await Server.lists.takes_objections(id)
   live objections = await Server.objections.all(id)
   live transfers = await Server.transfers.all(id, none)
-  live own_holdings = @sheet.figures.holdings.filter(it => @sheet.own_owner_ids.has(it.owner.id))
   live offered = Tab.all.filter(it => has_tab(@sheet, it))
   live docket = any_objection.of_both_kinds(@objections, @transfers)
   live waiting = @docket.count(it => it.status() == :waiting)
@@ -77,17 +76,13 @@ view ListScreen(id: Text, edit tab: Tab? = none) at "/lists/{id}" in Shell {
   </tabs.Tabs>
   <tabs.Panel id="figures" class="stack">
     match @shown {
-      :own => {
-        for holding in @own_holdings key holding.owner.id {
-          <OwnQuota
-            sheet={@sheet}
-            holding={holding}
-            objections={@objections}
-            transfers={@transfers}
-            is_open={@is_open}
-          />
-        }
-      }
+      :own => <OwnQuotas
+        sheet={@sheet}
+        objections={@objections}
+        transfers={@transfers}
+        is_open={@is_open}
+        chosen_id={edit @owner}
+      />
       :changes => {
         if @sheet.before_objections is some(provisional) {
           <AllChanges sheet={@sheet} provisional={provisional}/>

@@ -1,7 +1,9 @@
-// What a list gives one owner, for those who act for them.
+// What a list gives each owner, for those who act for them.
 import calls
+import locale
 import widgets/dialog
 import ../../share/allocation { Holding }
+import ../../share/fleet { Owner }
 import ../../src/lists { Sheet }
 import ../../src/objections { Objection }
 import ../../src/transfers { TransferObjection }
@@ -14,7 +16,45 @@ import ./own_transfers { OwnTransfers }
 import ./own_vessels { MovedVessels, OwnVessels }
 import ./wording { kg }
 
-pub view OwnQuota(
+// A final list shows one owner at a time, since an owner's account divides the whole catch again for
+// each upheld objection. Until then it shows them all, so that no transfer waits out of sight.
+pub view OwnQuotas(
+  sheet: Sheet,
+  objections: List<Objection>,
+  transfers: List<TransferObjection>,
+  is_open: Bool,
+  edit chosen_id: Text?,
+) {
+  live holdings = sheet.figures.holdings.filter(it => sheet.own_owner_ids.has(it.owner.id))
+  live choices = if sheet.stage is :final { owners_by_name(@holdings) } else { [] }
+  live chosen = @choices.first_where(it => it.id == @chosen_id) else @choices.first()
+
+  if @choices.size > 1 and @chosen is some(owner) {
+    <label class="owner-choice">
+      "You act for {@choices.size} owners on this list"
+      <select value={owner.id} on.change={@chosen_id = value}>
+        for it in @choices key it.id { <option value={it.id}>{it.name}</option> }
+      </select>
+    </label>
+  }
+  for holding in @holdings if @chosen is none or @chosen == holding.owner key holding.owner.id {
+    <OwnQuota
+      sheet={sheet}
+      holding={holding}
+      objections={objections}
+      transfers={transfers}
+      is_open={is_open}
+    />
+  }
+}
+
+fn owners_by_name(holdings: [Holding]) -> List<Owner> {
+  var owners = holdings.map(it => it.owner)
+  locale.sort_by(edit owners, it => it.name)
+  owners
+}
+
+view OwnQuota(
   sheet: Sheet,
   holding: Holding,
   objections: List<Objection>,
