@@ -12,6 +12,9 @@ import time
 # Chromium reads its commands from descriptor 3, and answers on 4.
 WITH_PIPES = 'exec "$@" 3<&0 4>&1 </dev/null >chromium.log 2>&1'
 
+# The server draws a visit's first screen, which isn't ready until the page's script has replaced it.
+IS_TAKEN_OVER = "document.getElementById('first-draw') == null"
+
 
 class Tab:
     def __init__(self, process):
@@ -53,7 +56,7 @@ class Tab:
         """The time from the start of `step` until a frame has been drawn that has this element."""
         start = time.monotonic()
         step()
-        while not self.run(f"!!document.querySelector({json.dumps(selector)})"):
+        while not self.run(f"document.querySelector({json.dumps(selector)}) != null && {IS_TAKEN_OVER}"):
             assert time.monotonic() - start < 120, f"{selector} never came"
             time.sleep(0.01)
         self.run("new Promise(drawn => requestAnimationFrame(() => setTimeout(drawn)))")
