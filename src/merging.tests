@@ -389,6 +389,39 @@ test "an officer is told of a vessel that was added meanwhile, and merges on a s
   })
 }
 
+fn rename(desk: Desk, owner: Name, to: Name) {
+  _ = desk.office.send(Server.owners.rename(desk.owner_id(owner), Edit.of(owner, to)))
+}
+
+test "an officer is told if the owner whom they picked has been renamed, and picks again"
+    with scenarios, test_tabs {
+  (delay, is_name_reused) = (each(0s, 5s), each(true, false))
+  play(() => {
+    desk = entered_twice()
+    colleague = Desk { ..desk, office: invited("olga", :officer).0 }
+    tab = open_merge(desk, "Alda ehf.")
+    keep(tab, "Alda hf.")
+    rename(colleague, "Alda hf.", "Nes hf.")
+    if is_name_reused { rename(colleague, "Bára ehf.", "Alda hf.") }
+    before = records(desk)
+    wait(delay)
+
+    // Pressing again doesn't get past it, since the field still has the old name.
+    for _ in 0..2 {
+      tab.click("Merge")
+      expect records(desk) == before and desk.kilograms() == with_two_caps
+      expect tab.is_visible(
+        "The owner whom you picked as “Alda hf.” is now called “Nes hf.”, so nothing was merged. Pick the owner to keep again."
+      )
+      wait(5s)
+    }
+
+    keep(tab, "Nes hf.")
+    tab.click("Merge")
+    expect desk.kilograms() == with_one_cap and entries(desk)[2].owner == "Nes hf."
+  })
+}
+
 test "the dialog says so if another officer has merged either owner away"
     with scenarios, test_tabs {
   play(() => {
