@@ -3,7 +3,7 @@ import calls { Seen }
 import codec
 import sha256
 import server/backend { Staff, Tx }
-import ../share/fleet { Name, Share }
+import ../share/fleet { Name, Owner, Share }
 import ./access
 import ./owners { Contact }
 import ./state { database, Representative, State, Vessel, VesselKey }
@@ -39,21 +39,24 @@ export mutation merge(
   edit db: State,
   edit tx: Tx,
   seen: Seen<DuplicateVersion>,
-  kept_id: Text,
+  kept: Seen<Owner>,
 ) {
-  claim if succeeds { has_merged_vessels(old db, db, seen.value.id, kept_id) }
+  claim if succeeds { has_merged_vessels(old db, db, seen.value.id, kept.value.id) }
   claim if succeeds {
-    has_merged_representatives(old db, db, seen.value.id, kept_id)
+    has_merged_representatives(old db, db, seen.value.id, kept.value.id)
   }
 
   // Only the duplicate leaves the register, so nothing is handed to an owner who isn't in it.
   claim if succeeds {
     db.owners.row(seen.value.id) is none
-      and db.owners.row(kept_id) is not none
+      and db.owners.row(kept.value.id) is not none
       and db.owners.differs_only_at(old db.owners, seen.value.id)
   }
 
-  id = seen.value.id
+  // The owner who gets it all has the name that the officer picked.
+  claim if succeeds { db.owners.row(kept.value.id)?.name == kept.value.name }
+
+  (id, kept_id) = (seen.value.id, kept.value.id)
   if id == kept_id { fail calls.invalid("An owner can't be merged into itself.") }
   if not db.owners.has(id) {
     fail calls.not_found("The duplicate is no longer in the register.")

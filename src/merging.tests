@@ -46,9 +46,14 @@ fn preview_of(desk: Desk, owner: Str) -> Duplicate {
   desk.office.send(Server.merging.preview(desk.owner_id(owner)))
 }
 
-fn merge_now(desk: Desk, duplicate: Str, kept: Str) {
+// An owner as an officer would pick them now.
+fn picked(desk: Desk, name: Name) -> Seen<Owner> {
+  Seen.of(Owner { id: desk.owner_id(name), name })
+}
+
+fn merge_now(desk: Desk, duplicate: Str, kept: Name) {
   seen = Seen.of(preview_of(desk, duplicate).version)
-  desk.office.send(Server.merging.merge(seen, desk.owner_id(kept)))
+  desk.office.send(Server.merging.merge(seen, picked(desk, kept)))
 }
 
 fn entries(desk: Desk) -> List<Entry> {
@@ -160,18 +165,20 @@ test "a merge into itself, by a member, or of an owner who has gone is refused" 
     [alda, twin, bara] = ["Alda hf.", "Alda ehf.", "Bára ehf."].map(
       it => preview_of(desk, it).version
     ) else panic("there are three")
+    (to_alda, to_twin, to_bara) =
+      (picked(desk, "Alda hf."), picked(desk, "Alda ehf."), picked(desk, "Bára ehf."))
     before = records(desk)
-    expect office.send(Server.merging.merge(Seen.of(alda), alda.id)) fails e
+    expect office.send(Server.merging.merge(Seen.of(alda), to_alda)) fails e
       and e.message == "An owner can't be merged into itself."
-    expect ann.send(Server.merging.merge(Seen.of(twin), alda.id)) fails e and e.kind is :forbidden
+    expect ann.send(Server.merging.merge(Seen.of(twin), to_alda)) fails e and e.kind is :forbidden
     expect ann.send(Server.merging.preview(twin.id)) fails e and e.kind is :forbidden
     expect records(desk) == before
 
     merge_now(Desk { ..desk, office: invited("olga", :officer).0 }, "Alda ehf.", "Alda hf.")
     merged = records(desk)
-    expect office.send(Server.merging.merge(Seen.of(twin), bara.id)) fails e
+    expect office.send(Server.merging.merge(Seen.of(twin), to_bara)) fails e
       and e.message == "The duplicate is no longer in the register."
-    expect office.send(Server.merging.merge(Seen.of(bara), twin.id)) fails e
+    expect office.send(Server.merging.merge(Seen.of(bara), to_twin)) fails e
       and e.message == "The owner to keep is no longer in the register."
     expect records(desk) == merged
   })
@@ -203,7 +210,7 @@ test "nothing is merged if the duplicate has changed since it was shown" with sc
     }
 
     before = records(desk)
-    expect office.send(Server.merging.merge(Seen.of(shown), desk.owner_id("Alda hf."))) fails e
+    expect office.send(Server.merging.merge(Seen.of(shown), picked(desk, "Alda hf."))) fails e
       and e.message.contains("changed since you saw it")
     expect records(desk) == before
   })
@@ -217,7 +224,7 @@ test "a change to another owner doesn't stop a merge, but a merge stops a stale 
     desk.office.send(Server.vessels.add(desk.id, Entry { ..newcomer, owner: "Alda hf." }))
     name_too(desk, "di", "Alda hf.")
     stale = Seen.of(desk.sheet().version)
-    desk.office.send(Server.merging.merge(shown, desk.owner_id("Alda hf.")))
+    desk.office.send(Server.merging.merge(shown, picked(desk, "Alda hf.")))
     expect desk.office.send(Server.publishing.provisional(stale, helpers.march(2))) fails e
       and e.message.contains("changed since you saw it")
   })
@@ -245,7 +252,7 @@ test "a duplicate who is on a published list isn't merged, even on a draft" with
 
     before = records(desk)
     expect preview_of(desk, "Alda ehf.").refusal == already_published
-    expect desk.office.send(Server.merging.merge(shown, desk.owner_id("Alda hf."))) fails e
+    expect desk.office.send(Server.merging.merge(shown, picked(desk, "Alda hf."))) fails e
       and e.message == already_published
     expect records(desk) == before and other.kilograms() == [15_000, 20_000, 15_000]
   })
@@ -298,9 +305,10 @@ test "of two officers who merge a pair each way at once, one is refused" with sc
     (desk, (olga, _)) = (entered_twice(), invited("olga", :officer))
     _ = (desk.representative("ann", "Alda hf."), desk.representative("ari", "Alda ehf."))
     (alda, twin) = (preview_of(desk, "Alda hf.").version, preview_of(desk, "Alda ehf.").version)
+    (to_alda, to_twin) = (picked(desk, "Alda hf."), picked(desk, "Alda ehf."))
     (one, other) = tasks.all(
-      () => desk.office.post_call(Server.merging.merge(Seen.of(twin), alda.id)),
-      () => olga.post_call(Server.merging.merge(Seen.of(alda), twin.id)),
+      () => desk.office.post_call(Server.merging.merge(Seen.of(twin), to_alda)),
+      () => olga.post_call(Server.merging.merge(Seen.of(alda), to_twin)),
     )
     expect [one.status(), other.status()].sorted() == [200, 404]
     kept = if one.status() == 200 { "Alda hf." } else { "Alda ehf." }
@@ -314,7 +322,7 @@ test "of a merge and a publication at once, exactly one goes through" with scena
     desk = entered_twice()
     twin = Seen.of(preview_of(desk, "Alda ehf.").version)
     requests = [
-      desk.office.new_call(Server.merging.merge(twin, desk.owner_id("Alda hf."))),
+      desk.office.new_call(Server.merging.merge(twin, picked(desk, "Alda hf."))),
       desk.office.new_call(
         Server.publishing.provisional(Seen.of(desk.sheet().version), helpers.march(2))
       ),
@@ -420,6 +428,68 @@ test "an officer is told if the owner whom they picked has been renamed, and pic
     tab.click("Merge")
     expect desk.kilograms() == with_one_cap and entries(desk)[2].owner == "Nes hf."
   })
+}
+
+// The duplicate, the owner who is picked and a bystander, and the names that they may be given.
+table Company | first_name: Name {
+  duplicate   | "Alda ehf."
+  kept        | "Alda hf."
+  bystander   | "Bára ehf."
+}
+
+const new_names: List<Name> = ["Alda hf.", "Nes hf.", "ALDA HF.", "Alda ehf.", "Bára ehf."]
+
+type Picking = by_click | by_keys | by_whole_name
+data Renaming { company: Company, new_name: u8, is_noticed: Bool }
+type Renamings = List<Renaming> where it.size <= 4
+
+fn check_merges_as_shown(picking: Picking, renamings: [Renaming]) {
+  desk = entered_twice()
+  ids = Company.all.map(it => desk.owner_id(it.first_name))
+  var names = Company.all.map(it => it.first_name)
+  tab = open_merge(desk, "Alda ehf.")
+  tab.type("The owner to keep", if picking is :by_whole_name { "Alda hf." } else { "alda h" })
+  match picking {
+    :by_click => tab.click(css("[role=option]", text: "Alda hf."))
+    :by_keys => for key in ["down", "enter"] { tab.press(key) }
+    :by_whole_name => {}
+  }
+
+  var was_duplicate_renamed = false
+  for it in renamings {
+    (at, name) = (Int(it.company), new_names[it.new_name % new_names.size])
+    reply = desk.office.post_call(Server.owners.rename(ids[at], Edit.of(names[at], name)))
+    if reply.status() == 200 { names[at] = name }
+    was_duplicate_renamed = was_duplicate_renamed or names[0] != "Alda ehf."
+    if it.is_noticed { wait(5s) }
+  }
+
+  before = records(desk)
+  tab.click("Merge")
+  if tab.is_visible("The owners are merged.") {
+    expect names[..2] == ["Alda ehf.", "Alda hf."]
+    expect desk.sheet().figures.vessels().any(it => it.number == 1003 and it.owner.id == ids[1])
+  } else {
+    expect was_duplicate_renamed or names[1] != "Alda hf."
+    expect records(desk) == before and tab.count(css("dialog [role=alert]")) > 0
+  }
+}
+
+test "whatever is renamed meanwhile, a merge is of the two owners as they were on the screen" (
+  picking: Picking,
+  renamings: Renamings,
+) with scenarios, test_tabs {
+  set_time_limit(5m)
+  play(() => check_merges_as_shown(picking, renamings))
+}
+
+test "however an owner was picked, another who takes their name doesn't take the pick"
+    with scenarios, test_tabs {
+  (picking, is_noticed) = (each(Picking.all), each(true, false))
+  play(() => check_merges_as_shown(picking, [
+    Renaming { company: :kept, new_name: 1, is_noticed },
+    Renaming { company: :bystander, new_name: 0, is_noticed },
+  ]))
 }
 
 test "the dialog says so if another officer has merged either owner away"

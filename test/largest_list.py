@@ -168,7 +168,7 @@ def check_merge(office):
     ids = {owner["name"]: owner["id"] for owner in office.call("owners/all")}
     duplicate = office.call("merging/preview", id=ids["Twin"])
     assert len(duplicate["vessels"]) == len(list_ids) * (VESSELS - 1)
-    office.call("merging/merge", seen=duplicate["version"], kept_id=ids["Kept"])
+    office.call("merging/merge", seen=duplicate["version"], kept={"id": ids["Kept"], "name": "Kept"})
 
     cap = int(CATCH * CAP_PERCENT / 100)
     total = sum(Fraction(vessel["share"]) for vessel in fleet)

@@ -1,12 +1,12 @@
 // Merging a duplicate owner into another, after a look at all that it would hand over.
-import calls
+import calls { Seen }
 import fields
 import text_search
 import extra/data_table { column }
 import widgets/combobox
 import widgets/dialog
 import widgets/toasts
-import ../../share/fleet { Points }
+import ../../share/fleet { Name, Owner, Points }
 import ../../src/merging { Duplicate, ListedVessel }
 import ../../src/owners { OwnerRecord }
 import ./wording
@@ -34,15 +34,13 @@ pub view MergeDialog(id: Text, register: List<OwnerRecord>, on.close) {
 view MergeForm(duplicate: Duplicate, others: List<OwnerRecord>, on.close) {
   live decision = calls.deciding_on(duplicate.version)
 
-  <form
-    class="merge"
-    key={duplicate.version.id}
-    on.submit={
-      await Server.merging.merge(@decision.seen, form)
-      toasts.show("The owners are merged.", kind: :success)
-      await on.close()
-    }
-  >
+  fn merge(kept: Text) {
+    await Server.merging.merge(@decision.seen, Seen.of(picked_owner(kept)))
+    toasts.show("The owners are merged.", kind: :success)
+    await on.close()
+  }
+
+  <form class="merge" key={duplicate.version.id} on.submit={await merge(form)}>
     if duplicate.refusal is some(refusal) {
       <p class="alert warning" role="status">{refusal}</p>
       <p>"If the company's other name is only on drafts, merge that one into this instead."</p>
@@ -72,19 +70,29 @@ view MergeForm(duplicate: Duplicate, others: List<OwnerRecord>, on.close) {
 
 const options_shown = 8
 
+// The field keeps a pick when its owner is renamed, so the value has the name that was picked too.
+fn option_for(owner: OwnerRecord) -> combobox.Option {
+  combobox.Option { value: "{owner.id} {owner.name}", label: owner.name }
+}
+
+fn picked_owner(value: Str) -> Owner {
+  (id, name) = value.cut(' ')
+  Owner { id, name: Name.of(name else "") else panic("the field only gives an option's value") }
+}
+
 view KeptField(others: List<OwnerRecord>) {
   var search = ""
 
   // The shortest come first, or a name that's part of many others could never be picked.
   live matches = others
     .filter(it => text_search.contains(it.name, @search))
-    .map(it => combobox.Option { value: it.id, label: it.name })
+    .map(it => option_for(it))
     .sorted_by(it => it.label.size)
 
   <label class="owner-to-keep">
     "The owner to keep"
     <combobox.SearchableSelect
-      name="kept_id"
+      name="kept"
       options={@matches[..min(@matches.size, options_shown)]}
       placeholder="Its name"
       required
