@@ -1,10 +1,7 @@
 # Notes
 
 ## Open questions
-- **How should a duplicate who is already on a published list be merged?** Today that's refused,
-  even if the list is final or withdrawn, since the vessels behind published figures never change.
-  So two owners who have each been published can't be merged either way, and an officer still moves
-  their draft vessels one by one. Allowing it would also mean deciding who may read their old texts.
+There are none.
 
 ## Rules that must always hold
 
@@ -58,7 +55,7 @@
 - The final list differs from the provisional one only by the objections that were upheld. It has
   the figures that the list would have had with the final shares recorded from the start.
 - An officer publishes, decides or merges only what was on their screen. If it has changed, they're
-  told.
+  told. In a merge, that goes for both owners.
 - A merge of two owners is done whole or not at all, and loses no vessel, share or representative.
 
 ## Other rules that a user would notice
@@ -85,8 +82,11 @@
   kept. Someone who acted for both is listed once, and nobody is mailed. The duplicate leaves the
   register, and entering its name again makes a new owner.
 - A merge is refused, with the reason, if the two are one owner, if either has left the register, or
-  if the duplicate has a vessel on a list that has been published. The kept owner may have one. The
-  duplicate's representatives can then read its objections, as if they had been named for it.
+  if the duplicate has a vessel on a list that has been published, even one that's now withdrawn.
+  The kept owner may have one. The duplicate's representatives can then read its objections, as if
+  they had been named for it.
+- A merge is refused if the kept owner's name isn't the one that was picked, even in its capitals,
+  until the officer picks again. Its vessels and representatives aren't shown, so they may change.
 - A merge is also refused if someone who was saved with both roles acts for the duplicate, and not
   yet for the kept owner. One of their roles has to be ended first.
 - An import never replaces a vessel, and takes about 2 MB at a time. It skips a row that has

@@ -61,6 +61,7 @@ Of a merge of two owners that goes through (the claims on `merging.merge`):
 - Every vessel is as it was, with its list, number, name and share, except that the duplicate's are the kept owner's.
 - Whoever acted for either owner acts for the kept one, and nobody acts for the duplicate. Nobody gains or loses any other owner.
 - The duplicate has left the register, and the kept owner and all the others are in it as they were.
+- The kept owner has the name that the officer's page sent as picked. That the page sends what was on the screen is only tested.
 - The rules above hold for it too, so only the office merges, and no published list's vessel changes its owner. That a refused merge saves nothing rests on Stet's store, and is tested.
 
 Of the office's decisions (src/deciding_order.stet, and the claims in src/deciding.stet and on `publishing.final`):
@@ -92,7 +93,7 @@ Of what the server sends (src/privacy.stet, and the claims in src/lists.stet):
 - **Checked when a list becomes final:** its shares add up to what they would have with no transfer.
 - **Tested on drawn fleets, against a plain model** (share/on_paper.tests and src/drawn_lists.tests): which kilogram is rounded up, that each of the officer's previews is what the final list then gives, which vessels a clash names, and each owner's account of why their total moved.
 - **Tested on drawn lists:** the import reads back just the vessels of a download. From a sheet with ditto marks, quotes and line breaks in any cells, it gives just the vessels on its lines, or refuses. A first row that isn't the accepted headings fares as it would in second place.
-- **Tested on drawn histories** (src/unreached_sellers.tests): a transfer's review warns unless someone who is named for the seller can sign in.
+- **Tested on drawn histories:** a transfer's review warns unless someone who is named for the seller can sign in (src/unreached_sellers.tests). Whoever is renamed while a merge is open, it's of the two owners as they were on the screen, or is refused (src/merging.tests).
 - **Tested on data that an earlier release saved** (src/earlier_release.tests): it opens, People marks someone who has both roles, and a list with owners who look alike becomes final. A list from before transfers takes one, and without one gets the figures that it would have had (src/before_transfers.tests).
 - **Tested apart from the server:** a merge refuses to move someone who has both roles to another owner. That no merge does so is proved.
 - **Tested by playing a scene with and without a secret** (src/access.tests, src/privacy.tests and src/transfer_privacy.tests): that other owners can't tell of an objection or its text on a provisional, a final or a withdrawn list, and that neither side of a transfer can tell what the other wrote or was told. That covers new exports too. Their mail has a test of its own.

@@ -62,12 +62,14 @@ export mutation merge(
     fail calls.not_found("The duplicate is no longer in the register.")
   }
 
-  if not db.owners.has(kept_id) {
-    fail calls.not_found("The owner to keep is no longer in the register.")
-  }
-
+  kept_now = db.owners.get(kept_id)
+    else fail calls.not_found("The owner to keep is no longer in the register.")
   if refusal_if_published(db, id) is some(refusal) { fail calls.invalid(refusal) }
   seen.check_unchanged(version(db, id))
+  kept.check_unchanged(
+    Owner { id: kept_id, name: kept_now.name },
+    message: "The owner whom you picked as “{kept.value.name}” is now called “{kept_now.name}”, so nothing was merged. Pick the owner to keep again.",
+  )
   move_vessels(edit db, id, kept_id)
   move_representatives(edit db, tx, id, kept_id)
   db.owners.remove(id)

@@ -430,6 +430,22 @@ test "an officer is told if the owner whom they picked has been renamed, and pic
   })
 }
 
+test "an officer who has been told may pick the owner who has that name now"
+    with scenarios, test_tabs {
+  play(() => {
+    desk = entered_twice()
+    tab = open_merge(desk, "Alda ehf.")
+    keep(tab, "Alda hf.")
+    rename(desk, "Alda hf.", "Nes hf.")
+    rename(desk, "Bára ehf.", "Alda hf.")
+    tab.click("Merge")
+    expect tab.has_text(css("dialog"), "is now called “Nes hf.”")
+    keep(tab, "Alda hf.")
+    tab.click("Merge")
+    expect entries(desk)[..3].map(it => it.owner) == ["Nes hf.", "Alda hf.", "Alda hf."]
+  })
+}
+
 // The duplicate, the owner who is picked and a bystander, and the names that they may be given.
 table Company | first_name: Name {
   duplicate   | "Alda ehf."
@@ -465,13 +481,21 @@ fn check_merges_as_shown(picking: Picking, renamings: [Renaming]) {
   }
 
   before = records(desk)
-  tab.click("Merge")
+  tab.press_in("Merge", "enter")
   if tab.is_visible("The owners are merged.") {
     expect names[..2] == ["Alda ehf.", "Alda hf."]
     expect desk.sheet().figures.vessels().any(it => it.number == 1003 and it.owner.id == ids[1])
   } else {
     expect was_duplicate_renamed or names[1] != "Alda hf."
     expect records(desk) == before and tab.count(css("dialog [role=alert]")) > 0
+  }
+
+  // Going back to the field isn't picking again.
+  if names[1] != "Alda hf." {
+    wait(5s)
+    tab.focus("The owner to keep")
+    tab.press_in("Merge", "enter")
+    expect records(desk) == before
   }
 }
 

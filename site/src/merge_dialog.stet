@@ -80,23 +80,28 @@ fn picked_owner(value: Str) -> Owner {
   Owner { id, name: Name.of(name else "") else panic("the field only gives an option's value") }
 }
 
-view KeptField(others: List<OwnerRecord>) {
-  var search = ""
-
-  // The shortest come first, or a name that's part of many others could never be picked.
-  live matches = others
-    .filter(it => text_search.contains(it.name, @search))
+// The shortest come first, or a name that's part of many others could never be picked.
+fn options_matching(owners: [OwnerRecord], search: Str) -> List<combobox.Option> {
+  matches = owners
+    .filter(it => text_search.contains(it.name, search))
     .map(it => option_for(it))
     .sorted_by(it => it.label.size)
+  matches[..min(matches.size, options_shown)]
+}
+
+view KeptField(others: List<OwnerRecord>) {
+  // Typing a whole name picks its option. If these followed the register, that pick would pass to
+  // whoever is given the name next.
+  var options = options_matching(others, "")
 
   <label class="owner-to-keep">
     "The owner to keep"
     <combobox.SearchableSelect
       name="kept"
-      options={@matches[..min(@matches.size, options_shown)]}
+      options={@options}
       placeholder="Its name"
       required
-      on.search={@search = value}
+      on.search={@options = options_matching(others, value)}
     />
   </label>
 }
