@@ -23,9 +23,20 @@ Admins make officers under People, and can demote or disable each other. Someone
 - **Owners' names.** A draft can't be published while two of its owners differ only in punctuation or spaces, as "Alda hf." and "Alda hf" do. Any other misspelling, such as "Alda ehf." or "Álda hf.", still makes a second owner with a cap of their own. To mend that, choose Manage beside the duplicate under Owners, and merge it into the other. Do it before you publish, since an owner who has been on a published list can't be merged away.
 - **An import's headings.** The first row is headings only if its first four cells are `Number, Vessel, Owner, Share` or `Nr., Skip, Útgerð, Hlutdeild`, ignoring capitals and surrounding spaces. Any other first row is read as a vessel, so other headings are refused. With no headings, the columns are taken to be in that order.
 - **Ditto marks and line breaks in an import.** One line is one row, so a cell that runs over a line break is refused, and so is a name that's only a quotation mark. Write out what each ditto mark stands for. Any other shorthand, such as "same", is taken for a name.
-- **Commas in imported shares.** A comma is read as a decimal mark, so "1,250" is 1.25 and not 1250. Where commas also separate the cells, an unquoted 12,5 is two cells. That row is refused, unless the headings have a fifth column, as a download's do. Then its share is read as 12.
+- **Commas in imported shares.** A comma is read as a decimal mark, so "1,250" is 1.25 and not 1250. Where commas also separate the cells, an unquoted 12,5 is two cells. That row is refused, unless the headings have a fifth column, as a download's do, or end in a comma. Then its share is read as 12.
 - **A corrected share and a transfer for the same sale.** Transfers are added to a corrected share, so upholding both counts the sale twice. A review lists the other objections about the same vessels.
 - **A seller who can't be reached.** Their seven days run even if they have no representative, or only ones who are disabled or haven't accepted their invitation. The review warns of that, and names each address whose invitation is unaccepted. Check it for a slip, and write to them.
+
+## Known limits
+REVIEWS.md has the inputs for all but the last of these.
+- **The office isn't told of a mail that was refused,** as by a full mailbox. That mail is given up, and only the server's log says so. A seller's seven days run anyway, and the review gives no warning.
+- **A company that has been published under two names keeps two caps,** even after a withdrawal, until its vessels on the next draft are moved to one name by hand.
+- **One officer can move share alone,** by naming a second address of their own for the buyer and the seller, and setting a deadline that's seconds off.
+- **An owner can lodge any number of transfers.** Some 300,000 stop the office's screen for that list from opening, and that's where it's withdrawn or made final.
+- **Lodging and withdrawing a transfer sends mail without limit,** which can hold up another seller's.
+- **"Start from another list" drops the apostrophe from a name such as '88 Útgerð ehf.,** which makes a new owner. The dialog lists them as new, so check that list, and merge them afterward.
+- **Another owner's transfer can push a seller's card to the next page,** which closes an answer that they're typing. A notice quotes the text, to be copied.
+- **A provisional list shows all of someone's owners at once,** which takes about five seconds for 900 of them.
 
 ## What's proved
 Of the calculation (share/), whenever it gives an answer:
