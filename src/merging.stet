@@ -39,39 +39,41 @@ export mutation merge(
   edit db: State,
   edit tx: Tx,
   seen: Seen<DuplicateVersion>,
-  kept: Seen<Owner>,
+  kept: Owner,  // as it was when the officer picked it
 ) {
-  claim if succeeds { has_merged_vessels(old db, db, seen.value.id, kept.value.id) }
+  claim if succeeds { has_merged_vessels(old db, db, seen.value.id, kept.id) }
   claim if succeeds {
-    has_merged_representatives(old db, db, seen.value.id, kept.value.id)
+    has_merged_representatives(old db, db, seen.value.id, kept.id)
   }
 
   // Only the duplicate leaves the register, so nothing is handed to an owner who isn't in it.
   claim if succeeds {
     db.owners.row(seen.value.id) is none
-      and db.owners.row(kept.value.id) is not none
+      and db.owners.row(kept.id) is not none
       and db.owners.differs_only_at(old db.owners, seen.value.id)
   }
 
   // The owner who gets it all has the name that the officer picked.
-  claim if succeeds { db.owners.row(kept.value.id)?.name == kept.value.name }
+  claim if succeeds { db.owners.row(kept.id)?.name == kept.name }
 
-  (id, kept_id) = (seen.value.id, kept.value.id)
-  if id == kept_id { fail calls.invalid("An owner can't be merged into itself.") }
+  id = seen.value.id
+  if id == kept.id { fail calls.invalid("An owner can't be merged into itself.") }
   if not db.owners.has(id) {
     fail calls.not_found("The duplicate is no longer in the register.")
   }
 
-  kept_now = db.owners.get(kept_id)
+  kept_now = db.owners.get(kept.id)
     else fail calls.not_found("The owner to keep is no longer in the register.")
   if refusal_if_published(db, id) is some(refusal) { fail calls.invalid(refusal) }
   seen.check_unchanged(version(db, id))
-  kept.check_unchanged(
-    Owner { id: kept_id, name: kept_now.name },
-    message: "The owner whom you picked as “{kept.value.name}” is now called “{kept_now.name}”, so nothing was merged. Pick the owner to keep again.",
-  )
-  move_vessels(edit db, id, kept_id)
-  move_representatives(edit db, tx, id, kept_id)
+  if kept_now.name != kept.name {
+    fail calls.invalid(
+      "The owner whom you picked as “{kept.name}” is now called “{kept_now.name}”, so nothing was merged. Pick the owner to keep again."
+    )
+  }
+
+  move_vessels(edit db, id, kept.id)
+  move_representatives(edit db, tx, id, kept.id)
   db.owners.remove(id)
 }
 

@@ -47,9 +47,7 @@ fn preview_of(desk: Desk, owner: Str) -> Duplicate {
 }
 
 // An owner as an officer would pick them now.
-fn picked(desk: Desk, name: Name) -> Seen<Owner> {
-  Seen.of(Owner { id: desk.owner_id(name), name })
-}
+fn picked(desk: Desk, name: Name) -> Owner { Owner { id: desk.owner_id(name), name } }
 
 fn merge_now(desk: Desk, duplicate: Str, kept: Name) {
   seen = Seen.of(preview_of(desk, duplicate).version)

@@ -32,7 +32,11 @@ fn has_tab(sheet: Sheet, tab: Tab) -> Bool {
   }
 }
 
-view ListScreen(id: Text, edit tab: Tab? = none, edit owner: Text? = none) at "/lists/{id}" in Shell {
+view ListScreen(
+  id: Text,
+  edit tab: Tab? = none,
+  edit owner: Text? = none,
+) at "/lists/{id}" in Shell {
   live sheet = await Server.lists.one(id)
   live is_open = await Server.lists.takes_objections(id)
   live objections = await Server.objections.all(id)

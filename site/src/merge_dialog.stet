@@ -1,5 +1,5 @@
 // Merging a duplicate owner into another, after a look at all that it would hand over.
-import calls { Seen }
+import calls
 import fields
 import text_search
 import extra/data_table { column }
@@ -35,11 +35,12 @@ view MergeForm(duplicate: Duplicate, others: List<OwnerRecord>, on.close) {
   live decision = calls.deciding_on(duplicate.version)
 
   fn merge(kept: Text) {
-    await Server.merging.merge(@decision.seen, Seen.of(picked_owner(kept)))
+    await Server.merging.merge(@decision.seen, picked_owner(kept))
     toasts.show("The owners are merged.", kind: :success)
     await on.close()
   }
 
+  // allow(unchecked-edit): the field starts empty, and the server checks both owners.
   <form class="merge" key={duplicate.version.id} on.submit={await merge(form)}>
     if duplicate.refusal is some(refusal) {
       <p class="alert warning" role="status">{refusal}</p>

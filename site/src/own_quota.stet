@@ -16,8 +16,8 @@ import ./own_transfers { OwnTransfers }
 import ./own_vessels { MovedVessels, OwnVessels }
 import ./wording { kg }
 
-// A final list shows one owner at a time, since an owner's account divides the whole catch again for
-// each upheld objection. Until then it shows them all, so that no transfer waits out of sight.
+// A final list shows one owner at a time, since an owner's account divides the whole catch again
+// for each upheld objection. Until then it shows them all, so that no transfer waits out of sight.
 pub view OwnQuotas(
   sheet: Sheet,
   objections: List<Objection>,
