@@ -103,7 +103,7 @@ Of what the server sends (src/privacy.stet, and the claims in src/lists.stet):
 - **Checked at each change:** only the office sets someone else's name, and nobody who is given a role in the office is left acting for an owner. Drawn orders of naming, inviting and promoting test that too.
 - **Checked when a list becomes final:** its shares add up to what they would have with no transfer.
 - **Tested on drawn fleets, against a plain model** (share/on_paper.tests and src/drawn_lists.tests): which kilogram is rounded up, that each of the officer's previews is what the final list then gives, which vessels a clash names, and each owner's account of why their total moved.
-- **Tested on drawn lists:** the import reads back just the vessels of a download. From a sheet with ditto marks, quotes and line breaks in any cells, it gives just the vessels on its lines, or refuses. A first row that isn't the accepted headings fares as it would in second place.
+- **Tested on drawn lists:** the import reads back just the vessels of a download, unless a name is only quotation marks. From a sheet with ditto marks, quotes and line breaks in any cells, it gives just the vessels on its lines, or refuses. A first row that isn't the accepted headings fares as it would in second place.
 - **Tested on drawn histories:** a transfer's review warns unless someone who is named for the seller can sign in (src/unreached_sellers.tests). Whoever is renamed while a merge is open, it's of the two owners as they were on the screen, or is refused (src/merging.tests).
 - **Tested on data that an earlier release saved** (src/earlier_release.tests): it opens, People marks someone who has both roles, and a list with owners who look alike becomes final. A list from before transfers takes one, and without one gets the figures that it would have had (src/before_transfers.tests).
 - **Tested apart from the server:** a merge refuses to move someone who has both roles to another owner. That no merge does so is proved.
