@@ -1,7 +1,7 @@
 // The office is warned of a seller who has nobody to read a transfer and answer it.
 import test_tabs { BrowserTab, css, wait }
 import server/scenarios { anonymous, checkpoint, last_as_reply }
-import ./helpers { Desk, published, skip_to }
+import ./helpers { Desk, drafted, published, skip_to }
 import ./main { play }
 import ./people { id_of }
 import ./account { joined }
@@ -77,6 +77,24 @@ test "the warning goes while one of the seller's representatives can sign in"
     expect warnings(review) == [never_accepted]
     accept(code)
     expect warnings(review).is_empty()
+  })
+}
+
+test "an invited representative counts when a list is published, but not in a transfer's review"
+    with scenarios, test_tabs {
+  play(() => {
+    desk = drafted()
+    eyri = desk.representative("eva", "Eyri ehf.")
+    _ = (desk.representative("ann", "Alda hf."), desk.representative("bo", "Bára ehf."))
+    desk.office.send(Server.people.set_disabled(id_of(desk.office, "bo"), true))
+    _ = invite(desk, "dan@exmaple.com")
+    tab = desk.office.open_tab("/lists/{desk.id}")
+    tab.click("Publish provisional list")
+    expect tab.has_text(css("dialog"), "Nobody can object for 1 owner on this list")
+    tab.click("Publish")
+
+    desk.lodge_transfer(eyri, 2, 1004, 1005)
+    expect warnings(open_review(desk)) == [never_accepted]
   })
 }
 
