@@ -31,8 +31,8 @@ pub type Amount = Points where 0 < it <= 1_000_000, "Enter an amount above 0, an
 // The share that an objection asks to have moved from one vessel to another.
 pub data Transfer { buyer: VesselNumber, seller: VesselNumber, amount: Amount }
 
-// Says what's wrong, if the amount is too large for vessels with these recorded shares.
-pub fn excess(amount: Amount, buyer_share: Share, seller_share: Share) -> Text? {
+// Returns none unless the amount is too large for vessels with these recorded shares.
+pub fn refusal_of_amount(amount: Amount, buyer_share: Share, seller_share: Share) -> Text? {
   if amount > seller_share { return "That's more than the seller's recorded share." }
   if buyer_share + amount > 1_000_000 { return "That would take the buyer's share over 1,000,000." }
   none

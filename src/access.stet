@@ -63,6 +63,13 @@ pub fn owners_in_conflict(db: State, user_id: Str, role: Role) -> List<Text> {
   })
 }
 
+// Otherwise an officer could step down from an owner, and then decide its objections.
+pub fn check_may_take_off(tx: Tx, user_id: Str) {
+  if user_id == tx.user_id {
+    fail calls.forbidden("Another officer has to take you off this owner.")
+  }
+}
+
 // ## Lists
 
 fn may_read(user: User, list: QuotaList) -> Bool { list.stage is not :draft or is_office(user) }
@@ -105,33 +112,9 @@ fn deadline_of(list: QuotaList) -> Moment {
 
 const no_such_list = "There's no such list. It may have been discarded."
 
-// ## Objections
+// ## Objections of either kind
 
-// The objections to a list that `user` may know of. The office has all of them.
-pub fn objections(db: State, user: User, list_id: Str) -> List<(VesselKey, Objection)> {
-  claim every (key, it) in result {
-    key.0 == list_id and may_know(db, user, key) and identical(db.objections.row(key), some(it))
-  }
-
-  claim every number: Int {
-    if db.objections.row((list_id, number)) is not none and may_know(db, user, (list_id, number)) {
-      any (key, _) in result { key.1 == number }
-    }
-  }
-
-  claim every j in 0..result.size {
-    every i in 0..j { result[i].0.1 < result[j].0.1 }
-  }
-
-  all = db.objections.all().under(list_id).to_list()
-  prove every (key, _) in all { key.0 == list_id }
-  prove every j in 0..all.size {
-    every i in 0..j { all[i].0.1 < all[j].0.1 }
-  }
-
-  all.filter(((key, _)) => is_office(user) or acts_for(db, user, key))
-}
-
+// Whether `user` may know of the objections that this vessel has a part in.
 pub spec fn may_know(db: State, user: User, key: VesselKey) -> Bool {
   user.role >= Role.officer.rank()
     or (db.vessels.row(key) is some(vessel)
@@ -160,40 +143,70 @@ pub fn own_vessel(db: State, user: User, list_id: Str, number: Int) -> state.Ves
   fail calls.forbidden("Only someone who acts for a vessel's owner can object about its share.")
 }
 
-// An officer may have been a representative, and one whom an earlier release promoted may still be.
-fn has_part_in(db: State, user_id: Str, vessel: state.Vessel, objection: Objection) -> Bool {
-  objection.authors.has(user_id) or db.representatives.has((user_id, vessel.owner_id))
-}
+pub const withdrawn_objection = "That objection has been withdrawn."
 
-pub fn may_decide(db: State, user: User, vessel: state.Vessel, objection: Objection) -> Bool {
-  is_office(user) and not has_part_in(db, user.id, vessel, objection)
-}
+// ## Corrections
 
-// Otherwise an officer could step down from an owner, and then decide its objections.
-pub fn check_may_take_off(tx: Tx, user_id: Str) {
-  if user_id == tx.user_id {
-    fail calls.forbidden("Another officer has to take you off this owner.")
+// The corrections on a list that `user` may know of. The office has all of them.
+pub fn corrections(db: State, user: User, list_id: Str) -> List<(VesselKey, Objection)> {
+  claim every (key, it) in result {
+    key.0 == list_id and may_know(db, user, key) and identical(db.objections.row(key), some(it))
   }
+
+  claim every number: Int {
+    if db.objections.row((list_id, number)) is not none and may_know(db, user, (list_id, number)) {
+      any (key, _) in result { key.1 == number }
+    }
+  }
+
+  claim every j in 0..result.size {
+    every i in 0..j { result[i].0.1 < result[j].0.1 }
+  }
+
+  all = db.objections.all().under(list_id).to_list()
+  prove every (key, _) in all { key.0 == list_id }
+  prove every j in 0..all.size {
+    every i in 0..j { all[i].0.1 < all[j].0.1 }
+  }
+
+  all.filter(((key, _)) => is_office(user) or acts_for(db, user, key))
 }
 
-// An objection that this officer may decide, on a list that's still provisional, and its vessel.
-pub fn objection_to_decide(
+// An officer may have been a representative, and one whom an earlier release promoted may still be.
+fn has_part_in_correction(
+  db: State,
+  user_id: Str,
+  vessel: state.Vessel,
+  correction: Objection,
+) -> Bool {
+  correction.authors.has(user_id) or db.representatives.has((user_id, vessel.owner_id))
+}
+
+pub fn may_decide_correction(
+  db: State,
+  user: User,
+  vessel: state.Vessel,
+  correction: Objection,
+) -> Bool {
+  is_office(user) and not has_part_in_correction(db, user.id, vessel, correction)
+}
+
+// A correction that this officer may decide, on a list that's still provisional, and its vessel.
+pub fn correction_to_decide(
   db: State,
   officer: Staff,
   tx: Tx,
   key: VesselKey,
 ) -> (Objection, state.Vessel) {
   _ = provisional(db, officer, key.0)
-  objection = db.objections.get(key) else fail calls.not_found(withdrawn_objection)
+  correction = db.objections.get(key) else fail calls.not_found(withdrawn_objection)
   vessel = db.vessels.get(key) else panic("a published list keeps its vessels")
-  if has_part_in(db, tx.user_id, vessel, objection) {
+  if has_part_in_correction(db, tx.user_id, vessel, correction) {
     fail calls.forbidden("You have acted for this owner, so another officer has to decide.")
   }
 
-  (objection, vessel)
+  (correction, vessel)
 }
-
-pub const withdrawn_objection = "That objection has been withdrawn."
 
 // ## Transfers
 

@@ -63,7 +63,7 @@ test "other owners can't tell how an objection was decided, or why" with scenari
     desk = published()
     (bo, ann) = (desk.representative("bo", "Bára ehf."), desk.representative("ann", "Alda hf."))
     desk.lodge(bo, 1002, 30)
-    seen = calls.Seen.of(desk.objection(1002))
+    seen = calls.Seen.of(desk.correction(1002))
     _ = worlds.secretly_either(
       owner: desk.office,
       outsiders: [ann, anonymous()],

@@ -20,7 +20,8 @@ fn play_on_saved_list(scene: fn(Desk)) {
 
 test "a list from before transfers gets the final figures that it would have had" with scenarios {
   play_on_saved_list(desk => {
-    expect desk.objection(1001).ruling?.reply == "So it is." and desk.objection(1005).ruling is none
+    expect desk.correction(1001).ruling?.reply == "So it is."
+      and desk.correction(1005).ruling is none
     desk.decide(1005, :upheld)
     pass_deadline()
     desk.publish_final()

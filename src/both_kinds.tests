@@ -23,7 +23,7 @@ fn reject_both(desk: Desk) {
 }
 
 fn reopen_correction(desk: Desk) {
-  desk.office.send(Server.deciding.reopen(Seen.of(desk.objection(1005))))
+  desk.office.send(Server.deciding.reopen(Seen.of(desk.correction(1005))))
 }
 
 fn open_reviews(desk: Desk, officer: TestClient) -> (BrowserTab, BrowserTab) {

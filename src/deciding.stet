@@ -5,15 +5,17 @@ import server/private_rows { Private }
 import ./access
 import ./audit
 import ./notices
-import ./objections { Objection, Statement, Verdict }
+import ./objections { CorrectionObjection, Statement, Verdict }
 import ./state { Decision, State, TransferKey, VesselKey }
 import ./transfers { Ends, TransferObjection }
+
+// ## Corrections
 
 export mutation decide(
   officer: Staff,
   edit db: State,
   edit tx: Tx,
-  seen: Seen<Objection>,
+  seen: Seen<CorrectionObjection>,
   verdict: Verdict,
   reply: Statement,
 ) {
@@ -35,7 +37,7 @@ export mutation decide(
     and identical(db.transfers, old db.transfers)
 
   key: VesselKey = (seen.value.list_id, seen.value.vessel.number)
-  (saved, vessel) = access.objection_to_decide(db, officer, tx, key)
+  (saved, vessel) = access.correction_to_decide(db, officer, tx, key)
   if saved.decision is not none {
     fail calls.invalid("This objection has already been decided.")
   }
@@ -49,9 +51,14 @@ export mutation decide(
 }
 
 // Takes a decision back, as when it was a slip. The owner is shown that this was done.
-export mutation reopen(officer: Staff, edit db: State, edit tx: Tx, seen: Seen<Objection>) {
+export mutation reopen(
+  officer: Staff,
+  edit db: State,
+  edit tx: Tx,
+  seen: Seen<CorrectionObjection>,
+) {
   key: VesselKey = (seen.value.list_id, seen.value.vessel.number)
-  (saved, vessel) = access.objection_to_decide(db, officer, tx, key)
+  (saved, vessel) = access.correction_to_decide(db, officer, tx, key)
   if saved.decision is none {
     fail calls.invalid("This objection is already waiting for a decision.")
   }

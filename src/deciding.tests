@@ -37,7 +37,7 @@ test "an objection isn't upheld if its owner has changed or withdrawn it since" 
     desk = published()
     bo = desk.representative("bo", "Bára ehf.")
     desk.lodge(bo, 1002, 26)
-    upholding = Server.deciding.decide(Seen.of(desk.objection(1002)), :upheld, "Fine.")
+    upholding = Server.deciding.decide(Seen.of(desk.correction(1002)), :upheld, "Fine.")
     _ = bo.send(Server.objections.amend(desk.id, 1002, Edit.of(plea(26), plea(2_600))))
     expect desk.office.send(upholding) fails e and e.message.contains("changed since you saw it")
     bo.send(Server.objections.withdraw(Seen.of(bo.send(Server.objections.all(desk.id))[0])))
@@ -49,14 +49,14 @@ test "when two officers decide at once, only one decision stands" with scenarios
   play(() => {
     desk = published()
     desk.lodge(desk.representative("bo", "Bára ehf."), 1002, 30)
-    (officers, seen) = ([desk.office, invited("olga", :officer).0], Seen.of(desk.objection(1002)))
+    (officers, seen) = ([desk.office, invited("olga", :officer).0], Seen.of(desk.correction(1002)))
     replies = tasks.map_index(
       2,
       i => officers[i].post_call(Server.deciding.decide(seen, Verdict.all[i], "So be it.")),
     )
     refused = replies.find_where(reply => reply.contains("already been decided"))
       else panic("both were saved")
-    expect desk.objection(1002).ruling?.verdict == Verdict.all[1 - refused]
+    expect desk.correction(1002).ruling?.verdict == Verdict.all[1 - refused]
   })
 }
 
@@ -64,11 +64,11 @@ test "a decision can be taken back, and a late copy of it doesn't undo that" wit
   play(() => {
     desk = published()
     desk.lodge(desk.representative("bo", "Bára ehf."), 1002, 30)
-    upholding = Server.deciding.decide(Seen.of(desk.objection(1002)), :upheld, "Fine.")
+    upholding = Server.deciding.decide(Seen.of(desk.correction(1002)), :upheld, "Fine.")
     desk.office.send(upholding)
-    desk.office.send(Server.deciding.reopen(Seen.of(desk.objection(1002))))
+    desk.office.send(Server.deciding.reopen(Seen.of(desk.correction(1002))))
     expect desk.office.send(upholding) fails e and e.message.contains("changed since you saw it")
-    expect desk.objection(1002).ruling is none and desk.objection(1002).reopened_at is not none
+    expect desk.correction(1002).ruling is none and desk.correction(1002).reopened_at is not none
   })
 }
 
@@ -137,7 +137,7 @@ test "an officer sees what an objection does to everyone, and upholds it"
     tab.click("Take it back")
     tab.type("Your reasons, for the owner", "It was another Dagur.")
     tab.click("Reject")
-    expect desk.objection(1006).ruling?.verdict == :rejected
+    expect desk.correction(1006).ruling?.verdict == :rejected
   })
 }
 
@@ -178,7 +178,7 @@ test "Uphold is stopped once if the owner amends while the officer reads"
     _ = bo.send(Server.objections.amend(desk.id, 1002, Edit.of(plea(26), plea(2_600))))
     wait(2s)
     tab.click("Uphold")
-    expect tab.has_text(css("body"), "has changed since") and desk.objection(1002).ruling is none
+    expect tab.has_text(css("body"), "has changed since") and desk.correction(1002).ruling is none
     expect bo.open_tab("/lists/{desk.id}/objections/1002")
       .is_visible("Only the office reviews objections.")
   })

@@ -7,14 +7,14 @@ import ../share/terms { Terms }
 import ./audit
 import ./deciding
 import ./figures
-import ./objections { Objection, Statement, Verdict }
+import ./objections { CorrectionObjection, Statement, Verdict }
 import ./state { State, TransferKey, VesselKey }
 import ./transfers { TransferObjection }
 
 // However two offices got there, if they've upheld the same objections then `State.rules` lets them
 // publish only the same figures. So it can't matter who decided or when, what was reopened, or
 // what was rejected or withdrawn.
-pub proof fn only_upheld_shares_count(
+pub proof fn only_upheld_objections_count(
   one: State,
   other: State,
   list_id: Str,
@@ -43,7 +43,7 @@ pub proof fn only_upheld_shares_count(
 }
 
 pub type Judgment =
-  | on_share(seen: Seen<Objection>, verdict: Verdict, reply: Statement)
+  | on_correction(seen: Seen<CorrectionObjection>, verdict: Verdict, reply: Statement)
   | on_transfer(
     seen: Seen<TransferObjection>,
     verdict: Verdict,
@@ -52,7 +52,7 @@ pub type Judgment =
   )
 
 spec fn share_after(judgment: Judgment, key: VesselKey, earlier: Share?) -> Share? {
-  :on_share(seen, verdict, _) = judgment else return earlier
+  :on_correction(seen, verdict, _) = judgment else return earlier
   if key != (seen.value.list_id, seen.value.vessel.number) { return earlier }
   if verdict is :upheld { seen.value.plea.share } else { none }
 }
@@ -68,7 +68,7 @@ spec fn amount_after(judgment: Judgment, key: TransferKey, earlier: Amount?) -> 
 
 spec fn is_waiting(db: State, judgment: Judgment) -> Bool {
   match judgment {
-    :on_share(seen, _, _) =>
+    :on_correction(seen, _, _) =>
       db.objections.row((seen.value.list_id, seen.value.vessel.number))?.decision is none
     :on_transfer(seen, _, _, _) => db.transfers.row(
       (seen.value.list_id, seen.value.buyer.number, seen.value.seller.number)
@@ -95,7 +95,7 @@ fn give(judgment: Judgment, officer: Staff, edit db: State, edit tx: Tx) {
   }
 
   match judgment {
-    :on_share(seen, verdict, reply) =>
+    :on_correction(seen, verdict, reply) =>
       deciding.decide(officer, edit db, edit tx, seen, verdict, reply)
     :on_transfer(seen, verdict, to_buyer, to_seller) =>
       deciding.decide_transfer(officer, edit db, edit tx, seen, verdict, to_buyer, to_seller)
@@ -132,6 +132,6 @@ pub fn decisions_can_be_swapped(
 
   are_audited = audit.follows_decisions(one, list_id, terms, these)
     and audit.follows_decisions(other, list_id, terms, those)
-  proof only_upheld_shares_count(one, other, list_id, terms, these, those)
+  proof only_upheld_objections_count(one, other, list_id, terms, these, those)
   are_audited and these == those
 }

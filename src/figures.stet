@@ -46,8 +46,13 @@ pub fn look_alikes(figures: Allocation) -> List<List<Text>> {
   by_look.values().filter(names => names.size > 1)
 }
 
-// What a list's decisions come to. The figures keep the provisional list's names.
-pub data Settlement { upheld: List<Correction>, transfers: List<Transfer>, figures: Allocation }
+// The objections that were upheld, and the figures that they come to. Those keep the provisional
+// list's names.
+pub data Settlement {
+  corrections: List<Correction>,
+  transfers: List<Transfer>,
+  figures: Allocation,
+}
 
 // Fails if any objection is still waiting, or if those that are upheld leave a share out of range.
 pub fn settled(db: State, list_id: Str, terms: Terms) -> Settlement {
@@ -56,32 +61,33 @@ pub fn settled(db: State, list_id: Str, terms: Terms) -> Settlement {
   claim if succeeds { consistency.are_sound(terms, result.figures) }
   claim if succeeds {
     db.provisionals.row(list_id) is some(it)
-      and result.figures == it.figures.upholding(terms, result.upheld, transfers: result.transfers)
+      and result.figures
+        == it.figures.upholding(terms, result.corrections, transfers: result.transfers)
   }
 
-  (upheld, transfers) = (upheld_corrections(db, list_id), upheld_transfers(db, list_id))
+  (corrections, transfers) = (upheld_corrections(db, list_id), upheld_transfers(db, list_id))
   earlier = db.provisionals.get(list_id) else panic("a provisional list is saved with its figures")
   vessels = earlier.figures.vessels()
-  clashes = fleet.clashes(vessels, upheld, transfers)
+  clashes = fleet.clashes(vessels, corrections, transfers)
   if not clashes.is_empty() {
     fail calls.invalid("{clashes.map(it => it.sentence()).join(" ")} {fleet.clash_advice}")
   }
 
-  figures = earlier.figures.upholding(terms, upheld, transfers: transfers)
-  spec final = fleet.corrected(vessels, upheld, transfers: transfers)
+  figures = earlier.figures.upholding(terms, corrections, transfers: transfers)
+  spec final = fleet.corrected(vessels, corrections, transfers: transfers)
   spec corrected = vessels.map(it => audit.as_decided(db, list_id, it))
   prove every i, it in vessels {
-    identical(corrected[i], Vessel { ..it, share: fleet.corrected_share(it, upheld) })
+    identical(corrected[i], Vessel { ..it, share: fleet.corrected_share(it, corrections) })
   }
 
   prove every i, it in vessels {
-    fleet.final_units(corrected[i], [], transfers) == fleet.final_units(it, upheld, transfers)
+    fleet.final_units(corrected[i], [], transfers) == fleet.final_units(it, corrections, transfers)
   }
 
   prove fleet.fit_together(corrected, [], transfers)
   prove identical(final, fleet.as_upheld(corrected, [], transfers))
   proof consistency.allocation_is_sound(terms, final, figures)
-  Settlement { upheld, transfers, figures }
+  Settlement { corrections, transfers, figures }
 }
 
 fn upheld_transfers(db: State, list_id: Str) -> List<Transfer> {
@@ -111,18 +117,18 @@ fn upheld_corrections(db: State, list_id: Str) -> List<Correction> {
     }
   }
 
-  objections = db.objections.all().under(list_id).to_list()
-  if objections.first_where(((_, it)) => it.decision is none) is some((key, _)) {
+  rows = db.objections.all().under(list_id).to_list()
+  if rows.first_where(((_, it)) => it.decision is none) is some((key, _)) {
     fail calls.invalid("The objection about vessel {key.1} is still waiting for a decision.")
   }
 
-  upheld = objections.filter(((_, it)) => it.decision?.verdict == :upheld)
+  upheld = rows.filter(((_, it)) => it.decision?.verdict == :upheld)
   corrections = upheld.map(((key, it)) => Correction { number: key.1, share: it.share })
-  prove every (key, it) in objections { key.0 == list_id and db.objections.row(key) == it }
+  prove every (key, it) in rows { key.0 == list_id and db.objections.row(key) == it }
   prove every (key, it) in upheld { key.0 == list_id and audit.upheld_share(db, key) == it.share }
   prove every number: VesselNumber {
     if db.objections.row((list_id, number)) is not none {
-      any (key, _) in objections { key.1 == number }
+      any (key, _) in rows { key.1 == number }
     }
   }
 

@@ -79,7 +79,7 @@ test "a final list isn't published if a colleague has reversed a decision since"
     for number in [1001, 1004, 1005] { desk.decide(number, :rejected) }
     pass_deadline()
     previewed = desk.closing()
-    desk.office.send(Server.deciding.reopen(Seen.of(desk.objection(1006))))
+    desk.office.send(Server.deciding.reopen(Seen.of(desk.correction(1006))))
     desk.decide(1006, :upheld)
     expect desk.office.send(Server.publishing.final(previewed)) fails e
       and e.message.contains("changed since you saw it")
@@ -91,7 +91,7 @@ test "of a reopening and a publication at the same time, exactly one goes throug
     desk = contested()
     for number in [1001, 1004, 1005] { desk.decide(number, :upheld) }
     pass_deadline()
-    (closing, seen) = (desk.closing(), Seen.of(desk.objection(1001)))
+    (closing, seen) = (desk.closing(), Seen.of(desk.correction(1001)))
     (publishing_reply, reopening_reply) = tasks.all(
       () => desk.office.post_call(Server.publishing.final(closing)),
       () => desk.office.post_call(Server.deciding.reopen(seen)),
@@ -99,7 +99,7 @@ test "of a reopening and a publication at the same time, exactly one goes throug
     is_final = desk.sheet().stage is :final
     expect (publishing_reply.status() < 300, reopening_reply.status() < 300)
       == (is_final, not is_final)
-    expect (desk.objection(1001).ruling is not none) == is_final
+    expect (desk.correction(1001).ruling is not none) == is_final
   })
 }
 
@@ -108,7 +108,7 @@ test "once a list is final, nothing on it can be reopened" with scenarios {
     desk = finished([1001, 1004, 1005])
     bo = desk.representative("bo", "Bára ehf.")
     replies = [
-      desk.office.post_call(Server.deciding.reopen(Seen.of(desk.objection(1001)))),
+      desk.office.post_call(Server.deciding.reopen(Seen.of(desk.correction(1001)))),
       desk.office.post_call(Server.publishing.extend_deadline(desk.id, march(9))),
       desk.office.post_call(Server.publishing.final(desk.closing())),
       bo.post_call(Server.objections.lodge(desk.id, 1002, helpers.plea(30))),

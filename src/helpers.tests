@@ -7,7 +7,7 @@ import ../share/fleet { Amount, Correction, Entry, Share, Transfer, VesselNumber
 import ../share/terms { Terms }
 import ./account { joined, signed_in }
 import ./lists { Sheet }
-import ./objections { Objection, Plea, Statement, Verdict }
+import ./objections { CorrectionObjection, Plea, Statement, Verdict }
 import ./owners
 import ./publishing { Closing }
 import ./representatives
@@ -79,15 +79,15 @@ pub fn Desk.lodge(self, member: TestClient, number: VesselNumber, share: Share) 
   member.send(Server.objections.lodge(@id, number, plea(share)))
 }
 
-// The objection about this vessel, as the office sees it now.
-pub fn Desk.objection(self, number: Int) -> Objection {
+// The correction of this vessel's share, as the office sees it now.
+pub fn Desk.correction(self, number: Int) -> CorrectionObjection {
   all = @office.send(Server.objections.all(@id))
-  copy (all.first_where(it => it.vessel.number == number) else panic("no such objection"))
+  copy (all.first_where(it => it.vessel.number == number) else panic("no such correction"))
 }
 
 pub fn Desk.decide(self, number: Int, verdict: Verdict) {
   @office.send(
-    Server.deciding.decide(Seen.of(@objection(number)), verdict, "We checked the register.")
+    Server.deciding.decide(Seen.of(@correction(number)), verdict, "We checked the register.")
   )
 }
 

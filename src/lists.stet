@@ -42,7 +42,7 @@ fn summarize(db: State, user: User, id: Str, list: QuotaList) -> Summary {
   match list.stage {
     :provisional(_) => {
       summary.own_totals = db.provisionals.read(id, it => totals_of(it.figures, owner_ids)) else []
-      summary.waiting_objections = access.objections(db, user, id)
+      summary.waiting_objections = access.corrections(db, user, id)
           .count(((_, it)) => it.decision is none)
         + access.transfers(db, user, id).count(((_, it)) => it.decision is none)
     }

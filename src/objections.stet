@@ -1,4 +1,6 @@
-// Objections: reading them, and what an owner does with theirs.
+// Corrections, which are objections that ask for a corrected share: reading them, and what an owner
+// does with theirs. This file's name is part of its calls' addresses, which are older than
+// transfers. Those are in transfers.stet.
 import calls { Edit, Seen }
 import server/backend { Tx, User }
 import server/private_rows { Private }
@@ -17,8 +19,8 @@ pub data Plea { share: Share, grounds: Statement }
 // `by` is the officer's name.
 pub data Ruling { verdict: Verdict, reply: Text, by: Text, at: Moment }
 
-// An objection as someone saw it. A mutation that takes one refuses if any of it has changed since.
-pub data Objection {
+// A correction as someone saw it. A mutation that takes one refuses if any of it has changed since.
+pub data CorrectionObjection {
   list_id: Text,
   vessel: Vessel,
   plea: Plea,
@@ -30,13 +32,13 @@ pub data Objection {
   may_decide: Bool,
 }
 
-// An officer gets all of a list's objections, and anyone else gets those of their own owners.
-export query all(user: User, db: State, list_id: Text) -> List<Objection> {
+// An officer gets all of a list's corrections, and anyone else gets those of their own owners.
+export query all(user: User, db: State, list_id: Text) -> List<CorrectionObjection> {
   _ = access.list(db, user, list_id)
-  access.objections(db, user, list_id).map(((key, saved)) => shown(db, user, key, saved))
+  access.corrections(db, user, list_id).map(((key, saved)) => shown(db, user, key, saved))
 }
 
-pub fn shown(db: State, user: User, key: VesselKey, saved: state.Objection) -> Objection {
+pub fn shown(db: State, user: User, key: VesselKey, saved: state.Objection) -> CorrectionObjection {
   vessel = db.vessels.get(key) else panic("a published list keeps its vessels")
   grounds = read_text(db, user, db.grounds.get(key))
   ruling = if saved.decision is some(decision) {
@@ -51,7 +53,7 @@ pub fn shown(db: State, user: User, key: VesselKey, saved: state.Objection) -> O
     none
   }
 
-  Objection {
+  CorrectionObjection {
     list_id: key.0,
     vessel: figures.published_vessel(db, key, vessel),
     plea: Plea { share: saved.share, grounds },
@@ -60,7 +62,7 @@ pub fn shown(db: State, user: User, key: VesselKey, saved: state.Objection) -> O
     ruling,
     reopened_at: saved.reopened_at,
     is_live: db.lists.get(key.0)?.stage is some(:provisional(_)),
-    may_decide: access.may_decide(db, user, vessel, saved),
+    may_decide: access.may_decide_correction(db, user, vessel, saved),
   }
 }
 
@@ -117,7 +119,7 @@ export mutation amend(
 }
 
 // This is allowed after the deadline too, since it can only leave the provisional share standing.
-export mutation withdraw(user: User, edit db: State, seen: Seen<Objection>) {
+export mutation withdraw(user: User, edit db: State, seen: Seen<CorrectionObjection>) {
   key: VesselKey = (seen.value.list_id, seen.value.vessel.number)
   _ = access.own_vessel(db, user, key.0, key.1)
   seen.check_unchanged(shown(db, user, key, undecided(db, key)))
@@ -131,16 +133,18 @@ fn undecided(db: State, key: VesselKey) -> state.Objection {
   saved
 }
 
+fn check_differs(plea: Plea, vessel: state.Vessel) {
+  if plea.share == vessel.share {
+    fail calls.invalid("That's the share that is already recorded.", field: "share")
+  }
+}
+
+// ## For transfers too
+
 pub const already_decided = "The office has decided this objection, so it can't be changed."
 
 pub fn check_in_time(db: State, user: User, tx: Tx, list_id: Str) {
   if not access.list(db, user, list_id).stage.takes_objections(tx.now) {
     fail calls.invalid("The deadline for objections has passed.")
-  }
-}
-
-fn check_differs(plea: Plea, vessel: state.Vessel) {
-  if plea.share == vessel.share {
-    fail calls.invalid("That's the share that is already recorded.", field: "share")
   }
 }

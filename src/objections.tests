@@ -36,7 +36,7 @@ test "a representative who is taken off can no longer read or withdraw what they
     owner = copy desk.office.send(Server.owners.all())[1]
     desk.office.send(Server.representatives.remove(owner.id, owner.representatives[0].user_id))
     expect bo.send(Server.objections.all(desk.id)).is_empty()
-    expect bo.send(Server.objections.withdraw(Seen.of(desk.objection(1002)))) fails e
+    expect bo.send(Server.objections.withdraw(Seen.of(desk.correction(1002)))) fails e
       and e.kind is :forbidden
   })
 }
@@ -49,7 +49,7 @@ test "nobody objects about another's vessel, or touches their objection" with sc
       expect desk.lodge(other, 1005, 1) fails e and e.kind is :forbidden
       expect other.send(Server.objections.amend(desk.id, 1002, Edit.of(plea(30), plea(1)))) fails e
         and e.kind is :forbidden
-      expect other.send(Server.objections.withdraw(Seen.of(desk.objection(1002)))) fails e
+      expect other.send(Server.objections.withdraw(Seen.of(desk.correction(1002)))) fails e
         and e.kind is :forbidden
     }
   })
@@ -93,7 +93,7 @@ test "when two colleagues object about one vessel at once, one is told of the ot
     )
     refused = replies.find_where(reply => reply.contains("already an objection about Björg"))
       else panic("both were saved")
-    expect desk.objection(1002).plea == pleas[1 - refused]
+    expect desk.correction(1002).plea == pleas[1 - refused]
   })
 }
 
@@ -173,7 +173,7 @@ test "an owner tries a share, lodges it once though the reply is lost, amends it
     tab.type("The share that it should have", "90")
     expect tab.is_visible("The cap would hold your total at 35,000 kg.")
     tab.click("Save")
-    expect desk.objection(1006).plea == Plea { share: 90, grounds: "We bought 15 points in May." }
+    expect desk.correction(1006).plea == Plea { share: 90, grounds: "We bought 15 points in May." }
 
     tab.click("Withdraw the objection about Dagur")
     tab.click(css("dialog button", text: "Withdraw"))

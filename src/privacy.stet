@@ -18,19 +18,19 @@ import ./roles { Role }
 import ./state { State, Statement, TransferKey, VesselKey }
 import ./transfers { Ends, Stance, TransferObjection }
 
-// What one side of a transfer wrote, and what the office wrote to them.
+// What one owner wrote, and what the office wrote to them.
 pub data Texts { own: Private<Statement>?, reply: Private<Statement>? }
 
-// All that's saved of an objection, or of one side of a transfer. A part is none if it has no row.
+// All that's saved of a correction, a transfer or one side of it. A part is none if it has no row.
 pub type Secret =
-  | objection(key: VesselKey, row: state.Objection?, texts: Texts)
+  | correction(key: VesselKey, row: state.Objection?, texts: Texts)
   | transfer(key: TransferKey, row: state.Transfer?, buyers: Texts, sellers: Texts)
   | buyers_texts(key: TransferKey, texts: Texts)
   | sellers_texts(key: TransferKey, texts: Texts)
 
 fn replace_secret(edit db: State, secret: Secret) {
   match secret {
-    :objection(key, row, texts) => {
+    :correction(key, row, texts) => {
       set(edit db.objections, key, row)
       set(edit db.grounds, key, texts.own)
       set(edit db.replies, key, texts.reply)
@@ -62,7 +62,7 @@ fn set<K: store.SavedKey, V: Copy + Owned>(edit table: store.Table<K, V>, key: K
 // This calls nothing in access.stet, or a mistake there would change the rule along with the code.
 fn is_outsider(db: State, user: User, secret: Secret) -> Bool {
   user.role < Role.officer.rank() and match secret {
-    :objection(key, _, _) => not acts_for(db, user, key)
+    :correction(key, _, _) => not acts_for(db, user, key)
     :transfer(key, _, _, _) =>
       not (acts_for(db, user, (key.0, key.1)) or acts_for(db, user, (key.0, key.2)))
     :buyers_texts(key, texts) => {
@@ -114,7 +114,7 @@ pub fn list_screen_keeps_secret(
   proof_only(identical(sheet, later_sheet) and identical(is_open, later_is_open))
 }
 
-pub fn objections_keep_secret(
+pub fn corrections_keep_secret(
   edit db: State,
   user: User,
   list_id: Text,
@@ -126,7 +126,7 @@ pub fn objections_keep_secret(
   before = outcome(() => objections.all(user, db, list_id))
   replace_secret(edit db, secret)
   after = outcome(() => objections.all(user, db, list_id))
-  proof knows_of_the_same(old db, db, user, list_id)
+  proof knows_of_the_same_corrections(old db, db, user, list_id)
   proof_only(identical(before, after))
 }
 
@@ -158,9 +158,9 @@ pub fn home_screen_keeps_secret(edit db: State, user: User, secret: Secret) -> P
   after =
     outcome(() => (lists.all(user, db), lists.own_owners(user, db), account.my_name(user, db)))
   prove every id: Text {
-    identical(access.objections(old db, user, id), access.objections(db, user, id))
+    identical(access.corrections(old db, user, id), access.corrections(db, user, id))
   } by {
-    knows_of_the_same(old db, db, user, id)
+    knows_of_the_same_corrections(old db, db, user, id)
   }
 
   prove every id: Text {
@@ -172,12 +172,17 @@ pub fn home_screen_keeps_secret(edit db: State, user: User, secret: Secret) -> P
   proof_only(identical(before, after))
 }
 
-pub type Write =
+pub type CorrectionWrite =
   | lodge(list_id: Text, number: VesselNumber, plea: objections.Plea)
   | amend(list_id: Text, number: VesselNumber, typed: Edit<objections.Plea>)
-  | withdraw(seen: Seen<objections.Objection>)
+  | withdraw(seen: Seen<objections.CorrectionObjection>)
 
-fn reply_to(write: Write, user: User, edit db: State, edit tx: Tx) -> objections.Plea? {
+fn reply_to_correction(
+  write: CorrectionWrite,
+  user: User,
+  edit db: State,
+  edit tx: Tx,
+) -> objections.Plea? {
   match write {
     :lodge(list_id, number, plea) => objections.lodge(user, edit db, edit tx, list_id, number, plea)
     :amend(list_id, number, typed) =>
@@ -189,12 +194,12 @@ fn reply_to(write: Write, user: User, edit db: State, edit tx: Tx) -> objections
 }
 
 // A refusal such as "There's already an objection" would give it away.
-pub fn writes_keep_secret(
+pub fn correction_writes_keep_secret(
   edit one: State,
   edit other: State,
   edit tx: Tx,
   user: User,
-  write: Write,
+  write: CorrectionWrite,
   secret: Secret,
 ) -> ProofOnly<Bool> fails nothing {
   proved require identical(one, other)
@@ -202,8 +207,8 @@ pub fn writes_keep_secret(
 
   if not is_outsider(one, user, secret) { return proof_only(true) }
   replace_secret(edit other, secret)
-  without = outcome(() => reply_to(write, user, edit one, edit tx))
-  with_it = outcome(() => reply_to(write, user, edit other, edit tx))
+  without = outcome(() => reply_to_correction(write, user, edit one, edit tx))
+  with_it = outcome(() => reply_to_correction(write, user, edit other, edit tx))
   proof_only(identical(without, with_it))
 }
 
@@ -245,7 +250,7 @@ pub fn transfer_writes_keep_secret(
   proof_only(identical(without, with_it))
 }
 
-proof fn knows_of_the_same(one: State, other: State, user: User, list_id: Str) {
+proof fn knows_of_the_same_corrections(one: State, other: State, user: User, list_id: Str) {
   require identical(one.vessels, other.vessels),
     identical(one.representatives, other.representatives)
   require every key: VesselKey {
@@ -253,10 +258,10 @@ proof fn knows_of_the_same(one: State, other: State, user: User, list_id: Str) {
       or identical(one.objections.row(key), other.objections.row(key))
   }
 
-  claim identical(access.objections(one, user, list_id), access.objections(other, user, list_id))
+  claim identical(access.corrections(one, user, list_id), access.corrections(other, user, list_id))
 
-  these = access.objections(one, user, list_id)
-  those = access.objections(other, user, list_id)
+  these = access.corrections(one, user, list_id)
+  those = access.corrections(other, user, list_id)
 
   same_members_sorted(these, those, (a, b) => a.0.1 < b.0.1)
 }

@@ -8,7 +8,7 @@ import ../share/terms { Terms }
 import ./account { joined }
 import ./helpers { Desk, cod, cod_fleet, march, pass_deadline, plea, published }
 import ./main { play }
-import ./objections { Objection, Plea, Statement, Verdict }
+import ./objections { CorrectionObjection, Plea, Statement, Verdict }
 import ./publishing { Closing }
 import ./deciding
 import ./lists
@@ -39,7 +39,7 @@ fn Parties.object(
 ) -> scenarios.Reply {
   @bo.send(Server.objections.lodge(@desk.id, 1002, Plea { share: 30, grounds }))
   if verdict is some(given) {
-    @desk.office.send(Server.deciding.decide(Seen.of(@desk.objection(1002)), given, reply))
+    @desk.office.send(Server.deciding.decide(Seen.of(@desk.correction(1002)), given, reply))
   }
 
   @bo.post_call(Server.objections.all(@desk.id))
@@ -66,8 +66,8 @@ fn Parties.close(self, ending: Ending) {
 fn Parties.pry(self) {
   id = @desk.id
   owner = Owner { id: @desk.owner_id("Bára ehf."), name: "Bára ehf." }
-  guess = Seen.of(Objection {
-    ..@desk.objection(1001),
+  guess = Seen.of(CorrectionObjection {
+    ..@desk.correction(1001),
     vessel: Vessel { number: 1002, name: "Björg", owner, share: 25 },
     plea: plea(30),
   })
@@ -155,7 +155,7 @@ test "another owner's mail says nothing of an objection, and its text reaches no
     _ = it.object(none)
     it.withdraw_objections()
     _ = it.object(verdict)
-    it.desk.office.send(Server.deciding.reopen(Seen.of(it.desk.objection(1002))))
+    it.desk.office.send(Server.deciding.reopen(Seen.of(it.desk.correction(1002))))
     it.desk.decide(1002, verdict)
     wait(5s)
     it.close(ending)

@@ -1,4 +1,5 @@
-// How saved rows may change. `State.rules` makes these tests after every change.
+// How saved rows may change, apart from a transfer's, which are in transfer_procedure.stet.
+// `State.rules` makes these tests after every change.
 import server/saved_state { Tx }
 import ../share/stage { Stage }
 import ./roles { Role }
@@ -62,7 +63,7 @@ pub fn promotes_no_representative(after: State, tx: Tx) -> Bool {
   })
 }
 
-// ## Objections
+// ## Corrections, which `State.objections` holds
 
 pub fn has_rightful_pleas(before: State, after: State, tx: Tx) -> Bool {
   by_owner = after.objections.all_changes(before.objections, (key, earlier, later) => {
@@ -74,18 +75,18 @@ pub fn has_rightful_pleas(before: State, after: State, tx: Tx) -> Bool {
   })
 }
 
-// `may_decide` goes by an objection's authors, so whoever writes any of it has to stay among them.
+// `may_decide` goes by a correction's authors, so whoever writes any of it has to stay among them.
 pub fn records_authors(before: State, after: State, tx: Tx) -> Bool {
   are_kept = after.objections.all_changes(before.objections, (_, earlier, later) => {
-    later is not some(objection)
+    later is not some(correction)
       or asks_the_same(earlier, later)
-      or (objection.authors.has(tx.user_id)
-        and (earlier is not some(first) or first.authors.all(id => objection.authors.has(id))))
+      or (correction.authors.has(tx.user_id)
+        and (earlier is not some(first) or first.authors.all(id => correction.authors.has(id))))
   })
 
   are_kept and after.grounds.all_changes(before.grounds, (key, _, text) => {
     text is none
-      or (after.objections.get(key) is some(objection) and objection.authors.has(tx.user_id))
+      or (after.objections.get(key) is some(correction) and correction.authors.has(tx.user_id))
   })
 }
 
@@ -96,7 +97,7 @@ fn asks_the_same(earlier: Objection?, later: Objection?) -> Bool {
     and earlier?.lodged_at == later?.lodged_at
 }
 
-// Whether this change may lodge, reword or withdraw the objection about a vessel.
+// Whether this change may lodge, reword or withdraw a vessel's correction.
 fn may_plead(before: State, tx: Tx, key: VesselKey, is_withdrawal: Bool) -> Bool {
   before.vessels.get(key) is some(vessel)
     and before.representatives.has((tx.user_id, vessel.owner_id))
@@ -113,7 +114,7 @@ pub fn deletes_ended_texts(before: State, after: State) -> Bool {
   })
 }
 
-// ## Decisions
+// ## Decisions on corrections
 
 pub fn has_impartial_decisions(before: State, after: State, tx: Tx) -> Bool {
   after.replies.all_changes(before.replies, (key, _, _) => may_decide(before, tx, key))
@@ -138,18 +139,18 @@ pub fn keeps_own_ties(before: State, after: State, tx: Tx) -> Bool {
   })
 }
 
-// An owner may withdraw an objection that was reopened, and the record of that goes with it.
+// An owner may withdraw a correction that was reopened, and the record of that goes with it.
 fn stands_the_same(earlier: Objection?, later: Objection?) -> Bool {
   earlier?.decision == later?.decision
     and (later is none or earlier?.reopened_at == later?.reopened_at)
 }
 
-// Whether this change may decide the objection about a vessel, or take its decision back.
+// Whether this change may decide a vessel's correction, or take its decision back.
 fn may_decide(before: State, tx: Tx, key: VesselKey) -> Bool {
   tx.role >= Role.officer.rank()
     and before.lists.get(key.0)?.stage is some(:provisional(_))
-    and before.objections.get(key) is some(objection)
-    and not objection.authors.has(tx.user_id)
+    and before.objections.get(key) is some(correction)
+    and not correction.authors.has(tx.user_id)
     and before.vessels.get(key) is some(vessel)
     and not before.representatives.has((tx.user_id, vessel.owner_id))
 }

@@ -72,8 +72,8 @@ export mutation withdraw(officer: Staff, edit db: State, edit tx: Tx, id: Text, 
   notices.to_everyone(db, edit tx, id, "the list has been withdrawn", reason)
 }
 
-// The upheld objections that an officer previewed, in the order of their vessels' numbers.
-// Transfers go by their buyers', and then by their sellers'.
+// The upheld objections that an officer previewed. `upheld` has only the corrections, in the order
+// of their vessels' numbers. The transfers go by their buyers', and then by their sellers'.
 pub data Closing { list_id: Text, upheld: List<Correction>, transfers: List<Transfer> = [] }
 
 export mutation final(officer: Staff, edit db: State, edit tx: Tx, seen: Seen<Closing>) {
@@ -98,7 +98,7 @@ export mutation final(officer: Staff, edit db: State, edit tx: Tx, seen: Seen<Cl
   settled = figures.settled(db, id, list.terms)
   seen.check_unchanged(Closing {
     list_id: id,
-    upheld: settled.upheld,
+    upheld: settled.corrections,
     transfers: settled.transfers,
   })
 

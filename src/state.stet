@@ -73,7 +73,9 @@ pub data Publication {
   transfers: List<fleet.Transfer> = [],
 }
 
-// `authors` has the user id of whoever lodged it, and then of any others who have changed it.
+// An objection that asks for a corrected share. This and its table were saved under their names
+// before there were transfers. `authors` has the user id of whoever lodged it, and then of any
+// others who have changed it.
 pub data Objection {
   share: Share,
   authors: List<Text>,
@@ -121,10 +123,10 @@ pub type State {
   pub provisionals: store.Table<Text, Publication> = store.Table(),  // by list id
   pub finals: store.Table<Text, Publication> = store.Table(),        // by list id
 
-  // A vessel has at most one of these, so two can never ask for different shares for it.
+  // The corrections. A vessel has at most one, so two can never ask for different shares for it.
   pub objections: store.Table<VesselKey, Objection> = store.Table(),
 
-  // An objection's text, and the office's reply. Each belongs to the vessel's owner, and only
+  // A correction's text, and the office's reply. Each belongs to the vessel's owner, and only
   // access.statement can read it.
   pub grounds: store.Table<VesselKey, Private<Statement>> = store.Table(),
   pub replies: store.Table<VesselKey, Private<Statement>> = store.Table(),

@@ -131,7 +131,7 @@ export mutation lodge(
     fail calls.invalid("There's already a transfer {route(buyer, seller)}.")
   }
 
-  if fleet.excess(transfer.amount, buyer.share, seller.share) is some(problem) {
+  if fleet.refusal_of_amount(transfer.amount, buyer.share, seller.share) is some(problem) {
     fail calls.invalid(problem, field: "amount")
   }
 

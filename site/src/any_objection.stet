@@ -2,15 +2,15 @@
 import ../../share/allocation { Allocation }
 import ../../share/fleet { Clash, Correction, Transfer, Vessel }
 import ../../src/lists { Sheet }
-import ../../src/objections { Objection }
+import ../../src/objections { CorrectionObjection }
 import ../../src/transfers { TransferObjection }
 import ./objection_card { Status, status_of }
 import ./transfer_card { moved_by, status_of_transfer }
 
-pub type AnyObjection = share(Objection) | transfer(TransferObjection)
+pub type AnyObjection = share(CorrectionObjection) | transfer(TransferObjection)
 
 pub fn of_both_kinds(
-  objections: [Objection],
+  objections: [CorrectionObjection],
   transfers: [TransferObjection],
 ) -> List<AnyObjection> {
   all = objections.map(it => AnyObjection.share(it))

@@ -4,13 +4,13 @@ import calls { Seen }
 import widgets/dialog
 import ../../share/fleet { Owner }
 import ../../src/deciding
-import ../../src/objections { Objection }
+import ../../src/objections { CorrectionObjection }
 import ../../src/owners
 import ../../src/transfers { TransferObjection }
 import ./objection_card { ObjectionCard, status_of }
 import ./transfer_card { TransferCard, status_of_transfer }
 
-pub view ShareDecision(objection: Objection, children: view()) {
+pub view ShareDecision(objection: CorrectionObjection, children: view()) {
   live decision = calls.deciding_on(objection)
 
   <div class="columns review">

@@ -1,11 +1,11 @@
 // An objection in full, as its owner and the office both see it.
 import icons { Icon }
-import ../../src/objections { Objection, Verdict }
+import ../../src/objections { CorrectionObjection, Verdict }
 import ./wording
 
 pub type Status = waiting | upheld | rejected | lapsed
 
-pub fn status_of(objection: Objection) -> Status {
+pub fn status_of(objection: CorrectionObjection) -> Status {
   status(objection.ruling?.verdict, objection.is_live)
 }
 
@@ -26,7 +26,7 @@ pub view StatusBadge(status: Status) {
   }
 }
 
-pub view ObjectionCard(objection: Objection, children: view()) {
+pub view ObjectionCard(objection: CorrectionObjection, children: view()) {
   live vessel = objection.vessel
 
   <article class="card stack objection">

@@ -3,7 +3,7 @@ import editing { Draft }
 import ../../share/allocation { Allocation }
 import ../../share/fleet { Correction, Vessel }
 import ../../src/lists { Sheet }
-import ../../src/objections { Objection, Plea }
+import ../../src/objections { CorrectionObjection, Plea }
 import ./change { MoveFact }
 import ./comparison
 import ./layout { DialogButtons, Field, LongTextDialog }
@@ -28,7 +28,7 @@ pub view LodgeDialog(sheet: Sheet, vessel: Vessel, on.close) {
   </LongTextDialog>
 }
 
-pub view AmendDialog(sheet: Sheet, objection: Objection, on.close) {
+pub view AmendDialog(sheet: Sheet, objection: CorrectionObjection, on.close) {
   var draft = Draft.of(objection.plea)
 
   <LongTextDialog label="Amend the objection" on.close={on.close()}>

@@ -5,7 +5,7 @@ import widgets/dialog
 import ../../share/allocation { Holding }
 import ../../share/fleet { Owner }
 import ../../src/lists { Sheet }
-import ../../src/objections { Objection }
+import ../../src/objections { CorrectionObjection }
 import ../../src/transfers { TransferObjection }
 import ./change
 import ./comparison { Move }
@@ -20,7 +20,7 @@ import ./wording { kg }
 // for each upheld objection. Until then it shows them all, so that no transfer waits out of sight.
 pub view OwnQuotas(
   sheet: Sheet,
-  objections: List<Objection>,
+  objections: List<CorrectionObjection>,
   transfers: List<TransferObjection>,
   is_open: Bool,
   edit chosen_id: Text?,
@@ -57,7 +57,7 @@ fn owners_by_name(holdings: [Holding]) -> List<Owner> {
 view OwnQuota(
   sheet: Sheet,
   holding: Holding,
-  objections: List<Objection>,
+  objections: List<CorrectionObjection>,
   transfers: List<TransferObjection>,
   is_open: Bool,
 ) {
@@ -138,7 +138,7 @@ fn standing(sheet: Sheet, holding: Holding, by_shares: Int) -> Text {
   }
 }
 
-view OwnObjection(sheet: Sheet, objection: Objection, is_open: Bool) {
+view OwnObjection(sheet: Sheet, objection: CorrectionObjection, is_open: Bool) {
   live decision = calls.deciding_on(objection)
   live name = objection.vessel.name
   var is_amending = false

@@ -65,7 +65,7 @@ pub view LodgeTransferDialog(sheet: Sheet, holding: Holding, on.close) {
         required
       />
       if @buyer is some(to) and @seller is some(from) and @draft.amount.value() is some(amount) {
-        if fleet.excess(amount, to.share, from.share) is some(problem) {
+        if fleet.refusal_of_amount(amount, to.share, from.share) is some(problem) {
           <p class="alert warning" role="status">{problem}</p>
         } else {
           <TransferEstimate
