@@ -4,7 +4,8 @@ import ../../share/fleet { Clash, Correction, Transfer, Vessel }
 import ../../src/lists { Sheet }
 import ../../src/objections { CorrectionObjection }
 import ../../src/transfers { TransferObjection }
-import ./objection_card { Status, status_of }
+import ./card_parts { Status }
+import ./correction_card { status_of_correction }
 import ./transfer_card { moved_by, status_of_transfer }
 
 pub type AnyObjection = share(CorrectionObjection) | transfer(TransferObjection)
@@ -35,7 +36,7 @@ pub fn AnyObjection.id(self) -> Text { @numbers().map(number => "{number}").join
 
 pub fn AnyObjection.status(self) -> Status {
   match self {
-    :share(it) => status_of(it)
+    :share(it) => status_of_correction(it)
     :transfer(it) => status_of_transfer(it)
   }
 }

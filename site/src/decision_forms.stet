@@ -7,24 +7,24 @@ import ../../src/deciding
 import ../../src/objections { CorrectionObjection }
 import ../../src/owners
 import ../../src/transfers { TransferObjection }
-import ./objection_card { ObjectionCard, status_of }
+import ./correction_card { CorrectionCard, status_of_correction }
 import ./transfer_card { TransferCard, status_of_transfer }
 
 pub view ShareDecision(objection: CorrectionObjection, children: view()) {
   live decision = calls.deciding_on(objection)
 
   <div class="columns review">
-    <ObjectionCard objection={objection}>
+    <CorrectionCard correction={objection}>
       if objection.ruling is not none and objection.may_decide and objection.is_live {
         <ReopenButton
           detail="Its reasons will be deleted, and the owner will see that the objection is waiting again."
           on.reopen={await Server.deciding.reopen(@decision.seen)}
         />
       }
-    </ObjectionCard>
+    </CorrectionCard>
     <div class="stack">
       children()
-      if status_of(objection) == :waiting {
+      if status_of_correction(objection) == :waiting {
         if objection.may_decide {
           <form on.submit={await Server.deciding.decide(@decision.seen, form)}>
             <label>

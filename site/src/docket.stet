@@ -8,7 +8,7 @@ import ../../src/transfers { Ends, TransferObjection }
 import ./any_objection { AnyObjection, Clashes }
 import ./comparison
 import ./impact { Impact }
-import ./objection_card { Status, StatusBadge }
+import ./card_parts { Status, StatusBadge }
 import ./wording
 
 // `at` is the objection's position in the list.

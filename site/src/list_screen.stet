@@ -39,10 +39,10 @@ view ListScreen(
 ) at "/lists/{id}" in Shell {
   live sheet = await Server.lists.one(id)
   live is_open = await Server.lists.takes_objections(id)
-  live objections = await Server.objections.all(id)
+  live corrections = await Server.objections.all(id)
   live transfers = await Server.transfers.all(id, none)
   live offered = Tab.all.filter(it => has_tab(@sheet, it))
-  live docket = any_objection.of_both_kinds(@objections, @transfers)
+  live docket = any_objection.of_both_kinds(@corrections, @transfers)
   live waiting = @docket.count(it => it.status() == :waiting)
   live shown = @offered.first_where(it => it == @tab) else @offered[0]
 
@@ -82,7 +82,7 @@ view ListScreen(
     match @shown {
       :own => <OwnQuotas
         sheet={@sheet}
-        objections={@objections}
+        corrections={@corrections}
         transfers={@transfers}
         is_open={@is_open}
         chosen_id={edit @owner}

@@ -1,17 +1,17 @@
 // What a list gives each owner, for those who act for them.
 import calls
 import locale
-import widgets/dialog
 import ../../share/allocation { Holding }
 import ../../share/fleet { Owner }
 import ../../src/lists { Sheet }
 import ../../src/objections { CorrectionObjection }
 import ../../src/transfers { TransferObjection }
+import ./card_parts { AmendOrWithdraw }
 import ./change
 import ./comparison { Move }
+import ./correction_card { CorrectionCard, status_of_correction }
+import ./correction_forms { AmendCorrectionDialog }
 import ./movement { WhyItMoved }
-import ./objection_card { ObjectionCard, status_of }
-import ./objection_forms { AmendDialog }
 import ./own_transfers { OwnTransfers }
 import ./own_vessels { MovedVessels, OwnVessels }
 import ./wording { kg }
@@ -20,7 +20,7 @@ import ./wording { kg }
 // for each upheld objection. Until then it shows them all, so that no transfer waits out of sight.
 pub view OwnQuotas(
   sheet: Sheet,
-  objections: List<CorrectionObjection>,
+  corrections: List<CorrectionObjection>,
   transfers: List<TransferObjection>,
   is_open: Bool,
   edit chosen_id: Text?,
@@ -41,7 +41,7 @@ pub view OwnQuotas(
     <OwnQuota
       sheet={sheet}
       holding={holding}
-      objections={objections}
+      corrections={corrections}
       transfers={transfers}
       is_open={is_open}
     />
@@ -57,11 +57,11 @@ fn owners_by_name(holdings: [Holding]) -> List<Owner> {
 view OwnQuota(
   sheet: Sheet,
   holding: Holding,
-  objections: List<CorrectionObjection>,
+  corrections: List<CorrectionObjection>,
   transfers: List<TransferObjection>,
   is_open: Bool,
 ) {
-  live own = objections.filter(it => it.vessel.owner.id == holding.owner.id)
+  live own = corrections.filter(it => it.vessel.owner.id == holding.owner.id)
   live move =
     sheet.before_objections.map(it => comparison.compare(it, sheet.figures).owner(holding.owner.id))
 
@@ -79,8 +79,8 @@ view OwnQuota(
       />
     }
     if not @own.is_empty() { <h2>"Your objections"</h2> }
-    for objection in @own key objection.vessel.number {
-      <OwnObjection sheet={sheet} objection={objection} is_open={is_open}/>
+    for correction in @own key correction.vessel.number {
+      <OwnCorrection sheet={sheet} correction={correction} is_open={is_open}/>
     }
     <OwnTransfers sheet={sheet} holding={holding} transfers={transfers} is_open={is_open}/>
   </section>
@@ -138,48 +138,25 @@ fn standing(sheet: Sheet, holding: Holding, by_shares: Int) -> Text {
   }
 }
 
-view OwnObjection(sheet: Sheet, objection: CorrectionObjection, is_open: Bool) {
-  live decision = calls.deciding_on(objection)
-  live name = objection.vessel.name
+view OwnCorrection(sheet: Sheet, correction: CorrectionObjection, is_open: Bool) {
+  live decision = calls.deciding_on(correction)
+  live status = status_of_correction(correction)
   var is_amending = false
 
-  action withdraw() {
-    skip if running
-
-    is_sure = await dialog.confirm(
-      "Withdraw the objection about {@name}?",
-      detail: if is_open {
-        "Its text will be deleted."
-      } else {
-        "The deadline has passed, so you can't lodge it again."
-      },
-      accept: "Withdraw",
-      is_destructive: true,
-    )
-    if is_sure { await Server.objections.withdraw(@decision.seen) }
-  }
-
-  <ObjectionCard objection={objection}>
-    if status_of(objection) == :waiting {
-      <div class="row">
-        if is_open {
-          <button aria-label="Amend the objection about {@name}" on.click={@is_amending = true}>
-            "Amend"
-          </button>
-        }
-        <button
-          class="ghost"
-          aria-label="Withdraw the objection about {@name}"
-          on.click={withdraw()}
-        >
-          "Withdraw"
-        </button>
-      </div>
-    } else if status_of(objection) == :upheld and objection.is_live {
+  <CorrectionCard correction={correction}>
+    if @status == :waiting {
+      <AmendOrWithdraw
+        name="the objection about {correction.vessel.name}"
+        deleted="Its text"
+        is_open={is_open}
+        on.amend={@is_amending = true}
+        on.withdraw={await Server.objections.withdraw(@decision.seen)}
+      />
+    } else if @status == :upheld and correction.is_live {
       <p class="muted">"The corrected share will count on the final list."</p>
     }
-  </ObjectionCard>
+  </CorrectionCard>
   if @is_amending {
-    <AmendDialog sheet={sheet} objection={objection} on.close={@is_amending = false}/>
+    <AmendCorrectionDialog sheet={sheet} correction={correction} on.close={@is_amending = false}/>
   }
 }

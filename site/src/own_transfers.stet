@@ -1,11 +1,11 @@
 // The transfers in which one owner buys or sells, for those who act for them.
 import calls
 import extra/data_table/pagination { Pagination }
-import widgets/dialog
 import ../../share/allocation { Holding }
 import ../../share/fleet { Owner }
 import ../../src/lists { Sheet }
 import ../../src/transfers { TransferObjection }
+import ./card_parts { AmendOrWithdraw }
 import ./transfer_card { TransferCard, status_of_transfer, transfer_name }
 import ./transfer_forms { AmendTransferDialog, AnswerDialog, LodgeTransferDialog, TransferEstimate }
 
@@ -64,35 +64,17 @@ pub view OwnTransfers(
 
 view Purchase(transfer: TransferObjection, is_open: Bool) {
   live decision = calls.deciding_on(transfer)
-  live name = transfer_name(transfer)
   var is_amending = false
-
-  action withdraw() {
-    skip if running
-
-    is_sure = await dialog.confirm(
-      "Withdraw {@name}?",
-      detail: if is_open {
-        "Its text and any answer will be deleted."
-      } else {
-        "The deadline has passed, so you can't lodge it again."
-      },
-      accept: "Withdraw",
-      is_destructive: true,
-    )
-    if is_sure { await Server.transfers.withdraw(@decision.seen) }
-  }
 
   <TransferCard transfer={transfer} owner_id={transfer.buyer.owner.id}>
     if status_of_transfer(transfer) == :waiting {
-      <div class="row">
-        if is_open {
-          <button aria-label="Amend {@name}" on.click={@is_amending = true}>"Amend"</button>
-        }
-        <button class="ghost" aria-label="Withdraw {@name}" on.click={withdraw()}>
-          "Withdraw"
-        </button>
-      </div>
+      <AmendOrWithdraw
+        name={transfer_name(transfer)}
+        deleted="Its text and any answer"
+        is_open={is_open}
+        on.amend={@is_amending = true}
+        on.withdraw={await Server.transfers.withdraw(@decision.seen)}
+      />
     }
   </TransferCard>
   if @is_amending and transfer.grounds is some(grounds) {

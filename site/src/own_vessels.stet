@@ -8,7 +8,7 @@ import ../../share/fleet { Points }
 import ../../src/lists { Sheet }
 import ./change { Change }
 import ./comparison { OwnerMove }
-import ./objection_forms { LodgeDialog }
+import ./correction_forms { LodgeCorrectionDialog }
 import ./wording
 
 data OwnRow { number: Int, name: Text, share: Points, kg: Int }
@@ -56,7 +56,7 @@ pub view OwnVessels(sheet: Sheet, holding: Holding, objected: List<Int>, is_open
   </data_table.Table>
   if @table.page_count > 1 { <data_table.Footer table={@table}/> }
   if holding.quotas.first_where(it => it.vessel.number == @objecting_to) is some(quota) {
-    <LodgeDialog sheet={sheet} vessel={quota.vessel} on.close={@objecting_to = none}/>
+    <LodgeCorrectionDialog sheet={sheet} vessel={quota.vessel} on.close={@objecting_to = none}/>
   }
 }
 

@@ -9,7 +9,7 @@ import ./comparison { Comparison }
 import ./decision_forms { ShareDecision, TransferDecision }
 import ./impact { Impact }
 import ./layout { Shell }
-import ./objection_card { StatusBadge }
+import ./card_parts { StatusBadge }
 import ./wording
 
 view ReviewScreen(id: Text, number: Int) at "/lists/{id}/objections/{number}" in Shell {

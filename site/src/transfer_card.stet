@@ -1,12 +1,11 @@
 // A transfer in full, as its two sides and the office see it.
-import icons { Icon }
-import ../../share/fleet { Owner, Transfer, Vessel }
-import ../../src/transfers { TransferObjection, Writing }
-import ./objection_card { Status, StatusBadge }
+import ../../share/fleet { Transfer, Vessel }
+import ../../src/transfers { TransferObjection }
+import ./card_parts { CardHeader, Decided, Quoted, Reasons, Reopened, Status }
 import ./wording
 
 pub fn status_of_transfer(transfer: TransferObjection) -> Status {
-  objection_card.status(transfer.ruling?.verdict, transfer.is_live)
+  card_parts.status(transfer.ruling?.verdict, transfer.is_live)
 }
 
 // What upholding it would move.
@@ -27,16 +26,15 @@ pub view TransferCard(transfer: TransferObjection, owner_id: Text? = none, child
   live has_sellers = owner_id is none or owner_id == @seller.owner.id
 
   <article class="card stack objection transfer">
-    <header class="row">
-      <h3>"{@buyer.name}: a transfer of {wording.share(transfer.amount)} from {@seller.name}"</h3>
-      <span class="end"><StatusBadge status={@status}/></span>
-    </header>
+    <CardHeader status={@status}>
+      "{@buyer.name}: a transfer of {wording.share(transfer.amount)} from {@seller.name}"
+    </CardHeader>
     <dl class="facts sides">
       <Side label="Seller" vessel={@seller}/>
       <Side label="Buyer" vessel={@buyer}/>
     </dl>
-    if @has_buyers and transfer.grounds is some(grounds) {
-      <Quoted writing={grounds} verb="Lodged" owner={@buyer.owner}/>
+    if @has_buyers and transfer.grounds is some(it) {
+      <Quoted text={it.text} verb="Lodged" by={it.by} at={it.at} owner={@buyer.owner.name}/>
     }
     if transfer.wait_ends is some(end) {
       <div class="stack ruling hearing">
@@ -50,27 +48,24 @@ pub view TransferCard(transfer: TransferObjection, owner_id: Text? = none, child
         if transfer.stance is none and @status == :waiting {
           <p>"Without an answer, it can't be upheld before {wording.moment(end)}."</p>
         }
-        if @has_sellers and transfer.answer is some(answer) {
-          <Quoted writing={answer} verb="Answered" owner={@seller.owner}/>
+        if @has_sellers and transfer.answer is some(it) {
+          <Quoted text={it.text} verb="Answered" by={it.by} at={it.at} owner={@seller.owner.name}/>
         }
       </div>
     } else {
       <p class="muted">"Both vessels have one owner, so there's no answer to wait for."</p>
     }
     if transfer.ruling is some(ruling) {
-      <div class="stack ruling">
+      <Decided by={ruling.by} at={ruling.at}>
         if @has_buyers and ruling.to_buyer is some(reply) {
-          <h4>"The office's reasons to {@buyer.owner.name}"</h4>
-          <blockquote>{reply}</blockquote>
+          <Reasons heading="The office's reasons to {@buyer.owner.name}" text={reply}/>
         }
         if @has_sellers and ruling.to_seller is some(reply) {
-          <h4>"The office's reasons to {@seller.owner.name}"</h4>
-          <blockquote>{reply}</blockquote>
+          <Reasons heading="The office's reasons to {@seller.owner.name}" text={reply}/>
         }
-        <p class="muted byline">"Decided by {ruling.by}, {wording.moment(ruling.at)}"</p>
-      </div>
+      </Decided>
     } else if transfer.reopened_at is some(at) {
-      <p class="alert">"The office took back an earlier decision on {wording.moment(at)}."</p>
+      <Reopened at={at}/>
     }
     children()
   </article>
@@ -78,12 +73,4 @@ pub view TransferCard(transfer: TransferObjection, owner_id: Text? = none, child
 
 view Side(label: Str, vessel: Vessel) {
   <div><dt>{label}</dt><dd>{wording.vessel_and_owner(vessel)}</dd></div>
-}
-
-view Quoted(writing: Writing, verb: Str, owner: Owner) {
-  <blockquote>{writing.text}</blockquote>
-  <p class="muted byline">
-    "{verb} by {writing.by}, {wording.moment(writing.at)}"
-    <span><Icon name={icons.lock}/>"Seen only by {owner.name} and the office"</span>
-  </p>
 }

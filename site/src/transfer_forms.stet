@@ -8,8 +8,8 @@ import ../../share/fleet { Amount, Owner, Transfer, Vessel }
 import ../../src/lists { Sheet }
 import ../../src/objections { Statement }
 import ../../src/transfers { TransferObjection }
+import ./estimate { Estimate }
 import ./layout { DialogButtons, Field, LongTextDialog }
-import ./objection_forms { Estimate }
 import ./transfer_card { transfer_name }
 import ./wording
 

@@ -1,15 +1,13 @@
-// The dialogs in which an owner lodges an objection and amends it.
+// The dialogs in which an owner lodges a correction and amends it.
 import editing { Draft }
-import ../../share/allocation { Allocation }
 import ../../share/fleet { Correction, Vessel }
 import ../../src/lists { Sheet }
 import ../../src/objections { CorrectionObjection, Plea }
-import ./change { MoveFact }
-import ./comparison
+import ./estimate { Estimate }
 import ./layout { DialogButtons, Field, LongTextDialog }
 import ./wording
 
-pub view LodgeDialog(sheet: Sheet, vessel: Vessel, on.close) {
+pub view LodgeCorrectionDialog(sheet: Sheet, vessel: Vessel, on.close) {
   var draft = Draft<Plea>.blank()
 
   <LongTextDialog label="Lodge an objection" on.close={on.close()}>
@@ -28,20 +26,20 @@ pub view LodgeDialog(sheet: Sheet, vessel: Vessel, on.close) {
   </LongTextDialog>
 }
 
-pub view AmendDialog(sheet: Sheet, objection: CorrectionObjection, on.close) {
-  var draft = Draft.of(objection.plea)
+pub view AmendCorrectionDialog(sheet: Sheet, correction: CorrectionObjection, on.close) {
+  var draft = Draft.of(correction.plea)
 
   <LongTextDialog label="Amend the objection" on.close={on.close()}>
-    <h2>"Amend the objection about {objection.vessel.name}"</h2>
+    <h2>"Amend the objection about {correction.vessel.name}"</h2>
     <form
       edits={edit @draft}
-      key={objection.vessel.number}
+      key={correction.vessel.number}
       on.submit={
-        await Server.objections.amend(sheet.id, objection.vessel.number, form)
+        await Server.objections.amend(sheet.id, correction.vessel.number, form)
         await on.close()
       }
     >
-      <PleaFields sheet={sheet} vessel={objection.vessel} draft={edit @draft}/>
+      <PleaFields sheet={sheet} vessel={correction.vessel} draft={edit @draft}/>
       <DialogButtons accept="Save" on.cancel={on.close()}/>
     </form>
   </LongTextDialog>
@@ -71,24 +69,5 @@ view PleaFields(sheet: Sheet, vessel: Vessel, edit draft: Draft<Plea>) {
     <small class="muted">
       "Only the office and those who act for {vessel.owner.name} can read this. If it's upheld, the corrected share is published."
     </small>
-  </div>
-}
-
-// This is given the provisional list and what one objection makes of it, so it gives away nothing
-// of anyone else's. It has a row for each vessel in `numbers` that is this owner's.
-pub view Estimate(before: Allocation, after: Allocation, owner_id: Text, numbers: List<Int>) {
-  live own = comparison.compare(before, after).owner(owner_id)
-
-  <div class="estimate stack" role="status">
-    <strong>"If this were the only objection upheld"</strong>
-    <dl class="facts">
-      for it in @own.vessels if numbers.has(it.vessel.number) key it.vessel.number {
-        <MoveFact label={it.vessel.name} kg={it.kg}/>
-      }
-      <MoveFact label="Your total" kg={@own.kg}/>
-    </dl>
-    if @own.is_capped {
-      <p class="muted">"The cap would hold your total at {wording.kg(@own.kg.after)}."</p>
-    }
   </div>
 }
