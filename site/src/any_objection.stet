@@ -3,68 +3,106 @@ import ../../share/allocation { Allocation }
 import ../../share/fleet { Clash, Correction, Transfer, Vessel }
 import ../../src/lists { Sheet }
 import ../../src/objections { CorrectionObjection }
-import ../../src/transfers { TransferObjection }
+import ../../src/transfers { Ends, TransferObjection }
 import ./card_parts { Status }
 import ./correction_card { status_of_correction }
 import ./transfer_card { moved_by, status_of_transfer }
 
-pub type AnyObjection = share(CorrectionObjection) | transfer(TransferObjection)
+pub type AnyObjection = correction(CorrectionObjection) | transfer(TransferObjection)
+
+// Picks out one objection on a list, as the address of its review does.
+pub type ObjectionKey = correction(number: Int) | transfer(Ends)
+
+// Objections are listed in the order of these.
+pub fn ObjectionKey.numbers(self) -> List<Int> {
+  match self {
+    :correction(number) => [number]
+    :transfer(ends) => [ends.buyer, ends.seller]
+  }
+}
 
 pub fn of_both_kinds(
-  objections: [CorrectionObjection],
+  corrections: [CorrectionObjection],
   transfers: [TransferObjection],
 ) -> List<AnyObjection> {
-  all = objections.map(it => AnyObjection.share(it))
+  all = corrections.map(it => AnyObjection.correction(it))
     + transfers.map(it => AnyObjection.transfer(it))
   all.sorted_by(it => it.numbers())
 }
 
-// The vessel that it was lodged for, and then any seller.
-pub fn AnyObjection.vessels(self) -> List<Vessel> {
+pub fn AnyObjection.key(self) -> ObjectionKey {
   match self {
-    :share(it) => [it.vessel]
-    :transfer(it) => [it.buyer, it.seller]
+    :correction(it) => :correction(it.vessel.number)
+    :transfer(it) => :transfer(Ends { buyer: it.buyer.number, seller: it.seller.number })
   }
 }
 
-pub fn AnyObjection.numbers(self) -> List<Int> { @vessels().map(vessel => Int(vessel.number)) }
+pub fn AnyObjection.numbers(self) -> List<Int> { @key().numbers() }
 
-pub fn AnyObjection.owner_ids(self) -> List<Text> { @vessels().map(vessel => vessel.owner.id) }
+// The vessel that it was lodged for.
+pub fn AnyObjection.objector(self) -> Vessel {
+  match self {
+    :correction(it) => it.vessel
+    :transfer(it) => it.buyer
+  }
+}
+
+pub fn AnyObjection.owner_ids(self) -> List<Text> {
+  match self {
+    :correction(it) => [it.vessel.owner.id]
+    :transfer(it) => [it.buyer.owner.id, it.seller.owner.id]
+  }
+}
 
 // No two on a list have the same.
 pub fn AnyObjection.id(self) -> Text { @numbers().map(number => "{number}").join("/") }
 
 pub fn AnyObjection.status(self) -> Status {
   match self {
-    :share(it) => status_of_correction(it)
+    :correction(it) => status_of_correction(it)
     :transfer(it) => status_of_transfer(it)
+  }
+}
+
+// Whether this person is in the office, and has no part in it.
+pub fn AnyObjection.may_decide(self) -> Bool {
+  match self {
+    :correction(it) => it.may_decide
+    :transfer(it) => it.may_decide
+  }
+}
+
+pub fn AnyObjection.may_reopen(self) -> Bool {
+  @may_decide() and match self {
+    :correction(it) => it.is_live and it.ruling is not none
+    :transfer(it) => it.is_live and it.ruling is not none
   }
 }
 
 pub fn AnyObjection.name(self) -> Text {
   match self {
-    :share(it) => it.vessel.name
+    :correction(it) => it.vessel.name
     :transfer(it) => transfer_card.transfer_name(it)
   }
 }
 
 pub fn AnyObjection.review_link(self) -> Href {
   match self {
-    :share(it) => "/lists/{it.list_id}/objections/{it.vessel.number}"
+    :correction(it) => "/lists/{it.list_id}/objections/{it.vessel.number}"
     :transfer(it) => "/lists/{it.list_id}/transfers/{it.buyer.number}/{it.seller.number}"
   }
 }
 
 pub fn corrections_in(objections: [AnyObjection]) -> List<Correction> {
   objections.filter_map(objection => match objection {
-    :share(it) => some(Correction { number: it.vessel.number, share: it.plea.share })
+    :correction(it) => some(Correction { number: it.vessel.number, share: it.plea.share })
     :transfer(_) => none
   })
 }
 
 pub fn transfers_in(objections: [AnyObjection]) -> List<Transfer> {
   objections.filter_map(objection => match objection {
-    :share(_) => none
+    :correction(_) => none
     :transfer(it) => some(moved_by(it))
   })
 }

@@ -25,7 +25,7 @@ data DocketRow {
 DocketRow is fields.Fields
 
 fn row_of(at: Int, objection: AnyObjection) -> DocketRow {
-  vessel = copy objection.vessels()[0]
+  vessel = objection.objector()
   DocketRow {
     id: objection.id(),
     at,
@@ -33,7 +33,7 @@ fn row_of(at: Int, objection: AnyObjection) -> DocketRow {
     owner: vessel.owner.name,
     recorded: vessel.share,
     asked: match objection {
-      :share(it) => it.plea.share
+      :correction(it) => it.plea.share
       :transfer(it) => vessel.share + it.amount
     },
     status: objection.status(),

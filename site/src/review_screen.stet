@@ -3,43 +3,44 @@ import icons { Icon }
 import ../../src/lists { Sheet }
 import ../../src/objections
 import ../../src/transfers { Ends }
-import ./any_objection { AnyObjection, Clashes, of_both_kinds }
+import ./any_objection { AnyObjection, Clashes, ObjectionKey, of_both_kinds }
 import ./change { MoveFact }
 import ./comparison { Comparison }
-import ./decision_forms { ShareDecision, TransferDecision }
+import ./decision_forms { Decision }
 import ./impact { Impact }
 import ./layout { Shell }
 import ./card_parts { StatusBadge }
 import ./wording
 
-view ReviewScreen(id: Text, number: Int) at "/lists/{id}/objections/{number}" in Shell {
+// Each address needs a screen of its own, and only a screen can await its queries.
+view CorrectionScreen(id: Text, number: Int) at "/lists/{id}/objections/{number}" in Shell {
   live sheet = await Server.lists.one(id)
-  live objections = await Server.objections.all(id)
+  live corrections = await Server.objections.all(id)
   live transfers = await Server.transfers.all(id, none)
+  live docket = of_both_kinds(@corrections, @transfers)
 
-  <ReviewPage sheet={@sheet} docket={of_both_kinds(@objections, @transfers)} numbers={[number]}/>
+  <ReviewPage sheet={@sheet} docket={@docket} reviewed={:correction(number)}/>
 }
 
+// The office is sent a transfer's texts only when it names that one.
 view TransferScreen(
   id: Text,
   buyer: Int,
   seller: Int,
 ) at "/lists/{id}/transfers/{buyer}/{seller}" in Shell {
   live sheet = await Server.lists.one(id)
-  live objections = await Server.objections.all(id)
+  live corrections = await Server.objections.all(id)
   live transfers = await Server.transfers.all(id, Ends { buyer, seller })
+  live docket = of_both_kinds(@corrections, @transfers)
 
-  <ReviewPage
-    sheet={@sheet}
-    docket={of_both_kinds(@objections, @transfers)}
-    numbers={[buyer, seller]}
-  />
+  <ReviewPage sheet={@sheet} docket={@docket} reviewed={:transfer(Ends { buyer, seller })}/>
 }
 
-view ReviewPage(sheet: Sheet, docket: List<AnyObjection>, numbers: List<Int>) {
-  live others = docket.filter(it => it.numbers() != numbers)
+view ReviewPage(sheet: Sheet, docket: List<AnyObjection>, reviewed: ObjectionKey) {
+  live others = docket.filter(it => it.key() != reviewed)
   live waiting = @others.filter(it => it.status() == :waiting)
-  live following = @waiting.first_where(it => it.numbers() > numbers) else @waiting.first()
+  live following =
+    @waiting.first_where(it => it.numbers() > reviewed.numbers()) else @waiting.first()
 
   <title>"An objection to {sheet.terms.title()}"</title>
   <nav class="row">
@@ -55,12 +56,15 @@ view ReviewPage(sheet: Sheet, docket: List<AnyObjection>, numbers: List<Int>) {
   </nav>
   if not sheet.may_manage {
     <p class="empty">"Only the office reviews objections."</p>
-  } else if docket.first_where(it => it.numbers() == numbers) is some(objection) {
+  } else if docket.first_where(it => it.key() == reviewed) is some(objection) {
     <Review sheet={sheet} objection={objection} others={@others}/>
-  } else if numbers.size == 1 {
-    <p class="empty">"There's no objection about this vessel. Its owner may have withdrawn it."</p>
   } else {
-    <p class="empty">"There's no such transfer. Its buyer may have withdrawn it."</p>
+    <p class="empty">
+      match reviewed {
+        :correction(_) => "There's no objection about this vessel. Its owner may have withdrawn it."
+        :transfer(_) => "There's no such transfer. Its buyer may have withdrawn it."
+      }
+    </p>
   }
 }
 
@@ -73,15 +77,10 @@ view Review(sheet: Sheet, objection: AnyObjection, others: List<AnyObjection>) {
     else => none
   }
 
-  <h1>"Objection from {objection.vessels()[0].owner.name}"</h1>
-  match objection {
-    :share(it) => <ShareDecision objection={it}>
-      <Findings objection={objection} others={others} moves={@moves}/>
-    </ShareDecision>
-    :transfer(it) => <TransferDecision transfer={it}>
-      <Findings objection={objection} others={others} moves={@moves}/>
-    </TransferDecision>
-  }
+  <h1>"Objection from {objection.objector().owner.name}"</h1>
+  <Decision objection={objection}>
+    <Findings objection={objection} others={others} moves={@moves}/>
+  </Decision>
   <section class="stack preview">
     <hgroup>
       <h2>"What it does to everyone"</h2>
@@ -138,7 +137,7 @@ view OwnEffects(objection: AnyObjection, moves: Comparison) {
     own = moves.owner(owner_id)
     <div class="estimate stack">
       <strong>
-        "What upholding it does for {if objection is :share(_) { "its owner" } else { own.owner.name }}"
+        "What upholding it does for {if objection is :correction(_) { "its owner" } else { own.owner.name }}"
       </strong>
       <dl class="facts">
         for it in own.vessels if @numbers.has(it.vessel.number) key it.vessel.number {
@@ -156,19 +155,18 @@ view Related(objections: List<AnyObjection>) {
     <ul class="list">
       for objection in objections key objection.id() {
         <li>
-          <a href={objection.review_link()}>
-            match objection {
-              :share(
-                it
-              ) => "A share of {wording.share(it.plea.share)} for {wording.vessel(it.vessel)}"
-              :transfer(
-                it
-              ) => "{wording.share(it.amount)} from {wording.vessel(it.seller)} to {wording.vessel(it.buyer)}"
-            }
-          </a>
+          <a href={objection.review_link()}>{request_of(objection)}</a>
           <span class="end"><StatusBadge status={objection.status()}/></span>
         </li>
       }
     </ul>
   </div>
+}
+
+fn request_of(objection: AnyObjection) -> Text {
+  match objection {
+    :correction(it) => "A share of {wording.share(it.plea.share)} for {wording.vessel(it.vessel)}"
+    :transfer(it) =>
+      "{wording.share(it.amount)} from {wording.vessel(it.seller)} to {wording.vessel(it.buyer)}"
+  }
 }
