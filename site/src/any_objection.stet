@@ -5,6 +5,7 @@ import ../../src/lists { Sheet }
 import ../../src/objections { CorrectionObjection }
 import ../../src/transfers { Ends, TransferObjection }
 import ./card_parts { Status }
+import ./comparison { provisional_figures }
 import ./correction_card { status_of_correction }
 import ./transfer_card { moved_by, status_of_transfer }
 
@@ -111,7 +112,7 @@ pub type Outcome = figures(Allocation) | clashes(List<Clash>)
 
 // What the provisional list would come to with these upheld, and no others.
 pub fn outcome(sheet: Sheet, objections: [AnyObjection]) -> Outcome {
-  provisional = sheet.before_objections else sheet.figures
+  provisional = provisional_figures(sheet)
   (corrections, transfers) = (corrections_in(objections), transfers_in(objections))
   clashes = fleet.clashes(provisional.vessels(), corrections, transfers)
   if not clashes.is_empty() { return :clashes(clashes) }

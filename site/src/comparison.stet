@@ -2,6 +2,7 @@
 import ../../share/allocation { Allocation }
 import ../../share/fleet { Owner, Share, Vessel }
 import ../../share/terms { Terms }
+import ../../src/lists { Sheet }
 
 pub data Move { before: Int, after: Int }
 
@@ -19,6 +20,11 @@ pub data OwnerMove {
 }
 
 pub data Comparison { owners: List<OwnerMove>, unassigned: Move }
+
+// What objections are measured against, even once a list's own figures are the final ones.
+pub fn provisional_figures(sheet: Sheet) -> read Allocation {
+  sheet.before_objections else sheet.figures
+}
 
 // An objection only changes shares, so both have their owners and their vessels in the same order.
 pub fn compare(before: Allocation, after: Allocation) -> Comparison {

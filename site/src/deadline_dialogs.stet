@@ -5,9 +5,9 @@ import time
 import widgets/dialog
 import widgets/toasts
 import ../../src/lists { Sheet, Version }
-import ../../src/owners
 import ../../src/publishing
 import ./layout { DialogButtons, Field }
+import ./unrepresented { OwnersWhoCannotObject }
 import ./wording { kg }
 
 pub view PublishDialog(sheet: Sheet, seen: Seen<Version>, on.close) {
@@ -26,29 +26,11 @@ pub view PublishDialog(sheet: Sheet, seen: Seen<Version>, on.close) {
         "This gives {kg(sheet.terms.allowed_catch - sheet.figures.unassigned)} to {@vessel_count}. "
         "From then on, only an upheld objection can change a figure."
       </p>
-      <Unrepresented sheet={sheet}/>
+      <OwnersWhoCannotObject sheet={sheet}/>
       <DeadlineField suggested={@suggested}/>
       <DialogButtons accept="Publish" on.cancel={on.close()}/>
     </form>
   </dialog.Dialog>
-}
-
-view Unrepresented(sheet: Sheet) {
-  live register = Server.owners.all()
-  live on_list = Set.of(sheet.figures.holdings.map(holding => holding.owner.id))
-  live count = (@register else []).count(owner => {
-    @on_list.has(owner.id) and owner.representatives.all(contact => contact.is_disabled)
-  })
-
-  if @count > 0 {
-    <p class="alert warning">
-      <span>
-        "Nobody can object for {@count.with_noun("owner", "owners")} on this list until you "
-        <a href="/owners">"name a representative"</a>
-        "."
-      </span>
-    </p>
-  }
 }
 
 pub view ExtendDialog(list_id: Text, deadline: Moment, on.close) {

@@ -1,14 +1,13 @@
 // An objection beside the form that decides it.
 import calls
 import widgets/dialog
-import ../../share/fleet { Owner }
 import ../../src/deciding
 import ../../src/objections { CorrectionObjection }
-import ../../src/owners
 import ../../src/transfers { TransferObjection }
 import ./any_objection { AnyObjection }
 import ./correction_card { CorrectionCard }
 import ./transfer_card { TransferCard }
+import ./unrepresented { UnreachedSeller }
 
 // What's between this view's tags goes above the form.
 pub view Decision(objection: AnyObjection, children: view()) {
@@ -50,7 +49,7 @@ view TransferDecision(transfer: TransferObjection, children: view()) {
   <Columns objection={@objection} parties="the buyer or the seller">
     view card() {
       <TransferCard transfer={transfer}>
-        if transfer.is_live { <Unrepresented owner={transfer.seller.owner}/> }
+        if transfer.is_live { <UnreachedSeller owner={transfer.seller.owner}/> }
         if @objection.may_reopen() {
           <ReopenButton
             detail="Its reasons will be deleted, and it will be waiting again. A seller who hasn't answered gets another seven days."
@@ -121,24 +120,4 @@ view ReopenButton(detail: Str, on.reopen) {
   }
 
   <div class="row"><button on.click={reopen()}>"Reopen"</button></div>
-}
-
-// Someone who is still only invited may never have had the mail, as when the address was mistyped.
-view Unrepresented(owner: Owner) {
-  live register = Server.owners.all()
-  live record = (@register else []).first_where(it => it.id == owner.id)
-
-  if @record is some(it)
-      and it.representatives.all(contact => contact.is_disabled or contact.is_invited) {
-    <p class="alert warning unrepresented">
-      <span>
-        "Nobody acts for {owner.name}, so write to them about this, or "
-        <a href="/owners">"name a representative"</a>
-        "."
-        for contact in it.representatives if contact.is_invited {
-          " The invitation to {contact.email} hasn't been accepted."
-        }
-      </span>
-    </p>
-  }
 }

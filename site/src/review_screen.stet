@@ -5,7 +5,7 @@ import ../../src/objections
 import ../../src/transfers { Ends }
 import ./any_objection { AnyObjection, Clashes, ObjectionKey, of_both_kinds }
 import ./change { MoveFact }
-import ./comparison { Comparison }
+import ./comparison { Comparison, provisional_figures }
 import ./decision_forms { Decision }
 import ./impact { Impact }
 import ./layout { Shell }
@@ -104,9 +104,7 @@ view Review(sheet: Sheet, objection: AnyObjection, others: List<AnyObjection>) {
       </Clashes>
       :figures(figures) => {
         <Impact
-          comparison={
-            @moves else comparison.compare(sheet.before_objections else sheet.figures, figures)
-          }
+          comparison={@moves else comparison.compare(provisional_figures(sheet), figures)}
           labels={
             if @moves is none {
               ("Provisional", "With them all")

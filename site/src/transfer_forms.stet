@@ -8,6 +8,7 @@ import ../../share/fleet { Amount, Owner, Transfer, Vessel }
 import ../../src/lists { Sheet }
 import ../../src/objections { Statement }
 import ../../src/transfers { TransferObjection }
+import ./comparison { provisional_figures }
 import ./estimate { Estimate }
 import ./layout { DialogButtons, Field, LongTextDialog }
 import ./transfer_card { transfer_name }
@@ -110,7 +111,7 @@ pub view TransferEstimate(
   amount: Amount,
   owner: Owner,
 ) {
-  live provisional = sheet.before_objections else sheet.figures
+  live provisional = provisional_figures(sheet)
   live transfer = Transfer { buyer: buyer.number, seller: seller.number, amount }
 
   <Estimate
