@@ -132,15 +132,23 @@ pub fn statement(db: State, user: User, stored: Private<Statement>) -> read Stat
   stored.read(private_rows.read_as(stored.owner))
 }
 
-// A vessel that `user` may object about, on a list that's still provisional. Nothing here looks at
-// the objections, so a refusal doesn't tell a stranger whether there is one.
-pub fn own_vessel(db: State, user: User, list_id: Str, number: Int) -> state.Vessel {
+// Returns none unless `user` acts for this vessel's owner, and fails unless its list is still
+// provisional. Nothing here looks at the objections, so a refusal doesn't tell whether there is one.
+fn own_vessel(db: State, user: User, list_id: Str, number: Int) -> state.Vessel? {
   _ = deadline_of(list(db, user, list_id))
-  if db.vessels.get((list_id, number)) is some(vessel) and represents(db, user, vessel.owner_id) {
-    return vessel
-  }
+  vessel = try db.vessels.get((list_id, number))
+  if represents(db, user, vessel.owner_id) { vessel } else { none }
+}
 
-  fail calls.forbidden("Only someone who acts for a vessel's owner can object about its share.")
+pub fn vessel_to_object_for(db: State, user: User, list_id: Str, number: Int) -> state.Vessel {
+  own_vessel(db, user, list_id, number) else fail calls.forbidden(
+    "Only someone who acts for a vessel's owner can object about its share."
+  )
+}
+
+pub fn vessel_to_answer_for(db: State, user: User, list_id: Str, number: Int) -> state.Vessel {
+  own_vessel(db, user, list_id, number)
+    else fail calls.forbidden("Only someone who acts for the seller can answer a transfer.")
 }
 
 pub const withdrawn_objection = "That objection has been withdrawn."
@@ -222,7 +230,7 @@ pub fn transfers(db: State, user: User, list_id: Str) -> List<(TransferKey, Tran
     every seller: VesselNumber {
       if db.transfers.row((list_id, buyer, seller)) is not none
           and may_know_transfer(db, user, (list_id, buyer, seller)) {
-        any (key, _) in result { key.1 == buyer and key.2 == seller }
+        any (key, _) in result { key == (list_id, buyer, seller) }
       }
     }
   }
@@ -241,30 +249,23 @@ pub fn transfers(db: State, user: User, list_id: Str) -> List<(TransferKey, Tran
 }
 
 pub spec fn may_know_transfer(db: State, user: User, key: TransferKey) -> Bool {
-  may_know(db, user, (key.0, key.1)) or may_know(db, user, (key.0, key.2))
+  (list_id, buyer, seller) = key
+  may_know(db, user, (list_id, buyer)) or may_know(db, user, (list_id, seller))
 }
 
 // Whether `user` acts for the buyer or the seller.
 pub fn is_party(db: State, user: User, key: TransferKey) -> Bool {
-  acts_for(db, user, (key.0, key.1)) or acts_for(db, user, (key.0, key.2))
-}
-
-// A vessel that `user` may answer for, on a list that's still provisional. As with `own_vessel`, a
-// refusal doesn't tell whether there's a transfer.
-pub fn vessel_to_answer_for(db: State, user: User, list_id: Str, number: Int) -> state.Vessel {
-  _ = deadline_of(list(db, user, list_id))
-  if db.vessels.get((list_id, number)) is some(vessel) and represents(db, user, vessel.owner_id) {
-    return vessel
-  }
-
-  fail calls.forbidden("Only someone who acts for the seller can answer a transfer.")
+  (list_id, buyer, seller) = key
+  acts_for(db, user, (list_id, buyer)) or acts_for(db, user, (list_id, seller))
 }
 
 // The buyer and the seller of a transfer that has been lodged.
 pub fn vessels_of(db: State, key: TransferKey) -> (state.Vessel, state.Vessel) {
-  buyer = db.vessels.get((key.0, key.1)) else panic("a published list keeps its vessels")
-  seller = db.vessels.get((key.0, key.2)) else panic("a published list keeps its vessels")
-  (buyer, seller)
+  (list_id, buyer, seller) = key
+  (
+    db.vessels.get((list_id, buyer)) else panic("a published list keeps its vessels"),
+    db.vessels.get((list_id, seller)) else panic("a published list keeps its vessels"),
+  )
 }
 
 fn has_part_in_transfer(db: State, user_id: Str, key: TransferKey, transfer: Transfer) -> Bool {

@@ -96,11 +96,14 @@ pub fn texts_are_their_owners(before: State, after: State) -> Bool {
 }
 
 pub fn transfer_texts_are_their_sides(before: State, after: State) -> Bool {
-  are_kept_for(after, before.transfer_grounds, after.transfer_grounds, key => key.1)
-    and are_kept_for(after, before.buyer_replies, after.buyer_replies, key => key.1)
-    and are_kept_for(after, before.answers, after.answers, key => key.2)
-    and are_kept_for(after, before.seller_replies, after.seller_replies, key => key.2)
+  are_kept_for(after, before.transfer_grounds, after.transfer_grounds, buyer_of)
+    and are_kept_for(after, before.buyer_replies, after.buyer_replies, buyer_of)
+    and are_kept_for(after, before.answers, after.answers, seller_of)
+    and are_kept_for(after, before.seller_replies, after.seller_replies, seller_of)
 }
+
+fn buyer_of(key: TransferKey) -> VesselKey { (key.0, key.1) }
+fn seller_of(key: TransferKey) -> VesselKey { (key.0, key.2) }
 
 type TransferTexts = store.Table<TransferKey, Private<Statement>>
 
@@ -108,9 +111,9 @@ fn are_kept_for(
   db: State,
   earlier: TransferTexts,
   later: TransferTexts,
-  side: fn(TransferKey) -> Int,
+  side: fn(TransferKey) -> VesselKey,
 ) -> Bool {
-  later.all_changes(earlier, (key, _, text) => is_kept_for(db, text, (key.0, side(key))))
+  later.all_changes(earlier, (key, _, text) => is_kept_for(db, text, side(key)))
 }
 
 fn is_kept_for(db: State, text: Private<Statement>?, key: VesselKey) -> Bool {

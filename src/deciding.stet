@@ -80,7 +80,7 @@ export query ended_waits(officer: Staff, db: State, now: Now, list_id: Text) -> 
     saved.decision is none and transfers.wait_ends(saved, buyer, seller) is some(end) and now >= end
   })
 
-  ended.map(((key, _)) => Ends { buyer: key.1, seller: key.2 })
+  ended.map(((key, _)) => transfers.ends_of(key))
 }
 
 // This looks at no other objection. Whether those that are upheld fit together is only asked of the

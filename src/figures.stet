@@ -95,14 +95,14 @@ fn upheld_transfers(db: State, list_id: Str) -> List<Transfer> {
   claim if succeeds { identical(result, audit.upheld_transfers(db, list_id)) }
 
   rows = db.transfers.all().under(list_id).to_list()
-  if rows.first_where(((_, it)) => it.decision is none) is some((key, _)) {
+  if rows.first_where(((_, it)) => it.decision is none) is some(((_, buyer, seller), _)) {
     fail calls.invalid(
-      "The transfer from vessel {key.2} to vessel {key.1} is still waiting for a decision."
+      "The transfer from vessel {seller} to vessel {buyer} is still waiting for a decision."
     )
   }
 
   upheld = rows.filter(((_, it)) => it.decision?.verdict == :upheld)
-  upheld.map(((key, it)) => Transfer { buyer: key.1, seller: key.2, amount: it.amount })
+  upheld.map((((_, buyer, seller), it)) => Transfer { buyer, seller, amount: it.amount })
 }
 
 fn upheld_corrections(db: State, list_id: Str) -> List<Correction> {

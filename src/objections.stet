@@ -80,7 +80,7 @@ export mutation lodge(
   number: VesselNumber,
   plea: Plea,
 ) {
-  vessel = access.own_vessel(db, user, list_id, number)
+  vessel = access.vessel_to_object_for(db, user, list_id, number)
   check_in_time(db, user, tx, list_id)
   key: VesselKey = (list_id, number)
   if db.objections.has(key) {
@@ -105,7 +105,7 @@ export mutation amend(
   number: VesselNumber,
   typed: Edit<Plea>,
 ) -> Plea {
-  vessel = access.own_vessel(db, user, list_id, number)
+  vessel = access.vessel_to_object_for(db, user, list_id, number)
   check_in_time(db, user, tx, list_id)
   key: VesselKey = (list_id, number)
   var saved = undecided(db, key)
@@ -121,7 +121,7 @@ export mutation amend(
 // This is allowed after the deadline too, since it can only leave the provisional share standing.
 export mutation withdraw(user: User, edit db: State, seen: Seen<CorrectionObjection>) {
   key: VesselKey = (seen.value.list_id, seen.value.vessel.number)
-  _ = access.own_vessel(db, user, key.0, key.1)
+  _ = access.vessel_to_object_for(db, user, key.0, key.1)
   seen.check_unchanged(shown(db, user, key, undecided(db, key)))
   db.objections.remove(key)
   db.grounds.remove(key)

@@ -63,15 +63,17 @@ fn set<K: store.SavedKey, V: Copy + Owned>(edit table: store.Table<K, V>, key: K
 fn is_outsider(db: State, user: User, secret: Secret) -> Bool {
   user.role < Role.officer.rank() and match secret {
     :correction(key, _, _) => not acts_for(db, user, key)
-    :transfer(key, _, _, _) =>
-      not (acts_for(db, user, (key.0, key.1)) or acts_for(db, user, (key.0, key.2)))
+    :transfer((list_id, buyer, seller), _, _, _) =>
+      not (acts_for(db, user, (list_id, buyer)) or acts_for(db, user, (list_id, seller)))
     :buyers_texts(key, texts) => {
+      (list_id, buyer, _) = key
       saved = Texts { own: db.transfer_grounds.get(key), reply: db.buyer_replies.get(key) }
-      is_other_side(db, user, (key.0, key.1), saved, texts)
+      is_other_side(db, user, (list_id, buyer), saved, texts)
     }
     :sellers_texts(key, texts) => {
+      (list_id, _, seller) = key
       saved = Texts { own: db.answers.get(key), reply: db.seller_replies.get(key) }
-      is_other_side(db, user, (key.0, key.2), saved, texts)
+      is_other_side(db, user, (list_id, seller), saved, texts)
     }
   }
 }

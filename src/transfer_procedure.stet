@@ -1,11 +1,16 @@
 // How a transfer's rows may change. `State.rules` makes these tests after every change.
 import server/saved_state { Tx }
+import ../share/stage { Stage }
 import ./roles { Role }
-import ./state { State, Transfer, TransferKey }
+import ./state { State, Transfer, TransferKey, Vessel }
 
-fn acts_for(db: State, tx: Tx, list_id: Str, number: Int) -> Bool {
-  db.vessels.get((list_id, number)) is some(vessel)
-    and db.representatives.has((tx.user_id, vessel.owner_id))
+// These read a key for themselves, so that a slip in access.stet can't change the rules as well.
+fn stage_of(db: State, key: TransferKey) -> Stage? { db.lists.get(key.0)?.stage }
+fn buyer_of(db: State, key: TransferKey) -> Vessel? { db.vessels.get((key.0, key.1)) }
+fn seller_of(db: State, key: TransferKey) -> Vessel? { db.vessels.get((key.0, key.2)) }
+
+fn acts_for(db: State, tx: Tx, side: Vessel?) -> Bool {
+  side is some(vessel) and db.representatives.has((tx.user_id, vessel.owner_id))
 }
 
 // ## The buyer
@@ -22,8 +27,8 @@ pub fn has_rightful_pleas(before: State, after: State, tx: Tx) -> Bool {
 
 // Whether this change may lodge, reword or withdraw a transfer.
 fn may_plead(before: State, tx: Tx, key: TransferKey, is_withdrawal: Bool) -> Bool {
-  acts_for(before, tx, key.0, key.1)
-    and before.lists.get(key.0)?.stage is some(:provisional(deadline))
+  acts_for(before, tx, buyer_of(before, key))
+    and stage_of(before, key) is some(:provisional(deadline))
     and (is_withdrawal or tx.now < deadline)
     and before.transfers.get(key)?.decision is none
 }
@@ -38,9 +43,10 @@ pub fn keeps_amount_and_date(before: State, after: State, tx: Tx) -> Bool {
 }
 
 fn fits_records(db: State, key: TransferKey, transfer: Transfer) -> Bool {
-  key.1 != key.2
-    and db.vessels.get((key.0, key.1)) is some(buyer)
-    and db.vessels.get((key.0, key.2)) is some(seller)
+  (_, buyer_number, seller_number) = key
+  buyer_number != seller_number
+    and buyer_of(db, key) is some(buyer)
+    and seller_of(db, key) is some(seller)
     and transfer.amount <= seller.share
     and buyer.share + transfer.amount <= 1_000_000
 }
@@ -60,9 +66,9 @@ pub fn has_rightful_answers(before: State, after: State, tx: Tx) -> Bool {
 }
 
 fn may_answer(before: State, tx: Tx, key: TransferKey) -> Bool {
-  acts_for(before, tx, key.0, key.2)
+  acts_for(before, tx, seller_of(before, key))
     and not is_within_one_owner(before, key)
-    and before.lists.get(key.0)?.stage is some(:provisional(_))
+    and stage_of(before, key) is some(:provisional(_))
     and before.transfers.get(key) is some(transfer)
     and transfer.decision is none
 }
@@ -84,8 +90,7 @@ fn has_been_heard(transfer: Transfer, now: Moment) -> Bool {
 }
 
 fn is_within_one_owner(db: State, key: TransferKey) -> Bool {
-  db.vessels.get((key.0, key.1)) is some(buyer)
-    and db.vessels.get((key.0, key.2))?.owner_id == buyer.owner_id
+  buyer_of(db, key) is some(buyer) and seller_of(db, key)?.owner_id == buyer.owner_id
 }
 
 // ## Decisions
@@ -104,12 +109,12 @@ pub fn has_impartial_decisions(before: State, after: State, tx: Tx) -> Bool {
 // Whether this change may decide a transfer, or take its decision back.
 fn may_decide(before: State, tx: Tx, key: TransferKey) -> Bool {
   tx.role >= Role.officer.rank()
-    and before.lists.get(key.0)?.stage is some(:provisional(_))
+    and stage_of(before, key) is some(:provisional(_))
     and before.transfers.get(key) is some(transfer)
     and not transfer.authors.has(tx.user_id)
     and not (transfer.answer is some(answer) and answer.authors.has(tx.user_id))
-    and not acts_for(before, tx, key.0, key.1)
-    and not acts_for(before, tx, key.0, key.2)
+    and not acts_for(before, tx, buyer_of(before, key))
+    and not acts_for(before, tx, seller_of(before, key))
 }
 
 // The seller's seven days start again at `reopened_at`, so that's set by a reopening and nothing

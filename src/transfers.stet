@@ -50,13 +50,18 @@ pub fn key_of(seen: TransferObjection) -> TransferKey {
 
 pub data Ends { buyer: Int, seller: Int }
 
+pub fn ends_of(key: TransferKey) -> Ends {
+  (_, buyer, seller) = key
+  Ends { buyer, seller }
+}
+
 // A member gets the transfers in which their owners buy or sell. An officer gets them all, with the
 // texts only of the one that's `reviewed`, since one owner could write more than a reply can hold.
 export query all(user: User, db: State, list_id: Text, reviewed: Ends?) -> List<TransferObjection> {
   _ = access.list(db, user, list_id)
   access.transfers(db, user, list_id).map(((key, saved)) => {
     whole = shown(db, user, key, saved)
-    is_reviewed = reviewed == Ends { buyer: key.1, seller: key.2 }
+    is_reviewed = reviewed == ends_of(key)
     if is_reviewed or access.is_party(db, user, key) { whole } else { without_texts(whole) }
   })
 }
@@ -67,12 +72,13 @@ fn without_texts(transfer: TransferObjection) -> TransferObjection {
 }
 
 pub fn shown(db: State, user: User, key: TransferKey, saved: state.Transfer) -> TransferObjection {
+  (list_id, buyer_number, seller_number) = key
   (buyer, seller) = access.vessels_of(db, key)
   lodged_by = saved.authors.first() else ""
   TransferObjection {
-    list_id: key.0,
-    buyer: figures.published_vessel(db, (key.0, key.1), buyer),
-    seller: figures.published_vessel(db, (key.0, key.2), seller),
+    list_id,
+    buyer: figures.published_vessel(db, (list_id, buyer_number), buyer),
+    seller: figures.published_vessel(db, (list_id, seller_number), seller),
     amount: saved.amount,
     grounds: writing(db, user, db.transfer_grounds.get(key), lodged_by, saved.lodged_at),
     stance: saved.answer?.stance,
@@ -90,7 +96,7 @@ pub fn shown(db: State, user: User, key: TransferKey, saved: state.Transfer) -> 
       at: it.at,
     }),
     reopened_at: saved.reopened_at,
-    is_live: db.lists.get(key.0)?.stage is some(:provisional(_)),
+    is_live: db.lists.get(list_id)?.stage is some(:provisional(_)),
     may_decide: access.may_decide_transfer(db, user, key, saved),
   }
 }
@@ -121,7 +127,7 @@ export mutation lodge(
   transfer: Transfer,
   grounds: Statement,
 ) {
-  buyer = access.own_vessel(db, user, list_id, transfer.buyer)
+  buyer = access.vessel_to_object_for(db, user, list_id, transfer.buyer)
   objections.check_in_time(db, user, tx, list_id)
   seller = db.vessels.get((list_id, transfer.seller))
     else fail calls.invalid("There's no vessel {transfer.seller} on this list.")
@@ -153,7 +159,7 @@ export mutation amend(
   seller: VesselNumber,
   typed: Edit<Statement>,
 ) -> Statement {
-  vessel = access.own_vessel(db, user, list_id, buyer)
+  vessel = access.vessel_to_object_for(db, user, list_id, buyer)
   objections.check_in_time(db, user, tx, list_id)
   key: TransferKey = (list_id, buyer, seller)
   var saved = undecided(db, key)
@@ -168,15 +174,15 @@ export mutation amend(
 
 // As with any objection, this is allowed after the deadline too.
 export mutation withdraw(user: User, edit db: State, edit tx: Tx, seen: Seen<TransferObjection>) {
-  key = key_of(seen.value)
-  _ = access.own_vessel(db, user, key.0, key.1)
+  (key, list_id) = (key_of(seen.value), seen.value.list_id)
+  _ = access.vessel_to_object_for(db, user, list_id, seen.value.buyer.number)
   seen.check_unchanged(shown(db, user, key, undecided(db, key)))
   db.transfers.remove(key)
   db.transfer_grounds.remove(key)
   db.answers.remove(key)
   (buyer, seller) = access.vessels_of(db, key)
   news = "The transfer {route(buyer, seller)} has been withdrawn."
-  notices.to_owners(db, edit tx, key.0, [seller.owner_id], "a transfer has been withdrawn", news)
+  notices.to_owners(db, edit tx, list_id, [seller.owner_id], "a transfer has been withdrawn", news)
 }
 
 // ## The seller
@@ -191,7 +197,7 @@ export mutation answer(
   reasons: Statement,
 ) {
   key = key_of(seen.value)
-  seller = access.vessel_to_answer_for(db, user, key.0, key.2)
+  seller = access.vessel_to_answer_for(db, user, seen.value.list_id, seen.value.seller.number)
   saved = undecided(db, key)
   current = shown(db, user, key, saved)
   if current.wait_ends is none {
