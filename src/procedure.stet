@@ -63,6 +63,14 @@ pub fn promotes_no_representative(after: State, tx: Tx) -> Bool {
   })
 }
 
+// Who may decide goes by whom an officer acts for, which would mean nothing if they could end that
+// by themselves. An owner who leaves the register has no vessel, and so no objection.
+pub fn keeps_own_ties(before: State, after: State, tx: Tx) -> Bool {
+  after.representatives.all_changes(before.representatives, (key, _, later) => {
+    later is not none or key.0 != tx.user_id or not after.owners.has(key.1)
+  })
+}
+
 // ## Corrections, which `State.objections` holds
 
 pub fn has_rightful_pleas(before: State, after: State, tx: Tx) -> Bool {
@@ -128,14 +136,6 @@ pub fn signs_decisions(before: State, after: State, tx: Tx) -> Bool {
     later?.decision is not some(decision)
       or earlier?.decision == decision
       or (decision.by == tx.user_id and decision.at == tx.now)
-  })
-}
-
-// `may_decide` also goes by whom an officer acts for, which would mean nothing if they could end
-// that by themselves. An owner who leaves the register has no vessel, and so no objection.
-pub fn keeps_own_ties(before: State, after: State, tx: Tx) -> Bool {
-  after.representatives.all_changes(before.representatives, (key, _, later) => {
-    later is not none or key.0 != tx.user_id or not after.owners.has(key.1)
   })
 }
 

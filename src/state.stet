@@ -113,7 +113,7 @@ pub type Statement = Text
     "Give the reasons, in up to 4,000 characters."
 
 pub type State {
-  // By user id. Show these to others, and not email addresses.
+  // By user id. Other members are shown these, and never an email address.
   pub names: store.Table<Text, UserName> = store.Table(),
   pub lists: store.Table<Text, QuotaList, store.InMemory, ListIndexes> = store.Table(),  // by id
   pub owners: store.Table<Text, Owner, store.InMemory, OwnerIndexes> = store.Table(),    // by id
@@ -183,147 +183,22 @@ pub State is saved_state.Stored {
     } = after
 
     is_office = tx.role >= Role.officer.rank()
-
     only_own_name = names.all_changes(before.names, (member_id, _, _) => member_id == tx.user_id)
     tx.guard_rule("only the office can set someone else's name", only_own_name or is_office)
 
+    // One `proved require` has to stay in this function. That's what passes those of the groups
+    // below on to each mutation, where they can be proved.
     kept_records = tx.keeps_rule(
       "only the office keeps the records",
       is_office or procedure.has_same_records(before, after),
     )
     proved require kept_records
 
-    kept_roles = tx.keeps_rule(
-      "nobody in the office is named to act for an owner",
-      procedure.names_no_officer(before, after, tx),
-    )
-    proved require kept_roles
-
-    // This is only guarded, since a proof doesn't know that a change starts with no new roles.
-    tx.guard_rule(
-      "nobody who acts for an owner is given a role in the office",
-      procedure.promotes_no_representative(after, tx),
-    )
-
-    kept_order = tx.keeps_rule(
-      "a list only moves forward, and owners get the time that they were promised",
-      procedure.moves_in_order(before, after, tx.now),
-    )
-    proved require kept_order
-
-    kept_published = tx.keeps_rule(
-      "what has been published never changes",
-      procedure.keeps_published(before, after),
-    )
-    proved require kept_published
-
-    kept_pleas = tx.keeps_rule(
-      "only a vessel's owner objects about it, and only in time",
-      procedure.has_rightful_pleas(before, after, tx),
-    )
-    proved require kept_pleas
-
-    kept_authors = tx.keeps_rule(
-      "whoever writes an objection is recorded as an author of it",
-      procedure.records_authors(before, after, tx),
-    )
-    proved require kept_authors
-
-    kept_decisions = tx.keeps_rule(
-      "only an officer with no part in an objection decides it",
-      procedure.has_impartial_decisions(before, after, tx),
-    )
-    proved require kept_decisions
-
-    kept_signatures = tx.keeps_rule(
-      "a decision records who made it, and when",
-      procedure.signs_decisions(before, after, tx),
-    )
-    proved require kept_signatures
-
-    kept_deletions = tx.keeps_rule(
-      "a text is deleted with its objection or its decision",
-      procedure.deletes_ended_texts(before, after),
-    )
-    proved require kept_deletions
-
-    kept_ties = tx.keeps_rule(
-      "nobody takes themselves off an owner",
-      procedure.keeps_own_ties(before, after, tx),
-    )
-    proved require kept_ties
-
-    kept_transfers = tx.keeps_rule(
-      "only the buyer's owner asks for a transfer, and only in time",
-      transfer_procedure.has_rightful_pleas(before, after, tx),
-    )
-    proved require kept_transfers
-
-    kept_amounts = tx.keeps_rule(
-      "a transfer fits the recorded shares, and keeps its amount and its date",
-      transfer_procedure.keeps_amount_and_date(before, after, tx),
-    )
-    proved require kept_amounts
-
-    kept_answers = tx.keeps_rule(
-      "only the seller's owner answers a transfer, and only while it's waiting",
-      transfer_procedure.has_rightful_answers(before, after, tx),
-    )
-    proved require kept_answers
-
-    kept_transfer_authors = tx.keeps_rule(
-      "whoever writes for either side of a transfer is recorded as an author",
-      transfer_procedure.records_authors(before, after, tx),
-    )
-    proved require kept_transfer_authors
-
-    kept_transfer_decisions = tx.keeps_rule(
-      "only an officer with no part on either side decides a transfer",
-      transfer_procedure.has_impartial_decisions(before, after, tx),
-    )
-    proved require kept_transfer_decisions
-
-    kept_transfer_signatures = tx.keeps_rule(
-      "a transfer records who decided it and when, and when it was reopened",
-      transfer_procedure.signs_decisions(before, after, tx),
-    )
-    proved require kept_transfer_signatures
-
-    kept_hearings = tx.keeps_rule(
-      "no transfer is upheld before its seller has answered, or had seven days to",
-      transfer_procedure.hears_sellers(before, after, tx.now),
-    )
-    proved require kept_hearings
-
-    kept_transfer_deletions = tx.keeps_rule(
-      "a transfer's texts are deleted with it or its decision",
-      transfer_procedure.deletes_ended_texts(before, after),
-    )
-    proved require kept_transfer_deletions
-
-    kept_provisionals = tx.keeps_rule(
-      "provisional figures divide the catch among the recorded vessels",
-      audit.provisionals_follow_records(before, after),
-    )
-    proved require kept_provisionals
-
-    kept_owners = tx.keeps_rule(
-      "no provisional list is published with two owners who look alike",
-      audit.provisionals_tell_owners_apart(before, after),
-    )
-    proved require kept_owners
-
-    kept_finals = tx.keeps_rule(
-      "a final list has every objection decided, and divides the catch anew by the upheld ones",
-      audit.finals_follow_decisions(before, after),
-    )
-    proved require kept_finals
-
-    // This is only guarded, since a proof doesn't know that a saved list has each vessel once.
-    tx.guard_rule(
-      "transfers never make or destroy share",
-      audit.finals_keep_total_share(before, after),
-    )
+    role_rules(before, after, edit tx)
+    publication_rules(before, after, edit tx)
+    correction_rules(before, after, edit tx)
+    transfer_rules(before, after, edit tx)
+    figure_rules(before, after, edit tx)
   }
 
   // These hold of all the rows, so a new release tests them on the rows that it starts with.
@@ -359,4 +234,148 @@ pub State is saved_state.Stored {
     checks.guard_rule("a vessel is on a list", consistency.vessels_have_lists(before, after))
     checks.guard_rule("a vessel has an owner", consistency.vessels_have_owners(before, after))
   }
+}
+
+// ## The groups of rules
+// `keeps_rule` guards a change as it runs, and the `proved require` after it has the rule proved of
+// every change too. That takes two lines, since a `proved require` can't run code itself.
+
+fn role_rules(before: State, after: State, edit tx: saved_state.Tx) {
+  kept_roles = tx.keeps_rule(
+    "nobody in the office is named to act for an owner",
+    procedure.names_no_officer(before, after, tx),
+  )
+  proved require kept_roles
+
+  // This is only guarded, since a proof doesn't know that a change starts with no new roles.
+  tx.guard_rule(
+    "nobody who acts for an owner is given a role in the office",
+    procedure.promotes_no_representative(after, tx),
+  )
+
+  kept_ties = tx.keeps_rule(
+    "nobody takes themselves off an owner",
+    procedure.keeps_own_ties(before, after, tx),
+  )
+  proved require kept_ties
+}
+
+fn publication_rules(before: State, after: State, edit tx: saved_state.Tx) {
+  kept_order = tx.keeps_rule(
+    "a list only moves forward, and owners get the time that they were promised",
+    procedure.moves_in_order(before, after, tx.now),
+  )
+  proved require kept_order
+
+  kept_published =
+    tx.keeps_rule("what has been published never changes", procedure.keeps_published(before, after))
+  proved require kept_published
+}
+
+fn correction_rules(before: State, after: State, edit tx: saved_state.Tx) {
+  kept_pleas = tx.keeps_rule(
+    "only a vessel's owner objects about it, and only in time",
+    procedure.has_rightful_pleas(before, after, tx),
+  )
+  proved require kept_pleas
+
+  kept_authors = tx.keeps_rule(
+    "whoever writes an objection is recorded as an author of it",
+    procedure.records_authors(before, after, tx),
+  )
+  proved require kept_authors
+
+  kept_decisions = tx.keeps_rule(
+    "only an officer with no part in an objection decides it",
+    procedure.has_impartial_decisions(before, after, tx),
+  )
+  proved require kept_decisions
+
+  kept_signatures = tx.keeps_rule(
+    "a decision records who made it, and when",
+    procedure.signs_decisions(before, after, tx),
+  )
+  proved require kept_signatures
+
+  kept_deletions = tx.keeps_rule(
+    "a text is deleted with its objection or its decision",
+    procedure.deletes_ended_texts(before, after),
+  )
+  proved require kept_deletions
+}
+
+fn transfer_rules(before: State, after: State, edit tx: saved_state.Tx) {
+  kept_pleas = tx.keeps_rule(
+    "only the buyer's owner asks for a transfer, and only in time",
+    transfer_procedure.has_rightful_pleas(before, after, tx),
+  )
+  proved require kept_pleas
+
+  kept_amounts = tx.keeps_rule(
+    "a transfer fits the recorded shares, and keeps its amount and its date",
+    transfer_procedure.keeps_amount_and_date(before, after, tx),
+  )
+  proved require kept_amounts
+
+  kept_answers = tx.keeps_rule(
+    "only the seller's owner answers a transfer, and only while it's waiting",
+    transfer_procedure.has_rightful_answers(before, after, tx),
+  )
+  proved require kept_answers
+
+  kept_authors = tx.keeps_rule(
+    "whoever writes for either side of a transfer is recorded as an author",
+    transfer_procedure.records_authors(before, after, tx),
+  )
+  proved require kept_authors
+
+  kept_decisions = tx.keeps_rule(
+    "only an officer with no part on either side decides a transfer",
+    transfer_procedure.has_impartial_decisions(before, after, tx),
+  )
+  proved require kept_decisions
+
+  kept_signatures = tx.keeps_rule(
+    "a transfer records who decided it and when, and when it was reopened",
+    transfer_procedure.signs_decisions(before, after, tx),
+  )
+  proved require kept_signatures
+
+  kept_hearings = tx.keeps_rule(
+    "no transfer is upheld before its seller has answered, or had seven days to",
+    transfer_procedure.hears_sellers(before, after, tx.now),
+  )
+  proved require kept_hearings
+
+  kept_deletions = tx.keeps_rule(
+    "a transfer's texts are deleted with it or its decision",
+    transfer_procedure.deletes_ended_texts(before, after),
+  )
+  proved require kept_deletions
+}
+
+fn figure_rules(before: State, after: State, edit tx: saved_state.Tx) {
+  kept_provisionals = tx.keeps_rule(
+    "provisional figures divide the catch among the recorded vessels",
+    audit.provisionals_follow_records(before, after),
+  )
+  proved require kept_provisionals
+
+  kept_owners = tx.keeps_rule(
+    "no provisional list is published with two owners who look alike",
+    audit.provisionals_tell_owners_apart(before, after),
+  )
+  proved require kept_owners
+
+  kept_finals = tx.keeps_rule(
+    "a final list has every objection decided, and divides the catch anew by the upheld ones",
+    audit.finals_follow_decisions(before, after),
+  )
+  proved require kept_finals
+
+  // This is only guarded, since a proof doesn't know that a saved list has each vessel once.
+  tx.guard_rule(
+    "transfers never make or destroy share",
+    audit.finals_keep_total_share(before, after),
+  )
 }
