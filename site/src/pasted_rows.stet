@@ -13,29 +13,31 @@ pub data Pasted { entries: List<Entry> = [], problems: List<Text> = [] }
 pub fn read(text: Str) -> Pasted {
   lines = text.replace("\r", "\n").lines().filter(line => not line.is_empty())
   separator = separator_in(lines)
-  var pasted = Pasted {}, numbers = Set<Int>(), width = 4
-  for i, line in lines {
-    entry = {
-      cells = read_cells(line, separator, width)
-      is_heading = i == 0 and are_headings(cells)
-      if is_heading { width = cells.size }
-      if is_heading or is_remainder(cells) or cells.all(cell => cell.is_empty()) { continue }
-      read_row(cells, width)
-    } catch problem {
-      advice = if i == 0 { " {headings_advice()}" } else { "" }
-      pasted.problems.push("Row {i + 1}: {problem.reason}{advice}")
+  (first_vessel, width) = match width_of_headings(lines, separator) {
+    some(named) => (1, named)
+    none => (0, columns_read)
+  }
+
+  var pasted = Pasted {}, numbers = Set<Int>()
+  for i in first_vessel..lines.size {
+    row = i + 1
+    found = read_line(lines[i], separator, width) catch problem {
+      pasted.problems.push(problem.sentence(row))
       continue
     }
 
+    entry = found else continue
     if numbers.add(entry.number) {
       pasted.entries.push(entry)
     } else {
-      pasted.problems.push("Row {i + 1}: number {entry.number} is on an earlier row too.")
+      pasted.problems.push("Row {row}: number {entry.number} is on an earlier row too.")
     }
   }
 
   pasted
 }
+
+const columns_read = 4
 
 // Other headings can't be told from a bad row, and might have the columns in another order.
 const headings: List<List<Text>> = [
@@ -43,9 +45,12 @@ const headings: List<List<Text>> = [
   ["Nr.", "Skip", "Útgerð", "Hlutdeild"],
 ]
 
-fn are_headings(cells: [Text]) -> Bool {
-  keys = cells[..min(cells.size, 4)].map(cell => unicode.name_key(cell))
-  headings.any(names => names.map(name => unicode.name_key(name)) == keys)
+// Returns none unless the first line is headings. If it can't be read, it's refused as a row.
+fn width_of_headings(lines: [Str], separator: csv.Separator) -> Int? {
+  cells = read_cells(try lines.first(), separator, columns_read) catch _ { return none }
+  keys = cells[..min(cells.size, columns_read)].map(cell => unicode.name_key(cell))
+  are_headings = headings.any(names => names.map(name => unicode.name_key(name)) == keys)
+  if are_headings { cells.size } else { none }
 }
 
 fn headings_advice() -> Text {
@@ -57,7 +62,7 @@ pub const remainder_label = "Unassignable"
 
 fn is_remainder(cells: [Text]) -> Bool {
   [number, name, ..] = cells else return false
-  owner_and_share = cells[2..min(cells.size, 4)]
+  owner_and_share = cells[2..min(cells.size, columns_read)]
   number.is_empty() and name == remainder_label and owner_and_share.all(cell => cell.is_empty())
 }
 
@@ -75,7 +80,20 @@ fn separator_in(lines: [Str]) -> csv.Separator {
 
 data BadRow { reason: Text }
 
+// A first row that's refused may have been meant as headings.
+fn BadRow.sentence(self, row: Int) -> Text {
+  advice = if row == 1 { " {headings_advice()}" } else { "" }
+  "Row {row}: {@reason}{advice}"
+}
+
 const ditto_advice = "If that's a ditto mark, write out what it stands for."
+
+// Returns none for a row of empty cells, or for a download's remainder.
+fn read_line(line: Str, separator: csv.Separator, width: Int) -> Entry? {
+  cells = read_cells(line, separator, width)
+  if is_remainder(cells) or cells.all(cell => cell.is_empty()) { return none }
+  read_row(cells, width)
+}
 
 fn read_cells(line: Str, separator: csv.Separator, width: Int) -> List<Text> {
   rows = csv.rows(line, separator) catch error {
