@@ -56,6 +56,10 @@ dialog.roomy { width: 44rem }
 .problems { display: block; padding-inline-start: 2rem }
 .outline { --gap: 0.25rem; display: grid; max-height: 8rem; overflow: auto }
 
+/* The register of owners */
+.owner-sheet { --gap: 1.5rem }
+.owner-sheet section { --gap: 0.75rem }
+
 /* The top of a list's screen */
 .list-title { --gap: 0.75rem; margin-inline-end: auto }
 .look-alikes, .clashes { --gap: 0.5rem; display: grid }

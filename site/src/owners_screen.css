@@ -1,2 +1,0 @@
-.owner-sheet { --gap: 1.5rem }
-.owner-sheet section { --gap: 0.75rem }
