@@ -133,7 +133,7 @@ pub fn statement(db: State, user: User, stored: Private<Statement>) -> read Stat
 }
 
 // Returns none unless `user` acts for this vessel's owner, and fails unless its list is still
-// provisional. Nothing here looks at the objections, so a refusal doesn't tell whether there is one.
+// provisional. This reads no objection, so a refusal doesn't tell whether there is one.
 fn own_vessel(db: State, user: User, list_id: Str, number: Int) -> state.Vessel? {
   _ = deadline_of(list(db, user, list_id))
   vessel = try db.vessels.get((list_id, number))

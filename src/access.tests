@@ -4,14 +4,12 @@ import server/two_worlds
 import ../share/fleet { Entry, Name }
 import ../share/terms { Species, Terms }
 import ./account { joined, signed_in }
-import ./helpers { Desk, cod, cod_fleet, plea, published }
+import ./helpers { cod, cod_fleet, draft_of, plea, published }
 import ./main { play }
 import ./objections { Plea }
 import ./people { invited }
-import ./lists
 import ./vessels
 import ./deciding
-import ./representatives
 
 // This fails if a user can see or change what's another's, or use what's only for staff. It finds
 // each export by itself. What's listed here is meant to be shared, as the published lists are.
@@ -114,8 +112,8 @@ fn set_up_users(name: Str) -> Customer {
 fn set_up_owner(office: TestClient, name: Str) -> TestClient {
   species = Species.of("Cod {name}") else panic("that's short enough")
   owner = Name.of("Owner {name}") else panic("that's short enough")
-  desk = Desk { office, id: office.send(Server.lists.create(Terms { ..cod, species })) }
-  office.send(Server.vessels.add_all(desk.id, cod_fleet.map(entry => Entry { ..entry, owner })))
+  fleet = cod_fleet.map(entry => Entry { ..entry, owner })
+  desk = draft_of(office, Terms { ..cod, species }, fleet)
   seller = Name.of("Seller {name}") else panic("that's short enough")
   office.send(Server.vessels.add(desk.id, Entry {
     number: 1007,
@@ -127,7 +125,7 @@ fn set_up_owner(office: TestClient, name: Str) -> TestClient {
   desk.publish()
 
   user = desk.representative(name, owner)
-  office.send(Server.representatives.add(desk.owner_id(seller), name, "{name}@example.com"))
+  desk.appoint(name, seller)
   grounds = objections.Statement.of("The grounds of {name}") else panic("that's short enough")
   user.send(Server.objections.lodge(desk.id, 1001, Plea { share: 31, grounds }))
   desk.lodge_transfer(user, 1, 1007, 1001, grounds: grounds)

@@ -3,7 +3,7 @@
 // 1004 are upheld, and one of 20 for 1005 is waiting.
 import server/scenarios
 import ./account { signed_in }
-import ./helpers { Desk, pass_deadline }
+import ./helpers { Desk }
 import ./main { play_on }
 import ./lists
 
@@ -23,8 +23,7 @@ test "a list from before transfers gets the final figures that it would have had
     expect desk.correction(1001).ruling?.reply == "So it is."
       and desk.correction(1005).ruling is none
     desk.decide(1005, :upheld)
-    pass_deadline()
-    desk.publish_final()
+    desk.finish()
     expect desk.kilograms() == [5_000, 31_250, 25_000, 10_625, 25_000, 3_125]
   })
 }
@@ -35,8 +34,7 @@ test "a list from before transfers takes one" with scenarios {
     desk.answer(desk.representative("dan", "Drangur ehf."), 1004, 1005)
     desk.decide_transfer(1004, 1005, :upheld)
     desk.decide(1005, :upheld)
-    pass_deadline()
-    desk.publish_final()
+    desk.finish()
 
     // There are 80 points and nobody at the cap, so each point gets 1,250 kg.
     expect desk.kilograms() == [5_000, 31_250, 25_000, 8_125, 27_500, 3_125]

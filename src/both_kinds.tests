@@ -1,11 +1,10 @@
 // A correction and a transfer side by side: where the two read the same, and where they differ.
 import calls { Seen }
 import test_tabs { BrowserTab, css }
-import server/scenarios { Checkpoint, TestClient, checkpoint, wait }
-import ./helpers { Desk, Harbor, harbor, pass_deadline, rows, skip_to }
+import server/scenarios { TestClient, checkpoint, wait }
+import ./helpers { Desk, Harbor, harbor, news, pass_deadline, rows, skip_to }
 import ./main { play }
 import ./people { id_of }
-import ./deciding
 import ./objections
 import ./representatives
 
@@ -20,10 +19,6 @@ fn lodged() -> Harbor {
 fn reject_both(desk: Desk) {
   desk.decide(1005, :rejected)
   desk.decide_transfer(1004, 1005, :rejected)
-}
-
-fn reopen_correction(desk: Desk) {
-  desk.office.send(Server.deciding.reopen(Seen.of(desk.correction(1005))))
 }
 
 fn open_reviews(desk: Desk, officer: TestClient) -> (BrowserTab, BrowserTab) {
@@ -75,7 +70,7 @@ test "neither is reopened while it's waiting, or decided twice" with scenarios {
   play(() => {
     desk = lodged().desk
     waiting = "This objection is already waiting for a decision."
-    expect reopen_correction(desk) fails e and e.message == waiting
+    expect desk.reopen(1005) fails e and e.message == waiting
     expect desk.reopen_transfer(1004, 1005) fails e and e.message == waiting
 
     reject_both(desk)
@@ -83,10 +78,6 @@ test "neither is reopened while it's waiting, or decided twice" with scenarios {
     expect desk.decide(1005, :rejected) fails e and e.message == decided
     expect desk.decide_transfer(1004, 1005, :rejected) fails e and e.message == decided
   })
-}
-
-fn news(since: Checkpoint, name: Str) -> List<Text> {
-  since.outgoing_calls("MAIL {name}@example.com").map(call => Text(call.body.lines()[0]))
 }
 
 test "a reopening is shown on each card, and mailed to each owner who has a part in it"
@@ -97,7 +88,7 @@ test "a reopening is shown on each card, and mailed to each owner who has a part
     wait(5s)
     skip_to(3, 10)
     since = checkpoint()
-    reopen_correction(desk)
+    desk.reopen(1005)
     desk.reopen_transfer(1004, 1005)
     wait(5s)
 
@@ -144,8 +135,7 @@ test "on a final list, a transfer's review counts the correction, but the seller
     desk.answer(drangur, 1004, 1005)
     desk.decide(1005, :upheld)
     desk.decide_transfer(1004, 1005, :upheld)
-    pass_deadline()
-    desk.publish_final()
+    desk.finish()
     expect desk.kilograms() == [21_000, 27_084, 14_000, 11_375, 23_833, 2_708]
 
     review = desk.office.open_tab("/lists/{desk.id}/transfers/1005/1004")

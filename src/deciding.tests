@@ -6,13 +6,11 @@ import ../share/fleet { Entry }
 import ../share/terms { Terms }
 import ./account { signed_in }
 import ./earlier_release { play_on_earlier_data }
-import ./helpers { bar_style, plea, published, rows }
+import ./helpers { bar_style, cod, cod_fleet, draft_of, plea, published, rows }
 import ./main { play }
 import ./people { id_of, invited }
 import ./objections { Verdict }
 import ./representatives
-import ./lists
-import ./vessels
 
 test "an owner is shown the decision, and then can't change the objection" with scenarios {
   play(() => {
@@ -66,7 +64,7 @@ test "a decision can be taken back, and a late copy of it doesn't undo that" wit
     desk.lodge(desk.representative("bo", "Bára ehf."), 1002, 30)
     upholding = Server.deciding.decide(Seen.of(desk.correction(1002)), :upheld, "Fine.")
     desk.office.send(upholding)
-    desk.office.send(Server.deciding.reopen(Seen.of(desk.correction(1002))))
+    desk.reopen(1002)
     expect desk.office.send(upholding) fails e and e.message.contains("changed since you saw it")
     expect desk.correction(1002).ruling is none and desk.correction(1002).reopened_at is not none
   })
@@ -221,11 +219,9 @@ test "a preview says when an objection would leave catch unassignable" with scen
 test "the page's preview is exact at the largest catch and shares" with scenarios, test_tabs {
   play(() => {
     office = signed_in("admin")
-    terms = Terms { ..helpers.cod, allowed_catch: 10_000_000_000, cap: 100 }
-    desk = helpers.Desk { office, id: office.send(Server.lists.create(terms)) }
-    entries =
-      helpers.cod_fleet[..3].map(entry => Entry { ..entry, owner: entry.name, share: 1_000_000 })
-    office.send(Server.vessels.add_all(desk.id, entries))
+    terms = Terms { ..cod, allowed_catch: 10_000_000_000, cap: 100 }
+    entries = cod_fleet[..3].map(entry => Entry { ..entry, owner: entry.name, share: 1_000_000 })
+    desk = draft_of(office, terms, entries)
     desk.publish()
 
     // The three were tied for the spare kilogram, and the smallest step settles that.

@@ -7,7 +7,6 @@ import ./helpers { Harbor, harbor, march, published, rows, skip_to }
 import ./main { play }
 import ./people { id_of }
 import ./deciding
-import ./publishing
 import ./representatives
 import ./transfers
 import ./account
@@ -274,7 +273,7 @@ test "the table has each transfer's own wait, and none for one that needs no hea
       "Rejected",
     ]
 
-    desk.office.send(Server.publishing.withdraw(desk.id, "A vessel is missing."))
+    desk.close(:withdrawn)
     tab.reload()
     expect statuses(tab) == ["Rejected", "Lapsed", "Lapsed", "Lapsed"]
   })

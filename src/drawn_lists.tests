@@ -6,12 +6,9 @@ import ../share/fleet { Amount, Entry, Transfer }
 import ../share/on_paper { DrawnOwner, DrawnShare, Paper, entry }
 import ../share/terms { AllowedCatch, Terms }
 import ./account { joined, signed_in }
-import ./helpers { Desk, pass_deadline, rows }
+import ./helpers { Desk, draft_of, pass_deadline, rows }
 import ./main { play }
-import ./lists
 import ./objections
-import ./representatives
-import ./vessels
 
 type Fate = upheld | rejected | withdrawn | never_lodged
 
@@ -53,9 +50,7 @@ fn Case.paper(self, corrected: [Int]) -> Paper { on_paper.on_paper(@terms(), @en
 // Publishes the list and lodges the objections, by one person who acts for every owner. Returns
 // none if the list gives nobody anything, once it has seen that refused.
 fn Case.contest(self) -> (Desk, TestClient)? {
-  office = signed_in("admin")
-  desk = Desk { office, id: office.send(Server.lists.create(@terms())) }
-  office.send(Server.vessels.add_all(desk.id, @entries([])))
+  desk = draft_of(signed_in("admin"), @terms(), @entries([]))
   if @paper([]).unassigned == @allowed_catch {
     expect desk.publish() fails e and e.message.contains("nothing to publish")
     return none
@@ -63,9 +58,7 @@ fn Case.contest(self) -> (Desk, TestClient)? {
 
   desk.publish()
   agent = joined("ann")
-  for total in @paper([]).totals {
-    office.send(Server.representatives.add(desk.owner_id(total.owner), "Ann", "ann@example.com"))
-  }
+  for total in @paper([]).totals { desk.appoint("ann", total.owner) }
 
   for i in @with_fate([:upheld, :rejected, :withdrawn]) {
     desk.lodge(agent, i + 1, @boats[i].asks.points())
@@ -254,8 +247,7 @@ fn Case.check_accounts(self) {
     desk.decide(i + 1, if @boats[i].fate is :upheld { :upheld } else { :rejected })
   }
 
-  pass_deadline()
-  desk.publish_final()
+  desk.finish()
 
   totals = @paper(@with_fate([:upheld])).totals
   tab = agent.open_tab("/")

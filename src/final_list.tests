@@ -8,7 +8,6 @@ import ./helpers { Desk, march, pass_deadline, published, rows }
 import ./main { play }
 import ./publishing
 import ./objections
-import ./representatives
 
 // Three objections that would leave 80 points and nobody at the cap, and a fourth to reject.
 fn contested() -> Desk {
@@ -25,8 +24,7 @@ fn contested() -> Desk {
 fn finished(order: [Int]) -> Desk {
   desk = contested()
   for number in order { desk.decide(number, :upheld) }
-  pass_deadline()
-  desk.publish_final()
+  desk.finish()
   desk
 }
 
@@ -79,7 +77,7 @@ test "a final list isn't published if a colleague has reversed a decision since"
     for number in [1001, 1004, 1005] { desk.decide(number, :rejected) }
     pass_deadline()
     previewed = desk.closing()
-    desk.office.send(Server.deciding.reopen(Seen.of(desk.correction(1006))))
+    desk.reopen(1006)
     desk.decide(1006, :upheld)
     expect desk.office.send(Server.publishing.final(previewed)) fails e
       and e.message.contains("changed since you saw it")
@@ -158,15 +156,12 @@ test "someone who acts for two owners chooses whose figures, account and objecti
   play(() => {
     desk = published()
     una = desk.representative("una", "Eyri ehf.")
-    desk.office.send(
-      Server.representatives.add(desk.owner_id("Drangur ehf."), "Una", "una@example.com")
-    )
+    desk.appoint("una", "Drangur ehf.")
     desk.lodge(una, 1004, 15)
     desk.decide(1004, :upheld)
     desk.lodge_transfer(una, 1, 1002, 1005)
     desk.decide_transfer(1002, 1005, :rejected)
-    pass_deadline()
-    desk.publish_final()
+    desk.finish()
 
     tab = una.open_tab("/lists/{desk.id}")
     expect tab.texts(css(".headline h2")) == ["21,667 kg"]
@@ -207,8 +202,7 @@ test "any member sees the corrected shares and their effect, but no rejected one
 test "with nothing upheld, the final list says that nothing moved" with scenarios, test_tabs {
   play(() => {
     desk = published()
-    pass_deadline()
-    desk.publish_final()
+    desk.finish()
     tab = desk.representative("ann", "Alda hf.").open_tab("/lists/{desk.id}")
     expect tab.is_visible(
       "The same as on the provisional list. Your shares would give you more, but the cap holds your total here."

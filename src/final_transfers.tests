@@ -2,17 +2,10 @@
 import test_tabs { css, in_row }
 import server/scenarios { power_loss, start }
 import ../share/fleet { Transfer }
-import ./helpers { Desk, Harbor, harbor, pass_deadline, rows }
+import ./helpers { Desk, Harbor, harbor, pass_deadline, rows, with_one_cap }
 import ./main { play }
 import ./publishing
 import ./account
-
-const provisional_kilograms: List<Int> = [21_000, 32_500, 14_000, 16_250, 13_000, 3_250]
-
-fn Desk.finish(self) {
-  pass_deadline()
-  @publish_final()
-}
 
 test "a transfer moves share between two vessels, and nobody else pays for it" with scenarios {
   play(() => {
@@ -20,7 +13,7 @@ test "a transfer moves share between two vessels, and nobody else pays for it" w
     desk.lodge_transfer(eyri, 2, 1004, 1005)
     desk.answer(drangur, 1004, 1005)
     desk.decide_transfer(1004, 1005, :upheld)
-    expect desk.kilograms() == provisional_kilograms and desk.sheet().transfers.is_empty()
+    expect desk.kilograms() == with_one_cap and desk.sheet().transfers.is_empty()
     desk.finish()
     power_loss()
     start([])
@@ -163,8 +156,7 @@ test "transfers that cancel out still have to be the ones that the officer previ
     expect desk.office.send(Server.publishing.final(before_either)) fails e
       and e.message.contains("changed since you saw it")
     desk.publish_final()
-    expect desk.kilograms() == provisional_kilograms
-      and desk.shares() == [30, 25, 20, 12.5, 10, 2.5]
+    expect desk.kilograms() == with_one_cap and desk.shares() == [30, 25, 20, 12.5, 10, 2.5]
   })
 }
 

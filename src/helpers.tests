@@ -1,11 +1,11 @@
 // What the scenes share: a small list whose figures can be worked out by hand.
-import calls { Seen }
+import calls { Edit, Seen }
 import test_tabs { BrowserTab, css }
 import time
-import server/scenarios { TestClient, move_clock }
-import ../share/fleet { Amount, Correction, Entry, Share, Transfer, VesselNumber }
-import ../share/terms { Terms }
-import ./account { joined, signed_in }
+import server/scenarios { Checkpoint, TestClient, checkpoint, move_clock }
+import ../share/fleet { Amount, Correction, Entry, Name, Share, Transfer, VesselNumber }
+import ../share/terms { Cap, Terms }
+import ./account { code_mailed_to, joined, signed_in }
 import ./lists { Sheet }
 import ./objections { CorrectionObjection, Plea, Statement, Verdict }
 import ./owners
@@ -16,6 +16,7 @@ import ./vessels
 import ./deciding
 
 pub const cod = Terms { species: "Cod", year: 2027, allowed_catch: 100_000, cap: 35 }
+pub const next_years_cod = Terms { ..cod, year: 2028 }
 
 // Alda has half of the shares, so the cap holds it at 35,000 kg. The other three divide 65,000 kg,
 // which is 1,300 kg for each point of share.
@@ -28,19 +29,37 @@ pub const cod_fleet: List<Entry> = [
   Entry { number: 1006, name: "Dagur", owner: "Drangur ehf.", share: 2.5 },
 ]
 
-// An officer, and the list that they're working on.
-pub data Desk { office: TestClient, id: Text }
+// That fleet's kilograms, and what they'd be if Alda's second vessel had a cap of its own.
+pub const with_one_cap: List<Int> = [21_000, 32_500, 14_000, 16_250, 13_000, 3_250]
+pub const with_two_caps: List<Int> = [30_000, 25_000, 20_000, 12_500, 10_000, 2_500]
 
-pub fn drafted() -> Desk {
-  office = signed_in("admin")
-  id = office.send(Server.lists.create(cod))
-  office.send(Server.vessels.add_all(id, cod_fleet))
-  Desk { office, id }
-}
+// ## The clock
 
 // A scene starts on 1 March 2027, just after 09:00, and this is noon on that day of the month.
 pub fn march(day: Int) -> Moment {
   time.parse("2027-03-{day.zero_pad(2)}T12:00:00Z") else panic("March has no such day")
+}
+
+// Moves the clock on to this hour of a day in March.
+pub fn skip_to(day: Int, hour: Int) { move_clock(march(day) + 1h * (hour - 12) - Clock.now()) }
+
+pub fn pass_deadline() { move_clock(27h) }
+
+// ## A list, from its draft to its end
+
+// An officer, and the list that they're working on.
+pub data Desk { office: TestClient, id: Text }
+
+pub fn draft_of(office: TestClient, terms: Terms, entries: List<Entry>) -> Desk {
+  id = office.send(Server.lists.create(terms))
+  office.send(Server.vessels.add_all(id, entries))
+  Desk { office, id }
+}
+
+pub fn drafted() -> Desk { draft_of(signed_in("admin"), cod, cod_fleet) }
+
+pub fn Desk.set_cap(self, cap: Cap) {
+  _ = @office.send(Server.lists.change_terms(@id, Edit.of(cod, Terms { ..cod, cap })))
 }
 
 // Owners may object to this list until noon on 2 March.
@@ -54,41 +73,72 @@ pub fn Desk.publish(self) {
   @office.send(Server.publishing.provisional(Seen.of(@sheet().version), march(2)))
 }
 
-// Moves the clock on to this hour of a day in March.
-pub fn skip_to(day: Int, hour: Int) { move_clock(march(day) + 1h * (hour - 12) - Clock.now()) }
+// What an officer's page would send to publish the final list now.
+pub fn Desk.closing(self) -> Seen<Closing> {
+  upheld = @office.send(Server.objections.all(@id)).filter(it => it.ruling?.verdict == :upheld)
+  corrections = upheld.map(it => Correction { number: it.vessel.number, share: it.plea.share })
+  transfers = @transfers(@office)
+    .filter(it => it.ruling?.verdict == :upheld)
+    .map(it => Transfer { buyer: it.buyer.number, seller: it.seller.number, amount: it.amount })
+  Seen.of(Closing { list_id: @id, upheld: corrections, transfers })
+}
 
-pub fn pass_deadline() { move_clock(27h) }
+pub fn Desk.publish_final(self) { @office.send(Server.publishing.final(@closing())) }
+
+pub fn Desk.finish(self) {
+  pass_deadline()
+  @publish_final()
+}
+
+pub type Ending = still_provisional | final | withdrawn
+
+pub fn Desk.close(self, ending: Ending) {
+  match ending {
+    :still_provisional => {}
+    :final => @finish()
+    :withdrawn => @office.send(Server.publishing.withdraw(@id, "A vessel was left out."))
+  }
+}
 
 pub fn Desk.sheet(self) -> Sheet { @office.send(Server.lists.one(@id)) }
+
+// Each vessel's kilograms, in the order of their numbers.
+pub fn Desk.kilograms(self) -> List<Int> {
+  @sheet().figures.quotas().sorted_by(quota => quota.vessel.number).map(quota => quota.kg)
+}
+
+pub fn Desk.shares(self) -> List<Share> {
+  @sheet().figures.vessels().sorted_by(vessel => vessel.number).map(vessel => vessel.share)
+}
+
+// ## Owners and their representatives
 
 pub fn Desk.owner_id(self, owner: Str) -> Text {
   register = @office.send(Server.owners.all())
   copy (register.first_where(it => it.name == owner) else panic("no such owner")).id
 }
 
+pub fn Desk.rename(self, owner: Name, to: Name) {
+  _ = @office.send(Server.owners.rename(@owner_id(owner), Edit.of(owner, to)))
+}
+
+// Names someone to act for this owner, whether or not they have an account or other owners.
+pub fn Desk.appoint(self, name: Str, owner: Str) {
+  @office.send(Server.representatives.add(@owner_id(owner), name, "{name}@example.com"))
+}
+
 // Someone who joins, and whom the office then names to act for this owner.
 pub fn Desk.representative(self, name: Str, owner: Str) -> TestClient {
   member = joined(name)
-  @office.send(Server.representatives.add(@owner_id(owner), name, "{name}@example.com"))
+  @appoint(name, owner)
   member
 }
 
-pub fn plea(share: Share) -> Plea { Plea { share, grounds: "A transfer was never recorded." } }
-
-pub fn Desk.lodge(self, member: TestClient, number: VesselNumber, share: Share) {
-  member.send(Server.objections.lodge(@id, number, plea(share)))
-}
-
-// The correction of this vessel's share, as the office sees it now.
-pub fn Desk.correction(self, number: Int) -> CorrectionObjection {
-  all = @office.send(Server.objections.all(@id))
-  copy (all.first_where(it => it.vessel.number == number) else panic("no such correction"))
-}
-
-pub fn Desk.decide(self, number: Int, verdict: Verdict) {
-  @office.send(
-    Server.deciding.decide(Seen.of(@correction(number)), verdict, "We checked the register.")
-  )
+// Names someone who has no account to act for this owner. Returns the code in their invitation.
+pub fn Desk.invite(self, name: Str, email: Str, owner: Str) -> Text {
+  since = checkpoint()
+  @office.send(Server.representatives.add(@owner_id(owner), name, email))
+  code_mailed_to(email, since)
 }
 
 // A published list, and a representative for each of its owners.
@@ -110,6 +160,32 @@ pub fn harbor() -> Harbor {
     eyri: desk.representative("eva", "Eyri ehf."),
   }
 }
+
+// ## Corrections
+
+pub fn plea(share: Share) -> Plea { Plea { share, grounds: "A transfer was never recorded." } }
+
+pub fn Desk.lodge(self, member: TestClient, number: VesselNumber, share: Share) {
+  member.send(Server.objections.lodge(@id, number, plea(share)))
+}
+
+// The correction of this vessel's share, as the office sees it now.
+pub fn Desk.correction(self, number: Int) -> CorrectionObjection {
+  all = @office.send(Server.objections.all(@id))
+  copy (all.first_where(it => it.vessel.number == number) else panic("no such correction"))
+}
+
+pub fn Desk.decide(self, number: Int, verdict: Verdict) {
+  @office.send(
+    Server.deciding.decide(Seen.of(@correction(number)), verdict, "We checked the register.")
+  )
+}
+
+pub fn Desk.reopen(self, number: Int) {
+  @office.send(Server.deciding.reopen(Seen.of(@correction(number))))
+}
+
+// ## Transfers
 
 pub fn Desk.lodge_transfer(
   self,
@@ -163,25 +239,11 @@ pub fn Desk.reopen_transfer(self, seller: Int, buyer: Int) {
   @office.send(Server.deciding.reopen_transfer(Seen.of(@transfer(@office, seller, buyer))))
 }
 
-// What an officer's page would send to publish the final list now.
-pub fn Desk.closing(self) -> Seen<Closing> {
-  upheld = @office.send(Server.objections.all(@id)).filter(it => it.ruling?.verdict == :upheld)
-  corrections = upheld.map(it => Correction { number: it.vessel.number, share: it.plea.share })
-  transfers = @transfers(@office)
-    .filter(it => it.ruling?.verdict == :upheld)
-    .map(it => Transfer { buyer: it.buyer.number, seller: it.seller.number, amount: it.amount })
-  Seen.of(Closing { list_id: @id, upheld: corrections, transfers })
-}
+// ## Mail and the page
 
-pub fn Desk.publish_final(self) { @office.send(Server.publishing.final(@closing())) }
-
-// Each vessel's kilograms, in the order of their numbers.
-pub fn Desk.kilograms(self) -> List<Int> {
-  @sheet().figures.quotas().sorted_by(quota => quota.vessel.number).map(quota => quota.kg)
-}
-
-pub fn Desk.shares(self) -> List<Share> {
-  @sheet().figures.vessels().sorted_by(vessel => vessel.number).map(vessel => vessel.share)
+// The first line of each mail to this person.
+pub fn news(since: Checkpoint, name: Str) -> List<Text> {
+  since.outgoing_calls("MAIL {name}@example.com").map(call => Text(call.body.lines()[0]))
 }
 
 // The rows of the table that has this label, with a bar between the cells that have any text.

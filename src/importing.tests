@@ -3,16 +3,14 @@ import test_tabs { BrowserTab, css }
 import server/scenarios
 import ../share/fleet { Entry }
 import ./account { signed_in }
-import ./helpers { Desk, cod }
+import ./helpers { Desk, cod, draft_of }
 import ./main { play }
 import ./vessels { through_download }
-import ./lists
 
 // An empty draft, and its import dialog with these rows in it.
 fn importing(text: Str) -> (Desk, BrowserTab) {
-  office = signed_in("admin")
-  desk = Desk { office, id: office.send(Server.lists.create(cod)) }
-  tab = office.open_tab("/lists/{desk.id}?tab=vessels")
+  desk = draft_of(signed_in("admin"), cod, [])
+  tab = desk.office.open_tab("/lists/{desk.id}?tab=vessels")
   tab.click("Import")
   tab.type("Rows from a spreadsheet", text)
   (desk, tab)

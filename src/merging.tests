@@ -8,7 +8,9 @@ import ../share/fleet { Entry }
 import ../share/terms { Terms }
 import ./account { signed_in }
 import ./earlier_release { play_on_earlier_data }
-import ./helpers { Desk, cod, cod_fleet, pass_deadline, rows }
+import ./helpers {
+  Desk, Ending, cod, cod_fleet, draft_of, pass_deadline, rows, with_one_cap, with_two_caps,
+}
 import ./main { play }
 import ./people { id_of, invited }
 import ./roles { Role }
@@ -24,12 +26,6 @@ fn entered_twice(twin: Name = "Alda ehf.") -> Desk {
   draft_of(signed_in("admin"), cod, fleet)
 }
 
-fn draft_of(office: TestClient, terms: Terms, entries: List<Entry>) -> Desk {
-  id = office.send(Server.lists.create(terms))
-  office.send(Server.vessels.add_all(id, entries))
-  Desk { office, id }
-}
-
 fn haddock(office: TestClient) -> Desk {
   draft_of(office, Terms { species: "Haddock", year: 2027, allowed_catch: 50_000, cap: 40 }, [
     Entry { ..cod_fleet[0], share: 3 },
@@ -38,8 +34,6 @@ fn haddock(office: TestClient) -> Desk {
   ])
 }
 
-const with_two_caps: List<Int> = [30_000, 25_000, 20_000, 12_500, 10_000, 2_500]
-const with_one_cap: List<Int> = [21_000, 32_500, 14_000, 16_250, 13_000, 3_250]
 const newcomer = Entry { number: 1007, name: "Askur", owner: "Alda ehf.", share: 5 }
 
 fn preview_of(desk: Desk, owner: Str) -> Duplicate {
@@ -60,10 +54,6 @@ fn entries(desk: Desk) -> List<Entry> {
 
 fn acting_for(desk: Desk, owner: Str) -> List<Text> {
   preview_of(desk, owner).representatives.map(it => it.name).sorted()
-}
-
-fn name_too(desk: Desk, name: Str, owner: Str) {
-  desk.office.send(Server.representatives.add(desk.owner_id(owner), name, "{name}@example.com"))
 }
 
 // The register and every list, as the office is sent them.
@@ -109,7 +99,7 @@ test "both owners' representatives act for the kept one, once each, and aren't m
     desk = entered_twice()
     (ann, ari) = (desk.representative("ann", "Alda hf."), desk.representative("ari", "Alda ehf."))
     una = desk.representative("una", "Alda hf.")
-    name_too(desk, "una", "Alda ehf.")
+    desk.appoint("una", "Alda ehf.")
     since = checkpoint()
     merge_now(desk, "Alda ehf.", "Alda hf.")
     wait(15m)
@@ -126,7 +116,7 @@ test "both owners' representatives act for the kept one, once each, and aren't m
 test "a representative who is only invited, or is disabled, isn't lost" with scenarios {
   play(() => {
     desk = entered_twice()
-    name_too(desk, "di", "Alda ehf.")
+    desk.appoint("di", "Alda ehf.")
     _ = desk.representative("ari", "Alda ehf.")
     desk.office.send(Server.people.set_disabled(id_of(desk.office, "ari"), true))
     before = preview_of(desk, "Alda ehf.").representatives
@@ -202,7 +192,7 @@ test "nothing is merged if the duplicate has changed since it was shown" with sc
       })))
       :new_title => _ =
         office.send(Server.lists.change_terms(desk.id, Edit.of(cod, Terms { ..cod, year: 2028 })))
-      :named => name_too(desk, "di", "Alda ehf.")
+      :named => desk.appoint("di", "Alda ehf.")
       :taken_off => office.send(Server.representatives.remove(shown.id, id_of(office, "ari")))
       :renamed => _ = office.send(Server.owners.rename(shown.id, Edit.of("Alda ehf.", "Nes ehf.")))
     }
@@ -220,7 +210,7 @@ test "a change to another owner doesn't stop a merge, but a merge stops a stale 
     desk = entered_twice()
     shown = Seen.of(preview_of(desk, "Alda ehf.").version)
     desk.office.send(Server.vessels.add(desk.id, Entry { ..newcomer, owner: "Alda hf." }))
-    name_too(desk, "di", "Alda hf.")
+    desk.appoint("di", "Alda hf.")
     stale = Seen.of(desk.sheet().version)
     desk.office.send(Server.merging.merge(shown, picked(desk, "Alda hf.")))
     expect desk.office.send(Server.publishing.provisional(stale, helpers.march(2))) fails e
@@ -232,8 +222,6 @@ test "a change to another owner doesn't stop a merge, but a merge stops a stale 
 
 const already_published = "Alda ehf. can't be merged into another owner, since its vessel 1003 has been published on Cod 2027/28, and a published list never changes."
 
-type Ending = still_provisional | final | withdrawn
-
 test "a duplicate who is on a published list isn't merged, even on a draft" with scenarios {
   ending = each(Ending.all)
   play(() => {
@@ -242,11 +230,7 @@ test "a duplicate who is on a published list isn't merged, even on a draft" with
     shown = Seen.of(preview_of(desk, "Alda ehf.").version)
     desk.publish()
     pass_deadline()
-    match ending {
-      :still_provisional => {}
-      :final => desk.publish_final()
-      :withdrawn => desk.office.send(Server.publishing.withdraw(desk.id, "Alda is on it twice."))
-    }
+    desk.close(ending)
 
     before = records(desk)
     expect preview_of(desk, "Alda ehf.").refusal == already_published
@@ -395,10 +379,6 @@ test "an officer is told of a vessel that was added meanwhile, and merges on a s
   })
 }
 
-fn rename(desk: Desk, owner: Name, to: Name) {
-  _ = desk.office.send(Server.owners.rename(desk.owner_id(owner), Edit.of(owner, to)))
-}
-
 test "an officer is told if the owner whom they picked has been renamed, and picks again"
     with scenarios, test_tabs {
   (delay, is_name_reused) = (each(0s, 5s), each(true, false))
@@ -407,8 +387,8 @@ test "an officer is told if the owner whom they picked has been renamed, and pic
     colleague = Desk { ..desk, office: invited("olga", :officer).0 }
     tab = open_merge(desk, "Alda ehf.")
     keep(tab, "Alda hf.")
-    rename(colleague, "Alda hf.", "Nes hf.")
-    if is_name_reused { rename(colleague, "Bára ehf.", "Alda hf.") }
+    colleague.rename("Alda hf.", "Nes hf.")
+    if is_name_reused { colleague.rename("Bára ehf.", "Alda hf.") }
     before = records(desk)
     wait(delay)
 
@@ -434,8 +414,8 @@ test "an officer who has been told may pick the owner who has that name now"
     desk = entered_twice()
     tab = open_merge(desk, "Alda ehf.")
     keep(tab, "Alda hf.")
-    rename(desk, "Alda hf.", "Nes hf.")
-    rename(desk, "Bára ehf.", "Alda hf.")
+    desk.rename("Alda hf.", "Nes hf.")
+    desk.rename("Bára ehf.", "Alda hf.")
     tab.click("Merge")
     expect tab.has_text(css("dialog"), "is now called “Nes hf.”")
     keep(tab, "Alda hf.")

@@ -1,9 +1,8 @@
 import server/scenarios { Checkpoint, checkpoint, kill, last_as_reply, start, wait }
-import ./helpers { Harbor, drafted, harbor, march, pass_deadline, published }
+import ./helpers { Harbor, drafted, harbor, march, news, pass_deadline, published }
 import ./account { joined }
 import ./main { play }
 import ./publishing
-import ./representatives
 import ./objections
 
 fn subjects(since: Checkpoint, name: Str) -> List<Text> {
@@ -19,9 +18,7 @@ test "each representative is told of each step once, and only of their own objec
       desk.representative("ann", "Alda hf."),
       joined("sam"),
     )
-    desk.office.send(
-      Server.representatives.add(desk.owner_id("Eyri ehf."), "Ann", "ann@example.com")
-    )
+    desk.appoint("ann", "Eyri ehf.")
     since = checkpoint()
     desk.publish()
     wait(5s)
@@ -57,10 +54,6 @@ test "a notice is still sent if the server is killed straight after the change" 
     wait(1m)
     expect subjects(since, "bo").has("Cod 2027/28: there is more time to object")
   })
-}
-
-fn news(since: Checkpoint, name: Str) -> List<Text> {
-  since.outgoing_calls("MAIL {name}@example.com").map(call => Text(call.body.lines()[0]))
 }
 
 test "a seller is mailed at each step of a transfer, with no amount, verdict or text"

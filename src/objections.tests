@@ -1,13 +1,12 @@
 import tasks
 import test_tabs { BrowserTab, css }
 import server/scenarios { anonymous, kill, start }
-import ../share/terms { Cap, Terms }
+import ../share/terms { Cap }
 import ./account { joined }
-import ./helpers { cod, drafted, pass_deadline, plea, published, rows }
+import ./helpers { drafted, pass_deadline, plea, published, rows }
 import ./main { play }
 import ./representatives
 import ./owners
-import ./lists
 
 test "an objection is seen by its owner's representatives and the office, and outlasts a restart"
     with scenarios {
@@ -121,7 +120,7 @@ test "an owner sees their own quota first, and a stranger has none" with scenari
 // Bára's shares alone give it 25,000 kg.
 fn capped_at(cap: Cap) -> BrowserTab {
   desk = drafted()
-  _ = desk.office.send(Server.lists.change_terms(desk.id, Edit.of(cod, Terms { ..cod, cap })))
+  desk.set_cap(cap)
   desk.publish()
   bo = desk.representative("bo", "Bára ehf.")
   desk.lodge(bo, 1002, 26)
@@ -186,7 +185,7 @@ test "someone who acts for two owners sees each one's figures and objections apa
   play(() => {
     desk = published()
     bo = desk.representative("bo", "Bára ehf.")
-    desk.office.send(Server.representatives.add(desk.owner_id("Eyri ehf."), "Bo", "bo@example.com"))
+    desk.appoint("bo", "Eyri ehf.")
     desk.lodge(bo, 1005, 11)
     tab = bo.open_tab("/lists/{desk.id}")
     expect tab.texts(css(".headline h2")) == ["32,500 kg", "13,000 kg"]

@@ -3,7 +3,9 @@ import server/scenarios { TestClient, anonymous, checkpoint }
 import ../share/fleet { Entry, Name }
 import ../share/terms { Terms }
 import ./account { joined, mailed_code, signed_in }
-import ./helpers { Desk, cod, cod_fleet, drafted, pass_deadline, published, rows }
+import ./helpers {
+  Desk, cod, cod_fleet, draft_of, drafted, next_years_cod, pass_deadline, published, rows,
+}
 import ./main { play }
 import ./people { invited }
 import ./representatives
@@ -54,8 +56,7 @@ test "nobody names themselves, and an officer can't be named" with scenarios {
 test "a new name shows on drafts, but not on what was published" with scenarios, test_tabs {
   play(() => {
     desk = published()
-    next = desk.office.send(Server.lists.create(Terms { ..cod, year: 2028 }))
-    desk.office.send(Server.vessels.add(next, cod_fleet[0]))
+    next = draft_of(desk.office, next_years_cod, [cod_fleet[0]])
     tab = desk.office.open_tab("/owners")
     tab.click("Manage Alda hf.")
     tab.type("Owner's name", "bára  ehf.")
@@ -63,7 +64,7 @@ test "a new name shows on drafts, but not on what was published" with scenarios,
     expect tab.is_visible("Another owner already has that name.")
     tab.type("Owner's name", "Aldan hf.")
     tab.click("Rename")
-    expect desk.office.send(Server.lists.one(next)).figures.holdings[0].owner.name == "Aldan hf."
+    expect next.sheet().figures.holdings[0].owner.name == "Aldan hf."
     expect desk.sheet().figures.holdings[0].owner.name == "Alda hf."
   })
 }
@@ -72,8 +73,7 @@ test "an objection names its owner as its list does" with scenarios, test_tabs {
   play(() => {
     desk = published()
     desk.lodge(desk.representative("bo", "Bára ehf."), 1002, 30)
-    renaming = Server.owners.rename(desk.owner_id("Bára ehf."), Edit.of("Bára ehf.", "Nes ehf."))
-    _ = desk.office.send(renaming)
+    desk.rename("Bára ehf.", "Nes ehf.")
     tab = desk.office.open_tab("/lists/{desk.id}/objections/1002")
     expect tab.texts(css("h1")) == ["Objection from Bára ehf."]
     expect rows(tab, "Changes")[0].starts_with("Bára ehf.")
@@ -92,7 +92,7 @@ test "new names change nothing that's sent about a published list" with scenario
     before = [bo, desk.office].map(reader => all_about(desk, reader))
     for owner in desk.office.send(Server.owners.all()) {
       name = Name.of("New {owner.name}") else panic("that's short enough")
-      _ = desk.office.send(Server.owners.rename(owner.id, Edit.of(owner.name, name)))
+      desk.rename(owner.name, name)
     }
 
     expect [bo, desk.office].map(reader => all_about(desk, reader)) == before

@@ -4,17 +4,12 @@ import calls { Edit, Seen }
 import server/scenarios { Checkpoint, TestClient, anonymous, checkpoint, wait }
 import server/two_worlds
 import ../share/fleet { Correction, Owner, Vessel }
-import ../share/terms { Terms }
 import ./account { joined }
-import ./helpers { Desk, cod, cod_fleet, march, pass_deadline, plea, published }
+import ./helpers { Desk, Ending, cod_fleet, draft_of, march, next_years_cod, plea, published }
 import ./main { play }
 import ./objections { CorrectionObjection, Plea, Statement, Verdict }
 import ./publishing { Closing }
 import ./deciding
-import ./lists
-import ./vessels
-
-type Ending = final | withdrawn
 
 // Bo acts for the owner who has the secret. Ann's own objection is upheld, so that her figures
 // move.
@@ -51,16 +46,6 @@ fn Parties.withdraw_objections(self) {
   }
 }
 
-fn Parties.close(self, ending: Ending) {
-  match ending {
-    :final => {
-      pass_deadline()
-      @desk.publish_final()
-    }
-    :withdrawn => @desk.office.send(Server.publishing.withdraw(@desk.id, "A vessel was left out."))
-  }
-}
-
 // The outsiders aim each write at the secret, with arguments that two_worlds couldn't make up. A
 // later list is published too, in case its id counts what came before.
 fn Parties.pry(self) {
@@ -83,8 +68,7 @@ fn Parties.pry(self) {
     _ = outsider.post_call(Server.publishing.final(Seen.of(closing)))
   }
 
-  next = Desk { ..@desk, id: @desk.office.send(Server.lists.create(Terms { ..cod, year: 2028 })) }
-  next.office.send(Server.vessels.add_all(next.id, cod_fleet))
+  next = draft_of(@desk.office, next_years_cod, cod_fleet)
   next.office.send(Server.publishing.provisional(Seen.of(next.sheet().version), march(9)))
 }
 
@@ -92,7 +76,7 @@ fn check_is_hidden(ending: Ending, secret: concurrent fn(Parties) -> scenarios.R
   two_worlds.run(play, worlds => {
     it = parties()
     _ = worlds.secretly(owner: it.bo, outsiders: it.outsiders(), () => secret(it))
-    it.close(ending)
+    it.desk.close(ending)
     it.pry()
   })
 }
@@ -109,7 +93,7 @@ test "other owners never learn of an objection that was withdrawn" with scenario
     it = parties()
     _ = worlds.secretly(owner: it.bo, outsiders: it.outsiders(), () => it.object(none))
     it.withdraw_objections()
-    it.close(ending)
+    it.desk.close(ending)
     it.pry()
   })
 }
@@ -134,7 +118,7 @@ test "a final list shows an upheld share, but nothing of the grounds or the repl
         reply: "We have seen the will.",
       ),
     )
-    it.close(:final)
+    it.desk.close(:final)
     it.pry()
   })
 }
@@ -147,7 +131,11 @@ fn mail_to_ann(since: Checkpoint) -> List<(Text, Text)> {
 // two_worlds doesn't compare mail.
 test "another owner's mail says nothing of an objection, and its text reaches no mail or log"
     with scenarios {
-  (ending, verdict) = (each(Ending.final, :withdrawn), each(Verdict.upheld, :rejected))
+  (ending, subject, news) = each(
+    (Ending.final, "the final list is out", "See how your figures moved."),
+    (Ending.withdrawn, "the list has been withdrawn", "A vessel was left out."),
+  )
+  verdict = each(Verdict.upheld, :rejected)
   play(() => {
     it = parties()
     wait(5s)
@@ -155,16 +143,11 @@ test "another owner's mail says nothing of an objection, and its text reaches no
     _ = it.object(none)
     it.withdraw_objections()
     _ = it.object(verdict)
-    it.desk.office.send(Server.deciding.reopen(Seen.of(it.desk.correction(1002))))
+    it.desk.reopen(1002)
     it.desk.decide(1002, verdict)
     wait(5s)
-    it.close(ending)
+    it.desk.close(ending)
     wait(5s)
-    (subject, news) = match ending {
-      :final => ("the final list is out", "See how your figures moved.")
-      :withdrawn => ("the list has been withdrawn", "A vessel was left out.")
-    }
-
     expect mail_to_ann(since) == [("Cod 2027/28: {subject}", Text(news))]
     for text in ["It's wrong.", "We checked"] { expect since.places_reached(text).is_empty() }
   })

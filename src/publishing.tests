@@ -6,7 +6,10 @@ import ../share/fleet { Entry, Name }
 import ../share/terms { Terms }
 import ./account { joined }
 import ./earlier_release { play_on_earlier_data }
-import ./helpers { Desk, cod, cod_fleet, drafted, march, pass_deadline, published, rows }
+import ./helpers {
+  Desk, cod, cod_fleet, draft_of, drafted, march, next_years_cod, pass_deadline, published, rows,
+  with_one_cap, with_two_caps,
+}
 import ./main { play }
 import ./owners
 import ./vessels
@@ -61,7 +64,7 @@ test "the server refuses to publish a version that's out of date, or an empty li
   play(() => {
     desk = drafted()
     stale = Seen.of(desk.sheet().version)
-    _ = desk.office.send(Server.lists.change_terms(desk.id, Edit.of(cod, Terms { ..cod, cap: 36 })))
+    desk.set_cap(36)
     expect desk.office.send(Server.publishing.provisional(stale, march(2))) fails e
       and e.message.contains("changed since you saw it")
 
@@ -150,9 +153,6 @@ test "a withdrawn list gives no quota, its objections lapse, and a new one can r
 
 // ## Owners who look alike
 
-const with_one_cap = [21_000, 32_500, 14_000, 16_250, 13_000, 3_250]
-const with_two_caps = [30_000, 25_000, 20_000, 12_500, 10_000, 2_500]
-
 fn put_under(desk: Desk, number: Int, owner: Name) {
   vessels = desk.sheet().figures.vessels()
   entry = vessels.first_where(it => it.number == number)?.entry() else panic("no such vessel")
@@ -160,10 +160,6 @@ fn put_under(desk: Desk, number: Int, owner: Name) {
     ..entry,
     owner,
   })))
-}
-
-fn rename(desk: Desk, owner: Name, name: Name) {
-  _ = desk.office.send(Server.owners.rename(desk.owner_id(owner), Edit.of(owner, name)))
 }
 
 test "a draft isn't published until owners who look alike are one owner" with scenarios {
@@ -198,7 +194,7 @@ test "a draft's page names each set of owners who look alike, until it's mended"
     for number in [1005, 1006] { put_under(desk, number, "Drangur ehf.") }
     expect becomes_true(2s, () => tab.texts(css(".look-alikes li")) == [alda])
     expect tab.is_disabled("Publish provisional list")
-    rename(desk, "Alda hf", "Alda 2 hf")
+    desk.rename("Alda hf", "Alda 2 hf")
     expect becomes_true(2s, () => tab.count(css(".look-alikes")) == 0)
     tab.click("Publish provisional list")
     tab.click("Publish")
@@ -212,9 +208,8 @@ test "a vessel with no share counts toward looking alike, but one on another dra
     with scenarios {
   play(() => {
     desk = drafted()
-    next = Desk { ..desk, id: desk.office.send(Server.lists.create(Terms { ..cod, year: 2028 })) }
     idle = Entry { ..cod_fleet[2], owner: "Alda hf", share: 0 }
-    desk.office.send(Server.vessels.add_all(next.id, [cod_fleet[0], idle]))
+    next = draft_of(desk.office, next_years_cod, [cod_fleet[0], idle])
     expect next.publish() fails e and e.message.contains("look alike")
     desk.publish()
   })
@@ -243,7 +238,7 @@ test "owners who differ by a letter, an accent or a digit are published with a c
   play(() => {
     desk = drafted()
     put_under(desk, 1003, owner)
-    if owner == "Alda hf" { rename(desk, owner, "Alda 2 hf") }
+    if owner == "Alda hf" { desk.rename(owner, "Alda 2 hf") }
     expect desk.sheet().look_alikes.is_empty()
     desk.publish()
     expect desk.kilograms() == with_two_caps
@@ -254,9 +249,8 @@ test "a published list becomes final though a new name makes two of its owners l
     with scenarios {
   play(() => {
     desk = published()
-    rename(desk, "Eyri ehf.", "Alda hf")
-    pass_deadline()
-    desk.publish_final()
+    desk.rename("Eyri ehf.", "Alda hf")
+    desk.finish()
     expect desk.kilograms() == with_one_cap
   })
 }
@@ -265,8 +259,7 @@ test "a list that an earlier release published with owners who look alike become
     with scenarios {
   play_on_earlier_data((desk, _) => {
     expect desk.sheet().look_alikes.is_empty()
-    pass_deadline()
-    desk.publish_final()
+    desk.finish()
     expect desk.kilograms() == with_two_caps
   })
 }

@@ -1,5 +1,4 @@
 // Nobody is in the office and acts for an owner at the same time.
-import calls { Seen }
 import tasks
 import test_tabs { css }
 import server/scenarios { anonymous, checkpoint, wait }
@@ -22,7 +21,7 @@ test "a representative gets no role in the office until they're off every owner"
     desk = published()
     bo = desk.representative("bo", "Bára ehf.")
     (office, bo_id) = (desk.office, id_of(desk.office, "bo"))
-    office.send(Server.representatives.add(desk.owner_id("Drangur ehf."), "Bo", "bo@example.com"))
+    desk.appoint("bo", "Drangur ehf.")
     desk.lodge(desk.representative("eva", "Eyri ehf."), 1005, 20)
     for role in [Role.officer, :admin] {
       expect office.send(Server.people.set_role(bo_id, role)) fails e
@@ -54,19 +53,12 @@ test "a former representative can be an officer, and decides only what others wr
   })
 }
 
-// Names Di, who has no account yet, to act for Drangur. Returns the code in her invitation.
-fn name_di(desk: Desk) -> Text {
-  (drangur, since) = (desk.owner_id("Drangur ehf."), checkpoint())
-  desk.office.send(Server.representatives.add(drangur, "Di", "di@example.com"))
-  mailed_code("di", since)
-}
-
 test "inviting a representative again as an officer changes nothing, and sends no mail"
     with scenarios {
   role = each(Role.officer, Role.admin)
   play(() => {
     desk = drafted()
-    (first_code, since) = (name_di(desk), checkpoint())
+    (first_code, since) = (desk.invite("Di", "di@example.com", "Drangur ehf."), checkpoint())
     before = desk.office.send(Server.people.list())
     expect desk.office.send(Server.people.invite("Diana", "DI@example.com", role)) fails e
       and e.message == refusal("Di", "“Drangur ehf.”")
@@ -82,7 +74,7 @@ test "inviting a representative again as an officer changes nothing, and sends n
 test "a representative can be invited again as a member" with scenarios {
   play(() => {
     desk = drafted()
-    (_, since) = (name_di(desk), checkpoint())
+    (_, since) = (desk.invite("Di", "di@example.com", "Drangur ehf."), checkpoint())
     desk.office.send(Server.people.invite("Di", "di@example.com", :member))
     anonymous().send(Server.reset.set_password(mailed_code("di", since), "a-password"))
     expect signed_in("di").send(Server.lists.own_owners()) == ["Drangur ehf."]
@@ -93,7 +85,10 @@ test "ADMIN_EMAIL doesn't make a representative an admin" with scenarios {
   name = each("bo", "di")
   play(() => {
     desk = drafted()
-    _ = (desk.representative("bo", "Bára ehf."), name_di(desk))
+    _ = (
+      desk.representative("bo", "Bára ehf."),
+      desk.invite("Di", "di@example.com", "Drangur ehf."),
+    )
     before = desk.office.send(Server.people.list())
     scenarios.start(["ADMIN_EMAIL={name}@example.com"])
     expect desk.office.send(Server.people.list()) == before

@@ -4,25 +4,12 @@ import test_tabs { css }
 import server/scenarios { Reply, TestClient, anonymous }
 import server/two_worlds
 import ../share/fleet { Transfer }
-import ./helpers { Harbor, harbor, march, pass_deadline }
+import ./helpers { Ending, Harbor, harbor, march }
 import ./main { play }
 import ./objections { Statement, Verdict }
 import ./publishing { Closing }
 import ./transfers { Ends, TransferObjection }
 import ./deciding
-
-type Ending = provisional | final | withdrawn
-
-fn Harbor.close(self, ending: Ending) {
-  match ending {
-    :provisional => {}
-    :final => {
-      pass_deadline()
-      @desk.publish_final()
-    }
-    :withdrawn => @desk.office.send(Server.publishing.withdraw(@desk.id, "A vessel was left out."))
-  }
-}
 
 // What's written about Eyri's purchase of 2 from Drangur, and whether Drangur objects as well.
 data Story {
@@ -93,21 +80,21 @@ test "other owners never learn of a transfer that was rejected" with scenarios {
     it = harbor()
     outsiders = [it.alda, it.bara, anonymous()]
     _ = worlds.secretly(owner: it.eyri, outsiders: outsiders, () => it.tell(Story {}))
-    it.close(ending)
+    it.desk.close(ending)
     it.pry(outsiders)
   })
 }
 
 test "other owners don't learn of an upheld transfer unless its list becomes final" with scenarios {
   set_time_limit(5m)
-  ending = each(Ending.provisional, :withdrawn)
+  ending = each(Ending.still_provisional, :withdrawn)
   two_worlds.run(play, worlds => {
     it = harbor()
     _ = worlds.secretly(owner: it.eyri, outsiders: [it.alda], () => it.tell(Story {
       verdict: :upheld,
     }))
 
-    it.close(ending)
+    it.desk.close(ending)
     it.pry([it.alda])
   })
 }
@@ -129,14 +116,15 @@ fn check_sides(hides_buyer: Bool, ending: Ending, verdict: Verdict) {
       () => it.tell(told),
       () => it.tell(other),
     )
-    it.close(ending)
+    it.desk.close(ending)
     it.pry([other_side, it.alda])
   })
 }
 
 test "neither side learns what the other wrote, or was told" with scenarios {
   set_time_limit(5m)
-  (ending, verdict) = each((Ending.provisional, Verdict.rejected), (Ending.final, Verdict.upheld))
+  (ending, verdict) =
+    each((Ending.still_provisional, Verdict.rejected), (Ending.final, Verdict.upheld))
   check_sides(hides_buyer: each(true, false), ending, verdict)
 }
 
@@ -146,7 +134,7 @@ test "a buyer sees that it was disputed and rejected, and each side sees only it
   play(() => {
     it = harbor()
     _ = it.tell(Story {})
-    it.close(ending)
+    it.desk.close(ending)
     (buyers, sellers) =
       (it.eyri.open_tab("/lists/{it.desk.id}"), it.drangur.open_tab("/lists/{it.desk.id}"))
     expect buyers.is_visible("The seller disputes it") and buyers.is_visible("Rejected")

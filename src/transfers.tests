@@ -3,12 +3,8 @@ import test_tabs { BrowserTab, css }
 import server/scenarios { kill, move_clock, start, stored_rows }
 import ../share/fleet { Entry }
 import ./account { signed_in }
-import ./helpers { Desk, Harbor, cod, cod_fleet, harbor, pass_deadline }
+import ./helpers { Harbor, cod, cod_fleet, draft_of, harbor, pass_deadline }
 import ./main { play }
-import ./lists
-import ./publishing
-import ./vessels
-import ./representatives
 
 test "a transfer is seen by both sides and the office, but its text not by the seller"
     with scenarios {
@@ -64,12 +60,8 @@ test "an amount is above 0, and has up to seven decimals" with scenarios {
 test "a transfer can take the buyer's recorded share up to 1,000,000, and no further"
     with scenarios {
   play(() => {
-    office = signed_in("admin")
-    desk = Desk { office, id: office.send(Server.lists.create(cod)) }
-    office.send(Server.vessels.add_all(desk.id, [
-      Entry { ..cod_fleet[0], share: 999_998 },
-      cod_fleet[1],
-    ]))
+    fleet: List<Entry> = [Entry { ..cod_fleet[0], share: 999_998 }, cod_fleet[1]]
+    desk = draft_of(signed_in("admin"), cod, fleet)
     desk.publish()
     ann = desk.representative("ann", "Alda hf.")
     expect desk.lodge_transfer(ann, 2.0000001, 1002, 1001) fails e
@@ -138,7 +130,7 @@ test "a seller answers, even after the deadline, and the buyer sees only which t
     buyers_view = desk.transfer(eyri, 1004, 1005)
     expect buyers_view.stance == :disputed and buyers_view.answer is none
 
-    desk.office.send(Server.publishing.withdraw(desk.id, "A vessel was left out."))
+    desk.close(:withdrawn)
     expect desk.answer(drangur, 1004, 1005) fails e
       and e.message == "The office has withdrawn this list."
   })
@@ -300,9 +292,7 @@ test "someone who acts for both owners sees each side's texts under that owner"
     with scenarios, test_tabs {
   play(() => {
     Harbor { desk, eyri, .. } = harbor()
-    desk.office.send(
-      Server.representatives.add(desk.owner_id("Drangur ehf."), "Eva", "eva@example.com")
-    )
+    desk.appoint("eva", "Drangur ehf.")
     desk.lodge_transfer(eyri, 2, 1004, 1005)
     desk.answer(eyri, 1004, 1005, reasons: "never paid")
     desk.decide_transfer(1004, 1005, :upheld)

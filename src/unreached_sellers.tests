@@ -1,21 +1,12 @@
 // The office is warned of a seller who has nobody to read a transfer and answer it.
 import test_tabs { BrowserTab, css, wait }
-import server/scenarios { anonymous, checkpoint, last_as_reply }
+import server/scenarios { anonymous }
 import ./helpers { Desk, drafted, published, skip_to }
 import ./main { play }
 import ./people { id_of }
 import ./account { joined }
 import ./representatives
 import ./reset
-
-// Names someone who has no account to act for Drangur. Returns the code in their invitation.
-fn invite(desk: Desk, email: Str) -> Text {
-  since = checkpoint()
-  desk.office.send(Server.representatives.add(desk.owner_id("Drangur ehf."), "Dan", email))
-  wait(20s)
-  link = copy last_as_reply(since.outgoing_calls("MAIL {email}")).body.lines()[0]
-  Text(link.cut('#').1 else panic("an invitation starts with its link"))
-}
 
 fn accept(code: Str) {
   anonymous().send(Server.reset.set_password(code, "a-password"))
@@ -38,7 +29,7 @@ test "only the office is warned of an unaccepted invitation, and it may uphold a
   play(() => {
     desk = published()
     eyri = desk.representative("eva", "Eyri ehf.")
-    _ = invite(desk, "dan@exmaple.com")
+    _ = desk.invite("Dan", "dan@exmaple.com", "Drangur ehf.")
     desk.lodge_transfer(eyri, 12.5, 1004, 1005)
     review = open_review(desk)
     expect warnings(review) == [never_accepted]
@@ -67,7 +58,7 @@ test "the warning goes while one of the seller's representatives can sign in"
     with scenarios, test_tabs {
   play(() => {
     desk = published()
-    code = invite(desk, "dan@exmaple.com")
+    code = desk.invite("Dan", "dan@exmaple.com", "Drangur ehf.")
     desk.lodge_transfer(desk.representative("eva", "Eyri ehf."), 12.5, 1004, 1005)
     review = open_review(desk)
     expect warnings(review) == [never_accepted]
@@ -87,7 +78,7 @@ test "an invited representative counts when a list is published, but not in a tr
     eyri = desk.representative("eva", "Eyri ehf.")
     _ = (desk.representative("ann", "Alda hf."), desk.representative("bo", "Bára ehf."))
     desk.office.send(Server.people.set_disabled(id_of(desk.office, "bo"), true))
-    _ = invite(desk, "dan@exmaple.com")
+    _ = desk.invite("Dan", "dan@exmaple.com", "Drangur ehf.")
     tab = desk.office.open_tab("/lists/{desk.id}")
     tab.click("Publish provisional list")
     expect tab.has_text(css("dialog"), "Nobody can object for 1 owner on this list")
@@ -124,8 +115,8 @@ test "a review warns unless someone who is named for the seller really can sign 
     for (person, event) in history {
       id = office.send(Server.people.list()).first_where(it => it.email == person.email())?.id
       match (event, id) {
-        (:named, none) => unused_codes[person] = invite(desk, person.email())
-        (:named, some(_)) => office.send(Server.representatives.add(drangur, "Dan", person.email()))
+        (:named, none) => unused_codes[person] = desk.invite("Dan", person.email(), "Drangur ehf.")
+        (:named, some(_)) => desk.appoint(person.name, "Drangur ehf.")
         (:accepts, _) if unused_codes.get(person) is some(code) => {
           reply = anonymous().post_call(Server.reset.set_password(code, "a-password"))
           if reply.status() == 200 { _ = unused_codes.swap_remove(person) }

@@ -3,7 +3,7 @@ import tasks
 import test_tabs { BrowserTab, css }
 import server/scenarios
 import ../share/terms { Terms }
-import ./helpers { Desk, cod, cod_fleet, drafted, rows }
+import ./helpers { Desk, cod, cod_fleet, draft_of, drafted, next_years_cod, rows }
 import ./main { play }
 import ./people { invited }
 import ./lists
@@ -62,8 +62,7 @@ test "an officer adds a vessel, corrects it and removes it" with scenarios, test
 test "what nobody can take is shown as unassignable" with scenarios, test_tabs {
   play(() => {
     desk = drafted()
-
-    _ = desk.office.send(Server.lists.change_terms(desk.id, Edit.of(cod, Terms { ..cod, cap: 20 })))
+    desk.set_cap(20)
     tab = desk.office.open_tab("/lists/{desk.id}")
     expect tab.texts(css(".totals .figure"))
       == ["100,000 kg", "80,000 kg", "20,000 kg", "20,000 kg"]
@@ -132,27 +131,25 @@ test "an officer pastes rows, and adds them once they can all be read" with scen
 test "next year's list starts from this year's vessels" with scenarios, test_tabs {
   play(() => {
     desk = drafted()
-    next = desk.office.send(Server.lists.create(Terms { ..cod, year: 2028 }))
-    tab = desk.office.open_tab("/lists/{next}?tab=vessels")
+    next = draft_of(desk.office, next_years_cod, [])
+    tab = desk.office.open_tab("/lists/{next.id}?tab=vessels")
     tab.click("Import")
     tab.type("Start from another list", "Cod 2027/28")
     expect tab.is_visible("Every owner is already in the register.")
     tab.click("Add 6 vessels")
-    expect desk.office.send(Server.lists.one(next)).figures == desk.sheet().figures
+    expect next.sheet().figures == desk.sheet().figures
   })
 }
 
 test "a download has every vessel and the remainder, and no cell that runs as a formula"
     with scenarios, test_tabs {
   play(() => {
-    office = drafted().office
-    id = office.send(Server.lists.create(Terms { ..cod, species: "Ling" }))
-    office.send(Server.vessels.add_all(id, [
+    desk = draft_of(drafted().office, Terms { ..cod, species: "Ling" }, [
       cod_fleet[2],
       Entry { ..cod_fleet[1], name: "=1+1" },
       cod_fleet[0],
-    ]))
-    tab = office.open_tab("/lists/{id}?tab=vessels")
+    ])
+    tab = desk.office.open_tab("/lists/{desk.id}?tab=vessels")
     tab.click("Download")
     file = copy tab.downloads()[0]
     expect file.name == "Ling 2027-28 draft.csv"
@@ -171,19 +168,19 @@ pub fn through_download(desk: Desk) -> Desk {
   tab = desk.office.open_tab("/lists/{desk.id}?tab=vessels")
   tab.click("Download")
   tab.add_file("list.csv", "text/csv", tab.downloads()[0].body)
-  id = desk.office.send(Server.lists.create(Terms { ..desk.sheet().terms, year: 2028 }))
-  tab.visit("/lists/{id}?tab=vessels")
+  next = draft_of(desk.office, Terms { ..desk.sheet().terms, year: 2028 }, [])
+  tab.visit("/lists/{next.id}?tab=vessels")
   tab.click("Import")
   tab.type(css("input[type=file]"), "list.csv")
   expect tab.texts(css(".problems li")) == []
   tab.click("Add {desk.kilograms().size.with_noun("vessel", "vessels")}")
-  Desk { ..desk, id }
+  next
 }
 
 test "a download that has a remainder can be imported" with scenarios, test_tabs {
   play(() => {
     desk = drafted()
-    _ = desk.office.send(Server.lists.change_terms(desk.id, Edit.of(cod, Terms { ..cod, cap: 20 })))
+    desk.set_cap(20)
     for list in [desk, through_download(desk)] {
       expect list.kilograms() == [12_000, 20_000, 8_000, 16_667, 20_000, 3_333]
       expect list.sheet().figures.unassigned == 20_000
@@ -213,11 +210,9 @@ test "an owner who has been renamed isn't entered twice by copying an older list
     with scenarios, test_tabs {
   play(() => {
     desk = helpers.published()
-    _ = desk.office.send(
-      Server.owners.rename(desk.owner_id("Alda hf."), Edit.of("Alda hf.", "Aldan hf."))
-    )
-    next = desk.office.send(Server.lists.create(Terms { ..cod, year: 2028 }))
-    tab = desk.office.open_tab("/lists/{next}?tab=vessels")
+    desk.rename("Alda hf.", "Aldan hf.")
+    next = draft_of(desk.office, next_years_cod, [])
+    tab = desk.office.open_tab("/lists/{next.id}?tab=vessels")
     tab.click("Import")
     tab.type("Start from another list", "Cod 2027/28")
     expect tab.is_visible("Every owner is already in the register.")
