@@ -5,9 +5,9 @@ import server/scenarios
 import ../share/fleet { Entry }
 import ../share/terms { Terms }
 import ./account { signed_in }
-import ./earlier_release { play_on_earlier_data }
 import ./helpers { bar_style, cod, cod_fleet, draft_of, plea, published, rows }
 import ./main { play }
+import ./old_data { play_before_role_rules }
 import ./people { id_of, invited }
 import ./objections { Verdict }
 import ./representatives
@@ -71,7 +71,7 @@ test "a decision can be taken back, and a late copy of it doesn't undo that" wit
 }
 
 test "a representative who becomes an officer can't decide what they lodged" with scenarios {
-  play_on_earlier_data((desk, bo) => {
+  play_before_role_rules((desk, bo) => {
     (bara, bo_id) = (desk.owner_id("Bára ehf."), id_of(desk.office, "bo"))
     desk.lodge(bo, 1002, 30)
     desk.office.send(Server.representatives.remove(bara, bo_id))
@@ -84,7 +84,7 @@ test "a representative who becomes an officer can't decide what they lodged" wit
 }
 
 test "an officer can't take themselves off an owner, and then uphold its objection" with scenarios {
-  play_on_earlier_data((desk, bo) => {
+  play_before_role_rules((desk, bo) => {
     (bara, bo_id) = (desk.owner_id("Bára ehf."), id_of(desk.office, "bo"))
     desk.lodge(desk.representative("bea", "Bára ehf."), 1002, 30)
     stepping_down = bo.post_call(Server.representatives.remove(bara, bo_id))

@@ -2,9 +2,9 @@ import calls { Edit, Seen }
 import tasks
 import test_tabs { BrowserTab, css, wait }
 import server/scenarios { move_clock }
-import ./earlier_release { play_on_earlier_data }
 import ./helpers { Harbor, harbor, march, published, rows, skip_to }
 import ./main { play }
+import ./old_data { play_before_role_rules }
 import ./people { id_of }
 import ./deciding
 import ./representatives
@@ -153,7 +153,7 @@ test "whoever wrote for either side can't decide it as an officer, even if a col
 
 test "an officer who still acts for the buyer or the seller can't decide it" with scenarios {
   (owner, seller, buyer) = each(("Bára ehf.", 1005, 1002), ("Eyri ehf.", 1002, 1005))
-  play_on_earlier_data((desk, bo) => {
+  play_before_role_rules((desk, bo) => {
     desk.lodge_transfer(desk.representative("eva", owner), 2, seller, buyer)
     expect helpers.Desk { ..desk, office: bo }.decide_transfer(seller, buyer, :rejected) fails e
       and e.message == has_a_part

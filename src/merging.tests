@@ -7,11 +7,11 @@ import server/scenarios { TestClient, checkpoint, kill, start, wait }
 import ../share/fleet { Entry }
 import ../share/terms { Terms }
 import ./account { signed_in }
-import ./earlier_release { play_on_earlier_data }
 import ./helpers {
   Desk, Ending, cod, cod_fleet, draft_of, pass_deadline, rows, with_one_cap, with_two_caps,
 }
 import ./main { play }
+import ./old_data { play_before_role_rules }
 import ./people { id_of, invited }
 import ./roles { Role }
 import ./lists
@@ -254,14 +254,14 @@ test "the kept owner may be on a published list, which stays as it was" with sce
 }
 
 test "someone with both roles doesn't stop a merge into their owner" with scenarios {
-  play_on_earlier_data((desk, _) => {
+  play_before_role_rules((desk, _) => {
     other = haddock(desk.office)
     merge_now(other, "Alda ehf.", "Bára ehf.")
     expect acting_for(desk, "Bára ehf.") == ["Bo"] and entries(other)[2].owner == "Bára ehf."
   })
 }
 
-// No scene can set this up, since the earlier data's Bo acts for an owner on a published list.
+// No scene can set this up, since the old data's Bo acts for an owner on a published list.
 test "someone with both roles isn't moved to an owner whom they don't act for yet" {
   acts_for_both = each(false, true)
   var db = State {}, tx = saved_state.fake_tx("office", Moment.epoch(), Role.admin.rank())

@@ -5,12 +5,12 @@ import server/scenarios { becomes_true }
 import ../share/fleet { Entry, Name }
 import ../share/terms { Terms }
 import ./account { joined }
-import ./earlier_release { play_on_earlier_data }
 import ./helpers {
   Desk, cod, cod_fleet, draft_of, drafted, march, next_years_cod, pass_deadline, published, rows,
   with_one_cap, with_two_caps,
 }
 import ./main { play }
+import ./old_data { play_before_role_rules }
 import ./owners
 import ./vessels
 
@@ -257,7 +257,7 @@ test "a published list becomes final though a new name makes two of its owners l
 
 test "a list that an earlier release published with owners who look alike becomes final"
     with scenarios {
-  play_on_earlier_data((desk, _) => {
+  play_before_role_rules((desk, _) => {
     expect desk.sheet().look_alikes.is_empty()
     desk.finish()
     expect desk.kilograms() == with_two_caps

@@ -3,9 +3,9 @@ import tasks
 import test_tabs { css }
 import server/scenarios { anonymous, checkpoint, wait }
 import ./account { mailed_code, signed_in }
-import ./earlier_release { play_on_earlier_data }
 import ./helpers { Desk, drafted, published }
 import ./main { play }
+import ./old_data { play_before_role_rules }
 import ./people { id_of, invited }
 import ./objections
 import ./reset
@@ -114,7 +114,7 @@ test "someone who is named and promoted at once gets just one of the roles" with
 test "People marks someone who was saved with both roles, until an admin ends either"
     with scenarios, test_tabs {
   stays_in_office = each(false, true)
-  play_on_earlier_data((desk, bo) => {
+  play_before_role_rules((desk, bo) => {
     _ = desk.representative("eva", "Eyri ehf.")
     tab = desk.office.open_tab("/people")
     expect tab.texts(css(".both-roles")) == [
