@@ -1,3 +1,4 @@
+// Deciding corrections. deciding_transfers.tests has the other kind of objection.
 import calls { Edit, Seen }
 import tasks
 import test_tabs { css, in_row, wait }

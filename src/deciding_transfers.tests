@@ -2,7 +2,7 @@ import calls { Edit, Seen }
 import tasks
 import test_tabs { BrowserTab, css, wait }
 import server/scenarios { move_clock }
-import ./helpers { Harbor, harbor, march, published, rows, skip_to }
+import ./helpers { Harbor, harbor, march, rows, skip_to }
 import ./main { play }
 import ./old_data { play_before_role_rules }
 import ./people { id_of }
@@ -307,20 +307,5 @@ test "a review has every other objection that touches either vessel, and no othe
     desk.withdraw_transfer(eyri, 1004, 1005)
     tab.visit("/lists/{desk.id}/transfers/1005/1004")
     expect tab.is_visible("There's no such transfer. Its buyer may have withdrawn it.")
-  })
-}
-
-test "a review says if nobody acts for the seller" with scenarios, test_tabs {
-  play(() => {
-    desk = published()
-    desk.lodge_transfer(desk.representative("eva", "Eyri ehf."), 2, 1004, 1005)
-    tab = desk.office.open_tab("/lists/{desk.id}/transfers/1005/1004")
-    expect tab.has_text(css(".unrepresented"), "Nobody acts for Drangur ehf., so write to them")
-    _ = desk.representative("dan", "Drangur ehf.")
-    tab.reload()
-    expect tab.count(css(".unrepresented")) == 0
-    desk.office.send(Server.people.set_disabled(id_of(desk.office, "dan"), true))
-    tab.reload()
-    expect tab.count(css(".unrepresented")) == 1
   })
 }

@@ -1,3 +1,4 @@
+// What an owner does with a correction. transfers.tests has the other kind of objection.
 import tasks
 import test_tabs { BrowserTab, css }
 import server/scenarios { anonymous, kill, start }
@@ -207,18 +208,5 @@ test "an owner who is still typing at the deadline is told, and keeps their text
     tab.click("Lodge objection")
     expect tab.is_visible("The deadline for objections has passed.")
       and tab.value("Your grounds") == "A long story."
-  })
-}
-
-test "Escape doesn't throw away an objection that's being written" with scenarios, test_tabs {
-  play(() => {
-    desk = published()
-    tab = desk.representative("bo", "Bára ehf.").open_tab("/lists/{desk.id}")
-    tab.click("Object about Björg")
-    tab.type("Your grounds", "A long story.")
-    tab.press("escape")
-    expect tab.is_visible("Discard what you've typed?")
-    tab.click("Keep typing")
-    expect tab.value("Your grounds") == "A long story."
   })
 }

@@ -24,6 +24,21 @@ fn warnings(review: BrowserTab) -> List<Text> {
 
 const never_accepted = "Nobody acts for Drangur ehf., so write to them about this, or name a representative. The invitation to dan@exmaple.com hasn't been accepted."
 
+test "a review says if nobody acts for the seller" with scenarios, test_tabs {
+  play(() => {
+    desk = published()
+    desk.lodge_transfer(desk.representative("eva", "Eyri ehf."), 2, 1004, 1005)
+    tab = open_review(desk)
+    expect tab.has_text(css(".unrepresented"), "Nobody acts for Drangur ehf., so write to them")
+    _ = desk.representative("dan", "Drangur ehf.")
+    tab.reload()
+    expect tab.count(css(".unrepresented")) == 0
+    desk.office.send(Server.people.set_disabled(id_of(desk.office, "dan"), true))
+    tab.reload()
+    expect tab.count(css(".unrepresented")) == 1
+  })
+}
+
 test "only the office is warned of an unaccepted invitation, and it may uphold after seven days"
     with scenarios, test_tabs {
   play(() => {
