@@ -1,5 +1,11 @@
 const cod = Terms { species: "Cod", year: 2027, allowed_catch: 1_000, cap: 60 }
-const bara = Vessel { number: 1, name: "Bára", owner: Owner { id: "alda", name: "Alda" }, share: 5 }
+
+const asdis = Vessel {
+  number: 1,
+  name: "Ásdís",
+  owner: Owner { id: "alda", name: "Alda" },
+  share: 5,
+}
 
 fn digest_of(terms: Terms, vessels: [Vessel]) -> Text {
   digest(terms, allocation.allocate(terms, vessels))
@@ -13,18 +19,18 @@ test "the digest changes with each of the terms" {
     Terms { ..cod, allowed_catch: 1_001 },
     Terms { ..cod, cap: 60.01 },
   )
-  expect digest_of(changed, [bara]) != digest_of(cod, [bara])
+  expect digest_of(changed, [asdis]) != digest_of(cod, [asdis])
 }
 
 test "the digest changes with each part of a vessel, and with one more or fewer" {
   changed: List<Vessel> = each(
-    [Vessel { ..bara, number: 2 }],
-    [Vessel { ..bara, name: "Björg" }],
-    [Vessel { ..bara, owner: Owner { id: "brim", name: "Alda" } }],
-    [Vessel { ..bara, owner: Owner { id: "alda", name: "Brim" } }],
-    [Vessel { ..bara, share: 5.0000001 }],
-    [bara, Vessel { ..bara, number: 2, share: 0 }],
+    [Vessel { ..asdis, number: 2 }],
+    [Vessel { ..asdis, name: "Björg" }],
+    [Vessel { ..asdis, owner: Owner { id: "brim", name: "Alda" } }],
+    [Vessel { ..asdis, owner: Owner { id: "alda", name: "Brim" } }],
+    [Vessel { ..asdis, share: 5.0000001 }],
+    [asdis, Vessel { ..asdis, number: 2, share: 0 }],
     [],
   )
-  expect digest_of(cod, changed) != digest_of(cod, [bara])
+  expect digest_of(cod, changed) != digest_of(cod, [asdis])
 }

@@ -161,7 +161,7 @@ pub State is saved_state.Stored {
   staff_role = Role.officer.rank()  // The lowest rank for an export that takes `Staff`.
 
   // This runs after every change, whichever mutation, job or sign-up made it. If a rule is broken,
-  // nothing is saved. state.tests breaks each rule on purpose.
+  // nothing is saved. The tests in rule_tests/ break each rule on purpose.
   fn rules(before: State, after: State, edit tx: saved_state.Tx) {
     // A new table won't compile until it's listed here, so give it a rule.
     State {
