@@ -1,133 +1,89 @@
 # Quota Office
 
-A web app, written in Stet, with which a fishing quota office divides one species' allowed catch among vessels.
+Quota Office is a web app, written in Stet, with which an Icelandic quota office divides one species' allowed catch among vessels by their recorded shares.
 
-1. An officer enters the vessels, or imports them, and sets a cap on any one owner. The app passes the excess to the others.
-2. The officer publishes the provisional list, with a deadline. Owners see their quota, and try out and lodge objections. One asks for a corrected share, or for a *transfer* of share that they bought from another vessel.
-3. A transfer's seller is mailed, and has seven days to agree or dispute it.
-4. The officer sees what an objection, or any set of them, would do to everyone, and upholds or rejects each.
-5. The officer publishes the final list. Each owner sees how their figures moved, and which correction or transfer did how much of that.
+An officer enters the vessels and a cap on any one owner. The app passes the excess to the other owners, and the officer publishes a provisional list. Until its deadline, an owner's representatives may lodge *objections*. A *correction* asks for another share for their vessel. A *transfer* asks for share that they bought to be moved from the seller's vessel, and the seller has seven days to agree or dispute it. The officer sees what each objection would do to everyone, decides it, and publishes the final list, where each owner sees how their figures moved and why.
 
-NOTES.md has the rules, and any question that's still open.
+Anyone may create an account and read the published lists. SPEC.md is the owner's brief, and NOTES.md has the rules in full.
 
 ## Trying it
-It needs Node 22.15 or later.
+With Stet and Node 22.15 or later installed, run this in the project's folder:
 
-    ADMIN_EMAIL=you@example.com ADMIN_PASSWORD=a-long-password stet run --watch
+    ADMIN_EMAIL=you@example.com ADMIN_PASSWORD=a-long-password stet run
 
-Open http://127.0.0.1:8081 and sign in. Start a list with a cap of 12%, and import sample_fleet.csv, whose owners are made up. Under Owners, name a representative, whose invitation is printed in place of being mailed. When you publish, choose a deadline that's a few minutes off, since the final list waits for it. To try a transfer without waiting seven days, name a representative for the seller too, and answer it.
+1. Open http://127.0.0.1:8080, and sign in with that address and password.
+2. Choose **New list**, and create a draft for Cod with an allowed catch of 200000000 kg and a cap of 12%.
+3. Choose **Import**, open sample_fleet.csv, and add its vessels. The draft has 22 vessels and 15 made-up owners, with nothing unassignable. Its Owners tab has the provisional figures in the table below.
+4. Choose **Owners** at the top of the page, and **Manage** beside Æðarsker ehf. Add Eva, at eva@example.com, as its representative. Her invitation is printed in the terminal. Open its link in a private window, choose a password, and sign in there as Eva.
+5. As the admin, go back to the list and choose **Publish provisional list**. Set the deadline five minutes off, since the final list has to wait for it.
+6. As Eva, open the list and choose **Object** beside Æður MB. Ask for a share of 2, give any grounds, and lodge the objection.
+7. As the admin, choose **Review** on the Objections tab. It says "1 owner gains 1,943,052 kg. 11 owners lose 1,943,052 kg." Give any reasons, and choose **Uphold**.
+8. Once the deadline has passed, go back to the list and choose **Publish final list**. Its What changed tab has these figures, and Eva's page says "Up 1,943,052 kg from the provisional 2,549,686 kg."
 
-Admins make officers under People, and can demote or disable each other. Someone who acts for an owner has to be taken off them first.
+| Owner | Provisional (kg) | Final (kg) |
+|-|-:|-:|
+| Norðurhöfn hf., Ægisgarður hf. and Suðurnesjafiskur ehf., each at the cap | 24,000,000 | 24,000,000 |
+| Austfjarðaútgerðin hf. | 21,162,326 | 20,834,551 |
+| Æðarsker ehf. | 2,549,686 | 4,492,738 |
+
+Under **People**, an admin makes officers, and can send an expired invitation again.
 
 ## What an officer has to check
-- **Owners' names.** A draft can't be published while two of its owners differ only in punctuation or spaces, as "Alda hf." and "Alda hf" do. Any other misspelling, such as "Alda ehf." or "Álda hf.", still makes a second owner with a cap of their own. To mend that, choose Manage beside the duplicate under Owners, and merge it into the other. Do it before you publish, since an owner who has been on a published list can't be merged away.
-- **An import's headings.** The first row is headings only if its first four cells are `Number, Vessel, Owner, Share` or `Nr., Skip, Útgerð, Hlutdeild`, ignoring capitals and surrounding spaces. Any other first row is read as a vessel, so other headings are refused. With no headings, the columns are taken to be in that order.
-- **Ditto marks and line breaks in an import.** One line is one row, so a cell that runs over a line break is refused, and so is a name that's only a quotation mark. Write out what each ditto mark stands for. Any other shorthand, such as "same", is taken for a name.
-- **Commas in imported shares.** A comma is read as a decimal mark, so "1,250" is 1.25 and not 1250. Where commas also separate the cells, an unquoted 12,5 is two cells. That row is refused, unless the headings have a fifth column, as a download's do, or end in a comma. Then its share is read as 12.
-- **A corrected share and a transfer for the same sale.** Transfers are added to a corrected share, so upholding both counts the sale twice. A review lists the other objections about the same vessels.
-- **A seller who can't be reached.** Their seven days run even if they have no representative, or only ones who are disabled or haven't accepted their invitation. The review warns of that, and names each address whose invitation is unaccepted. Check it for a slip, and write to them.
+- **Check the owners' names before publishing.** The app refuses a draft with both "Alda hf." and "Alda hf", but a slip such as "Alda ehf." makes a second owner with a cap of their own. Choose Manage beside the duplicate under Owners, and merge it into the other.
+- **Check an import's columns.** They are the number, the vessel, the owner and the share, with one vessel to a line. Any headings have to start with `Number, Vessel, Owner, Share` or `Nr., Skip, Útgerð, Hlutdeild`. A ditto mark is refused, but shorthand such as "same" is taken for a name.
+- **Check commas in imported shares.** A comma is a decimal mark, so "1,250" is 1.25. Where commas also separate the cells, an unquoted 12,5 is refused, unless the headings have a fifth column or end in a comma. Then it's read as 12.
+- **Don't count one sale twice.** Transfers are added to a corrected share, so upholding both kinds for one sale doubles it. A review lists the other objections about the same vessels.
+- **Write to a seller who can't be reached.** Their seven days run even if nobody can sign in for them, and the review warns of that.
 
 ## Known limits
-REVIEWS.md has the inputs for all but the last of these.
-- **The office isn't told of a mail that was refused,** as by a full mailbox. That mail is given up, and only the server's log says so. A seller's seven days run anyway, and the review gives no warning.
-- **A company that has been published under two names keeps two caps,** even after a withdrawal, until its vessels on the next draft are moved to one name by hand.
-- **One officer can move share alone,** by naming a second address of their own for the buyer and the seller, and setting a deadline that's seconds off.
+- **The dialog that publishes counts an invited person as a representative.** Its warning that nobody can object for some owners leaves out one whose invitation went astray. A transfer's review does warn of such a seller. Under Owners, Manage shows who is still only invited.
+- **The office isn't told of a mail that was refused,** as by a full mailbox. Only the server's log says so, and a seller's seven days run anyway.
+- **A company that has been published under two names keeps two caps.** Neither name can be merged away, even if that list is withdrawn, so its vessels on the next draft have to be moved to one name by hand.
+- **One officer can move share alone.** They can name a second address of their own for the buyer and the seller, set a deadline that's seconds off, and lodge, answer and uphold a transfer.
 - **An owner can lodge any number of transfers.** Some 300,000 stop the office's screen for that list from opening, and that's where it's withdrawn or made final.
 - **Lodging and withdrawing a transfer sends mail without limit,** which can hold up another seller's.
-- **"Start from another list" drops the apostrophe from a name such as '88 Útgerð ehf.,** which makes a new owner. The dialog lists them as new, so check that list, and merge them afterward.
-- **Another owner's transfer can push a seller's card to the next page,** which closes an answer that they're typing. A notice quotes the text, to be copied.
+- **The import's "Start from another list" drops the apostrophe from a name such as '88 Útgerð ehf.** That makes a new owner, whom the dialog lists as new. Merge the two afterward.
+- **A seller's transfers come ten to a page, and a new one can push another to the next page.** That closes an answer that they're typing, and a notice quotes the text to be copied.
 - **A provisional list shows all of someone's owners at once,** which takes about five seconds for 900 of them.
 
 ## What's proved
-Of the calculation (share/), whenever it gives an answer:
-- The vessels' quotas and the remainder add up to the allowed catch. No quota is negative, and each vessel is counted once, under its owner.
-- No owner's total is over the cap. Those who are under it divide the rest by their shares, each to within a kilogram, and so do an owner's vessels.
-- Nothing is left unassigned while an owner who has a share is under the cap. A vessel with no share gets nothing.
-- A vessel's final share is its corrected share, or else its recorded one, plus its transfers in, minus those out. If that would put any share below 0 or above 1,000,000, the calculation reports a *clash* and gives no figures. It reports one in no other case.
-- Transfers between the vessels of a list leave the sum of its shares as it was.
-- Upholding objections gives just the figures that the list would have had with the final shares recorded from the start. So with none upheld, nothing moves.
-- The same corrections and transfers give the same figures in any order, given that a vessel has only one correction, which is all that can be saved. Making corrections one after another gives the same figures as making them together.
+SPEC.md makes three promises.
+- **The quotas and any unassignable remainder add up to the allowed catch, in whole kilograms, with no owner over the cap.** This is proved of the calculation, and of every list that the server publishes. Which spellings of a name count as one owner is only tested.
+- **The order of upholding objections never changes the result.** It's proved that the final figures depend only on the provisional ones and on which objections stand upheld. That no decision is refused because of another is only tested.
+- **An objection's text is seen only by its owner and the office.** It's proved that nobody else can read the saved text or the office's reply, including the other side of a transfer. It's only tested that no copy reaches a mail, a log or another table.
 
-Of every change that the server can make (`State.rules` and `State.invariants` in src/state.stet):
-- Published figures add up, have no negative quota, and are never changed. Each owner has one total in them, which isn't over the cap.
-- Figures are published with the list's own catch and cap. A draft has no saved figures, and only a final list has final ones.
-- Provisional figures are the calculation's answer for the recorded vessels, owners and shares.
-- No provisional list is published with two owners who look alike.
-- A final list has every objection decided. Its figures are the calculation's answer for the provisional list's vessels and owners, with the upheld shares in place of the recorded ones, and then the upheld transfers made. No final share is negative, and the list names just the transfers that were upheld.
-- Only the office changes lists, vessels, owners and representatives.
-- Nobody in the office is named to act for an owner.
-- A deadline is never brought forward, and no list becomes final before it.
-- Only an owner's representative lodges, rewords or withdraws an objection, and only while it's undecided and the list is provisional. After the deadline they can only withdraw it.
-- Only an officer decides or reopens an objection, and not one who wrote any of it or who acts for its owner. Nobody can take themselves off an owner to get round that.
-- A decision records who made it, and when. Withdrawing an objection deletes its text from the tables, and reopening one deletes the reply.
-- A transfer is between two vessels on its list, fits their recorded shares, and keeps its amount and its date. The rules above on objections hold for it, with the buyer as its owner.
-- Only the seller's representative answers a transfer, while it's undecided and the list is provisional. The answer is deleted with the transfer, and not otherwise. Nobody decides it who wrote any of the answer, or who acts for the seller.
-- No transfer between two owners is upheld unless the seller has answered, or seven days have passed since it was lodged or last reopened. Someone who acts for both owners can give that answer.
-- An objection's text and the office's reply are saved as the vessel's owner's, and a seller's as the seller's. Only one function can open them, and it does so just for the office and that owner's representatives.
+These are proved too.
+- Owners under the cap divide the rest by their shares, each to within a kilogram, and nothing is left over while one who has a share is under the cap.
+- Provisional figures are the calculation's answer for the recorded vessels. A final list has the figures that it would have had with the upheld corrections and transfers recorded from the start. Neither changes once it's published.
+- A deadline is never brought forward, and a final list waits for it and for every decision. No transfer between two owners is upheld until the seller has answered or had seven days to.
+- Only the office changes lists, vessels, owners and representatives, or can open a draft. Only an owner's representatives object or answer for them, and only an officer with no part in an objection decides it.
+- Nobody in the office is named to act for an owner, and the one function that changes roles never puts a representative in the office.
+- The calls that members may make tell them nothing of an objection in which their owners have no part, except for what a final list publishes. The proofs name each such call, and say nothing of timing.
+- A merge gives the duplicate's vessels and representatives to the owner who is kept, and changes no others.
 
-Of giving out roles (the claims on `people.give_role` and in src/main.stet):
-- The app sets roles through one function, which never makes an officer or an admin of someone who acts for an owner. That ADMIN_EMAIL only adds a new account, and doesn't promote a representative, is only tested.
+The proofs start from what has been saved, and trust Stet for its store and for who is signed in. They don't say that a request is accepted, or that a call ends without a panic. They cover one release, so a new calculation could move the figures of a list that's still provisional. Data from an older release may have owners who look alike, or someone who is in the office and also acts for an owner.
 
-Of a merge of two owners that goes through (the claims on `merging.merge`):
-- Every vessel is as it was, with its list, number, name and share, except that the duplicate's are the kept owner's.
-- Whoever acted for either owner acts for the kept one, and nobody acts for the duplicate. Nobody gains or loses any other owner.
-- The duplicate has left the register, and the kept owner and all the others are in it as they were.
-- The kept owner has the name that the officer's page sent as picked. That the page sends what was on the screen is only tested.
-- The rules above hold for it too, so only the office merges, and no published list's vessel changes its owner. That a refused merge saves nothing rests on Stet's store, and is tested.
+## What's only tested
+- Tests alone cover the page, the import and the mail, and that what's typed is what's saved. That includes each refusal of a screen that's out of date, people who act at once, lost replies and restarts.
+- Drawn fleets are compared with a plain model, for which kilogram is rounded up, the officer's previews and each owner's account of their figures.
+- Scenes are played with and without an objection, to see that no call tells an outsider of it. Others start on data from two older releases, and one follows the example above.
+- The scripts in test/ take 5,000 vessels through the built server, and time a large final list in Chromium if that starts.
+- A few rules aren't proved, but are checked at every change, such as that each vessel has a list and an owner.
 
-Of the office's decisions (src/deciding_order.stet, and the claims in src/deciding.stet and on `publishing.final`):
-- Upholding grants just the share or the amount that the officer's page sent as shown.
-- Upholding or rejecting one objection never changes what's upheld of another. That isn't proved of reopening one.
-- A list's final figures depend only on its provisional ones and on which shares and transfers stand upheld. It can't matter who decided, in what order, or what was rejected, reopened or withdrawn.
-- The final figures are those of the objections that the officer's page sent as previewed.
-
-Of what the server sends (src/privacy.stet, and the claims in src/lists.stet):
-- To a member who isn't in the office and doesn't act for its owner, an objection, its text and its reply make no difference to any query that members may call, or to the result when they try to lodge, amend or withdraw one. That holds at every stage of a list. They learn only the upheld shares and transfers, from the final list.
-- For a transfer, that's so of a member who acts for neither side, and of trying to answer it too. One side's text, and the office's reasons to that side, make no such difference to the other side either.
-- Only the office can open a draft, or find one among the lists. A list's screen is sent its published figures just as they were saved.
-
-### Where the proofs stop
-- The proofs start from what has been saved. That a vessel, a deadline, an objection or an answer is saved as it was typed or imported is only tested.
-- They don't say that a request is accepted, so it's only tested that no decision is refused because of another. Nor do they say that a call ends without a panic. They take Stet's word for its store and for who is signed in.
-- An owner is an entry in the register. Which spellings of a name are the same entry, and which look alike, is only tested (share/spelling.tests). A person is an account, so nothing stops someone from having two.
-- The proofs are about one release's calculation. A release that changed it would move the figures of a list that was still provisional, with no objection upheld.
-- It's proved that outsiders can't read an objection's saved texts. It's only tested that lodging, answering or deciding one leaves no copy where they could.
-- The privacy proofs name each export, so a new one has to be added to them. They say nothing of mail, of timing, or of whether one side of a transfer can tell who wrote for the other.
-- Privacy goes by who acts for an owner now. Someone who comes to act for one, by being named or by a merge, can read its earlier texts.
-- A list that an earlier release published wasn't saved under these rules. A start checks that its figures add up, keep the cap, and have the list's terms and recorded vessels, but doesn't work them out again. It may have owners who look alike.
-- Someone whom an earlier release put both in the office and on an owner keeps both roles, and can still read and decide other owners' objections.
-- Nothing is proved of the page, apart from the calculation that it runs.
-
-## What's only checked or tested
-- **Checked at each change, and when a new release starts:** each vessel has a list and an owner. A provisional list's vessels are also compared with the records, without the calculation.
-- **Checked at each change:** only the office sets someone else's name, and nobody who is given a role in the office is left acting for an owner. Drawn orders of naming, inviting and promoting test that too.
-- **Checked when a list becomes final:** its shares add up to what they would have with no transfer.
-- **Tested on drawn fleets, against a plain model** (share/on_paper.tests and src/drawn_lists.tests): which kilogram is rounded up, that each of the officer's previews is what the final list then gives, which vessels a clash names, and each owner's account of why their total moved.
-- **Tested on drawn lists:** the import reads back just the vessels of a download, unless a name is only quotation marks. From a sheet with ditto marks, quotes and line breaks in any cells, it gives just the vessels on its lines, or refuses. A first row that isn't the accepted headings fares as it would in second place.
-- **Tested on drawn histories:** a transfer's review warns unless someone who is named for the seller can sign in (src/unreached_sellers.tests). Whoever is renamed while a merge is open, it's of the two owners as they were on the screen, or is refused (src/merging.tests).
-- **Tested on data that an earlier release saved** (src/earlier_release.tests): it opens, People marks someone who has both roles, and a list with owners who look alike becomes final. A list from before transfers takes one, and without one gets the figures that it would have had (src/before_transfers.tests).
-- **Tested apart from the server:** a merge refuses to move someone who has both roles to another owner. That no merge does so is proved.
-- **Tested by playing a scene with and without a secret** (src/access.tests, src/privacy.tests and src/transfer_privacy.tests): that other owners can't tell of an objection or its text on a provisional, a final or a withdrawn list, and that neither side of a transfer can tell what the other wrote or was told. That covers new exports too. Their mail has a test of its own.
-- **Tested by examples:** that a rightful request is accepted, that a deadline is set in the future, that members can't call the office's exports, that a draft isn't published or a duplicate merged if it changed under the officer, that a merge sends no mail, who may give out roles, and the rest of the page, the import and the mail. Tests also cover screens that are out of date, people who act at once, lost replies and restarts.
-- test/largest_list.py takes 5,000 vessels, 100 corrections and 300 transfers through the built server, and compares every quota with an answer in exact fractions. It also sees a draft refused whose 5,000 owners look alike, and merges an owner who is on three full drafts.
-- test/many_owners.py times each part of a final list in Chromium, with 1,500 vessels and 300 corrections, for people who act for 1, 30, 300 and all 900 of its owners. It's skipped if Chromium doesn't start.
-
-To run all of that:
+This runs all the proofs and tests:
 
     stet prove --thorough && stet test --thorough --scripts
 
 ## The code
-- share/ has the calculation, which starts in allocation.stet. The server publishes what it gives, and the page runs it for previews.
-- src/ is the server. Start with state.stet, which has the data and its rules, and access.stet, which says who may see and do what. The rules are spelled out in procedure.stet, transfer_procedure.stet, audit.stet and consistency.stet.
-- site/src/ is the page. Start with list_screen.stet.
+The calculation is in share/, starting at allocation.stet. The server is in src/, where state.stet has the data and its rules, and access.stet says who may see and do what. The page is in site/src/, starting at list_screen.stet. AGENTS.md says how to work on them.
 
-The page uses Stet's look, data tables, pagination, dialogs, tabs, toasts, combobox and file button. It leaves out the table's editable grid, since a vessel's fields are saved together, and the upload queue, since a CSV file is read in the browser and never sent. The diff view is for text, so changes are drawn as bars in a table. The choice among someone's own owners is a plain select, since most have two or three, and the searchable one is a form's field.
+The page uses Stet's look, data tables, pagination, dialogs, tabs, toasts, combobox and file button. It leaves out the table's editable grid, since a vessel's fields are saved together, and the upload queue, since a CSV file is read in the browser and never sent. The diff view is for text, so changes are drawn as bars in a table. The choice among someone's own owners is a plain select, since most have two or three.
 
 ## Putting it online
 Stet's pages are experimental, and `stet doc KNOWN.pages` lists their known bugs.
 
 For a hosting service, run `stet release --verify --target x86_64-linux-gnu` and then `stet deploy docker`, which adds a Dockerfile and out/backup. Ship everything in out/, and give it these settings. `stet doc DEPLOY BACKUPS` has the rest.
-- HOST=0.0.0.0 serves other machines, and PORT is 8080 by default. HOSTS lists the names that people call it by, separated by commas, such as notes.example.com or a router's nas.lan or nas.fritz.box. The server refuses any other, apart from an address or a local name such as localhost.
+- HOST=0.0.0.0 serves other machines, and PORT is 8080 by default. HOSTS lists the names that people call it by, separated by commas, such as quota.example.com. The server refuses any other, apart from an address or a local name such as localhost.
 - STET_BEHIND_PROXY=https says that a proxy in front of it handles TLS. With no proxy, as on a local network, set it to `none`. Passwords and cookies then travel unencrypted.
 - DATA is the folder that it saves in, which has to be on a disk that lasts. After the first start, set DATA_THERE=1, so that it won't start empty if that disk is missing. Back it up with `out/backup --from FOLDER --to NEW_FOLDER`, and never with cp.
 - ADMIN_EMAIL and ADMIN_PASSWORD add an admin. Use an address that's yours, since its mail can reset the password. If no admin can sign in, a new address adds another.

@@ -1,7 +1,7 @@
-// The example in README.md.
-import test_tabs { BrowserTab, css }
-import server/scenarios
-import ./account { signed_in }
+// The example in README.md, step by step.
+import test_tabs { BrowserTab, css, open_tab, wait }
+import server/scenarios { checkpoint }
+import ./account { mailed_code, sign_in_by_form, signed_in }
 import ./helpers { rows }
 import ./main { play }
 
@@ -40,5 +40,61 @@ test "the sample fleet has three owners at the cap, and nothing left over"
       "Austfjarðaútgerðin hf.: 21,162,326",
     ]
     expect totals.last() == "Æðarsker ehf.: 2,549,686"
+  })
+}
+
+// Names Eva to act for Æðarsker. Returns her tab, once she has accepted and signed in.
+fn invite_eva(office: BrowserTab) -> BrowserTab {
+  (draft, since) = (office.address(), checkpoint())
+  office.click(css("nav a", text: "Owners"))
+  office.click("Manage Æðarsker ehf.")
+  office.type("Their name", "Eva")
+  office.type("Their email", "eva@example.com")
+  office.click("Add representative")
+  office.visit(draft)
+
+  eva = open_tab("/reset#{mailed_code("eva", since)}", browser: "private")
+  eva.type("Password", "a-password")
+  eva.click("Set password")
+  eva.click("Sign in with it")
+  sign_in_by_form(eva, "eva", "a-password")
+  eva
+}
+
+test "one objection takes the sample fleet to the final figures in README.md"
+    with scenarios, test_tabs {
+  play(() => {
+    office = import_sample()
+    eva = invite_eva(office)
+    office.click("Publish provisional list")
+    office.type("Owners may object until", "2027-03-01T09:05")
+    office.click("Publish")
+
+    eva.reload()
+    eva.click("Cod 2027/28")
+    eva.click("Object about Æður MB")
+    eva.type("The share that it should have", "2")
+    eva.type("Your grounds", "The register is wrong.")
+    eva.click("Lodge objection")
+
+    office.click(css("[role=tab]", showing: "Objections"))
+    office.click("Review Æður MB")
+    expect office.is_visible("1 owner gains 1,943,052 kg. 11 owners lose 1,943,052 kg.")
+    office.type("Your reasons, for the owner", "So it is.")
+    office.click("Uphold")
+
+    office.click("Cod 2027/28")
+    wait(5m)
+    office.click("Publish final list")
+    office.click("Publish")
+    office.click("What changed")
+    changes = rows(office, "Changes")
+    expect changes[..2] == [
+      "Æðarsker ehf. | 2,549,686 | 4,492,738 | +1,943,052",
+      "Austfjarðaútgerðin hf. | 21,162,326 | 20,834,551 | −327,775",
+    ]
+    expect changes.count(it => it.ends_with("stays at the cap | 24,000,000 | 24,000,000 | 0")) == 3
+    eva.reload()
+    expect eva.has_text(css(".headline"), "Up 1,943,052 kg from the provisional 2,549,686 kg.")
   })
 }
